@@ -1,0 +1,43 @@
+// Checks a matrix that comes in as compressed sparse rows (CSR).
+
+// Columns are stored in 32 bits, and one more number is needed to mark padding.
+pub const max_columns = 0xffff_ffff
+
+// Why some arrays aren't a matrix. `bad_row_start` and `bad_column` hold the position of the first
+// wrong item in `row_starts` or `columns`.
+pub type Malformed = bad_column_count(Int) | bad_row_start(Size) | bad_column(Size)
+
+Malformed is Shown {
+  fn text(self) -> Text {
+    match self {
+      :bad_column_count(count) => "a matrix has 0 to {max_columns} columns, and not {count}"
+      :bad_row_start(at) =>
+        "row_starts[{at}] is wrong: they go from 0 to the number of entries, and never fall"
+      :bad_column(at) => "columns[{at}] is outside the matrix"
+    }
+  }
+}
+
+pub fn check(column_count: Int, row_starts: [Int], columns: [u32]) fails Malformed {
+  claim succeeds == is_well_formed(column_count, row_starts, columns)
+
+  if column_count < 0 or column_count > max_columns { fail :bad_column_count(column_count) }
+  if row_starts.first() != 0 { fail :bad_row_start(0) }
+  for at in 1..row_starts.size {
+    if row_starts[at] < row_starts[at - 1] or row_starts[at] > columns.size {
+      fail :bad_row_start(at)
+    }
+  }
+
+  if row_starts.last() != columns.size { fail :bad_row_start(row_starts.size - 1) }
+  if columns.find_where(column => column >= column_count) is some(at) { fail :bad_column(at) }
+}
+
+pub spec fn is_well_formed(column_count: Int, row_starts: [Int], columns: [u32]) -> Bool {
+  0 <= column_count < 1 << 32
+    and row_starts.size > 0
+    and row_starts[0] == 0
+    and row_starts[row_starts.size - 1] == columns.size
+    and (every at in 1..row_starts.size { row_starts[at - 1] <= row_starts[at] <= columns.size })
+    and (every column in columns { column < column_count })
+}

@@ -1,0 +1,59 @@
+// Interleaves eight runs of numbers, so that one vector holds an item from each.
+
+pub const lanes = 8
+
+// The part of a list that goes in one lane.
+pub data Run { start: Size, size: Size }
+
+// Sets `steps[k][lane]` to item k of that lane's run, or to `filler` past the end of the run.
+pub simd fn interleave_runs<T: Plain>(
+  source: [T],
+  runs: [Run; lanes],
+  filler: T,
+  edit steps: [[T; lanes]],
+) {
+  for at in 0..steps.size by lanes {
+    var tile = [[filler; lanes]; lanes]
+    for lane in 0..lanes { tile[lane] = load_or_fill(source, runs[lane], at, filler) }
+
+    turned = transposed(tile)
+    edit rest = steps[at..]
+    for k in 0..lanes {
+      if k < rest.size { rest[k] = turned[k] }
+    }
+  }
+}
+
+// Returns the eight items from position `at` of a run, with `filler` for those that it lacks.
+inline fn load_or_fill<T: Plain>(source: [T], run: Run, at: Size, filler: T) -> [T; lanes] {
+  var items = [filler; lanes]
+  start = run.start + at
+  left = run.size - at
+  if start + lanes <= source.size {
+    // Reading past the run and then masking takes no branch that depends on its size.
+    for k in 0..lanes { items[k] = source[start + k] }
+    for k in 0..lanes {
+      items[k] = if k < left { items[k] } else { filler }
+    }
+  } else {
+    items = load_near_end(source, start, left, filler)
+  }
+
+  items
+}
+
+fn load_near_end<T: Plain>(source: [T], start: Int, count: Int, filler: T) -> [T; lanes] {
+  var items = [filler; lanes]
+  for k in 0..min(count, lanes) { items[k] = source[start + k] }
+  items
+}
+
+// The compiler turns this into vector shuffles.
+inline fn transposed<T: Plain>(tile: [[T; lanes]; lanes]) -> [[T; lanes]; lanes] {
+  var turned = tile
+  for i in 0..lanes {
+    for j in 0..lanes { turned[i][j] = tile[j][i] }
+  }
+
+  turned
+}

@@ -1,0 +1,44 @@
+// A plain sparse matrix for the tests to compare with, and generators of awkward ones. It calls
+// nothing of the package's.
+import sim
+
+pub data Plain<T> { column_count: Int, row_starts: List<Int>, columns: List<u32>, values: List<T> }
+
+pub fn Plain.row_count(self) -> Int { @row_starts.size - 1 }
+
+pub fn Plain.product<T: Float>(self, input: [T]) -> List<T> {
+  List.filled_by(@row_count(), row => {
+    var sum: T = 0
+    for at in @row_starts[row]..@row_starts[row + 1] { sum += @values[at] * input[@columns[at]] }
+    sum
+  })
+}
+
+// Rows of the given lengths, whose columns are in no order and may repeat.
+pub fn with_lengths<T: Owned>(lengths: [Int], column_count: Int, value: fn() -> T) -> Plain<T> {
+  var row_starts: List<Int> = [0], columns = List<u32>()
+  for length in lengths {
+    for _ in 0..length { columns.push(u32(Sim.below(column_count))) }
+    row_starts.push(columns.size)
+  }
+
+  values = List.filled_by(columns.size, _ => value())
+  Plain { column_count, row_starts, columns, values }
+}
+
+// Up to 49 rows. Most are short, some are empty, and a few are much longer than the rest.
+pub fn any_matrix<T: Owned>(seed: u8, value: fn() -> T) -> Plain<T> {
+  usual = sim.one_of([2, 4, 12])
+  lengths = List.filled_by(seed % 50, _ => Sim.below(if Sim.below(16) == 0 { 70 } else { usual }))
+  with_lengths(lengths, 1 + Sim.below(20), value)
+}
+
+// Mostly numbers whose sums round differently in another order, and now and then a special one.
+pub fn any_float() -> F64 {
+  if Sim.below(24) > 0 { return F64(Sim.below(2001) - 1000) / 7.0 }
+  infinity = F64.infinity()
+  sim.one_of([0.0, -0.0, infinity, -infinity, infinity - infinity, F64.max_value(), 5e-324])
+}
+
+// Unlike `==`, comparing these tells 0 from -0, and counts a NaN as equal to a NaN.
+pub fn bits(floats: [F64]) -> List<u64> { floats.map(float => float.bits()) }

@@ -1,0 +1,64 @@
+import ./plain { Plain, any_float, any_matrix, bits }
+
+fn packed<T: Entry>(given: Plain<T>) -> Matrix<T> {
+  Matrix.from_csr(given.column_count, given.row_starts, given.columns, given.values)
+}
+
+fn small() -> Matrix<F64> { Matrix.from_csr(3, [0, 2, 3], [0, 2, 1], [4.0, 1.0, 2.0]) }
+
+test "a small matrix" {
+  matrix = small()
+  expect (matrix.row_count(), matrix.column_count(), matrix.entry_count()) == (2, 3, 3)
+  expect matrix.multiply([1.0, 10.0, 100.0]) == [104.0, 20.0]
+}
+
+test "a matrix may have no rows or no columns" {
+  expect Matrix<F64>.from_csr(2, [0], [], []).multiply([1.0, 2.0]).is_empty()
+  expect Matrix<F64>.from_csr(0, [0, 0, 0], [], []).multiply([]) == [0.0, 0.0]
+}
+
+test "F64 products have the same bits as a plain matrix's" (seed: u8) {
+  given = any_matrix(seed, any_float)
+  input = List.filled_by(given.column_count, _ => any_float())
+  var output = List.filled(given.row_count(), 99.0)
+  packed(given).multiply_into(input, edit output)
+  expect bits(output) == bits(given.product(input))
+}
+
+test "F32 products have the same bits as a plain matrix's" (seed: u8) {
+  given = any_matrix(seed, () => F32(any_float()))
+  input = List.filled_by(given.column_count, _ => F32(any_float()))
+  expect packed(given).multiply(input).map(F32.bits) == given.product(input).map(F32.bits)
+}
+
+test "padding doesn't turn an infinity into a NaN, or spread it to another row" {
+  infinity = F64.infinity()
+  matrix = Matrix<F64>.from_csr(3, [0, 3, 4, 5, 5], [0, 1, 2, 1, 2], [1.0, 1.0, 1.0, 2.0, 3.0])
+  expect matrix.multiply([infinity, 5.0, infinity]) == [infinity, 10.0, infinity, 0.0]
+}
+
+test "a 0 that the caller stored isn't padding" {
+  expect Matrix<F64>.from_csr(1, [0, 1], [0], [0.0]).multiply([F64.infinity()])[0].is_nan()
+}
+
+test "arrays that aren't a matrix are refused" {
+  expect Matrix<F64>.from_csr(1, [0, 1], [1], [1.0]) fails :bad_column(0)
+  expect Matrix<F64>.from_csr(1, [0, 1], [0], []) fails WrongSize { argument: :values, .. }
+}
+
+test "a vector of the wrong size is refused, and the output is left alone" {
+  var output: List<F64> = [7.0, 7.0]
+  expect small().multiply_into([1.0; 4], edit output) fails WrongSize {
+    argument: :input,
+    expected: 3,
+    found: 4,
+  }
+
+  expect small().multiply_into([1.0; 3], edit output[..1]) fails WrongSize {
+    argument: :output,
+    expected: 2,
+    found: 1,
+  }
+
+  expect output == [7.0, 7.0]
+}

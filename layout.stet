@@ -2,6 +2,7 @@
 //
 // A *slice* is eight rows, each in its own *lane*. It's stored as a list of *steps*, where step k
 // has entry k of every row. A row that's shorter than the slice's longest is padded.
+import ./ordering { Row }
 import ./transpose { Run, interleave_runs, lanes }
 
 // A slice has the steps in `start..end`.
@@ -13,6 +14,7 @@ pub type Layout {
   row_starts: List<Int>,
   // The row in each lane of each slice. The last slice may have lanes with no row.
   pub readonly sliced_rows: List<Size>,
+  pub readonly farthest_move: Size,
   pub readonly slices: List<StepRange>,
   // Padding has the column `column_count`, so it never reads a number of the input. If it read
   // one, and that was infinite, multiplying by the padding's 0 would make a NaN.
@@ -20,17 +22,29 @@ pub type Layout {
 }
 
 // The arrays must have passed `csr.check`.
-pub fn Layout.new(column_count: Size, row_starts: [Int], columns: [u32]) -> Layout {
-  sliced_rows = List.filled_by(row_starts.size - 1, row => Size(row))
+pub fn Layout.new(column_count: Size, row_starts: [Int], columns: [u32], max_move: Size) -> Layout {
+  unsorted = List.filled_by(row_starts.size - 1, place => {
+    Row { place, length: entries_of(row_starts, place).size }
+  })
+
+  order = ordering.arrange(unsorted, max_move)
   var slices = List<StepRange>(), step_count: Size = 0
-  for rows in sliced_rows.chunks(lanes) {
+  for rows in order.chunks(lanes) {
     var width: Size = 0
-    for row in rows { width = max(width, entries_of(row_starts, row).size) }
+    for row in rows { width = max(width, row.length) }
     slices.push(StepRange { start: step_count, end: step_count + width })
     step_count += width
   }
 
-  var layout = Layout { column_count, row_starts, sliced_rows, slices, step_columns: [] }
+  var layout = Layout {
+    column_count,
+    row_starts,
+    sliced_rows: order.map(row => row.place),
+    farthest_move: ordering.farthest_move(order, 0),
+    slices,
+    step_columns: [],
+  }
+
   var step_columns = List.filled(step_count, [u32(0); lanes])
   layout.pack_slices(columns, u32(column_count), edit step_columns)
   layout.step_columns = step_columns
@@ -40,6 +54,8 @@ pub fn Layout.new(column_count: Size, row_starts: [Int], columns: [u32]) -> Layo
 pub fn Layout.row_count(self) -> Size { @row_starts.size - 1 }
 
 pub fn Layout.entry_count(self) -> Size { @row_starts[@row_count()] }
+
+pub fn Layout.padding(self) -> Size { lanes * @step_columns.size - @entry_count() }
 
 // The rows of one slice, by lane.
 pub inline fn Layout.rows_in(self, slice: Size) -> [Size] { @sliced_rows.chunk_up_to(slice, lanes) }

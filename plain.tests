@@ -6,6 +6,8 @@ pub data Plain<T> { column_count: Int, row_starts: List<Int>, columns: List<u32>
 
 pub fn Plain.row_count(self) -> Int { @row_starts.size - 1 }
 
+pub fn Plain.length(self, row: Int) -> Int { @row_starts[row + 1] - @row_starts[row] }
+
 pub fn Plain.product<T: Float>(self, input: [T]) -> List<T> {
   List.filled_by(@row_count(), row => {
     var sum: T = 0

@@ -13,6 +13,13 @@ import ./transpose { lanes }
 
 pub type Malformed = csr.Malformed
 
+pub data Options {
+  // No row is moved more than this many places. A higher limit can save padding, but rows that are
+  // far apart usually read different parts of the input, so the cache helps less. 0 keeps the
+  // order.
+  max_move: Size = 256,
+}
+
 pub type Argument = values | input | output
 
 // A list that was passed in doesn't have the size that the matrix calls for.
@@ -35,11 +42,12 @@ pub fn Matrix.from_csr(
   row_starts: [Int],
   columns: [u32],
   values: [T],
+  options: Options = Options {},
 ) -> Matrix<T> fails Malformed | WrongSize {
   csr.check(column_count, row_starts, columns)
   check_size(:values, columns.size, values.size)
 
-  layout = Layout.new(column_count, row_starts, columns)
+  layout = Layout.new(column_count, row_starts, columns, options.max_move)
   var steps = List<[T; lanes]>.filled(layout.step_columns.size, [0; lanes])
   layout.pack_slices(values, 0, edit steps)
   Matrix { layout, values: Values { steps } }
@@ -50,6 +58,15 @@ pub fn Matrix.row_count(self) -> Size { @layout.row_count() }
 pub fn Matrix.column_count(self) -> Size { @layout.column_count }
 
 pub fn Matrix.entry_count(self) -> Size { @layout.entry_count() }
+
+// The number of places in the slices that hold no entry.
+pub fn Matrix.padding(self) -> Size { @layout.padding() }
+
+// The most places that any row was moved, which is at most `Options.max_move`.
+pub fn Matrix.farthest_move(self) -> Size { @layout.farthest_move }
+
+// The rows in the order that they're stored. Each eight make a slice.
+pub fn Matrix.sliced_rows(self) -> [Size] { @layout.sliced_rows }
 
 // Returns the matrix times `input`, with a number for each row, in the original order.
 pub fn Matrix.multiply(self, input: [T]) -> List<T> fails WrongSize {

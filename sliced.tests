@@ -1,7 +1,10 @@
+import sim
 import ./plain { Plain, any_float, any_matrix, bits }
 
-fn packed<T: Entry>(given: Plain<T>) -> Matrix<T> {
-  Matrix.from_csr(given.column_count, given.row_starts, given.columns, given.values)
+fn any_options() -> Options { Options { max_move: sim.one_of([0, 7, 15, 30, 1 << 56]) } }
+
+fn packed<T: Entry>(given: Plain<T>, options: Options) -> Matrix<T> {
+  Matrix.from_csr(given.column_count, given.row_starts, given.columns, given.values, options)
 }
 
 fn small() -> Matrix<F64> { Matrix.from_csr(3, [0, 2, 3], [0, 2, 1], [4.0, 1.0, 2.0]) }
@@ -21,14 +24,15 @@ test "F64 products have the same bits as a plain matrix's" (seed: u8) {
   given = any_matrix(seed, any_float)
   input = List.filled_by(given.column_count, _ => any_float())
   var output = List.filled(given.row_count(), 99.0)
-  packed(given).multiply_into(input, edit output)
+  packed(given, any_options()).multiply_into(input, edit output)
   expect bits(output) == bits(given.product(input))
 }
 
 test "F32 products have the same bits as a plain matrix's" (seed: u8) {
   given = any_matrix(seed, () => F32(any_float()))
   input = List.filled_by(given.column_count, _ => F32(any_float()))
-  expect packed(given).multiply(input).map(F32.bits) == given.product(input).map(F32.bits)
+  product = packed(given, any_options()).multiply(input)
+  expect product.map(F32.bits) == given.product(input).map(F32.bits)
 }
 
 test "padding doesn't turn an infinity into a NaN, or spread it to another row" {
@@ -61,4 +65,25 @@ test "a vector of the wrong size is refused, and the output is left alone" {
   }
 
   expect output == [7.0, 7.0]
+}
+
+test "a matrix reports the layout that it has, which is within the limit" (seed: u8) {
+  given = any_matrix(seed, any_float)
+  options = any_options()
+  matrix = packed(given, options)
+  order = matrix.sliced_rows()
+  expect order.sorted() == List.filled_by(given.row_count(), row => Size(row))
+
+  moves = List.filled_by(order.size, at => (order[at] - at).abs())
+  expect matrix.farthest_move() == (moves.max() else 0)
+  expect matrix.farthest_move() <= options.max_move
+
+  widths = order.chunks(8).map(slice => slice.map(row => given.length(row)).max() else 0)
+  expect matrix.padding() == 8 * widths.sum() - order.sum(row => given.length(row))
+}
+
+test "a higher limit buys less padding" {
+  given = plain.with_lengths(List.filled_by(32, row => [4, 3, 2, 1][row % 4]), 5, any_float)
+  paddings = [0, 15, 31].map(limit => packed(given, Options { max_move: limit }).padding())
+  expect paddings == [48, 16, 0]
 }

@@ -1,12 +1,19 @@
 // Says where each entry of a matrix is kept. It doesn't depend on the entries' values.
 //
 // A *slice* is eight rows, each in its own *lane*. It's stored as a list of *steps*, where step k
-// has entry k of every row. A row that's shorter than the slice's longest is padded.
+// has entry k of every row. A row that's shorter than the slice's longest is padded. A very long
+// row would make that costly, so it's kept whole, outside the slices.
 import ./ordering { Row }
 import ./transpose { Run, interleave_runs, lanes }
 
 // A slice has the steps in `start..end`.
 pub data StepRange { start: Size, end: Size }
+
+// A long row has the items in `start..end` of `Packed.long`.
+pub data LongRow { row: Size, start: Size, end: Size }
+
+// A column or a value for each entry, in the place that a layout gives it.
+pub data Packed<T: Plain> { steps: List<[T; lanes]>, long: List<T> }
 
 pub type Layout {
   pub readonly column_count: Size,
@@ -16,57 +23,95 @@ pub type Layout {
   pub readonly sliced_rows: List<Size>,
   pub readonly farthest_move: Size,
   pub readonly slices: List<StepRange>,
+  pub readonly long_rows: List<LongRow>,
   // Padding has the column `column_count`, so it never reads a number of the input. If it read
   // one, and that was infinite, multiplying by the padding's 0 would make a NaN.
-  pub readonly step_columns: List<[u32; lanes]>,
+  pub readonly columns: Packed<u32>,
 }
 
-// The arrays must have passed `csr.check`.
-pub fn Layout.new(column_count: Size, row_starts: [Int], columns: [u32], max_move: Size) -> Layout {
-  unsorted = List.filled_by(row_starts.size - 1, place => {
-    Row { place, length: entries_of(row_starts, place).size }
-  })
-
-  order = ordering.arrange(unsorted, max_move)
-  var slices = List<StepRange>(), step_count: Size = 0
-  for rows in order.chunks(lanes) {
-    var width: Size = 0
-    for row in rows { width = max(width, row.length) }
-    slices.push(StepRange { start: step_count, end: step_count + width })
-    step_count += width
+// The arrays must have passed `csr.check`. Rows of more than `longest_sliced` entries stay
+// separate.
+pub fn Layout.new(
+  column_count: Size,
+  row_starts: [Int],
+  columns: [u32],
+  max_move: Size,
+  longest_sliced: Size,
+) -> Layout {
+  var short_rows = List<Size>(), unsorted = List<Row>()
+  var long_rows = List<LongRow>(), long_size: Size = 0
+  for row in 0..row_starts.size - 1 {
+    length = entries_of(row_starts, row).size
+    if length > longest_sliced {
+      long_rows.push(LongRow { row, start: long_size, end: long_size + length })
+      long_size += length
+    } else {
+      unsorted.push(Row { place: short_rows.size, length })
+      short_rows.push(row)
+    }
   }
 
+  order = ordering.arrange(unsorted, max_move)
   var layout = Layout {
     column_count,
     row_starts,
-    sliced_rows: order.map(row => row.place),
+    sliced_rows: order.map(row => short_rows[row.place]),
     farthest_move: ordering.farthest_move(order, 0),
-    slices,
-    step_columns: [],
+    slices: step_ranges(order),
+    long_rows,
+    columns: Packed { steps: [], long: [] },
   }
 
-  var step_columns = List.filled(step_count, [u32(0); lanes])
-  layout.pack_slices(columns, u32(column_count), edit step_columns)
-  layout.step_columns = step_columns
+  layout.columns = layout.pack(columns, u32(column_count))
   layout
+}
+
+// A row that's more than eight times the mean could fill a slice of ordinary rows by itself. Empty
+// rows aren't counted, or a matrix that was mostly those would have nothing left to slice.
+pub fn default_longest_sliced(row_starts: [Int]) -> Size {
+  var filled_rows = 0
+  for row in 0..row_starts.size - 1 { filled_rows += Int(entries_of(row_starts, row).size > 0) }
+  if filled_rows == 0 { 0 } else { lanes * row_starts[row_starts.size - 1] / filled_rows }
 }
 
 pub fn Layout.row_count(self) -> Size { @row_starts.size - 1 }
 
 pub fn Layout.entry_count(self) -> Size { @row_starts[@row_count()] }
 
-pub fn Layout.padding(self) -> Size { lanes * @step_columns.size - @entry_count() }
+pub fn Layout.padding(self) -> Size {
+  lanes * @columns.steps.size + @columns.long.size - @entry_count()
+}
 
 // The rows of one slice, by lane.
 pub inline fn Layout.rows_in(self, slice: Size) -> [Size] { @sliced_rows.chunk_up_to(slice, lanes) }
 
-// Copies `items`, which has one item for each entry in the caller's order, to the slices' steps.
-pub fn Layout.pack_slices<T: Plain>(self, items: [T], filler: T, edit steps: [[T; lanes]]) {
+// Lays out `items`, which has one item for each entry, in the caller's order.
+pub fn Layout.pack<T: Plain>(self, items: [T], filler: T) -> Packed<T> {
+  var steps = List.filled(@slices.last()?.end else 0, [filler; lanes])
   for slice, range in @slices {
     var runs = [Run { start: 0, size: 0 }; lanes]
     for lane, row in @rows_in(slice) { runs[lane] = entries_of(@row_starts, row) }
     interleave_runs(items, runs, filler, edit steps[range.start..range.end])
   }
+
+  var long = List<T>()
+  for each in @long_rows {
+    long.extend(items[@row_starts[each.row]..@row_starts[each.row + 1]])
+  }
+
+  Packed { steps, long }
+}
+
+fn step_ranges(order: [Row]) -> List<StepRange> {
+  var ranges = List<StepRange>(), start: Size = 0
+  for rows in order.chunks(lanes) {
+    var width: Size = 0
+    for row in rows { width = max(width, row.length) }
+    ranges.push(StepRange { start, end: start + width })
+    start += width
+  }
+
+  ranges
 }
 
 fn entries_of(row_starts: [Int], row: Size) -> Run {

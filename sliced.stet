@@ -7,9 +7,8 @@ pub module
 
 import ./csr
 import ./entry { Entry }
-import ./layout { Layout }
-import ./products { Values }
-import ./transpose { lanes }
+import ./layout { Layout, Packed, default_longest_sliced }
+import ./products
 
 pub type Malformed = csr.Malformed
 
@@ -18,6 +17,9 @@ pub data Options {
   // far apart usually read different parts of the input, so the cache helps less. 0 keeps the
   // order.
   max_move: Size = 256,
+  // Rows with more entries than this stay out of the slices, and aren't counted as places. By
+  // default it's eight times the mean length of the rows that have entries.
+  longest_sliced: Size? = none,
 }
 
 pub type Argument = values | input | output
@@ -32,7 +34,7 @@ WrongSize is Shown {
 }
 
 // T is F64 or F32.
-pub type Matrix<T: Entry> { layout: Layout, values: Values<T> }
+pub type Matrix<T: Entry> { layout: Layout, values: Packed<T> }
 
 // Packs a matrix that's given as compressed sparse rows. Row r has the entries in
 // `row_starts[r]..row_starts[r + 1]` of `columns` and `values`. A row's columns may be in any
@@ -47,10 +49,9 @@ pub fn Matrix.from_csr(
   csr.check(column_count, row_starts, columns)
   check_size(:values, columns.size, values.size)
 
-  layout = Layout.new(column_count, row_starts, columns, options.max_move)
-  var steps = List<[T; lanes]>.filled(layout.step_columns.size, [0; lanes])
-  layout.pack_slices(values, 0, edit steps)
-  Matrix { layout, values: Values { steps } }
+  longest_sliced = options.longest_sliced else default_longest_sliced(row_starts)
+  layout = Layout.new(column_count, row_starts, columns, options.max_move, longest_sliced)
+  Matrix { values: layout.pack(values, 0), layout }
 }
 
 pub fn Matrix.row_count(self) -> Size { @layout.row_count() }
@@ -67,6 +68,9 @@ pub fn Matrix.farthest_move(self) -> Size { @layout.farthest_move }
 
 // The rows in the order that they're stored. Each eight make a slice.
 pub fn Matrix.sliced_rows(self) -> [Size] { @layout.sliced_rows }
+
+// The rows that were too long for a slice, in their original order.
+pub fn Matrix.long_rows(self) -> List<Size> { @layout.long_rows.map(long => long.row) }
 
 // Returns the matrix times `input`, with a number for each row, in the original order.
 pub fn Matrix.multiply(self, input: [T]) -> List<T> fails WrongSize {

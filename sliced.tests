@@ -1,7 +1,12 @@
 import sim
 import ./plain { Plain, any_float, any_matrix, bits }
 
-fn any_options() -> Options { Options { max_move: sim.one_of([0, 7, 15, 30, 1 << 56]) } }
+fn any_options() -> Options {
+  Options {
+    max_move: sim.one_of([0, 7, 15, 30, 1 << 56]),
+    longest_sliced: if Sim.below(2) == 0 { none } else { sim.one_of([0, 2, 9, 100]) },
+  }
+}
 
 fn packed<T: Entry>(given: Plain<T>, options: Options) -> Matrix<T> {
   Matrix.from_csr(given.column_count, given.row_starts, given.columns, given.values, options)
@@ -72,9 +77,11 @@ test "a matrix reports the layout that it has, which is within the limit" (seed:
   options = any_options()
   matrix = packed(given, options)
   order = matrix.sliced_rows()
-  expect order.sorted() == List.filled_by(given.row_count(), row => Size(row))
+  expect (order + matrix.long_rows()).sorted()
+    == List.filled_by(given.row_count(), row => Size(row))
 
-  moves = List.filled_by(order.size, at => (order[at] - at).abs())
+  unsorted = order.sorted()
+  moves = List.filled_by(order.size, at => (unsorted.count(row => row < order[at]) - at).abs())
   expect matrix.farthest_move() == (moves.max() else 0)
   expect matrix.farthest_move() <= options.max_move
 
@@ -86,4 +93,18 @@ test "a higher limit buys less padding" {
   given = plain.with_lengths(List.filled_by(32, row => [4, 3, 2, 1][row % 4]), 5, any_float)
   paddings = [0, 15, 31].map(limit => packed(given, Options { max_move: limit }).padding())
   expect paddings == [48, 16, 0]
+}
+
+test "a row is long if it has more entries than the caller's limit" {
+  given = plain.with_lengths([3, 4, 0, 9], 5, any_float)
+  matrix = packed(given, Options { longest_sliced: 3 })
+  expect matrix.long_rows() == [1, 3] and matrix.sliced_rows() == [0, 2]
+  expect matrix.padding() == 8 * 3 - 3
+}
+
+test "by default, a row is long if it's over eight times the mean of those with entries" {
+  // Sixteen rows have entries, so with 15 in the last, the mean is 30 / 16.
+  (last, expected) = each((15, 0), (16, 1))
+  given = plain.with_lengths(List.filled(50, 0) + List.filled(15, 1) + [last], 5, any_float)
+  expect packed(given, Options {}).long_rows().size == expected
 }

@@ -87,19 +87,27 @@ pub inline fn Layout.rows_in(self, slice: Size) -> [Size] { @sliced_rows.chunk_u
 
 // Lays out `items`, which has one item for each entry, in the caller's order.
 pub fn Layout.pack<T: Plain>(self, items: [T], filler: T) -> Packed<T> {
-  var steps = List.filled(@slices.last()?.end else 0, [filler; lanes])
+  var packed = Packed {
+    steps: List.filled(@slices.last()?.end else 0, [filler; lanes]),
+    long: List.filled(@long_rows.last()?.end else 0, filler),
+  }
+
+  @repack(items, filler, edit packed)
+  packed
+}
+
+// Like `pack`, but overwrites what an earlier call of it returned.
+pub fn Layout.repack<T: Plain>(self, items: [T], filler: T, edit packed: Packed<T>) {
   for slice, range in @slices {
     var runs = [Run { start: 0, size: 0 }; lanes]
     for lane, row in @rows_in(slice) { runs[lane] = entries_of(@row_starts, row) }
-    interleave_runs(items, runs, filler, edit steps[range.start..range.end])
+    interleave_runs(items, runs, filler, edit packed.steps[range.start..range.end])
   }
 
-  var long = List<T>()
-  for each in @long_rows {
-    long.extend(items[@row_starts[each.row]..@row_starts[each.row + 1]])
+  for long in @long_rows {
+    run = entries_of(@row_starts, long.row)
+    packed.long[long.start..long.end].copy_from(items[run.start..run.start + run.size])
   }
-
-  Packed { steps, long }
 }
 
 fn step_ranges(order: [Row]) -> List<StepRange> {

@@ -54,6 +54,12 @@ pub fn Matrix.from_csr(
   Matrix { values: layout.pack(values, 0), layout }
 }
 
+// Replaces every value, and keeps the layout. `values` is in the order that `from_csr` was given.
+pub fn Matrix.refresh(edit self, values: [T]) fails WrongSize {
+  check_size(:values, @entry_count(), values.size)
+  @layout.repack(values, 0, edit @values)
+}
+
 pub fn Matrix.row_count(self) -> Size { @layout.row_count() }
 
 pub fn Matrix.column_count(self) -> Size { @layout.column_count }

@@ -108,3 +108,22 @@ test "by default, a row is long if it's over eight times the mean of those with 
   given = plain.with_lengths(List.filled(50, 0) + List.filled(15, 1) + [last], 5, any_float)
   expect packed(given, Options {}).long_rows().size == expected
 }
+
+test "a refreshed matrix has the new values' products, and the old layout" (seed: u8) {
+  given = any_matrix(seed, any_float)
+  var matrix = packed(given, any_options())
+  layout = copy matrix.layout
+  for _ in 0..2 {
+    changed = Plain { ..given, values: given.values.map(_ => any_float()) }
+    matrix.refresh(changed.values)
+    input = List.filled_by(given.column_count, _ => any_float())
+    expect bits(matrix.multiply(input)) == bits(changed.product(input))
+    expect matrix.layout == layout
+  }
+}
+
+test "a refresh with the wrong number of values changes nothing" {
+  var matrix = small()
+  expect matrix.refresh(List.filled(each(0, 2, 4), 9.0)) fails WrongSize { expected: 3, .. }
+  expect matrix.multiply([1.0, 10.0, 100.0]) == [104.0, 20.0]
+}

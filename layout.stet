@@ -19,6 +19,7 @@ pub type Layout {
   pub readonly column_count: Size,
   // Where each row's entries start in the caller's arrays.
   row_starts: List<Int>,
+  pub readonly longest_row: Size,
   // The row in each lane of each slice. The last slice may have lanes with no row.
   pub readonly sliced_rows: List<Size>,
   pub readonly farthest_move: Size,
@@ -39,9 +40,10 @@ pub fn Layout.new(
   longest_sliced: Size,
 ) -> Layout {
   var short_rows = List<Size>(), unsorted = List<Row>()
-  var long_rows = List<LongRow>(), long_size: Size = 0
+  var long_rows = List<LongRow>(), long_size: Size = 0, longest_row: Size = 0
   for row in 0..row_starts.size - 1 {
     length = entries_of(row_starts, row).size
+    longest_row = max(longest_row, length)
     if length > longest_sliced {
       long_rows.push(LongRow { row, start: long_size, end: long_size + length })
       long_size += length
@@ -55,6 +57,7 @@ pub fn Layout.new(
   var layout = Layout {
     column_count,
     row_starts,
+    longest_row,
     sliced_rows: order.map(row => short_rows[row.place]),
     farthest_move: ordering.farthest_move(order, 0),
     slices: step_ranges(order),
@@ -77,6 +80,8 @@ pub fn default_longest_sliced(row_starts: [Int]) -> Size {
 pub fn Layout.row_count(self) -> Size { @row_starts.size - 1 }
 
 pub fn Layout.entry_count(self) -> Size { @row_starts[@row_count()] }
+
+pub fn Layout.row_length(self, row: Size) -> Size { entries_of(@row_starts, row).size }
 
 pub fn Layout.padding(self) -> Size {
   lanes * @columns.steps.size + @columns.long.size - @entry_count()

@@ -1,5 +1,6 @@
 // A plain sparse matrix for the tests to compare with, and generators of awkward ones. It calls
 // nothing of the package's.
+import big { Integer }
 import sim
 
 pub data Plain<T> { column_count: Int, row_starts: List<Int>, columns: List<u32>, values: List<T> }
@@ -13,6 +14,19 @@ pub fn Plain.product<T: Float>(self, input: [T]) -> List<T> {
     var sum: T = 0
     for at in @row_starts[row]..@row_starts[row + 1] { sum += @values[at] * input[@columns[at]] }
     sum
+  })
+}
+
+// The exact result of each row, or none where that isn't an Int.
+pub fn exact_product(given: Plain<Int>, input: [Int]) -> List<Int?> {
+  List.filled_by(given.row_count(), row => {
+    var sum = Integer.from_int(0)
+    for at in given.row_starts[row]..given.row_starts[row + 1] {
+      load = Integer.from_int(input[given.columns[at]])
+      sum = sum.add(Integer.from_int(given.values[at]).mul(load))
+    }
+
+    sum.to_int()
   })
 }
 
@@ -40,6 +54,12 @@ pub fn any_float() -> F64 {
   if Sim.below(24) > 0 { return F64(Sim.below(2001) - 1000) / 7.0 }
   infinity = F64.infinity()
   sim.one_of([0.0, -0.0, infinity, -infinity, infinity - infinity, F64.max_value(), 5e-324])
+}
+
+// A small number, or one time in `rarity`, a number near some limit.
+pub fn any_int(rarity: Int) -> Int {
+  if Sim.below(rarity) > 0 { return Sim.below(7) - 3 }
+  sim.one_of([Int.min_value(), Int.max_value(), 1 << 62, -(1 << 61), (1 << 53) + 1, 1 << 32])
 }
 
 // Unlike `==`, comparing these tells 0 from -0, and counts a NaN as equal to a NaN.

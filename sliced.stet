@@ -8,6 +8,7 @@ pub module
 import ./csr
 import ./entry { Entry }
 import ./layout { Layout, Packed, default_longest_sliced }
+import ./overflow
 import ./products
 
 pub type Malformed = csr.Malformed
@@ -33,8 +34,15 @@ WrongSize is Shown {
   }
 }
 
-// T is F64 or F32.
-pub type Matrix<T: Entry> { layout: Layout, values: Packed<T> }
+// A row of an integer product doesn't fit in an Int. This is the lowest such row.
+pub data Overflow { row: Size }
+
+Overflow is Shown {
+  fn text(self) -> Text { "row {@row} of the product doesn't fit in 64 bits" }
+}
+
+// T is F64, F32 or Int.
+pub type Matrix<T: Entry> { layout: Layout, values: Packed<T>, gain: i128 }
 
 // Packs a matrix that's given as compressed sparse rows. Row r has the entries in
 // `row_starts[r]..row_starts[r + 1]` of `columns` and `values`. A row's columns may be in any
@@ -51,13 +59,14 @@ pub fn Matrix.from_csr(
 
   longest_sliced = options.longest_sliced else default_longest_sliced(row_starts)
   layout = Layout.new(column_count, row_starts, columns, options.max_move, longest_sliced)
-  Matrix { values: layout.pack(values, 0), layout }
+  Matrix { values: layout.pack(values, 0), gain: overflow.gain(layout, values), layout }
 }
 
 // Replaces every value, and keeps the layout. `values` is in the order that `from_csr` was given.
 pub fn Matrix.refresh(edit self, values: [T]) fails WrongSize {
   check_size(:values, @entry_count(), values.size)
   @layout.repack(values, 0, edit @values)
+  @gain = overflow.gain(@layout, values)
 }
 
 pub fn Matrix.row_count(self) -> Size { @layout.row_count() }
@@ -79,16 +88,17 @@ pub fn Matrix.sliced_rows(self) -> [Size] { @layout.sliced_rows }
 pub fn Matrix.long_rows(self) -> List<Size> { @layout.long_rows.map(long => long.row) }
 
 // Returns the matrix times `input`, with a number for each row, in the original order.
-pub fn Matrix.multiply(self, input: [T]) -> List<T> fails WrongSize {
+pub fn Matrix.multiply(self, input: [T]) -> List<T> fails WrongSize | Overflow {
   var output = List<T>.filled(@row_count(), 0)
   @multiply_into(input, edit output)
   output
 }
 
-// Like `multiply`, but overwrites `output` and allocates nothing.
-pub fn Matrix.multiply_into(self, input: [T], edit output: [T]) fails WrongSize {
+// Like `multiply`, but overwrites `output` and allocates nothing. A failure leaves it as it was.
+pub fn Matrix.multiply_into(self, input: [T], edit output: [T]) fails WrongSize | Overflow {
   check_size(:input, @column_count(), input.size)
   check_size(:output, @row_count(), output.size)
+  if overflow.first_row(@layout, @values, @gain, input) is some(row) { fail Overflow { row } }
   products.multiply_one(@layout, @values, input, edit output)
 }
 

@@ -1,5 +1,5 @@
 import sim
-import ./plain { Plain, any_float, any_matrix, bits }
+import ./plain { Plain, any_float, any_int, any_matrix, bits, exact_product }
 
 fn any_options() -> Options {
   Options {
@@ -126,4 +126,63 @@ test "a refresh with the wrong number of values changes nothing" {
   var matrix = small()
   expect matrix.refresh(List.filled(each(0, 2, 4), 9.0)) fails WrongSize { expected: 3, .. }
   expect matrix.multiply([1.0, 10.0, 100.0]) == [104.0, 20.0]
+}
+
+test "an integer product is exact, or names the first row that doesn't fit" (seed: u8) {
+  rarity = sim.one_of([3, 30, 300, 1_000_000])
+  given = any_matrix(seed, () => any_int(rarity))
+  input = List.filled_by(given.column_count, _ => any_int(rarity))
+  matrix = packed(given, any_options())
+  expected = exact_product(given, input)
+  var output = List.filled(given.row_count(), 99)
+  if expected.find(none) is some(first) {
+    found = {
+      matrix.multiply_into(input, edit output)
+      -1
+    } catch Overflow(e) {
+      e.row
+    }
+
+    expect found == first and output.all(number => number == 99)
+  } else {
+    matrix.multiply_into(input, edit output)
+    expect output.map(number => some(number)) == expected
+  }
+}
+
+// Multiplies a single row, which is kept separate if it's longer than `longest_sliced`.
+fn dot(values: [Int], input: [Int], longest_sliced: Size) -> Int {
+  columns = List.filled_by(values.size, column => u32(column))
+  options = Options { longest_sliced }
+  Matrix<Int>.from_csr(values.size, [0, values.size], columns, values, options).multiply(input)[0]
+}
+
+test "integers are exact right up to both ends of their range" {
+  (low, high, longest) = (Int.min_value(), Int.max_value(), each(0, 9))
+  expect dot([high - 1, 1], [1, 1], longest) == high
+  expect dot([high, 1], [1, 1], longest) fails Overflow { row: 0 }
+  expect dot([low + 1, -1], [1, 1], longest) == low
+  expect dot([low, -1], [1, 1], longest) fails Overflow { row: 0 }
+  expect dot([-1], [low], longest) fails Overflow { row: 0 }
+  expect dot([1 << 31, 1 << 31], [1 << 31, 1 << 31], longest) fails Overflow { row: 0 }
+}
+
+test "only the final sum has to fit, even if the partial ones pass 128 bits" {
+  (low, high, longest) = (Int.min_value(), Int.max_value(), each(0, 9))
+  expect dot(
+    [low, low, low, high, high, high, 3, 7],
+    [low, low, low, low, low, low, low, 1],
+    longest,
+  ) == 7
+
+  // This is 2^128, which is 0 in both 64 and 128 bits.
+  expect dot([low; 4], [low; 4], longest) fails Overflow { row: 0 }
+}
+
+test "overflow is judged by the refreshed values" {
+  var matrix = Matrix<Int>.from_csr(1, [0, 1], [0], [1])
+  matrix.refresh([1 << 62])
+  expect matrix.multiply([2]) fails Overflow { row: 0 }
+  matrix.refresh([3])
+  expect matrix.multiply([2]) == [6]
 }

@@ -2,7 +2,7 @@
 // floats round exactly as they do in a plain loop.
 import ./entry { Entry }
 import ./layout { Layout, Packed }
-import ./transpose { lanes }
+import ./transpose { deinterleave, interleave, lanes }
 
 // Multiplies by one vector, with a row in each lane.
 pub simd fn multiply_one<T: Entry>(
@@ -34,4 +34,62 @@ pub simd fn multiply_one<T: Entry>(
     for k in 0..columns.size { sum = sum.add_product(weights[k], input[columns[k]]) }
     output[long.row] = sum
   }
+}
+
+// Multiplies by many vectors, eight at a time. That reads the matrix once for all eight, and finds
+// their numbers for a column in one load.
+pub fn multiply_many<T: Entry>(
+  layout: Layout,
+  values: Packed<T>,
+  inputs: [List<T>],
+  edit outputs: [List<T>],
+) {
+  require inputs.size == outputs.size
+
+  // Padding reads the extra item at the end, which stays 0.
+  var loads = List<[T; lanes]>.filled(layout.column_count + 1, [0; lanes])
+  var results = List<[T; lanes]>.filled(layout.row_count(), [0; lanes])
+  for start in 0..inputs.size by lanes {
+    end = min(start + lanes, inputs.size)
+    interleave(inputs[start..end], edit loads[..layout.column_count])
+    multiply_batch(layout, values, loads, edit results)
+    deinterleave(results, edit outputs[start..end])
+  }
+}
+
+// Here a vector holds one row's sums for eight inputs, and a slice's rows advance together in
+// eight vectors, so that no addition waits for the one before.
+simd fn multiply_batch<T: Entry>(
+  layout: Layout,
+  values: Packed<T>,
+  loads: [[T; lanes]],
+  edit results: [[T; lanes]],
+) {
+  for slice, range in layout.slices {
+    columns = layout.columns.steps[range.start..range.end]
+    weights = values.steps[range.start..range.end]
+    var sums: [[T; lanes]; lanes] = [[0; lanes]; lanes]
+    for k in 0..columns.size {
+      for lane in 0..lanes {
+        add_scaled(edit sums[lane], weights[k][lane], loads[columns[k][lane]])
+      }
+    }
+
+    rows = layout.rows_in(slice)
+    for lane in 0..lanes {
+      if lane < rows.size { results[rows[lane]] = sums[lane] }
+    }
+  }
+
+  for long in layout.long_rows {
+    columns = layout.columns.long[long.start..long.end]
+    weights = values.long[long.start..long.end]
+    var sums: [T; lanes] = [0; lanes]
+    for k in 0..columns.size { add_scaled(edit sums, weights[k], loads[columns[k]]) }
+    results[long.row] = sums
+  }
+}
+
+inline fn add_scaled<T: Entry>(edit sums: [T; lanes], weight: T, loads: [T; lanes]) {
+  for i in 0..lanes { sums[i] = sums[i].add_product(weight, loads[i]) }
 }

@@ -23,22 +23,31 @@ pub data Options {
   longest_sliced: Size? = none,
 }
 
-pub type Argument = values | input | output
+// `input` and `output` hold the vector's position in a call for many, and 0 in a call for one.
+pub type Argument = values | input(Size) | output(Size) | outputs
 
 // A list that was passed in doesn't have the size that the matrix calls for.
 pub data WrongSize { argument: Argument, expected: Size, found: Size }
 
 WrongSize is Shown {
   fn text(self) -> Text {
-    "the size of the {@argument} is {@found}, and should be {@expected}"
+    name = match @argument {
+      :values => "the list of values"
+      :input(at) => "input {at}"
+      :output(at) => "output {at}"
+      :outputs => "the list of outputs"
+    }
+
+    "{name} has a size of {@found}, and should have {@expected}"
   }
 }
 
-// A row of an integer product doesn't fit in an Int. This is the lowest such row.
-pub data Overflow { row: Size }
+// A row of an integer product doesn't fit in an Int. This is the lowest such row, for the first
+// input that has one.
+pub data Overflow { input: Size, row: Size }
 
 Overflow is Shown {
-  fn text(self) -> Text { "row {@row} of the product doesn't fit in 64 bits" }
+  fn text(self) -> Text { "row {@row} of product {@input} doesn't fit in 64 bits" }
 }
 
 // T is F64, F32 or Int.
@@ -96,10 +105,31 @@ pub fn Matrix.multiply(self, input: [T]) -> List<T> fails WrongSize | Overflow {
 
 // Like `multiply`, but overwrites `output` and allocates nothing. A failure leaves it as it was.
 pub fn Matrix.multiply_into(self, input: [T], edit output: [T]) fails WrongSize | Overflow {
-  check_size(:input, @column_count(), input.size)
-  check_size(:output, @row_count(), output.size)
-  if overflow.first_row(@layout, @values, @gain, input) is some(row) { fail Overflow { row } }
+  @check_product(0, input, output.size)
   products.multiply_one(@layout, @values, input, edit output)
+}
+
+// Returns the product with each input. From three inputs up, it's faster than calling `multiply`.
+pub fn Matrix.multiply_many(self, inputs: [List<T>]) -> List<List<T>> fails WrongSize | Overflow {
+  var outputs = List.filled_by(inputs.size, _ => List<T>.filled(@row_count(), 0))
+  @multiply_many_into(inputs, edit outputs)
+  outputs
+}
+
+// Like `multiply_many`, but overwrites `outputs`. A failure leaves all of them as they were.
+pub fn Matrix.multiply_many_into(self, inputs: [List<T>], edit outputs: [List<T>])
+    fails WrongSize | Overflow {
+  check_size(:outputs, inputs.size, outputs.size)
+  for at, input in inputs { @check_product(at, input, outputs[at].size) }
+  products.multiply_many(@layout, @values, inputs, edit outputs)
+}
+
+fn Matrix.check_product(self, at: Size, input: [T], output_size: Size) fails WrongSize | Overflow {
+  check_size(:input(at), @column_count(), input.size)
+  check_size(:output(at), @row_count(), output_size)
+  if overflow.first_row(@layout, @values, @gain, input) is some(row) {
+    fail Overflow { input: at, row }
+  }
 }
 
 fn check_size(argument: Argument, expected: Size, found: Size) fails WrongSize {

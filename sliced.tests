@@ -58,13 +58,13 @@ test "arrays that aren't a matrix are refused" {
 test "a vector of the wrong size is refused, and the output is left alone" {
   var output: List<F64> = [7.0, 7.0]
   expect small().multiply_into([1.0; 4], edit output) fails WrongSize {
-    argument: :input,
+    argument: :input(0),
     expected: 3,
     found: 4,
   }
 
   expect small().multiply_into([1.0; 3], edit output[..1]) fails WrongSize {
-    argument: :output,
+    argument: :output(0),
     expected: 2,
     found: 1,
   }
@@ -160,11 +160,11 @@ fn dot(values: [Int], input: [Int], longest_sliced: Size) -> Int {
 test "integers are exact right up to both ends of their range" {
   (low, high, longest) = (Int.min_value(), Int.max_value(), each(0, 9))
   expect dot([high - 1, 1], [1, 1], longest) == high
-  expect dot([high, 1], [1, 1], longest) fails Overflow { row: 0 }
+  expect dot([high, 1], [1, 1], longest) fails Overflow { input: 0, row: 0 }
   expect dot([low + 1, -1], [1, 1], longest) == low
-  expect dot([low, -1], [1, 1], longest) fails Overflow { row: 0 }
-  expect dot([-1], [low], longest) fails Overflow { row: 0 }
-  expect dot([1 << 31, 1 << 31], [1 << 31, 1 << 31], longest) fails Overflow { row: 0 }
+  expect dot([low, -1], [1, 1], longest) fails Overflow { input: 0, row: 0 }
+  expect dot([-1], [low], longest) fails Overflow { input: 0, row: 0 }
+  expect dot([1 << 31, 1 << 31], [1 << 31, 1 << 31], longest) fails Overflow { input: 0, row: 0 }
 }
 
 test "only the final sum has to fit, even if the partial ones pass 128 bits" {
@@ -176,13 +176,73 @@ test "only the final sum has to fit, even if the partial ones pass 128 bits" {
   ) == 7
 
   // This is 2^128, which is 0 in both 64 and 128 bits.
-  expect dot([low; 4], [low; 4], longest) fails Overflow { row: 0 }
+  expect dot([low; 4], [low; 4], longest) fails Overflow { input: 0, row: 0 }
 }
 
 test "overflow is judged by the refreshed values" {
   var matrix = Matrix<Int>.from_csr(1, [0, 1], [0], [1])
   matrix.refresh([1 << 62])
-  expect matrix.multiply([2]) fails Overflow { row: 0 }
+  expect matrix.multiply([2]) fails Overflow { input: 0, row: 0 }
   matrix.refresh([3])
   expect matrix.multiply([2]) == [6]
 }
+
+test "many float products each have the same bits as a plain matrix's" (seed: u8) {
+  given = any_matrix(seed, any_float)
+  inputs = List.filled_by(Sim.below(19), _ => List.filled_by(given.column_count, _ => any_float()))
+  var outputs = List.filled(inputs.size, List.filled(given.row_count(), 99.0))
+  packed(given, any_options()).multiply_many_into(inputs, edit outputs)
+  for at, input in inputs { expect bits(outputs[at]) == bits(given.product(input)) }
+}
+
+test "many integer products are each exact" (seed: u8) {
+  // These products need more bits than a float has.
+  given = any_matrix(seed, () => Sim.below(1 << 28) - (1 << 27))
+  inputs = List.filled_by(Sim.below(11), _ => {
+    List.filled_by(given.column_count, _ => Sim.below(1 << 29))
+  })
+
+  outputs = packed(given, any_options()).multiply_many(inputs)
+  expected = inputs.map(input => exact_product(given, input))
+  expect outputs.map(output => output.map(number => some(number))) == expected
+}
+
+test "with many inputs, padding is still harmless when all of them are infinite" {
+  infinity = F64.infinity()
+  matrix = Matrix<F64>.from_csr(2, [0, 2, 3, 3], [0, 1, 1], [1.0, 1.0, -2.0])
+  outputs = matrix.multiply_many(List.filled(each(3, 8, 19), List.filled(2, infinity)))
+  expect outputs.all(output => output == [infinity, -infinity, 0.0])
+}
+
+test "one bad vector among many is named, and no output changes" {
+  matrix = Matrix<Int>.from_csr(1, [0, 1, 2], [0, 0], [1, 2])
+  var inputs = List.filled(12, List.filled(1, 5)), outputs = List.filled(12, List.filled(2, 99))
+  expect matrix.multiply_many_into(inputs[..11], edit outputs) fails WrongSize {
+    argument: :outputs,
+    expected: 11,
+    found: 12,
+  }
+
+  inputs[11] = [1 << 62]
+  expect matrix.multiply_many_into(inputs, edit outputs) fails Overflow { input: 11, row: 1 }
+  inputs[10] = []
+  expect matrix.multiply_many_into(inputs, edit outputs) fails WrongSize {
+    argument: :input(10),
+    expected: 1,
+    found: 0,
+  }
+
+  outputs[9].push(99)
+  expect matrix.multiply_many_into(inputs, edit outputs) fails WrongSize {
+    argument: :output(9),
+    expected: 2,
+    found: 3,
+  }
+
+  expect outputs.all(output => output.all(number => number == 99))
+}
+
+expect "{WrongSize { argument: :input(3), expected: 5, found: 4 }}"
+  == "input 3 has a size of 4, and should have 5"
+
+expect "{Overflow { input: 2, row: 7 }}" == "row 7 of product 2 doesn't fit in 64 bits"

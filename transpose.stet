@@ -24,6 +24,53 @@ pub simd fn interleave_runs<T: Plain>(
   }
 }
 
+// Sets `steps[k][lane]` to `lists[lane][k]`. Lanes that have no list repeat the last one.
+pub simd fn interleave<T: Plain>(lists: [List<T>], edit steps: [[T; lanes]]) {
+  require 1 <= lists.size <= lanes
+
+  last = lists.size - 1
+  whole = steps.size - steps.size % lanes
+  for at in 0..whole by lanes {
+    edit target = steps[at..at + lanes]
+    var tile = [target[0]; lanes]
+    for lane in 0..lanes {
+      items = lists[min(lane, last)][at..at + lanes]
+      for k in 0..lanes { tile[lane][k] = items[k] }
+    }
+
+    turned = transposed(tile)
+    for k in 0..lanes { target[k] = turned[k] }
+  }
+
+  for k in whole..steps.size {
+    for lane in 0..lanes { steps[k][lane] = lists[min(lane, last)][k] }
+  }
+}
+
+// Sets `lists[lane][k]` to `steps[k][lane]`, for the lanes that have a list.
+pub simd fn deinterleave<T: Plain>(steps: [[T; lanes]], edit lists: [List<T>]) {
+  require lists.size <= lanes
+
+  whole = steps.size - steps.size % lanes
+  for at in 0..whole by lanes {
+    source = steps[at..at + lanes]
+    var tile = [source[0]; lanes]
+    for k in 0..lanes { tile[k] = source[k] }
+
+    turned = transposed(tile)
+    for lane in 0..lanes {
+      if lane < lists.size {
+        edit target = lists[lane][at..at + lanes]
+        for k in 0..lanes { target[k] = turned[lane][k] }
+      }
+    }
+  }
+
+  for k in whole..steps.size {
+    for lane, edit list in lists { list[k] = steps[k][lane] }
+  }
+}
+
 // Returns the eight items from position `at` of a run, with `filler` for those that it lacks.
 inline fn load_or_fill<T: Plain>(source: [T], run: Run, at: Size, filler: T) -> [T; lanes] {
   var items = [filler; lanes]

@@ -16,3 +16,17 @@ test "each lane gets its own run, and then the filler" (size: u8) {
     }
   }
 }
+
+test "lists are interleaved, and come back as they were" {
+  (count, size) = (each(1..=8), each(0, 7, 8, 19))
+  lists = List.filled_by(count, lane => List.filled_by(size, k => 100 * lane + k))
+  var steps = List.filled(size, [-1; lanes])
+  interleave(lists, edit steps)
+  for k, step in steps {
+    for lane in 0..count { expect step[lane] == 100 * lane + k }
+  }
+
+  var back = List.filled(count, List.filled(size, -1))
+  deinterleave(steps, edit back)
+  expect back == lists
+}

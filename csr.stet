@@ -1,7 +1,7 @@
 // Checks a matrix that comes in as compressed sparse rows (CSR).
 
-// Columns are stored in 32 bits, and one more number is needed to mark padding.
-pub const max_columns = 0xffff_ffff
+// Columns are stored in 32 bits.
+pub const max_columns = 1 << 32
 
 // Why some arrays aren't a matrix. `bad_row_start` and `bad_column` hold the position of the first
 // wrong item in `row_starts` or `columns`.
@@ -34,7 +34,7 @@ pub fn check(column_count: Int, row_starts: [Int], columns: [u32]) fails Malform
 }
 
 pub spec fn is_well_formed(column_count: Int, row_starts: [Int], columns: [u32]) -> Bool {
-  0 <= column_count < 1 << 32
+  0 <= column_count <= 1 << 32
     and row_starts.size > 0
     and row_starts[0] == 0
     and row_starts[row_starts.size - 1] == columns.size

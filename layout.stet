@@ -6,8 +6,9 @@
 import ./ordering { Row }
 import ./transpose { Run, interleave_runs, lanes }
 
-// A slice has the steps in `start..end`.
-pub data StepRange { start: Size, end: Size }
+// A slice has the steps in `start..end`. The first `full` of them have no padding. A lane that has
+// no row has a length of 0.
+pub data Shape { start: Size, end: Size, full: Size, lengths: [Int; lanes] }
 
 // A long row has the items in `start..end` of `Packed.long`.
 pub data LongRow { row: Size, start: Size, end: Size }
@@ -23,10 +24,10 @@ pub type Layout {
   // The row in each lane of each slice. The last slice may have lanes with no row.
   pub readonly sliced_rows: List<Size>,
   pub readonly farthest_move: Size,
-  pub readonly slices: List<StepRange>,
+  pub readonly slices: List<Shape>,
   pub readonly long_rows: List<LongRow>,
-  // Padding has the column `column_count`, so it never reads a number of the input. If it read
-  // one, and that was infinite, multiplying by the padding's 0 would make a NaN.
+  // Padding has column 0, which any matrix with an entry has, so it's safe to load. But that number
+  // mustn't be used: if it's infinite, multiplying it by the padding's 0 makes a NaN.
   pub readonly columns: Packed<u32>,
 }
 
@@ -60,12 +61,12 @@ pub fn Layout.new(
     longest_row,
     sliced_rows: order.map(row => short_rows[row.place]),
     farthest_move: ordering.farthest_move(order, 0),
-    slices: step_ranges(order),
+    slices: shapes(order),
     long_rows,
     columns: Packed { steps: [], long: [] },
   }
 
-  layout.columns = layout.pack(columns, u32(column_count))
+  layout.columns = layout.pack(columns, u32(0))
   layout
 }
 
@@ -80,8 +81,6 @@ pub fn default_longest_sliced(row_starts: [Int]) -> Size {
 pub fn Layout.row_count(self) -> Size { @row_starts.size - 1 }
 
 pub fn Layout.entry_count(self) -> Size { @row_starts[@row_count()] }
-
-pub fn Layout.row_length(self, row: Size) -> Size { entries_of(@row_starts, row).size }
 
 pub fn Layout.padding(self) -> Size {
   lanes * @columns.steps.size + @columns.long.size - @entry_count()
@@ -103,10 +102,10 @@ pub fn Layout.pack<T: Plain>(self, items: [T], filler: T) -> Packed<T> {
 
 // Like `pack`, but overwrites what an earlier call of it returned.
 pub fn Layout.repack<T: Plain>(self, items: [T], filler: T, edit packed: Packed<T>) {
-  for slice, range in @slices {
+  for slice, shape in @slices {
     var runs = [Run { start: 0, size: 0 }; lanes]
     for lane, row in @rows_in(slice) { runs[lane] = entries_of(@row_starts, row) }
-    interleave_runs(items, runs, filler, edit packed.steps[range.start..range.end])
+    interleave_runs(items, runs, filler, edit packed.steps[shape.start..shape.end])
   }
 
   for long in @long_rows {
@@ -115,16 +114,19 @@ pub fn Layout.repack<T: Plain>(self, items: [T], filler: T, edit packed: Packed<
   }
 }
 
-fn step_ranges(order: [Row]) -> List<StepRange> {
-  var ranges = List<StepRange>(), start: Size = 0
+fn shapes(order: [Row]) -> List<Shape> {
+  var slices = List<Shape>(), start: Size = 0
   for rows in order.chunks(lanes) {
-    var width: Size = 0
-    for row in rows { width = max(width, row.length) }
-    ranges.push(StepRange { start, end: start + width })
+    var lengths = [0; lanes]
+    for lane, row in rows { lengths[lane] = row.length }
+
+    var full = lengths[0], width = 0
+    for length in lengths { (full, width) = (min(full, length), max(width, length)) }
+    slices.push(Shape { start, end: start + width, full, lengths })
     start += width
   }
 
-  ranges
+  slices
 }
 
 fn entries_of(row_starts: [Int], row: Size) -> Run {

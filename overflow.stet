@@ -17,10 +17,10 @@ pub fn first_row<T: Entry>(layout: Layout, values: Packed<T>, gain: i128, input:
   if gain == 0 or largest_magnitude(input) <= Int.max_value() / gain { return none }
 
   var first: Size? = none
-  for slice, range in layout.slices {
+  for slice, shape in layout.slices {
     for lane, row in layout.rows_in(slice) {
       var sum = ExactSum {}
-      for k in range.start..range.start + layout.row_length(row) {
+      for k in shape.start..shape.start + shape.lengths[lane] {
         sum.add_entries(values.steps[k][lane], input[layout.columns.steps[k][lane]])
       }
 

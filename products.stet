@@ -11,14 +11,19 @@ pub simd fn multiply_one<T: Entry>(
   input: [T],
   edit output: [T],
 ) {
-  for slice, range in layout.slices {
-    columns = layout.columns.steps[range.start..range.end]
-    weights = values.steps[range.start..range.end]
+  for slice, shape in layout.slices {
+    columns = layout.columns.steps[shape.start..shape.end]
+    weights = values.steps[shape.start..shape.end]
     var sums: [T; lanes] = [0; lanes]
+    var lengths = shape.lengths
     for k in 0..columns.size {
-      // Only padding has a column outside the input.
+      // Padding is masked after the load, since a branch at each row's end would be mispredicted.
       var loads: [T; lanes] = [0; lanes]
-      for lane in 0..lanes { loads[lane] = input.get(columns[k][lane]) else 0 }
+      for lane in 0..lanes { loads[lane] = input[columns[k][lane]] }
+      for lane in 0..lanes {
+        loads[lane] = if k < lengths[lane] { loads[lane] } else { 0 }
+      }
+
       for lane in 0..lanes {
         sums[lane] = sums[lane].add_product(weights[k][lane], loads[lane])
       }
@@ -65,13 +70,20 @@ simd fn multiply_batch<T: Entry>(
   loads: [[T; lanes]],
   edit results: [[T; lanes]],
 ) {
-  for slice, range in layout.slices {
-    columns = layout.columns.steps[range.start..range.end]
-    weights = values.steps[range.start..range.end]
+  for slice, shape in layout.slices {
+    columns = layout.columns.steps[shape.start..shape.end]
+    weights = values.steps[shape.start..shape.end]
     var sums: [[T; lanes]; lanes] = [[0; lanes]; lanes]
-    for k in 0..columns.size {
+    for k in 0..shape.full {
       for lane in 0..lanes {
         add_scaled(edit sums[lane], weights[k][lane], loads[columns[k][lane]])
+      }
+    }
+
+    for k in shape.full..columns.size {
+      for lane in 0..lanes {
+        column = if k < shape.lengths[lane] { Int(columns[k][lane]) } else { layout.column_count }
+        add_scaled(edit sums[lane], weights[k][lane], loads[column])
       }
     }
 

@@ -41,8 +41,10 @@ pub simd fn multiply_one<T: Entry>(
   }
 }
 
-// Multiplies by many vectors, eight at a time. That reads the matrix once for all eight, and finds
-// their numbers for a column in one load.
+// Enough parts to keep the cores evenly busy, and few enough that each reuses its scratch lists.
+const most_parts = 16
+
+// Multiplies by many vectors, which are shared among the cores.
 pub fn multiply_many<T: Entry>(
   layout: Layout,
   values: Packed<T>,
@@ -51,6 +53,24 @@ pub fn multiply_many<T: Entry>(
 ) {
   require inputs.size == outputs.size
 
+  part_size = lanes * max(inputs.size.ceil_div(lanes * most_parts), 1)
+  outputs.parallel_chunks(part_size, (start, edit part) => {
+    if part.size == 1 {
+      multiply_one(layout, values, inputs[start], edit part[0])
+    } else {
+      multiply_in_batches(layout, values, inputs[start..start + part.size], edit part)
+    }
+  })
+}
+
+// Takes the inputs eight at a time. That reads the matrix once for all eight, and finds their
+// numbers for a column in one load.
+fn multiply_in_batches<T: Entry>(
+  layout: Layout,
+  values: Packed<T>,
+  inputs: [List<T>],
+  edit outputs: [List<T>],
+) {
   // Padding reads the extra item at the end, which stays 0.
   var loads = List<[T; lanes]>.filled(layout.column_count + 1, [0; lanes])
   var results = List<[T; lanes]>.filled(layout.row_count(), [0; lanes])

@@ -109,7 +109,7 @@ pub fn Matrix.multiply_into(self, input: [T], edit output: [T]) fails WrongSize 
   products.multiply_one(@layout, @values, input, edit output)
 }
 
-// Returns the product with each input. From three inputs up, it's faster than calling `multiply`.
+// Returns the product with each input. It takes them eight at a time, and uses several cores.
 pub fn Matrix.multiply_many(self, inputs: [List<T>]) -> List<List<T>> fails WrongSize | Overflow {
   var outputs = List.filled_by(inputs.size, _ => List<T>.filled(@row_count(), 0))
   @multiply_many_into(inputs, edit outputs)

@@ -246,3 +246,17 @@ expect "{WrongSize { argument: :input(3), expected: 5, found: 4 }}"
   == "input 3 has a size of 4, and should have 5"
 
 expect "{Overflow { input: 2, row: 7 }}" == "row 7 of product 2 doesn't fit in 64 bits"
+
+test "each output belongs to its own input, however the inputs are shared out" {
+  matrix = Matrix<Int>.from_csr(2, [0, 2, 3], [0, 1, 1], [1, 1000, -1])
+  count = each(0, 1, 9, 128, 129, 300)
+  inputs: List<List<Int>> = List.filled_by(count, at => [at, 2 * at].list())
+  expect matrix.multiply_many(inputs) == List.filled_by(count, at => [2001 * at, -2 * at].list())
+}
+
+test "many products, of a matrix with no rows or no columns" {
+  no_rows = Matrix<Int>.from_csr(1, [0], [], [])
+  expect no_rows.multiply_many([[1], [2]]) == [[], []]
+  no_columns = Matrix<Int>.from_csr(0, [0, 0], [], [])
+  expect no_columns.multiply_many([[], []]) == [[0], [0]]
+}

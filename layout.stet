@@ -40,6 +40,9 @@ pub fn Layout.new(
   max_move: Size,
   longest_sliced: Size,
 ) -> Layout {
+  claim result.farthest_move <= max_move
+  claim result.column_count == column_count and result.row_starts == row_starts
+
   var short_rows = List<Size>(), unsorted = List<Row>()
   var long_rows = List<LongRow>(), long_size: Size = 0, longest_row: Size = 0
   for row in 0..row_starts.size - 1 {

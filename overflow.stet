@@ -54,14 +54,22 @@ const int_count: i128 = 1 << 64
 // The number `wraps * 2^64 + wrapped`. A plain i128 could overflow after two products.
 type ExactSum { wraps: i128 = 0, wrapped: Int = 0 }
 
+spec fn ExactSum.value(self) -> Int { @wraps * (1 << 64) + @wrapped }
+
 fn ExactSum.add_entries<T: Entry>(edit self, a: T, b: T) {
   if a.as_integer() is some(x) and b.as_integer() is some(y) { @add_product(x, y) }
 }
 
 fn ExactSum.add_product(edit self, a: Int, b: Int) {
+  claim @value() == (old self).value() + a * b
+
   total = i128(a) * b + @wrapped
   @wrapped = Int.wrap(total)
   @wraps += (total - @wrapped) / int_count
 }
 
-fn ExactSum.fits(self) -> Bool { @wraps == 0 }
+fn ExactSum.fits(self) -> Bool {
+  claim result == (Int.min_value() <= @value() <= Int.max_value())
+
+  @wraps == 0
+}

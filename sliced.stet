@@ -63,6 +63,15 @@ pub fn Matrix.from_csr(
   values: [T],
   options: Options = Options {},
 ) -> Matrix<T> fails Malformed | WrongSize {
+  claim succeeds
+    == (csr.is_well_formed(column_count, row_starts, columns) and values.size == columns.size)
+  claim if succeeds { result.farthest_move() <= options.max_move }
+  claim if succeeds {
+    result.row_count() == row_starts.size - 1
+      and result.column_count() == column_count
+      and result.entry_count() == values.size
+  }
+
   csr.check(column_count, row_starts, columns)
   check_size(:values, columns.size, values.size)
 
@@ -73,6 +82,10 @@ pub fn Matrix.from_csr(
 
 // Replaces every value, and keeps the layout. `values` is in the order that `from_csr` was given.
 pub fn Matrix.refresh(edit self, values: [T]) fails WrongSize {
+  claim succeeds == (values.size == (old self).entry_count())
+  claim identical(@layout, old @layout)
+  claim if fails { identical(self, old self) }
+
   check_size(:values, @entry_count(), values.size)
   @layout.repack(values, 0, edit @values)
   @gain = overflow.gain(@layout, values)
@@ -105,6 +118,9 @@ pub fn Matrix.multiply(self, input: [T]) -> List<T> fails WrongSize | Overflow {
 
 // Like `multiply`, but overwrites `output` and allocates nothing. A failure leaves it as it was.
 pub fn Matrix.multiply_into(self, input: [T], edit output: [T]) fails WrongSize | Overflow {
+  claim if fails { identical(output, old output) }
+  claim never allocates
+
   @check_product(0, input, output.size)
   products.multiply_one(@layout, @values, input, edit output)
 }
@@ -119,6 +135,8 @@ pub fn Matrix.multiply_many(self, inputs: [List<T>]) -> List<List<T>> fails Wron
 // Like `multiply_many`, but overwrites `outputs`. A failure leaves all of them as they were.
 pub fn Matrix.multiply_many_into(self, inputs: [List<T>], edit outputs: [List<T>])
     fails WrongSize | Overflow {
+  claim if fails { identical(outputs, old outputs) }
+
   check_size(:outputs, inputs.size, outputs.size)
   for at, input in inputs { @check_product(at, input, outputs[at].size) }
   products.multiply_many(@layout, @values, inputs, edit outputs)

@@ -1,0 +1,11 @@
+#!/bin/sh
+# The other tests run vector code a lane at a time, on one thread. This runs the real instructions on
+# all the cores, with and without AVX-512. The sizes leave a partial slice and a partial batch.
+set -e
+folder=$(mktemp -d)
+trap 'rm -rf "$folder"' EXIT
+for flag in "" --no-avx512; do
+  stet build bench/main.stet $flag -o "$folder/bench"
+  "$folder/bench" 5003 2003
+  "$folder/bench" 300001 11
+done

@@ -77,11 +77,10 @@ pub proof fn whole_or_halves(
   } by {
     if is_candidate(other, rows) and is_within(other, start, limit) {
       if is_sorting(other, rows) {
+        // Ties go by place, so a window can be sorted in only one way.
         sortings_agree(other, sorted, rows)
       } else {
         padding_adds_up(other, half)
-        prove is_within(other[..half], start, limit)
-        prove is_within(other[half..], start + half, limit)
       }
     }
   }

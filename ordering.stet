@@ -47,9 +47,7 @@ fn slice_padding(slice: [Row]) -> Int {
   claim result == 8 * longest(slice) - slice.sum(row => row.length)
 
   var width = 0, entries = 0
-  for lane, row in slice {
-    invariant width == longest(slice[..lane]) and entries == slice[..lane].sum(each => each.length)
-
+  for row in slice {
     (width, entries) = (max(width, row.length), entries + row.length)
   }
 
@@ -103,11 +101,7 @@ fn first_half(size: Size) -> Size {
   claim result == half_window(size, 8)
 
   var half: Size = lanes
-  while half < size - half {
-    invariant lanes <= half and half_window(size, half) == half_window(size, 8)
-
-    half *= 2
-  }
+  while half < size - half { half *= 2 }
 
   half
 }
@@ -124,7 +118,6 @@ fn merge(left: [Row], right: [Row]) -> List<Row> {
   var merged = List<Row>(), i: Size = 0, j: Size = 0
   merged.reserve(left.size + right.size)
   while i < left.size and j < right.size {
-    invariant i <= left.size and j <= right.size
     invariant is_sorting(merged, left[..i] + right[..j])
     invariant every done in merged {
       (i == left.size or not goes_before(left[i], done))

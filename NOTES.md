@@ -2,7 +2,7 @@
 
 ## Open questions about the spec
 - **What is the "reordering limit"?** It's taken to be a distance: no row may end up more than `max_move` places from where it began. Long rows are set aside first, so they don't count as places.
-- **What are the "candidates"?** A candidate cuts the rows into windows, and sorts each window longest row first. A window has 8, 16, 32, … rows and starts at a multiple of its size. Each part of the matrix can have its own size of window. So "least padding" is among these, and not among all permutations.
+- **What are the "candidates"?** A candidate cuts the rows into windows, and sorts each window longest row first. A window has 8, 16, 32, … rows and starts at a multiple of its size. One of 8 rows is a single slice, so it is left unsorted. Each part of the matrix can have its own size of window. So "least padding" is among these, and not among all permutations.
 - **How long is "very long"?** By default, more than 8 times the mean length of the rows that have entries. The caller can give another length.
 - **What if an integer product doesn't fit in 64 bits?** The call fails and names the row. If the answer fits, it's given, even when a partial sum on the way to it wouldn't fit.
 

@@ -34,7 +34,7 @@ demo/main.stet is a longer example. Build it with `stet build demo/main.stet -o 
 | `row_count()`, `column_count()`, `entry_count()` | The matrix's sizes. |
 | `padding()`, `farthest_move()`, `sliced_rows()`, `long_rows()` | The layout that was chosen. |
 
-A call fails with `Malformed` if the arrays aren't a matrix, `WrongSize` if a list has the wrong size, or `Overflow` if a row of an integer product doesn't fit in an Int. Only a row's final sum has to fit. The check for that is quick, unless the largest value, the largest input and the longest row's length multiply to 2^63 or more. Then it adds up every row exactly, which takes several times as long as the product.
+A call fails with `Malformed` if the arrays aren't a matrix, `WrongSize` if a list has the wrong size, or `Overflow` if a row of an integer product doesn't fit in an Int. Only a row's final sum has to fit. The check for that is quick, unless the largest value, the largest input and the longest row's length multiply to 2^63 or more. Then it adds up every row exactly, which takes about 15 times as long as a single product.
 
 Each row is added up in the order that you gave, so floats have the same bits as a plain loop's. A 0 that you store is a real entry, and times an infinity it makes a NaN. Padding never does.
 

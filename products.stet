@@ -4,6 +4,10 @@ import ./entry { Entry }
 import ./layout { Layout, Packed }
 import ./transpose { deinterleave, interleave, lanes }
 
+// A large matrix is read from a distant cache or from memory, and the processor doesn't fetch far
+// enough ahead by itself. So the loops ask for the step that's this far on.
+const steps_ahead = 128
+
 // Multiplies by one vector, with a row in each lane.
 pub simd fn multiply_one<T: Entry>(
   layout: Layout,
@@ -17,6 +21,9 @@ pub simd fn multiply_one<T: Entry>(
     var sums: [T; lanes] = [0; lanes]
     var lengths = shape.lengths
     for k in 0..columns.size {
+      columns.prefetch(k + steps_ahead)
+      weights.prefetch(k + steps_ahead)
+
       // Padding is masked after the load, since a branch at each row's end would be mispredicted.
       var loads: [T; lanes] = [0; lanes]
       for lane in 0..lanes { loads[lane] = input[columns[k][lane]] }
@@ -95,6 +102,8 @@ simd fn multiply_batch<T: Entry>(
     weights = values.steps[shape.start..shape.end]
     var sums: [[T; lanes]; lanes] = [[0; lanes]; lanes]
     for k in 0..shape.full {
+      columns.prefetch(k + steps_ahead)
+      weights.prefetch(k + steps_ahead)
       for lane in 0..lanes {
         add_scaled(edit sums[lane], weights[k][lane], loads[columns[k][lane]])
       }

@@ -3,18 +3,13 @@
 // A *slice* is eight rows, each in its own *lane*. It's stored as a list of *steps*, where step k
 // has entry k of every row. A row that's shorter than the slice's longest is padded. A very long
 // row would make that costly, so it's kept whole, outside the slices.
+import parallel
+import ./bands { Band, Span }
 import ./ordering { Row }
-import ./transpose { Run, interleave_runs, lanes }
+import ./transpose { Run, lanes }
 
-// A slice has the steps in `start..end`. The first `full` of them have no padding. A lane that has
-// no row has a length of 0.
-pub data Shape { start: Size, end: Size, full: Size, lengths: [Int; lanes] }
-
-// A long row has the items in `start..end` of `Packed.long`.
+// A long row has the items in `start..end` of `long_columns`, and of `Values.long`.
 pub data LongRow { row: Size, start: Size, end: Size }
-
-// A column or a value for each entry, in the place that a layout gives it.
-pub data Packed<T: Plain> { steps: List<[T; lanes]>, long: List<T> }
 
 pub type Layout {
   pub readonly column_count: Size,
@@ -24,24 +19,26 @@ pub type Layout {
   // The row in each lane of each slice. The last slice may have lanes with no row.
   pub readonly sliced_rows: List<Size>,
   pub readonly farthest_move: Size,
-  pub readonly slices: List<Shape>,
+  pub readonly bands: List<Band>,
   pub readonly long_rows: List<LongRow>,
-  // Padding has column 0, which any matrix with an entry has, so it's safe to load. But that number
-  // mustn't be used: if it's infinite, multiplying it by the padding's 0 makes a NaN.
-  pub readonly columns: Packed<u32>,
+  pub readonly long_columns: List<u32>,
 }
 
+// A band this large is worth handing to a core, and its values still fit in that core's cache.
+pub const usual_band_steps = 4096
+
 // The arrays must have passed `csr.check`. Rows of more than `longest_sliced` entries stay
-// separate.
+// separate. A band ends as soon as it can once it has `band_steps` steps.
 pub fn Layout.new(
   column_count: Size,
   row_starts: [Int],
   columns: [u32],
   max_move: Size,
   longest_sliced: Size,
+  band_steps: Size,
 ) -> Layout {
-  claim result.farthest_move <= max_move
-  claim result.column_count == column_count and result.row_starts == row_starts
+  tested claim result.farthest_move <= max_move
+  tested claim result.column_count == column_count and result.row_starts == row_starts
 
   var short_rows = List<Size>(), unsorted = List<Row>()
   var long_rows = List<LongRow>(), long_size: Size = 0, longest_row: Size = 0
@@ -58,19 +55,50 @@ pub fn Layout.new(
   }
 
   order = ordering.arrange(unsorted, max_move)
-  var layout = Layout {
+  sliced_rows: List<Size> = order.map(row => short_rows[row.place])
+  bands = parallel.map(cut_into_bands(order, band_steps), places => {
+    rows = sliced_rows[places.start..places.end].map(row => entries_of(row_starts, row))
+    Band.new(places, rows, columns)
+  })
+
+  var long_columns = List<u32>()
+  long_columns.reserve_exact(long_size)
+  for long in long_rows {
+    long_columns.extend(columns[row_starts[long.row]..row_starts[long.row + 1]])
+  }
+
+  Layout {
     column_count,
     row_starts,
     longest_row,
-    sliced_rows: order.map(row => short_rows[row.place]),
+    sliced_rows,
     farthest_move: ordering.farthest_move(order, 0),
-    slices: shapes(order),
+    bands,
     long_rows,
-    columns: Packed { steps: [], long: [] },
+    long_columns,
+  }
+}
+
+// Returns the places of each band.
+fn cut_into_bands(order: [Row], band_steps: Size) -> List<Span> {
+  var bands = List<Span>(), start: Size = 0, steps = 0, reach = 0
+  for at in 0..order.size by lanes {
+    end = min(at + lanes, order.size)
+    var width = 1
+    for row in order[at..end] {
+      (width, reach) = (max(width, row.length), max(reach, row.place + 1))
+    }
+
+    steps += width
+
+    // If no row so far came from a later place, then none has gone to one either.
+    if reach == end and (steps >= band_steps or end == order.size) {
+      bands.push(Span { start, end })
+      (start, steps) = (end, 0)
+    }
   }
 
-  layout.columns = layout.pack(columns, u32(0))
-  layout
+  bands
 }
 
 // A row that's more than eight times the mean could fill a slice of ordinary rows by itself. Empty
@@ -86,51 +114,18 @@ pub fn Layout.row_count(self) -> Size { @row_starts.size - 1 }
 pub fn Layout.entry_count(self) -> Size { @row_starts[@row_count()] }
 
 pub fn Layout.padding(self) -> Size {
-  lanes * @columns.steps.size + @columns.long.size - @entry_count()
+  lanes * @bands.sum(band => Int(band.step_count())) + @long_columns.size - @entry_count()
 }
 
-// The rows of one slice, by lane.
-pub inline fn Layout.rows_in(self, slice: Size) -> [Size] { @sliced_rows.chunk_up_to(slice, lanes) }
+// The rows of one of a band's slices, by lane.
+pub inline fn Layout.rows_in(self, band: Band, slice: Size) -> [Size] {
+  from self
 
-// Lays out `items`, which has one item for each entry, in the caller's order.
-pub fn Layout.pack<T: Plain>(self, items: [T], filler: T) -> Packed<T> {
-  var packed = Packed {
-    steps: List.filled(@slices.last()?.end else 0, [filler; lanes]),
-    long: List.filled(@long_rows.last()?.end else 0, filler),
-  }
-
-  @repack(items, filler, edit packed)
-  packed
+  @sliced_rows[band.places.start..band.places.end].chunk_up_to(slice, lanes)
 }
 
-// Like `pack`, but overwrites what an earlier call of it returned.
-pub fn Layout.repack<T: Plain>(self, items: [T], filler: T, edit packed: Packed<T>) {
-  for slice, shape in @slices {
-    var runs = [Run { start: 0, size: 0 }; lanes]
-    for lane, row in @rows_in(slice) { runs[lane] = entries_of(@row_starts, row) }
-    interleave_runs(items, runs, filler, edit packed.steps[shape.start..shape.end])
-  }
-
-  for long in @long_rows {
-    run = entries_of(@row_starts, long.row)
-    packed.long[long.start..long.end].copy_from(items[run.start..run.start + run.size])
-  }
-}
-
-fn shapes(order: [Row]) -> List<Shape> {
-  var slices = List<Shape>(), start: Size = 0
-  for rows in order.chunks(lanes) {
-    var lengths = [0; lanes]
-    for lane, row in rows { lengths[lane] = row.length }
-
-    var full = lengths[0], width = 0
-    for length in lengths { (full, width) = (min(full, length), max(width, length)) }
-    slices.push(Shape { start, end: start + width, full, lengths })
-    start += width
-  }
-
-  slices
-}
+// Where a row's entries are in the caller's arrays.
+pub inline fn Layout.entries_of(self, row: Size) -> Run { entries_of(@row_starts, row) }
 
 fn entries_of(row_starts: [Int], row: Size) -> Run {
   Run { start: row_starts[row], size: row_starts[row + 1] - row_starts[row] }

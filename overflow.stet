@@ -4,7 +4,8 @@
 // do. So a product is checked before it's computed. A quick bound clears nearly every input, and
 // the rest have each row added up without wrapping.
 import ./entry { Entry }
-import ./layout { Layout, Packed }
+import ./layout { Layout }
+import ./values { Values }
 
 // No row's result is larger in magnitude than this times the input's largest number. It's 0 for
 // floats, which are never refused.
@@ -13,25 +14,27 @@ pub fn gain<T: Entry>(layout: Layout, values: [T]) -> i128 {
 }
 
 // Returns the lowest row whose result doesn't fit.
-pub fn first_row<T: Entry>(layout: Layout, values: Packed<T>, gain: i128, input: [T]) -> Size? {
+pub fn first_row<T: Entry>(layout: Layout, values: Values<T>, gain: i128, input: [T]) -> Size? {
   if gain == 0 or largest_magnitude(input) <= Int.max_value() / gain { return none }
 
   var first: Size? = none
-  for slice, shape in layout.slices {
-    for lane, row in layout.rows_in(slice) {
-      var sum = ExactSum {}
-      for k in shape.start..shape.start + shape.lengths[lane] {
-        sum.add_entries(values.steps[k][lane], input[layout.columns.steps[k][lane]])
-      }
+  for at, band in layout.bands {
+    for slice in 0..band.slices.size {
+      for lane, row in layout.rows_in(band, slice) {
+        var sum = ExactSum {}
+        values.each_entry(layout, at, slice, lane, (value, column) => {
+          sum.add_entries(value, input[column])
+        })
 
-      if not sum.fits() { first = min(first else row, row) }
+        if not sum.fits() { first = min(first else row, row) }
+      }
     }
   }
 
   for long in layout.long_rows {
     var sum = ExactSum {}
     for k in long.start..long.end {
-      sum.add_entries(values.long[k], input[layout.columns.long[k]])
+      sum.add_entries(values.long[k], input[layout.long_columns[k]])
     }
 
     if not sum.fits() { first = min(first else long.row, long.row) }

@@ -7,9 +7,10 @@ pub module
 
 import ./csr
 import ./entry { Entry }
-import ./layout { Layout, Packed, default_longest_sliced }
+import ./layout { Layout, default_longest_sliced, usual_band_steps }
 import ./overflow
 import ./products
+import ./values { Values }
 
 pub type Malformed = csr.Malformed
 
@@ -51,7 +52,7 @@ Overflow is Shown {
 }
 
 // T is F64, F32 or Int.
-pub type Matrix<T: Entry> { layout: Layout, values: Packed<T>, gain: i128 }
+pub type Matrix<T: Entry> { layout: Layout, values: Values<T>, gain: i128 }
 
 // Packs a matrix that's given as compressed sparse rows. Row r has the entries in
 // `row_starts[r]..row_starts[r + 1]` of `columns` and `values`. A row's columns may be in any
@@ -65,8 +66,8 @@ pub fn Matrix.from_csr(
 ) -> Matrix<T> fails Malformed | WrongSize {
   claim succeeds
     == (csr.is_well_formed(column_count, row_starts, columns) and values.size == columns.size)
-  claim if succeeds { result.farthest_move() <= options.max_move }
-  claim if succeeds {
+  tested claim if succeeds { result.farthest_move() <= options.max_move }
+  tested claim if succeeds {
     result.row_count() == row_starts.size - 1
       and result.column_count() == column_count
       and result.entry_count() == values.size
@@ -75,9 +76,22 @@ pub fn Matrix.from_csr(
   csr.check(column_count, row_starts, columns)
   check_size(:values, columns.size, values.size)
 
+  Matrix.pack(column_count, row_starts, columns, values, options, usual_band_steps)
+}
+
+// Tests pass a small `band_steps`, so that a small matrix has many bands.
+inline fn Matrix.pack(
+  column_count: Size,
+  row_starts: [Int],
+  columns: [u32],
+  values: [T],
+  options: Options,
+  band_steps: Size,
+) -> Matrix<T> {
   longest_sliced = options.longest_sliced else default_longest_sliced(row_starts)
-  layout = Layout.new(column_count, row_starts, columns, options.max_move, longest_sliced)
-  Matrix { values: layout.pack(values, 0), gain: overflow.gain(layout, values), layout }
+  layout =
+    Layout.new(column_count, row_starts, columns, options.max_move, longest_sliced, band_steps)
+  Matrix { values: Values.new(layout, values), gain: overflow.gain(layout, values), layout }
 }
 
 // Replaces every value, and keeps the layout. `values` is in the order that `from_csr` was given.
@@ -87,7 +101,7 @@ pub fn Matrix.refresh(edit self, values: [T]) fails WrongSize {
   claim if fails { identical(self, old self) }
 
   check_size(:values, @entry_count(), values.size)
-  @layout.repack(values, 0, edit @values)
+  @values.refresh(@layout, values)
   @gain = overflow.gain(@layout, values)
 }
 

@@ -8,8 +8,15 @@ fn any_options() -> Options {
   }
 }
 
+// The bands are of any size, down to a single slice.
 fn packed<T: Entry>(given: Plain<T>, options: Options) -> Matrix<T> {
-  Matrix.from_csr(given.column_count, given.row_starts, given.columns, given.values, options)
+  Plain { column_count, row_starts, columns, values } = given
+  band_steps = sim.one_of([0, 10, usual_band_steps])
+  if band_steps == usual_band_steps {
+    return Matrix.from_csr(column_count, row_starts, columns, values, options)
+  }
+
+  Matrix.pack(column_count, row_starts, columns, values, options, band_steps)
 }
 
 fn small() -> Matrix<F64> { Matrix.from_csr(3, [0, 2, 3], [0, 2, 1], [4.0, 1.0, 2.0]) }
@@ -259,4 +266,13 @@ test "many products, of a matrix with no rows or no columns" {
   expect no_rows.multiply_many([[1], [2]]) == [[], []]
   no_columns = Matrix<Int>.from_csr(0, [0, 0], [], [])
   expect no_columns.multiply_many([[], []]) == [[0], [0]]
+}
+
+test "a row may span more columns than 16 bits can count" {
+  last = each(65_540, 65_541, 65_542)
+  matrix = Matrix<Int>.from_csr(last + 1, [0, 2, 3], [u32(last), 6, 7], [1, 1_000_000, 2])
+  input = List.filled_by(last + 1, column => column)
+  expected: List<Int> = [6_000_000 + last, 14]
+  expect matrix.multiply(input) == expected
+  expect matrix.multiply_many(List.filled(3, input)) == List.filled(3, expected)
 }

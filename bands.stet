@@ -23,8 +23,21 @@ pub type Offsets = near(List<[u16; lanes]>) | far(List<[u32; lanes]>)
 
 const near_columns = 1 << 16
 
-// A slice has the steps in `start..end` of its band.
-pub data Shape { start: Size, end: Size }
+// A mesh with several unknowns at each node has rows whose columns come in *blocks* of neighbors.
+// Only the first column of a block is stored, and one load reads the input for all of it.
+pub table Block | size: Size {
+  six           | 6
+  four          | 4
+  three         | 3
+  two           | 2
+  one           | 1
+}
+
+// A slice has the steps in `start..end` of its band. It has an item of the band's offsets for each
+// block, from `first_offset` on. A row's last block may be short.
+pub data Shape { start: Size, end: Size, first_offset: Size, block: Block }
+
+inline fn Shape.block_count(self) -> Size { (@end - @start).ceil_div(@block.size) }
 
 pub data Band {
   // The band's part of `Layout.sliced_rows`.
@@ -36,16 +49,23 @@ pub data Band {
 }
 
 // `rows` says where the entries of the row at each of the places are in `columns`.
-pub fn Band.new(places: Span, rows: [Run], columns: [u32]) -> Band {
-  var slices = List<Shape>(), start: Size = 0
+pub fn Band.new(places: Span, rows: [Run], columns: [u32], column_count: Size) -> Band {
+  var slices = List<Shape>(), start: Size = 0, first_offset: Size = 0
+  slices.reserve_exact(rows.size.ceil_div(lanes))
   for slice in rows.chunks(lanes) {
     var width: Size = 0
     for row in slice { width = max(width, row.size) }
-    slices.push(Shape { start, end: start + width })
-    start += width
+    block = Block.all.first_where(block => {
+      block.size <= width and slice.all(row => has_blocks(row, block, columns, column_count))
+    })
+
+    shape = Shape { start, end: start + width, first_offset, block: block else :one }
+    slices.push(shape)
+    (start, first_offset) = (shape.end, first_offset + shape.block_count())
   }
 
-  span = columns_read(rows, columns)
+  var span = columns_read(rows, columns)
+  if slices.any(shape => shape.block != :one) { span.end = min(span.end + lanes - 1, column_count) }
   offsets: Offsets = if span.size() <= near_columns {
     :near(pack_offsets(slices, rows, columns, span.start, u16(0), offset => u16(offset)))
   } else {
@@ -59,10 +79,28 @@ pub fn Band.step_count(self) -> Size { @slices.last()?.end else 0 }
 
 // The column of entry k of the row in one lane of a slice.
 pub inline fn Band.column(self, shape: Shape, lane: Size, k: Size) -> Size {
-  @columns.start + match @offsets {
-    :near(offsets) => offsets[shape.start + k][lane].index()
-    :far(offsets) => offsets[shape.start + k][lane].index()
+  at = shape.first_offset + k / shape.block.size
+  offset = match @offsets {
+    :near(offsets) => offsets[at][lane].index()
+    :far(offsets) => offsets[at][lane].index()
   }
+
+  @columns.start + offset + k % shape.block.size
+}
+
+// A block's load is a whole vector, so that has to be inside the input.
+fn has_blocks(row: Run, block: Block, columns: [u32], column_count: Size) -> Bool {
+  if block == :one { return true }
+
+  for neighbors in columns[row.start..row.start + row.size].chunks(block.size) {
+    first = Int(neighbors[0])
+    if first + lanes > column_count { return false }
+    for k, column in neighbors {
+      if column != first + k { return false }
+    }
+  }
+
+  true
 }
 
 simd fn columns_read(rows: [Run], columns: [u32]) -> Span {
@@ -84,12 +122,13 @@ fn pack_offsets<I: Offset>(
   zero: I,
   narrow: fn(u32) -> I,
 ) -> List<[I; lanes]> {
-  var offsets = List.filled(slices.last()?.end else 0, [zero; lanes])
+  var offsets = List.filled(slices.sum(shape => Int(shape.block_count())), [zero; lanes])
   for slice, shape in slices {
-    edit steps = offsets[shape.start..shape.end]
+    edit blocks = offsets[shape.first_offset..]
+    size = shape.block.size
     for lane, row in rows.chunk_up_to(slice, lanes) {
-      for k, column in columns[row.start..row.start + row.size] {
-        steps[k][lane] = narrow(column - u32(first_column))
+      for k in 0..row.size.ceil_div(size) {
+        blocks[k][lane] = narrow(columns[row.start + k * size] - u32(first_column))
       }
     }
   }

@@ -58,7 +58,7 @@ pub fn Layout.new(
   sliced_rows: List<Size> = order.map(row => short_rows[row.place])
   bands = parallel.map(cut_into_bands(order, band_steps), places => {
     rows = sliced_rows[places.start..places.end].map(row => entries_of(row_starts, row))
-    Band.new(places, rows, columns)
+    Band.new(places, rows, columns, column_count)
   })
 
   var long_columns = List<u32>()

@@ -42,11 +42,35 @@ pub fn with_lengths<T: Owned>(lengths: [Int], column_count: Int, value: fn() -> 
   Plain { column_count, row_starts, columns, values }
 }
 
+// Rows whose columns come in blocks of neighbors. A row's last block may be short, and now and then
+// a column is out of line.
+fn with_blocks<T: Owned>(
+  lengths: [Int],
+  column_count: Int,
+  block: Int,
+  value: fn() -> T,
+) -> Plain<T> {
+  var given = with_lengths(lengths, column_count - block + 1, value)
+  for row in 0..lengths.size {
+    edit columns = given.columns[given.row_starts[row]..given.row_starts[row + 1]]
+    for k in 0..columns.size {
+      if Sim.below(200) > 0 { columns[k] = columns[k - k % block] + u32(k % block) }
+    }
+  }
+
+  Plain { ..given, column_count }
+}
+
 // Up to 49 rows. Most are short, some are empty, and a few are much longer than the rest.
 pub fn any_matrix<T: Owned>(seed: u8, value: fn() -> T) -> Plain<T> {
   usual = sim.one_of([2, 4, 12])
   lengths = List.filled_by(seed % 50, _ => Sim.below(if Sim.below(16) == 0 { 70 } else { usual }))
-  with_lengths(lengths, 1 + Sim.below(20), value)
+  if Sim.below(2) == 0 { return with_lengths(lengths, 1 + Sim.below(20), value) }
+
+  // The spare columns keep blocks away from the end of the input, or let them come near it.
+  block = 2 + Sim.below(7)
+  given = with_blocks(lengths, block + Sim.below(30), block, value)
+  Plain { ..given, column_count: given.column_count + sim.one_of([0, 1, 3, 7, 7, 7]) }
 }
 
 // Mostly numbers whose sums round differently in another order, and now and then a special one.

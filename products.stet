@@ -4,10 +4,10 @@
 // They don't mask the padding. Its value is 0, so it adds nothing to a sum, unless it meets an
 // input that's infinite or a NaN. Then the sum is a NaN, so any row that comes to a NaN is added up
 // again without its padding.
-import ./bands { Band, Offset }
+import ./bands { Offset }
 import ./entry { Entry }
 import ./layout { Layout }
-import ./transpose { deinterleave, interleave, lanes }
+import ./transpose { deinterleave, interleave, lanes, transposed }
 import ./values { Values }
 
 // A large matrix is read from a distant cache or from memory, and the processor doesn't fetch far
@@ -43,17 +43,14 @@ simd fn multiply_band<T: Entry, I: Offset>(
   band = layout.bands[band_number]
   nearby = input[band.columns.start..band.columns.end]
   for slice, shape in band.slices {
-    columns = offsets[shape.start..shape.end]
+    columns = offsets[shape.first_offset..]
     weights = values.bands[band_number][shape.start..shape.end]
-    var sums: [T; lanes] = [0; lanes]
-    for k in 0..columns.size {
-      columns.prefetch(k + steps_ahead)
-      weights.prefetch(k + steps_ahead)
-      var loads: [T; lanes] = [0; lanes]
-      for lane in 0..lanes { loads[lane] = nearby[columns[k][lane].index()] }
-      for lane in 0..lanes {
-        sums[lane] = sums[lane].add_product(weights[k][lane], loads[lane])
-      }
+    sums = match shape.block {
+      :six => block_sums<T, I, 6>(columns, weights, nearby)
+      :four => block_sums<T, I, 4>(columns, weights, nearby)
+      :three => block_sums<T, I, 3>(columns, weights, nearby)
+      :two => block_sums<T, I, 2>(columns, weights, nearby)
+      :one => scattered_sums(columns[..weights.size], weights, nearby)
     }
 
     for lane, row in layout.rows_in(band, slice) {
@@ -67,6 +64,72 @@ simd fn multiply_band<T: Entry, I: Offset>(
 
       output[row] = sum
     }
+  }
+}
+
+inline fn scattered_sums<T: Entry, I: Offset>(
+  columns: [[I; lanes]],
+  weights: [[T; lanes]],
+  input: [T],
+) -> [T; lanes] {
+  var sums: [T; lanes] = [0; lanes]
+  for k in 0..weights.size {
+    columns.prefetch(k + steps_ahead)
+    weights[k][..].prefetch(lanes * steps_ahead)
+    var loads: [T; lanes] = [0; lanes]
+    for lane in 0..lanes { loads[lane] = input[columns[k][lane].index()] }
+    add_step(edit sums, weights[k], loads)
+  }
+
+  sums
+}
+
+inline fn block_sums<T: Entry, I: Offset, size>(
+  columns: [[I; lanes]],
+  weights: [[T; lanes]],
+  input: [T],
+) -> [T; lanes] {
+  var sums: [T; lanes] = [0; lanes]
+  whole = weights.size / size
+  for block, firsts in columns[..whole] {
+    columns.prefetch(block + steps_ahead)
+    steps = weights.chunk(block, size)
+    loads = load_blocks(firsts, input)
+    for k in 0..size {
+      steps[k][..].prefetch(lanes * steps_ahead)
+      add_step(edit sums, steps[k], loads[k])
+    }
+  }
+
+  rest = weights[whole * size..]
+  if not rest.is_empty() {
+    loads = load_blocks(columns[whole], input)
+    for k in 0..size - 1 {
+      if k < rest.size {
+        rest[k][..].prefetch(lanes * steps_ahead)
+        add_step(edit sums, rest[k], loads[k])
+      }
+    }
+  }
+
+  sums
+}
+
+// Item k of the result has each lane's input for the column that's k after its first.
+inline fn load_blocks<T: Entry, I: Offset>(firsts: [I; lanes], input: [T]) -> [[T; lanes]; lanes] {
+  var tile: [[T; lanes]; lanes] = [[0; lanes]; lanes]
+  for lane in 0..lanes {
+    first = firsts[lane].index()
+    items = input[first..first + lanes]
+    for k in 0..lanes { tile[lane][k] = items[k] }
+  }
+
+  transposed(tile)
+}
+
+inline fn add_step<T: Entry>(edit sums: [T; lanes], weights: [T; lanes], loads: [T; lanes]) {
+  for lane in 0..lanes {
+    sums[lane] = sums[lane].add_product(weights[lane], loads[lane])
   }
 }
 
@@ -130,15 +193,15 @@ simd fn multiply_batch<T: Entry, I: Offset>(
   band = layout.bands[band_number]
   nearby = loads[band.columns.start..band.columns.end]
   for slice, shape in band.slices {
-    columns = offsets[shape.start..shape.end]
+    columns = offsets[shape.first_offset..]
     weights = values.bands[band_number][shape.start..shape.end]
     var sums: [[T; lanes]; lanes] = [[0; lanes]; lanes]
-    for k in 0..columns.size {
-      columns.prefetch(k + steps_ahead)
-      weights.prefetch(k + steps_ahead)
-      for lane in 0..lanes {
-        add_scaled(edit sums[lane], weights[k][lane], nearby[columns[k][lane].index()])
-      }
+    match shape.block {
+      :six => add_blocks<T, I, 6>(edit sums, columns, weights, nearby)
+      :four => add_blocks<T, I, 4>(edit sums, columns, weights, nearby)
+      :three => add_blocks<T, I, 3>(edit sums, columns, weights, nearby)
+      :two => add_blocks<T, I, 2>(edit sums, columns, weights, nearby)
+      :one => add_blocks<T, I, 1>(edit sums, columns, weights, nearby)
     }
 
     rows = layout.rows_in(band, slice)
@@ -153,6 +216,35 @@ simd fn multiply_batch<T: Entry, I: Offset>(
           add_scaled(edit results[row], value, loads[column])
         })
       }
+    }
+  }
+}
+
+inline fn add_blocks<T: Entry, I: Offset, size>(
+  edit sums: [[T; lanes]; lanes],
+  columns: [[I; lanes]],
+  weights: [[T; lanes]],
+  loads: [[T; lanes]],
+) {
+  whole = weights.size / size
+  for block, firsts in columns[..whole] {
+    columns.prefetch(block + steps_ahead)
+    steps = weights.chunk(block, size)
+    for k in 0..size { steps[k][..].prefetch(lanes * steps_ahead) }
+    for lane in 0..lanes {
+      first = firsts[lane].index()
+      if size == 1 {
+        add_scaled(edit sums[lane], steps[0][lane], loads[first])
+      } else {
+        neighbors = loads[first..first + size]
+        for k in 0..size { add_scaled(edit sums[lane], steps[k][lane], neighbors[k]) }
+      }
+    }
+  }
+
+  for k, step in weights[whole * size..] {
+    for lane in 0..lanes {
+      add_scaled(edit sums[lane], step[lane], loads[columns[whole][lane].index() + k])
     }
   }
 }

@@ -269,10 +269,14 @@ test "many products, of a matrix with no rows or no columns" {
 }
 
 test "a row may span more columns than 16 bits can count" {
-  last = each(65_540, 65_541, 65_542)
-  matrix = Matrix<Int>.from_csr(last + 1, [0, 2, 3], [u32(last), 6, 7], [1, 1_000_000, 2])
-  input = List.filled_by(last + 1, column => column)
-  expected: List<Int> = [6_000_000 + last, 14]
+  last = each(65_533, 65_540, 65_541, 65_542)
+  columns: List<u32> = [u32(last - 1), u32(last), 6, 7]
+
+  // With spare columns at the end, these are blocks of two.
+  column_count = last + each(1, 9)
+  matrix = Matrix<Int>.from_csr(column_count, [0, 3, 4], columns, [1, -2, 1_000_000, 2])
+  input = List.filled_by(column_count, column => column)
+  expected: List<Int> = [6_000_000 - last - 1, 14]
   expect matrix.multiply(input) == expected
   expect matrix.multiply_many(List.filled(3, input)) == List.filled(3, expected)
 }

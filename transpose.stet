@@ -96,7 +96,7 @@ fn load_near_end<T: Plain>(source: [T], start: Int, count: Int, filler: T) -> [T
 }
 
 // The compiler turns this into vector shuffles.
-inline fn transposed<T: Plain>(tile: [[T; lanes]; lanes]) -> [[T; lanes]; lanes] {
+pub inline fn transposed<T: Plain>(tile: [[T; lanes]; lanes]) -> [[T; lanes]; lanes] {
   var turned = tile
   for i in 0..lanes {
     for j in 0..lanes { turned[i][j] = tile[j][i] }

@@ -19,7 +19,13 @@ pub u32 is Offset {
 
 // A product takes about as long as reading the matrix does, so offsets have 16 bits where they can.
 // Padding has an offset of 0.
-pub type Offsets = near(List<[u16; lanes]>) | far(List<[u32; lanes]>)
+pub type Offsets = near(Table<u16>) | far(Table<u32>)
+
+// The rule is tested once, as a band is packed, so that a product needn't test each offset.
+pub data Table<I: Offset> { column_count: Size, items: List<[I; lanes]> }
+  where every at in 0..items.size {
+    every lane in 0..lanes { items[at][lane].index() < column_count }
+  }
 
 const near_columns = 1 << 16
 
@@ -67,9 +73,9 @@ pub fn Band.new(places: Span, rows: [Run], columns: [u32], column_count: Size) -
   var span = columns_read(rows, columns)
   if slices.any(shape => shape.block != :one) { span.end = min(span.end + lanes - 1, column_count) }
   offsets: Offsets = if span.size() <= near_columns {
-    :near(pack_offsets(slices, rows, columns, span.start, u16(0), offset => u16(offset)))
+    :near(pack_offsets(slices, rows, columns, span, u16(0), offset => u16(offset)))
   } else {
-    :far(pack_offsets(slices, rows, columns, span.start, u32(0), offset => offset))
+    :far(pack_offsets(slices, rows, columns, span, u32(0), offset => offset))
   }
 
   Band { places, columns: span, slices, offsets }
@@ -81,8 +87,8 @@ pub fn Band.step_count(self) -> Size { @slices.last()?.end else 0 }
 pub inline fn Band.column(self, shape: Shape, lane: Size, k: Size) -> Size {
   at = shape.first_offset + k / shape.block.size
   offset = match @offsets {
-    :near(offsets) => offsets[at][lane].index()
-    :far(offsets) => offsets[at][lane].index()
+    :near(offsets) => offsets.items[at][lane].index()
+    :far(offsets) => offsets.items[at][lane].index()
   }
 
   @columns.start + offset + k % shape.block.size
@@ -118,20 +124,20 @@ fn pack_offsets<I: Offset>(
   slices: [Shape],
   rows: [Run],
   columns: [u32],
-  first_column: Size,
+  span: Span,
   zero: I,
   narrow: fn(u32) -> I,
-) -> List<[I; lanes]> {
+) -> Table<I> {
   var offsets = List.filled(slices.sum(shape => Int(shape.block_count())), [zero; lanes])
   for slice, shape in slices {
     edit blocks = offsets[shape.first_offset..]
     size = shape.block.size
     for lane, row in rows.chunk_up_to(slice, lanes) {
       for k in 0..row.size.ceil_div(size) {
-        blocks[k][lane] = narrow(columns[row.start + k * size] - u32(first_column))
+        blocks[k][lane] = narrow(columns[row.start + k * size] - u32(span.start))
       }
     }
   }
 
-  offsets
+  Table { column_count: span.size(), items: offsets }
 }

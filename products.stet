@@ -4,7 +4,7 @@
 // They don't mask the padding. Its value is 0, so it adds nothing to a sum, unless it meets an
 // input that's infinite or a NaN. Then the sum is a NaN, so any row that comes to a NaN is added up
 // again without its padding.
-import ./bands { Offset }
+import ./bands { Offset, Table }
 import ./entry { Entry }
 import ./layout { Layout }
 import ./transpose { deinterleave, interleave, lanes, transposed }
@@ -13,6 +13,11 @@ import ./values { Values }
 // A large matrix is read from a distant cache or from memory, and the processor doesn't fetch far
 // enough ahead by itself. So the loops ask for the step that's this far on.
 const steps_ahead = 128
+
+// Asking by way of one number takes one instruction, and asking for a whole step would take two.
+inline fn prefetch_after<W>(step: [W]) { step.prefetch(lanes * steps_ahead) }
+
+const half = lanes / 2
 
 pub fn multiply_one<T: Entry>(layout: Layout, values: Values<T>, input: [T], edit output: [T]) {
   for at, band in layout.bands {
@@ -36,14 +41,14 @@ simd fn multiply_band<T: Entry, I: Offset>(
   layout: Layout,
   values: Values<T>,
   band_number: Size,
-  offsets: [[I; lanes]],
+  offsets: Table<I>,
   input: [T],
   edit output: [T],
 ) {
   band = layout.bands[band_number]
-  nearby = input[band.columns.start..band.columns.end]
+  nearby = input[band.columns.start..][..offsets.column_count]
   for slice, shape in band.slices {
-    columns = offsets[shape.first_offset..]
+    columns = offsets.items[shape.first_offset..]
     weights = values.bands[band_number][shape.start..shape.end]
     sums = match shape.block {
       :six => block_sums<T, I, 6>(columns, weights, nearby)
@@ -67,18 +72,29 @@ simd fn multiply_band<T: Entry, I: Offset>(
   }
 }
 
+// Each half of the lanes is a vector of its own, since it costs more to fill a wider one an item at
+// a time.
 inline fn scattered_sums<T: Entry, I: Offset>(
   columns: [[I; lanes]],
   weights: [[T; lanes]],
   input: [T],
 ) -> [T; lanes] {
-  var sums: [T; lanes] = [0; lanes]
+  var halves: [[T; half]; 2] = [[0; half]; 2]
   for k in 0..weights.size {
     columns.prefetch(k + steps_ahead)
-    weights[k][..].prefetch(lanes * steps_ahead)
-    var loads: [T; lanes] = [0; lanes]
-    for lane in 0..lanes { loads[lane] = input[columns[k][lane].index()] }
-    add_step(edit sums, weights[k], loads)
+    prefetch_after(weights[k])
+    for side in 0..2 {
+      var loads: [T; half] = [0; half]
+      for i in 0..half { loads[i] = input[columns[k][half * side + i].index()] }
+      for i in 0..half {
+        halves[side][i] = halves[side][i].add_product(weights[k][half * side + i], loads[i])
+      }
+    }
+  }
+
+  var sums: [T; lanes] = [0; lanes]
+  for side in 0..2 {
+    for i in 0..half { sums[half * side + i] = halves[side][i] }
   }
 
   sums
@@ -96,7 +112,7 @@ inline fn block_sums<T: Entry, I: Offset, size>(
     steps = weights.chunk(block, size)
     loads = load_blocks(firsts, input)
     for k in 0..size {
-      steps[k][..].prefetch(lanes * steps_ahead)
+      prefetch_after(steps[k])
       add_step(edit sums, steps[k], loads[k])
     }
   }
@@ -106,7 +122,7 @@ inline fn block_sums<T: Entry, I: Offset, size>(
     loads = load_blocks(columns[whole], input)
     for k in 0..size - 1 {
       if k < rest.size {
-        rest[k][..].prefetch(lanes * steps_ahead)
+        prefetch_after(rest[k])
         add_step(edit sums, rest[k], loads[k])
       }
     }
@@ -186,14 +202,14 @@ simd fn multiply_batch<T: Entry, I: Offset>(
   layout: Layout,
   values: Values<T>,
   band_number: Size,
-  offsets: [[I; lanes]],
+  offsets: Table<I>,
   loads: [[T; lanes]],
   edit results: [[T; lanes]],
 ) {
   band = layout.bands[band_number]
-  nearby = loads[band.columns.start..band.columns.end]
+  nearby = loads[band.columns.start..][..offsets.column_count]
   for slice, shape in band.slices {
-    columns = offsets[shape.first_offset..]
+    columns = offsets.items[shape.first_offset..]
     weights = values.bands[band_number][shape.start..shape.end]
     var sums: [[T; lanes]; lanes] = [[0; lanes]; lanes]
     match shape.block {
@@ -230,7 +246,7 @@ inline fn add_blocks<T: Entry, I: Offset, size>(
   for block, firsts in columns[..whole] {
     columns.prefetch(block + steps_ahead)
     steps = weights.chunk(block, size)
-    for k in 0..size { steps[k][..].prefetch(lanes * steps_ahead) }
+    for k in 0..size { prefetch_after(steps[k]) }
     for lane in 0..lanes {
       first = firsts[lane].index()
       if size == 1 {

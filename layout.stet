@@ -20,6 +20,8 @@ pub type Layout {
   pub readonly sliced_rows: List<Size>,
   pub readonly farthest_move: Size,
   pub readonly bands: List<Band>,
+  // Band k's rows are all in `row_bounds[k]..row_bounds[k + 1]`, which may have long rows too.
+  pub readonly row_bounds: List<Int>,
   pub readonly long_rows: List<LongRow>,
   pub readonly long_columns: List<u32>,
 }
@@ -61,6 +63,9 @@ pub fn Layout.new(
     Band.new(places, rows, columns, column_count)
   })
 
+  var row_bounds: List<Int> = bands.map(band => short_rows[band.places.start])
+  row_bounds.push(row_starts.size - 1)
+
   var long_columns = List<u32>()
   long_columns.reserve_exact(long_size)
   for long in long_rows {
@@ -74,6 +79,7 @@ pub fn Layout.new(
     sliced_rows,
     farthest_move: ordering.farthest_move(order, 0),
     bands,
+    row_bounds,
     long_rows,
     long_columns,
   }

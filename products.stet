@@ -4,9 +4,10 @@
 // They don't mask the padding. Its value is 0, so it adds nothing to a sum, unless it meets an
 // input that's infinite or a NaN. Then the sum is a NaN, so any row that comes to a NaN is added up
 // again without its padding.
+import parallel
 import ./bands { Offset, Table }
 import ./entry { Entry }
-import ./layout { Layout }
+import ./layout { Layout, LongRow }
 import ./transpose { deinterleave, interleave, lanes, transposed }
 import ./values { Values }
 
@@ -19,20 +20,62 @@ inline fn prefetch_after<W>(step: [W]) { step.prefetch(lanes * steps_ahead) }
 
 const half = lanes / 2
 
+// Stays on the caller's core, because a parallel loop may allocate.
 pub fn multiply_one<T: Entry>(layout: Layout, values: Values<T>, input: [T], edit output: [T]) {
-  for at, band in layout.bands {
-    match band.offsets {
-      :near(offsets) => multiply_band(layout, values, at, offsets, input, edit output)
-      :far(offsets) => multiply_band(layout, values, at, offsets, input, edit output)
-    }
+  for at in 0..layout.bands.size {
+    edit part = output[layout.row_bounds[at]..layout.row_bounds[at + 1]]
+    multiply_part(layout, values, at, input, edit part)
   }
 
-  for long in layout.long_rows {
-    columns = layout.long_columns[long.start..long.end]
-    weights = values.long[long.start..long.end]
-    var sum: T = 0
-    for k in 0..columns.size { sum = sum.add_product(weights[k], input[columns[k]]) }
-    output[long.row] = sum
+  for long in layout.long_rows { output[long.row] = long_sum(layout, values, long, input) }
+}
+
+pub fn multiply_one_on_all_cores<T: Entry>(
+  layout: Layout,
+  values: Values<T>,
+  input: [T],
+  edit output: [T],
+) {
+  if layout.bands.size + layout.long_rows.size <= 1 {
+    return multiply_one(layout, values, input, edit output)
+  }
+
+  parallel.parts(edit output, layout.row_bounds, (at, edit part) => {
+    multiply_part(layout, values, at, input, edit part)
+  })
+
+  sums = parallel.map(layout.long_rows, long => long_sum(layout, values, long, input))
+  for at, long in layout.long_rows { output[long.row] = sums[at] }
+}
+
+// A long row reads all over the input, so its loop asks for what it will need this many entries on.
+const entries_ahead = 128
+
+fn long_sum<T: Entry>(layout: Layout, values: Values<T>, long: LongRow, input: [T]) -> T {
+  columns = layout.long_columns[long.start..long.end]
+  weights = values.long[long.start..long.end]
+  var sum: T = 0
+  for k in 0..columns.size {
+    columns.prefetch(k + 4 * entries_ahead)
+    weights.prefetch(k + 4 * entries_ahead)
+    if k + entries_ahead < columns.size { input.prefetch(columns[k + entries_ahead]) }
+    sum = sum.add_product(weights[k], input[columns[k]])
+  }
+
+  sum
+}
+
+// `output` is the band's own part.
+fn multiply_part<T: Entry>(
+  layout: Layout,
+  values: Values<T>,
+  band_number: Size,
+  input: [T],
+  edit output: [T],
+) {
+  match layout.bands[band_number].offsets {
+    :near(offsets) => multiply_band(layout, values, band_number, offsets, input, edit output)
+    :far(offsets) => multiply_band(layout, values, band_number, offsets, input, edit output)
   }
 }
 
@@ -47,6 +90,7 @@ simd fn multiply_band<T: Entry, I: Offset>(
 ) {
   band = layout.bands[band_number]
   nearby = input[band.columns.start..][..offsets.column_count]
+  first_row = layout.row_bounds[band_number]
   for slice, shape in band.slices {
     columns = offsets.items[shape.first_offset..]
     weights = values.bands[band_number][shape.start..shape.end]
@@ -67,7 +111,7 @@ simd fn multiply_band<T: Entry, I: Offset>(
         })
       }
 
-      output[row] = sum
+      output[row - first_row] = sum
     }
   }
 }
@@ -164,7 +208,7 @@ pub fn multiply_many<T: Entry>(
   part_size = lanes * max(inputs.size.ceil_div(lanes * most_parts), 1)
   outputs.parallel_chunks(part_size, (start, edit part) => {
     if part.size == 1 {
-      multiply_one(layout, values, inputs[start], edit part[0])
+      multiply_one_on_all_cores(layout, values, inputs[start], edit part[0])
     } else {
       multiply_in_batches(layout, values, inputs[start..start + part.size], edit part)
     }

@@ -123,14 +123,17 @@ pub fn Matrix.sliced_rows(self) -> [Size] { @layout.sliced_rows }
 // The rows that were too long for a slice, in their original order.
 pub fn Matrix.long_rows(self) -> List<Size> { @layout.long_rows.map(long => long.row) }
 
-// Returns the matrix times `input`, with a number for each row, in the original order.
+// Returns the matrix times `input`, with a number for each row, in the original order. It uses
+// several cores.
 pub fn Matrix.multiply(self, input: [T]) -> List<T> fails WrongSize | Overflow {
+  @check_product(0, input, @row_count())
   var output = List<T>.filled(@row_count(), 0)
-  @multiply_into(input, edit output)
+  products.multiply_one_on_all_cores(@layout, @values, input, edit output)
   output
 }
 
-// Like `multiply`, but overwrites `output` and allocates nothing. A failure leaves it as it was.
+// Like `multiply`, but overwrites `output` and allocates nothing, which keeps it to one core. A
+// failure leaves `output` as it was.
 pub fn Matrix.multiply_into(self, input: [T], edit output: [T]) fails WrongSize | Overflow {
   claim if fails { identical(output, old output) }
   claim never allocates

@@ -36,8 +36,10 @@ test "F64 products have the same bits as a plain matrix's" (seed: u8) {
   given = any_matrix(seed, any_float)
   input = List.filled_by(given.column_count, _ => any_float())
   var output = List.filled(given.row_count(), 99.0)
-  packed(given, any_options()).multiply_into(input, edit output)
+  matrix = packed(given, any_options())
+  matrix.multiply_into(input, edit output)
   expect bits(output) == bits(given.product(input))
+  expect bits(matrix.multiply(input)) == bits(output)
 }
 
 test "F32 products have the same bits as a plain matrix's" (seed: u8) {

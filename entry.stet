@@ -1,27 +1,75 @@
 // The kinds of number that a matrix can hold.
 
-// Only this package can add a kind, because padding relies on `sum.add_product(0, 0)` being `sum`.
-// For floats that's so of every sum but -0, and a sum that starts at +0 never becomes -0.
+// Only this package can add a kind, because padding relies on `sum.add_product(0, x)` being `sum`
+// or a NaN. For floats that's so of every sum but -0, and a sum that starts at +0 never becomes -0.
 pub trait Entry: Addable {
+  const is_integer: Bool
+
   // Returns `self + a * b`. An integer wraps, so overflow.stet has to clear the product first.
   add_product(self, a: Self, b: Self) -> Self uses nothing
 
-  // Returns none for a float.
-  as_integer(self) -> Int? uses nothing
+  // These two are only called for integers.
+  as_integer(self) -> Int uses nothing
+  from_small(small: i32) -> Self uses nothing
 }
 
 pub Int is Entry {
+  is_integer = true
   inline fn add_product(self, a: Int, b: Int) -> Int { self +% a *% b }
-  inline fn as_integer(self) -> Int? { self }
+  inline fn as_integer(self) -> Int { self }
+  inline fn from_small(small: i32) -> Int { small }
 }
 
 // These round twice, as a plain loop does. A fused multiply-add would change the last bits.
 pub F64 is Entry {
+  is_integer = false
   inline fn add_product(self, a: F64, b: F64) -> F64 { self + a * b }
-  inline fn as_integer(self) -> Int? { none }
+  inline fn as_integer(self) -> Int { panic("a float isn't an integer") }
+  inline fn from_small(_small: i32) -> F64 { panic("floats are kept whole") }
 }
 
 pub F32 is Entry {
+  is_integer = false
   inline fn add_product(self, a: F32, b: F32) -> F32 { self + a * b }
-  inline fn as_integer(self) -> Int? { none }
+  inline fn as_integer(self) -> Int { panic("a float isn't an integer") }
+  inline fn from_small(_small: i32) -> F32 { panic("floats are kept whole") }
+}
+
+// An integer is *small* if its magnitude is at most this, so that it fits in an i32.
+pub const largest_small: i128 = (1 << 31) - 1
+
+// Returns 0 for floats, which never overflow.
+pub simd fn largest_magnitude<T: Entry>(items: [T]) -> i128 {
+  if not T.is_integer { return 0 }
+
+  var lows = [0; 8], highs = [0; 8]
+  for at in 0..items.size / 8 {
+    items.prefetch(8 * at + 1024)
+    eight = items.chunk(at, 8)
+    for k in 0..8 {
+      lows[k] = min(lows[k], eight[k].as_integer())
+      highs[k] = max(highs[k], eight[k].as_integer())
+    }
+  }
+
+  var low = 0, high = 0
+  for k in 0..8 { (low, high) = (min(low, lows[k]), max(high, highs[k])) }
+  for item in items.last_items(items.size % 8) {
+    (low, high) = (min(low, item.as_integer()), max(high, item.as_integer()))
+  }
+
+  max(-i128(low), i128(high))
+}
+
+// The ways to add `value * input` to a sum. A processor multiplies two small integers three times
+// as fast as it does any others.
+pub inline fn add_whole<T: Entry>(sum: T, value: T, input: T) -> T { sum.add_product(value, input) }
+
+pub inline fn add_small<T: Entry>(sum: T, value: i32, input: T) -> T {
+  sum.add_product(T.from_small(value), input)
+}
+
+// The input must be small too, so the `wrap` changes nothing.
+pub inline fn add_both_small<T: Entry>(sum: T, value: i32, input: T) -> T {
+  add_small(sum, value, T.from_small(i32.wrap(input.as_integer())))
 }

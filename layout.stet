@@ -133,6 +133,14 @@ pub inline fn Layout.rows_in(self, band: Band, slice: Size) -> [Size] {
 // Where a row's entries are in the caller's arrays.
 pub inline fn Layout.entries_of(self, row: Size) -> Run { entries_of(@row_starts, row) }
 
+// Where the entries of a band's rows are in the caller's arrays, with any long rows among them.
+pub fn Layout.entries_of_band(self, band_number: Size) -> Span {
+  Span {
+    start: @row_starts[@row_bounds[band_number]],
+    end: @row_starts[@row_bounds[band_number + 1]],
+  }
+}
+
 fn entries_of(row_starts: [Int], row: Size) -> Run {
   Run { start: row_starts[row], size: row_starts[row + 1] - row_starts[row] }
 }

@@ -7,15 +7,17 @@ import ./entry { Entry }
 import ./layout { Layout }
 import ./values { Values }
 
-// No row's result is larger in magnitude than this times the input's largest number. It's 0 for
-// floats, which are never refused.
-pub fn gain<T: Entry>(layout: Layout, values: [T]) -> i128 {
-  largest_magnitude(values) * layout.longest_row
-}
-
-// Returns the lowest row whose result doesn't fit.
-pub fn first_row<T: Entry>(layout: Layout, values: Values<T>, gain: i128, input: [T]) -> Size? {
-  if gain == 0 or largest_magnitude(input) <= Int.max_value() / gain { return none }
+// Returns the lowest row whose result doesn't fit. `largest_input` is the input's largest
+// magnitude.
+pub fn first_row<T: Entry>(
+  layout: Layout,
+  values: Values<T>,
+  input: [T],
+  largest_input: i128,
+) -> Size? {
+  // No row's result is larger in magnitude than this times `largest_input`.
+  gain = values.largest * layout.longest_row
+  if not T.is_integer or gain == 0 or largest_input <= Int.max_value() / gain { return none }
 
   var first: Size? = none
   for at, band in layout.bands {
@@ -23,7 +25,7 @@ pub fn first_row<T: Entry>(layout: Layout, values: Values<T>, gain: i128, input:
       for lane, row in layout.rows_in(band, slice) {
         var sum = ExactSum {}
         values.each_entry(layout, at, slice, lane, (value, column) => {
-          sum.add_entries(value, input[column])
+          sum.add_product(value.as_integer(), input[column].as_integer())
         })
 
         if not sum.fits() { first = min(first else row, row) }
@@ -34,7 +36,7 @@ pub fn first_row<T: Entry>(layout: Layout, values: Values<T>, gain: i128, input:
   for long in layout.long_rows {
     var sum = ExactSum {}
     for k in long.start..long.end {
-      sum.add_entries(values.long[k], input[layout.long_columns[k]])
+      sum.add_product(values.long[k].as_integer(), input[layout.long_columns[k]].as_integer())
     }
 
     if not sum.fits() { first = min(first else long.row, long.row) }
@@ -43,25 +45,12 @@ pub fn first_row<T: Entry>(layout: Layout, values: Values<T>, gain: i128, input:
   first
 }
 
-simd fn largest_magnitude<T: Entry>(items: [T]) -> i128 {
-  var low = 0, high = 0
-  for item in items {
-    if item.as_integer() is some(n) { (low, high) = (min(low, n), max(high, n)) }
-  }
-
-  max(-i128(low), i128(high))
-}
-
 const int_count: i128 = 1 << 64
 
 // The number `wraps * 2^64 + wrapped`. A plain i128 could overflow after two products.
 type ExactSum { wraps: i128 = 0, wrapped: Int = 0 }
 
 spec fn ExactSum.value(self) -> Int { @wraps * (1 << 64) + @wrapped }
-
-fn ExactSum.add_entries<T: Entry>(edit self, a: T, b: T) {
-  if a.as_integer() is some(x) and b.as_integer() is some(y) { @add_product(x, y) }
-}
 
 fn ExactSum.add_product(edit self, a: Int, b: Int) {
   claim @value() == (old self).value() + a * b

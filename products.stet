@@ -6,7 +6,7 @@
 // again without its padding.
 import parallel
 import ./bands { Offset, Table }
-import ./entry { Entry }
+import ./entry { Entry, add_both_small, add_small, add_whole }
 import ./layout { Layout, LongRow }
 import ./transpose { deinterleave, interleave, lanes, transposed }
 import ./values { Values }
@@ -20,11 +20,18 @@ inline fn prefetch_after<W>(step: [W]) { step.prefetch(lanes * steps_ahead) }
 
 const half = lanes / 2
 
-// Stays on the caller's core, because a parallel loop may allocate.
-pub fn multiply_one<T: Entry>(layout: Layout, values: Values<T>, input: [T], edit output: [T]) {
+// `is_small` says that the input is all small integers. This stays on the caller's core, because a
+// parallel loop may allocate.
+pub fn multiply_one<T: Entry>(
+  layout: Layout,
+  values: Values<T>,
+  input: [T],
+  is_small: Bool,
+  edit output: [T],
+) {
   for at in 0..layout.bands.size {
     edit part = output[layout.row_bounds[at]..layout.row_bounds[at + 1]]
-    multiply_part(layout, values, at, input, edit part)
+    multiply_part(layout, values, at, input, is_small, edit part)
   }
 
   for long in layout.long_rows { output[long.row] = long_sum(layout, values, long, input) }
@@ -34,14 +41,15 @@ pub fn multiply_one_on_all_cores<T: Entry>(
   layout: Layout,
   values: Values<T>,
   input: [T],
+  is_small: Bool,
   edit output: [T],
 ) {
   if layout.bands.size + layout.long_rows.size <= 1 {
-    return multiply_one(layout, values, input, edit output)
+    return multiply_one(layout, values, input, is_small, edit output)
   }
 
   parallel.parts(edit output, layout.row_bounds, (at, edit part) => {
-    multiply_part(layout, values, at, input, edit part)
+    multiply_part(layout, values, at, input, is_small, edit part)
   })
 
   sums = parallel.map(layout.long_rows, long => long_sum(layout, values, long, input))
@@ -71,20 +79,45 @@ fn multiply_part<T: Entry>(
   values: Values<T>,
   band_number: Size,
   input: [T],
+  is_small: Bool,
+  edit output: [T],
+) {
+  match values.bands[band_number].steps {
+    :whole(steps) =>
+      multiply_steps(layout, values, band_number, steps, add_whole, input, edit output)
+    :small(_) if not T.is_integer => panic("floats are kept whole")
+    :small(steps) if is_small =>
+      multiply_steps(layout, values, band_number, steps, add_both_small, input, edit output)
+    :small(steps) =>
+      multiply_steps(layout, values, band_number, steps, add_small, input, edit output)
+  }
+}
+
+fn multiply_steps<T: Entry, W: Plain>(
+  layout: Layout,
+  values: Values<T>,
+  band_number: Size,
+  steps: [[W; lanes]],
+  add: fn(T, W, T) -> T,
+  input: [T],
   edit output: [T],
 ) {
   match layout.bands[band_number].offsets {
-    :near(offsets) => multiply_band(layout, values, band_number, offsets, input, edit output)
-    :far(offsets) => multiply_band(layout, values, band_number, offsets, input, edit output)
+    :near(offsets) =>
+      multiply_band(layout, values, band_number, offsets, steps, add, input, edit output)
+    :far(offsets) =>
+      multiply_band(layout, values, band_number, offsets, steps, add, input, edit output)
   }
 }
 
 // Multiplies by one vector, with a row in each lane.
-simd fn multiply_band<T: Entry, I: Offset>(
+simd fn multiply_band<T: Entry, W: Plain, I: Offset>(
   layout: Layout,
   values: Values<T>,
   band_number: Size,
   offsets: Table<I>,
+  steps: [[W; lanes]],
+  add: fn(T, W, T) -> T,
   input: [T],
   edit output: [T],
 ) {
@@ -93,13 +126,13 @@ simd fn multiply_band<T: Entry, I: Offset>(
   first_row = layout.row_bounds[band_number]
   for slice, shape in band.slices {
     columns = offsets.items[shape.first_offset..]
-    weights = values.bands[band_number][shape.start..shape.end]
+    weights = steps[shape.start..shape.end]
     sums = match shape.block {
-      :six => block_sums<T, I, 6>(columns, weights, nearby)
-      :four => block_sums<T, I, 4>(columns, weights, nearby)
-      :three => block_sums<T, I, 3>(columns, weights, nearby)
-      :two => block_sums<T, I, 2>(columns, weights, nearby)
-      :one => scattered_sums(columns[..weights.size], weights, nearby)
+      :six => block_sums<T, W, I, 6>(columns, weights, add, nearby)
+      :four => block_sums<T, W, I, 4>(columns, weights, add, nearby)
+      :three => block_sums<T, W, I, 3>(columns, weights, add, nearby)
+      :two => block_sums<T, W, I, 2>(columns, weights, add, nearby)
+      :one => scattered_sums(columns[..weights.size], weights, add, nearby)
     }
 
     for lane, row in layout.rows_in(band, slice) {
@@ -118,9 +151,10 @@ simd fn multiply_band<T: Entry, I: Offset>(
 
 // Each half of the lanes is a vector of its own, since it costs more to fill a wider one an item at
 // a time.
-inline fn scattered_sums<T: Entry, I: Offset>(
+inline fn scattered_sums<T: Entry, W: Plain, I: Offset>(
   columns: [[I; lanes]],
-  weights: [[T; lanes]],
+  weights: [[W; lanes]],
+  add: fn(T, W, T) -> T,
   input: [T],
 ) -> [T; lanes] {
   var halves: [[T; half]; 2] = [[0; half]; 2]
@@ -131,7 +165,7 @@ inline fn scattered_sums<T: Entry, I: Offset>(
       var loads: [T; half] = [0; half]
       for i in 0..half { loads[i] = input[columns[k][half * side + i].index()] }
       for i in 0..half {
-        halves[side][i] = halves[side][i].add_product(weights[k][half * side + i], loads[i])
+        halves[side][i] = add(halves[side][i], weights[k][half * side + i], loads[i])
       }
     }
   }
@@ -144,9 +178,10 @@ inline fn scattered_sums<T: Entry, I: Offset>(
   sums
 }
 
-inline fn block_sums<T: Entry, I: Offset, size>(
+inline fn block_sums<T: Entry, W: Plain, I: Offset, size>(
   columns: [[I; lanes]],
-  weights: [[T; lanes]],
+  weights: [[W; lanes]],
+  add: fn(T, W, T) -> T,
   input: [T],
 ) -> [T; lanes] {
   var sums: [T; lanes] = [0; lanes]
@@ -157,7 +192,7 @@ inline fn block_sums<T: Entry, I: Offset, size>(
     loads = load_blocks(firsts, input)
     for k in 0..size {
       prefetch_after(steps[k])
-      add_step(edit sums, steps[k], loads[k])
+      add_step(edit sums, steps[k], add, loads[k])
     }
   }
 
@@ -167,7 +202,7 @@ inline fn block_sums<T: Entry, I: Offset, size>(
     for k in 0..size - 1 {
       if k < rest.size {
         prefetch_after(rest[k])
-        add_step(edit sums, rest[k], loads[k])
+        add_step(edit sums, rest[k], add, loads[k])
       }
     }
   }
@@ -187,10 +222,13 @@ inline fn load_blocks<T: Entry, I: Offset>(firsts: [I; lanes], input: [T]) -> [[
   transposed(tile)
 }
 
-inline fn add_step<T: Entry>(edit sums: [T; lanes], weights: [T; lanes], loads: [T; lanes]) {
-  for lane in 0..lanes {
-    sums[lane] = sums[lane].add_product(weights[lane], loads[lane])
-  }
+inline fn add_step<T: Entry, W: Plain>(
+  edit sums: [T; lanes],
+  weights: [W; lanes],
+  add: fn(T, W, T) -> T,
+  loads: [T; lanes],
+) {
+  for lane in 0..lanes { sums[lane] = add(sums[lane], weights[lane], loads[lane]) }
 }
 
 // Enough parts to keep the cores evenly busy, and few enough that each reuses its scratch lists.
@@ -201,6 +239,7 @@ pub fn multiply_many<T: Entry>(
   layout: Layout,
   values: Values<T>,
   inputs: [List<T>],
+  are_small: Bool,
   edit outputs: [List<T>],
 ) {
   require inputs.size == outputs.size
@@ -208,9 +247,9 @@ pub fn multiply_many<T: Entry>(
   part_size = lanes * max(inputs.size.ceil_div(lanes * most_parts), 1)
   outputs.parallel_chunks(part_size, (start, edit part) => {
     if part.size == 1 {
-      multiply_one_on_all_cores(layout, values, inputs[start], edit part[0])
+      multiply_one_on_all_cores(layout, values, inputs[start], are_small, edit part[0])
     } else {
-      multiply_in_batches(layout, values, inputs[start..start + part.size], edit part)
+      multiply_in_batches(layout, values, inputs[start..start + part.size], are_small, edit part)
     }
   })
 }
@@ -221,6 +260,7 @@ fn multiply_in_batches<T: Entry>(
   layout: Layout,
   values: Values<T>,
   inputs: [List<T>],
+  are_small: Bool,
   edit outputs: [List<T>],
 ) {
   var loads = List<[T; lanes]>.filled(layout.column_count, [0; lanes])
@@ -228,10 +268,13 @@ fn multiply_in_batches<T: Entry>(
   for start in 0..inputs.size by lanes {
     end = min(start + lanes, inputs.size)
     interleave(inputs[start..end], edit loads)
-    for at, band in layout.bands {
-      match band.offsets {
-        :near(offsets) => multiply_batch(layout, values, at, offsets, loads, edit results)
-        :far(offsets) => multiply_batch(layout, values, at, offsets, loads, edit results)
+    for at, band in values.bands {
+      match band.steps {
+        :whole(steps) => batch_steps(layout, values, at, steps, add_whole, loads, edit results)
+        :small(_) if not T.is_integer => panic("floats are kept whole")
+        :small(steps) if are_small =>
+          batch_steps(layout, values, at, steps, add_both_small, loads, edit results)
+        :small(steps) => batch_steps(layout, values, at, steps, add_small, loads, edit results)
       }
     }
 
@@ -240,13 +283,32 @@ fn multiply_in_batches<T: Entry>(
   }
 }
 
+fn batch_steps<T: Entry, W: Plain>(
+  layout: Layout,
+  values: Values<T>,
+  band_number: Size,
+  steps: [[W; lanes]],
+  add: fn(T, W, T) -> T,
+  loads: [[T; lanes]],
+  edit results: [[T; lanes]],
+) {
+  match layout.bands[band_number].offsets {
+    :near(offsets) =>
+      multiply_batch(layout, values, band_number, offsets, steps, add, loads, edit results)
+    :far(offsets) =>
+      multiply_batch(layout, values, band_number, offsets, steps, add, loads, edit results)
+  }
+}
+
 // Here a vector holds one row's sums for eight inputs, and a slice's rows advance together in
 // eight vectors, so that no addition waits for the one before.
-simd fn multiply_batch<T: Entry, I: Offset>(
+simd fn multiply_batch<T: Entry, W: Plain, I: Offset>(
   layout: Layout,
   values: Values<T>,
   band_number: Size,
   offsets: Table<I>,
+  steps: [[W; lanes]],
+  add: fn(T, W, T) -> T,
   loads: [[T; lanes]],
   edit results: [[T; lanes]],
 ) {
@@ -254,14 +316,14 @@ simd fn multiply_batch<T: Entry, I: Offset>(
   nearby = loads[band.columns.start..][..offsets.column_count]
   for slice, shape in band.slices {
     columns = offsets.items[shape.first_offset..]
-    weights = values.bands[band_number][shape.start..shape.end]
+    weights = steps[shape.start..shape.end]
     var sums: [[T; lanes]; lanes] = [[0; lanes]; lanes]
     match shape.block {
-      :six => add_blocks<T, I, 6>(edit sums, columns, weights, nearby)
-      :four => add_blocks<T, I, 4>(edit sums, columns, weights, nearby)
-      :three => add_blocks<T, I, 3>(edit sums, columns, weights, nearby)
-      :two => add_blocks<T, I, 2>(edit sums, columns, weights, nearby)
-      :one => add_blocks<T, I, 1>(edit sums, columns, weights, nearby)
+      :six => add_blocks<T, W, I, 6>(edit sums, columns, weights, add, nearby)
+      :four => add_blocks<T, W, I, 4>(edit sums, columns, weights, add, nearby)
+      :three => add_blocks<T, W, I, 3>(edit sums, columns, weights, add, nearby)
+      :two => add_blocks<T, W, I, 2>(edit sums, columns, weights, add, nearby)
+      :one => add_blocks<T, W, I, 1>(edit sums, columns, weights, add, nearby)
     }
 
     rows = layout.rows_in(band, slice)
@@ -273,17 +335,18 @@ simd fn multiply_batch<T: Entry, I: Offset>(
       if results[row] != results[row] {
         results[row] = [0; lanes]
         values.each_entry(layout, band_number, slice, lane, (value, column) => {
-          add_scaled(edit results[row], value, loads[column])
+          add_scaled(edit results[row], value, add_whole, loads[column])
         })
       }
     }
   }
 }
 
-inline fn add_blocks<T: Entry, I: Offset, size>(
+inline fn add_blocks<T: Entry, W: Plain, I: Offset, size>(
   edit sums: [[T; lanes]; lanes],
   columns: [[I; lanes]],
-  weights: [[T; lanes]],
+  weights: [[W; lanes]],
+  add: fn(T, W, T) -> T,
   loads: [[T; lanes]],
 ) {
   whole = weights.size / size
@@ -294,17 +357,19 @@ inline fn add_blocks<T: Entry, I: Offset, size>(
     for lane in 0..lanes {
       first = firsts[lane].index()
       if size == 1 {
-        add_scaled(edit sums[lane], steps[0][lane], loads[first])
+        add_scaled(edit sums[lane], steps[0][lane], add, loads[first])
       } else {
         neighbors = loads[first..first + size]
-        for k in 0..size { add_scaled(edit sums[lane], steps[k][lane], neighbors[k]) }
+        for k in 0..size {
+          add_scaled(edit sums[lane], steps[k][lane], add, neighbors[k])
+        }
       }
     }
   }
 
   for k, step in weights[whole * size..] {
     for lane in 0..lanes {
-      add_scaled(edit sums[lane], step[lane], loads[columns[whole][lane].index() + k])
+      add_scaled(edit sums[lane], step[lane], add, loads[columns[whole][lane].index() + k])
     }
   }
 }
@@ -319,11 +384,19 @@ simd fn multiply_long_rows<T: Entry>(
     columns = layout.long_columns[long.start..long.end]
     weights = values.long[long.start..long.end]
     var sums: [T; lanes] = [0; lanes]
-    for k in 0..columns.size { add_scaled(edit sums, weights[k], loads[columns[k]]) }
+    for k in 0..columns.size {
+      add_scaled(edit sums, weights[k], add_whole, loads[columns[k]])
+    }
+
     results[long.row] = sums
   }
 }
 
-inline fn add_scaled<T: Entry>(edit sums: [T; lanes], weight: T, loads: [T; lanes]) {
-  for i in 0..lanes { sums[i] = sums[i].add_product(weight, loads[i]) }
+inline fn add_scaled<T: Entry, W: Plain>(
+  edit sums: [T; lanes],
+  weight: W,
+  add: fn(T, W, T) -> T,
+  loads: [T; lanes],
+) {
+  for i in 0..lanes { sums[i] = add(sums[i], weight, loads[i]) }
 }

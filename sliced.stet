@@ -5,8 +5,9 @@
 
 pub module
 
+import parallel
 import ./csr
-import ./entry { Entry }
+import ./entry { Entry, largest_magnitude, largest_small }
 import ./layout { Layout, default_longest_sliced, usual_band_steps }
 import ./overflow
 import ./products
@@ -52,7 +53,7 @@ Overflow is Shown {
 }
 
 // T is F64, F32 or Int.
-pub type Matrix<T: Entry> { layout: Layout, values: Values<T>, gain: i128 }
+pub type Matrix<T: Entry> { layout: Layout, values: Values<T> }
 
 // Packs a matrix that's given as compressed sparse rows. Row r has the entries in
 // `row_starts[r]..row_starts[r + 1]` of `columns` and `values`. A row's columns may be in any
@@ -91,7 +92,7 @@ inline fn Matrix.pack(
   longest_sliced = options.longest_sliced else default_longest_sliced(row_starts)
   layout =
     Layout.new(column_count, row_starts, columns, options.max_move, longest_sliced, band_steps)
-  Matrix { values: Values.new(layout, values), gain: overflow.gain(layout, values), layout }
+  Matrix { values: Values.new(layout, values), layout }
 }
 
 // Replaces every value, and keeps the layout. `values` is in the order that `from_csr` was given.
@@ -102,7 +103,6 @@ pub fn Matrix.refresh(edit self, values: [T]) fails WrongSize {
 
   check_size(:values, @entry_count(), values.size)
   @values.refresh(@layout, values)
-  @gain = overflow.gain(@layout, values)
 }
 
 pub fn Matrix.row_count(self) -> Size { @layout.row_count() }
@@ -126,9 +126,9 @@ pub fn Matrix.long_rows(self) -> List<Size> { @layout.long_rows.map(long => long
 // Returns the matrix times `input`, with a number for each row, in the original order. It uses
 // several cores.
 pub fn Matrix.multiply(self, input: [T]) -> List<T> fails WrongSize | Overflow {
-  @check_product(0, input, @row_count())
+  is_small = @check_product(0, input, @row_count())
   var output = List<T>.filled(@row_count(), 0)
-  products.multiply_one_on_all_cores(@layout, @values, input, edit output)
+  products.multiply_one_on_all_cores(@layout, @values, input, is_small, edit output)
   output
 }
 
@@ -138,8 +138,8 @@ pub fn Matrix.multiply_into(self, input: [T], edit output: [T]) fails WrongSize 
   claim if fails { identical(output, old output) }
   claim never allocates
 
-  @check_product(0, input, output.size)
-  products.multiply_one(@layout, @values, input, edit output)
+  is_small = @check_product(0, input, output.size)
+  products.multiply_one(@layout, @values, input, is_small, edit output)
 }
 
 // Returns the product with each input. It takes them eight at a time, and uses several cores.
@@ -155,16 +155,35 @@ pub fn Matrix.multiply_many_into(self, inputs: [List<T>], edit outputs: [List<T>
   claim if fails { identical(outputs, old outputs) }
 
   check_size(:outputs, inputs.size, outputs.size)
-  for at, input in inputs { @check_product(at, input, outputs[at].size) }
-  products.multiply_many(@layout, @values, inputs, edit outputs)
+  are_small = @check_products(inputs, outputs)
+  products.multiply_many(@layout, @values, inputs, are_small, edit outputs)
 }
 
-fn Matrix.check_product(self, at: Size, input: [T], output_size: Size) fails WrongSize | Overflow {
+// Returns whether the inputs are all small integers. Only integers have to be read to be checked,
+// so only they are worth sharing among the cores.
+fn Matrix.check_products(self, inputs: [List<T>], outputs: [List<T>]) -> Bool
+    fails WrongSize | Overflow {
+  if not T.is_integer {
+    for at, input in inputs { _ = @check_product(at, input, outputs[at].size) }
+    return false
+  }
+
+  parallel
+    .filled_by(inputs.size, at => @check_product(at, inputs[at], outputs[at].size))
+    .all(is_small => is_small)
+}
+
+// Returns whether the input is all small integers.
+fn Matrix.check_product(self, at: Size, input: [T], output_size: Size) -> Bool
+    fails WrongSize | Overflow {
   check_size(:input(at), @column_count(), input.size)
   check_size(:output(at), @row_count(), output_size)
-  if overflow.first_row(@layout, @values, @gain, input) is some(row) {
+  largest = largest_magnitude(input)
+  if overflow.first_row(@layout, @values, input, largest) is some(row) {
     fail Overflow { input: at, row }
   }
+
+  T.is_integer and largest <= largest_small
 }
 
 fn check_size(argument: Argument, expected: Size, found: Size) fails WrongSize {

@@ -282,3 +282,33 @@ test "a row may span more columns than 16 bits can count" {
   expect matrix.multiply(input) == expected
   expect matrix.multiply_many(List.filled(3, input)) == List.filled(3, expected)
 }
+
+test "integers on either side of 32 bits are exact, as values and as inputs" {
+  edge = 1 << 31
+  value = each(edge - 1, edge, -edge + 1, -edge, -edge - 1)
+  load = each(edge - 1, edge, -edge + 1, -edge, -edge - 1)
+
+  // A list's last few items are scanned apart from the rest.
+  column = each(0, 8)
+  matrix = Matrix<Int>.from_csr(9, [0, 1], [u32(column)], [value])
+  var input = List.filled(9, 1)
+  input[column] = load
+  expect matrix.multiply(input) == [value * load]
+  expect matrix.multiply_many([List.filled(9, 1), input]) == [[value], [value * load]]
+}
+
+test "a refresh can take integers from small to large, and back" (seed: u8) {
+  given = any_matrix(seed, () => Sim.below(9))
+  var matrix = packed(given, any_options())
+  for rarity in [20, 1_000_000, 2] {
+    values =
+      given.values.map(_ => (Sim.below(9) - 4) * if Sim.below(rarity) == 0 { 1 << 40 } else { 1 })
+    matrix.refresh(values)
+    scale = sim.one_of([1, 1 << 10])
+    inputs = List.filled_by(3, _ => List.filled_by(given.column_count, _ => scale * Sim.below(9)))
+    expected = inputs.map(input => exact_product(Plain { ..given, values }, input))
+    expect matrix.multiply(inputs[0]).map(number => some(number)) == expected[0]
+    expect matrix.multiply_many(inputs).map(output => output.map(number => some(number)))
+      == expected
+  }
+}

@@ -5,12 +5,14 @@ pub const lanes = 8
 // The part of a list that goes in one lane.
 pub data Run { start: Size, size: Size }
 
-// Sets `steps[k][lane]` to item k of that lane's run, or to `filler` past the end of the run.
-pub simd fn interleave_runs<T: Plain>(
+// Sets `steps[k][lane]` to item k of that lane's run, or to `filler` past the end of the run, as
+// `convert` gives it.
+pub simd fn interleave_runs<T: Plain, W: Plain>(
   source: [T],
   runs: [Run; lanes],
   filler: T,
-  edit steps: [[T; lanes]],
+  convert: fn(T) -> W,
+  edit steps: [[W; lanes]],
 ) {
   for at in 0..steps.size by lanes {
     var tile = [[filler; lanes]; lanes]
@@ -19,7 +21,9 @@ pub simd fn interleave_runs<T: Plain>(
     turned = transposed(tile)
     edit rest = steps[at..]
     for k in 0..lanes {
-      if k < rest.size { rest[k] = turned[k] }
+      if k < rest.size {
+        for lane in 0..lanes { rest[k][lane] = convert(turned[k][lane]) }
+      }
     }
   }
 }

@@ -1,16 +1,22 @@
 // A matrix's values, in the places that its layout gives them. Padding has a value of 0.
-import ./bands { Band }
-import ./entry { Entry }
+import ./entry { Entry, largest_magnitude, largest_small }
 import ./layout { Layout }
 import ./transpose { Run, interleave_runs, lanes }
 
-pub data Values<T: Entry> { bands: List<List<[T; lanes]>>, long: List<T> }
+// A band of small integers takes half the room, and so half the time to read.
+pub type Steps<T: Entry> = whole(List<[T; lanes]>) | small(List<[i32; lanes]>)
+
+// Each `largest` is the largest magnitude among some integers, and 0 for floats.
+pub data BandValues<T: Entry> { steps: Steps<T>, largest: i128 }
+
+pub data Values<T: Entry> { bands: List<BandValues<T>>, long: List<T>, largest: i128 }
 
 // `given` has a value for each entry, in the caller's order.
 pub fn Values.new(layout: Layout, given: [T]) -> Values<T> {
   var values = Values<T> {
-    bands: List.filled(layout.bands.size, []),
+    bands: List.filled(layout.bands.size, BandValues { steps: :whole([]), largest: 0 }),
     long: List.filled(layout.long_columns.size, 0),
+    largest: 0,
   }
 
   values.refresh(layout, given)
@@ -18,19 +24,47 @@ pub fn Values.new(layout: Layout, given: [T]) -> Values<T> {
 }
 
 pub fn Values.refresh(edit self, layout: Layout, given: [T]) {
-  @bands.parallel_each((at, edit steps) => pack_band(layout, layout.bands[at], given, edit steps))
+  @bands.parallel_each((at, edit band) => band.refresh(layout, at, given))
   for long in layout.long_rows {
     entries = layout.entries_of(long.row)
     @long[long.start..long.end].copy_from(given[entries.start..entries.start + entries.size])
   }
+
+  @largest = largest_magnitude(@long)
+  for band in @bands { @largest = max(@largest, band.largest) }
 }
 
-fn pack_band<T: Entry>(layout: Layout, band: Band, given: [T], edit steps: List<[T; lanes]>) {
+fn BandValues.refresh(edit self, layout: Layout, band_number: Size, given: [T]) {
+  entries = layout.entries_of_band(band_number)
+  @largest = largest_magnitude(given[entries.start..entries.end])
+  is_small = T.is_integer and @largest <= largest_small
+  if is_small != (@steps is :small(_)) {
+    @steps = if is_small { :small([]) } else { :whole([]) }
+  }
+
+  match edit @steps {
+    :whole(steps) => pack_band(layout, band_number, given, value => value, edit steps)
+    :small(steps) => {
+      if T.is_integer {
+        pack_band(layout, band_number, given, value => i32(value.as_integer()), edit steps)
+      }
+    }
+  }
+}
+
+fn pack_band<T: Entry, W: Addable>(
+  layout: Layout,
+  band_number: Size,
+  given: [T],
+  stored: fn(T) -> W,
+  edit steps: List<[W; lanes]>,
+) {
+  band = layout.bands[band_number]
   if steps.is_empty() { steps = List.filled(band.step_count(), [0; lanes]) }
   for slice, shape in band.slices {
     var runs = [Run { start: 0, size: 0 }; lanes]
     for lane, row in layout.rows_in(band, slice) { runs[lane] = layout.entries_of(row) }
-    interleave_runs(given, runs, 0, edit steps[shape.start..shape.end])
+    interleave_runs(given, runs, 0, stored, edit steps[shape.start..shape.end])
   }
 }
 
@@ -46,8 +80,12 @@ pub inline fn Values.each_entry(
 ) {
   band = layout.bands[band_number]
   shape = band.slices[slice]
-  steps = @bands[band_number][shape.start..shape.end]
   for k in 0..layout.entries_of(layout.rows_in(band, slice)[lane]).size {
-    visit(steps[k][lane], band.column(shape, lane, k))
+    value = match @bands[band_number].steps {
+      :whole(steps) => steps[shape.start + k][lane]
+      :small(steps) => T.from_small(steps[shape.start + k][lane])
+    }
+
+    visit(value, band.column(shape, lane, k))
   }
 }

@@ -4,6 +4,7 @@
 // or a NaN. For floats that's so of every sum but -0, and a sum that starts at +0 never becomes -0.
 pub trait Entry: Addable {
   const is_integer: Bool
+  const byte_count: Int
 
   // Returns `self + a * b`. An integer wraps, so overflow.stet has to clear the product first.
   add_product(self, a: Self, b: Self) -> Self uses nothing
@@ -15,6 +16,7 @@ pub trait Entry: Addable {
 
 pub Int is Entry {
   is_integer = true
+  byte_count = 8
   inline fn add_product(self, a: Int, b: Int) -> Int { self +% a *% b }
   inline fn as_integer(self) -> Int { self }
   inline fn from_small(small: i32) -> Int { small }
@@ -23,6 +25,7 @@ pub Int is Entry {
 // These round twice, as a plain loop does. A fused multiply-add would change the last bits.
 pub F64 is Entry {
   is_integer = false
+  byte_count = 8
   inline fn add_product(self, a: F64, b: F64) -> F64 { self + a * b }
   inline fn as_integer(self) -> Int { panic("a float isn't an integer") }
   inline fn from_small(_small: i32) -> F64 { panic("floats are kept whole") }
@@ -30,6 +33,7 @@ pub F64 is Entry {
 
 pub F32 is Entry {
   is_integer = false
+  byte_count = 4
   inline fn add_product(self, a: F32, b: F32) -> F32 { self + a * b }
   inline fn as_integer(self) -> Int { panic("a float isn't an integer") }
   inline fn from_small(_small: i32) -> F32 { panic("floats are kept whole") }

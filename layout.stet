@@ -7,6 +7,7 @@ import parallel
 import ./bands { Band, Span }
 import ./ordering { Row }
 import ./transpose { Run, lanes }
+import ./window { Route }
 
 // A long row has the items in `start..end` of `long_columns`, and of `Values.long`.
 pub data LongRow { row: Size, start: Size, end: Size }
@@ -24,6 +25,7 @@ pub type Layout {
   pub readonly row_bounds: List<Int>,
   pub readonly long_rows: List<LongRow>,
   pub readonly long_columns: List<u32>,
+  pub readonly route: Route,
 }
 
 // A band this large is worth handing to a core, and its values still fit in that core's cache.
@@ -72,6 +74,10 @@ pub fn Layout.new(
     long_columns.extend(columns[row_starts[long.row]..row_starts[long.row + 1]])
   }
 
+  // A sweep needs the columns in order, and visits every long row at each band.
+  can_sweep = long_rows.size <= long_size / max(bands.size, 1)
+    and long_rows.all(long => long_columns[long.start..long.end].is_sorted())
+  route = Route.new(bands, column_count, long_size > 0, can_sweep)
   Layout {
     column_count,
     row_starts,
@@ -82,6 +88,7 @@ pub fn Layout.new(
     row_bounds,
     long_rows,
     long_columns,
+    route,
   }
 }
 
@@ -133,12 +140,15 @@ pub inline fn Layout.rows_in(self, band: Band, slice: Size) -> [Size] {
 // Where a row's entries are in the caller's arrays.
 pub inline fn Layout.entries_of(self, row: Size) -> Run { entries_of(@row_starts, row) }
 
-// Where the entries of a band's rows are in the caller's arrays, with any long rows among them.
+// A band's rows, with any long rows that are among them.
+pub fn Layout.rows_of_band(self, band_number: Size) -> Span {
+  Span { start: @row_bounds[band_number], end: @row_bounds[band_number + 1] }
+}
+
+// Where the entries of those rows are in the caller's arrays.
 pub fn Layout.entries_of_band(self, band_number: Size) -> Span {
-  Span {
-    start: @row_starts[@row_bounds[band_number]],
-    end: @row_starts[@row_bounds[band_number + 1]],
-  }
+  rows = @rows_of_band(band_number)
+  Span { start: @row_starts[rows.start], end: @row_starts[rows.end] }
 }
 
 fn entries_of(row_starts: [Int], row: Size) -> Run {

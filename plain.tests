@@ -88,3 +88,30 @@ pub fn any_int(rarity: Int) -> Int {
 
 // Unlike `==`, comparing these tells 0 from -0, and counts a NaN as equal to a NaN.
 pub fn bits(floats: [F64]) -> List<u64> { floats.map(float => float.bits()) }
+
+// Up to 255 rows that stay near the diagonal, apart from a few long ones. Some stretches are empty.
+// The columns are in order, except now and then in one row.
+pub fn any_banded_matrix<T: Owned>(size: u8, value: fn() -> T) -> Plain<T> {
+  (reach, block, slope) = (sim.one_of([1, 6, 30]), sim.one_of([1, 1, 3, 6]), sim.one_of([1, 1, 4]))
+  column_count = slope * size + reach + block + Sim.below(40)
+  (odd_row, empty_stretch) = (Sim.below(4 * Int(size) + 1), Sim.below(16))
+  var row_starts: List<Int> = [0], columns = List<u32>()
+  for row in 0..size {
+    var own = List<u32>()
+    if row == odd_row or Sim.below(40) == 0 {
+      for _ in 0..60 { own.push(u32(Sim.below(column_count))) }
+      if row != odd_row { own.sort() }
+    } else if row / 24 != empty_stretch {
+      for _ in 0..Sim.below(3) {
+        first = slope * row + Sim.below(reach)
+        for k in 0..block { own.push(u32(first + k)) }
+      }
+    }
+
+    columns.append(own)
+    row_starts.push(columns.size)
+  }
+
+  values = List.filled_by(columns.size, _ => value())
+  Plain { column_count, row_starts, columns, values }
+}

@@ -1,22 +1,22 @@
-// The inner loops. Each row adds up its entries in the caller's order, starting from 0, so that
-// floats round exactly as they do in a plain loop.
+// Multiplies by one vector. Each row adds up its entries in the caller's order, starting from 0, so
+// that floats round exactly as they do in a plain loop.
 //
-// They don't mask the padding. Its value is 0, so it adds nothing to a sum, unless it meets an
+// The loops don't mask the padding. Its value is 0, so it adds nothing to a sum, unless it meets an
 // input that's infinite or a NaN. Then the sum is a NaN, so any row that comes to a NaN is added up
 // again without its padding.
 import parallel
 import ./bands { Offset, Table }
 import ./entry { Entry, add_both_small, add_small, add_whole }
 import ./layout { Layout, LongRow }
-import ./transpose { deinterleave, interleave, lanes, transposed }
+import ./transpose { lanes, transposed }
 import ./values { Values }
 
 // A large matrix is read from a distant cache or from memory, and the processor doesn't fetch far
 // enough ahead by itself. So the loops ask for the step that's this far on.
-const steps_ahead = 128
+pub const steps_ahead = 128
 
 // Asking by way of one number takes one instruction, and asking for a whole step would take two.
-inline fn prefetch_after<W>(step: [W]) { step.prefetch(lanes * steps_ahead) }
+pub inline fn prefetch_after<W>(step: [W]) { step.prefetch(lanes * steps_ahead) }
 
 const half = lanes / 2
 
@@ -229,174 +229,4 @@ inline fn add_step<T: Entry, W: Plain>(
   loads: [T; lanes],
 ) {
   for lane in 0..lanes { sums[lane] = add(sums[lane], weights[lane], loads[lane]) }
-}
-
-// Enough parts to keep the cores evenly busy, and few enough that each reuses its scratch lists.
-const most_parts = 16
-
-// Multiplies by many vectors, which are shared among the cores.
-pub fn multiply_many<T: Entry>(
-  layout: Layout,
-  values: Values<T>,
-  inputs: [List<T>],
-  are_small: Bool,
-  edit outputs: [List<T>],
-) {
-  require inputs.size == outputs.size
-
-  part_size = lanes * max(inputs.size.ceil_div(lanes * most_parts), 1)
-  outputs.parallel_chunks(part_size, (start, edit part) => {
-    if part.size == 1 {
-      multiply_one_on_all_cores(layout, values, inputs[start], are_small, edit part[0])
-    } else {
-      multiply_in_batches(layout, values, inputs[start..start + part.size], are_small, edit part)
-    }
-  })
-}
-
-// Takes the inputs eight at a time. That reads the matrix once for all eight, and finds their
-// numbers for a column in one load.
-fn multiply_in_batches<T: Entry>(
-  layout: Layout,
-  values: Values<T>,
-  inputs: [List<T>],
-  are_small: Bool,
-  edit outputs: [List<T>],
-) {
-  var loads = List<[T; lanes]>.filled(layout.column_count, [0; lanes])
-  var results = List<[T; lanes]>.filled(layout.row_count(), [0; lanes])
-  for start in 0..inputs.size by lanes {
-    end = min(start + lanes, inputs.size)
-    interleave(inputs[start..end], edit loads)
-    for at, band in values.bands {
-      match band.steps {
-        :whole(steps) => batch_steps(layout, values, at, steps, add_whole, loads, edit results)
-        :small(_) if not T.is_integer => panic("floats are kept whole")
-        :small(steps) if are_small =>
-          batch_steps(layout, values, at, steps, add_both_small, loads, edit results)
-        :small(steps) => batch_steps(layout, values, at, steps, add_small, loads, edit results)
-      }
-    }
-
-    multiply_long_rows(layout, values, loads, edit results)
-    deinterleave(results, edit outputs[start..end])
-  }
-}
-
-fn batch_steps<T: Entry, W: Plain>(
-  layout: Layout,
-  values: Values<T>,
-  band_number: Size,
-  steps: [[W; lanes]],
-  add: fn(T, W, T) -> T,
-  loads: [[T; lanes]],
-  edit results: [[T; lanes]],
-) {
-  match layout.bands[band_number].offsets {
-    :near(offsets) =>
-      multiply_batch(layout, values, band_number, offsets, steps, add, loads, edit results)
-    :far(offsets) =>
-      multiply_batch(layout, values, band_number, offsets, steps, add, loads, edit results)
-  }
-}
-
-// Here a vector holds one row's sums for eight inputs, and a slice's rows advance together in
-// eight vectors, so that no addition waits for the one before.
-simd fn multiply_batch<T: Entry, W: Plain, I: Offset>(
-  layout: Layout,
-  values: Values<T>,
-  band_number: Size,
-  offsets: Table<I>,
-  steps: [[W; lanes]],
-  add: fn(T, W, T) -> T,
-  loads: [[T; lanes]],
-  edit results: [[T; lanes]],
-) {
-  band = layout.bands[band_number]
-  nearby = loads[band.columns.start..][..offsets.column_count]
-  for slice, shape in band.slices {
-    columns = offsets.items[shape.first_offset..]
-    weights = steps[shape.start..shape.end]
-    var sums: [[T; lanes]; lanes] = [[0; lanes]; lanes]
-    match shape.block {
-      :six => add_blocks<T, W, I, 6>(edit sums, columns, weights, add, nearby)
-      :four => add_blocks<T, W, I, 4>(edit sums, columns, weights, add, nearby)
-      :three => add_blocks<T, W, I, 3>(edit sums, columns, weights, add, nearby)
-      :two => add_blocks<T, W, I, 2>(edit sums, columns, weights, add, nearby)
-      :one => add_blocks<T, W, I, 1>(edit sums, columns, weights, add, nearby)
-    }
-
-    rows = layout.rows_in(band, slice)
-    for lane in 0..lanes {
-      if lane < rows.size { results[rows[lane]] = sums[lane] }
-    }
-
-    for lane, row in rows {
-      if results[row] != results[row] {
-        results[row] = [0; lanes]
-        values.each_entry(layout, band_number, slice, lane, (value, column) => {
-          add_scaled(edit results[row], value, add_whole, loads[column])
-        })
-      }
-    }
-  }
-}
-
-inline fn add_blocks<T: Entry, W: Plain, I: Offset, size>(
-  edit sums: [[T; lanes]; lanes],
-  columns: [[I; lanes]],
-  weights: [[W; lanes]],
-  add: fn(T, W, T) -> T,
-  loads: [[T; lanes]],
-) {
-  whole = weights.size / size
-  for block, firsts in columns[..whole] {
-    columns.prefetch(block + steps_ahead)
-    steps = weights.chunk(block, size)
-    for k in 0..size { prefetch_after(steps[k]) }
-    for lane in 0..lanes {
-      first = firsts[lane].index()
-      if size == 1 {
-        add_scaled(edit sums[lane], steps[0][lane], add, loads[first])
-      } else {
-        neighbors = loads[first..first + size]
-        for k in 0..size {
-          add_scaled(edit sums[lane], steps[k][lane], add, neighbors[k])
-        }
-      }
-    }
-  }
-
-  for k, step in weights[whole * size..] {
-    for lane in 0..lanes {
-      add_scaled(edit sums[lane], step[lane], add, loads[columns[whole][lane].index() + k])
-    }
-  }
-}
-
-simd fn multiply_long_rows<T: Entry>(
-  layout: Layout,
-  values: Values<T>,
-  loads: [[T; lanes]],
-  edit results: [[T; lanes]],
-) {
-  for long in layout.long_rows {
-    columns = layout.long_columns[long.start..long.end]
-    weights = values.long[long.start..long.end]
-    var sums: [T; lanes] = [0; lanes]
-    for k in 0..columns.size {
-      add_scaled(edit sums, weights[k], add_whole, loads[columns[k]])
-    }
-
-    results[long.row] = sums
-  }
-}
-
-inline fn add_scaled<T: Entry, W: Plain>(
-  edit sums: [T; lanes],
-  weight: W,
-  add: fn(T, W, T) -> T,
-  loads: [T; lanes],
-) {
-  for i in 0..lanes { sums[i] = add(sums[i], weight, loads[i]) }
 }

@@ -6,6 +6,7 @@
 pub module
 
 import parallel
+import ./batches
 import ./csr
 import ./entry { Entry, largest_magnitude, largest_small }
 import ./layout { Layout, default_longest_sliced, usual_band_steps }
@@ -142,7 +143,7 @@ pub fn Matrix.multiply_into(self, input: [T], edit output: [T]) fails WrongSize 
   products.multiply_one(@layout, @values, input, is_small, edit output)
 }
 
-// Returns the product with each input. It takes them eight at a time, and uses several cores.
+// Returns the product with each input. It takes them 8 or 16 at a time, and uses several cores.
 pub fn Matrix.multiply_many(self, inputs: [List<T>]) -> List<List<T>> fails WrongSize | Overflow {
   var outputs = List.filled_by(inputs.size, _ => List<T>.filled(@row_count(), 0))
   @multiply_many_into(inputs, edit outputs)
@@ -156,7 +157,7 @@ pub fn Matrix.multiply_many_into(self, inputs: [List<T>], edit outputs: [List<T>
 
   check_size(:outputs, inputs.size, outputs.size)
   are_small = @check_products(inputs, outputs)
-  products.multiply_many(@layout, @values, inputs, are_small, edit outputs)
+  batches.multiply_many(@layout, @values, inputs, are_small, edit outputs)
 }
 
 // Returns whether the inputs are all small integers. Only integers have to be read to be checked,

@@ -1,5 +1,5 @@
 import sim
-import ./plain { Plain, any_float, any_int, any_matrix, bits, exact_product }
+import ./plain { Plain, any_banded_matrix, any_float, any_int, any_matrix, bits, exact_product }
 
 fn any_options() -> Options {
   Options {
@@ -310,5 +310,52 @@ test "a refresh can take integers from small to large, and back" (seed: u8) {
     expect matrix.multiply(inputs[0]).map(number => some(number)) == expected[0]
     expect matrix.multiply_many(inputs).map(output => output.map(number => some(number)))
       == expected
+  }
+}
+
+test "many products of a banded matrix have the same bits as a plain matrix's" (size: u8) {
+  given = any_banded_matrix(size, any_float)
+  inputs =
+    List.filled_by(2 + Sim.below(3), _ => List.filled_by(given.column_count, _ => any_float()))
+  var outputs = List.filled(inputs.size, List.filled(given.row_count(), 99.0))
+  matrix =
+    packed(given, Options { ..any_options(), longest_sliced: sim.one_of([20, 20, 20, 3, 99]) })
+  matrix.multiply_many_into(inputs, edit outputs)
+  for at, input in inputs { expect bits(outputs[at]) == bits(given.product(input)) }
+}
+
+test "many F32 products each have the same bits as a plain matrix's" (seed: u8) {
+  given = any_matrix(seed, () => F32(any_float()))
+  inputs =
+    List.filled_by(Sim.below(35), _ => List.filled_by(given.column_count, _ => F32(any_float())))
+  outputs = packed(given, any_options()).multiply_many(inputs)
+  for at, input in inputs {
+    expect outputs[at].map(F32.bits) == given.product(input).map(F32.bits)
+  }
+}
+
+test "a window slides over a long matrix, and starts afresh for each batch" {
+  // Row r reads columns r and r + 1, but for row 50, which reads every third one.
+  var given = Plain<Int> { column_count: 201, row_starts: [0], columns: [], values: [] }
+  for row in 0..200 {
+    given.columns.extend(
+      if row == 50 {
+        List.filled_by(67, k => u32(3 * k))
+      } else {
+        List.filled_by(2, k => u32(row + k))
+      }
+    )
+    given.row_starts.push(given.columns.size)
+  }
+
+  given.values = List.filled_by(given.columns.size, at => at % 7 - 3)
+  matrix = Matrix.pack(201, given.row_starts, given.columns, given.values, Options {}, 0)
+  expect matrix.long_rows() == [50] and matrix.layout.route.stops.all(stop => stop.size() <= 32)
+
+  // With this many, a part has two batches.
+  inputs = List.filled_by(130, at => List.filled_by(201, column => at * column % 11))
+  outputs = matrix.multiply_many(inputs)
+  for at in [0, 7, 8, 15, 129] {
+    expect outputs[at].map(number => some(number)) == exact_product(given, inputs[at])
   }
 }

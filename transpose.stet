@@ -28,50 +28,62 @@ pub simd fn interleave_runs<T: Plain, W: Plain>(
   }
 }
 
-// Sets `steps[k][lane]` to `lists[lane][k]`. Lanes that have no list repeat the last one.
-pub simd fn interleave<T: Plain>(lists: [List<T>], edit steps: [[T; lanes]]) {
-  require 1 <= lists.size <= lanes
+// Sets `steps[k][lane]` to `lists[lane][start + k]`. Lanes that have no list repeat the last one.
+pub simd fn interleave<T: Addable, width>(lists: [List<T>], start: Size, edit steps: [[T; width]]) {
+  require 1 <= lists.size <= width and width % lanes == 0
 
   last = lists.size - 1
   whole = steps.size - steps.size % lanes
   for at in 0..whole by lanes {
     edit target = steps[at..at + lanes]
-    var tile = [target[0]; lanes]
-    for lane in 0..lanes {
-      items = lists[min(lane, last)][at..at + lanes]
-      for k in 0..lanes { tile[lane][k] = items[k] }
-    }
+    for group in 0..width / lanes {
+      var tile: [[T; lanes]; lanes] = [[0; lanes]; lanes]
+      for lane in 0..lanes {
+        items = lists[min(lanes * group + lane, last)][start + at..start + at + lanes]
+        for k in 0..lanes { tile[lane][k] = items[k] }
+      }
 
-    turned = transposed(tile)
-    for k in 0..lanes { target[k] = turned[k] }
-  }
-
-  for k in whole..steps.size {
-    for lane in 0..lanes { steps[k][lane] = lists[min(lane, last)][k] }
-  }
-}
-
-// Sets `lists[lane][k]` to `steps[k][lane]`, for the lanes that have a list.
-pub simd fn deinterleave<T: Plain>(steps: [[T; lanes]], edit lists: [List<T>]) {
-  require lists.size <= lanes
-
-  whole = steps.size - steps.size % lanes
-  for at in 0..whole by lanes {
-    source = steps[at..at + lanes]
-    var tile = [source[0]; lanes]
-    for k in 0..lanes { tile[k] = source[k] }
-
-    turned = transposed(tile)
-    for lane in 0..lanes {
-      if lane < lists.size {
-        edit target = lists[lane][at..at + lanes]
-        for k in 0..lanes { target[k] = turned[lane][k] }
+      turned = transposed(tile)
+      for k in 0..lanes {
+        for lane in 0..lanes { target[k][lanes * group + lane] = turned[k][lane] }
       }
     }
   }
 
   for k in whole..steps.size {
-    for lane, edit list in lists { list[k] = steps[k][lane] }
+    for lane in 0..width { steps[k][lane] = lists[min(lane, last)][start + k] }
+  }
+}
+
+// Sets `lists[lane][start + k]` to `steps[k][lane]`, for the lanes that have a list.
+pub simd fn deinterleave<T: Addable, width>(
+  steps: [[T; width]],
+  start: Size,
+  edit lists: [List<T>],
+) {
+  require lists.size <= width and width % lanes == 0
+
+  whole = steps.size - steps.size % lanes
+  for at in 0..whole by lanes {
+    source = steps[at..at + lanes]
+    for group in 0..width / lanes {
+      var tile: [[T; lanes]; lanes] = [[0; lanes]; lanes]
+      for k in 0..lanes {
+        for lane in 0..lanes { tile[k][lane] = source[k][lanes * group + lane] }
+      }
+
+      turned = transposed(tile)
+      for lane in 0..lanes {
+        if lanes * group + lane < lists.size {
+          edit target = lists[lanes * group + lane][start + at..start + at + lanes]
+          for k in 0..lanes { target[k] = turned[lane][k] }
+        }
+      }
+    }
+  }
+
+  for k in whole..steps.size {
+    for lane, edit list in lists { list[start + k] = steps[k][lane] }
   }
 }
 

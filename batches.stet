@@ -144,8 +144,10 @@ simd fn Batch.multiply_band<T: Entry, W: Plain, I: Offset, width>(
   next_column = @layout.route.stops[band_number].end
   for slice, shape in band.slices {
     // The transposes before and after a band would otherwise spend their time waiting for memory.
-    for input in @inputs { input.prefetch(next_column + lanes * slice) }
-    for output in outputs { output.prefetch(first_row + lanes * slice) }
+    if lanes * slice % width == 0 {
+      for input in @inputs { input.prefetch(next_column + lanes * slice) }
+      for output in outputs { output.prefetch(first_row + lanes * slice) }
+    }
 
     columns = offsets.items[shape.first_offset..]
     weights = steps[shape.start..shape.end]

@@ -63,8 +63,14 @@ pub simd fn deinterleave<T: Addable, width>(
 ) {
   require lists.size <= width and width % lanes == 0
 
-  whole = steps.size - steps.size % lanes
-  for at in 0..whole by lanes {
+  // A store that crosses two cache lines is slow, so the vectors start at a multiple of their size.
+  first = min(start.round_up(lanes) - start, steps.size)
+  whole = steps.size - (steps.size - first) % lanes
+  for k in 0..first {
+    for lane, edit list in lists { list[start + k] = steps[k][lane] }
+  }
+
+  for at in first..whole by lanes {
     source = steps[at..at + lanes]
     for group in 0..width / lanes {
       var tile: [[T; lanes]; lanes] = [[0; lanes]; lanes]

@@ -4,7 +4,7 @@
 import ./bands { Offset, Table }
 import ./entry { Entry, add_both_small, add_small, add_whole }
 import ./layout { Layout }
-import ./products { multiply_one_on_all_cores, prefetch_after, steps_ahead }
+import ./products { has_nan, multiply_one_on_all_cores, prefetch_after, steps_ahead }
 import ./transpose { deinterleave, lanes }
 import ./values { Values }
 import ./window { Window }
@@ -165,7 +165,7 @@ simd fn Batch.multiply_band<T: Entry, W: Plain, I: Offset, width>(
       if lane < rows.size { results[rows[lane] - first_row] = sums[lane] }
     }
 
-    if has_nan(sums) {
+    if any_has_nan(sums) {
       for lane, row in rows {
         var again: [T; width] = [0; width]
         @values.each_entry(@layout, band_number, slice, lane, (value, column) => {
@@ -178,7 +178,7 @@ simd fn Batch.multiply_band<T: Entry, W: Plain, I: Offset, width>(
   }
 }
 
-inline fn has_nan<T: Entry, width>(sums: [[T; width]; lanes]) -> Bool {
+inline fn any_has_nan<T: Entry, width>(sums: [[T; width]; lanes]) -> Bool {
   if T.is_integer { return false }
 
   // A NaN spreads to the total. So may infinities that cancel, which only costs time.
@@ -187,12 +187,7 @@ inline fn has_nan<T: Entry, width>(sums: [[T; width]; lanes]) -> Bool {
     for i in 0..width { totals[i] += sums[lane][i] }
   }
 
-  var found: u32 = 0
-  for i in 0..width {
-    found |= if totals[i] != totals[i] { u32(1) << i } else { 0 }
-  }
-
-  found != 0
+  has_nan(totals)
 }
 
 inline fn add_blocks<T: Entry, W: Plain, I: Offset, width, size>(

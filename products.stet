@@ -14,11 +14,10 @@ import ./values { Values }
 // A large matrix is read from a distant cache or from memory, and the processor doesn't fetch far
 // enough ahead by itself. So the loops ask for the step that's this far on.
 pub const steps_ahead = 128
+const slices_ahead = 32
 
 // Asking by way of one number takes one instruction, and asking for a whole step would take two.
 pub inline fn prefetch_after<W>(step: [W]) { step.prefetch(lanes * steps_ahead) }
-
-const half = lanes / 2
 
 // `is_small` says that the input is all small integers. This stays on the caller's core, because a
 // parallel loop may allocate.
@@ -123,8 +122,14 @@ simd fn multiply_band<T: Entry, W: Plain, I: Offset>(
 ) {
   band = layout.bands[band_number]
   nearby = input[band.columns.start..][..offsets.column_count]
-  first_row = layout.row_bounds[band_number]
+  first_row = layout.rows_of_band(band_number).start
+  all_rows = layout.sliced_rows[band.places.start..band.places.end]
   for slice, shape in band.slices {
+    input.prefetch(band.columns.end + lanes * slice)
+    output.prefetch(lanes * (slice + slices_ahead))
+    all_rows.prefetch(lanes * (slice + slices_ahead))
+    band.slices.prefetch(slice + slices_ahead)
+
     columns = offsets.items[shape.first_offset..]
     weights = steps[shape.start..shape.end]
     sums = match shape.block {
@@ -132,50 +137,101 @@ simd fn multiply_band<T: Entry, W: Plain, I: Offset>(
       :four => block_sums<T, W, I, 4>(columns, weights, add, nearby)
       :three => block_sums<T, W, I, 3>(columns, weights, add, nearby)
       :two => block_sums<T, W, I, 2>(columns, weights, add, nearby)
-      :one => scattered_sums(columns[..weights.size], weights, add, nearby)
+      :one if T.byte_count == 4 =>
+        scattered_sums<T, W, I, 8>(columns[..weights.size], weights, add, nearby)
+      :one => scattered_sums<T, W, I, 4>(columns[..weights.size], weights, add, nearby)
     }
 
-    for lane, row in layout.rows_in(band, slice) {
-      var sum = sums[lane]
-      if sum != sum {
-        sum = 0
-        values.each_entry(layout, band_number, slice, lane, (value, column) => {
-          sum = sum.add_product(value, input[column])
-        })
+    rows = all_rows.chunk_up_to(slice, lanes)
+    if rows.size == lanes {
+      for lane in 0..lanes { output[rows[lane] - first_row] = sums[lane] }
+    } else {
+      for lane in 0..lanes {
+        if lane < rows.size { output[rows[lane] - first_row] = sums[lane] }
       }
+    }
 
-      output[row - first_row] = sum
+    if has_nan(sums) {
+      for lane, row in rows {
+        output[row - first_row] =
+          sum_without_padding(layout, values, band_number, slice, lane, input)
+      }
     }
   }
 }
 
-// Each half of the lanes is a vector of its own, since it costs more to fill a wider one an item at
-// a time.
-inline fn scattered_sums<T: Entry, W: Plain, I: Offset>(
+fn sum_without_padding<T: Entry>(
+  layout: Layout,
+  values: Values<T>,
+  band_number: Size,
+  slice: Size,
+  lane: Size,
+  input: [T],
+) -> T {
+  var sum: T = 0
+  values.each_entry(layout, band_number, slice, lane, (value, column) => {
+    sum = sum.add_product(value, input[column])
+  })
+
+  sum
+}
+
+pub inline fn has_nan<T: Entry, size>(numbers: [T; size]) -> Bool {
+  var found: u32 = 0
+  for i in 0..size {
+    found |= if numbers[i] != numbers[i] { u32(1) << i } else { 0 }
+  }
+
+  found != 0
+}
+
+// Each `group` of lanes is a vector of 32 bytes, which is the cheapest size to fill an item at a
+// time.
+inline fn scattered_sums<T: Entry, W: Plain, I: Offset, group>(
   columns: [[I; lanes]],
   weights: [[W; lanes]],
   add: fn(T, W, T) -> T,
   input: [T],
 ) -> [T; lanes] {
-  var halves: [[T; half]; 2] = [[0; half]; 2]
-  for k in 0..weights.size {
-    columns.prefetch(k + steps_ahead)
-    prefetch_after(weights[k])
-    for side in 0..2 {
-      var loads: [T; half] = [0; half]
-      for i in 0..half { loads[i] = input[columns[k][half * side + i].index()] }
-      for i in 0..half {
-        halves[side][i] = add(halves[side][i], weights[k][half * side + i], loads[i])
-      }
+  var groups: [[T; group]; lanes / group] = [[0; group]; lanes / group]
+  for pair in 0..weights.size / 2 {
+    column_pair = columns.chunk(pair, 2)
+    weight_pair = weights.chunk(pair, 2)
+    column_pair.prefetch(steps_ahead)
+    for k in 0..2 {
+      if k == 0 or T.byte_count == 8 { prefetch_after(weight_pair[k]) }
+      add_scattered(edit groups, column_pair[k], weight_pair[k], add, input)
     }
   }
 
+  if weights.size % 2 == 1 {
+    last = weights.size - 1
+    prefetch_after(weights[last])
+    add_scattered(edit groups, columns[last], weights[last], add, input)
+  }
+
   var sums: [T; lanes] = [0; lanes]
-  for side in 0..2 {
-    for i in 0..half { sums[half * side + i] = halves[side][i] }
+  for g in 0..lanes / group {
+    for i in 0..group { sums[group * g + i] = groups[g][i] }
   }
 
   sums
+}
+
+inline fn add_scattered<T: Entry, W: Plain, I: Offset, group>(
+  edit groups: [[T; group]; lanes / group],
+  columns: [I; lanes],
+  weights: [W; lanes],
+  add: fn(T, W, T) -> T,
+  input: [T],
+) {
+  for g in 0..lanes / group {
+    var loads: [T; group] = [0; group]
+    for i in 0..group { loads[i] = input[columns[group * g + i].index()] }
+    for i in 0..group {
+      groups[g][i] = add(groups[g][i], weights[group * g + i], loads[i])
+    }
+  }
 }
 
 inline fn block_sums<T: Entry, W: Plain, I: Offset, size>(

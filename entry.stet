@@ -1,4 +1,5 @@
 // The kinds of number that a matrix can hold.
+import parallel
 
 // Only this package can add a kind, because padding relies on `sum.add_product(0, x)` being `sum`
 // or a NaN. For floats that's so of every sum but -0, and a sum that starts at +0 never becomes -0.
@@ -63,6 +64,13 @@ pub simd fn largest_magnitude<T: Entry>(items: [T]) -> i128 {
   }
 
   max(-i128(low), i128(high))
+}
+
+pub fn largest_on_all_cores<T: Entry>(items: [T]) -> i128 {
+  part_size = 8192
+  if not T.is_integer or items.size <= part_size { return largest_magnitude(items) }
+
+  parallel.map(items.chunks(part_size).list(), part => largest_magnitude(part)).max() else 0
 }
 
 // The ways to add `value * input` to a sum. A processor multiplies two small integers three times

@@ -8,7 +8,7 @@ pub module
 import parallel
 import ./batches
 import ./csr
-import ./entry { Entry, largest_magnitude, largest_small }
+import ./entry { Entry, largest_magnitude, largest_on_all_cores, largest_small }
 import ./layout { Layout, default_longest_sliced, usual_band_steps }
 import ./overflow
 import ./products
@@ -127,7 +127,7 @@ pub fn Matrix.long_rows(self) -> List<Size> { @layout.long_rows.map(long => long
 // Returns the matrix times `input`, with a number for each row, in the original order. It uses
 // several cores.
 pub fn Matrix.multiply(self, input: [T]) -> List<T> fails WrongSize | Overflow {
-  is_small = @check_product(0, input, @row_count())
+  is_small = @check_product(0, input, @row_count(), largest_on_all_cores)
   var output = List<T>.filled(@row_count(), 0)
   products.multiply_one_on_all_cores(@layout, @values, input, is_small, edit output)
   output
@@ -139,13 +139,13 @@ pub fn Matrix.multiply_into(self, input: [T], edit output: [T]) fails WrongSize 
   claim if fails { identical(output, old output) }
   claim never allocates
 
-  is_small = @check_product(0, input, output.size)
+  is_small = @check_product(0, input, output.size, largest_magnitude)
   products.multiply_one(@layout, @values, input, is_small, edit output)
 }
 
 // Returns the product with each input. It takes them 8 or 16 at a time, and uses several cores.
 pub fn Matrix.multiply_many(self, inputs: [List<T>]) -> List<List<T>> fails WrongSize | Overflow {
-  var outputs = List.filled_by(inputs.size, _ => List<T>.filled(@row_count(), 0))
+  var outputs = parallel.filled_by(inputs.size, _ => List<T>.filled(@row_count(), 0))
   @multiply_many_into(inputs, edit outputs)
   outputs
 }
@@ -165,21 +165,32 @@ pub fn Matrix.multiply_many_into(self, inputs: [List<T>], edit outputs: [List<T>
 fn Matrix.check_products(self, inputs: [List<T>], outputs: [List<T>]) -> Bool
     fails WrongSize | Overflow {
   if not T.is_integer {
-    for at, input in inputs { _ = @check_product(at, input, outputs[at].size) }
+    for at, input in inputs {
+      _ = @check_product(at, input, outputs[at].size, largest_magnitude)
+    }
+
     return false
   }
 
   parallel
-    .filled_by(inputs.size, at => @check_product(at, inputs[at], outputs[at].size))
+    .filled_by(
+      inputs.size,
+      at => @check_product(at, inputs[at], outputs[at].size, largest_magnitude),
+    )
     .all(is_small => is_small)
 }
 
 // Returns whether the input is all small integers.
-fn Matrix.check_product(self, at: Size, input: [T], output_size: Size) -> Bool
-    fails WrongSize | Overflow {
+fn Matrix.check_product(
+  self,
+  at: Size,
+  input: [T],
+  output_size: Size,
+  largest_of: fn([T]) -> i128,
+) -> Bool fails WrongSize | Overflow {
   check_size(:input(at), @column_count(), input.size)
   check_size(:output(at), @row_count(), output_size)
-  largest = largest_magnitude(input)
+  largest = largest_of(input)
   if overflow.first_row(@layout, @values, input, largest) is some(row) {
     fail Overflow { input: at, row }
   }

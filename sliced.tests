@@ -359,3 +359,13 @@ test "a window slides over a long matrix, and starts afresh for each batch" {
     expect outputs[at].map(number => some(number)) == exact_product(given, inputs[at])
   }
 }
+
+test "one large integer is noticed, in whichever part of a long input it is" {
+  column = each(0, 8191, 8192, 19_999)
+  matrix = Matrix<Int>.from_csr(20_000, [0, 1], [u32(column)], [2])
+  var input = List.filled(20_000, 1)
+  input[column] = 1 << 40
+  expect matrix.multiply(input) == [1 << 41]
+  input[column] = 1 << 62
+  expect matrix.multiply(input) fails Overflow { input: 0, row: 0 }
+}

@@ -6,15 +6,21 @@ pub const lanes = 8
 pub data Run { start: Size, size: Size }
 
 // Sets `steps[k][lane]` to item k of that lane's run, or to `filler` past the end of the run, as
-// `convert` gives it.
+// `convert` gives it. Meanwhile it prefetches as much of `source` again, from `needed_later` on.
 pub simd fn interleave_runs<T: Plain, W: Plain>(
   source: [T],
   runs: [Run; lanes],
   filler: T,
   convert: fn(T) -> W,
+  needed_later: Size,
   edit steps: [[W; lanes]],
 ) {
   for at in 0..steps.size by lanes {
+    for k in 0..lanes {
+      source.prefetch(needed_later + lanes * (at + k))
+      steps.prefetch(at + k + 64)
+    }
+
     var tile = [[filler; lanes]; lanes]
     for lane in 0..lanes { tile[lane] = load_or_fill(source, runs[lane], at, filler) }
 

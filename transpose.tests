@@ -9,7 +9,7 @@ test "each lane gets its own run, and then the filler" (size: u8) {
   }
 
   var steps = List.filled(source.size, [i32(99); lanes])
-  interleave_runs(source, runs, -1, item => i32(item), edit steps)
+  interleave_runs(source, runs, -1, item => i32(item), 0, edit steps)
   for k, step in steps {
     for lane, run in runs {
       expect step[lane] == if k < run.size { run.start + k } else { -1 }

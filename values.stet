@@ -61,10 +61,18 @@ fn pack_band<T: Entry, W: Addable>(
 ) {
   band = layout.bands[band_number]
   if steps.is_empty() { steps = List.filled(band.step_count(), [0; lanes]) }
+  next_band = layout.entries_of_band(band_number).end
   for slice, shape in band.slices {
     var runs = [Run { start: 0, size: 0 }; lanes]
     for lane, row in layout.rows_in(band, slice) { runs[lane] = layout.entries_of(row) }
-    interleave_runs(given, runs, 0, stored, edit steps[shape.start..shape.end])
+    interleave_runs(
+      given,
+      runs,
+      0,
+      stored,
+      next_band + lanes * shape.start,
+      edit steps[shape.start..shape.end],
+    )
   }
 }
 

@@ -83,15 +83,37 @@ pub fn Band.new(places: Span, rows: [Run], columns: [u32], column_count: Size) -
 
 pub fn Band.step_count(self) -> Size { @slices.last()?.end else 0 }
 
-// The column of entry k of the row in one lane of a slice.
-pub inline fn Band.column(self, shape: Shape, lane: Size, k: Size) -> Size {
-  at = shape.first_offset + k / shape.block.size
-  offset = match @offsets {
-    :near(offsets) => offsets.items[at][lane].index()
-    :far(offsets) => offsets.items[at][lane].index()
+// Visits the step and the column of the first `length` entries in one lane of a slice.
+pub inline fn Band.each_column(
+  self,
+  shape: Shape,
+  lane: Size,
+  length: Size,
+  visit: fn(Size, Size),
+) {
+  match @offsets {
+    :near(offsets) => offsets.each_offset(
+      shape,
+      lane,
+      length,
+      (step, offset) => visit(step, @columns.start + offset),
+    )
+    :far(offsets) => offsets.each_offset(
+      shape,
+      lane,
+      length,
+      (step, offset) => visit(step, @columns.start + offset),
+    )
   }
+}
 
-  @columns.start + offset + k % shape.block.size
+inline fn Table.each_offset(self, shape: Shape, lane: Size, length: Size, visit: fn(Size, Size)) {
+  size = shape.block.size
+  var item = shape.first_offset, within: Size = 0
+  for step in shape.start..shape.start + length {
+    visit(step, @items[item][lane].index() + within)
+    (item, within) = if within + 1 == size { (item + 1, 0) } else { (item, within + 1) }
+  }
 }
 
 // A block's load is a whole vector, so that has to be inside the input.

@@ -4,7 +4,7 @@
 // has entry k of every row. A row that's shorter than the slice's longest is padded. A very long
 // row would make that costly, so it's kept whole, outside the slices.
 import parallel
-import ./bands { Band, Span }
+import ./bands { Band, Shape, Span }
 import ./ordering { Row }
 import ./transpose { Run, lanes }
 import ./window { Route }
@@ -31,6 +31,9 @@ pub type Layout {
 // A band this large is worth handing to a core, and its values still fit in that core's cache.
 pub const usual_band_steps = 4096
 
+// A sweep's visit to a long row costs about as much as this many entries do.
+const entries_per_visit = 16
+
 // The arrays must have passed `csr.check`. Rows of more than `longest_sliced` entries stay
 // separate. A band ends as soon as it can once it has `band_steps` steps.
 pub fn Layout.new(
@@ -45,6 +48,8 @@ pub fn Layout.new(
   tested claim result.column_count == column_count and result.row_starts == row_starts
 
   var short_rows = List<Size>(), unsorted = List<Row>()
+  short_rows.reserve_exact(row_starts.size - 1)
+  unsorted.reserve_exact(row_starts.size - 1)
   var long_rows = List<LongRow>(), long_size: Size = 0, longest_row: Size = 0
   for row in 0..row_starts.size - 1 {
     length = entries_of(row_starts, row).size
@@ -74,8 +79,9 @@ pub fn Layout.new(
     long_columns.extend(columns[row_starts[long.row]..row_starts[long.row + 1]])
   }
 
-  // A sweep needs the columns in order, and visits every long row at each band.
-  can_sweep = long_rows.size <= long_size / max(bands.size, 1)
+  // A sweep needs the columns in order, and visits every long row at each band, which mustn't cost
+  // more than the product.
+  can_sweep = long_rows.size <= columns.size / (entries_per_visit * max(bands.size, 1))
     and long_rows.all(long => long_columns[long.start..long.end].is_sorted())
   route = Route.new(bands, column_count, long_size > 0, can_sweep)
   Layout {
@@ -135,6 +141,10 @@ pub inline fn Layout.rows_in(self, band: Band, slice: Size) -> [Size] {
   from self
 
   @sliced_rows[band.places.start..band.places.end].chunk_up_to(slice, lanes)
+}
+
+pub inline fn Layout.is_padded(self, row: Size, shape: Shape) -> Bool {
+  @entries_of(row).size < shape.end - shape.start
 }
 
 // Where a row's entries are in the caller's arrays.

@@ -98,11 +98,11 @@ pub fn any_banded_matrix<T: Owned>(size: u8, value: fn() -> T) -> Plain<T> {
   var row_starts: List<Int> = [0], columns = List<u32>()
   for row in 0..size {
     var own = List<u32>()
-    if row == odd_row or Sim.below(40) == 0 {
+    if row == odd_row or Sim.below(80) == 0 {
       for _ in 0..60 { own.push(u32(Sim.below(column_count))) }
       if row != odd_row { own.sort() }
     } else if row / 24 != empty_stretch {
-      for _ in 0..Sim.below(3) {
+      for _ in 0..Sim.below(4) {
         first = slope * row + Sim.below(reach)
         for k in 0..block { own.push(u32(first + k)) }
       }

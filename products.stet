@@ -2,8 +2,8 @@
 // that floats round exactly as they do in a plain loop.
 //
 // The loops don't mask the padding. Its value is 0, so it adds nothing to a sum, unless it meets an
-// input that's infinite or a NaN. Then the sum is a NaN, so any row that comes to a NaN is added up
-// again without its padding.
+// input that's infinite or a NaN. Then the sum is a NaN, so a slice that has a NaN adds up its
+// padded rows again, without their padding.
 import parallel
 import ./bands { Offset, Table }
 import ./entry { Entry, add_both_small, add_small, add_whole }
@@ -153,6 +153,7 @@ simd fn multiply_band<T: Entry, W: Plain, I: Offset>(
 
     if has_nan(sums) {
       for lane, row in rows {
+        if not layout.is_padded(row, shape) { continue }
         output[row - first_row] =
           sum_without_padding(layout, values, band_number, slice, lane, input)
       }

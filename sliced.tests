@@ -11,7 +11,7 @@ fn any_options() -> Options {
 // The bands are of any size, down to a single slice.
 fn packed<T: Entry>(given: Plain<T>, options: Options) -> Matrix<T> {
   Plain { column_count, row_starts, columns, values } = given
-  band_steps = sim.one_of([0, 10, usual_band_steps])
+  band_steps = sim.one_of([0, 10, 40, usual_band_steps])
   if band_steps == usual_band_steps {
     return Matrix.from_csr(column_count, row_starts, columns, values, options)
   }

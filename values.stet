@@ -88,12 +88,15 @@ pub inline fn Values.each_entry(
 ) {
   band = layout.bands[band_number]
   shape = band.slices[slice]
-  for k in 0..layout.entries_of(layout.rows_in(band, slice)[lane]).size {
-    value = match @bands[band_number].steps {
-      :whole(steps) => steps[shape.start + k][lane]
-      :small(steps) => T.from_small(steps[shape.start + k][lane])
-    }
-
-    visit(value, band.column(shape, lane, k))
+  length = layout.entries_of(layout.rows_in(band, slice)[lane]).size
+  match @bands[band_number].steps {
+    :whole(steps) =>
+      band.each_column(shape, lane, length, (step, column) => visit(steps[step][lane], column))
+    :small(steps) => band.each_column(
+      shape,
+      lane,
+      length,
+      (step, column) => visit(T.from_small(steps[step][lane]), column),
+    )
   }
 }

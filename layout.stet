@@ -44,8 +44,8 @@ pub fn Layout.new(
   longest_sliced: Size,
   band_steps: Size,
 ) -> Layout {
-  tested claim result.farthest_move <= max_move
-  tested claim result.column_count == column_count and result.row_starts == row_starts
+  claim result.farthest_move <= max_move
+  claim result.column_count == column_count and result.row_starts == row_starts
 
   var short_rows = List<Size>(), unsorted = List<Row>()
   short_rows.reserve_exact(row_starts.size - 1)

@@ -68,8 +68,8 @@ pub fn Matrix.from_csr(
 ) -> Matrix<T> fails Malformed | WrongSize {
   claim succeeds
     == (csr.is_well_formed(column_count, row_starts, columns) and values.size == columns.size)
-  tested claim if succeeds { result.farthest_move() <= options.max_move }
-  tested claim if succeeds {
+  claim if succeeds { result.farthest_move() <= options.max_move }
+  claim if succeeds {
     result.row_count() == row_starts.size - 1
       and result.column_count() == column_count
       and result.entry_count() == values.size

@@ -38,7 +38,7 @@ fn agrees<T: Number>(
       sum += times(values[at], input[mesh.columns[at]])
     }
 
-    sum == output[row]
+    sum == output[row] or (sum != sum and output[row] != output[row])
   })
 }
 
@@ -48,6 +48,7 @@ fn run<T: Number, M>(
   mesh: Mesh,
   patterns: Int,
   number: fn() -> T,
+  huge: T,
   times: fn(T, T) -> T,
   from_csr: fn(Int, [Int], [u32], [T], Options) -> M fails Malformed | WrongSize,
   refresh: fn(edit M, [T]) fails WrongSize,
@@ -98,6 +99,16 @@ fn run<T: Number, M>(
     (left, calls) = (left - count, calls + 1)
   }
 
+  // Huge inputs take other paths, which are checked but not timed.
+  if inputs.size >= 2 {
+    var odd_inputs = copy inputs[..2]
+    for column in 0..mesh.size by 13 { odd_inputs[1][column] = huge }
+    multiply_many_into(matrix, odd_inputs, edit outputs[..2])
+    for output in [outputs[1], multiply(matrix, odd_inputs[1])] {
+      all_agree &= agrees(mesh, values[refreshes.count % 2], odd_inputs[1], output, times)
+    }
+  }
+
   spent = [pack_time, refreshes.time / max(refreshes.count, 1), into_time, new_time, many_time]
   print_row(name, spent.map(time => (time.float_seconds() * 1000.0).to_fixed(1)))
   all_agree
@@ -127,6 +138,7 @@ fn run_all(rows: Int, patterns: Int, words: [Text]) -> Bool {
           mesh,
           patterns,
           () => rng.float() - 0.5,
+          F64.infinity(),
           (a, b) => a * b,
           Matrix<F64>.from_csr,
           Matrix.refresh,
@@ -139,6 +151,7 @@ fn run_all(rows: Int, patterns: Int, words: [Text]) -> Bool {
           mesh,
           patterns,
           () => F32(rng.float() - 0.5),
+          F32.infinity(),
           (a, b) => a * b,
           Matrix<F32>.from_csr,
           Matrix.refresh,
@@ -151,6 +164,7 @@ fn run_all(rows: Int, patterns: Int, words: [Text]) -> Bool {
           mesh,
           patterns,
           () => rng.below(1_999_999) - 999_999,
+          1 << 33,
           (a, b) => a * b,
           Matrix<Int>.from_csr,
           Matrix.refresh,

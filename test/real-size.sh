@@ -8,4 +8,7 @@ for flag in "" --no-avx512; do
   stet build bench/main.stet $flag -o "$folder/bench"
   "$folder/bench" 5003 2003
   "$folder/bench" 300001 11
+  stet build bench/study.stet $flag -o "$folder/study"
+  "$folder/study" 10007 435
+  "$folder/study" 100003 19
 done

@@ -92,26 +92,23 @@ pub inline fn Band.each_column(
   visit: fn(Size, Size),
 ) {
   match @offsets {
-    :near(offsets) => offsets.each_offset(
-      shape,
-      lane,
-      length,
-      (step, offset) => visit(step, @columns.start + offset),
-    )
-    :far(offsets) => offsets.each_offset(
-      shape,
-      lane,
-      length,
-      (step, offset) => visit(step, @columns.start + offset),
-    )
+    :near(offsets) => offsets.each_column(@columns.start, shape, lane, length, visit)
+    :far(offsets) => offsets.each_column(@columns.start, shape, lane, length, visit)
   }
 }
 
-inline fn Table.each_offset(self, shape: Shape, lane: Size, length: Size, visit: fn(Size, Size)) {
+inline fn Table.each_column(
+  self,
+  first_column: Size,
+  shape: Shape,
+  lane: Size,
+  length: Size,
+  visit: fn(Size, Size),
+) {
   size = shape.block.size
   var item = shape.first_offset, within: Size = 0
   for step in shape.start..shape.start + length {
-    visit(step, @items[item][lane].index() + within)
+    visit(step, first_column + @items[item][lane].index() + within)
     (item, within) = if within + 1 == size { (item + 1, 0) } else { (item, within + 1) }
   }
 }
@@ -161,5 +158,6 @@ fn pack_offsets<I: Offset>(
     }
   }
 
+  // allow(slow-guard): one test here saves one for each entry of every product.
   Table { column_count: span.size(), items: offsets }
 }

@@ -4,8 +4,8 @@
 import ./bands { Offset, Table }
 import ./entry { Entry, add_both_small, add_small, add_whole }
 import ./layout { Layout }
-import ./products { has_nan, multiply_one_on_all_cores, prefetch_after, steps_ahead }
-import ./transpose { deinterleave, lanes }
+import ./products { entries_ahead, has_nan, multiply_one_on_all_cores, prefetch_after }
+import ./transpose { deinterleave, lanes, steps_ahead }
 import ./values { Values }
 import ./window { Window }
 
@@ -238,8 +238,8 @@ simd fn Batch.sweep_long_rows<T: Entry, width>(
     weights = @values.long[long.start..long.end]
     var sums = copy progress.sums, k = progress.done
     while k < columns.size and columns[k] < held.end {
-      columns.prefetch(k + 64)
-      weights.prefetch(k + 64)
+      columns.prefetch(k + entries_ahead)
+      weights.prefetch(k + entries_ahead)
       add_scaled(edit sums, weights[k], add_whole, loads[Int(columns[k]) - held.start])
       k += 1
     }

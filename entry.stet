@@ -1,5 +1,6 @@
 // The kinds of number that a matrix can hold.
 import parallel
+import ./transpose { steps_ahead }
 
 // Only this package can add a kind, because padding relies on `sum.add_product(0, x)` being `sum`
 // or a NaN. For floats that's so of every sum but -0, and a sum that starts at +0 never becomes -0.
@@ -49,7 +50,7 @@ pub simd fn largest_magnitude<T: Entry>(items: [T]) -> i128 {
 
   var lows = [0; 8], highs = [0; 8]
   for at in 0..items.size / 8 {
-    items.prefetch(8 * at + 1024)
+    items.prefetch(8 * (at + steps_ahead))
     eight = items.chunk(at, 8)
     for k in 0..8 {
       lows[k] = min(lows[k], eight[k].as_integer())
@@ -73,8 +74,7 @@ pub fn largest_on_all_cores<T: Entry>(items: [T]) -> i128 {
   parallel.map(items.chunks(part_size).list(), part => largest_magnitude(part)).max() else 0
 }
 
-// The ways to add `value * input` to a sum. A processor multiplies two small integers three times
-// as fast as it does any others.
+// The ways to add `value * input` to a sum. Two small integers are the quickest to multiply.
 pub inline fn add_whole<T: Entry>(sum: T, value: T, input: T) -> T { sum.add_product(value, input) }
 
 pub inline fn add_small<T: Entry>(sum: T, value: i32, input: T) -> T {

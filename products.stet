@@ -8,15 +8,14 @@ import parallel
 import ./bands { Offset, Table }
 import ./entry { Entry, add_both_small, add_small, add_whole }
 import ./layout { Layout, LongRow }
-import ./transpose { lanes, transposed }
+import ./transpose { lanes, steps_ahead, transposed }
 import ./values { Values }
 
-// A large matrix is read from a distant cache or from memory, and the processor doesn't fetch far
-// enough ahead by itself. So the loops ask for the step that's this far on.
-pub const steps_ahead = 128
+// What a slice needs besides its steps is prefetched this many slices ahead.
 const slices_ahead = 32
 
-// Asking by way of one number takes one instruction, and asking for a whole step would take two.
+// Prefetches the step that's `steps_ahead` after this one. Asking by way of one number takes one
+// instruction, and asking for a whole step would take two.
 pub inline fn prefetch_after<W>(step: [W]) { step.prefetch(lanes * steps_ahead) }
 
 // `is_small` says that the input is all small integers. This stays on the caller's core, because a
@@ -47,6 +46,7 @@ pub fn multiply_one_on_all_cores<T: Entry>(
     return multiply_one(layout, values, input, is_small, edit output)
   }
 
+  // allow(slow-guard): there is only one bound to test for each band.
   parallel.parts(edit output, layout.row_bounds, (at, edit part) => {
     multiply_part(layout, values, at, input, is_small, edit part)
   })
@@ -56,7 +56,7 @@ pub fn multiply_one_on_all_cores<T: Entry>(
 }
 
 // A long row reads all over the input, so its loop asks for what it will need this many entries on.
-const entries_ahead = 128
+pub const entries_ahead = 128
 
 fn long_sum<T: Entry>(layout: Layout, values: Values<T>, long: LongRow, input: [T]) -> T {
   columns = layout.long_columns[long.start..long.end]

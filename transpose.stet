@@ -2,6 +2,10 @@
 
 pub const lanes = 8
 
+// A large matrix is read from a distant cache or from memory, and the processor doesn't fetch far
+// enough ahead by itself. So the loops ask for the step that's this far on.
+pub const steps_ahead = 128
+
 // The part of a list that goes in one lane.
 pub data Run { start: Size, size: Size }
 
@@ -18,7 +22,7 @@ pub simd fn interleave_runs<T: Plain, W: Plain>(
   for at in 0..steps.size by lanes {
     for k in 0..lanes {
       source.prefetch(needed_later + lanes * (at + k))
-      steps.prefetch(at + k + 64)
+      steps.prefetch(at + k + steps_ahead)
     }
 
     var tile = [[filler; lanes]; lanes]

@@ -115,3 +115,49 @@ pub fn any_banded_matrix<T: Owned>(size: u8, value: fn() -> T) -> Plain<T> {
   values = List.filled_by(columns.size, _ => value())
   Plain { column_count, row_starts, columns, values }
 }
+
+// A banded matrix whose stretches of rows are in reverse or in no order, so that a later row may
+// read earlier columns.
+pub fn any_backward_matrix<T: Owned>(size: u8, value: fn() -> T) -> Plain<T> {
+  banded = any_banded_matrix(size, value)
+  var rows = List.filled_by(banded.row_count(), row => row)
+  if Sim.below(2) == 0 {
+    rows.reverse()
+  } else {
+    stretch_keys = List.filled_by(rows.size, _ => Sim.below(100))
+    rows.sort_by(row => stretch_keys[row / 16])
+  }
+
+  var row_starts: List<Int> = [0], columns = List<u32>()
+  for row in rows {
+    columns.extend(banded.columns[banded.row_starts[row]..banded.row_starts[row + 1]])
+    row_starts.push(columns.size)
+  }
+
+  Plain { ..banded, row_starts, columns }
+}
+
+// A matrix of any other kind, with unused columns put in its middle. A band that reaches across
+// them spans just under or just over 65,536 columns, or many more.
+pub fn any_wide_matrix<T: Owned>(seed: u8, value: fn() -> T) -> Plain<T> {
+  narrow = match Sim.below(3) {
+    0 => any_matrix(seed, value)
+    1 => any_banded_matrix(seed, value)
+    else => any_backward_matrix(seed, value)
+  }
+
+  cut = Sim.below(narrow.column_count)
+  gap = if Sim.below(2) == 0 { 65_536 - Sim.below(30) } else { 70_000 }
+  Plain {
+    ..narrow,
+    column_count: narrow.column_count + gap,
+    columns: narrow.columns.map(column => if column < cut { column } else { column + u32(gap) }),
+  }
+}
+
+// An input that has `unused` in each column that no row reads.
+pub fn Plain.any_input<T: Owned + Copy>(self, unused: T, load: fn() -> T) -> List<T> {
+  var input = List.filled(@column_count, unused)
+  for column in @columns { input[column] = load() }
+  input
+}

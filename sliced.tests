@@ -1,5 +1,8 @@
 import sim
-import ./plain { Plain, any_banded_matrix, any_float, any_int, any_matrix, bits, exact_product }
+import ./plain {
+  Plain, any_backward_matrix, any_banded_matrix, any_float, any_int, any_matrix, any_wide_matrix,
+  bits, exact_product,
+}
 
 fn any_options() -> Options {
   Options {
@@ -368,4 +371,58 @@ test "one large integer is noticed, in whichever part of a long input it is" {
   expect matrix.multiply(input) == [1 << 41]
   input[column] = 1 << 62
   expect matrix.multiply(input) fails Overflow { input: 0, row: 0 }
+}
+
+// Takes the first input by each call for one product, and all of them by the call for many.
+fn expect_by_every_call<T: Entry>(
+  matrix: Matrix<T>,
+  inputs: [List<T>],
+  is_right: fn([T], [T]) -> Bool,
+) {
+  var output = List<T>.filled(matrix.row_count(), 0)
+  matrix.multiply_into(inputs[0], edit output)
+  expect is_right(inputs[0], output)
+  expect is_right(inputs[0], matrix.multiply(inputs[0]))
+  for at, product in matrix.multiply_many(inputs) { expect is_right(inputs[at], product) }
+}
+
+// The unused columns hold NaNs, which only padding can meet.
+fn expect_plain_floats<T: Entry + Float>(
+  given: Plain<T>,
+  narrow: fn(F64) -> T,
+  widen: fn(T) -> F64,
+) {
+  unused = narrow(F64.infinity() - F64.infinity())
+  inputs = List.filled_by(2, _ => given.any_input(unused, () => narrow(any_float())))
+  expect_by_every_call(packed(given, any_options()), inputs, (input, output) => {
+    bits(output.map(widen)) == bits(given.product(input).map(widen))
+  })
+}
+
+// Values and inputs each may or may not fit in 32 bits, but no product overflows.
+fn expect_exact_integers(pattern: Plain<Int>) {
+  (value_bits, load_bits) = sim.one_of([(20, 20), (35, 15), (15, 35)])
+  given = Plain { ..pattern, values: pattern.values.map(_ => any_signed(value_bits)) }
+  inputs = List.filled_by(2, _ => given.any_input(1, () => any_signed(load_bits)))
+  expect_by_every_call(packed(given, any_options()), inputs, (input, output) => {
+    output.map(number => some(number)) == exact_product(given, input)
+  })
+}
+
+fn any_signed(bit_count: Int) -> Int { (Sim.below(2047) - 1023) * ((1 << (bit_count - 10)) - 1) }
+
+test "products are plain where a band spans more than 65,536 columns" (seed: u8) {
+  match seed % 3 {
+    0 => expect_plain_floats(any_wide_matrix(seed, any_float), x => x, x => x)
+    1 => expect_plain_floats(any_wide_matrix(seed, () => F32(any_float())), x => F32(x), x => x)
+    else => expect_exact_integers(any_wide_matrix(seed, () => 0))
+  }
+}
+
+test "products are plain where the columns run against the order of the rows" (size: u8) {
+  match size % 3 {
+    0 => expect_plain_floats(any_backward_matrix(size, any_float), x => x, x => x)
+    1 => expect_plain_floats(any_backward_matrix(size, () => F32(any_float())), x => F32(x), x => x)
+    else => expect_exact_integers(any_backward_matrix(size, () => 0))
+  }
 }

@@ -44,12 +44,27 @@ pub F32 is Entry {
 // An integer is *small* if its magnitude is at most this, so that it fits in an i32.
 pub const largest_small: i128 = (1 << 31) - 1
 
+// No integer among the items has a larger magnitude than `bound`.
+pub spec fn is_bound<T: Entry>(bound: Int, items: [T]) -> Bool {
+  0 <= bound <= 1 << 63
+    and if T.is_integer {
+      every item in items { -bound <= item.as_integer() <= bound }
+    } else {
+      true
+    }
+}
+
 // Returns 0 for floats, which never overflow.
 pub simd fn largest_magnitude<T: Entry>(items: [T]) -> i128 {
+  claim is_bound(result, items)
+  claim never panics
+
   if not T.is_integer { return 0 }
 
   var lows = [0; 8], highs = [0; 8]
   for at in 0..items.size / 8 {
+    invariant every i in 0..8 * at { lows[i % 8] <= items[i].as_integer() <= highs[i % 8] }
+
     items.prefetch(8 * (at + steps_ahead))
     eight = items.chunk(at, 8)
     for k in 0..8 {
@@ -68,6 +83,9 @@ pub simd fn largest_magnitude<T: Entry>(items: [T]) -> i128 {
 }
 
 pub fn largest_on_all_cores<T: Entry>(items: [T]) -> i128 {
+  claim is_bound(result, items)
+  claim never panics
+
   part_size = 8192
   if not T.is_integer or items.size <= part_size { return largest_magnitude(items) }
 

@@ -20,6 +20,8 @@ Malformed is Shown {
 
 pub fn check(column_count: Int, row_starts: [Int], columns: [u32]) fails Malformed {
   claim succeeds == is_well_formed(column_count, row_starts, columns)
+  claim if succeeds { has_rows(row_starts) }
+  claim never panics
 
   if column_count < 0 or column_count > max_columns { fail :bad_column_count(column_count) }
   if row_starts.first() != 0 { fail :bad_row_start(0) }
@@ -40,4 +42,19 @@ pub spec fn is_well_formed(column_count: Int, row_starts: [Int], columns: [u32])
     and row_starts[row_starts.size - 1] == columns.size
     and (every at in 1..row_starts.size { row_starts[at - 1] <= row_starts[at] <= columns.size })
     and (every column in columns { column < column_count })
+}
+
+// What the rest of the package needs of `row_starts`. No list has more than 2^48 items.
+pub spec fn has_rows(row_starts: [Int]) -> Bool {
+  row_starts.size > 0 and row_starts[0] == 0 and is_rising(row_starts, 1 << 48)
+}
+
+pub spec fn is_rising(bounds: [Int], limit: Int) -> Bool {
+  every at in 0..bounds.size {
+    0 <= bounds[at] <= limit and every earlier in 0..at { bounds[earlier] <= bounds[at] }
+  }
+}
+
+pub spec fn length_of(row_starts: [Int], row: Int) -> Int {
+  if 0 <= row < row_starts.size - 1 { row_starts[row + 1] - row_starts[row] } else { 0 }
 }

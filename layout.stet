@@ -5,12 +5,11 @@
 // row would make that costly, so it's kept whole, outside the slices.
 import parallel
 import ./bands { Band, Shape, Span }
+import ./csr { has_rows }
 import ./ordering { Row }
+import ./split { LongRow, Split }
 import ./transpose { Run, lanes }
 import ./window { Route }
-
-// A long row has the items in `start..end` of `long_columns`, and of `Values.long`.
-pub data LongRow { row: Size, start: Size, end: Size }
 
 pub type Layout {
   pub readonly column_count: Size,
@@ -44,25 +43,12 @@ pub fn Layout.new(
   longest_sliced: Size,
   band_steps: Size,
 ) -> Layout {
+  proved require has_rows(row_starts)
   claim result.farthest_move <= max_move
   claim result.column_count == column_count and result.row_starts == row_starts
 
-  var short_rows = List<Size>(), unsorted = List<Row>()
-  short_rows.reserve_exact(row_starts.size - 1)
-  unsorted.reserve_exact(row_starts.size - 1)
-  var long_rows = List<LongRow>(), long_size: Size = 0, longest_row: Size = 0
-  for row in 0..row_starts.size - 1 {
-    length = entries_of(row_starts, row).size
-    longest_row = max(longest_row, length)
-    if length > longest_sliced {
-      long_rows.push(LongRow { row, start: long_size, end: long_size + length })
-      long_size += length
-    } else {
-      unsorted.push(Row { place: short_rows.size, length })
-      short_rows.push(row)
-    }
-  }
-
+  Split { short_rows, unsorted, long_rows, long_size, longest_row } =
+    take Split.new(row_starts, longest_sliced)
   order = ordering.arrange(unsorted, max_move)
   sliced_rows: List<Size> = order.map(row => short_rows[row.place])
   bands = parallel.map(cut_into_bands(order, band_steps), places => {
@@ -118,14 +104,6 @@ fn cut_into_bands(order: [Row], band_steps: Size) -> List<Span> {
   }
 
   bands
-}
-
-// A row that's more than eight times the mean could fill a slice of ordinary rows by itself. Empty
-// rows aren't counted, or a matrix that was mostly those would have nothing left to slice.
-pub fn default_longest_sliced(row_starts: [Int]) -> Size {
-  var filled_rows = 0
-  for row in 0..row_starts.size - 1 { filled_rows += Int(entries_of(row_starts, row).size > 0) }
-  if filled_rows == 0 { 0 } else { lanes * row_starts[row_starts.size - 1] / filled_rows }
 }
 
 pub fn Layout.row_count(self) -> Size { @row_starts.size - 1 }

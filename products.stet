@@ -7,7 +7,8 @@
 import parallel
 import ./bands { Offset, Table }
 import ./entry { Entry, add_both_small, add_small, add_whole }
-import ./layout { Layout, LongRow }
+import ./layout { Layout }
+import ./split { LongRow }
 import ./transpose { lanes, steps_ahead, transposed }
 import ./values { Values }
 

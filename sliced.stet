@@ -9,9 +9,10 @@ import parallel
 import ./batches
 import ./csr
 import ./entry { Entry, largest_magnitude, largest_on_all_cores, largest_small }
-import ./layout { Layout, default_longest_sliced, usual_band_steps }
+import ./layout { Layout, usual_band_steps }
 import ./overflow
 import ./products
+import ./split { default_longest_sliced }
 import ./values { Values }
 
 pub type Malformed = csr.Malformed
@@ -90,6 +91,8 @@ inline fn Matrix.pack(
   options: Options,
   band_steps: Size,
 ) -> Matrix<T> {
+  proved require csr.has_rows(row_starts)
+
   longest_sliced = options.longest_sliced else default_longest_sliced(row_starts)
   layout =
     Layout.new(column_count, row_starts, columns, options.max_move, longest_sliced, band_steps)

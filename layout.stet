@@ -3,9 +3,11 @@
 // A *slice* is eight rows, each in its own *lane*. It's stored as a list of *steps*, where step k
 // has entry k of every row. A row that's shorter than the slice's longest is padded. A very long
 // row would make that costly, so it's kept whole, outside the slices.
+part proofs/layout
+
 import parallel
 import ./bands { Band, Shape, Span }
-import ./csr { has_rows }
+import ./csr { has_rows, length_of }
 import ./ordering { Row }
 import ./split { LongRow, Split }
 import ./transpose { Run, lanes }
@@ -43,18 +45,18 @@ pub fn Layout.new(
   longest_sliced: Size,
   band_steps: Size,
 ) -> Layout {
-  proved require has_rows(row_starts)
+  proved require csr.is_well_formed(column_count, row_starts, columns) and has_rows(row_starts)
   claim result.farthest_move <= max_move
   claim result.column_count == column_count and result.row_starts == row_starts
 
   Split { short_rows, unsorted, long_rows, long_size, longest_row } =
     take Split.new(row_starts, longest_sliced)
   order = ordering.arrange(unsorted, max_move)
+  proof each_place_once(order, unsorted)
   sliced_rows: List<Size> = order.map(row => short_rows[row.place])
-  bands = parallel.map(cut_into_bands(order, band_steps), places => {
-    rows = sliced_rows[places.start..places.end].map(row => entries_of(row_starts, row))
-    Band.new(places, rows, columns, column_count)
-  })
+  proof lengths_add_up(order, sliced_rows, row_starts)
+  bands =
+    pack_bands(cut_into_bands(order, band_steps), sliced_rows, row_starts, columns, column_count)
 
   var row_bounds: List<Int> = bands.map(band => short_rows[band.places.start])
   row_bounds.push(row_starts.size - 1)
@@ -84,13 +86,73 @@ pub fn Layout.new(
   }
 }
 
+fn pack_bands(
+  cuts: [Span],
+  sliced_rows: [Size],
+  row_starts: [Int],
+  columns: [u32],
+  column_count: Size,
+) -> List<Band> {
+  proved require csr.is_well_formed(column_count, row_starts, columns) and has_rows(row_starts)
+  proved require every row in sliced_rows { row < row_starts.size - 1 }
+  proved require sliced_rows.sum(row => length_of(row_starts, row)) <= 1 << 48
+  proved require every places in cuts { places.start <= places.end <= sliced_rows.size }
+  claim result.size == cuts.size
+  claim every at, band in result {
+    band.places == cuts[at]
+      and band.holds(runs_in(cuts[at], sliced_rows, row_starts), columns, column_count)
+  }
+
+  claim never panics
+
+  parallel.map(cuts, places => pack_band(places, sliced_rows, row_starts, columns, column_count))
+}
+
+fn pack_band(
+  places: Span,
+  sliced_rows: [Size],
+  row_starts: [Int],
+  columns: [u32],
+  column_count: Size,
+) -> Band {
+  proved require csr.is_well_formed(column_count, row_starts, columns) and has_rows(row_starts)
+  proved require every row in sliced_rows { row < row_starts.size - 1 }
+  proved require sliced_rows.sum(row => length_of(row_starts, row)) <= 1 << 48
+  proved require places.start <= places.end <= sliced_rows.size
+  claim result.places == places
+    and result.holds(runs_in(places, sliced_rows, row_starts), columns, column_count)
+  claim never panics
+
+  rows = sliced_rows[places.start..places.end].map(row => entries_of(row_starts, row))
+  prove rows == runs_in(places, sliced_rows, row_starts)
+  prove rows.sum(row => row.size)
+    == sliced_rows[places.start..places.end].sum(row => length_of(row_starts, row))
+  Band.new(places, rows, columns, column_count)
+}
+
 // Returns the places of each band.
 fn cut_into_bands(order: [Row], band_steps: Size) -> List<Span> {
+  proved require has_each_place_once(order) and order.sum(row => row.length) <= 1 << 48
+  claim are_cuts(result, order, order.size)
+  claim never panics
+
   var bands = List<Span>(), start: Size = 0, steps = 0, reach = 0
-  for at in 0..order.size by lanes {
+  for slice in 0..order.size.ceil_div(lanes) {
+    spec done = min(8 * slice, order.size)
+
+    invariant are_cuts(bands, order, start) and start <= done
+    invariant if done == order.size { start == done } else { start % 8 == 0 }
+    invariant 0 <= reach <= order.size and every place in 0..done { order[place].place < reach }
+    invariant 0 <= steps <= slice + order[..done].sum(row => row.length)
+
+    at = lanes * slice
     end = min(at + lanes, order.size)
     var width = 1
-    for row in order[at..end] {
+    for lane, row in order[at..end] {
+      invariant 1 <= width <= 1 + order[at..at + lane].sum(each => each.length)
+      invariant 0 <= reach <= order.size
+        and every place in 0..at + lane { order[place].place < reach }
+
       (width, reach) = (max(width, row.length), max(reach, row.place + 1))
     }
 
@@ -98,6 +160,7 @@ fn cut_into_bands(order: [Row], band_steps: Size) -> List<Span> {
 
     // If no row so far came from a later place, then none has gone to one either.
     if reach == end and (steps >= band_steps or end == order.size) {
+      proof none_comes_back(order, end)
       bands.push(Span { start, end })
       (start, steps) = (end, 0)
     }
@@ -141,4 +204,38 @@ pub fn Layout.entries_of_band(self, band_number: Size) -> Span {
 
 fn entries_of(row_starts: [Int], row: Size) -> Run {
   Run { start: row_starts[row], size: row_starts[row + 1] - row_starts[row] }
+}
+
+pub spec fn run_of(row_starts: [Int], row: Int) -> Run {
+  start = Size.of(row_starts.get(row) else 0) else 0
+  Run { start, size: Size.of(length_of(row_starts, row)) else 0 }
+}
+
+// Where the entries of the rows at these places are in the caller's arrays.
+pub spec fn runs_in(places: Span, sliced_rows: [Size], row_starts: [Int]) -> [Run] {
+  if not places.start <= places.end <= sliced_rows.size { return [] }
+  sliced_rows[places.start..places.end].map(row => run_of(row_starts, row))
+}
+
+spec fn has_each_place_once(order: [Row]) -> Bool {
+  order.all_distinct(row => row.place)
+    and (every row in order { row.place < order.size })
+    and (every place in 0..order.size {
+      any row in order { row.place == place }
+    })
+}
+
+// The bands run from place 0 to `end`, each from the start of a slice, and no row leaves its band.
+spec fn are_cuts(cuts: [Span], order: [Row], end: Int) -> Bool {
+  end == (cuts.last()?.end else 0) and is_uncrossed(order, end) and every at, places in cuts {
+    places.start == (if at == 0 { 0 } else { cuts[at - 1].end })
+      and places.start % 8 == 0
+      and places.start < places.end <= end
+      and is_uncrossed(order, places.start)
+      and every earlier in 0..at { cuts[earlier].end <= places.start }
+  }
+}
+
+spec fn is_uncrossed(order: [Row], cut: Int) -> Bool {
+  every at, row in order { (at < cut) == (row.place < cut) }
 }

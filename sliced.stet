@@ -91,7 +91,7 @@ inline fn Matrix.pack(
   options: Options,
   band_steps: Size,
 ) -> Matrix<T> {
-  proved require csr.has_rows(row_starts)
+  proved require csr.is_well_formed(column_count, row_starts, columns) and csr.has_rows(row_starts)
 
   longest_sliced = options.longest_sliced else default_longest_sliced(row_starts)
   layout =

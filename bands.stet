@@ -317,6 +317,8 @@ inline fn pack_slice<I: Offset>(
 
 // The band has the columns of these rows, and reads no others but those in its span.
 pub spec fn Band.holds(self, rows: [Run], columns: [u32], column_count: Int) -> Bool {
+  opaque
+
   @columns.start <= @columns.end <= column_count
     and are_shapes_for(@slices, rows)
     and match @offsets {

@@ -6,17 +6,22 @@
 part proofs/layout
 
 import parallel
-import ./bands { Band, Shape, Span }
-import ./csr { has_rows, length_of }
+import ./bands { Band, Shape, Span, are_shapes_for, steps_in, widest }
+import ./candidates { is_candidate, is_unbeaten, is_within, longest, wasted }
+import ./csr { has_rows, is_rising, length_of }
 import ./ordering { Row }
-import ./split { LongRow, Split }
+import ./split {
+  LongRow, Split, are_end_to_end, are_in_order, is_unsorted, lists_long_rows, lists_short_rows,
+}
 import ./transpose { Run, lanes }
 import ./window { Route }
 
 pub type Layout {
   pub readonly column_count: Size,
   // Where each row's entries start in the caller's arrays.
-  row_starts: List<Int>,
+  pub readonly row_starts: List<Int>,
+  // The columns that the caller gave, which only proofs can read.
+  pub readonly columns: ProofOnly<List<u32>>,
   pub readonly longest_row: Size,
   // The row in each lane of each slice. The last slice may have lanes with no row.
   pub readonly sliced_rows: List<Size>,
@@ -28,6 +33,16 @@ pub type Layout {
   pub readonly long_columns: List<u32>,
   pub readonly route: Route,
 }
+  claim csr.is_well_formed(@column_count, @row_starts, @columns) and has_rows(@row_starts)
+  claim every row in 0..@row_starts.size - 1 { length_of(@row_starts, row) <= @longest_row }
+  claim has_each_row_once(@sliced_rows + @long_rows.map(long => long.row), @row_starts.size - 1)
+  claim are_row_bounds(@row_bounds, @bands, @sliced_rows, @row_starts.size - 1)
+  claim every band in @bands {
+    band.holds(runs_in(band.places, @sliced_rows, @row_starts), @columns, @column_count)
+  }
+  claim are_end_to_end(@long_rows, @row_starts, @long_columns.size)
+  claim every long in @long_rows { has_long_row(@long_columns, long, @row_starts, @columns) }
+  claim 0 <= 8 * step_total(@bands) + @long_columns.size - @columns.size <= 1 << 52
 
 // A band this large is worth handing to a core, and its values still fit in that core's cache.
 pub const usual_band_steps = 4096
@@ -46,26 +61,66 @@ pub fn Layout.new(
   band_steps: Size,
 ) -> Layout {
   proved require csr.is_well_formed(column_count, row_starts, columns) and has_rows(row_starts)
-  claim result.farthest_move <= max_move
   claim result.column_count == column_count and result.row_starts == row_starts
+  claim result.columns == columns and result.farthest_move <= max_move
+  claim lists_long_rows(
+    result.long_rows.map(long => long.row),
+    row_starts,
+    row_starts.size - 1,
+    longest_sliced,
+  )
+  claim has_each_row_once(
+    result.sliced_rows + result.long_rows.map(long => long.row),
+    row_starts.size - 1,
+  )
+  claim is_best(
+    result.sliced_rows,
+    result.unused_places(),
+    result.farthest_move,
+    row_starts,
+    longest_sliced,
+    max_move,
+  )
 
   Split { short_rows, unsorted, long_rows, long_size, longest_row } =
     take Split.new(row_starts, longest_sliced)
   order = ordering.arrange(unsorted, max_move)
+  farthest_move = ordering.farthest_move(order, 0)
   proof each_place_once(order, unsorted)
   sliced_rows: List<Size> = order.map(row => short_rows[row.place])
   proof lengths_add_up(order, sliced_rows, row_starts)
-  bands =
-    pack_bands(cut_into_bands(order, band_steps), sliced_rows, row_starts, columns, column_count)
+  proof each_row_once(
+    order,
+    short_rows,
+    sliced_rows,
+    long_rows.map(long => long.row),
+    row_starts,
+    longest_sliced,
+  )
+  proof best_has_witnesses(
+    short_rows, unsorted, order, sliced_rows, farthest_move, row_starts, longest_sliced, max_move,
+  )
+
+  cuts = cut_into_bands(order, band_steps)
+  bands = pack_bands(cuts, sliced_rows, row_starts, columns, column_count)
+  proof bands_have_the_padding(
+    bands, cuts, order, sliced_rows, row_starts, columns, column_count, bands.size,
+  )
+  proof padding_is_bounded(order)
 
   var row_bounds: List<Int> = bands.map(band => short_rows[band.places.start])
   row_bounds.push(row_starts.size - 1)
+  proof bounds_divide_the_rows(
+    row_bounds,
+    bands,
+    cuts,
+    order,
+    short_rows,
+    sliced_rows,
+    row_starts.size - 1,
+  )
 
-  var long_columns = List<u32>()
-  long_columns.reserve_exact(long_size)
-  for long in long_rows {
-    long_columns.extend(columns[row_starts[long.row]..row_starts[long.row + 1]])
-  }
+  long_columns = columns_of(long_rows, long_size, row_starts, columns)
 
   // A sweep needs the columns in order, and visits every long row at each band, which mustn't cost
   // more than the product.
@@ -75,9 +130,10 @@ pub fn Layout.new(
   Layout {
     column_count,
     row_starts,
+    columns: proof_only(columns),
     longest_row,
     sliced_rows,
-    farthest_move: ordering.farthest_move(order, 0),
+    farthest_move,
     bands,
     row_bounds,
     long_rows,
@@ -130,6 +186,28 @@ fn pack_band(
   Band.new(places, rows, columns, column_count)
 }
 
+fn columns_of(long_rows: [LongRow], size: Size, row_starts: [Int], columns: [u32]) -> List<u32> {
+  proved require are_end_to_end(long_rows, row_starts, size) and has_rows(row_starts)
+  proved require is_rising(row_starts, columns.size) and size <= 1 << 48
+  proved require every long in long_rows { long.row < row_starts.size - 1 }
+  claim result.size == size
+  claim every long in long_rows { has_long_row(result, long, row_starts, columns) }
+  claim never panics
+
+  var long_columns = List<u32>()
+  long_columns.reserve_exact(size)
+  for at, long in long_rows {
+    invariant long_columns.size == if at == 0 { 0 } else { long_rows[at - 1].end }
+    invariant every done in 0..at {
+      has_long_row(long_columns, long_rows[done], row_starts, columns)
+    }
+
+    long_columns.extend(columns[row_starts[long.row]..row_starts[long.row + 1]])
+  }
+
+  long_columns
+}
+
 // Returns the places of each band.
 fn cut_into_bands(order: [Row], band_steps: Size) -> List<Span> {
   proved require has_each_place_once(order) and order.sum(row => row.length) <= 1 << 48
@@ -174,6 +252,9 @@ pub fn Layout.row_count(self) -> Size { @row_starts.size - 1 }
 pub fn Layout.entry_count(self) -> Size { @row_starts[@row_count()] }
 
 pub fn Layout.padding(self) -> Size {
+  claim result == @unused_places()
+  claim never panics
+
   lanes * @bands.sum(band => Int(band.step_count())) + @long_columns.size - @entry_count()
 }
 
@@ -204,6 +285,117 @@ pub fn Layout.entries_of_band(self, band_number: Size) -> Span {
 
 fn entries_of(row_starts: [Int], row: Size) -> Run {
   Run { start: row_starts[row], size: row_starts[row + 1] - row_starts[row] }
+}
+
+// The places that the stored steps have, less the entries that are in them.
+pub spec fn Layout.unused_places(self) -> Int {
+  8 * step_total(@bands) - (@columns.size - @long_columns.size)
+}
+
+spec fn step_total(bands: [Band]) -> Int { bands.sum(band => steps_in(band.slices)) }
+
+pub spec fn has_each_row_once(rows: [Int], count: Int) -> Bool {
+  opaque
+
+  rows.all_distinct(row => row)
+    and (every row in rows { 0 <= row < count })
+    and (every row in 0..count { rows.has(row) })
+}
+
+// `sliced_rows` has the rows that aren't long, in the order of a candidate that moves none more
+// than `max_move` places. It has this much padding, and no other such candidate has less.
+pub spec fn is_best(
+  sliced_rows: [Size],
+  padding: Int,
+  farthest_move: Int,
+  row_starts: [Int],
+  longest_sliced: Int,
+  max_move: Int,
+) -> Bool {
+  opaque
+
+  any short_rows: [Size] {
+    any unsorted: [Row] {
+      any order: [Row] {
+        is_order_of(sliced_rows, order, unsorted, short_rows, row_starts, longest_sliced)
+          and is_least_padded(order, unsorted, padding, farthest_move, max_move)
+      }
+    }
+  }
+}
+
+// `unsorted` stands for `short_rows`, which are all that aren't long, and `order` for
+// `sliced_rows`.
+spec fn is_order_of(
+  sliced_rows: [Size],
+  order: [Row],
+  unsorted: [Row],
+  short_rows: [Size],
+  row_starts: [Int],
+  longest_sliced: Int,
+) -> Bool {
+  lists_short_rows(short_rows, row_starts, row_starts.size - 1, longest_sliced)
+    and is_unsorted(unsorted, short_rows, row_starts)
+    and is_taken_from(sliced_rows, order, short_rows)
+}
+
+spec fn is_taken_from(sliced_rows: [Size], order: [Row], short_rows: [Size]) -> Bool {
+  order.size == sliced_rows.size and every at, row in order {
+    row.place < short_rows.size and sliced_rows[at] == short_rows[row.place]
+  }
+}
+
+spec fn is_least_padded(
+  order: [Row],
+  unsorted: [Row],
+  padding: Int,
+  farthest_move: Int,
+  max_move: Int,
+) -> Bool {
+  is_candidate(order, unsorted)
+    and is_within(order, 0, max_move)
+    and is_within(order, 0, farthest_move)
+    and (farthest_move == 0 or not is_within(order, 0, farthest_move - 1))
+    and padding == wasted(order)
+    and is_unbeaten(padding, unsorted, 0, max_move)
+}
+
+// Each band has just the sliced rows that are between its two bounds, and none is outside them all.
+pub spec fn are_row_bounds(
+  bounds: [Int],
+  bands: [Band],
+  sliced_rows: [Size],
+  row_count: Int,
+) -> Bool {
+  opaque
+
+  bounds.size == bands.size + 1
+    and is_rising(bounds, row_count)
+    and bounds[bands.size] == row_count
+    and divides(sliced_rows, 0, bounds[0])
+    and every at, band in bands {
+      band.places.start <= band.places.end <= sliced_rows.size
+        and divides(sliced_rows, band.places.start, bounds[at])
+        and divides(sliced_rows, band.places.end, bounds[at + 1])
+    }
+}
+
+// The rows before this place are just those that are below `bound`.
+pub spec fn divides(sliced_rows: [Size], place: Int, bound: Int) -> Bool {
+  every at, row in sliced_rows { (at < place) == (row < bound) }
+}
+
+pub spec fn has_long_row(
+  long_columns: [u32],
+  long: LongRow,
+  row_starts: [Int],
+  columns: [u32],
+) -> Bool {
+  run = run_of(row_starts, long.row)
+  long.row < row_starts.size - 1
+    and long.start + run.size == long.end <= long_columns.size
+    and run.start + run.size <= columns.size
+    and every k in 0..run.size { long_columns[long.start + k] == columns[run.start + k] }
 }
 
 pub spec fn run_of(row_starts: [Int], row: Int) -> Run {

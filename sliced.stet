@@ -9,10 +9,10 @@ import parallel
 import ./batches
 import ./csr
 import ./entry { Entry, largest_magnitude, largest_on_all_cores, largest_small }
-import ./layout { Layout, usual_band_steps }
+import ./layout { Layout, has_each_row_once, is_best, usual_band_steps }
 import ./overflow
 import ./products
-import ./split { default_longest_sliced }
+import ./split { default_longest_sliced, eight_means, lists_long_rows }
 import ./values { Values }
 
 pub type Malformed = csr.Malformed
@@ -67,11 +67,37 @@ pub fn Matrix.from_csr(
   values: [T],
   options: Options = Options {},
 ) -> Matrix<T> fails Malformed | WrongSize {
+  spec row_count = row_starts.size - 1
+  spec longest_sliced = if options.longest_sliced is some(limit) {
+    Int(limit)
+  } else {
+    eight_means(row_starts)
+  }
+
   claim succeeds
     == (csr.is_well_formed(column_count, row_starts, columns) and values.size == columns.size)
   claim if succeeds { result.farthest_move() <= options.max_move }
   claim if succeeds {
-    result.row_count() == row_starts.size - 1
+    has_each_row_once(result.sliced_rows() + result.long_rows(), row_count)
+  }
+
+  claim if succeeds {
+    lists_long_rows(result.long_rows(), row_starts, row_count, longest_sliced)
+  }
+
+  claim if succeeds {
+    is_best(
+      result.sliced_rows(),
+      result.padding(),
+      result.farthest_move(),
+      row_starts,
+      longest_sliced,
+      options.max_move,
+    )
+  }
+
+  claim if succeeds {
+    result.row_count() == row_count
       and result.column_count() == column_count
       and result.entry_count() == values.size
   }

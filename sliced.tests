@@ -121,6 +121,19 @@ test "by default, a row is long if it's over eight times the mean of those with 
   expect packed(given, Options {}).long_rows().size == expected
 }
 
+// A Layout has no `==`, since one of its fields is only for proofs. This compares all the others.
+fn are_the_same(a: Layout, b: Layout) -> Bool {
+  (a.column_count, a.longest_row, a.farthest_move)
+      == (b.column_count, b.longest_row, b.farthest_move)
+    and a.row_starts == b.row_starts
+    and a.sliced_rows == b.sliced_rows
+    and a.bands == b.bands
+    and a.row_bounds == b.row_bounds
+    and a.long_rows == b.long_rows
+    and a.long_columns == b.long_columns
+    and a.route == b.route
+}
+
 test "a refreshed matrix has the new values' products, and the old layout" (seed: u8) {
   given = any_matrix(seed, any_float)
   var matrix = packed(given, any_options())
@@ -130,7 +143,7 @@ test "a refreshed matrix has the new values' products, and the old layout" (seed
     matrix.refresh(changed.values)
     input = List.filled_by(given.column_count, _ => any_float())
     expect bits(matrix.multiply(input)) == bits(changed.product(input))
-    expect matrix.layout == layout
+    expect are_the_same(matrix.layout, layout)
   }
 }
 

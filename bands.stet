@@ -6,6 +6,10 @@ pub data Span { start: Size, end: Size }
 
 pub inline fn Span.size(self) -> Size { @end - @start }
 
+pub spec fn Span.covers(self, part: Span) -> Bool {
+  part.start == part.end or @start <= part.start <= part.end <= @end
+}
+
 // A column, counted from the first one that its band reads.
 pub trait Offset: Plain {
   // How many columns it can tell apart.

@@ -99,3 +99,19 @@ proof fn sortings_agree(a: [Row], b: [Row], rows: [Row]) {
 
   permutation_sorted(a, b, (x, y) => goes_before(x, y))
 }
+
+pub proof fn padding_is_bounded(order: [Row]) {
+  claim 0 <= wasted(order) <= 7 * order.sum(row => row.length)
+  decreases order.size
+
+  if order.size > 0 {
+    slice = order[..min(order.size, 8)]
+    longest_is_bounded(slice)
+    padding_is_bounded(order[slice.size..])
+    prove slice.size * longest(slice) <= 8 * longest(slice)
+  }
+}
+
+proof fn longest_is_bounded(rows: [Row]) {
+  claim 0 <= longest(rows) <= rows.sum(row => row.length) <= rows.size * longest(rows)
+}

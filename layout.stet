@@ -43,6 +43,8 @@ pub type Layout {
   claim are_end_to_end(@long_rows, @row_starts, @long_columns.size)
   claim every long in @long_rows { has_long_row(@long_columns, long, @row_starts, @columns) }
   claim 0 <= 8 * step_total(@bands) + @long_columns.size - @columns.size <= 1 << 52
+  claim @route.serves(@bands, @column_count, @long_columns.size > 0)
+  claim not @route.sweeps_long_rows or every long in @long_rows { is_in_order(@long_columns, long) }
 
 // A band this large is worth handing to a core, and its values still fit in that core's cache.
 pub const usual_band_steps = 4096
@@ -81,6 +83,7 @@ pub fn Layout.new(
     longest_sliced,
     max_move,
   )
+  claim never panics except ["deep recursion"]
 
   Split { short_rows, unsorted, long_rows, long_size, longest_row } =
     take Split.new(row_starts, longest_sliced)
@@ -106,7 +109,7 @@ pub fn Layout.new(
   proof bands_have_the_padding(
     bands, cuts, order, sliced_rows, row_starts, columns, column_count, bands.size,
   )
-  proof padding_is_bounded(order)
+  proof candidates.padding_is_bounded(order)
 
   var row_bounds: List<Int> = bands.map(band => short_rows[band.places.start])
   row_bounds.push(row_starts.size - 1)
@@ -396,6 +399,11 @@ pub spec fn has_long_row(
     and long.start + run.size == long.end <= long_columns.size
     and run.start + run.size <= columns.size
     and every k in 0..run.size { long_columns[long.start + k] == columns[run.start + k] }
+}
+
+pub spec fn is_in_order(long_columns: [u32], long: LongRow) -> Bool {
+  long.end <= long_columns.size
+    and every at in long.start + 1..long.end { long_columns[at - 1] <= long_columns[at] }
 }
 
 pub spec fn run_of(row_starts: [Int], row: Int) -> Run {

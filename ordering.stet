@@ -19,23 +19,29 @@ data Choice { best: List<Row>, sorted: List<Row> }
 // Returns the candidate with the least padding, among those that move no row more than `max_move`
 // places. A window is only sorted if that saves padding.
 pub fn arrange(rows: [Row], max_move: Size) -> List<Row> {
-  proved require is_within(rows, 0, 0)
+  proved require is_within(rows, 0, 0) and rows.sum(row => row.length) <= 1 << 48
   claim is_candidate(result, rows) and is_within(result, 0, max_move)
   claim is_unbeaten(wasted(result), rows, 0, max_move)
   claim is_permutation(result, rows)
+  claim never panics except ["deep recursion"]
 
   choose(rows, 0, max_move).best
 }
 
 // The number of lanes that hold no entry, over all the steps of all the slices.
 pub fn padding(rows: [Row]) -> Int {
+  proved require rows.sum(row => row.length) <= 1 << 48
   claim result == wasted(rows)
+  claim never panics
 
   var total = 0, at: Size = 0
   while at < rows.size {
     invariant at <= rows.size and total + wasted(rows[at..]) == wasted(rows)
 
+    proof candidates.padding_is_bounded(rows)
     end = min(at + lanes, rows.size)
+    proof candidates.padding_is_bounded(rows[end..])
+    proof candidates.padding_is_bounded(rows[at..])
     total += slice_padding(rows[at..end])
     at = end
   }
@@ -44,7 +50,9 @@ pub fn padding(rows: [Row]) -> Int {
 }
 
 fn slice_padding(slice: [Row]) -> Int {
+  proved require slice.sum(row => row.length) <= 1 << 48
   claim result == 8 * longest(slice) - slice.sum(row => row.length)
+  claim never panics
 
   var width = 0, entries = 0
   for row in slice {
@@ -56,8 +64,10 @@ fn slice_padding(slice: [Row]) -> Int {
 
 // How far the row that moved most has gone, for rows that now stand at `start` and after.
 pub fn farthest_move(rows: [Row], start: Size) -> Size {
+  proved require start + rows.size <= 1 << 56
   claim is_within(rows, start, result)
   claim result == 0 or not is_within(rows, start, result - 1)
+  claim never panics
 
   var farthest: Size = 0
   for at, row in rows { farthest = max(farthest, (start + at - row.place).abs()) }
@@ -67,12 +77,14 @@ pub fn farthest_move(rows: [Row], start: Size) -> Size {
 // Chooses for the window whose first row is at `start`.
 // allow(deep-input): each call halves the window, so it goes at most 53 deep.
 fn choose(rows: [Row], start: Size, max_move: Size) -> Choice {
-  proved require is_within(rows, start, 0)
+  proved require is_within(rows, start, 0) and rows.sum(row => row.length) <= 1 << 48
+  proved require start + rows.size <= 1 << 56
   claim is_sorting(result.sorted, rows)
   claim is_candidate(result.best, rows) and is_within(result.best, start, max_move)
   claim is_unbeaten(wasted(result.best), rows, start, max_move)
   claim is_permutation(result.best, rows)
   claim terminates
+  claim never panics except ["deep recursion"]
 
   if rows.size <= lanes {
     return Choice { best: rows, sorted: rows.sorted_by(row => -row.length) }
@@ -85,6 +97,14 @@ fn choose(rows: [Row], start: Size, max_move: Size) -> Choice {
   spec right_best = right.best
   apart = left.best + right.best
   sorted = merge(left.sorted, right.sorted)
+  prove sorted.sum(row => row.length) == rows.sum(row => row.length) by {
+    permutation_sum(sorted, rows, row => row.length)
+  }
+
+  prove apart.sum(row => row.length) == rows.sum(row => row.length) by {
+    permutation_sum(apart, rows, row => row.length)
+  }
+
   should_sort = farthest_move(sorted, start) <= max_move and padding(sorted) < padding(apart)
   spec least = wasted(if should_sort { sorted } else { apart })
   prove wasted(apart) == wasted(left_best) + wasted(right_best) by {

@@ -21,8 +21,18 @@ pub fn Route.new(
   has_long_rows: Bool,
   sweeps_long_rows: Bool,
 ) -> Route {
+  proved require column_count <= 1 << 32
+  proved require every band in bands { band.columns.start <= band.columns.end <= column_count }
+  claim result.serves(bands, column_count, has_long_rows)
+  claim result.sweeps_long_rows == sweeps_long_rows
+  claim never panics
+
   var stops = List<Span>(), end: Size = 0
-  for band in bands {
+  for at, band in bands {
+    invariant stops.size == at and end == end_before(stops, at) and end <= column_count
+    invariant leave_no_gap(stops, end)
+    invariant every done in 0..at { stops[done].covers(bands[done].columns) }
+
     previous_end = end
     end = max(end, min(band.columns.end.round_up(stride), column_count))
     start = if band.columns.size() > 0 {
@@ -39,11 +49,43 @@ pub fn Route.new(
     end: if has_long_rows { column_count } else { end },
   })
 
+  spec first_draft = stops
   for at in reverse 1..stops.size {
+    invariant stops.size == first_draft.size
+    invariant every k, stop in stops {
+      stop.end == first_draft[k].end and stop.start <= first_draft[k].start
+    }
+
+    invariant every k in at..stops.size { stops[k - 1].start <= stops[k].start }
+    invariant sweeps_long_rows or every k in at - 1..stops.size { stops[k].start == 0 }
+
     stops[at - 1].start = min(stops[at - 1].start, stops[at].start)
   }
 
   Route { stops, sweeps_long_rows }
+}
+
+// Each band's columns are in its stop, and every column is in some stop if a long row may need it.
+pub spec fn Route.serves(self, bands: [Band], column_count: Int, has_long_rows: Bool) -> Bool {
+  opaque
+
+  @stops.size == bands.size + 1
+    and leave_no_gap(@stops, column_count)
+    and (every at in 1..@stops.size { @stops[at - 1].start <= @stops[at].start })
+    and (every at, band in bands { @stops[at].covers(band.columns) })
+    and (not has_long_rows or @stops[bands.size].end == column_count)
+    and (@sweeps_long_rows or every stop in @stops { stop.start == 0 })
+}
+
+pub spec fn leave_no_gap(stops: [Span], limit: Int) -> Bool {
+  every at, stop in stops {
+    stop.start <= end_before(stops, at) <= stop.end <= limit
+      and every earlier in 0..at { stops[earlier].end <= stop.end }
+  }
+}
+
+pub spec fn end_before(stops: [Span], at: Int) -> Int {
+  if 0 < at <= stops.size { stops[at - 1].end } else { 0 }
 }
 
 // `items` begins with the numbers for the columns in `held`.

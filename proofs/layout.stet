@@ -85,22 +85,6 @@ proof fn best_has_witnesses(
 // The places in the steps of an order's slices.
 spec fn room_for(order: [Row]) -> Int { wasted(order) + order.sum(row => row.length) }
 
-proof fn padding_is_bounded(order: [Row]) {
-  claim 0 <= wasted(order) <= 7 * order.sum(row => row.length)
-  decreases order.size
-
-  if order.size > 0 {
-    slice = order[..min(order.size, 8)]
-    longest_is_bounded(slice)
-    padding_is_bounded(order[slice.size..])
-    prove slice.size * longest(slice) <= 8 * longest(slice)
-  }
-}
-
-proof fn longest_is_bounded(rows: [Row]) {
-  claim 0 <= longest(rows) <= rows.sum(row => row.length) <= rows.size * longest(rows)
-}
-
 proof fn widest_is_longest(runs: [Run], rows: [Row]) {
   require runs.size == rows.size and every at, run in runs { run.size == rows[at].length }
   claim widest(runs) == longest(rows)

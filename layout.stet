@@ -290,6 +290,45 @@ fn entries_of(row_starts: [Int], row: Size) -> Run {
   Run { start: row_starts[row], size: row_starts[row + 1] - row_starts[row] }
 }
 
+pub spec fn Layout.runs_of(self, band: Band) -> [Run] {
+  runs_in(band.places, @sliced_rows, @row_starts)
+}
+
+pub proof fn Layout.bounds_rise(self) {
+  claim @row_bounds.size == @bands.size + 1 and is_rising(@row_bounds, @row_starts.size - 1)
+  claim @row_bounds[@bands.size] == @row_starts.size - 1
+  claim every row in @sliced_rows { @row_bounds[0] <= row }
+
+  unfold are_row_bounds(@row_bounds, @bands, @sliced_rows, @row_starts.size - 1)
+}
+
+pub proof fn Layout.row_is_kept(self, row: Int) {
+  require 0 <= row < @row_starts.size - 1
+  claim @sliced_rows.has(row) or any long in @long_rows { long.row == row }
+
+  unfold has_each_row_once(@sliced_rows + @long_rows.map(long => long.row), @row_starts.size - 1)
+}
+
+pub proof fn Layout.band_is_sound(self, number: Int) {
+  spec band = @bands[number]
+
+  require 0 <= number < @bands.size
+
+  claim @row_bounds.size == @bands.size + 1
+  claim 0 <= @row_bounds[number] <= @row_bounds[number + 1] < @row_starts.size
+  claim band.places.start <= band.places.end <= @sliced_rows.size
+  claim every place, row in @sliced_rows {
+    (band.places.start <= place < band.places.end)
+      == (@row_bounds[number] <= row < @row_bounds[number + 1])
+  }
+
+  claim are_shapes_for(band.slices, @runs_of(band))
+  claim band.columns.start <= band.columns.end <= @column_count
+
+  unfold are_row_bounds(@row_bounds, @bands, @sliced_rows, @row_starts.size - 1)
+  unfold band.holds(@runs_of(band), @columns, @column_count)
+}
+
 // The places that the stored steps have, less the entries that are in them.
 pub spec fn Layout.unused_places(self) -> Int {
   8 * step_total(@bands) - (@columns.size - @long_columns.size)

@@ -56,6 +56,7 @@ Overflow is Shown {
 
 // T is F64, F32 or Int.
 pub type Matrix<T: Entry> { layout: Layout, values: Values<T> }
+  claim @values.holds(@layout)
 
 // Packs a matrix that's given as compressed sparse rows. Row r has the entries in
 // `row_starts[r]..row_starts[r + 1]` of `columns` and `values`. A row's columns may be in any
@@ -118,6 +119,7 @@ inline fn Matrix.pack(
   band_steps: Size,
 ) -> Matrix<T> {
   proved require csr.is_well_formed(column_count, row_starts, columns) and csr.has_rows(row_starts)
+  proved require values.size == columns.size
 
   longest_sliced = options.longest_sliced else default_longest_sliced(row_starts)
   layout =

@@ -19,7 +19,22 @@ pub simd fn interleave_runs<T: Plain, W: Plain>(
   needed_later: Size,
   edit steps: [[W; lanes]],
 ) {
+  proved require every run in runs { run.start + run.size <= source.size }
+  claim every k, step in steps {
+    every lane in 0..8 {
+      identical(step[lane], convert(item_or(source, runs[lane], k, filler)))
+    }
+  }
+
+  claim never panics
+
   for at in 0..steps.size by lanes {
+    invariant every k in 0..min(at, steps.size) {
+      every lane in 0..8 {
+        identical(steps[k][lane], convert(item_or(source, runs[lane], k, filler)))
+      }
+    }
+
     for k in 0..lanes {
       source.prefetch(needed_later + lanes * (at + k))
       steps.prefetch(at + k + steps_ahead)
@@ -105,6 +120,10 @@ pub simd fn deinterleave<T: Addable, width>(
 
 // Returns the eight items from position `at` of a run, with `filler` for those that it lacks.
 inline fn load_or_fill<T: Plain>(source: [T], run: Run, at: Size, filler: T) -> [T; lanes] {
+  proved require run.start + run.size <= source.size
+  claim every k in 0..8 { identical(result[k], item_or(source, run, at + k, filler)) }
+  claim never panics
+
   var items = [filler; lanes]
   start = run.start + at
   left = run.size - at
@@ -129,10 +148,18 @@ fn load_near_end<T: Plain>(source: [T], start: Int, count: Int, filler: T) -> [T
 
 // The compiler turns this into vector shuffles.
 pub inline fn transposed<T: Plain>(tile: [[T; lanes]; lanes]) -> [[T; lanes]; lanes] {
+  claim every i in 0..8 {
+    every j in 0..8 { identical(result[i][j], tile[j][i]) }
+  }
+
   var turned = tile
   for i in 0..lanes {
     for j in 0..lanes { turned[i][j] = tile[j][i] }
   }
 
   turned
+}
+
+pub spec fn item_or<T: Plain>(source: [T], run: Run, k: Int, filler: T) -> T {
+  if 0 <= k < run.size and run.start + k < source.size { source[run.start + k] } else { filler }
 }

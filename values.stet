@@ -1,7 +1,9 @@
 // A matrix's values, in the places that its layout gives them. Padding has a value of 0.
+import ./bands { Band, Shape, rows_in, steps_in }
 import ./entry { Entry, largest_magnitude, largest_small }
-import ./layout { Layout }
-import ./transpose { Run, interleave_runs, lanes }
+import ./layout { Layout, run_of }
+import ./split { LongRow }
+import ./transpose { Run, interleave_runs, item_or, lanes }
 
 // A band of small integers takes half the room, and so half the time to read.
 pub type Steps<T: Entry> = whole(List<[T; lanes]>) | small(List<[i32; lanes]>)
@@ -9,14 +11,25 @@ pub type Steps<T: Entry> = whole(List<[T; lanes]>) | small(List<[i32; lanes]>)
 // Each `largest` is the largest magnitude among some integers, and 0 for floats.
 pub data BandValues<T: Entry> { steps: Steps<T>, largest: i128 }
 
-pub data Values<T: Entry> { bands: List<BandValues<T>>, long: List<T>, largest: i128 }
+pub data Values<T: Entry> {
+  bands: List<BandValues<T>>,
+  long: List<T>,
+  largest: i128,
+  // The values as the caller gave them, which only proofs can read.
+  given: ProofOnly<List<T>>,
+}
 
 // `given` has a value for each entry, in the caller's order.
 pub fn Values.new(layout: Layout, given: [T]) -> Values<T> {
+  proved require given.size == layout.columns.size
+  claim result.holds(layout) and identical(result.given, given)
+  claim never panics
+
   var values = Values<T> {
     bands: List.filled(layout.bands.size, BandValues { steps: :whole([]), largest: 0 }),
     long: List.filled(layout.long_columns.size, 0),
     largest: 0,
+    given: proof_only([]),
   }
 
   values.refresh(layout, given)
@@ -24,32 +37,115 @@ pub fn Values.new(layout: Layout, given: [T]) -> Values<T> {
 }
 
 pub fn Values.refresh(edit self, layout: Layout, given: [T]) {
+  proved require given.size == layout.columns.size and @can_take(layout)
+  claim @holds(layout) and identical(@given, given)
+  claim never panics
+
   @bands.parallel_each((at, edit band) => band.refresh(layout, at, given))
-  for long in layout.long_rows {
-    entries = layout.entries_of(long.row)
-    @long[long.start..long.end].copy_from(given[entries.start..entries.start + entries.size])
+  prove every at, band in @bands { band.holds(layout, at, given) }
+  copy_long_rows(layout, given, edit @long)
+  @largest = largest_of(layout, @bands, @long, proof_only(given))
+  @given = proof_only(given)
+}
+
+fn copy_long_rows<T: Entry>(layout: Layout, given: [T], edit long_values: [T]) {
+  proved require given.size == layout.columns.size and long_values.size == layout.long_columns.size
+  claim every long in layout.long_rows {
+    has_long_values(long_values, long, layout.row_starts, given)
   }
 
-  @largest = largest_magnitude(@long)
-  for band in @bands { @largest = max(@largest, band.largest) }
+  claim never panics
+
+  for at, long in layout.long_rows {
+    invariant every done in 0..at {
+      has_long_values(long_values, layout.long_rows[done], layout.row_starts, given)
+    }
+
+    entries = layout.entries_of(long.row)
+    long_values[long.start..long.end].copy_from(given[entries.start..entries.start + entries.size])
+  }
+}
+
+fn largest_of<T: Entry>(
+  layout: Layout,
+  bands: [BandValues<T>],
+  long_values: [T],
+  given: ProofOnly<List<T>>,
+) -> i128 {
+  proved require given.size == layout.columns.size and bands.size == layout.bands.size
+  proved require every at, band in bands { band.holds(layout, at, given) }
+  proved require every long in layout.long_rows {
+    has_long_values(long_values, long, layout.row_starts, given)
+  }
+
+  claim 0 <= result <= 1 << 63
+  claim every row in 0..layout.row_starts.size - 1 {
+    is_row_bound(result, run_of(layout.row_starts, row), given)
+  }
+
+  claim never panics
+
+  var largest = largest_magnitude(long_values)
+  proof layout.bounds_rise()
+  prove every row in 0..layout.row_bounds[0] {
+    is_row_bound(largest, run_of(layout.row_starts, row), given)
+  } by {
+    layout.row_is_kept(row)
+    if layout.long_rows.first_where(long => long.row == row) is some(long) {
+      prove has_long_values(long_values, long, layout.row_starts, given)
+    }
+  }
+
+  for at, band in bands {
+    invariant 0 <= largest <= 1 << 63
+    invariant every row in 0..layout.row_bounds[at] {
+      is_row_bound(largest, run_of(layout.row_starts, row), given)
+    }
+
+    proof unfold band.holds(layout, at, given)
+    largest = max(largest, band.largest)
+  }
+
+  largest
 }
 
 fn BandValues.refresh(edit self, layout: Layout, band_number: Size, given: [T]) {
+  proved require given.size == layout.columns.size and band_number < layout.bands.size
+  proved require @steps.can_take(layout.bands[band_number])
+  claim @holds(layout, band_number, given)
+  claim never panics
+
+  spec band = layout.bands[band_number]
+  proof layout.band_is_sound(band_number)
   entries = layout.entries_of_band(band_number)
   @largest = largest_magnitude(given[entries.start..entries.end])
+  prove every row in layout.row_bounds[band_number]..layout.row_bounds[band_number + 1] {
+    is_row_bound(@largest, run_of(layout.row_starts, row), given)
+  }
+
+  prove every run in layout.runs_of(band) { is_row_bound(@largest, run, given) }
   is_small = T.is_integer and @largest <= largest_small
   if is_small != (@steps is :small(_)) {
     @steps = if is_small { :small([]) } else { :whole([]) }
   }
 
   match edit @steps {
-    :whole(steps) => pack_band(layout, band_number, given, value => value, edit steps)
+    :whole(steps) => pack_band(layout, band_number, given, as_whole, edit steps)
     :small(steps) => {
-      if T.is_integer {
-        pack_band(layout, band_number, given, value => i32(value.as_integer()), edit steps)
-      }
+      if T.is_integer { pack_band(layout, band_number, given, as_small, edit steps) }
     }
   }
+
+  prove every slice, shape in band.slices {
+    @steps.has_slice(shape, rows_in(layout.runs_of(band), slice), given)
+  }
+}
+
+inline fn as_whole<T: Entry>(value: T) -> T { value }
+
+// It's proved that the value is small, so the `wrap` changes nothing.
+inline fn as_small<T: Entry>(value: T) -> i32 {
+  if T.is_integer { i32.wrap(value.as_integer()) } else { 0 }
 }
 
 fn pack_band<T: Entry, W: Addable>(
@@ -59,12 +155,39 @@ fn pack_band<T: Entry, W: Addable>(
   stored: fn(T) -> W,
   edit steps: List<[W; lanes]>,
 ) {
+  spec slices = layout.bands[band_number].slices
+  spec all_runs = layout.runs_of(layout.bands[band_number])
+
+  proved require given.size == layout.columns.size and band_number < layout.bands.size
+  proved require steps.size == 0 or steps.size == steps_in(slices)
+  claim steps.size == steps_in(slices)
+  claim every slice, shape in slices {
+    is_packed(steps, stored, shape, rows_in(all_runs, slice), given)
+  }
+
+  claim never panics
+
+  proof layout.band_is_sound(band_number)
   band = layout.bands[band_number]
   if steps.is_empty() { steps = List.filled(band.step_count(), [0; lanes]) }
   next_band = layout.entries_of_band(band_number).end
   for slice, shape in band.slices {
+    invariant steps.size == steps_in(slices)
+    invariant every done in 0..slice {
+      is_packed(steps, stored, slices[done], rows_in(all_runs, done), given)
+    }
+
+    spec own_runs = rows_in(all_runs, slice)
     var runs = [Run { start: 0, size: 0 }; lanes]
-    for lane, row in layout.rows_in(band, slice) { runs[lane] = layout.entries_of(row) }
+    for lane, row in layout.rows_in(band, slice) {
+      invariant every each in 0..8 {
+        runs[each] == if each < lane { run_in(own_runs, each) } else { Run { start: 0, size: 0 } }
+      }
+
+      runs[lane] = layout.entries_of(row)
+    }
+
+    prove every lane in 0..8 { runs[lane] == run_in(own_runs, lane) }
     interleave_runs(
       given,
       runs,
@@ -99,4 +222,116 @@ pub inline fn Values.each_entry(
       (step, column) => visit(T.from_small(steps[step][lane]), column),
     )
   }
+}
+
+// Each of the caller's values is in the place that the layout gives it, and `largest` bounds them.
+pub spec fn Values.holds(self, layout: Layout) -> Bool {
+  @can_take(layout)
+    and @given.size == layout.columns.size
+    and (every at, band in @bands { band.holds(layout, at, @given) })
+    and (every long in layout.long_rows { has_long_values(@long, long, layout.row_starts, @given) })
+    and 0 <= @largest <= 1 << 63
+    and every row in 0..layout.row_starts.size - 1 {
+      is_row_bound(@largest, run_of(layout.row_starts, row), @given)
+    }
+}
+
+pub spec fn Values.can_take(self, layout: Layout) -> Bool {
+  @bands.size == layout.bands.size
+    and @long.size == layout.long_columns.size
+    and every at, band in @bands { band.steps.can_take(layout.bands[at]) }
+}
+
+pub spec fn Steps.can_take(self, band: Band) -> Bool {
+  @count() == 0 or @count() == steps_in(band.slices)
+}
+
+pub spec fn BandValues.holds(self, layout: Layout, band_number: Int, given: [T]) -> Bool {
+  opaque
+
+  claim if result {
+    0 <= band_number < layout.bands.size
+      and @steps.count() == steps_in(layout.bands[band_number].slices)
+  }
+
+  claim if result { T.is_integer or @steps is :whole(_) }
+
+  if not 0 <= band_number < min(layout.bands.size, layout.row_bounds.size - 1) { return false }
+
+  band = layout.bands[band_number]
+  @steps.count() == steps_in(band.slices)
+    and (T.is_integer or @steps is :whole(_))
+    and (every slice, shape in band.slices {
+      @steps.has_slice(shape, rows_in(layout.runs_of(band), slice), given)
+    })
+    and 0 <= @largest <= 1 << 63
+    and every row in layout.row_bounds[band_number]..layout.row_bounds[band_number + 1] {
+      is_row_bound(@largest, run_of(layout.row_starts, row), given)
+    }
+}
+
+pub spec fn Steps.count(self) -> Int {
+  match self {
+    :whole(steps) => steps.size
+    :small(steps) => steps.size
+  }
+}
+
+// The number that a stored one stands for.
+pub spec fn Steps.value(self, step: Int, lane: Int) -> T {
+  if not (0 <= step < @count() and 0 <= lane < 8) { return 0 }
+
+  match self {
+    :whole(steps) => steps[step][lane]
+    :small(steps) => if T.is_integer { T.from_small(steps[step][lane]) } else { 0 }
+  }
+}
+
+// Each lane has its row's values, and then zeros.
+pub spec fn Steps.has_slice(self, shape: Shape, rows: [Run], given: [T]) -> Bool {
+  shape.end <= @count() and every step in shape.start..shape.end {
+    every lane in 0..8 {
+      identical(@value(step, lane), item_or(given, run_in(rows, lane), step - shape.start, 0))
+    }
+  }
+}
+
+spec fn is_packed<T: Entry, W: Addable>(
+  steps: [[W; lanes]],
+  stored: fn(T) -> W,
+  shape: Shape,
+  rows: [Run],
+  given: [T],
+) -> Bool {
+  shape.end <= steps.size and every step in shape.start..shape.end {
+    every lane in 0..8 {
+      identical(
+        steps[step][lane],
+        stored(item_or(given, run_in(rows, lane), step - shape.start, 0)),
+      )
+    }
+  }
+}
+
+// A lane that has no row is all padding.
+pub spec fn run_in(rows: [Run], lane: Int) -> Run { rows.get(lane) else Run { start: 0, size: 0 } }
+
+pub spec fn has_long_values<T: Entry>(
+  long_values: [T],
+  long: LongRow,
+  row_starts: [Int],
+  given: [T],
+) -> Bool {
+  run = run_of(row_starts, long.row)
+  long.start + run.size == long.end <= long_values.size
+    and run.start + run.size <= given.size
+    and every at in run.start..run.start + run.size {
+      identical(long_values[long.start + at - run.start], given[at])
+    }
+}
+
+pub spec fn is_row_bound<T: Entry>(bound: Int, row: Run, given: [T]) -> Bool {
+  row.start + row.size <= given.size
+    and (not T.is_integer
+      or every at in row.start..row.start + row.size { -bound <= given[at].as_integer() <= bound })
 }

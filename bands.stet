@@ -138,14 +138,8 @@ fn largest_block(rows: [Run], width: Size, columns: [u32], column_count: Size) -
 
 pub fn Band.step_count(self) -> Size { @slices.last()?.end else 0 }
 
-// Visits the step and the column of the first `length` entries in one lane of a slice.
-pub inline fn Band.each_column(
-  self,
-  shape: Shape,
-  lane: Size,
-  length: Size,
-  visit: fn(Size, Size),
-) {
+// Visits the position and the column of the first `length` entries in one lane of a slice.
+pub inline fn Band.each_column(self, shape: Shape, lane: Size, length: Size, visit: fn(Int, Size)) {
   match @offsets {
     :near(offsets) => offsets.each_column(@columns.start, shape, lane, length, visit)
     :far(offsets) => offsets.each_column(@columns.start, shape, lane, length, visit)
@@ -158,12 +152,14 @@ inline fn Table.each_column(
   shape: Shape,
   lane: Size,
   length: Size,
-  visit: fn(Size, Size),
+  visit: fn(Int, Size),
 ) {
   size = shape.block.size
   var item = shape.first_offset, within: Size = 0
-  for step in shape.start..shape.start + length {
-    visit(step, first_column + @items[item][lane].index() + within)
+  for k in 0..length {
+    invariant item == shape.first_offset + k / size and within == k % size
+
+    visit(k, first_column + @items[item][lane].index() + within)
     (item, within) = if within + 1 == size { (item + 1, 0) } else { (item, within + 1) }
   }
 }
@@ -331,6 +327,34 @@ pub spec fn Band.holds(self, rows: [Run], columns: [u32], column_count: Int) -> 
     }
 }
 
+pub spec fn Band.can_load(self, shape: Shape) -> Bool {
+  match @offsets {
+    :near(table) => table.can_load(shape, @columns)
+    :far(table) => table.can_load(shape, @columns)
+  }
+}
+
+pub spec fn Table.can_load(self, shape: Shape, span: Span) -> Bool {
+  @column_count == span.end - span.start
+    and shape.first_offset <= shape.end_offset() <= @items.size
+    and can_load(@blocks_of(shape), shape.block, @column_count)
+}
+
+pub spec fn Band.has_row(self, shape: Shape, lane: Int, row: Run, columns: [u32]) -> Bool {
+  match @offsets {
+    :near(table) => has_row(table.blocks_of(shape), shape.block.size, lane, @columns, row, columns)
+    :far(table) => has_row(table.blocks_of(shape), shape.block.size, lane, @columns, row, columns)
+  }
+}
+
+pub spec fn Table.blocks_of(self, shape: Shape) -> [[I; lanes]] {
+  if shape.first_offset <= shape.end_offset() <= @items.size {
+    @items[shape.first_offset..shape.end_offset()]
+  } else {
+    []
+  }
+}
+
 pub spec fn Table.holds(self, slices: [Shape], span: Span, rows: [Run], columns: [u32]) -> Bool {
   @column_count == span.end - span.start and every slice, shape in slices {
     has_slice(@items, shape, span, rows_in(rows, slice), columns)
@@ -446,6 +470,9 @@ pub spec fn Shape.end_offset(self) -> Int { @first_offset + @blocks() }
 pub spec fn rows_in(rows: [Run], slice: Int) -> [Run] {
   if 0 <= 8 * slice <= rows.size { rows[8 * slice..min(8 * slice + 8, rows.size)] } else { [] }
 }
+
+// A lane that has no row is all padding.
+pub spec fn run_in(rows: [Run], lane: Int) -> Run { rows.get(lane) else Run { start: 0, size: 0 } }
 
 pub spec fn widest(rows: [Run]) -> Int {
   claim every row in rows { row.size <= result }

@@ -169,7 +169,7 @@ simd fn Batch.multiply_band<T: Entry, W: Plain, I: Offset, width>(
       for lane, row in rows {
         if not @layout.is_padded(row, shape) { continue }
         var again: [T; width] = [0; width]
-        @values.each_entry(@layout, band_number, slice, lane, (value, column) => {
+        @values.each_entry(@layout, band_number, slice, lane, (_k, value, column) => {
           add_scaled(edit again, value, add_whole, loads[column - band.columns.start])
         })
 

@@ -54,6 +54,10 @@ pub spec fn is_bound<T: Entry>(bound: Int, items: [T]) -> Bool {
     }
 }
 
+pub spec fn is_all_small<T: Entry>(items: [T]) -> Bool {
+  T.is_integer and is_bound((1 << 31) - 1, items)
+}
+
 // Returns 0 for floats, which never overflow.
 pub simd fn largest_magnitude<T: Entry>(items: [T]) -> i128 {
   claim is_bound(result, items)

@@ -6,7 +6,7 @@
 part proofs/layout
 
 import parallel
-import ./bands { Band, Shape, Span, are_shapes_for, steps_in, widest }
+import ./bands { Band, Shape, Span, are_shapes_for, rows_in, run_in, steps_in, widest }
 import ./candidates { is_candidate, is_unbeaten, is_within, longest, wasted }
 import ./csr { has_rows, is_rising, length_of }
 import ./ordering { Row }
@@ -292,6 +292,60 @@ fn entries_of(row_starts: [Int], row: Size) -> Run {
 
 pub spec fn Layout.runs_of(self, band: Band) -> [Run] {
   runs_in(band.places, @sliced_rows, @row_starts)
+}
+
+pub spec fn Layout.is_in_band(self, number: Int, row: Int) -> Bool {
+  0 <= number < @row_bounds.size - 1 and @row_bounds[number] <= row < @row_bounds[number + 1]
+}
+
+pub spec fn Layout.has_slice_at(self, number: Int, slice: Int) -> Bool {
+  0 <= number < @bands.size and 0 <= slice < @bands[number].slices.size
+}
+
+pub spec fn Layout.has_row_at(self, number: Int, slice: Int, lane: Int) -> Bool {
+  @has_slice_at(number, slice)
+    and 0 <= lane < 8
+    and @bands[number].places.start + 8 * slice + lane
+      < min(@bands[number].places.end, @sliced_rows.size)
+}
+
+// The entries of the row in one lane of a band's slice.
+pub spec fn Layout.run_at(self, number: Int, slice: Int, lane: Int) -> Run {
+  if not @has_row_at(number, slice, lane) { return Run { start: 0, size: 0 } }
+  run_of(@row_starts, @sliced_rows[@bands[number].places.start + 8 * slice + lane])
+}
+
+pub proof fn Layout.slice_is_sound(self, number: Int, slice: Int) {
+  spec band = @bands[number]
+  spec shape = band.slices[slice]
+
+  require @has_slice_at(number, slice)
+
+  claim band.columns.start <= band.columns.end <= @column_count
+  claim band.places.start + 8 * slice < band.places.end <= @sliced_rows.size
+  claim shape.start <= shape.end <= steps_in(band.slices)
+  claim band.can_load(shape)
+
+  @band_is_sound(number)
+  unfold band.holds(@runs_of(band), @columns, @column_count)
+}
+
+pub proof fn Layout.lane_is_sound(self, number: Int, slice: Int, lane: Int) {
+  spec band = @bands[number]
+  spec shape = band.slices[slice]
+  spec row = @run_at(number, slice, lane)
+
+  require @has_row_at(number, slice, lane)
+
+  claim band.places.end <= @sliced_rows.size
+  claim @sliced_rows[band.places.start + 8 * slice + lane] < @row_starts.size - 1
+  claim row == run_in(rows_in(@runs_of(band), slice), lane) and row.size <= shape.width()
+  claim band.can_load(shape) and band.has_row(shape, lane, row, @columns)
+
+  @band_is_sound(number)
+  @slice_is_sound(number, slice)
+  unfold band.holds(@runs_of(band), @columns, @column_count)
+  prove rows_in(@runs_of(band), slice)[lane] == row
 }
 
 pub proof fn Layout.bounds_rise(self) {

@@ -3,9 +3,12 @@
 // The inner loops wrap, which gives the exact answer whenever that fits, whatever the partial sums
 // do. So a product is checked before it's computed. A quick bound clears nearly every input, and
 // the rest have each row added up without wrapping.
-import ./entry { Entry }
-import ./layout { Layout }
-import ./values { Values }
+import ./entry { Entry, is_bound }
+import ./layout { Layout, run_of }
+import ./split { LongRow }
+import ./sums { exact_sum, fits, load_for }
+import ./transpose { Run }
+import ./values { Values, is_row_bound }
 
 // Returns the lowest row whose result doesn't fit. `largest_input` is the input's largest
 // magnitude.
@@ -15,34 +18,159 @@ pub fn first_row<T: Entry>(
   input: [T],
   largest_input: i128,
 ) -> Size? {
+  proved require values.holds(layout) and input.size == layout.column_count
+  proved require is_bound(largest_input, input)
+  claim if result is some(row) {
+    is_first_overflow(row, layout, values.given, input)
+  } else {
+    all_fit(layout, values.given, input)
+  }
+
+  claim never panics
+
   // No row's result is larger in magnitude than this times `largest_input`.
   gain = values.largest * layout.longest_row
-  if not T.is_integer or gain == 0 or largest_input <= Int.max_value() / gain { return none }
+  if not T.is_integer or gain == 0 or largest_input <= Int.max_value() / gain {
+    prove every row in 0..layout.row_starts.size - 1 {
+      row_fits(layout, values.given, input, row)
+    } by {
+      quick_bound_is_safe(
+        run_of(layout.row_starts, row),
+        layout.columns,
+        values.given,
+        input,
+        values.largest,
+        largest_input,
+        layout.longest_row,
+      )
+    }
+
+    return none
+  }
 
   var first: Size? = none
-  for at, band in layout.bands {
-    for slice in 0..band.slices.size {
-      for lane, row in layout.rows_in(band, slice) {
-        var sum = ExactSum {}
-        values.each_entry(layout, at, slice, lane, (value, column) => {
-          sum.add_product(value.as_integer(), input[column].as_integer())
-        })
+  proof layout.bounds_rise()
+  for at in 0..layout.bands.size {
+    invariant is_an_overflow(first, layout, values.given, input)
+    invariant every row in layout.sliced_rows {
+      row >= layout.row_bounds[at] or is_noted(first, row, layout, values.given, input)
+    }
 
-        if not sum.fits() { first = min(first else row, row) }
+    first = first_in_band(layout, values, at, input, first)
+  }
+
+  for at, long in layout.long_rows {
+    invariant is_an_overflow(first, layout, values.given, input)
+    invariant every row in layout.sliced_rows { is_noted(first, row, layout, values.given, input) }
+    invariant every done in 0..at {
+      is_noted(first, layout.long_rows[done].row, layout, values.given, input)
+    }
+
+    if not long_row_fits(layout, values, long, input) { first = min(first else long.row, long.row) }
+  }
+
+  prove every row in 0..layout.row_starts.size - 1 {
+    is_noted(first, row, layout, values.given, input)
+  } by {
+    layout.row_is_kept(row)
+  }
+
+  first
+}
+
+// Returns the lowest of `so_far` and the band's rows that don't fit.
+fn first_in_band<T: Entry>(
+  layout: Layout,
+  values: Values<T>,
+  band_number: Size,
+  input: [T],
+  so_far: Size?,
+) -> Size? {
+  proved require values.holds(layout) and input.size == layout.column_count and T.is_integer
+  proved require band_number < layout.bands.size
+    and is_an_overflow(so_far, layout, values.given, input)
+  claim is_an_overflow(result, layout, values.given, input) and is_no_later(result, so_far)
+  claim every row in layout.sliced_rows {
+    if layout.is_in_band(band_number, row) { is_noted(result, row, layout, values.given, input) }
+  }
+
+  claim never panics
+
+  proof layout.band_is_sound(band_number)
+  band = layout.bands[band_number]
+  var first = so_far
+  for slice in 0..band.slices.size {
+    invariant is_an_overflow(first, layout, values.given, input) and is_no_later(first, so_far)
+    invariant every place in band.places.start..min(
+      band.places.start + 8 * slice,
+      band.places.end,
+    ) {
+      is_noted(first, layout.sliced_rows[place], layout, values.given, input)
+    }
+
+    for lane, row in layout.rows_in(band, slice) {
+      invariant is_an_overflow(first, layout, values.given, input) and is_no_later(first, so_far)
+      invariant every place in band.places.start..band.places.start + 8 * slice + lane {
+        is_noted(first, layout.sliced_rows[place], layout, values.given, input)
+      }
+
+      if not sliced_row_fits(layout, values, band_number, slice, lane, input) {
+        first = min(first else row, row)
       }
     }
   }
 
-  for long in layout.long_rows {
-    var sum = ExactSum {}
-    for k in long.start..long.end {
-      sum.add_product(values.long[k].as_integer(), input[layout.long_columns[k]].as_integer())
-    }
+  first
+}
 
-    if not sum.fits() { first = min(first else long.row, long.row) }
+inline fn sliced_row_fits<T: Entry>(
+  layout: Layout,
+  values: Values<T>,
+  band_number: Size,
+  slice: Size,
+  lane: Size,
+  input: [T],
+) -> Bool {
+  spec row = layout.run_at(band_number, slice, lane)
+
+  proved require values.holds(layout) and input.size == layout.column_count and T.is_integer
+  proved require layout.has_row_at(band_number, slice, lane)
+  claim result == fits(row, layout.columns, values.given, input)
+  claim never panics
+
+  proof layout.lane_is_sound(band_number, slice, lane)
+  proof values.lane_is_sound(layout, band_number, slice, lane)
+  var sum = ExactSum {}
+  values.each_entry(layout, band_number, slice, lane, (k, value, column) => {
+    invariant sum.value() == exact_sum(row, k, layout.columns, values.given, input)
+
+    sum.add_product(value.as_integer(), input[column].as_integer())
+  })
+
+  sum.fits()
+}
+
+inline fn long_row_fits<T: Entry>(
+  layout: Layout,
+  values: Values<T>,
+  long: LongRow,
+  input: [T],
+) -> Bool {
+  spec row = run_of(layout.row_starts, long.row)
+
+  proved require values.holds(layout) and input.size == layout.column_count and T.is_integer
+  proved require layout.long_rows.has(long)
+  claim result == fits(row, layout.columns, values.given, input)
+  claim never panics
+
+  var sum = ExactSum {}
+  for k in long.start..long.end {
+    invariant sum.value() == exact_sum(row, k - long.start, layout.columns, values.given, input)
+
+    sum.add_product(values.long[k].as_integer(), input[layout.long_columns[k]].as_integer())
   }
 
-  first
+  sum.fits()
 }
 
 const int_count: i128 = 1 << 64
@@ -53,7 +181,9 @@ type ExactSum { wraps: i128 = 0, wrapped: Int = 0 }
 spec fn ExactSum.value(self) -> Int { @wraps * (1 << 64) + @wrapped }
 
 fn ExactSum.add_product(edit self, a: Int, b: Int) {
+  proved require -(1 << 180) <= @value() <= 1 << 180
   claim @value() == (old self).value() + a * b
+  claim never panics
 
   total = i128(a) * b + @wrapped
   @wrapped = Int.wrap(total)
@@ -64,4 +194,94 @@ fn ExactSum.fits(self) -> Bool {
   claim result == (Int.min_value() <= @value() <= Int.max_value())
 
   @wraps == 0
+}
+
+pub spec fn row_fits<T: Entry>(layout: Layout, given: [T], input: [T], row: Int) -> Bool {
+  fits(run_of(layout.row_starts, row), layout.columns, given, input)
+}
+
+pub spec fn all_fit<T: Entry>(layout: Layout, given: [T], input: [T]) -> Bool {
+  every row in 0..layout.row_starts.size - 1 { row_fits(layout, given, input, row) }
+}
+
+pub spec fn is_first_overflow<T: Entry>(row: Int, layout: Layout, given: [T], input: [T]) -> Bool {
+  0 <= row < layout.row_starts.size - 1
+    and not row_fits(layout, given, input, row)
+    and every lower in 0..row { row_fits(layout, given, input, lower) }
+}
+
+spec fn is_an_overflow<T: Entry>(first: Size?, layout: Layout, given: [T], input: [T]) -> Bool {
+  if first is some(row) {
+    row < layout.row_starts.size - 1 and not row_fits(layout, given, input, row)
+  } else {
+    true
+  }
+}
+
+// The row fits, or `first` is no later than it.
+spec fn is_noted<T: Entry>(first: Size?, row: Int, layout: Layout, given: [T], input: [T]) -> Bool {
+  row_fits(layout, given, input, row) or (first is some(lowest) and lowest <= row)
+}
+
+spec fn is_no_later(first: Size?, other: Size?) -> Bool {
+  if other is some(row) { first is some(lowest) and lowest <= row } else { true }
+}
+
+proof fn quick_bound_is_safe<T: Entry>(
+  row: Run,
+  columns: [u32],
+  given: [T],
+  input: [T],
+  largest_value: Int,
+  largest_input: Int,
+  longest_row: Int,
+) {
+  spec gain = largest_value * longest_row
+
+  require 0 <= largest_value
+    and is_row_bound(largest_value, row, given)
+    and is_bound(largest_input, input)
+  require row.size <= longest_row
+  require not T.is_integer or gain == 0 or largest_input <= Int.max_value() / gain
+
+  claim fits(row, columns, given, input)
+
+  if T.is_integer {
+    sum_is_bounded(row, row.size, columns, given, input, largest_value, largest_input)
+    prove row.size * (largest_value * largest_input) <= gain * largest_input
+    prove gain * largest_input <= Int.max_value()
+  }
+}
+
+proof fn sum_is_bounded<T: Entry>(
+  row: Run,
+  count: Int,
+  columns: [u32],
+  given: [T],
+  input: [T],
+  largest_value: Int,
+  largest_input: Int,
+) {
+  require 0 <= largest_value
+    and is_row_bound(largest_value, row, given)
+    and is_bound(largest_input, input)
+  require 0 <= count <= row.size
+  claim exact_sum(row, count, columns, given, input).abs()
+    <= count * (largest_value * largest_input)
+  decreases count
+
+  if count > 0 and T.is_integer {
+    sum_is_bounded(row, count - 1, columns, given, input, largest_value, largest_input)
+    product_is_bounded(
+      given[row.start + count - 1].as_integer(),
+      load_for(row, count - 1, columns, input).as_integer(),
+      largest_value,
+      largest_input,
+    )
+  }
+}
+
+proof fn product_is_bounded(a: Int, b: Int, a_bound: Int, b_bound: Int) {
+  require -a_bound <= a <= a_bound and -b_bound <= b <= b_bound
+  claim -(a_bound * b_bound) <= a * b <= a_bound * b_bound
 }

@@ -171,7 +171,7 @@ fn sum_without_padding<T: Entry>(
   input: [T],
 ) -> T {
   var sum: T = 0
-  values.each_entry(layout, band_number, slice, lane, (value, column) => {
+  values.each_entry(layout, band_number, slice, lane, (_k, value, column) => {
     sum = sum.add_product(value, input[column])
   })
 

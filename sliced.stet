@@ -8,7 +8,7 @@ pub module
 import parallel
 import ./batches
 import ./csr
-import ./entry { Entry, largest_magnitude, largest_on_all_cores, largest_small }
+import ./entry { Entry, is_all_small, largest_magnitude, largest_on_all_cores, largest_small }
 import ./layout { Layout, has_each_row_once, is_best, usual_band_steps }
 import ./overflow
 import ./products
@@ -75,6 +75,7 @@ pub fn Matrix.from_csr(
     eight_means(row_starts)
   }
 
+  claim never panics except ["deep recursion"]
   claim succeeds
     == (csr.is_well_formed(column_count, row_starts, columns) and values.size == columns.size)
   claim if succeeds { result.farthest_move() <= options.max_move }
@@ -98,7 +99,8 @@ pub fn Matrix.from_csr(
   }
 
   claim if succeeds {
-    result.row_count() == row_count
+    result.is_csr(column_count, row_starts, columns, values)
+      and result.row_count() == row_count
       and result.column_count() == column_count
       and result.entry_count() == values.size
   }
@@ -130,8 +132,10 @@ inline fn Matrix.pack(
 // Replaces every value, and keeps the layout. `values` is in the order that `from_csr` was given.
 pub fn Matrix.refresh(edit self, values: [T]) fails WrongSize {
   claim succeeds == (values.size == (old self).entry_count())
+  claim if succeeds { identical(@values.given, values) }
   claim identical(@layout, old @layout)
   claim if fails { identical(self, old self) }
+  claim never panics
 
   check_size(:values, @entry_count(), values.size)
   @values.refresh(@layout, values)
@@ -158,6 +162,10 @@ pub fn Matrix.long_rows(self) -> List<Size> { @layout.long_rows.map(long => long
 // Returns the matrix times `input`, with a number for each row, in the original order. It uses
 // several cores.
 pub fn Matrix.multiply(self, input: [T]) -> List<T> fails WrongSize | Overflow {
+  claim succeeds == @can_multiply(input, @row_count())
+  claim if fails Overflow { input: named, row } { named == 0 and @overflows_first_at(row, input) }
+  claim if fails WrongSize { .. } { not @has_sizes(input, @row_count()) }
+
   is_small = @check_product(0, input, @row_count(), largest_on_all_cores)
   var output = List<T>.filled(@row_count(), 0)
   products.multiply_one_on_all_cores(@layout, @values, input, is_small, edit output)
@@ -167,6 +175,9 @@ pub fn Matrix.multiply(self, input: [T]) -> List<T> fails WrongSize | Overflow {
 // Like `multiply`, but overwrites `output` and allocates nothing, which keeps it to one core. A
 // failure leaves `output` as it was.
 pub fn Matrix.multiply_into(self, input: [T], edit output: [T]) fails WrongSize | Overflow {
+  claim succeeds == @can_multiply(input, output.size)
+  claim if fails Overflow { input: named, row } { named == 0 and @overflows_first_at(row, input) }
+  claim if fails WrongSize { .. } { not @has_sizes(input, output.size) }
   claim if fails { identical(output, old output) }
   claim never allocates
 
@@ -176,6 +187,9 @@ pub fn Matrix.multiply_into(self, input: [T], edit output: [T]) fails WrongSize 
 
 // Returns the product with each input. It takes them 8 or 16 at a time, and uses several cores.
 pub fn Matrix.multiply_many(self, inputs: [List<T>]) -> List<List<T>> fails WrongSize | Overflow {
+  claim succeeds == (every input in inputs { @can_multiply(input, @row_count()) })
+  claim if fails Overflow { input: named, row } { @is_first_to_overflow(named, row, inputs) }
+
   var outputs = parallel.filled_by(inputs.size, _ => List<T>.filled(@row_count(), 0))
   @multiply_many_into(inputs, edit outputs)
   outputs
@@ -184,6 +198,10 @@ pub fn Matrix.multiply_many(self, inputs: [List<T>]) -> List<List<T>> fails Wron
 // Like `multiply_many`, but overwrites `outputs`. A failure leaves all of them as they were.
 pub fn Matrix.multiply_many_into(self, inputs: [List<T>], edit outputs: [List<T>])
     fails WrongSize | Overflow {
+  claim succeeds
+    == (inputs.size == outputs.size
+      and every at, input in inputs { @can_multiply(input, (old outputs)[at].size) })
+  claim if fails Overflow { input: named, row } { @is_first_to_overflow(named, row, inputs) }
   claim if fails { identical(outputs, old outputs) }
 
   check_size(:outputs, inputs.size, outputs.size)
@@ -195,6 +213,15 @@ pub fn Matrix.multiply_many_into(self, inputs: [List<T>], edit outputs: [List<T>
 // so only they are worth sharing among the cores.
 fn Matrix.check_products(self, inputs: [List<T>], outputs: [List<T>]) -> Bool
     fails WrongSize | Overflow {
+  proved require inputs.size == outputs.size
+  claim succeeds == (every at, input in inputs { @can_multiply(input, outputs[at].size) })
+  claim if fails Overflow { input: named, row } { @is_first_to_overflow(named, row, inputs) }
+  claim if succeeds and result {
+    every input in inputs { is_all_small(input) }
+  }
+
+  claim never panics
+
   if not T.is_integer {
     for at, input in inputs {
       _ = @check_product(at, input, outputs[at].size, largest_magnitude)
@@ -219,6 +246,12 @@ fn Matrix.check_product(
   output_size: Size,
   largest_of: fn([T]) -> i128,
 ) -> Bool fails WrongSize | Overflow {
+  claim succeeds == @can_multiply(input, output_size)
+  claim if fails Overflow { input: named, row } { named == at and @overflows_first_at(row, input) }
+  claim if fails WrongSize { .. } { not @has_sizes(input, output_size) }
+  claim if succeeds and result { is_all_small(input) }
+  claim never panics
+
   check_size(:input(at), @column_count(), input.size)
   check_size(:output(at), @row_count(), output_size)
   largest = largest_of(input)
@@ -231,4 +264,38 @@ fn Matrix.check_product(
 
 fn check_size(argument: Argument, expected: Size, found: Size) fails WrongSize {
   if found != expected { fail WrongSize { argument, expected, found } }
+}
+
+// The matrix is the one that these arrays give.
+pub spec fn Matrix.is_csr(
+  self,
+  column_count: Int,
+  row_starts: [Int],
+  columns: [u32],
+  values: [T],
+) -> Bool {
+  @layout.column_count == column_count
+    and @layout.row_starts == row_starts
+    and @layout.columns == columns
+    and identical(@values.given, values)
+}
+
+pub spec fn Matrix.has_sizes(self, input: [T], output_size: Int) -> Bool {
+  input.size == @layout.column_count and output_size == @layout.row_starts.size - 1
+}
+
+// The sizes are right, and the true sum of each integer row fits in an Int.
+pub spec fn Matrix.can_multiply(self, input: [T], output_size: Int) -> Bool {
+  @has_sizes(input, output_size) and overflow.all_fit(@layout, @values.given, input)
+}
+
+pub spec fn Matrix.overflows_first_at(self, row: Int, input: [T]) -> Bool {
+  input.size == @layout.column_count
+    and overflow.is_first_overflow(row, @layout, @values.given, input)
+}
+
+pub spec fn Matrix.is_first_to_overflow(self, at: Int, row: Int, inputs: [List<T>]) -> Bool {
+  0 <= at < inputs.size
+    and @overflows_first_at(row, inputs[at])
+    and every earlier in 0..at { overflow.all_fit(@layout, @values.given, inputs[earlier]) }
 }

@@ -1,5 +1,5 @@
 // A matrix's values, in the places that its layout gives them. Padding has a value of 0.
-import ./bands { Band, Shape, rows_in, steps_in }
+import ./bands { Band, Shape, rows_in, run_in, steps_in }
 import ./entry { Entry, largest_magnitude, largest_small }
 import ./layout { Layout, run_of }
 import ./split { LongRow }
@@ -199,27 +199,31 @@ fn pack_band<T: Entry, W: Addable>(
   }
 }
 
-// Visits the value and the column of each entry of the row in one lane of a slice, in order. It's
-// for work that has to leave out the padding.
+// Visits the position, the value and the column of each entry of the row in one lane of a slice, in
+// order. It's for work that has to leave out the padding.
 pub inline fn Values.each_entry(
   self,
   layout: Layout,
   band_number: Size,
   slice: Size,
   lane: Size,
-  visit: fn(T, Size),
+  visit: fn(Int, T, Size),
 ) {
   band = layout.bands[band_number]
   shape = band.slices[slice]
   length = layout.entries_of(layout.rows_in(band, slice)[lane]).size
   match @bands[band_number].steps {
-    :whole(steps) =>
-      band.each_column(shape, lane, length, (step, column) => visit(steps[step][lane], column))
+    :whole(steps) => band.each_column(
+      shape,
+      lane,
+      length,
+      (k, column) => visit(k, steps[shape.start + k][lane], column),
+    )
     :small(steps) => band.each_column(
       shape,
       lane,
       length,
-      (step, column) => visit(T.from_small(steps[step][lane]), column),
+      (k, column) => visit(k, T.from_small(steps[shape.start + k][lane]), column),
     )
   }
 }
@@ -313,9 +317,6 @@ spec fn is_packed<T: Entry, W: Addable>(
   }
 }
 
-// A lane that has no row is all padding.
-pub spec fn run_in(rows: [Run], lane: Int) -> Run { rows.get(lane) else Run { start: 0, size: 0 } }
-
 pub spec fn has_long_values<T: Entry>(
   long_values: [T],
   long: LongRow,
@@ -334,4 +335,23 @@ pub spec fn is_row_bound<T: Entry>(bound: Int, row: Run, given: [T]) -> Bool {
   row.start + row.size <= given.size
     and (not T.is_integer
       or every at in row.start..row.start + row.size { -bound <= given[at].as_integer() <= bound })
+}
+
+// The lane has its row's values, and then zeros.
+pub proof fn Values.lane_is_sound(self, layout: Layout, band_number: Int, slice: Int, lane: Int) {
+  spec shape = layout.bands[band_number].slices[slice]
+  spec steps = @bands[band_number].steps
+
+  require @holds(layout) and layout.has_row_at(band_number, slice, lane)
+
+  claim shape.end <= steps.count() and (T.is_integer or steps is :whole(_))
+  claim every step in shape.start..shape.end {
+    identical(
+      steps.value(step, lane),
+      item_or(@given, layout.run_at(band_number, slice, lane), step - shape.start, 0),
+    )
+  }
+
+  layout.lane_is_sound(band_number, slice, lane)
+  unfold @bands[band_number].holds(layout, band_number, @given)
 }

@@ -2,7 +2,7 @@
 // and finds all of its numbers for a column in one load. products.stet's notes on rounding and on
 // padding hold here too.
 import ./bands { Offset, Table }
-import ./entry { Entry, add_both_small, add_small, add_whole }
+import ./entry { Entry, add_both_small, add_small, add_whole, is_all_small }
 import ./layout { Layout }
 import ./products { entries_ahead, has_nan, multiply_one_on_all_cores, prefetch_after }
 import ./transpose { deinterleave, lanes, steps_ahead }
@@ -21,6 +21,7 @@ pub fn multiply_many<T: Entry>(
   edit outputs: [List<T>],
 ) {
   require inputs.size == outputs.size
+  proved require values.holds(layout) and are_ready(layout, inputs, are_small, outputs)
 
   // A batch fills the widest vector that a processor may have.
   if T.byte_count == 4 {
@@ -37,6 +38,8 @@ fn share_out<T: Entry, width>(
   are_small: Bool,
   edit outputs: [List<T>],
 ) {
+  proved require values.holds(layout) and are_ready(layout, inputs, are_small, outputs)
+
   part_size = width * max(inputs.size.ceil_div(width * most_parts), 1)
   outputs.parallel_chunks(part_size, (start, edit part) => {
     if part.size == 1 {
@@ -255,4 +258,17 @@ inline fn add_scaled<T: Entry, W: Plain, width>(
   loads: [T; width],
 ) {
   for i in 0..width { sums[i] = add(sums[i], weight, loads[i]) }
+}
+
+spec fn are_ready<T: Entry>(
+  layout: Layout,
+  inputs: [List<T>],
+  are_small: Bool,
+  outputs: [List<T>],
+) -> Bool {
+  inputs.size == outputs.size
+    and (every input in inputs {
+      input.size == layout.column_count and (not are_small or is_all_small(input))
+    })
+    and (every output in outputs { output.size == layout.row_starts.size - 1 })
 }

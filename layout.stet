@@ -6,7 +6,9 @@
 part proofs/layout
 
 import parallel
-import ./bands { Band, Shape, Span, are_shapes_for, rows_in, run_in, steps_in, widest }
+import ./bands {
+  Band, Offset, Shape, Span, Table, has_row, are_shapes_for, rows_in, run_in, steps_in, widest,
+}
 import ./candidates { is_candidate, is_unbeaten, is_within, longest, wasted }
 import ./csr { has_rows, is_rising, length_of }
 import ./ordering { Row }
@@ -298,6 +300,31 @@ pub spec fn Layout.is_in_band(self, number: Int, row: Int) -> Bool {
   0 <= number < @row_bounds.size - 1 and @row_bounds[number] <= row < @row_bounds[number + 1]
 }
 
+// The number of rows between a band's bounds.
+pub spec fn Layout.band_size(self, number: Int) -> Int {
+  if 0 <= number < @row_bounds.size - 1 { @row_bounds[number + 1] - @row_bounds[number] } else { 0 }
+}
+
+// One of a band's slices has this shape and these rows, and the band's rows start at `first_row`.
+pub spec fn Layout.is_slice(
+  self,
+  number: Int,
+  slice: Int,
+  shape: Shape,
+  rows: [Size],
+  first_row: Int,
+) -> Bool {
+  if not @has_slice_at(number, slice) or number >= @row_bounds.size { return false }
+
+  band = @bands[number]
+  start = band.places.start + 8 * slice
+  shape == band.slices[slice]
+    and first_row == @row_bounds[number]
+    and rows.size == min(8, band.places.end - start)
+    and band.places.end <= @sliced_rows.size
+    and rows == @sliced_rows[start..start + rows.size]
+}
+
 pub spec fn Layout.has_slice_at(self, number: Int, slice: Int) -> Bool {
   0 <= number < @bands.size and 0 <= slice < @bands[number].slices.size
 }
@@ -313,6 +340,60 @@ pub spec fn Layout.has_row_at(self, number: Int, slice: Int, lane: Int) -> Bool 
 pub spec fn Layout.run_at(self, number: Int, slice: Int, lane: Int) -> Run {
   if not @has_row_at(number, slice, lane) { return Run { start: 0, size: 0 } }
   run_of(@row_starts, @sliced_rows[@bands[number].places.start + 8 * slice + lane])
+}
+
+// `table` has the offsets of one of the bands.
+pub spec fn Layout.has_table<I: Offset>(self, number: Int, table: Table<I>) -> Bool {
+  opaque
+
+  claim if result {
+    0 <= number < @bands.size
+      and table.column_count == @bands[number].columns.end - @bands[number].columns.start
+  }
+
+  band = @bands.get(number) else return false
+  table.holds(band.slices, band.columns, @runs_of(band), @columns)
+}
+
+pub proof fn Layout.band_has_table(self, number: Int) {
+  require 0 <= number < @bands.size
+  claim match @bands[number].offsets {
+    :near(table) => @has_table(number, table)
+    :far(table) => @has_table(number, table)
+  }
+
+  unfold @bands[number].holds(@runs_of(@bands[number]), @columns, @column_count)
+}
+
+pub proof fn Layout.table_has_row<I: Offset>(
+  self,
+  number: Int,
+  slice: Int,
+  lane: Int,
+  table: Table<I>,
+) {
+  spec band = @bands[number]
+  spec shape = band.slices[slice]
+  spec row = @run_at(number, slice, lane)
+
+  require @has_row_at(number, slice, lane) and @has_table(number, table)
+
+  claim row.size <= shape.width() and shape.first_offset <= shape.end_offset() <= table.items.size
+  claim has_row(table.blocks_of(shape), shape.block.size, lane, band.columns, row, @columns)
+
+  @band_is_sound(number)
+  @lane_is_sound(number, slice, lane)
+  unfold @has_table(number, table)
+  prove rows_in(@runs_of(band), slice)[lane] == row
+}
+
+pub proof fn Layout.rows_differ(self) {
+  claim @sliced_rows.all_distinct(row => row)
+  claim every row in @sliced_rows { row < @row_starts.size - 1 }
+
+  all = @sliced_rows + @long_rows.map(long => long.row)
+  unfold has_each_row_once(all, @row_starts.size - 1)
+  prove every at, row in @sliced_rows { all[at] == row }
 }
 
 pub proof fn Layout.slice_is_sound(self, number: Int, slice: Int) {

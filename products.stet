@@ -5,9 +5,14 @@
 // input that's infinite or a NaN. Then the sum is a NaN, so a slice that has a NaN adds up its
 // padded rows again, without their padding.
 import parallel
-import ./bands { Offset, Table }
-import ./entry { Entry, add_both_small, add_small, add_whole }
-import ./layout { Layout }
+import ./bands { Block, Offset, Shape, Table }
+import ./entry { Entry, add_both_small, add_small, add_whole, is_all_small }
+import ./layout { Layout, run_of }
+import ./padding {
+  adds_values, can_read, each_way_adds_values, is_nan, lane_is_plain_or_nan, lane_sum, row_sum,
+  table_can_be_read,
+}
+import ./sums { plain_sum }
 import ./split { LongRow }
 import ./transpose { lanes, steps_ahead, transposed }
 import ./values { Values }
@@ -28,12 +33,26 @@ pub fn multiply_one<T: Entry>(
   is_small: Bool,
   edit output: [T],
 ) {
+  proved require values.holds(layout) and input.size == layout.column_count
+  proved require output.size == layout.row_starts.size - 1 and (not is_small or is_all_small(input))
+  claim is_plain_product(output, layout, values.given, input)
+  claim never panics
+
+  proof layout.bounds_rise()
   for at in 0..layout.bands.size {
+    invariant has_bands(output, layout, values.given, input, at)
+
     edit part = output[layout.row_bounds[at]..layout.row_bounds[at + 1]]
     multiply_part(layout, values, at, input, is_small, edit part)
   }
 
-  for long in layout.long_rows { output[long.row] = long_sum(layout, values, long, input) }
+  for at, long in layout.long_rows {
+    invariant has_long_rows(output, layout, values.given, input, at)
+
+    output[long.row] = long_sum(layout, values, long, input)
+  }
+
+  proof has_every_row(output, layout, values.given, input)
 }
 
 pub fn multiply_one_on_all_cores<T: Entry>(
@@ -43,27 +62,56 @@ pub fn multiply_one_on_all_cores<T: Entry>(
   is_small: Bool,
   edit output: [T],
 ) {
+  proved require values.holds(layout) and input.size == layout.column_count
+  proved require output.size == layout.row_starts.size - 1 and (not is_small or is_all_small(input))
+  claim is_plain_product(output, layout, values.given, input)
+  claim never panics
+
+  proof layout.bounds_rise()
   if layout.bands.size + layout.long_rows.size <= 1 {
     return multiply_one(layout, values, input, is_small, edit output)
   }
 
   // allow(slow-guard): there is only one bound to test for each band.
   parallel.parts(edit output, layout.row_bounds, (at, edit part) => {
+    invariant has_bands(output, layout, values.given, input, at)
+
     multiply_part(layout, values, at, input, is_small, edit part)
   })
 
   sums = parallel.map(layout.long_rows, long => long_sum(layout, values, long, input))
-  for at, long in layout.long_rows { output[long.row] = sums[at] }
+  prove every at, long in layout.long_rows {
+    identical(sums[at], row_sum(layout, values.given, input, long.row))
+  }
+
+  for at, long in layout.long_rows {
+    invariant has_long_rows(output, layout, values.given, input, at)
+
+    output[long.row] = sums[at]
+  }
+
+  proof has_every_row(output, layout, values.given, input)
 }
 
 // A long row reads all over the input, so its loop asks for what it will need this many entries on.
 pub const entries_ahead = 128
 
 fn long_sum<T: Entry>(layout: Layout, values: Values<T>, long: LongRow, input: [T]) -> T {
+  proved require values.holds(layout)
+    and input.size == layout.column_count
+    and layout.long_rows.has(long)
+  claim identical(result, row_sum(layout, values.given, input, long.row))
+  claim never panics
+
   columns = layout.long_columns[long.start..long.end]
   weights = values.long[long.start..long.end]
   var sum: T = 0
   for k in 0..columns.size {
+    invariant identical(
+      sum,
+      plain_sum(run_of(layout.row_starts, long.row), k, layout.columns, values.given, input),
+    )
+
     columns.prefetch(k + 4 * entries_ahead)
     weights.prefetch(k + 4 * entries_ahead)
     if k + entries_ahead < columns.size { input.prefetch(columns[k + entries_ahead]) }
@@ -82,14 +130,25 @@ fn multiply_part<T: Entry>(
   is_small: Bool,
   edit output: [T],
 ) {
+  proved require values.holds(layout) and input.size == layout.column_count
+  proved require band_number < layout.bands.size and output.size == layout.band_size(band_number)
+  proved require not is_small or is_all_small(input)
+  claim has_band(output, layout, values.given, input, band_number)
+  claim never panics
+
+  proof each_way_adds_values(values.bands[band_number].steps, input)
   match values.bands[band_number].steps {
     :whole(steps) =>
       multiply_steps(layout, values, band_number, steps, add_whole, input, edit output)
-    :small(_) if not T.is_integer => panic("floats are kept whole")
-    :small(steps) if is_small =>
-      multiply_steps(layout, values, band_number, steps, add_both_small, input, edit output)
-    :small(steps) =>
-      multiply_steps(layout, values, band_number, steps, add_small, input, edit output)
+    :small(steps) => {
+      if not T.is_integer {
+        panic("floats are kept whole")
+      } else if is_small {
+        multiply_steps(layout, values, band_number, steps, add_both_small, input, edit output)
+      } else {
+        multiply_steps(layout, values, band_number, steps, add_small, input, edit output)
+      }
+    }
   }
 }
 
@@ -102,6 +161,13 @@ fn multiply_steps<T: Entry, W: Plain>(
   input: [T],
   edit output: [T],
 ) {
+  proved require values.holds(layout) and input.size == layout.column_count
+  proved require band_number < layout.bands.size and output.size == layout.band_size(band_number)
+  proved require adds_values(add, steps, values.bands[band_number].steps, input)
+  claim has_band(output, layout, values.given, input, band_number)
+  claim never panics
+
+  proof layout.band_has_table(band_number)
   match layout.bands[band_number].offsets {
     :near(offsets) =>
       multiply_band(layout, values, band_number, offsets, steps, add, input, edit output)
@@ -121,11 +187,23 @@ simd fn multiply_band<T: Entry, W: Plain, I: Offset>(
   input: [T],
   edit output: [T],
 ) {
+  proved require values.holds(layout) and input.size == layout.column_count
+  proved require band_number < layout.bands.size and output.size == layout.band_size(band_number)
+  proved require adds_values(add, steps, values.bands[band_number].steps, input)
+  proved require layout.has_table(band_number, offsets)
+  claim has_band(output, layout, values.given, input, band_number)
+  claim never panics
+
+  proof layout.band_is_sound(band_number)
   band = layout.bands[band_number]
   nearby = input[band.columns.start..][..offsets.column_count]
   first_row = layout.rows_of_band(band_number).start
   all_rows = layout.sliced_rows[band.places.start..band.places.end]
   for slice, shape in band.slices {
+    invariant has_slices(output, layout, values.given, input, band_number, slice)
+
+    proof layout.slice_is_sound(band_number, slice)
+    proof table_can_be_read(layout, band_number, slice, offsets)
     input.prefetch(band.columns.end + lanes * slice)
     output.prefetch(lanes * (slice + slices_ahead))
     all_rows.prefetch(lanes * (slice + slices_ahead))
@@ -133,31 +211,117 @@ simd fn multiply_band<T: Entry, W: Plain, I: Offset>(
 
     columns = offsets.items[shape.first_offset..]
     weights = steps[shape.start..shape.end]
-    sums = match shape.block {
-      :six => block_sums<T, W, I, 6>(columns, weights, add, nearby)
-      :four => block_sums<T, W, I, 4>(columns, weights, add, nearby)
-      :three => block_sums<T, W, I, 3>(columns, weights, add, nearby)
-      :two => block_sums<T, W, I, 2>(columns, weights, add, nearby)
-      :one if T.byte_count == 4 =>
-        scattered_sums<T, W, I, 8>(columns[..weights.size], weights, add, nearby)
-      :one => scattered_sums<T, W, I, 4>(columns[..weights.size], weights, add, nearby)
-    }
-
+    sums = slice_sums(shape.block, columns, weights, add, nearby)
     rows = all_rows.chunk_up_to(slice, lanes)
-    if rows.size == lanes {
-      for lane in 0..lanes { output[rows[lane] - first_row] = sums[lane] }
-    } else {
-      for lane in 0..lanes {
-        if lane < rows.size { output[rows[lane] - first_row] = sums[lane] }
-      }
+    prove every lane, row in rows {
+      is_plain_or_nan(sums[lane], layout, values.given, input, row, shape)
+    } by {
+      lane_is_plain_or_nan(
+        layout, values, band_number, slice, lane, offsets, steps, add, input, nearby,
+      )
     }
 
-    if has_nan(sums) {
-      for lane, row in rows {
-        if not layout.is_padded(row, shape) { continue }
-        output[row - first_row] =
-          sum_without_padding(layout, values, band_number, slice, lane, input)
+    store_slice(
+      layout,
+      values,
+      band_number,
+      slice,
+      shape,
+      rows,
+      first_row,
+      sums,
+      input,
+      edit output,
+    )
+  }
+
+  proof has_every_slice(output, layout, values.given, input, band_number)
+}
+
+inline fn slice_sums<T: Entry, W: Plain, I: Offset>(
+  block: Block,
+  columns: [[I; lanes]],
+  weights: [[W; lanes]],
+  add: fn(T, W, T) -> T,
+  input: [T],
+) -> [T; lanes] {
+  proved require can_read(columns, block.size, weights.size, input.size)
+  claim are_lane_sums(result, columns, block.size, weights, add, input, weights.size)
+  claim never panics
+
+  match block {
+    :six => block_sums<T, W, I, 6>(columns, weights, add, input)
+    :four => block_sums<T, W, I, 4>(columns, weights, add, input)
+    :three => block_sums<T, W, I, 3>(columns, weights, add, input)
+    :two => block_sums<T, W, I, 2>(columns, weights, add, input)
+    :one if T.byte_count == 4 => scattered_sums<T, W, I, 8>(columns, weights, add, input)
+    :one => scattered_sums<T, W, I, 4>(columns, weights, add, input)
+  }
+}
+
+// Stores the sums of a slice's rows, and adds up again any that padding may have spoiled.
+inline fn store_slice<T: Entry>(
+  layout: Layout,
+  values: Values<T>,
+  band_number: Size,
+  slice: Size,
+  shape: Shape,
+  rows: [Size],
+  first_row: Size,
+  sums: [T; lanes],
+  input: [T],
+  edit output: [T],
+) {
+  proved require values.holds(layout) and input.size == layout.column_count
+  proved require layout.is_slice(band_number, slice, shape, rows, first_row)
+  proved require has_slices(output, layout, values.given, input, band_number, slice)
+  proved require every lane, row in rows {
+    is_plain_or_nan(sums[lane], layout, values.given, input, row, shape)
+  }
+
+  claim has_slices(output, layout, values.given, input, band_number, slice + 1)
+  claim never panics
+
+  proof layout.band_is_sound(band_number)
+  proof layout.rows_differ()
+  prove rows.all_distinct(row => row) and every row in rows { 0 <= row - first_row < output.size }
+  scatter(sums, rows, first_row, edit output)
+  if has_nan(sums) {
+    for lane, row in rows {
+      invariant has_slices(output, layout, values.given, input, band_number, slice)
+      invariant every other, own in rows {
+        identical(
+          output[own - first_row],
+          if other < lane { row_sum(layout, values.given, input, own) } else { sums[other] },
+        )
       }
+
+      if not layout.is_padded(row, shape) { continue }
+      output[row - first_row] = sum_without_padding(layout, values, band_number, slice, lane, input)
+      proof unfold row_sum(layout, values.given, input, row)
+    }
+  }
+
+  prove every row in rows {
+    identical(output[row - first_row], row_sum(layout, values.given, input, row))
+  }
+}
+
+inline fn scatter<T: Entry>(sums: [T; lanes], rows: [Size], first_row: Size, edit output: [T]) {
+  proved require rows.size <= 8 and rows.all_distinct(row => row)
+  proved require every row in rows { 0 <= row - first_row < output.size }
+  claim every lane, row in rows { identical(output[row - first_row], sums[lane]) }
+  claim every at, number in output {
+    (any row in rows { row - first_row == at }) or identical(number, (old output)[at])
+  }
+
+  claim never panics
+
+  if rows.size == lanes {
+    for lane in 0..lanes { output[rows[lane] - first_row] = sums[lane] }
+  } else {
+    for lane in 0..lanes {
+      if lane < rows.size { output[rows[lane] - first_row] = sums[lane] }
     }
   }
 }
@@ -170,8 +334,19 @@ fn sum_without_padding<T: Entry>(
   lane: Size,
   input: [T],
 ) -> T {
+  spec row = layout.run_at(band_number, slice, lane)
+
+  proved require values.holds(layout) and input.size == layout.column_count
+  proved require layout.has_row_at(band_number, slice, lane)
+  claim identical(result, plain_sum(row, row.size, layout.columns, values.given, input))
+  claim never panics
+
+  proof layout.lane_is_sound(band_number, slice, lane)
+  proof values.lane_is_sound(layout, band_number, slice, lane)
   var sum: T = 0
-  values.each_entry(layout, band_number, slice, lane, (_k, value, column) => {
+  values.each_entry(layout, band_number, slice, lane, (k, value, column) => {
+    invariant identical(sum, plain_sum(row, k, layout.columns, values.given, input))
+
     sum = sum.add_product(value, input[column])
   })
 
@@ -179,6 +354,9 @@ fn sum_without_padding<T: Entry>(
 }
 
 pub inline fn has_nan<T: Entry, size>(numbers: [T; size]) -> Bool {
+  claim result == any number in numbers { is_nan(number) }
+  claim never panics
+
   var found: u32 = 0
   for i in 0..size {
     found |= if numbers[i] != numbers[i] { u32(1) << i } else { 0 }
@@ -195,12 +373,31 @@ inline fn scattered_sums<T: Entry, W: Plain, I: Offset, group>(
   add: fn(T, W, T) -> T,
   input: [T],
 ) -> [T; lanes] {
+  proved require can_read(columns, 1, weights.size, input.size)
+  claim are_lane_sums(result, columns, 1, weights, add, input, weights.size)
+  claim never panics
+
+  own_columns = columns[..weights.size]
   var groups: [[T; group]; lanes / group] = [[0; group]; lanes / group]
   for pair in 0..weights.size / 2 {
-    column_pair = columns.chunk(pair, 2)
+    invariant every lane in 0..8 {
+      identical(
+        groups[lane / group][lane % group],
+        lane_sum(columns, 1, weights, add, input, lane, 2 * pair),
+      )
+    }
+
+    column_pair = own_columns.chunk(pair, 2)
     weight_pair = weights.chunk(pair, 2)
     column_pair.prefetch(steps_ahead)
     for k in 0..2 {
+      invariant every lane in 0..8 {
+        identical(
+          groups[lane / group][lane % group],
+          lane_sum(columns, 1, weights, add, input, lane, 2 * pair + k),
+        )
+      }
+
       if k == 0 or T.byte_count == 8 { prefetch_after(weight_pair[k]) }
       add_scattered(edit groups, column_pair[k], weight_pair[k], add, input)
     }
@@ -209,7 +406,7 @@ inline fn scattered_sums<T: Entry, W: Plain, I: Offset, group>(
   if weights.size % 2 == 1 {
     last = weights.size - 1
     prefetch_after(weights[last])
-    add_scattered(edit groups, columns[last], weights[last], add, input)
+    add_scattered(edit groups, own_columns[last], weights[last], add, input)
   }
 
   var sums: [T; lanes] = [0; lanes]
@@ -227,6 +424,16 @@ inline fn add_scattered<T: Entry, W: Plain, I: Offset, group>(
   add: fn(T, W, T) -> T,
   input: [T],
 ) {
+  proved require every column in columns { column.index() < input.size }
+  claim every lane in 0..8 {
+    identical(
+      groups[lane / group][lane % group],
+      add((old groups)[lane / group][lane % group], weights[lane], input[columns[lane].index()]),
+    )
+  }
+
+  claim never panics
+
   for g in 0..lanes / group {
     var loads: [T; group] = [0; group]
     for i in 0..group { loads[i] = input[columns[group * g + i].index()] }
@@ -242,13 +449,21 @@ inline fn block_sums<T: Entry, W: Plain, I: Offset, size>(
   add: fn(T, W, T) -> T,
   input: [T],
 ) -> [T; lanes] {
+  proved require can_read(columns, size, weights.size, input.size)
+  claim are_lane_sums(result, columns, size, weights, add, input, weights.size)
+  claim never panics
+
   var sums: [T; lanes] = [0; lanes]
   whole = weights.size / size
   for block, firsts in columns[..whole] {
+    invariant are_lane_sums(sums, columns, size, weights, add, input, block * size)
+
     columns.prefetch(block + steps_ahead)
     steps = weights.chunk(block, size)
     loads = load_blocks(firsts, input)
     for k in 0..size {
+      invariant are_lane_sums(sums, columns, size, weights, add, input, block * size + k)
+
       prefetch_after(steps[k])
       add_step(edit sums, steps[k], add, loads[k])
     }
@@ -258,6 +473,16 @@ inline fn block_sums<T: Entry, W: Plain, I: Offset, size>(
   if not rest.is_empty() {
     loads = load_blocks(columns[whole], input)
     for k in 0..size - 1 {
+      invariant are_lane_sums(
+        sums,
+        columns,
+        size,
+        weights,
+        add,
+        input,
+        whole * size + min(k, rest.size),
+      )
+
       if k < rest.size {
         prefetch_after(rest[k])
         add_step(edit sums, rest[k], add, loads[k])
@@ -270,6 +495,13 @@ inline fn block_sums<T: Entry, W: Plain, I: Offset, size>(
 
 // Item k of the result has each lane's input for the column that's k after its first.
 inline fn load_blocks<T: Entry, I: Offset>(firsts: [I; lanes], input: [T]) -> [[T; lanes]; lanes] {
+  proved require every first in firsts { first.index() + 8 <= input.size }
+  claim every k in 0..8 {
+    every lane in 0..8 { identical(result[k][lane], input[firsts[lane].index() + k]) }
+  }
+
+  claim never panics
+
   var tile: [[T; lanes]; lanes] = [[0; lanes]; lanes]
   for lane in 0..lanes {
     first = firsts[lane].index()
@@ -286,5 +518,142 @@ inline fn add_step<T: Entry, W: Plain>(
   add: fn(T, W, T) -> T,
   loads: [T; lanes],
 ) {
+  claim every lane in 0..8 {
+    identical(sums[lane], add((old sums)[lane], weights[lane], loads[lane]))
+  }
+
   for lane in 0..lanes { sums[lane] = add(sums[lane], weights[lane], loads[lane]) }
+}
+
+// Each row has the sum that a plain loop gives it.
+pub spec fn is_plain_product<T: Entry>(
+  output: [T],
+  layout: Layout,
+  given: [T],
+  input: [T],
+) -> Bool {
+  output.size == layout.row_starts.size - 1
+    and every row, number in output { identical(number, row_sum(layout, given, input, row)) }
+}
+
+// The output has the rows of the first `count` bands.
+pub spec fn has_bands<T: Entry>(
+  output: [T],
+  layout: Layout,
+  given: [T],
+  input: [T],
+  count: Int,
+) -> Bool {
+  output.size == layout.row_starts.size - 1
+    and 0 <= count < layout.row_bounds.size
+    and every row in layout.sliced_rows {
+      row >= layout.row_bounds[count]
+        or (row < output.size and identical(output[row], row_sum(layout, given, input, row)))
+    }
+}
+
+// The output has every band's rows, and the first `count` long rows.
+pub spec fn has_long_rows<T: Entry>(
+  output: [T],
+  layout: Layout,
+  given: [T],
+  input: [T],
+  count: Int,
+) -> Bool {
+  has_bands(output, layout, given, input, layout.bands.size)
+    and every at, long in layout.long_rows {
+      at >= count
+        or (long.row < output.size
+          and identical(output[long.row], row_sum(layout, given, input, long.row)))
+    }
+}
+
+// A band's own part of the output has all of its rows.
+pub spec fn has_band<T: Entry>(
+  part: [T],
+  layout: Layout,
+  given: [T],
+  input: [T],
+  band_number: Int,
+) -> Bool {
+  part.size == layout.band_size(band_number) and every row in layout.sliced_rows {
+    not layout.is_in_band(band_number, row)
+      or identical(part[row - layout.row_bounds[band_number]], row_sum(layout, given, input, row))
+  }
+}
+
+// It has the rows of the band's first `count` slices.
+pub spec fn has_slices<T: Entry>(
+  part: [T],
+  layout: Layout,
+  given: [T],
+  input: [T],
+  band_number: Int,
+  count: Int,
+) -> Bool {
+  opaque
+
+  claim if result { part.size == layout.band_size(band_number) }
+  claim if count == 0 and 0 <= band_number < layout.bands.size {
+    result == (part.size == layout.band_size(band_number))
+  }
+
+  band = layout.bands.get(band_number) else return false
+  part.size == layout.band_size(band_number) and every place, row in layout.sliced_rows {
+    if band.places.start <= place < band.places.start + 8 * count
+        and layout.is_in_band(band_number, row) {
+      identical(part[row - layout.row_bounds[band_number]], row_sum(layout, given, input, row))
+    }
+  }
+}
+
+pub spec fn is_plain_or_nan<T: Entry>(
+  sum: T,
+  layout: Layout,
+  given: [T],
+  input: [T],
+  row: Int,
+  shape: Shape,
+) -> Bool {
+  identical(sum, row_sum(layout, given, input, row))
+    or (run_of(layout.row_starts, row).size < shape.width() and is_nan(sum))
+}
+
+spec fn are_lane_sums<T: Entry, W: Plain, I: Offset>(
+  sums: [T; lanes],
+  columns: [[I; lanes]],
+  size: Int,
+  weights: [[W; lanes]],
+  add: fn(T, W, T) -> T,
+  input: [T],
+  count: Int,
+) -> Bool {
+  every lane in 0..8 {
+    identical(sums[lane], lane_sum(columns, size, weights, add, input, lane, count))
+  }
+}
+
+pub proof fn has_every_slice<T: Entry>(
+  part: [T],
+  layout: Layout,
+  given: [T],
+  input: [T],
+  band_number: Int,
+) {
+  require 0 <= band_number < layout.bands.size
+  require has_slices(part, layout, given, input, band_number, layout.bands[band_number].slices.size)
+  claim has_band(part, layout, given, input, band_number)
+
+  layout.band_is_sound(band_number)
+  unfold has_slices(part, layout, given, input, band_number, layout.bands[band_number].slices.size)
+}
+
+pub proof fn has_every_row<T: Entry>(output: [T], layout: Layout, given: [T], input: [T]) {
+  require has_long_rows(output, layout, given, input, layout.long_rows.size)
+  claim is_plain_product(output, layout, given, input)
+
+  layout.bounds_rise()
+  prove every row, number in output { identical(number, row_sum(layout, given, input, row)) } by {
+    layout.row_is_kept(row)
+  }
 }

@@ -165,6 +165,8 @@ pub fn Matrix.multiply(self, input: [T]) -> List<T> fails WrongSize | Overflow {
   claim succeeds == @can_multiply(input, @row_count())
   claim if fails Overflow { input: named, row } { named == 0 and @overflows_first_at(row, input) }
   claim if fails WrongSize { .. } { not @has_sizes(input, @row_count()) }
+  claim if succeeds { @is_product(input, result) }
+  claim never panics
 
   is_small = @check_product(0, input, @row_count(), largest_on_all_cores)
   var output = List<T>.filled(@row_count(), 0)
@@ -178,7 +180,9 @@ pub fn Matrix.multiply_into(self, input: [T], edit output: [T]) fails WrongSize 
   claim succeeds == @can_multiply(input, output.size)
   claim if fails Overflow { input: named, row } { named == 0 and @overflows_first_at(row, input) }
   claim if fails WrongSize { .. } { not @has_sizes(input, output.size) }
+  claim if succeeds { @is_product(input, output) }
   claim if fails { identical(output, old output) }
+  claim never panics
   claim never allocates
 
   is_small = @check_product(0, input, output.size, largest_magnitude)
@@ -287,6 +291,11 @@ pub spec fn Matrix.has_sizes(self, input: [T], output_size: Int) -> Bool {
 // The sizes are right, and the true sum of each integer row fits in an Int.
 pub spec fn Matrix.can_multiply(self, input: [T], output_size: Int) -> Bool {
   @has_sizes(input, output_size) and overflow.all_fit(@layout, @values.given, input)
+}
+
+// Each row of `output` is what a plain loop over the matrix's arrays gives.
+pub spec fn Matrix.is_product(self, input: [T], output: [T]) -> Bool {
+  products.is_plain_product(output, @layout, @values.given, input)
 }
 
 pub spec fn Matrix.overflows_first_at(self, row: Int, input: [T]) -> Bool {

@@ -9,6 +9,16 @@ pub spec fn load_for<T: Entry>(row: Run, k: Int, columns: [u32], input: [T]) -> 
   if column < input.size { input[column] } else { 0 }
 }
 
+// What a plain loop gives: it starts at 0, and adds each value times its load, in order.
+pub spec fn plain_sum<T: Entry>(row: Run, count: Int, columns: [u32], given: [T], input: [T]) -> T {
+  decreases max(count, 0)
+
+  if count <= 0 { return 0 }
+
+  so_far = plain_sum(row, count - 1, columns, given, input)
+  so_far.add_product(item_or(given, row, count - 1, 0), load_for(row, count - 1, columns, input))
+}
+
 // The true sum of an integer row, however large it is.
 pub spec fn exact_sum<T: Entry>(
   row: Run,

@@ -1,0 +1,302 @@
+// Says what the inner loops add up, padding and all, and proves that it's the plain sum or a NaN.
+// None of this is ever run.
+import ./bands { Offset, Table, offset_at }
+import ./entry { Entry, add_both_small, add_small, add_whole, is_all_small }
+import ./layout { Layout, run_of }
+import ./sums { load_for, plain_sum }
+import ./transpose { Run, item_or, lanes }
+import ./values { Steps, Values }
+
+// One lane's sum after `count` steps of a slice, whose blocks have this size.
+pub spec fn lane_sum<T: Entry, W: Plain, I: Offset>(
+  blocks: [[I; lanes]],
+  size: Int,
+  weights: [[W; lanes]],
+  add: fn(T, W, T) -> T,
+  input: [T],
+  lane: Int,
+  count: Int,
+) -> T {
+  decreases max(count, 0)
+
+  if not (0 < count <= weights.size and 0 <= lane < 8) { return 0 }
+
+  load: T = input.get(offset_at(blocks, size, lane, count - 1)) else 0
+  add(lane_sum(blocks, size, weights, add, input, lane, count - 1), weights[count - 1][lane], load)
+}
+
+// Each block of `step_count` steps has its offsets, and its load is inside an input of this size.
+pub spec fn can_read<I: Offset>(
+  blocks: [[I; lanes]],
+  size: Int,
+  step_count: Int,
+  input_size: Int,
+) -> Bool {
+  step_count <= blocks.size * size and every number, firsts in blocks {
+    number * size >= step_count or every lane in 0..8 {
+      firsts[lane].index() + (if size == 1 { 1 } else { 8 }) <= input_size
+    }
+  }
+}
+
+// With any load from this input, `add` adds the load times the value that a weight stands for.
+pub spec fn adds_values<T: Entry, W: Plain>(
+  add: fn(T, W, T) -> T,
+  weights: [[W; lanes]],
+  steps: Steps<T>,
+  input: [T],
+) -> Bool {
+  opaque
+
+  claim if result { weights.size == steps.count() }
+
+  weights.size == steps.count() and every step in 0..weights.size {
+    every lane in 0..8 {
+      every load in input {
+        every sum: T {
+          identical(
+            add(sum, weights[step][lane], load),
+            sum.add_product(steps.value(step, lane), load),
+          )
+        }
+      }
+    }
+  }
+}
+
+// Cutting a small input to 32 bits changes nothing.
+pub proof fn each_way_adds_values<T: Entry>(steps: Steps<T>, input: [T]) {
+  claim match steps {
+    :whole(weights) => adds_values(add_whole, weights, steps, input)
+    :small(weights) => not T.is_integer
+      or (adds_values(add_small, weights, steps, input)
+        and (not is_all_small(input) or adds_values(add_both_small, weights, steps, input)))
+  }
+}
+
+pub spec fn row_sum<T: Entry>(layout: Layout, given: [T], input: [T], row: Int) -> T {
+  opaque
+
+  run = run_of(layout.row_starts, row)
+  plain_sum(run, run.size, layout.columns, given, input)
+}
+
+pub spec fn is_nan<T: Entry>(number: T) -> Bool { number != number }
+
+// `nearby` starts with the numbers that `input` has from column `start` on.
+pub spec fn is_part_of<T: Entry>(nearby: [T], input: [T], start: Int) -> Bool {
+  0 <= start
+    and start + nearby.size <= input.size
+    and every at, load in nearby { identical(load, input[start + at]) }
+}
+
+// A lane that has a row ends with that row's plain sum, or else it's padded and ends with a NaN.
+pub proof fn lane_is_plain_or_nan<T: Entry, W: Plain, I: Offset>(
+  layout: Layout,
+  values: Values<T>,
+  band_number: Int,
+  slice: Int,
+  lane: Int,
+  table: Table<I>,
+  steps: [[W; lanes]],
+  add: fn(T, W, T) -> T,
+  input: [T],
+  nearby: [T],
+) {
+  spec band = layout.bands[band_number]
+  spec shape = band.slices[slice]
+  spec row = layout.sliced_rows[band.places.start + 8 * slice + lane]
+  spec sum = lane_sum(
+    table.items[shape.first_offset..],
+    shape.block.size,
+    steps[shape.start..shape.end],
+    add,
+    nearby,
+    lane,
+    shape.width(),
+  )
+
+  require values.holds(layout) and layout.has_row_at(band_number, slice, lane)
+  require layout.has_table(band_number, table)
+    and adds_values(add, steps, values.bands[band_number].steps, input)
+  require nearby.size == table.column_count and is_part_of(nearby, input, band.columns.start)
+  require shape.first_offset <= table.items.size and shape.start <= shape.end <= steps.size
+
+  claim identical(sum, row_sum(layout, values.given, input, row))
+    or (run_of(layout.row_starts, row).size < shape.width() and is_nan(sum))
+
+  run = layout.run_at(band_number, slice, lane)
+  (blocks, size, weights) =
+    (table.items[shape.first_offset..], shape.block.size, steps[shape.start..shape.end])
+  table_can_be_read(layout, band_number, slice, table)
+  layout.table_has_row(band_number, slice, lane, table)
+  values.lane_is_sound(layout, band_number, slice, lane)
+  prove every k in 0..weights.size { 0 <= offset_at(blocks, size, lane, k) < nearby.size } by {
+    offset_is_inside(blocks, size, weights.size, nearby.size, lane, k)
+  }
+
+  prove every k in 0..run.size {
+    offset_at(blocks, size, lane, k) == offset_at(table.blocks_of(shape), size, lane, k)
+  }
+
+  prove every k in 0..run.size {
+    identical(nearby[offset_at(blocks, size, lane, k)], load_for(run, k, layout.columns, input))
+  }
+
+  prove every k in 0..weights.size {
+    adds_value(
+      add,
+      weights[k][lane],
+      item_or(values.given, run, k, 0),
+      nearby[offset_at(blocks, size, lane, k)],
+    )
+  } by {
+    unfold adds_values(add, steps, values.bands[band_number].steps, input)
+    prove identical(
+      values.bands[band_number].steps.value(shape.start + k, lane),
+      item_or(values.given, run, k, 0),
+    )
+    prove identical(
+      nearby[offset_at(blocks, size, lane, k)],
+      input[band.columns.start + offset_at(blocks, size, lane, k)],
+    )
+  }
+
+  padding_adds_nothing(
+    blocks, size, weights, add, nearby, lane, weights.size, run, layout.columns, values.given,
+    input,
+  )
+  unfold row_sum(layout, values.given, input, row)
+}
+
+pub proof fn table_can_be_read<I: Offset>(
+  layout: Layout,
+  band_number: Int,
+  slice: Int,
+  table: Table<I>,
+) {
+  spec shape = layout.bands[band_number].slices[slice]
+
+  require layout.has_slice_at(band_number, slice) and layout.has_table(band_number, table)
+
+  claim shape.first_offset <= table.items.size
+  claim can_read(
+    table.items[shape.first_offset..],
+    shape.block.size,
+    shape.width(),
+    table.column_count,
+  )
+
+  layout.slice_is_sound(band_number, slice)
+  unfold layout.has_table(band_number, table)
+  prove table.can_load(shape, layout.bands[band_number].columns)
+  cases shape.block
+}
+
+proof fn offset_is_inside<I: Offset>(
+  blocks: [[I; lanes]],
+  size: Int,
+  step_count: Int,
+  input_size: Int,
+  lane: Int,
+  k: Int,
+) {
+  require can_read(blocks, size, step_count, input_size)
+    and 1 <= size <= 8
+    and 0 <= lane < 8
+    and 0 <= k < step_count
+  claim 0 <= offset_at(blocks, size, lane, k) < input_size
+
+  cases size
+}
+
+spec fn adds_value<T: Entry, W: Plain>(
+  add: fn(T, W, T) -> T,
+  weight: W,
+  value: T,
+  load: T,
+) -> Bool {
+  every sum: T {
+    identical(add(sum, weight, load), sum.add_product(value, load))
+  }
+}
+
+proof fn padding_adds_nothing<T: Entry, W: Plain, I: Offset>(
+  blocks: [[I; lanes]],
+  size: Int,
+  weights: [[W; lanes]],
+  add: fn(T, W, T) -> T,
+  nearby: [T],
+  lane: Int,
+  count: Int,
+  row: Run,
+  columns: [u32],
+  given: [T],
+  input: [T],
+) {
+  spec sum = lane_sum(blocks, size, weights, add, nearby, lane, count)
+
+  require 0 <= count <= weights.size and row.size <= weights.size and 0 <= lane < 8
+  require every k in 0..weights.size {
+    offset = offset_at(blocks, size, lane, k)
+    0 <= offset < nearby.size
+      and adds_value(add, weights[k][lane], item_or(given, row, k, 0), nearby[offset])
+      and (k >= row.size or identical(nearby[offset], load_for(row, k, columns, input)))
+  }
+
+  claim identical(sum, plain_sum(row, min(count, row.size), columns, given, input))
+    or (count > row.size and is_nan(sum))
+
+  decreases count
+
+  if count > 0 {
+    padding_adds_nothing(
+      blocks,
+      size,
+      weights,
+      add,
+      nearby,
+      lane,
+      count - 1,
+      row,
+      columns,
+      given,
+      input,
+    )
+    before = lane_sum(blocks, size, weights, add, nearby, lane, count - 1)
+    load = nearby[offset_at(blocks, size, lane, count - 1)]
+    prove identical(sum, before.add_product(item_or(given, row, count - 1, 0), load))
+    if count > row.size {
+      sum_is_never_minus_zero(row, row.size, columns, given, input)
+      zero_adds_nothing(before, load)
+    }
+  }
+}
+
+// Only -0 is changed by adding 0.
+spec fn is_minus_zero<T: Entry>(number: T) -> Bool {
+  zero: T = 0
+  number == zero and not identical(number, zero)
+}
+
+proof fn zero_adds_nothing<T: Entry>(sum: T, load: T) {
+  claim if is_nan(sum) { is_nan(sum.add_product(0, load)) }
+  claim is_minus_zero(sum)
+    or identical(sum.add_product(0, load), sum)
+    or is_nan(sum.add_product(0, load))
+}
+
+proof fn sum_is_never_minus_zero<T: Entry>(
+  row: Run,
+  count: Int,
+  columns: [u32],
+  given: [T],
+  input: [T],
+) {
+  claim not is_minus_zero(plain_sum(row, count, columns, given, input))
+  decreases max(count, 0)
+
+  if count > 0 {
+    sum_is_never_minus_zero(row, count - 1, columns, given, input)
+  }
+}

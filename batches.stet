@@ -1,13 +1,22 @@
 // Multiplies by many vectors, a batch at a time. That reads the matrix once for the whole batch,
 // and finds all of its numbers for a column in one load. products.stet's notes on rounding and on
 // padding hold here too.
-import ./bands { Offset, Table }
+import ./bands { Block, Offset, Shape, Span, Table }
 import ./entry { Entry, add_both_small, add_small, add_whole, is_all_small }
-import ./layout { Layout }
-import ./products { entries_ahead, has_nan, multiply_one_on_all_cores, prefetch_after }
-import ./transpose { deinterleave, lanes, steps_ahead }
+import ./layout { Layout, run_of }
+import ./padding {
+  adds_values, can_add, can_read, each_way_adds_values, is_nan, lane_is_plain_or_nan, lane_sum,
+  row_sum, table_can_be_read,
+}
+import ./split { LongRow }
+import ./sums { plain_sum }
+import ./products {
+  entries_ahead, has_bands, has_every_row, has_long_rows, has_nan, is_plain_or_nan,
+  is_plain_product, multiply_one_on_all_cores, prefetch_after,
+}
+import ./transpose { Run, deinterleave, lanes, steps_ahead }
 import ./values { Values }
-import ./window { Window }
+import ./window { Window, are_loads, end_before }
 
 // Enough parts to keep the cores evenly busy, and few enough that each reuses its scratch lists.
 const most_parts = 16
@@ -22,6 +31,8 @@ pub fn multiply_many<T: Entry>(
 ) {
   require inputs.size == outputs.size
   proved require values.holds(layout) and are_ready(layout, inputs, are_small, outputs)
+  claim are_plain_products(outputs, layout, values.given, inputs)
+  claim never panics
 
   // A batch fills the widest vector that a processor may have.
   if T.byte_count == 4 {
@@ -39,20 +50,53 @@ fn share_out<T: Entry, width>(
   edit outputs: [List<T>],
 ) {
   proved require values.holds(layout) and are_ready(layout, inputs, are_small, outputs)
+  claim are_plain_products(outputs, layout, values.given, inputs)
+  claim never panics
 
   part_size = width * max(inputs.size.ceil_div(width * most_parts), 1)
   outputs.parallel_chunks(part_size, (start, edit part) => {
-    if part.size == 1 {
-      multiply_one_on_all_cores(layout, values, inputs[start], are_small, edit part[0])
-    } else {
-      var scratch = Scratch<T, width>.new(layout)
-      for at in 0..part.size by width {
-        end = min(at + width, part.size)
-        batch = Batch { layout, values, inputs: inputs[start + at..start + end], are_small }
-        batch.multiply(edit scratch, edit part[at..end])
+    invariant every at, output in outputs {
+      if at < start {
+        is_plain_product(output, layout, values.given, inputs[at])
+      } else {
+        output.size == layout.row_starts.size - 1
       }
     }
+
+    multiply_part<T, width>(layout, values, inputs[start..start + part.size], are_small, edit part)
   })
+}
+
+fn multiply_part<T: Entry, width>(
+  layout: Layout,
+  values: Values<T>,
+  inputs: [List<T>],
+  are_small: Bool,
+  edit outputs: [List<T>],
+) {
+  proved require values.holds(layout) and are_ready(layout, inputs, are_small, outputs)
+  claim are_plain_products(outputs, layout, values.given, inputs)
+  claim never panics
+
+  if outputs.size == 1 {
+    return multiply_one_on_all_cores(layout, values, inputs[0], are_small, edit outputs[0])
+  }
+
+  var scratch = Scratch<T, width>.new(layout)
+  for start in 0..outputs.size by width {
+    invariant scratch.has_room_for(layout)
+    invariant every at, output in outputs {
+      if at < start {
+        is_plain_product(output, layout, values.given, inputs[at])
+      } else {
+        output.size == layout.row_starts.size - 1
+      }
+    }
+
+    end = min(start + width, outputs.size)
+    batch = Batch { layout, values, inputs: inputs[start..end], are_small }
+    batch.multiply(edit scratch, edit outputs[start..end])
+  }
 }
 
 data Batch<T: Entry> {
@@ -73,6 +117,11 @@ data Scratch<T: Entry, width> {
 }
 
 fn Scratch.new<T: Entry, width>(layout: Layout) -> Scratch<T, width> {
+  claim result.has_room_for(layout)
+  claim never panics
+
+  proof layout.bounds_rise()
+  proof unfold layout.route.serves(layout.bands, layout.column_count, layout.long_columns.size > 0)
   var most_rows: Size = 0
   for at in 0..layout.bands.size { most_rows = max(most_rows, layout.rows_of_band(at).size()) }
   Scratch {
@@ -83,34 +132,146 @@ fn Scratch.new<T: Entry, width>(layout: Layout) -> Scratch<T, width> {
 }
 
 fn Batch.multiply<T: Entry, width>(self, edit scratch: Scratch<T, width>, edit outputs: [List<T>]) {
+  proved require @is_ready(width) and are_ready(@layout, @inputs, @are_small, outputs)
+  proved require scratch.has_room_for(@layout)
+  claim are_plain_products(outputs, @layout, @values.given, @inputs)
+    and scratch.has_room_for(@layout)
+  claim never panics
+
+  spec route = @layout.route
+  proof unfold route.serves(@layout.bands, @layout.column_count, @layout.long_columns.size > 0)
+  proof @layout.bounds_rise()
   scratch.window.rewind()
   scratch.long_rows.clear()
   scratch.long_rows.grow_to(@layout.long_rows.size, Progress { done: 0, sums: [0; width] })
-  for at, stop in @layout.route.stops {
-    scratch.window.move_to(stop, @inputs)
-    is_last = at == @layout.bands.size
-    if is_last or @layout.route.sweeps_long_rows {
-      @sweep_long_rows(scratch.window, edit scratch.long_rows)
-    }
+  for at in 0..@layout.bands.size {
+    invariant scratch.has_room_for(@layout) and @is_before(at, scratch.window, scratch.long_rows)
+    invariant @has_bands(outputs, at)
 
-    if is_last { break }
+    @move_to(at, edit scratch.window, edit scratch.long_rows)
+    @store_band(at, scratch.window, edit scratch.results, edit outputs)
+  }
 
-    rows = @layout.rows_of_band(at)
-    edit results = scratch.results[..rows.size()]
-    loads = scratch.window.part(@layout.bands[at].columns)
-    match @values.bands[at].steps {
-      :whole(steps) => @multiply_steps(at, steps, add_whole, loads, outputs, edit results)
-      :small(_) if not T.is_integer => panic("floats are kept whole")
-      :small(steps) if @are_small =>
-        @multiply_steps(at, steps, add_both_small, loads, outputs, edit results)
-      :small(steps) => @multiply_steps(at, steps, add_small, loads, outputs, edit results)
-    }
+  @move_to(@layout.bands.size, edit scratch.window, edit scratch.long_rows)
+  @store_long_rows(scratch.long_rows, edit outputs)
+}
 
-    deinterleave(results, rows.start, edit outputs)
+// Moves the window to a stop. The last stop finishes the long rows.
+fn Batch.move_to<T: Entry, width>(
+  self,
+  stop: Size,
+  edit window: Window<T, width>,
+  edit long_rows: [Progress<T, width>],
+) {
+  proved require @is_ready(width) and stop <= @layout.bands.size
+  proved require window.has_room_for(@layout.route) and @is_before(stop, window, long_rows)
+  claim window.has_room_for(@layout.route) and window.holds(@inputs)
+  claim if stop < @layout.bands.size {
+    @is_before(stop + 1, window, long_rows) and window.held.covers(@layout.bands[stop].columns)
+  } else {
+    @have_reached(long_rows, @layout.column_count)
+  }
+
+  claim never panics
+
+  proof unfold @layout.route.serves(
+    @layout.bands,
+    @layout.column_count,
+    @layout.long_columns.size > 0,
+  )
+  window.move_to(@layout.route.stops[stop], @inputs)
+  if stop == @layout.bands.size or @layout.route.sweeps_long_rows {
+    @sweep_long_rows(window, edit long_rows)
+  }
+}
+
+fn Batch.store_band<T: Entry, width>(
+  self,
+  band_number: Size,
+  window: Window<T, width>,
+  edit scratch: [[T; width]],
+  edit outputs: [List<T>],
+) {
+  proved require @is_ready(width) and band_number < @layout.bands.size
+  proved require window.holds(@inputs) and window.held.covers(@layout.bands[band_number].columns)
+  proved require @layout.band_size(band_number) <= scratch.size and @has_bands(outputs, band_number)
+  claim @has_bands(outputs, band_number + 1)
+  claim never panics
+
+  proof @layout.band_is_sound(band_number)
+  rows = @layout.rows_of_band(band_number)
+  edit results = scratch[..rows.size()]
+  loads = window.part(@layout.bands[band_number].columns)
+  prove are_loads(loads, @inputs, @layout.bands[band_number].columns)
+  @multiply_values(band_number, loads, outputs, edit results)
+  deinterleave(results, rows.start, edit outputs)
+}
+
+fn Batch.store_long_rows<T: Entry, width>(
+  self,
+  long_rows: [Progress<T, width>],
+  edit outputs: [List<T>],
+) {
+  proved require @is_ready(width) and @has_bands(outputs, @layout.bands.size)
+  proved require @have_reached(long_rows, @layout.column_count)
+  claim are_plain_products(outputs, @layout, @values.given, @inputs)
+  claim never panics
+
+  prove every at, long in @layout.long_rows { @are_row_sums(long_rows[at].sums, long.row) } by {
+    @finished_row_is_plain(long_rows[at], long)
   }
 
   for at, long in @layout.long_rows {
-    for lane, edit output in outputs { output[long.row] = scratch.long_rows[at].sums[lane] }
+    invariant every lane, input in @inputs {
+      has_long_rows(outputs[lane], @layout, @values.given, input, at)
+    }
+
+    for lane, edit output in outputs {
+      invariant every other, input in @inputs {
+        has_long_rows(
+          outputs[other],
+          @layout,
+          @values.given,
+          input,
+          if other < lane { at + 1 } else { at },
+        )
+      }
+
+      output[long.row] = long_rows[at].sums[lane]
+    }
+  }
+
+  prove every lane, input in @inputs {
+    is_plain_product(outputs[lane], @layout, @values.given, input)
+  } by {
+    has_every_row(outputs[lane], @layout, @values.given, input)
+  }
+}
+
+fn Batch.multiply_values<T: Entry, width>(
+  self,
+  band_number: Size,
+  loads: [[T; width]],
+  outputs: [List<T>],
+  edit results: [[T; width]],
+) {
+  proved require @can_multiply(band_number, loads, results)
+  claim @has_slices(results, band_number, @layout.bands[band_number].slices.size)
+  claim never panics
+
+  spec stored = @values.bands[band_number].steps
+  prove every input in @inputs { can_add(stored, input) } by { each_way_adds_values(stored, input) }
+  match @values.bands[band_number].steps {
+    :whole(steps) => @multiply_steps(band_number, steps, add_whole, loads, outputs, edit results)
+    :small(steps) => {
+      if not T.is_integer {
+        panic("floats are kept whole")
+      } else if @are_small {
+        @multiply_steps(band_number, steps, add_both_small, loads, outputs, edit results)
+      } else {
+        @multiply_steps(band_number, steps, add_small, loads, outputs, edit results)
+      }
+    }
   }
 }
 
@@ -123,6 +284,15 @@ fn Batch.multiply_steps<T: Entry, W: Plain, width>(
   outputs: [List<T>],
   edit results: [[T; width]],
 ) {
+  proved require @can_multiply(band_number, loads, results)
+  proved require every input in @inputs {
+    adds_values(add, steps, @values.bands[band_number].steps, input)
+  }
+
+  claim @has_slices(results, band_number, @layout.bands[band_number].slices.size)
+  claim never panics
+
+  proof @layout.band_has_table(band_number)
   match @layout.bands[band_number].offsets {
     :near(offsets) => @multiply_band(band_number, offsets, steps, add, loads, outputs, edit results)
     :far(offsets) => @multiply_band(band_number, offsets, steps, add, loads, outputs, edit results)
@@ -141,11 +311,31 @@ simd fn Batch.multiply_band<T: Entry, W: Plain, I: Offset, width>(
   outputs: [List<T>],
   edit results: [[T; width]],
 ) {
+  proved require @can_multiply(band_number, loads, results)
+  proved require every input in @inputs {
+    adds_values(add, steps, @values.bands[band_number].steps, input)
+  }
+
+  proved require @layout.has_table(band_number, offsets)
+  claim @has_slices(results, band_number, @layout.bands[band_number].slices.size)
+  claim never panics
+
+  proof @layout.band_is_sound(band_number)
+  proof unfold @layout.route.serves(
+    @layout.bands,
+    @layout.column_count,
+    @layout.long_columns.size > 0,
+  )
   band = @layout.bands[band_number]
   nearby = loads[..offsets.column_count]
   first_row = @layout.rows_of_band(band_number).start
   next_column = @layout.route.stops[band_number].end
   for slice, shape in band.slices {
+    invariant @has_slices(results, band_number, slice)
+
+    proof @layout.slice_is_sound(band_number, slice)
+    proof table_can_be_read(@layout, band_number, slice, offsets)
+
     // The transposes before and after a band would otherwise spend their time waiting for memory.
     if lanes * slice % width == 0 {
       for input in @inputs { input.prefetch(next_column + lanes * slice) }
@@ -154,40 +344,163 @@ simd fn Batch.multiply_band<T: Entry, W: Plain, I: Offset, width>(
 
     columns = offsets.items[shape.first_offset..]
     weights = steps[shape.start..shape.end]
-    var sums: [[T; width]; lanes] = [[0; width]; lanes]
-    match shape.block {
-      :six => add_blocks<T, W, I, width, 6>(edit sums, columns, weights, add, nearby)
-      :four => add_blocks<T, W, I, width, 4>(edit sums, columns, weights, add, nearby)
-      :three => add_blocks<T, W, I, width, 3>(edit sums, columns, weights, add, nearby)
-      :two => add_blocks<T, W, I, width, 2>(edit sums, columns, weights, add, nearby)
-      :one => add_blocks<T, W, I, width, 1>(edit sums, columns, weights, add, nearby)
-    }
-
+    sums = slice_sums(shape.block, columns, weights, add, nearby)
     rows = @layout.rows_in(band, slice)
-    for lane in 0..lanes {
-      if lane < rows.size { results[rows[lane] - first_row] = sums[lane] }
-    }
-
-    if any_has_nan(sums) {
-      for lane, row in rows {
-        if not @layout.is_padded(row, shape) { continue }
-        var again: [T; width] = [0; width]
-        @values.each_entry(@layout, band_number, slice, lane, (_k, value, column) => {
-          add_scaled(edit again, value, add_whole, loads[column - band.columns.start])
-        })
-
-        results[row - first_row] = again
+    prove every lane, row in rows { @are_plain_or_nan(sums[lane], row, shape) } by {
+      prove every i, input in @inputs {
+        is_plain_or_nan(sums[lane][i], @layout, @values.given, input, row, shape)
+      } by {
+        lane_is_plain_or_nan(
+          @layout,
+          @values,
+          band_number,
+          slice,
+          lane,
+          offsets,
+          steps,
+          add,
+          input,
+          lane_of(nearby, i),
+        )
       }
     }
+
+    @store_slice(band_number, slice, shape, rows, first_row, sums, loads, edit results)
   }
 }
 
+inline fn slice_sums<T: Entry, W: Plain, I: Offset, width>(
+  block: Block,
+  columns: [[I; lanes]],
+  weights: [[W; lanes]],
+  add: fn(T, W, T) -> T,
+  loads: [[T; width]],
+) -> [[T; width]; lanes] {
+  proved require can_read(columns, block.size, weights.size, loads.size)
+  claim every lane in 0..8 {
+    are_lane_sums(result[lane], columns, block.size, weights, add, loads, lane, weights.size)
+  }
+
+  claim never panics
+
+  var sums: [[T; width]; lanes] = [[0; width]; lanes]
+  match block {
+    :six => add_blocks<T, W, I, width, 6>(edit sums, columns, weights, add, loads)
+    :four => add_blocks<T, W, I, width, 4>(edit sums, columns, weights, add, loads)
+    :three => add_blocks<T, W, I, width, 3>(edit sums, columns, weights, add, loads)
+    :two => add_blocks<T, W, I, width, 2>(edit sums, columns, weights, add, loads)
+    :one => add_blocks<T, W, I, width, 1>(edit sums, columns, weights, add, loads)
+  }
+
+  sums
+}
+
+// Stores the sums of a slice's rows, and adds up again any that padding may have spoiled.
+inline fn Batch.store_slice<T: Entry, width>(
+  self,
+  band_number: Size,
+  slice: Size,
+  shape: Shape,
+  rows: [Size],
+  first_row: Size,
+  sums: [[T; width]; lanes],
+  loads: [[T; width]],
+  edit results: [[T; width]],
+) {
+  proved require @can_multiply(band_number, loads, results)
+  proved require @layout.is_slice(band_number, slice, shape, rows, first_row)
+  proved require @has_slices(results, band_number, slice)
+  proved require every lane, row in rows { @are_plain_or_nan(sums[lane], row, shape) }
+  claim @has_slices(results, band_number, slice + 1)
+  claim never panics
+
+  proof @layout.band_is_sound(band_number)
+  proof @layout.rows_differ()
+  prove rows.all_distinct(row => row) and every row in rows { 0 <= row - first_row < results.size }
+  scatter(sums, rows, first_row, edit results)
+  if any_has_nan(sums) {
+    for lane, row in rows {
+      invariant @has_slices(results, band_number, slice)
+      invariant every other, own in rows {
+        if other < lane {
+          @are_row_sums(results[own - first_row], own)
+        } else {
+          identical(results[own - first_row], sums[other])
+        }
+      }
+
+      if not @layout.is_padded(row, shape) { continue }
+      results[row - first_row] = @sums_without_padding(band_number, slice, lane, loads)
+    }
+  }
+
+  prove every row in rows { @are_row_sums(results[row - first_row], row) }
+}
+
+inline fn scatter<T: Entry, width>(
+  sums: [[T; width]; lanes],
+  rows: [Size],
+  first_row: Size,
+  edit results: [[T; width]],
+) {
+  proved require rows.size <= 8 and rows.all_distinct(row => row)
+  proved require every row in rows { 0 <= row - first_row < results.size }
+  claim every lane, row in rows { identical(results[row - first_row], sums[lane]) }
+  claim every at, numbers in results {
+    (any row in rows { row - first_row == at }) or identical(numbers, (old results)[at])
+  }
+
+  claim never panics
+
+  for lane in 0..lanes {
+    if lane < rows.size { results[rows[lane] - first_row] = sums[lane] }
+  }
+}
+
+inline fn Batch.sums_without_padding<T: Entry, width>(
+  self,
+  band_number: Size,
+  slice: Size,
+  lane: Size,
+  loads: [[T; width]],
+) -> [T; width] {
+  spec row = @layout.run_at(band_number, slice, lane)
+
+  proved require @is_ready(width) and @layout.has_row_at(band_number, slice, lane)
+  proved require are_loads(loads, @inputs, @layout.bands[band_number].columns)
+  claim @are_plain_sums(result, row, row.size)
+  claim never panics
+
+  proof @layout.lane_is_sound(band_number, slice, lane)
+  proof @layout.row_is_in_span(band_number, slice, lane)
+  proof @values.lane_is_sound(@layout, band_number, slice, lane)
+  first_column = @layout.bands[band_number].columns.start
+  var sums: [T; width] = [0; width]
+  @values.each_entry(@layout, band_number, slice, lane, (k, value, column) => {
+    invariant @are_plain_sums(sums, row, k)
+
+    add_scaled(edit sums, value, add_whole, loads[column - first_column])
+  })
+
+  sums
+}
+
 inline fn any_has_nan<T: Entry, width>(sums: [[T; width]; lanes]) -> Bool {
+  claim result or every lane in 0..8 {
+    every i in 0..width { not is_nan(sums[lane][i]) }
+  }
+
+  claim never panics
+
   if T.is_integer { return false }
 
   // A NaN spreads to the total. So may infinities that cancel, which only costs time.
   var totals = copy sums[0]
   for lane in 1..lanes {
+    invariant every done in 0..lane {
+      every i in 0..width { is_nan(totals[i]) or not is_nan(sums[done][i]) }
+    }
+
     for i in 0..width { totals[i] += sums[lane][i] }
   }
 
@@ -201,18 +514,59 @@ inline fn add_blocks<T: Entry, W: Plain, I: Offset, width, size>(
   add: fn(T, W, T) -> T,
   loads: [[T; width]],
 ) {
+  proved require can_read(columns, size, weights.size, loads.size)
+  proved require every other in 0..8 {
+    are_lane_sums(sums[other], columns, size, weights, add, loads, other, 0)
+  }
+
+  claim every other in 0..8 {
+    are_lane_sums(sums[other], columns, size, weights, add, loads, other, weights.size)
+  }
+
+  claim never panics
+
   whole = weights.size / size
   for block, firsts in columns[..whole] {
+    invariant every other in 0..8 {
+      are_lane_sums(sums[other], columns, size, weights, add, loads, other, block * size)
+    }
+
     columns.prefetch(block + steps_ahead)
     steps = weights.chunk(block, size)
     for k in 0..size { prefetch_after(steps[k]) }
     for lane in 0..lanes {
+      invariant every other in 0..8 {
+        are_lane_sums(
+          sums[other],
+          columns,
+          size,
+          weights,
+          add,
+          loads,
+          other,
+          block * size + if other < lane { size } else { 0 },
+        )
+      }
+
       first = firsts[lane].index()
       if size == 1 {
         add_scaled(edit sums[lane], steps[0][lane], add, loads[first])
       } else {
         neighbors = loads[first..first + size]
         for k in 0..size {
+          invariant every other in 0..8 {
+            are_lane_sums(
+              sums[other],
+              columns,
+              size,
+              weights,
+              add,
+              loads,
+              other,
+              block * size + if other < lane { size } else if other == lane { k } else { 0 },
+            )
+          }
+
           add_scaled(edit sums[lane], steps[k][lane], add, neighbors[k])
         }
       }
@@ -220,8 +574,25 @@ inline fn add_blocks<T: Entry, W: Plain, I: Offset, width, size>(
   }
 
   for k, step in weights[whole * size..] {
+    invariant every other in 0..8 {
+      are_lane_sums(sums[other], columns, size, weights, add, loads, other, whole * size + k)
+    }
+
     prefetch_after(step)
     for lane in 0..lanes {
+      invariant every other in 0..8 {
+        are_lane_sums(
+          sums[other],
+          columns,
+          size,
+          weights,
+          add,
+          loads,
+          other,
+          whole * size + k + if other < lane { 1 } else { 0 },
+        )
+      }
+
       add_scaled(edit sums[lane], step[lane], add, loads[columns[whole][lane].index() + k])
     }
   }
@@ -233,22 +604,59 @@ simd fn Batch.sweep_long_rows<T: Entry, width>(
   window: Window<T, width>,
   edit rows: [Progress<T, width>],
 ) {
+  proved require @is_ready(width)
+    and window.holds(@inputs)
+    and @have_reached(rows, window.held.start)
+  proved require @layout.route.sweeps_long_rows
+    or @layout.long_columns.size == 0
+    or window.held.end == @layout.column_count
+  claim @have_reached(rows, window.held.end)
+  claim never panics
+
   held = window.held
   loads = window.part(held)
+  prove are_loads(loads, @inputs, held)
   for at, edit progress in rows {
-    long = @layout.long_rows[at]
-    columns = @layout.long_columns[long.start..long.end]
-    weights = @values.long[long.start..long.end]
-    var sums = copy progress.sums, k = progress.done
-    while k < columns.size and columns[k] < held.end {
-      columns.prefetch(k + entries_ahead)
-      weights.prefetch(k + entries_ahead)
-      add_scaled(edit sums, weights[k], add_whole, loads[Int(columns[k]) - held.start])
-      k += 1
+    invariant every other, long in @layout.long_rows {
+      @has_reached(rows[other], long, if other < at { held.end } else { held.start })
     }
 
-    progress = Progress { done: k, sums }
+    progress = @sweep(@layout.long_rows[at], progress, held, loads)
   }
+}
+
+inline fn Batch.sweep<T: Entry, width>(
+  self,
+  long: LongRow,
+  progress: Progress<T, width>,
+  held: Span,
+  loads: [[T; width]],
+) -> Progress<T, width> {
+  spec row = run_of(@layout.row_starts, long.row)
+
+  proved require @is_ready(width) and @layout.long_rows.has(long)
+  proved require are_loads(loads, @inputs, held) and @has_reached(progress, long, held.start)
+  proved require @layout.route.sweeps_long_rows
+    or @layout.long_columns.size == 0
+    or held.end == @layout.column_count
+  claim @has_reached(result, long, held.end)
+  claim never panics
+
+  columns = @layout.long_columns[long.start..long.end]
+  weights = @values.long[long.start..long.end]
+  prove every at, column in columns { column == @layout.columns[row.start + at] }
+  var sums = copy progress.sums, k = progress.done
+  while k < columns.size and columns[k] < held.end {
+    invariant progress.done <= k <= columns.size and @are_plain_sums(sums, row, k)
+
+    columns.prefetch(k + entries_ahead)
+    weights.prefetch(k + entries_ahead)
+    add_scaled(edit sums, weights[k], add_whole, loads[Int(columns[k]) - held.start])
+    k += 1
+  }
+
+  prove every at in long.start + k..long.end { held.end <= @layout.long_columns[at] }
+  Progress { done: k, sums }
 }
 
 inline fn add_scaled<T: Entry, W: Plain, width>(
@@ -257,6 +665,8 @@ inline fn add_scaled<T: Entry, W: Plain, width>(
   add: fn(T, W, T) -> T,
   loads: [T; width],
 ) {
+  claim every i in 0..width { identical(sums[i], add((old sums)[i], weight, loads[i])) }
+
   for i in 0..width { sums[i] = add(sums[i], weight, loads[i]) }
 }
 
@@ -271,4 +681,165 @@ spec fn are_ready<T: Entry>(
       input.size == layout.column_count and (not are_small or is_all_small(input))
     })
     and (every output in outputs { output.size == layout.row_starts.size - 1 })
+}
+
+pub spec fn are_plain_products<T: Entry>(
+  outputs: [List<T>],
+  layout: Layout,
+  given: [T],
+  inputs: [List<T>],
+) -> Bool {
+  outputs.size == inputs.size
+    and every at, output in outputs { is_plain_product(output, layout, given, inputs[at]) }
+}
+
+spec fn Scratch.has_room_for<T: Entry, width>(self, layout: Layout) -> Bool {
+  @window.has_room_for(layout.route)
+    and every at in 0..layout.bands.size { layout.band_size(at) <= @results.size }
+}
+
+spec fn Batch.is_ready(self, width: Int) -> Bool {
+  @values.holds(@layout) and 1 <= @inputs.size <= width and every input in @inputs {
+    input.size == @layout.column_count and (not @are_small or is_all_small(input))
+  }
+}
+
+spec fn Batch.can_multiply<T: Entry, width>(
+  self,
+  band_number: Int,
+  loads: [[T; width]],
+  results: [[T; width]],
+) -> Bool {
+  @is_ready(width)
+    and 0 <= band_number < @layout.bands.size
+    and are_loads(loads, @inputs, @layout.bands[band_number].columns)
+    and results.size == @layout.band_size(band_number)
+}
+
+spec fn Batch.has_bands(self, outputs: [List<T>], count: Int) -> Bool {
+  outputs.size == @inputs.size and every lane, output in outputs {
+    has_bands(output, @layout, @values.given, @inputs[lane], count)
+  }
+}
+
+// The results have the rows of the band's first `count` slices.
+spec fn Batch.has_slices<T: Entry, width>(
+  self,
+  results: [[T; width]],
+  band_number: Int,
+  count: Int,
+) -> Bool {
+  band = @layout.bands.get(band_number) else return false
+  results.size == @layout.band_size(band_number) and every place, row in @layout.sliced_rows {
+    if band.places.start <= place < band.places.start + 8 * count
+        and @layout.is_in_band(band_number, row) {
+      @are_row_sums(results[row - @layout.row_bounds[band_number]], row)
+    }
+  }
+}
+
+spec fn Batch.are_row_sums<T: Entry, width>(self, sums: [T; width], row: Int) -> Bool {
+  @inputs.size <= width and every i, input in @inputs {
+    identical(sums[i], row_sum(@layout, @values.given, input, row))
+  }
+}
+
+spec fn Batch.are_plain_sums<T: Entry, width>(
+  self,
+  sums: [T; width],
+  row: Run,
+  count: Int,
+) -> Bool {
+  @inputs.size <= width and every i, input in @inputs {
+    identical(sums[i], plain_sum(row, count, @layout.columns, @values.given, input))
+  }
+}
+
+spec fn Batch.are_plain_or_nan<T: Entry, width>(
+  self,
+  sums: [T; width],
+  row: Int,
+  shape: Shape,
+) -> Bool {
+  @inputs.size <= width and every i, input in @inputs {
+    is_plain_or_nan(sums[i], @layout, @values.given, input, row, shape)
+  }
+}
+
+// The window and the long rows are as the stop before this one left them.
+spec fn Batch.is_before<T: Entry, width>(
+  self,
+  stop: Int,
+  window: Window<T, width>,
+  long_rows: [Progress<T, width>],
+) -> Bool {
+  stops = @layout.route.stops
+  0 <= stop < stops.size
+    and window.holds(@inputs)
+    and window.held.start <= stops[stop].start
+    and window.held.end == end_before(stops, stop)
+    and @have_reached(long_rows, if @layout.route.sweeps_long_rows { window.held.end } else { 0 })
+}
+
+spec fn Batch.have_reached<T: Entry, width>(
+  self,
+  long_rows: [Progress<T, width>],
+  column: Int,
+) -> Bool {
+  long_rows.size == @layout.long_rows.size
+    and every at, long in @layout.long_rows { @has_reached(long_rows[at], long, column) }
+}
+
+// The sums are right so far, and no entry that's left is before this column.
+spec fn Batch.has_reached<T: Entry, width>(
+  self,
+  progress: Progress<T, width>,
+  long: LongRow,
+  column: Int,
+) -> Bool {
+  long.start + progress.done <= long.end <= @layout.long_columns.size
+    and @are_plain_sums(progress.sums, run_of(@layout.row_starts, long.row), progress.done)
+    and every at in long.start + progress.done..long.end { column <= @layout.long_columns[at] }
+}
+
+proof fn Batch.finished_row_is_plain<T: Entry, width>(
+  self,
+  progress: Progress<T, width>,
+  long: LongRow,
+) {
+  require @layout.long_rows.has(long) and @has_reached(progress, long, @layout.column_count)
+  claim @are_row_sums(progress.sums, long.row)
+
+  run = run_of(@layout.row_starts, long.row)
+  if progress.done < run.size {
+    prove @layout.long_columns[long.start + progress.done]
+      == @layout.columns[run.start + progress.done]
+  }
+}
+
+// One input's part of some interleaved loads.
+spec fn lane_of<T: Entry, width>(loads: [[T; width]], i: Int) -> [T] {
+  opaque
+
+  require 0 <= i < width
+  claim result.size == loads.size and every at, load in result { identical(load, loads[at][i]) }
+
+  loads.map(load => load[i])
+}
+
+spec fn are_lane_sums<T: Entry, W: Plain, I: Offset, width>(
+  sums: [T; width],
+  columns: [[I; lanes]],
+  size: Int,
+  weights: [[W; lanes]],
+  add: fn(T, W, T) -> T,
+  loads: [[T; width]],
+  lane: Int,
+  count: Int,
+) -> Bool {
+  opaque
+
+  every i in 0..width {
+    identical(sums[i], lane_sum(columns, size, weights, add, lane_of(loads, i), lane, count))
+  }
 }

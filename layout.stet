@@ -387,6 +387,19 @@ pub proof fn Layout.table_has_row<I: Offset>(
   prove rows_in(@runs_of(band), slice)[lane] == row
 }
 
+pub proof fn Layout.row_is_in_span(self, number: Int, slice: Int, lane: Int) {
+  spec span = @bands[number].columns
+  spec row = @run_at(number, slice, lane)
+
+  require @has_row_at(number, slice, lane)
+
+  claim row.start + row.size <= @columns.size
+  claim every k in 0..row.size { span.start <= @columns[row.start + k] < span.end }
+
+  @lane_is_sound(number, slice, lane)
+  cases @bands[number].slices[slice].block
+}
+
 pub proof fn Layout.rows_differ(self) {
   claim @sliced_rows.all_distinct(row => row)
   claim every row in @sliced_rows { row < @row_starts.size - 1 }

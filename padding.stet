@@ -66,7 +66,11 @@ pub spec fn adds_values<T: Entry, W: Plain>(
 
 // Cutting a small input to 32 bits changes nothing.
 pub proof fn each_way_adds_values<T: Entry>(steps: Steps<T>, input: [T]) {
-  claim match steps {
+  claim can_add(steps, input)
+}
+
+pub spec fn can_add<T: Entry>(steps: Steps<T>, input: [T]) -> Bool {
+  match steps {
     :whole(weights) => adds_values(add_whole, weights, steps, input)
     :small(weights) => not T.is_integer
       or (adds_values(add_small, weights, steps, input)

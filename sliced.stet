@@ -193,6 +193,8 @@ pub fn Matrix.multiply_into(self, input: [T], edit output: [T]) fails WrongSize 
 pub fn Matrix.multiply_many(self, inputs: [List<T>]) -> List<List<T>> fails WrongSize | Overflow {
   claim succeeds == (every input in inputs { @can_multiply(input, @row_count()) })
   claim if fails Overflow { input: named, row } { @is_first_to_overflow(named, row, inputs) }
+  claim if succeeds { @are_products(inputs, result) }
+  claim never panics
 
   var outputs = parallel.filled_by(inputs.size, _ => List<T>.filled(@row_count(), 0))
   @multiply_many_into(inputs, edit outputs)
@@ -206,7 +208,9 @@ pub fn Matrix.multiply_many_into(self, inputs: [List<T>], edit outputs: [List<T>
     == (inputs.size == outputs.size
       and every at, input in inputs { @can_multiply(input, (old outputs)[at].size) })
   claim if fails Overflow { input: named, row } { @is_first_to_overflow(named, row, inputs) }
+  claim if succeeds { @are_products(inputs, outputs) }
   claim if fails { identical(outputs, old outputs) }
+  claim never panics
 
   check_size(:outputs, inputs.size, outputs.size)
   are_small = @check_products(inputs, outputs)
@@ -296,6 +300,10 @@ pub spec fn Matrix.can_multiply(self, input: [T], output_size: Int) -> Bool {
 // Each row of `output` is what a plain loop over the matrix's arrays gives.
 pub spec fn Matrix.is_product(self, input: [T], output: [T]) -> Bool {
   products.is_plain_product(output, @layout, @values.given, input)
+}
+
+pub spec fn Matrix.are_products(self, inputs: [List<T>], outputs: [List<T>]) -> Bool {
+  outputs.size == inputs.size and every at, input in inputs { @is_product(input, outputs[at]) }
 }
 
 pub spec fn Matrix.overflows_first_at(self, row: Int, input: [T]) -> Bool {

@@ -56,10 +56,16 @@ pub simd fn interleave_runs<T: Plain, W: Plain>(
 // Sets `steps[k][lane]` to `lists[lane][start + k]`. Lanes that have no list repeat the last one.
 pub simd fn interleave<T: Addable, width>(lists: [List<T>], start: Size, edit steps: [[T; width]]) {
   require 1 <= lists.size <= width and width % lanes == 0
+  proved require 1 <= lists.size <= width
+    and every list in lists { start + steps.size <= list.size }
+  claim every k, step in steps { is_interleaved(step, lists, start + k) }
+  claim never panics
 
   last = lists.size - 1
   whole = steps.size - steps.size % lanes
   for at in 0..whole by lanes {
+    invariant every k in 0..at { is_interleaved(steps[k], lists, start + k) }
+
     edit target = steps[at..at + lanes]
     for group in 0..width / lanes {
       var tile: [[T; lanes]; lanes] = [[0; lanes]; lanes]
@@ -76,6 +82,8 @@ pub simd fn interleave<T: Addable, width>(lists: [List<T>], start: Size, edit st
   }
 
   for k in whole..steps.size {
+    invariant every done in 0..k { is_interleaved(steps[done], lists, start + done) }
+
     for lane in 0..width { steps[k][lane] = lists[min(lane, last)][start + k] }
   }
 }
@@ -87,17 +95,57 @@ pub simd fn deinterleave<T: Addable, width>(
   edit lists: [List<T>],
 ) {
   require lists.size <= width and width % lanes == 0
+  proved require lists.size <= width and every list in lists { start + steps.size <= list.size }
+  claim every lane, list in lists {
+    is_copied(list, (old lists)[lane], steps, lane, start, steps.size)
+  }
+
+  claim never panics
 
   // A store that crosses two cache lines is slow, so the vectors start at a multiple of their size.
   first = min(start.round_up(lanes) - start, steps.size)
-  whole = steps.size - (steps.size - first) % lanes
+  tile_count = (steps.size - first) / lanes
+  whole = first + lanes * tile_count
   for k in 0..first {
-    for lane, edit list in lists { list[start + k] = steps[k][lane] }
+    invariant every lane, list in lists {
+      is_copied(list, (old lists)[lane], steps, lane, start, k)
+    }
+
+    for lane, edit list in lists {
+      invariant every other in 0..lists.size {
+        is_copied(
+          lists[other],
+          (old lists)[other],
+          steps,
+          other,
+          start,
+          if other < lane { k + 1 } else { k },
+        )
+      }
+
+      list[start + k] = steps[k][lane]
+    }
   }
 
-  for at in first..whole by lanes {
+  for number in 0..tile_count {
+    invariant every lane, list in lists {
+      is_copied(list, (old lists)[lane], steps, lane, start, first + 8 * number)
+    }
+
+    at = first + lanes * number
     source = steps[at..at + lanes]
     for group in 0..width / lanes {
+      invariant every lane, list in lists {
+        is_copied(
+          list,
+          (old lists)[lane],
+          steps,
+          lane,
+          start,
+          if lane < 8 * group { at + 8 } else { at },
+        )
+      }
+
       var tile: [[T; lanes]; lanes] = [[0; lanes]; lanes]
       for k in 0..lanes {
         for lane in 0..lanes { tile[k][lane] = source[k][lanes * group + lane] }
@@ -105,6 +153,17 @@ pub simd fn deinterleave<T: Addable, width>(
 
       turned = transposed(tile)
       for lane in 0..lanes {
+        invariant every other, list in lists {
+          is_copied(
+            list,
+            (old lists)[other],
+            steps,
+            other,
+            start,
+            if other < 8 * group + lane { at + 8 } else { at },
+          )
+        }
+
         if lanes * group + lane < lists.size {
           edit target = lists[lanes * group + lane][start + at..start + at + lanes]
           for k in 0..lanes { target[k] = turned[lane][k] }
@@ -114,7 +173,24 @@ pub simd fn deinterleave<T: Addable, width>(
   }
 
   for k in whole..steps.size {
-    for lane, edit list in lists { list[start + k] = steps[k][lane] }
+    invariant every lane, list in lists {
+      is_copied(list, (old lists)[lane], steps, lane, start, k)
+    }
+
+    for lane, edit list in lists {
+      invariant every other in 0..lists.size {
+        is_copied(
+          lists[other],
+          (old lists)[other],
+          steps,
+          other,
+          start,
+          if other < lane { k + 1 } else { k },
+        )
+      }
+
+      list[start + k] = steps[k][lane]
+    }
   }
 }
 
@@ -162,4 +238,30 @@ pub inline fn transposed<T: Plain>(tile: [[T; lanes]; lanes]) -> [[T; lanes]; la
 
 pub spec fn item_or<T: Plain>(source: [T], run: Run, k: Int, filler: T) -> T {
   if 0 <= k < run.size and run.start + k < source.size { source[run.start + k] } else { filler }
+}
+
+// Each lane that has a list has that list's item at this position.
+pub spec fn is_interleaved<T: Addable, width>(step: [T; width], lists: [List<T>], at: Int) -> Bool {
+  lists.size <= width
+    and every lane, list in lists { 0 <= at < list.size and identical(step[lane], list[at]) }
+}
+
+// `list` is `before`, but has one lane of the first `count` steps from `start` on.
+pub spec fn is_copied<T: Addable, width>(
+  list: [T],
+  before: [T],
+  steps: [[T; width]],
+  lane: Int,
+  start: Int,
+  count: Int,
+) -> Bool {
+  list.size == before.size
+    and 0 <= lane < width
+    and count <= steps.size
+    and every at, item in list {
+      identical(
+        item,
+        if start <= at < start + count { steps[at - start][lane] } else { before[at] },
+      )
+    }
 }

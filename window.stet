@@ -1,7 +1,7 @@
 // Holds a batch of inputs, interleaved, for just the columns that are needed soon. It slides along
 // as the bands go by, so in most matrices it's small enough to stay in a core's cache.
 import ./bands { Band, Span }
-import ./transpose { interleave }
+import ./transpose { interleave, is_interleaved }
 
 // Which columns a window has at each stop. There's a stop for each band, and a last one for what's
 // left of the long rows. Neither end of the window ever moves back.
@@ -93,24 +93,73 @@ pub type Window<T: Addable, width> { items: List<[T; width]>, pub readonly held:
 
 // With room for twice the widest stop, a column is seldom moved.
 pub fn Window.new<T: Addable, width>(route: Route) -> Window<T, width> {
+  proved require leave_no_gap(route.stops, 1 << 32)
+  claim result.has_room_for(route)
+  claim never panics
+
   var widest: Size = 0, end: Size = 0
   for stop in route.stops { (widest, end) = (max(widest, stop.size()), stop.end) }
   Window { items: List.filled(min(2 * widest, end), [0; width]), held: Span { start: 0, end: 0 } }
 }
 
-pub fn Window.rewind<T: Addable, width>(edit self) { @held = Span { start: 0, end: 0 } }
+pub fn Window.rewind<T: Addable, width>(edit self) {
+  claim @held == Span { start: 0, end: 0 } and @room() == (old self).room()
+
+  @held = Span { start: 0, end: 0 }
+}
 
 pub fn Window.move_to<T: Addable, width>(edit self, stop: Span, inputs: [List<T>]) {
+  proved require @holds(inputs) and 1 <= inputs.size <= width
+  proved require @held.start <= stop.start <= @held.end <= stop.end
+    and stop.end - stop.start <= @room()
+  proved require every input in inputs { stop.end <= input.size }
+  claim @holds(inputs) and @room() == (old self).room()
+  claim @held.start <= stop.start and @held.end == stop.end
+  claim never panics
+
   if stop.end - @held.start > @items.size {
     @items.copy_items(stop.start - @held.start, 0, @held.end - stop.start)
     @held.start = stop.start
   }
 
+  prove @holds(inputs)
   interleave(inputs, @held.end, edit @items[@held.end - @held.start..stop.end - @held.start])
   @held.end = stop.end
 }
 
 pub inline fn Window.part<T: Addable, width>(self, columns: Span) -> [[T; width]] {
+  proved require @held.covers(columns) and @held.end - @held.start <= @room()
+  claim identical(result, @items_for(columns))
+  claim never panics
+
   if columns.size() == 0 { return @items[..0] }
   @items[columns.start - @held.start..columns.end - @held.start]
+}
+
+pub spec fn Window.room<T: Addable, width>(self) -> Int { @items.size }
+
+pub spec fn Window.has_room_for<T: Addable, width>(self, route: Route) -> Bool {
+  every stop in route.stops { stop.end - stop.start <= @room() }
+}
+
+// It has these inputs' numbers for the columns in `held`.
+pub spec fn Window.holds<T: Addable, width>(self, inputs: [List<T>]) -> Bool {
+  @held.start <= @held.end <= @held.start + @items.size and every column in @held.start..@held.end {
+    is_interleaved(@items[column - @held.start], inputs, column)
+  }
+}
+
+pub spec fn Window.items_for<T: Addable, width>(self, columns: Span) -> [[T; width]] {
+  if not @held.start <= columns.start <= columns.end <= @held.start + @items.size { return [] }
+  @items[columns.start - @held.start..columns.end - @held.start]
+}
+
+// `loads` has the inputs' numbers for these columns.
+pub spec fn are_loads<T: Addable, width>(
+  loads: [[T; width]],
+  inputs: [List<T>],
+  columns: Span,
+) -> Bool {
+  loads.size == columns.end - columns.start
+    and every at, load in loads { is_interleaved(load, inputs, columns.start + at) }
 }

@@ -11,6 +11,7 @@ import ./csr
 import ./entry { Entry, is_all_small, largest_magnitude, largest_on_all_cores, largest_small }
 import ./layout { Layout, has_each_row_once, is_best, usual_band_steps }
 import ./overflow
+import ./padding
 import ./products
 import ./split { default_longest_sliced, eight_means, lists_long_rows }
 import ./values { Values }
@@ -286,6 +287,16 @@ pub spec fn Matrix.is_csr(
     and @layout.row_starts == row_starts
     and @layout.columns == columns
     and identical(@values.given, values)
+}
+
+// What a plain loop over the matrix's arrays gives for one row. Integers wrap here.
+pub spec fn Matrix.row_sum(self, input: [T], row: Int) -> T {
+  padding.row_sum(@layout, @values.given, input, row)
+}
+
+// The row's true sum fits in an Int, or it's a row of floats.
+pub spec fn Matrix.row_fits(self, input: [T], row: Int) -> Bool {
+  overflow.row_fits(@layout, @values.given, input, row)
 }
 
 pub spec fn Matrix.has_sizes(self, input: [T], output_size: Int) -> Bool {

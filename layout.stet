@@ -565,6 +565,7 @@ pub spec fn are_row_bounds(
     and divides(sliced_rows, 0, bounds[0])
     and every at, band in bands {
       band.places.start <= band.places.end <= sliced_rows.size
+        and band.places.start % 8 == 0
         and divides(sliced_rows, band.places.start, bounds[at])
         and divides(sliced_rows, band.places.end, bounds[at + 1])
     }

@@ -76,7 +76,6 @@ pub fn Matrix.from_csr(
     eight_means(row_starts)
   }
 
-  claim never panics except ["deep recursion"]
   claim succeeds
     == (csr.is_well_formed(column_count, row_starts, columns) and values.size == columns.size)
   claim if succeeds { result.farthest_move() <= options.max_move }
@@ -105,6 +104,10 @@ pub fn Matrix.from_csr(
       and result.column_count() == column_count
       and result.entry_count() == values.size
   }
+
+  // Choosing the order halves the rows at each level of its recursion, so it goes at most 53 deep.
+  claim never panics except ["deep recursion"]
+  claim terminates
 
   csr.check(column_count, row_starts, columns)
   check_size(:values, columns.size, values.size)
@@ -137,19 +140,32 @@ pub fn Matrix.refresh(edit self, values: [T]) fails WrongSize {
   claim identical(@layout, old @layout)
   claim if fails { identical(self, old self) }
   claim never panics
+  claim terminates
 
   check_size(:values, @entry_count(), values.size)
   @values.refresh(@layout, values)
 }
 
-pub fn Matrix.row_count(self) -> Size { @layout.row_count() }
+pub fn Matrix.row_count(self) -> Size {
+  claim never panics
+
+  @layout.row_count()
+}
 
 pub fn Matrix.column_count(self) -> Size { @layout.column_count }
 
-pub fn Matrix.entry_count(self) -> Size { @layout.entry_count() }
+pub fn Matrix.entry_count(self) -> Size {
+  claim never panics
+
+  @layout.entry_count()
+}
 
 // The number of places in the slices that hold no entry.
-pub fn Matrix.padding(self) -> Size { @layout.padding() }
+pub fn Matrix.padding(self) -> Size {
+  claim never panics
+
+  @layout.padding()
+}
 
 // The most places that any row was moved, which is at most `Options.max_move`.
 pub fn Matrix.farthest_move(self) -> Size { @layout.farthest_move }
@@ -158,7 +174,11 @@ pub fn Matrix.farthest_move(self) -> Size { @layout.farthest_move }
 pub fn Matrix.sliced_rows(self) -> [Size] { @layout.sliced_rows }
 
 // The rows that were too long for a slice, in their original order.
-pub fn Matrix.long_rows(self) -> List<Size> { @layout.long_rows.map(long => long.row) }
+pub fn Matrix.long_rows(self) -> List<Size> {
+  claim never panics
+
+  @layout.long_rows.map(long => long.row)
+}
 
 // Returns the matrix times `input`, with a number for each row, in the original order. It uses
 // several cores.
@@ -168,6 +188,7 @@ pub fn Matrix.multiply(self, input: [T]) -> List<T> fails WrongSize | Overflow {
   claim if fails WrongSize { .. } { not @has_sizes(input, @row_count()) }
   claim if succeeds { @is_product(input, result) }
   claim never panics
+  claim terminates
 
   is_small = @check_product(0, input, @row_count(), largest_on_all_cores)
   var output = List<T>.filled(@row_count(), 0)
@@ -184,6 +205,7 @@ pub fn Matrix.multiply_into(self, input: [T], edit output: [T]) fails WrongSize 
   claim if succeeds { @is_product(input, output) }
   claim if fails { identical(output, old output) }
   claim never panics
+  claim terminates
   claim never allocates
 
   is_small = @check_product(0, input, output.size, largest_magnitude)
@@ -196,6 +218,7 @@ pub fn Matrix.multiply_many(self, inputs: [List<T>]) -> List<List<T>> fails Wron
   claim if fails Overflow { input: named, row } { @is_first_to_overflow(named, row, inputs) }
   claim if succeeds { @are_products(inputs, result) }
   claim never panics
+  claim terminates
 
   var outputs = parallel.filled_by(inputs.size, _ => List<T>.filled(@row_count(), 0))
   @multiply_many_into(inputs, edit outputs)
@@ -212,6 +235,7 @@ pub fn Matrix.multiply_many_into(self, inputs: [List<T>], edit outputs: [List<T>
   claim if succeeds { @are_products(inputs, outputs) }
   claim if fails { identical(outputs, old outputs) }
   claim never panics
+  claim terminates
 
   check_size(:outputs, inputs.size, outputs.size)
   are_small = @check_products(inputs, outputs)

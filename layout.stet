@@ -260,7 +260,15 @@ pub fn Layout.padding(self) -> Size {
   claim result == @unused_places()
   claim never panics
 
-  lanes * @bands.sum(band => Int(band.step_count())) + @long_columns.size - @entry_count()
+  var step_count = 0
+  for at, band in @bands {
+    invariant 0 <= step_count == step_total(@bands[..at])
+
+    proof steps_only_grow(@bands, at)
+    step_count += band.step_count()
+  }
+
+  lanes * step_count + @long_columns.size - @entry_count()
 }
 
 // The rows of one of a band's slices, by lane.

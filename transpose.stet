@@ -62,12 +62,21 @@ pub simd fn interleave<T: Addable, width>(lists: [List<T>], start: Size, edit st
   claim never panics
 
   last = lists.size - 1
-  whole = steps.size - steps.size % lanes
-  for at in 0..whole by lanes {
-    invariant every k in 0..at { is_interleaved(steps[k], lists, start + k) }
+  tile_count = steps.size / lanes
+  whole = lanes * tile_count
+  for number in 0..tile_count {
+    invariant every k in 0..8 * number { is_interleaved(steps[k], lists, start + k) }
 
+    at = lanes * number
     edit target = steps[at..at + lanes]
     for group in 0..width / lanes {
+      // Without this, the proof takes a long search.
+      invariant every k, step in target {
+        every lane, list in lists {
+          lane >= 8 * group or identical(step[lane], list[start + at + k])
+        }
+      }
+
       var tile: [[T; lanes]; lanes] = [[0; lanes]; lanes]
       for lane in 0..lanes {
         items = lists[min(lanes * group + lane, last)][start + at..start + at + lanes]

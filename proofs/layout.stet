@@ -188,3 +188,10 @@ proof fn bounds_divide_the_rows(
 
   unfold are_row_bounds(bounds, bands, sliced_rows, row_count)
 }
+
+proof fn steps_only_grow(bands: [Band], at: Int) {
+  require 0 <= at < bands.size
+  claim step_total(bands[..at]) + steps_in(bands[at].slices)
+    == step_total(bands[..at + 1])
+    <= step_total(bands)
+}

@@ -3,6 +3,8 @@
 // The inner loops wrap, which gives the exact answer whenever that fits, whatever the partial sums
 // do. So a product is checked before it's computed. A quick bound clears nearly every input, and
 // the rest have each row added up without wrapping.
+part proofs/overflow
+
 import ./entry { Entry, is_bound }
 import ./layout { Layout, run_of }
 import ./split { LongRow }
@@ -208,80 +210,4 @@ pub spec fn is_first_overflow<T: Entry>(row: Int, layout: Layout, given: [T], in
   0 <= row < layout.row_starts.size - 1
     and not row_fits(layout, given, input, row)
     and every lower in 0..row { row_fits(layout, given, input, lower) }
-}
-
-spec fn is_an_overflow<T: Entry>(first: Size?, layout: Layout, given: [T], input: [T]) -> Bool {
-  if first is some(row) {
-    row < layout.row_starts.size - 1 and not row_fits(layout, given, input, row)
-  } else {
-    true
-  }
-}
-
-// The row fits, or `first` is no later than it.
-spec fn is_noted<T: Entry>(first: Size?, row: Int, layout: Layout, given: [T], input: [T]) -> Bool {
-  row_fits(layout, given, input, row) or (first is some(lowest) and lowest <= row)
-}
-
-spec fn is_no_later(first: Size?, other: Size?) -> Bool {
-  if other is some(row) { first is some(lowest) and lowest <= row } else { true }
-}
-
-proof fn quick_bound_is_safe<T: Entry>(
-  row: Run,
-  columns: [u32],
-  given: [T],
-  input: [T],
-  largest_value: Int,
-  largest_input: Int,
-  longest_row: Int,
-) {
-  spec gain = largest_value * longest_row
-
-  require 0 <= largest_value
-    and is_row_bound(largest_value, row, given)
-    and is_bound(largest_input, input)
-  require row.size <= longest_row
-  require not T.is_integer or gain == 0 or largest_input <= Int.max_value() / gain
-
-  claim fits(row, columns, given, input)
-
-  if T.is_integer {
-    sum_is_bounded(row, row.size, columns, given, input, largest_value, largest_input)
-    prove row.size * (largest_value * largest_input) <= gain * largest_input
-    prove gain * largest_input <= Int.max_value()
-  }
-}
-
-proof fn sum_is_bounded<T: Entry>(
-  row: Run,
-  count: Int,
-  columns: [u32],
-  given: [T],
-  input: [T],
-  largest_value: Int,
-  largest_input: Int,
-) {
-  require 0 <= largest_value
-    and is_row_bound(largest_value, row, given)
-    and is_bound(largest_input, input)
-  require 0 <= count <= row.size
-  claim exact_sum(row, count, columns, given, input).abs()
-    <= count * (largest_value * largest_input)
-  decreases count
-
-  if count > 0 and T.is_integer {
-    sum_is_bounded(row, count - 1, columns, given, input, largest_value, largest_input)
-    product_is_bounded(
-      given[row.start + count - 1].as_integer(),
-      load_for(row, count - 1, columns, input).as_integer(),
-      largest_value,
-      largest_input,
-    )
-  }
-}
-
-proof fn product_is_bounded(a: Int, b: Int, a_bound: Int, b_bound: Int) {
-  require -a_bound <= a <= a_bound and -b_bound <= b <= b_bound
-  claim -(a_bound * b_bound) <= a * b <= a_bound * b_bound
 }

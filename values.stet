@@ -1,4 +1,6 @@
 // A matrix's values, in the places that its layout gives them. Padding has a value of 0.
+part proofs/values
+
 import ./bands { Band, Shape, rows_in, run_in, steps_in }
 import ./entry { Entry, largest_magnitude, largest_small }
 import ./layout { Layout, run_of }
@@ -238,120 +240,4 @@ pub spec fn Values.holds(self, layout: Layout) -> Bool {
     and every row in 0..layout.row_starts.size - 1 {
       is_row_bound(@largest, run_of(layout.row_starts, row), @given)
     }
-}
-
-pub spec fn Values.can_take(self, layout: Layout) -> Bool {
-  @bands.size == layout.bands.size
-    and @long.size == layout.long_columns.size
-    and every at, band in @bands { band.steps.can_take(layout.bands[at]) }
-}
-
-pub spec fn Steps.can_take(self, band: Band) -> Bool {
-  @count() == 0 or @count() == steps_in(band.slices)
-}
-
-pub spec fn BandValues.holds(self, layout: Layout, band_number: Int, given: [T]) -> Bool {
-  opaque
-
-  claim if result {
-    0 <= band_number < layout.bands.size
-      and @steps.count() == steps_in(layout.bands[band_number].slices)
-  }
-
-  claim if result { T.is_integer or @steps is :whole(_) }
-
-  if not 0 <= band_number < min(layout.bands.size, layout.row_bounds.size - 1) { return false }
-
-  band = layout.bands[band_number]
-  @steps.count() == steps_in(band.slices)
-    and (T.is_integer or @steps is :whole(_))
-    and (every slice, shape in band.slices {
-      @steps.has_slice(shape, rows_in(layout.runs_of(band), slice), given)
-    })
-    and 0 <= @largest <= 1 << 63
-    and every row in layout.row_bounds[band_number]..layout.row_bounds[band_number + 1] {
-      is_row_bound(@largest, run_of(layout.row_starts, row), given)
-    }
-}
-
-pub spec fn Steps.count(self) -> Int {
-  match self {
-    :whole(steps) => steps.size
-    :small(steps) => steps.size
-  }
-}
-
-// The number that a stored one stands for.
-pub spec fn Steps.value(self, step: Int, lane: Int) -> T {
-  if not (0 <= step < @count() and 0 <= lane < 8) { return 0 }
-
-  match self {
-    :whole(steps) => steps[step][lane]
-    :small(steps) => if T.is_integer { T.from_small(steps[step][lane]) } else { 0 }
-  }
-}
-
-// Each lane has its row's values, and then zeros.
-pub spec fn Steps.has_slice(self, shape: Shape, rows: [Run], given: [T]) -> Bool {
-  shape.end <= @count() and every step in shape.start..shape.end {
-    every lane in 0..8 {
-      identical(@value(step, lane), item_or(given, run_in(rows, lane), step - shape.start, 0))
-    }
-  }
-}
-
-spec fn is_packed<T: Entry, W: Addable>(
-  steps: [[W; lanes]],
-  stored: fn(T) -> W,
-  shape: Shape,
-  rows: [Run],
-  given: [T],
-) -> Bool {
-  shape.end <= steps.size and every step in shape.start..shape.end {
-    every lane in 0..8 {
-      identical(
-        steps[step][lane],
-        stored(item_or(given, run_in(rows, lane), step - shape.start, 0)),
-      )
-    }
-  }
-}
-
-pub spec fn has_long_values<T: Entry>(
-  long_values: [T],
-  long: LongRow,
-  row_starts: [Int],
-  given: [T],
-) -> Bool {
-  run = run_of(row_starts, long.row)
-  long.start + run.size == long.end <= long_values.size
-    and run.start + run.size <= given.size
-    and every at in run.start..run.start + run.size {
-      identical(long_values[long.start + at - run.start], given[at])
-    }
-}
-
-pub spec fn is_row_bound<T: Entry>(bound: Int, row: Run, given: [T]) -> Bool {
-  row.start + row.size <= given.size
-    and (not T.is_integer
-      or every at in row.start..row.start + row.size { -bound <= given[at].as_integer() <= bound })
-}
-
-// The lane has its row's values, and then zeros.
-pub proof fn Values.lane_is_sound(self, layout: Layout, band_number: Int, slice: Int, lane: Int) {
-  spec shape = layout.bands[band_number].slices[slice]
-  spec steps = @bands[band_number].steps
-
-  require @holds(layout) and layout.has_row_at(band_number, slice, lane)
-
-  claim shape.end <= steps.count() and (T.is_integer or steps is :whole(_))
-  claim every step in shape.start..shape.end {
-    identical(
-      steps.value(step, lane),
-      item_or(@given, layout.run_at(band_number, slice, lane), step - shape.start, 0),
-    )
-  }
-
-  layout.lane_is_sound(band_number, slice, lane)
-  unfold @bands[band_number].holds(layout, band_number, @given)
 }

@@ -1,5 +1,263 @@
-// The lemmas that layout.stet's claims need.
+// The terms for Layout's claims, the lemmas that give other modules those facts, and their proofs.
 part of layout
+
+pub spec fn Layout.runs_of(self, band: Band) -> [Run] {
+  runs_in(band.places, @sliced_rows, @row_starts)
+}
+
+pub spec fn Layout.is_in_band(self, number: Int, row: Int) -> Bool {
+  0 <= number < @row_bounds.size - 1 and @row_bounds[number] <= row < @row_bounds[number + 1]
+}
+
+// The number of rows between a band's bounds.
+pub spec fn Layout.band_size(self, number: Int) -> Int {
+  if 0 <= number < @row_bounds.size - 1 { @row_bounds[number + 1] - @row_bounds[number] } else { 0 }
+}
+
+// One of a band's slices has this shape and these rows, and the band's rows start at `first_row`.
+pub spec fn Layout.is_slice(
+  self,
+  number: Int,
+  slice: Int,
+  shape: Shape,
+  rows: [Size],
+  first_row: Int,
+) -> Bool {
+  if not @has_slice_at(number, slice) or number >= @row_bounds.size { return false }
+
+  band = @bands[number]
+  start = band.places.start + 8 * slice
+  shape == band.slices[slice]
+    and first_row == @row_bounds[number]
+    and rows.size == min(8, band.places.end - start)
+    and band.places.end <= @sliced_rows.size
+    and rows == @sliced_rows[start..start + rows.size]
+}
+
+pub spec fn Layout.has_slice_at(self, number: Int, slice: Int) -> Bool {
+  0 <= number < @bands.size and 0 <= slice < @bands[number].slices.size
+}
+
+pub spec fn Layout.has_row_at(self, number: Int, slice: Int, lane: Int) -> Bool {
+  @has_slice_at(number, slice)
+    and 0 <= lane < 8
+    and @bands[number].places.start + 8 * slice + lane
+      < min(@bands[number].places.end, @sliced_rows.size)
+}
+
+// The entries of the row in one lane of a band's slice.
+pub spec fn Layout.run_at(self, number: Int, slice: Int, lane: Int) -> Run {
+  if not @has_row_at(number, slice, lane) { return Run { start: 0, size: 0 } }
+  run_of(@row_starts, @sliced_rows[@bands[number].places.start + 8 * slice + lane])
+}
+
+// `table` has the offsets of one of the bands.
+pub spec fn Layout.has_table<I: Offset>(self, number: Int, table: Table<I>) -> Bool {
+  opaque
+
+  claim if result {
+    0 <= number < @bands.size
+      and table.column_count == @bands[number].columns.end - @bands[number].columns.start
+  }
+
+  band = @bands.get(number) else return false
+  table.holds(band.slices, band.columns, @runs_of(band), @columns)
+}
+
+pub proof fn Layout.band_has_table(self, number: Int) {
+  require 0 <= number < @bands.size
+  claim match @bands[number].offsets {
+    :near(table) => @has_table(number, table)
+    :far(table) => @has_table(number, table)
+  }
+
+  unfold @bands[number].holds(@runs_of(@bands[number]), @columns, @column_count)
+}
+
+pub proof fn Layout.table_has_row<I: Offset>(
+  self,
+  number: Int,
+  slice: Int,
+  lane: Int,
+  table: Table<I>,
+) {
+  spec band = @bands[number]
+  spec shape = band.slices[slice]
+  spec row = @run_at(number, slice, lane)
+
+  require @has_row_at(number, slice, lane) and @has_table(number, table)
+
+  claim row.size <= shape.width() and shape.first_offset <= shape.end_offset() <= table.items.size
+  claim has_row(table.blocks_of(shape), shape.block.size, lane, band.columns, row, @columns)
+
+  @band_is_sound(number)
+  @lane_is_sound(number, slice, lane)
+  unfold @has_table(number, table)
+  prove rows_in(@runs_of(band), slice)[lane] == row
+}
+
+pub proof fn Layout.row_is_in_span(self, number: Int, slice: Int, lane: Int) {
+  spec span = @bands[number].columns
+  spec row = @run_at(number, slice, lane)
+
+  require @has_row_at(number, slice, lane)
+
+  claim row.start + row.size <= @columns.size
+  claim every k in 0..row.size { span.start <= @columns[row.start + k] < span.end }
+
+  @lane_is_sound(number, slice, lane)
+  cases @bands[number].slices[slice].block
+}
+
+pub proof fn Layout.rows_differ(self) {
+  claim @sliced_rows.all_distinct(row => row)
+  claim every row in @sliced_rows { row < @row_starts.size - 1 }
+
+  all = @sliced_rows + @long_rows.map(long => long.row)
+  unfold has_each_row_once(all, @row_starts.size - 1)
+  prove every at, row in @sliced_rows { all[at] == row }
+}
+
+pub proof fn Layout.slice_is_sound(self, number: Int, slice: Int) {
+  spec band = @bands[number]
+  spec shape = band.slices[slice]
+
+  require @has_slice_at(number, slice)
+
+  claim band.columns.start <= band.columns.end <= @column_count
+  claim band.places.start + 8 * slice < band.places.end <= @sliced_rows.size
+  claim shape.start <= shape.end <= steps_in(band.slices)
+  claim band.can_load(shape)
+
+  @band_is_sound(number)
+  unfold band.holds(@runs_of(band), @columns, @column_count)
+}
+
+pub proof fn Layout.lane_is_sound(self, number: Int, slice: Int, lane: Int) {
+  spec band = @bands[number]
+  spec shape = band.slices[slice]
+  spec row = @run_at(number, slice, lane)
+
+  require @has_row_at(number, slice, lane)
+
+  claim band.places.end <= @sliced_rows.size
+  claim @sliced_rows[band.places.start + 8 * slice + lane] < @row_starts.size - 1
+  claim row == run_in(rows_in(@runs_of(band), slice), lane) and row.size <= shape.width()
+  claim band.can_load(shape) and band.has_row(shape, lane, row, @columns)
+
+  @band_is_sound(number)
+  @slice_is_sound(number, slice)
+  unfold band.holds(@runs_of(band), @columns, @column_count)
+  prove rows_in(@runs_of(band), slice)[lane] == row
+}
+
+pub proof fn Layout.bounds_rise(self) {
+  claim @row_bounds.size == @bands.size + 1 and is_rising(@row_bounds, @row_starts.size - 1)
+  claim @row_bounds[@bands.size] == @row_starts.size - 1
+  claim every row in @sliced_rows { @row_bounds[0] <= row }
+
+  unfold are_row_bounds(@row_bounds, @bands, @sliced_rows, @row_starts.size - 1)
+}
+
+pub proof fn Layout.row_is_kept(self, row: Int) {
+  require 0 <= row < @row_starts.size - 1
+  claim @sliced_rows.has(row) or any long in @long_rows { long.row == row }
+
+  unfold has_each_row_once(@sliced_rows + @long_rows.map(long => long.row), @row_starts.size - 1)
+}
+
+pub proof fn Layout.band_is_sound(self, number: Int) {
+  spec band = @bands[number]
+
+  require 0 <= number < @bands.size
+
+  claim @row_bounds.size == @bands.size + 1
+  claim 0 <= @row_bounds[number] <= @row_bounds[number + 1] < @row_starts.size
+  claim band.places.start <= band.places.end <= @sliced_rows.size
+  claim every place, row in @sliced_rows {
+    (band.places.start <= place < band.places.end)
+      == (@row_bounds[number] <= row < @row_bounds[number + 1])
+  }
+
+  claim are_shapes_for(band.slices, @runs_of(band))
+  claim band.columns.start <= band.columns.end <= @column_count
+
+  unfold are_row_bounds(@row_bounds, @bands, @sliced_rows, @row_starts.size - 1)
+  unfold band.holds(@runs_of(band), @columns, @column_count)
+}
+
+// Each band has just the sliced rows that are between its two bounds, and none is outside them all.
+pub spec fn are_row_bounds(
+  bounds: [Int],
+  bands: [Band],
+  sliced_rows: [Size],
+  row_count: Int,
+) -> Bool {
+  opaque
+
+  bounds.size == bands.size + 1
+    and is_rising(bounds, row_count)
+    and bounds[bands.size] == row_count
+    and divides(sliced_rows, 0, bounds[0])
+    and every at, band in bands {
+      band.places.start <= band.places.end <= sliced_rows.size
+        and band.places.start % 8 == 0
+        and divides(sliced_rows, band.places.start, bounds[at])
+        and divides(sliced_rows, band.places.end, bounds[at + 1])
+    }
+}
+
+// The rows before this place are just those that are below `bound`.
+pub spec fn divides(sliced_rows: [Size], place: Int, bound: Int) -> Bool {
+  every at, row in sliced_rows { (at < place) == (row < bound) }
+}
+
+pub spec fn has_long_row(
+  long_columns: [u32],
+  long: LongRow,
+  row_starts: [Int],
+  columns: [u32],
+) -> Bool {
+  run = run_of(row_starts, long.row)
+  long.row < row_starts.size - 1
+    and long.start + run.size == long.end <= long_columns.size
+    and run.start + run.size <= columns.size
+    and every k in 0..run.size { long_columns[long.start + k] == columns[run.start + k] }
+}
+
+pub spec fn is_in_order(long_columns: [u32], long: LongRow) -> Bool {
+  long.end <= long_columns.size
+    and every at in long.start + 1..long.end { long_columns[at - 1] <= long_columns[at] }
+}
+
+// Where the entries of the rows at these places are in the caller's arrays.
+pub spec fn runs_in(places: Span, sliced_rows: [Size], row_starts: [Int]) -> [Run] {
+  if not places.start <= places.end <= sliced_rows.size { return [] }
+  sliced_rows[places.start..places.end].map(row => run_of(row_starts, row))
+}
+
+spec fn has_each_place_once(order: [Row]) -> Bool {
+  order.all_distinct(row => row.place)
+    and (every row in order { row.place < order.size })
+    and (every place in 0..order.size {
+      any row in order { row.place == place }
+    })
+}
+
+// The bands run from place 0 to `end`, each from the start of a slice, and no row leaves its band.
+spec fn are_cuts(cuts: [Span], order: [Row], end: Int) -> Bool {
+  end == (cuts.last()?.end else 0) and is_uncrossed(order, end) and every at, places in cuts {
+    places.start == (if at == 0 { 0 } else { cuts[at - 1].end })
+      and places.start % 8 == 0
+      and places.start < places.end <= end
+      and is_uncrossed(order, places.start)
+      and every earlier in 0..at { cuts[earlier].end <= places.start }
+  }
+}
+
+spec fn is_uncrossed(order: [Row], cut: Int) -> Bool {
+  every at, row in order { (at < cut) == (row.place < cut) }
+}
 
 proof fn each_place_once(order: [Row], unsorted: [Row]) {
   require is_permutation(order, unsorted)

@@ -81,7 +81,6 @@ pub fn Band.new(places: Span, rows: [Run], columns: [u32], column_count: Size) -
   slices = shapes_for(rows, columns, column_count)
   var span = columns_read(rows, columns)
   if slices.any(shape => shape.block != :one) { span.end = min(span.end + lanes - 1, column_count) }
-  prove every slice, shape in slices { loads_fit(span, shape.block, rows_in(rows, slice), columns) }
 
   offsets: Offsets = if span.size() <= near_columns {
     :near(pack_offsets(slices, rows, columns, span, u16(0), offset => u16(offset)))
@@ -208,11 +207,7 @@ simd fn columns_read(rows: [Run], columns: [u32]) -> Span {
   claim never panics
 
   var low = u32.max_value(), high = u32(0)
-  for done, row in rows {
-    invariant every earlier in rows[..done] {
-      every at in earlier.start..earlier.start + earlier.size { low <= columns[at] <= high }
-    }
-
+  for row in rows {
     invariant (low == u32.max_value() and high == 0) or columns.has(high)
 
     for column in columns[row.start..row.start + row.size] {
@@ -294,10 +289,6 @@ inline fn pack_slice<I: Offset>(
   claim never panics
 
   size = shape.block.size
-  prove can_load(blocks, shape.block, span.end - span.start) by {
-    span_has_room(span, shape.block, rows, columns)
-  }
-
   for lane, row in rows {
     invariant can_load(blocks, shape.block, span.end - span.start)
     invariant every done in 0..lane {
@@ -305,13 +296,6 @@ inline fn pack_slice<I: Offset>(
     }
 
     for k in 0..row.size.ceil_div(size) {
-      invariant can_load(blocks, shape.block, span.end - span.start)
-      invariant every done in 0..lane {
-        has_firsts(blocks, size, done, rows[done].size, span, rows[done], columns)
-      }
-
-      invariant has_firsts(blocks, size, lane, min(k * size, row.size), span, row, columns)
-
       blocks[k][lane] = narrow(columns[row.start + k * size] - u32(span.start))
     }
   }

@@ -7,15 +7,14 @@ import ./bands { Block, Offset, Shape, Span, Table }
 import ./entry { Entry, add_both_small, add_small, add_whole, is_all_small }
 import ./layout { Layout, run_of }
 import ./padding {
-  adds_values, can_add, can_read, each_way_adds_values, is_nan, lane_is_plain_or_nan, lane_sum,
-  row_sum, table_can_be_read,
+  adds_values, can_read, is_nan, lane_is_plain_or_nan, lane_sum, row_sum, table_can_be_read,
 }
-import ./split { LongRow }
-import ./sums { plain_sum }
 import ./products {
   entries_ahead, has_bands, has_every_row, has_long_rows, has_nan, is_plain_or_nan,
   is_plain_product, multiply_one_on_all_cores, prefetch_after,
 }
+import ./split { LongRow }
+import ./sums { plain_sum }
 import ./transpose { Run, deinterleave, lanes, steps_ahead }
 import ./values { Values }
 import ./window { Window, are_loads, end_before }
@@ -57,14 +56,6 @@ fn share_out<T: Entry, width>(
 
   part_size = width * max(inputs.size.ceil_div(width * most_parts), 1)
   outputs.parallel_chunks(part_size, (start, edit part) => {
-    invariant every at, output in outputs {
-      if at < start {
-        is_plain_product(output, layout, values.given, inputs[at])
-      } else {
-        output.size == layout.row_starts.size - 1
-      }
-    }
-
     multiply_part<T, width>(layout, values, inputs[start..start + part.size], are_small, edit part)
   })
 }
@@ -86,15 +77,6 @@ fn multiply_part<T: Entry, width>(
 
   var scratch = Scratch<T, width>.new(layout)
   for start in 0..outputs.size by width {
-    invariant scratch.has_room_for(layout)
-    invariant every at, output in outputs {
-      if at < start {
-        is_plain_product(output, layout, values.given, inputs[at])
-      } else {
-        output.size == layout.row_starts.size - 1
-      }
-    }
-
     end = min(start + width, outputs.size)
     batch = Batch { layout, values, inputs: inputs[start..end], are_small }
     batch.multiply(edit scratch, edit outputs[start..end])
@@ -122,8 +104,6 @@ fn Scratch.new<T: Entry, width>(layout: Layout) -> Scratch<T, width> {
   claim result.has_room_for(layout)
   claim never panics
 
-  proof layout.bounds_rise()
-  proof unfold layout.route.serves(layout.bands, layout.column_count, layout.long_columns.size > 0)
   var most_rows: Size = 0
   for at in 0..layout.bands.size { most_rows = max(most_rows, layout.rows_of_band(at).size()) }
   Scratch {
@@ -140,15 +120,13 @@ fn Batch.multiply<T: Entry, width>(self, edit scratch: Scratch<T, width>, edit o
     and scratch.has_room_for(@layout)
   claim never panics
 
-  spec route = @layout.route
-  proof unfold route.serves(@layout.bands, @layout.column_count, @layout.long_columns.size > 0)
-  proof @layout.bounds_rise()
   scratch.window.rewind()
   scratch.long_rows.clear()
   scratch.long_rows.grow_to(@layout.long_rows.size, Progress { done: 0, sums: [0; width] })
   for at in 0..@layout.bands.size {
-    invariant scratch.has_room_for(@layout) and @is_before(at, scratch.window, scratch.long_rows)
-    invariant @has_bands(outputs, at)
+    // The window and the long rows are where the last stop left them, and the earlier bands are
+    // done.
+    invariant @is_before(at, scratch.window, scratch.long_rows) and @has_bands(outputs, at)
 
     @move_to(at, edit scratch.window, edit scratch.long_rows)
     @store_band(at, scratch.window, edit scratch.results, edit outputs)
@@ -176,11 +154,6 @@ fn Batch.move_to<T: Entry, width>(
 
   claim never panics
 
-  proof unfold @layout.route.serves(
-    @layout.bands,
-    @layout.column_count,
-    @layout.long_columns.size > 0,
-  )
   window.move_to(@layout.route.stops[stop], @inputs)
   if stop == @layout.bands.size or @layout.route.sweeps_long_rows {
     @sweep_long_rows(window, edit long_rows)
@@ -204,7 +177,6 @@ fn Batch.store_band<T: Entry, width>(
   rows = @layout.rows_of_band(band_number)
   edit results = scratch[..rows.size()]
   loads = window.part(@layout.bands[band_number].columns)
-  prove are_loads(loads, @inputs, @layout.bands[band_number].columns)
   @multiply_values(band_number, loads, outputs, edit results)
   deinterleave(results, rows.start, edit outputs)
 }
@@ -228,19 +200,7 @@ fn Batch.store_long_rows<T: Entry, width>(
       has_long_rows(outputs[lane], @layout, @values.given, input, at)
     }
 
-    for lane, edit output in outputs {
-      invariant every other, input in @inputs {
-        has_long_rows(
-          outputs[other],
-          @layout,
-          @values.given,
-          input,
-          if other < lane { at + 1 } else { at },
-        )
-      }
-
-      output[long.row] = long_rows[at].sums[lane]
-    }
+    for lane, edit output in outputs { output[long.row] = long_rows[at].sums[lane] }
   }
 
   prove every lane, input in @inputs {
@@ -261,8 +221,6 @@ fn Batch.multiply_values<T: Entry, width>(
   claim @has_slices(results, band_number, @layout.bands[band_number].slices.size)
   claim never panics
 
-  spec stored = @values.bands[band_number].steps
-  prove every input in @inputs { can_add(stored, input) } by { each_way_adds_values(stored, input) }
   match @values.bands[band_number].steps {
     :whole(steps) => @multiply_steps(band_number, steps, add_whole, loads, outputs, edit results)
     :small(steps) => {
@@ -294,7 +252,6 @@ fn Batch.multiply_steps<T: Entry, W: Plain, width>(
   claim @has_slices(results, band_number, @layout.bands[band_number].slices.size)
   claim never panics
 
-  proof @layout.band_has_table(band_number)
   match @layout.bands[band_number].offsets {
     :near(offsets) => @multiply_band(band_number, offsets, steps, add, loads, outputs, edit results)
     :far(offsets) => @multiply_band(band_number, offsets, steps, add, loads, outputs, edit results)
@@ -333,6 +290,7 @@ simd fn Batch.multiply_band<T: Entry, W: Plain, I: Offset, width>(
   first_row = @layout.rows_of_band(band_number).start
   next_column = @layout.route.stops[band_number].end
   for slice, shape in band.slices {
+    // The rows of the earlier slices have their plain sums.
     invariant @has_slices(results, band_number, slice)
 
     proof @layout.slice_is_sound(band_number, slice)
@@ -418,7 +376,6 @@ inline fn Batch.store_slice<T: Entry, width>(
 
   proof @layout.band_is_sound(band_number)
   proof @layout.rows_differ()
-  prove rows.all_distinct(row => row) and every row in rows { 0 <= row - first_row < results.size }
   scatter(sums, rows, first_row, edit results)
   if any_has_nan(sums) {
     for lane, row in rows {
@@ -435,8 +392,6 @@ inline fn Batch.store_slice<T: Entry, width>(
       results[row - first_row] = @sums_without_padding(band_number, slice, lane, loads)
     }
   }
-
-  prove every row in rows { @are_row_sums(results[row - first_row], row) }
 }
 
 inline fn scatter<T: Entry, width>(
@@ -529,10 +484,6 @@ inline fn add_blocks<T: Entry, W: Plain, I: Offset, width, size>(
 
   whole = weights.size / size
   for block, firsts in columns[..whole] {
-    invariant every other in 0..8 {
-      are_lane_sums(sums[other], columns, size, weights, add, loads, other, block * size)
-    }
-
     columns.prefetch(block + steps_ahead)
     steps = weights.chunk(block, size)
     for k in 0..size { prefetch_after(steps[k]) }
@@ -576,10 +527,6 @@ inline fn add_blocks<T: Entry, W: Plain, I: Offset, width, size>(
   }
 
   for k, step in weights[whole * size..] {
-    invariant every other in 0..8 {
-      are_lane_sums(sums[other], columns, size, weights, add, loads, other, whole * size + k)
-    }
-
     prefetch_after(step)
     for lane in 0..lanes {
       invariant every other in 0..8 {
@@ -617,12 +564,7 @@ simd fn Batch.sweep_long_rows<T: Entry, width>(
 
   held = window.held
   loads = window.part(held)
-  prove are_loads(loads, @inputs, held)
   for at, edit progress in rows {
-    invariant every other, long in @layout.long_rows {
-      @has_reached(rows[other], long, if other < at { held.end } else { held.start })
-    }
-
     progress = @sweep(@layout.long_rows[at], progress, held, loads)
   }
 }

@@ -96,8 +96,6 @@ pub proof fn padding_adds_up(order: [Row], cut: Int) {
 proof fn sortings_agree(a: [Row], b: [Row], rows: [Row]) {
   require is_sorting(a, rows) and is_sorting(b, rows)
   claim a == b
-
-  permutation_sorted(a, b, (x, y) => goes_before(x, y))
 }
 
 pub proof fn padding_is_bounded(order: [Row]) {
@@ -108,7 +106,6 @@ pub proof fn padding_is_bounded(order: [Row]) {
     slice = order[..min(order.size, 8)]
     longest_is_bounded(slice)
     padding_is_bounded(order[slice.size..])
-    prove slice.size * longest(slice) <= 8 * longest(slice)
   }
 }
 

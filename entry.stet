@@ -4,6 +4,7 @@ import ./transpose { steps_ahead }
 
 // Only this package can add a kind, because padding relies on `sum.add_product(0, x)` being `sum`
 // or a NaN. For floats that's so of every sum but -0, and a sum that starts at +0 never becomes -0.
+// padding.stet proves that of each kind.
 pub trait Entry: Addable {
   const is_integer: Bool
   const byte_count: Int

@@ -7,7 +7,7 @@ part proofs/layout
 
 import parallel
 import ./bands {
-  Band, Offset, Shape, Span, Table, has_row, are_shapes_for, rows_in, run_in, steps_in, widest,
+  Band, Offset, Shape, Span, Table, are_shapes_for, has_row, rows_in, run_in, steps_in, widest,
 }
 import ./candidates { is_candidate, is_unbeaten, is_within, longest, wasted }
 import ./csr { has_rows, is_rising, length_of }
@@ -203,9 +203,6 @@ fn columns_of(long_rows: [LongRow], size: Size, row_starts: [Int], columns: [u32
   long_columns.reserve_exact(size)
   for at, long in long_rows {
     invariant long_columns.size == if at == 0 { 0 } else { long_rows[at - 1].end }
-    invariant every done in 0..at {
-      has_long_row(long_columns, long_rows[done], row_starts, columns)
-    }
 
     long_columns.extend(columns[row_starts[long.row]..row_starts[long.row + 1]])
   }
@@ -225,7 +222,6 @@ fn cut_into_bands(order: [Row], band_steps: Size) -> List<Span> {
 
     invariant are_cuts(bands, order, start) and start <= done
     invariant if done == order.size { start == done } else { start % 8 == 0 }
-    invariant 0 <= reach <= order.size and every place in 0..done { order[place].place < reach }
     invariant 0 <= steps <= slice + order[..done].sum(row => row.length)
 
     at = lanes * slice
@@ -264,7 +260,6 @@ pub fn Layout.padding(self) -> Size {
   for at, band in @bands {
     invariant 0 <= step_count == step_total(@bands[..at])
 
-    proof steps_only_grow(@bands, at)
     step_count += band.step_count()
   }
 

@@ -41,7 +41,6 @@ pub fn padding(rows: [Row]) -> Int {
     proof candidates.padding_is_bounded(rows)
     end = min(at + lanes, rows.size)
     proof candidates.padding_is_bounded(rows[end..])
-    proof candidates.padding_is_bounded(rows[at..])
     total += slice_padding(rows[at..end])
     at = end
   }
@@ -97,14 +96,7 @@ fn choose(rows: [Row], start: Size, max_move: Size) -> Choice {
   spec right_best = right.best
   apart = left.best + right.best
   sorted = merge(left.sorted, right.sorted)
-  prove sorted.sum(row => row.length) == rows.sum(row => row.length) by {
-    permutation_sum(sorted, rows, row => row.length)
-  }
-
-  prove apart.sum(row => row.length) == rows.sum(row => row.length) by {
-    permutation_sum(apart, rows, row => row.length)
-  }
-
+  prove apart.sum(row => row.length) == rows.sum(row => row.length)
   should_sort = farthest_move(sorted, start) <= max_move and padding(sorted) < padding(apart)
   spec least = wasted(if should_sort { sorted } else { apart })
   prove wasted(apart) == wasted(left_best) + wasted(right_best) by {

@@ -139,14 +139,6 @@ pub proof fn lane_is_plain_or_nan<T: Entry, W: Plain, I: Offset>(
     offset_is_inside(blocks, size, weights.size, nearby.size, lane, k)
   }
 
-  prove every k in 0..run.size {
-    offset_at(blocks, size, lane, k) == offset_at(table.blocks_of(shape), size, lane, k)
-  }
-
-  prove every k in 0..run.size {
-    identical(nearby[offset_at(blocks, size, lane, k)], load_for(run, k, layout.columns, input))
-  }
-
   prove every k in 0..weights.size {
     adds_value(
       add,
@@ -155,11 +147,6 @@ pub proof fn lane_is_plain_or_nan<T: Entry, W: Plain, I: Offset>(
       nearby[offset_at(blocks, size, lane, k)],
     )
   } by {
-    unfold adds_values(add, steps, values.bands[band_number].steps, input)
-    prove identical(
-      values.bands[band_number].steps.value(shape.start + k, lane),
-      item_or(values.given, run, k, 0),
-    )
     prove identical(
       nearby[offset_at(blocks, size, lane, k)],
       input[band.columns.start + offset_at(blocks, size, lane, k)],
@@ -170,7 +157,6 @@ pub proof fn lane_is_plain_or_nan<T: Entry, W: Plain, I: Offset>(
     blocks, size, weights, add, nearby, lane, weights.size, run, layout.columns, values.given,
     input,
   )
-  unfold row_sum(layout, values.given, input, row)
 }
 
 pub proof fn table_can_be_read<I: Offset>(
@@ -193,8 +179,6 @@ pub proof fn table_can_be_read<I: Offset>(
 
   layout.slice_is_sound(band_number, slice)
   unfold layout.has_table(band_number, table)
-  prove table.can_load(shape, layout.bands[band_number].columns)
-  cases shape.block
 }
 
 proof fn offset_is_inside<I: Offset>(
@@ -210,8 +194,6 @@ proof fn offset_is_inside<I: Offset>(
     and 0 <= lane < 8
     and 0 <= k < step_count
   claim 0 <= offset_at(blocks, size, lane, k) < input_size
-
-  cases size
 }
 
 spec fn adds_value<T: Entry, W: Plain>(
@@ -272,6 +254,8 @@ proof fn padding_adds_nothing<T: Entry, W: Plain, I: Offset>(
     prove identical(sum, before.add_product(item_or(given, row, count - 1, 0), load))
     if count > row.size {
       sum_is_never_minus_zero(row, row.size, columns, given, input)
+
+      // This step is padding, so its value is 0.
       zero_adds_nothing(before, load)
     }
   }

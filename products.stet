@@ -3,7 +3,7 @@
 //
 // The loops don't mask the padding. Its value is 0, so it adds nothing to a sum, unless it meets an
 // input that's infinite or a NaN. Then the sum is a NaN, so a slice that has a NaN adds up its
-// padded rows again, without their padding.
+// padded rows again, without their padding. padding.stet proves that this gives the plain sum.
 part proofs/products
 
 import parallel
@@ -14,8 +14,8 @@ import ./padding {
   adds_values, can_read, each_way_adds_values, is_nan, lane_is_plain_or_nan, lane_sum, row_sum,
   table_can_be_read,
 }
-import ./sums { plain_sum }
 import ./split { LongRow }
+import ./sums { plain_sum }
 import ./transpose { lanes, steps_ahead, transposed }
 import ./values { Values }
 
@@ -40,7 +40,6 @@ pub fn multiply_one<T: Entry>(
   claim is_plain_product(output, layout, values.given, input)
   claim never panics
 
-  proof layout.bounds_rise()
   for at in 0..layout.bands.size {
     invariant has_bands(output, layout, values.given, input, at)
 
@@ -91,8 +90,6 @@ pub fn multiply_one_on_all_cores<T: Entry>(
 
     output[long.row] = sums[at]
   }
-
-  proof has_every_row(output, layout, values.given, input)
 }
 
 // A long row reads all over the input, so its loop asks for what it will need this many entries on.
@@ -138,6 +135,7 @@ fn multiply_part<T: Entry>(
   claim has_band(output, layout, values.given, input, band_number)
   claim never panics
 
+  // Whichever way is chosen, it adds the same as a plain loop.
   proof each_way_adds_values(values.bands[band_number].steps, input)
   match values.bands[band_number].steps {
     :whole(steps) =>
@@ -169,7 +167,6 @@ fn multiply_steps<T: Entry, W: Plain>(
   claim has_band(output, layout, values.given, input, band_number)
   claim never panics
 
-  proof layout.band_has_table(band_number)
   match layout.bands[band_number].offsets {
     :near(offsets) =>
       multiply_band(layout, values, band_number, offsets, steps, add, input, edit output)
@@ -202,9 +199,9 @@ simd fn multiply_band<T: Entry, W: Plain, I: Offset>(
   first_row = layout.rows_of_band(band_number).start
   all_rows = layout.sliced_rows[band.places.start..band.places.end]
   for slice, shape in band.slices {
+    // The rows of the earlier slices have their plain sums.
     invariant has_slices(output, layout, values.given, input, band_number, slice)
 
-    proof layout.slice_is_sound(band_number, slice)
     proof table_can_be_read(layout, band_number, slice, offsets)
     input.prefetch(band.columns.end + lanes * slice)
     output.prefetch(lanes * (slice + slices_ahead))
@@ -236,8 +233,6 @@ simd fn multiply_band<T: Entry, W: Plain, I: Offset>(
       edit output,
     )
   }
-
-  proof has_every_slice(output, layout, values.given, input, band_number)
 }
 
 inline fn slice_sums<T: Entry, W: Plain, I: Offset>(
@@ -286,7 +281,6 @@ inline fn store_slice<T: Entry>(
 
   proof layout.band_is_sound(band_number)
   proof layout.rows_differ()
-  prove rows.all_distinct(row => row) and every row in rows { 0 <= row - first_row < output.size }
   scatter(sums, rows, first_row, edit output)
   if has_nan(sums) {
     for lane, row in rows {
@@ -302,10 +296,6 @@ inline fn store_slice<T: Entry>(
       output[row - first_row] = sum_without_padding(layout, values, band_number, slice, lane, input)
       proof unfold row_sum(layout, values.given, input, row)
     }
-  }
-
-  prove every row in rows {
-    identical(output[row - first_row], row_sum(layout, values.given, input, row))
   }
 }
 
@@ -382,13 +372,6 @@ inline fn scattered_sums<T: Entry, W: Plain, I: Offset, group>(
   own_columns = columns[..weights.size]
   var groups: [[T; group]; lanes / group] = [[0; group]; lanes / group]
   for pair in 0..weights.size / 2 {
-    invariant every lane in 0..8 {
-      identical(
-        groups[lane / group][lane % group],
-        lane_sum(columns, 1, weights, add, input, lane, 2 * pair),
-      )
-    }
-
     column_pair = own_columns.chunk(pair, 2)
     weight_pair = weights.chunk(pair, 2)
     column_pair.prefetch(steps_ahead)
@@ -458,8 +441,6 @@ inline fn block_sums<T: Entry, W: Plain, I: Offset, size>(
   var sums: [T; lanes] = [0; lanes]
   whole = weights.size / size
   for block, firsts in columns[..whole] {
-    invariant are_lane_sums(sums, columns, size, weights, add, input, block * size)
-
     columns.prefetch(block + steps_ahead)
     steps = weights.chunk(block, size)
     loads = load_blocks(firsts, input)

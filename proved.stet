@@ -7,7 +7,7 @@ import ./csr { is_well_formed }
 import ./entry { Entry }
 import ./layout { run_of }
 import ./sliced { Matrix, Options, Overflow, WrongSize }
-import ./sums { exact_sum, fits, plain_sum }
+import ./sums { exact_sum, plain_sum }
 import ./transpose { Run }
 
 // A plain sparse matrix. Its sums use nothing of the package's.

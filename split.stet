@@ -33,13 +33,8 @@ pub fn Split.new(row_starts: [Int], longest_sliced: Size) -> Split {
   unsorted.reserve_exact(row_starts.size - 1)
   var long_rows = List<LongRow>(), long_size: Size = 0, longest_row: Size = 0
   for row in 0..row_starts.size - 1 {
-    invariant lists_short_rows(short_rows, row_starts, row, longest_sliced)
-    invariant is_unsorted(unsorted, short_rows, row_starts)
     invariant lists_long_rows(long_rows.map(long => long.row), row_starts, row, longest_sliced)
-    invariant are_end_to_end(long_rows, row_starts, long_size)
     invariant unsorted.sum(short => short.length) + long_size == row_starts[row]
-    invariant long_size <= row_starts[row]
-    invariant every done in 0..row { length_of(row_starts, done) <= longest_row }
 
     length: Size = row_starts[row + 1] - row_starts[row]
     longest_row = max(longest_row, length)
@@ -63,11 +58,7 @@ pub fn default_longest_sliced(row_starts: [Int]) -> Size {
   claim never panics
 
   var filled_rows = 0
-  for row in 0..row_starts.size - 1 {
-    invariant filled_rows == range_list(0, row).count(done => length_of(row_starts, done) > 0)
-
-    filled_rows += Int(row_starts[row + 1] > row_starts[row])
-  }
+  for row in 0..row_starts.size - 1 { filled_rows += Int(row_starts[row + 1] > row_starts[row]) }
 
   if filled_rows == 0 { 0 } else { lanes * row_starts[row_starts.size - 1] / filled_rows }
 }

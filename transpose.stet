@@ -91,8 +91,6 @@ pub simd fn interleave<T: Addable, width>(lists: [List<T>], start: Size, edit st
   }
 
   for k in whole..steps.size {
-    invariant every done in 0..k { is_interleaved(steps[done], lists, start + done) }
-
     for lane in 0..width { steps[k][lane] = lists[min(lane, last)][start + k] }
   }
 }
@@ -120,41 +118,13 @@ pub simd fn deinterleave<T: Addable, width>(
       is_copied(list, (old lists)[lane], steps, lane, start, k)
     }
 
-    for lane, edit list in lists {
-      invariant every other in 0..lists.size {
-        is_copied(
-          lists[other],
-          (old lists)[other],
-          steps,
-          other,
-          start,
-          if other < lane { k + 1 } else { k },
-        )
-      }
-
-      list[start + k] = steps[k][lane]
-    }
+    for lane, edit list in lists { list[start + k] = steps[k][lane] }
   }
 
   for number in 0..tile_count {
-    invariant every lane, list in lists {
-      is_copied(list, (old lists)[lane], steps, lane, start, first + 8 * number)
-    }
-
     at = first + lanes * number
     source = steps[at..at + lanes]
     for group in 0..width / lanes {
-      invariant every lane, list in lists {
-        is_copied(
-          list,
-          (old lists)[lane],
-          steps,
-          lane,
-          start,
-          if lane < 8 * group { at + 8 } else { at },
-        )
-      }
-
       var tile: [[T; lanes]; lanes] = [[0; lanes]; lanes]
       for k in 0..lanes {
         for lane in 0..lanes { tile[k][lane] = source[k][lanes * group + lane] }
@@ -182,24 +152,7 @@ pub simd fn deinterleave<T: Addable, width>(
   }
 
   for k in whole..steps.size {
-    invariant every lane, list in lists {
-      is_copied(list, (old lists)[lane], steps, lane, start, k)
-    }
-
-    for lane, edit list in lists {
-      invariant every other in 0..lists.size {
-        is_copied(
-          lists[other],
-          (old lists)[other],
-          steps,
-          other,
-          start,
-          if other < lane { k + 1 } else { k },
-        )
-      }
-
-      list[start + k] = steps[k][lane]
-    }
+    for lane, edit list in lists { list[start + k] = steps[k][lane] }
   }
 }
 

@@ -58,11 +58,7 @@ fn copy_long_rows<T: Entry>(layout: Layout, given: [T], edit long_values: [T]) {
 
   claim never panics
 
-  for at, long in layout.long_rows {
-    invariant every done in 0..at {
-      has_long_values(long_values, layout.long_rows[done], layout.row_starts, given)
-    }
-
+  for long in layout.long_rows {
     entries = layout.entries_of(long.row)
     long_values[long.start..long.end].copy_from(given[entries.start..entries.start + entries.size])
   }
@@ -117,15 +113,8 @@ fn BandValues.refresh(edit self, layout: Layout, band_number: Size, given: [T]) 
   claim @holds(layout, band_number, given)
   claim never panics
 
-  spec band = layout.bands[band_number]
-  proof layout.band_is_sound(band_number)
   entries = layout.entries_of_band(band_number)
   @largest = largest_magnitude(given[entries.start..entries.end])
-  prove every row in layout.row_bounds[band_number]..layout.row_bounds[band_number + 1] {
-    is_row_bound(@largest, run_of(layout.row_starts, row), given)
-  }
-
-  prove every run in layout.runs_of(band) { is_row_bound(@largest, run, given) }
   is_small = T.is_integer and @largest <= largest_small
   if is_small != (@steps is :small(_)) {
     @steps = if is_small { :small([]) } else { :whole([]) }
@@ -136,10 +125,6 @@ fn BandValues.refresh(edit self, layout: Layout, band_number: Size, given: [T]) 
     :small(steps) => {
       if T.is_integer { pack_band(layout, band_number, given, as_small, edit steps) }
     }
-  }
-
-  prove every slice, shape in band.slices {
-    @steps.has_slice(shape, rows_in(layout.runs_of(band), slice), given)
   }
 }
 

@@ -51,13 +51,12 @@ pub fn Route.new(
 
   spec first_draft = stops
   for at in reverse 1..stops.size {
-    invariant stops.size == first_draft.size
     invariant every k, stop in stops {
       stop.end == first_draft[k].end and stop.start <= first_draft[k].start
     }
 
+    // The window's start never moves back.
     invariant every k in at..stops.size { stops[k - 1].start <= stops[k].start }
-    invariant sweeps_long_rows or every k in at - 1..stops.size { stops[k].start == 0 }
 
     stops[at - 1].start = min(stops[at - 1].start, stops[at].start)
   }
@@ -122,7 +121,6 @@ pub fn Window.move_to<T: Addable, width>(edit self, stop: Span, inputs: [List<T>
     @held.start = stop.start
   }
 
-  prove @holds(inputs)
   interleave(inputs, @held.end, edit @items[@held.end - @held.start..stop.end - @held.start])
   @held.end = stop.end
 }

@@ -196,13 +196,3 @@ spec fn is_in_blocks(row: Run, count: Int, size: Int, columns: [u32], end: Int) 
     columns[row.start + k] == first + k % size and first + 8 <= end
   }
 }
-
-// Padding loads from the start of the span. That's safe, since some row's first load is.
-proof fn span_has_room(span: Span, block: Block, rows: [Run], columns: [u32]) {
-  require loads_fit(span, block, rows, columns)
-  claim if widest(rows) > 0 { span.start + block.load_size() <= span.end }
-
-  if rows.first_where(row => row.size > 0) is some(row) {
-    prove span.start <= columns[row.start] and columns[row.start] + block.load_size() <= span.end
-  }
-}

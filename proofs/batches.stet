@@ -117,12 +117,6 @@ proof fn Batch.finished_row_is_plain<T: Entry, width>(
 ) {
   require @layout.long_rows.has(long) and @has_reached(progress, long, @layout.column_count)
   claim @are_row_sums(progress.sums, long.row)
-
-  run = run_of(@layout.row_starts, long.row)
-  if progress.done < run.size {
-    prove @layout.long_columns[long.start + progress.done]
-      == @layout.columns[run.start + progress.done]
-  }
 }
 
 // One input's part of some interleaved loads.

@@ -64,16 +64,6 @@ pub spec fn Layout.has_table<I: Offset>(self, number: Int, table: Table<I>) -> B
   table.holds(band.slices, band.columns, @runs_of(band), @columns)
 }
 
-pub proof fn Layout.band_has_table(self, number: Int) {
-  require 0 <= number < @bands.size
-  claim match @bands[number].offsets {
-    :near(table) => @has_table(number, table)
-    :far(table) => @has_table(number, table)
-  }
-
-  unfold @bands[number].holds(@runs_of(@bands[number]), @columns, @column_count)
-}
-
 pub proof fn Layout.table_has_row<I: Offset>(
   self,
   number: Int,
@@ -90,10 +80,7 @@ pub proof fn Layout.table_has_row<I: Offset>(
   claim row.size <= shape.width() and shape.first_offset <= shape.end_offset() <= table.items.size
   claim has_row(table.blocks_of(shape), shape.block.size, lane, band.columns, row, @columns)
 
-  @band_is_sound(number)
   @lane_is_sound(number, slice, lane)
-  unfold @has_table(number, table)
-  prove rows_in(@runs_of(band), slice)[lane] == row
 }
 
 pub proof fn Layout.row_is_in_span(self, number: Int, slice: Int, lane: Int) {
@@ -106,16 +93,11 @@ pub proof fn Layout.row_is_in_span(self, number: Int, slice: Int, lane: Int) {
   claim every k in 0..row.size { span.start <= @columns[row.start + k] < span.end }
 
   @lane_is_sound(number, slice, lane)
-  cases @bands[number].slices[slice].block
 }
 
 pub proof fn Layout.rows_differ(self) {
   claim @sliced_rows.all_distinct(row => row)
   claim every row in @sliced_rows { row < @row_starts.size - 1 }
-
-  all = @sliced_rows + @long_rows.map(long => long.row)
-  unfold has_each_row_once(all, @row_starts.size - 1)
-  prove every at, row in @sliced_rows { all[at] == row }
 }
 
 pub proof fn Layout.slice_is_sound(self, number: Int, slice: Int) {
@@ -129,7 +111,6 @@ pub proof fn Layout.slice_is_sound(self, number: Int, slice: Int) {
   claim shape.start <= shape.end <= steps_in(band.slices)
   claim band.can_load(shape)
 
-  @band_is_sound(number)
   unfold band.holds(@runs_of(band), @columns, @column_count)
 }
 
@@ -147,23 +128,17 @@ pub proof fn Layout.lane_is_sound(self, number: Int, slice: Int, lane: Int) {
 
   @band_is_sound(number)
   @slice_is_sound(number, slice)
-  unfold band.holds(@runs_of(band), @columns, @column_count)
-  prove rows_in(@runs_of(band), slice)[lane] == row
 }
 
 pub proof fn Layout.bounds_rise(self) {
   claim @row_bounds.size == @bands.size + 1 and is_rising(@row_bounds, @row_starts.size - 1)
   claim @row_bounds[@bands.size] == @row_starts.size - 1
   claim every row in @sliced_rows { @row_bounds[0] <= row }
-
-  unfold are_row_bounds(@row_bounds, @bands, @sliced_rows, @row_starts.size - 1)
 }
 
 pub proof fn Layout.row_is_kept(self, row: Int) {
   require 0 <= row < @row_starts.size - 1
   claim @sliced_rows.has(row) or any long in @long_rows { long.row == row }
-
-  unfold has_each_row_once(@sliced_rows + @long_rows.map(long => long.row), @row_starts.size - 1)
 }
 
 pub proof fn Layout.band_is_sound(self, number: Int) {
@@ -181,9 +156,6 @@ pub proof fn Layout.band_is_sound(self, number: Int) {
 
   claim are_shapes_for(band.slices, @runs_of(band))
   claim band.columns.start <= band.columns.end <= @column_count
-
-  unfold are_row_bounds(@row_bounds, @bands, @sliced_rows, @row_starts.size - 1)
-  unfold band.holds(@runs_of(band), @columns, @column_count)
 }
 
 // Each band has just the sliced rows that are between its two bounds, and none is outside them all.
@@ -265,16 +237,6 @@ proof fn each_place_once(order: [Row], unsorted: [Row]) {
   claim order.size == unsorted.size and has_each_place_once(order)
   claim every row in order { row == unsorted[row.place] }
   claim order.sum(row => row.length) == unsorted.sum(row => row.length)
-
-  permutation_size(order, unsorted)
-  permutation_has_same_items(order, unsorted)
-  permutation_distinct(order, unsorted, row => row.place)
-  permutation_sum(order, unsorted, row => row.length)
-  prove every place in 0..order.size {
-    any row in order { row.place == place }
-  } by {
-    prove any row in order { identical(row, unsorted[place]) }
-  }
 }
 
 proof fn lengths_add_up(order: [Row], sliced_rows: [Size], row_starts: [Int]) {
@@ -290,11 +252,6 @@ proof fn none_comes_back(order: [Row], cut: Int) {
   claim is_uncrossed(order, cut)
 
   pigeonhole_in_range(order[..cut], row => row.place, 0, cut)
-  prove every at in cut..order.size { order[at].place >= cut } by {
-    if order[at].place < cut {
-      prove any row in order[..cut] { row.place == order[at].place }
-    }
-  }
 }
 
 proof fn each_row_once(
@@ -310,16 +267,6 @@ proof fn each_row_once(
   require lists_short_rows(short_rows, row_starts, row_starts.size - 1, longest_sliced)
   require lists_long_rows(long_rows, row_starts, row_starts.size - 1, longest_sliced)
   claim has_each_row_once(sliced_rows + long_rows, row_starts.size - 1)
-
-  all = sliced_rows + long_rows
-  prove sliced_rows.all_distinct(row => row)
-  prove every place in 0..short_rows.size { sliced_rows.has(short_rows[place]) } by {
-    prove any row in order { row.place == place }
-  }
-
-  prove every row in sliced_rows { length_of(row_starts, row) <= longest_sliced }
-  prove all.all_distinct(row => row)
-  prove every row in 0..row_starts.size - 1 { all.has(row) }
 }
 
 proof fn best_has_witnesses(
@@ -336,8 +283,6 @@ proof fn best_has_witnesses(
   require is_order_of(sliced_rows, order, unsorted, short_rows, row_starts, longest_sliced)
   require is_least_padded(order, unsorted, wasted(order), farthest_move, max_move)
   claim is_best(sliced_rows, wasted(order), farthest_move, row_starts, longest_sliced, max_move)
-
-  unfold is_best(sliced_rows, wasted(order), farthest_move, row_starts, longest_sliced, max_move)
 }
 
 // The places in the steps of an order's slices.
@@ -412,9 +357,7 @@ proof fn bands_have_the_padding(
       column_count,
       count - 1,
     )
-    unfold band.holds(runs, columns, column_count)
     slices_have_the_padding(band.slices, runs, order[places.start..places.end], band.slices.size)
-    prove 8 * steps_in(band.slices) == room_for(order[places.start..places.end])
     room_adds_up(order, places.start, places.end)
   }
 }
@@ -436,20 +379,4 @@ proof fn bounds_divide_the_rows(
   }
 
   claim are_row_bounds(bounds, bands, sliced_rows, row_count)
-
-  prove every at, places in cuts { divides(sliced_rows, places.start, bounds[at]) }
-  prove every at, places in cuts { divides(sliced_rows, places.end, bounds[at + 1]) } by {
-    cases at + 1 == cuts.size
-  }
-
-  prove is_rising(bounds, row_count)
-
-  unfold are_row_bounds(bounds, bands, sliced_rows, row_count)
-}
-
-proof fn steps_only_grow(bands: [Band], at: Int) {
-  require 0 <= at < bands.size
-  claim step_total(bands[..at]) + steps_in(bands[at].slices)
-    == step_total(bands[..at + 1])
-    <= step_total(bands)
 }

@@ -98,27 +98,7 @@ spec fn are_lane_sums<T: Entry, W: Plain, I: Offset>(
   }
 }
 
-pub proof fn has_every_slice<T: Entry>(
-  part: [T],
-  layout: Layout,
-  given: [T],
-  input: [T],
-  band_number: Int,
-) {
-  require 0 <= band_number < layout.bands.size
-  require has_slices(part, layout, given, input, band_number, layout.bands[band_number].slices.size)
-  claim has_band(part, layout, given, input, band_number)
-
-  layout.band_is_sound(band_number)
-  unfold has_slices(part, layout, given, input, band_number, layout.bands[band_number].slices.size)
-}
-
 pub proof fn has_every_row<T: Entry>(output: [T], layout: Layout, given: [T], input: [T]) {
   require has_long_rows(output, layout, given, input, layout.long_rows.size)
   claim is_plain_product(output, layout, given, input)
-
-  layout.bounds_rise()
-  prove every row, number in output { identical(number, row_sum(layout, given, input, row)) } by {
-    layout.row_is_kept(row)
-  }
 }

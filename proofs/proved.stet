@@ -1,30 +1,12 @@
 // The lemmas that tie the package's own sums to those in proved.stet.
 part of proved
 
-spec fn Csr.package_sum(self, input: [T], row: Int) -> T {
-  run = run_of(@row_starts, row)
-  plain_sum(run, run.size, @columns, @values, input)
-}
-
-// What the package's claims say, of the arrays alone.
-proof fn in_terms_of_arrays<T: Entry>(matrix: Matrix<T>, given: Csr<T>, input: [T]) {
-  require given.describes(matrix)
-  claim every row in 0..given.row_count() {
-    identical(matrix.row_sum(input, row), given.package_sum(input, row))
-      and matrix.row_fits(input, row)
-        == fits(run_of(given.row_starts, row), given.columns, given.values, input)
-  }
-}
-
 proof fn same_arrays_same_sums<T: Entry>(a: Matrix<T>, b: Matrix<T>, given: Csr<T>, input: [T]) {
   require given.describes(a) and given.describes(b)
   claim every row in 0..given.row_count() {
     identical(a.row_sum(input, row), b.row_sum(input, row))
       and a.row_fits(input, row) == b.row_fits(input, row)
   }
-
-  in_terms_of_arrays(a, given, input)
-  in_terms_of_arrays(b, given, input)
 }
 
 proof fn sums_are_plain<T: Entry + Float>(matrix: Matrix<T>, given: Csr<T>, input: [T]) {
@@ -36,10 +18,8 @@ proof fn sums_are_plain<T: Entry + Float>(matrix: Matrix<T>, given: Csr<T>, inpu
         float_sum(given, input, given.start(row), given.start(row + 1)),
       )
   } by {
-    in_terms_of_arrays(matrix, given, input)
     run = run_of(given.row_starts, row)
     sum_is_plain(given, input, run, run.size)
-    unfold fits(run, given.columns, given.values, input)
   }
 }
 
@@ -61,10 +41,8 @@ proof fn sums_are_true(matrix: Matrix<Int>, given: Csr<Int>, input: [Int]) {
       and (not matrix.row_fits(input, row)
         or matrix.row_sum(input, row) == true_row(given, input, row))
   } by {
-    in_terms_of_arrays(matrix, given, input)
     run = run_of(given.row_starts, row)
     sum_is_true(given, input, run, run.size)
-    unfold fits(run, given.columns, given.values, input)
   }
 }
 

@@ -72,7 +72,7 @@ pub data Band {
 }
 
 // `rows` says where the entries of the row at each of the places are in `columns`.
-pub fn Band.new(places: Span, rows: [Run], columns: [u32], column_count: Size) -> Band {
+internal fn Band.new(places: Span, rows: [Run], columns: [u32], column_count: Size) -> Band {
   proved require are_inside(rows, columns) and rows.sum(row => row.size) <= 1 << 48
   proved require column_count <= 1 << 32 and every column in columns { column < column_count }
   claim result.places == places and result.holds(rows, columns, column_count)
@@ -89,6 +89,16 @@ pub fn Band.new(places: Span, rows: [Run], columns: [u32], column_count: Size) -
   }
 
   Band { places, columns: span, slices, offsets }
+}
+
+pub fn Band.empty() -> Band {
+  nothing = Span { start: 0, end: 0 }
+  Band {
+    places: nothing,
+    columns: nothing,
+    slices: [],
+    offsets: :near(Table { column_count: 0, items: [] }),
+  }
 }
 
 fn shapes_for(rows: [Run], columns: [u32], column_count: Size) -> List<Shape> {

@@ -23,7 +23,7 @@ import ./window { Window, are_loads, end_before }
 const most_parts = 16
 
 // `are_small` says that the inputs are all small integers.
-pub fn multiply_many<T: Entry>(
+internal fn multiply_many<T: Entry>(
   layout: Layout,
   values: Values<T>,
   inputs: [List<T>],

@@ -12,6 +12,9 @@ pub trait Entry: Addable {
   // Returns `self + a * b`. An integer wraps, so overflow.stet has to clear the product first.
   add_product(self, a: Self, b: Self) -> Self uses nothing
 
+  // What a plain loop does for each entry, for the proofs. Unlike code, it's known to return.
+  spec plus_product(self, a: Self, b: Self) -> Self
+
   // These two are only called for integers.
   as_integer(self) -> Int uses nothing
   from_small(small: i32) -> Self uses nothing
@@ -21,6 +24,7 @@ pub Int is Entry {
   is_integer = true
   byte_count = 8
   inline fn add_product(self, a: Int, b: Int) -> Int { self +% a *% b }
+  spec fn plus_product(self, a: Int, b: Int) -> Int { self +% a *% b }
   inline fn as_integer(self) -> Int { self }
   inline fn from_small(small: i32) -> Int { small }
 }
@@ -30,6 +34,7 @@ pub F64 is Entry {
   is_integer = false
   byte_count = 8
   inline fn add_product(self, a: F64, b: F64) -> F64 { self + a * b }
+  spec fn plus_product(self, a: F64, b: F64) -> F64 { self + a * b }
   inline fn as_integer(self) -> Int { panic("a float isn't an integer") }
   inline fn from_small(_small: i32) -> F64 { panic("floats are kept whole") }
 }
@@ -38,6 +43,7 @@ pub F32 is Entry {
   is_integer = false
   byte_count = 4
   inline fn add_product(self, a: F32, b: F32) -> F32 { self + a * b }
+  spec fn plus_product(self, a: F32, b: F32) -> F32 { self + a * b }
   inline fn as_integer(self) -> Int { panic("a float isn't an integer") }
   inline fn from_small(_small: i32) -> F32 { panic("floats are kept whole") }
 }

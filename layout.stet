@@ -5,7 +5,6 @@
 // row would make that costly, so it's kept whole, outside the slices.
 part proofs/layout
 
-import parallel
 import ./bands {
   Band, Offset, Shape, Span, Table, are_shapes_for, has_row, rows_in, run_in, steps_in, widest,
 }
@@ -56,7 +55,7 @@ const entries_per_visit = 16
 
 // The arrays must have passed `csr.check`. Rows of more than `longest_sliced` entries stay
 // separate. A band ends as soon as it can once it has `band_steps` steps.
-pub fn Layout.new(
+internal fn Layout.new(
   column_count: Size,
   row_starts: [Int],
   columns: [u32],
@@ -166,7 +165,13 @@ fn pack_bands(
 
   claim never panics
 
-  parallel.map(cuts, places => pack_band(places, sliced_rows, row_starts, columns, column_count))
+  // With `parallel.map` here, an importer that relies on these claims can't prove them again.
+  var bands = List.filled(cuts.size, Band.empty())
+  bands.parallel_each((at, edit band) => {
+    band = pack_band(cuts[at], sliced_rows, row_starts, columns, column_count)
+  })
+
+  bands
 }
 
 fn pack_band(

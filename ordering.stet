@@ -18,7 +18,7 @@ data Choice { best: List<Row>, sorted: List<Row> }
 
 // Returns the candidate with the least padding, among those that move no row more than `max_move`
 // places. A window is only sorted if that saves padding.
-pub fn arrange(rows: [Row], max_move: Size) -> List<Row> {
+internal fn arrange(rows: [Row], max_move: Size) -> List<Row> {
   proved require is_within(rows, 0, 0) and rows.sum(row => row.length) <= 1 << 48
   claim is_candidate(result, rows) and is_within(result, 0, max_move)
   claim is_unbeaten(wasted(result), rows, 0, max_move)
@@ -29,7 +29,7 @@ pub fn arrange(rows: [Row], max_move: Size) -> List<Row> {
 }
 
 // The number of lanes that hold no entry, over all the steps of all the slices.
-pub fn padding(rows: [Row]) -> Int {
+internal fn padding(rows: [Row]) -> Int {
   proved require rows.sum(row => row.length) <= 1 << 48
   claim result == wasted(rows)
   claim never panics
@@ -62,7 +62,7 @@ fn slice_padding(slice: [Row]) -> Int {
 }
 
 // How far the row that moved most has gone, for rows that now stand at `start` and after.
-pub fn farthest_move(rows: [Row], start: Size) -> Size {
+internal fn farthest_move(rows: [Row], start: Size) -> Size {
   proved require start + rows.size <= 1 << 56
   claim is_within(rows, start, result)
   claim result == 0 or not is_within(rows, start, result - 1)

@@ -14,7 +14,7 @@ import ./values { Values, is_row_bound }
 
 // Returns the lowest row whose result doesn't fit. `largest_input` is the input's largest
 // magnitude.
-pub fn first_row<T: Entry>(
+internal fn first_row<T: Entry>(
   layout: Layout,
   values: Values<T>,
   input: [T],

@@ -28,7 +28,7 @@ pub inline fn prefetch_after<W>(step: [W]) { step.prefetch(lanes * steps_ahead) 
 
 // `is_small` says that the input is all small integers. This stays on the caller's core, because a
 // parallel loop may allocate.
-pub fn multiply_one<T: Entry>(
+internal fn multiply_one<T: Entry>(
   layout: Layout,
   values: Values<T>,
   input: [T],
@@ -56,7 +56,7 @@ pub fn multiply_one<T: Entry>(
   proof has_every_row(output, layout, values.given, input)
 }
 
-pub fn multiply_one_on_all_cores<T: Entry>(
+internal fn multiply_one_on_all_cores<T: Entry>(
   layout: Layout,
   values: Values<T>,
   input: [T],
@@ -80,7 +80,10 @@ pub fn multiply_one_on_all_cores<T: Entry>(
     multiply_part(layout, values, at, input, is_small, edit part)
   })
 
-  sums = parallel.map(layout.long_rows, long => long_sum(layout, values, long, input))
+  sums = parallel.filled_by(
+    layout.long_rows.size,
+    at => long_sum(layout, values, layout.long_rows[at], input),
+  )
   prove every at, long in layout.long_rows {
     identical(sums[at], row_sum(layout, values.given, input, long.row))
   }

@@ -16,7 +16,7 @@ pub data Split {
 }
 
 // Rows of more than `longest_sliced` entries are long.
-pub fn Split.new(row_starts: [Int], longest_sliced: Size) -> Split {
+internal fn Split.new(row_starts: [Int], longest_sliced: Size) -> Split {
   spec count = row_starts.size - 1
 
   proved require has_rows(row_starts)
@@ -52,7 +52,7 @@ pub fn Split.new(row_starts: [Int], longest_sliced: Size) -> Split {
 
 // A row that's more than eight times the mean could fill a slice of ordinary rows by itself. Empty
 // rows aren't counted, or a matrix that was mostly those would have nothing left to slice.
-pub fn default_longest_sliced(row_starts: [Int]) -> Size {
+internal fn default_longest_sliced(row_starts: [Int]) -> Size {
   proved require has_rows(row_starts)
   claim result == eight_means(row_starts)
   claim never panics

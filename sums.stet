@@ -16,7 +16,7 @@ pub spec fn plain_sum<T: Entry>(row: Run, count: Int, columns: [u32], given: [T]
   if count <= 0 { return 0 }
 
   so_far = plain_sum(row, count - 1, columns, given, input)
-  so_far.add_product(item_or(given, row, count - 1, 0), load_for(row, count - 1, columns, input))
+  so_far.plus_product(item_or(given, row, count - 1, 0), load_for(row, count - 1, columns, input))
 }
 
 // The true sum of an integer row, however large it is.

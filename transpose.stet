@@ -11,7 +11,7 @@ pub data Run { start: Size, size: Size }
 
 // Sets `steps[k][lane]` to item k of that lane's run, or to `filler` past the end of the run, as
 // `convert` gives it. Meanwhile it prefetches as much of `source` again, from `needed_later` on.
-pub simd fn interleave_runs<T: Plain, W: Plain>(
+internal simd fn interleave_runs<T: Plain, W: Plain>(
   source: [T],
   runs: [Run; lanes],
   filler: T,
@@ -54,7 +54,11 @@ pub simd fn interleave_runs<T: Plain, W: Plain>(
 }
 
 // Sets `steps[k][lane]` to `lists[lane][start + k]`. Lanes that have no list repeat the last one.
-pub simd fn interleave<T: Addable, width>(lists: [List<T>], start: Size, edit steps: [[T; width]]) {
+internal simd fn interleave<T: Addable, width>(
+  lists: [List<T>],
+  start: Size,
+  edit steps: [[T; width]],
+) {
   require 1 <= lists.size <= width and width % lanes == 0
   proved require 1 <= lists.size <= width
     and every list in lists { start + steps.size <= list.size }
@@ -96,7 +100,7 @@ pub simd fn interleave<T: Addable, width>(lists: [List<T>], start: Size, edit st
 }
 
 // Sets `lists[lane][start + k]` to `steps[k][lane]`, for the lanes that have a list.
-pub simd fn deinterleave<T: Addable, width>(
+internal simd fn deinterleave<T: Addable, width>(
   steps: [[T; width]],
   start: Size,
   edit lists: [List<T>],

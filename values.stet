@@ -22,7 +22,7 @@ pub data Values<T: Entry> {
 }
 
 // `given` has a value for each entry, in the caller's order.
-pub fn Values.new(layout: Layout, given: [T]) -> Values<T> {
+internal fn Values.new(layout: Layout, given: [T]) -> Values<T> {
   proved require given.size == layout.columns.size
   claim result.holds(layout) and identical(result.given, given)
   claim never panics
@@ -38,7 +38,7 @@ pub fn Values.new(layout: Layout, given: [T]) -> Values<T> {
   values
 }
 
-pub fn Values.refresh(edit self, layout: Layout, given: [T]) {
+internal fn Values.refresh(edit self, layout: Layout, given: [T]) {
   proved require given.size == layout.columns.size and @can_take(layout)
   claim @holds(layout) and identical(@given, given)
   claim never panics

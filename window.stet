@@ -15,7 +15,7 @@ pub data Route {
 // Stops end at a multiple of this, so that the transposes work on whole vectors.
 const stride = 16
 
-pub fn Route.new(
+internal fn Route.new(
   bands: [Band],
   column_count: Size,
   has_long_rows: Bool,
@@ -91,7 +91,7 @@ pub spec fn end_before(stops: [Span], at: Int) -> Int {
 pub type Window<T: Addable, width> { items: List<[T; width]>, pub readonly held: Span }
 
 // With room for twice the widest stop, a column is seldom moved.
-pub fn Window.new<T: Addable, width>(route: Route) -> Window<T, width> {
+internal fn Window.new<T: Addable, width>(route: Route) -> Window<T, width> {
   proved require leave_no_gap(route.stops, 1 << 32)
   claim result.has_room_for(route)
   claim never panics
@@ -107,7 +107,7 @@ pub fn Window.rewind<T: Addable, width>(edit self) {
   @held = Span { start: 0, end: 0 }
 }
 
-pub fn Window.move_to<T: Addable, width>(edit self, stop: Span, inputs: [List<T>]) {
+internal fn Window.move_to<T: Addable, width>(edit self, stop: Span, inputs: [List<T>]) {
   proved require @holds(inputs) and 1 <= inputs.size <= width
   proved require @held.start <= stop.start <= @held.end <= stop.end
     and stop.end - stop.start <= @room()
@@ -125,7 +125,7 @@ pub fn Window.move_to<T: Addable, width>(edit self, stop: Span, inputs: [List<T>
   @held.end = stop.end
 }
 
-pub inline fn Window.part<T: Addable, width>(self, columns: Span) -> [[T; width]] {
+internal inline fn Window.part<T: Addable, width>(self, columns: Span) -> [[T; width]] {
   proved require @held.covers(columns) and @held.end - @held.start <= @room()
   claim identical(result, @items_for(columns))
   claim never panics

@@ -1,0 +1,25 @@
+#!/bin/sh
+# A program that only calls the package mustn't have to prove the package's claims, which takes
+# minutes. It would if a `pub` function had a `proved require`, so those are all `internal`.
+set -e
+package=$(pwd)
+folder=$(mktemp -d)
+trap 'rm -rf "$folder"' EXIT
+stet new "$folder/app" tool empty
+cd "$folder/app"
+stet add "$package" local/sliced
+cat > src/main.stet <<'STET'
+import local/sliced { Matrix }
+
+fn main() {
+  var matrix = Matrix<F64>.from_csr(3, [0, 2, 3], [0, 2, 1], [4.0, 1.0, 2.0])
+  Console.print("{matrix.multiply([1.0, 10.0, 100.0])}")
+  matrix.refresh([5.0, 1.0, 3.0])
+  Console.print("{matrix.multiply_many([[1.0, 0.0, 0.0], [0.0, 1.0, 1.0]])}")
+}
+STET
+test "$(stet run)" = "[104, 20]
+[[5, 0], [1, 3]]"
+stet prove > proved.txt 2>&1
+cat proved.txt
+if grep -q '^Proved' proved.txt; then exit 1; fi

@@ -15,3 +15,4 @@
 5. No candidate within my limit has less padding than the layout that I got.
 6. After I refresh the values, I get the products of a matrix newly built from them, and the layout is as it was.
 7. A call that's refused changes nothing: neither the matrix nor my output.
+8. Whatever I pass, a call gives an answer or a failure. It never stops my program, unless memory or stack runs out.

@@ -68,13 +68,28 @@ A single product takes about as long as reading the matrix does, so the package 
 An input that's full of infinities or NaNs takes about three times as long, because a padded row that meets one is added up again.
 
 ## What's proved
-- The order chosen for the sliced rows is a candidate, has each of them once, and moves none further than `max_move`. No candidate within that limit has less padding. Setting the long rows aside, and building the slices in that order, are only tested.
-- `from_csr` refuses exactly the arrays that aren't a matrix, and `refresh` exactly the lists whose size isn't `entry_count()`.
-- A refresh leaves the layout as it was. A refused call leaves the matrix and your outputs as they were.
-- The overflow check's running sum is exact, and it knows when that fits in an Int. The quick bound, and which entries it adds up, are only tested.
-- `multiply_into` allocates nothing.
+All of this is proved for `F64`, `F32` and `Int`, for any matrix and any options, and of all four calls for products. The claims are on the calls in sliced.stet, and proved.stet restates those about products against a plain matrix that shares no code with the package.
 
-The proofs are checked for matrices of Int and F64, and cover calls that return. Many indexes are checked at run time.
+- **Integers are exact.** Each row of a product is its true sum. A call fails with `Overflow` only if some row's true sum doesn't fit in an Int, and names the lowest such row of the first such input. So you never get a wrapped number.
+- **Floats are a plain loop's,** bit for bit, with infinities and -0. Where a plain loop gives a NaN, so does the package, though the proof doesn't tell one NaN from another. So padding never changes a result.
+- **Products are in your row order.** Between them, `sliced_rows()` and `long_rows()` have each row once, and the long rows are just those over the limit.
+- **The layout is the best candidate.** `sliced_rows()` is in a candidate's order, and `farthest_move()` is its farthest move, which is at most `max_move`. `padding()` is both that order's padding and what the stored slices have, and no candidate within the limit has less.
+- **A refreshed matrix answers as a new one does** that's built from the same values, and its layout is as it was.
+- **Only bad calls are refused.** `from_csr` refuses exactly the arrays that aren't a matrix, `refresh` exactly the lists whose size isn't `entry_count()`, and a product exactly the wrong sizes and the overflows. A refused call leaves the matrix and your outputs as they were.
+- **No call can stop your program,** whatever you pass it: packing, refreshing and multiplying always end, and never panic. The compiler still keeps many run-time checks of indexes, but none of them can fail.
+
+The compiler also checks that `multiply_into` allocates nothing.
+
+### Where the proofs stop
+- They don't cover running out of memory, or out of stack in `from_csr`, whose recursion goes at most 53 calls deep.
+- They're about the source. They trust the compiler's vector code, Stet's standard library, and that a parallel loop gives a plain loop's results.
+- They say nothing of speed or of the memory that's used.
+
+A program that only calls the package has nothing to prove. If one of your own claims relies on the package's, your `stet prove` proves those again, which takes a minute or more the first time.
 
 ## What's only tested
-The products themselves, including the transposes, the bands and their shortened columns and values, and that padding never affects a result. Generated matrices are compared with a plain one: bit for bit for floats, with infinities, NaNs and -0, and against big integers for Ints. test/real-size.sh also compares products of all three kinds in the built vector code, on all cores, with and without AVX-512.
+- That a window is only sorted if that saves padding, and that a slice gets the largest blocks that it can.
+- Which position a `Malformed` names, the fields of a `WrongSize`, and the text of each failure.
+- The built code. test/real-size.sh compares products of all three kinds with a plain loop's, on all cores, with and without AVX-512.
+
+The tests also compare generated matrices with a plain one, including those that are banded, that have bands of more than 65,536 columns, or whose columns run against the order of the rows.

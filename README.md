@@ -68,7 +68,7 @@ A single product takes about as long as reading the matrix does, so the package 
 An input that's full of infinities or NaNs takes about three times as long, because a padded row that meets one is added up again.
 
 ## What's proved
-All of this is proved for `F64`, `F32` and `Int`, for any matrix and any options, and of all four calls for products. The claims are on the calls in sliced.stet, and proved.stet restates those about products against a plain matrix that shares no code with the package.
+All of this is proved for `F64`, `F32` and `Int`, with any matrix and any options, and whichever call you use for a product. The claims are on the calls in sliced.stet, and proved.stet restates those about products against a plain matrix that shares no code with the package.
 
 - **Integers are exact.** Each row of a product is its true sum. A call fails with `Overflow` only if some row's true sum doesn't fit in an Int, and names the lowest such row of the first such input. So you never get a wrapped number.
 - **Floats are a plain loop's,** bit for bit, with infinities and -0. Where a plain loop gives a NaN, so does the package, though the proof doesn't tell one NaN from another. So padding never changes a result.

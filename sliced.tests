@@ -1,4 +1,5 @@
 import sim
+import tasks
 import ./plain {
   Plain, any_backward_matrix, any_banded_matrix, any_float, any_int, any_matrix, any_wide_matrix,
   bits, exact_product,
@@ -437,5 +438,19 @@ test "products are plain where the columns run against the order of the rows" (s
     0 => expect_plain_floats(any_backward_matrix(size, any_float), x => x, x => x)
     1 => expect_plain_floats(any_backward_matrix(size, () => F32(any_float())), x => F32(x), x => x)
     else => expect_exact_integers(any_backward_matrix(size, () => 0))
+  }
+}
+
+test "inputs that are passed the wrong way round are refused without filling memory" {
+  size = 2000
+  matrix = Matrix<F64>.from_csr(size, List.filled(size + 1, 0), [], [])
+
+  // Three patterns, as a list for each column. Their products would take 32 MB.
+  inputs = List.filled(size, List.filled(3, 1.0))
+  limits = tasks.Limits { memory: 1 << 20 }
+  expect tasks.isolated(limits, () => matrix.multiply_many(inputs)) fails WrongSize {
+    argument: :input(0),
+    expected: 2000,
+    found: 3,
   }
 }

@@ -454,3 +454,43 @@ test "inputs that are passed the wrong way round are refused without filling mem
     found: 3,
   }
 }
+
+type Mistake = short_list | long_list | too_large
+type Refusable = from_csr | multiply | multiply_many | multiply_many_into
+
+// The calls that aren't here are `multiply_into`, which never allocates, and `refresh`, which would
+// need a copy of the matrix inside the limit.
+test "a refused call takes less memory than one product would" (call: Refusable, mistake: Mistake) {
+  // The one entry is in the last row.
+  row_count = 2048
+  row_starts = List.filled(row_count, 0) + [1]
+  matrix = Matrix<Int>.from_csr(1, row_starts, [0], [2])
+  wrong: List<Int> = match mistake {
+    :short_list => []
+    :long_list => [1, 1]
+    :too_large => [1 << 62]
+  }
+
+  var inputs = List.filled(1 + Sim.below(20), List.filled(1, 1))
+  inputs[Sim.below(inputs.size)] = wrong
+  is_refused = tasks.isolated(tasks.Limits { memory: 8 * row_count - 1 }, () => {
+    {
+      match call {
+        :from_csr if mistake == :too_large => _ = Matrix<Int>.from_csr(1, row_starts, [1], [2])
+        :from_csr => _ = Matrix<Int>.from_csr(1, row_starts, [0], wrong)
+        :multiply => _ = matrix.multiply(wrong)
+        :multiply_many => _ = matrix.multiply_many(inputs)
+        :multiply_many_into => {
+          var outputs = inputs.map(_ => List<Int>())
+          matrix.multiply_many_into(inputs, edit outputs)
+        }
+      }
+
+      false
+    } catch _ {
+      true
+    }
+  })
+
+  expect is_refused
+}

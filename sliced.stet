@@ -220,8 +220,10 @@ pub fn Matrix.multiply_many(self, inputs: [List<T>]) -> List<List<T>> fails Wron
   claim never panics
   claim terminates
 
+  // The check comes first, since wrong inputs may call for more outputs than memory can hold.
+  are_small = @check_products(inputs, List.filled(inputs.size, @row_count()))
   var outputs = parallel.filled_by(inputs.size, _ => List<T>.filled(@row_count(), 0))
-  @multiply_many_into(inputs, edit outputs)
+  batches.multiply_many(@layout, @values, inputs, are_small, edit outputs)
   outputs
 }
 
@@ -238,16 +240,16 @@ pub fn Matrix.multiply_many_into(self, inputs: [List<T>], edit outputs: [List<T>
   claim terminates
 
   check_size(:outputs, inputs.size, outputs.size)
-  are_small = @check_products(inputs, outputs)
+  are_small = @check_products(inputs, outputs.map(output => output.size))
   batches.multiply_many(@layout, @values, inputs, are_small, edit outputs)
 }
 
 // Returns whether the inputs are all small integers. Only integers have to be read to be checked,
 // so only they are worth sharing among the cores.
-fn Matrix.check_products(self, inputs: [List<T>], outputs: [List<T>]) -> Bool
+fn Matrix.check_products(self, inputs: [List<T>], output_sizes: [Size]) -> Bool
     fails WrongSize | Overflow {
-  proved require inputs.size == outputs.size
-  claim succeeds == (every at, input in inputs { @can_multiply(input, outputs[at].size) })
+  proved require inputs.size == output_sizes.size
+  claim succeeds == (every at, input in inputs { @can_multiply(input, output_sizes[at]) })
   claim if fails Overflow { input: named, row } { @is_first_to_overflow(named, row, inputs) }
   claim if succeeds and result {
     every input in inputs { is_all_small(input) }
@@ -257,7 +259,7 @@ fn Matrix.check_products(self, inputs: [List<T>], outputs: [List<T>]) -> Bool
 
   if not T.is_integer {
     for at, input in inputs {
-      _ = @check_product(at, input, outputs[at].size, largest_magnitude)
+      _ = @check_product(at, input, output_sizes[at], largest_magnitude)
     }
 
     return false
@@ -266,7 +268,7 @@ fn Matrix.check_products(self, inputs: [List<T>], outputs: [List<T>]) -> Bool
   parallel
     .filled_by(
       inputs.size,
-      at => @check_product(at, inputs[at], outputs[at].size, largest_magnitude),
+      at => @check_product(at, inputs[at], output_sizes[at], largest_magnitude),
     )
     .all(is_small => is_small)
 }

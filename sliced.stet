@@ -78,6 +78,7 @@ pub fn Matrix.from_csr(
 
   claim succeeds
     == (csr.is_well_formed(column_count, row_starts, columns) and values.size == columns.size)
+  claim if fails WrongSize(wrong) { wrong.is_about(:values, columns.size, values.size) }
   claim if succeeds { result.farthest_move() <= options.max_move }
   claim if succeeds {
     has_each_row_once(result.sliced_rows() + result.long_rows(), row_count)
@@ -136,6 +137,7 @@ inline fn Matrix.pack(
 // Replaces every value, and keeps the layout. `values` is in the order that `from_csr` was given.
 pub fn Matrix.refresh(edit self, values: [T]) fails WrongSize {
   claim succeeds == (values.size == (old self).entry_count())
+  claim if fails WrongSize(wrong) { wrong.is_about(:values, @entry_count(), values.size) }
   claim if succeeds { identical(@values.given, values) }
   claim identical(@layout, old @layout)
   claim if fails { identical(self, old self) }
@@ -185,7 +187,7 @@ pub fn Matrix.long_rows(self) -> List<Size> {
 pub fn Matrix.multiply(self, input: [T]) -> List<T> fails WrongSize | Overflow {
   claim succeeds == @can_multiply(input, @row_count())
   claim if fails Overflow { input: named, row } { named == 0 and @overflows_first_at(row, input) }
-  claim if fails WrongSize { .. } { not @has_sizes(input, @row_count()) }
+  claim if fails WrongSize(wrong) { @is_wrong_size(wrong, 0, input, @row_count()) }
   claim if succeeds { @is_product(input, result) }
   claim never panics
   claim terminates
@@ -201,7 +203,7 @@ pub fn Matrix.multiply(self, input: [T]) -> List<T> fails WrongSize | Overflow {
 pub fn Matrix.multiply_into(self, input: [T], edit output: [T]) fails WrongSize | Overflow {
   claim succeeds == @can_multiply(input, output.size)
   claim if fails Overflow { input: named, row } { named == 0 and @overflows_first_at(row, input) }
-  claim if fails WrongSize { .. } { not @has_sizes(input, output.size) }
+  claim if fails WrongSize(wrong) { @is_wrong_size(wrong, 0, input, output.size) }
   claim if succeeds { @is_product(input, output) }
   claim if fails { identical(output, old output) }
   claim never panics
@@ -216,6 +218,10 @@ pub fn Matrix.multiply_into(self, input: [T], edit output: [T]) fails WrongSize 
 pub fn Matrix.multiply_many(self, inputs: [List<T>]) -> List<List<T>> fails WrongSize | Overflow {
   claim succeeds == (every input in inputs { @can_multiply(input, @row_count()) })
   claim if fails Overflow { input: named, row } { @is_first_to_overflow(named, row, inputs) }
+  claim if fails WrongSize(wrong) {
+    any at, input in inputs { @is_wrong_size(wrong, at, input, @row_count()) }
+  }
+
   claim if succeeds { @are_products(inputs, result) }
   claim never panics
   claim terminates
@@ -234,6 +240,14 @@ pub fn Matrix.multiply_many_into(self, inputs: [List<T>], edit outputs: [List<T>
     == (inputs.size == outputs.size
       and every at, input in inputs { @can_multiply(input, (old outputs)[at].size) })
   claim if fails Overflow { input: named, row } { @is_first_to_overflow(named, row, inputs) }
+  claim if fails WrongSize(wrong) {
+    if inputs.size != outputs.size {
+      wrong.is_about(:outputs, inputs.size, outputs.size)
+    } else {
+      any at, input in inputs { @is_wrong_size(wrong, at, input, outputs[at].size) }
+    }
+  }
+
   claim if succeeds { @are_products(inputs, outputs) }
   claim if fails { identical(outputs, old outputs) }
   claim never panics
@@ -251,6 +265,10 @@ fn Matrix.check_products(self, inputs: [List<T>], output_sizes: [Size]) -> Bool
   proved require inputs.size == output_sizes.size
   claim succeeds == (every at, input in inputs { @can_multiply(input, output_sizes[at]) })
   claim if fails Overflow { input: named, row } { @is_first_to_overflow(named, row, inputs) }
+  claim if fails WrongSize(wrong) {
+    any at, input in inputs { @is_wrong_size(wrong, at, input, output_sizes[at]) }
+  }
+
   claim if succeeds and result {
     every input in inputs { is_all_small(input) }
   }
@@ -283,7 +301,7 @@ fn Matrix.check_product(
 ) -> Bool fails WrongSize | Overflow {
   claim succeeds == @can_multiply(input, output_size)
   claim if fails Overflow { input: named, row } { named == at and @overflows_first_at(row, input) }
-  claim if fails WrongSize { .. } { not @has_sizes(input, output_size) }
+  claim if fails WrongSize(wrong) { @is_wrong_size(wrong, at, input, output_size) }
   claim if succeeds and result { is_all_small(input) }
   claim never panics
 
@@ -327,6 +345,23 @@ pub spec fn Matrix.row_fits(self, input: [T], row: Int) -> Bool {
 
 pub spec fn Matrix.has_sizes(self, input: [T], output_size: Int) -> Bool {
   input.size == @layout.column_count and output_size == @layout.row_starts.size - 1
+}
+
+// It names this list, and gives these two sizes, which differ.
+pub spec fn WrongSize.is_about(self, argument: Argument, expected: Int, found: Int) -> Bool {
+  @argument == argument and @expected == expected and @found == found and found != expected
+}
+
+// `wrong` is true of the input or the output at this position.
+pub spec fn Matrix.is_wrong_size(
+  self,
+  wrong: WrongSize,
+  at: Size,
+  input: [T],
+  output_size: Int,
+) -> Bool {
+  wrong.is_about(:input(at), @layout.column_count, input.size)
+    or wrong.is_about(:output(at), @layout.row_starts.size - 1, output_size)
 }
 
 // The sizes are right, and the true sum of each integer row fits in an Int.

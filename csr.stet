@@ -21,6 +21,7 @@ Malformed is Shown {
 pub fn check(column_count: Int, row_starts: [Int], columns: [u32]) fails Malformed {
   claim succeeds == is_well_formed(column_count, row_starts, columns)
   claim if succeeds { has_rows(row_starts) }
+  claim if fails Malformed(fault) { fault.is_true_of(column_count, row_starts, columns) }
   claim never panics
 
   if column_count < 0 or column_count > max_columns { fail :bad_column_count(column_count) }
@@ -42,6 +43,30 @@ pub spec fn is_well_formed(column_count: Int, row_starts: [Int], columns: [u32])
     and row_starts[row_starts.size - 1] == columns.size
     and (every at in 1..row_starts.size { row_starts[at - 1] <= row_starts[at] <= columns.size })
     and (every column in columns { column < column_count })
+}
+
+// What it names is wrong, and nothing before that in the same list is.
+pub spec fn Malformed.is_true_of(
+  self,
+  column_count: Int,
+  row_starts: [Int],
+  columns: [u32],
+) -> Bool {
+  match self {
+    :bad_column_count(count) => count == column_count and not 0 <= count <= 1 << 32
+    :bad_row_start(at) => at < max(row_starts.size, 1)
+      and not is_good_start(row_starts, at, columns.size)
+      and every earlier in 0..at { is_good_start(row_starts, earlier, columns.size) }
+    :bad_column(at) => at < columns.size
+      and columns[at] >= column_count
+      and every earlier in 0..at { columns[earlier] < column_count }
+  }
+}
+
+spec fn is_good_start(row_starts: [Int], at: Int, entry_count: Int) -> Bool {
+  start = row_starts.get(at) else return false
+  (if at == 0 { start == 0 } else { row_starts[at - 1] <= start <= entry_count })
+    and (at < row_starts.size - 1 or start == entry_count)
 }
 
 // What the rest of the package needs of `row_starts`. No list has more than 2^48 items.

@@ -78,6 +78,7 @@ pub fn Matrix.from_csr(
 
   claim succeeds
     == (csr.is_well_formed(column_count, row_starts, columns) and values.size == columns.size)
+  claim if fails Malformed(fault) { fault.is_true_of(column_count, row_starts, columns) }
   claim if fails WrongSize(wrong) { wrong.is_about(:values, columns.size, values.size) }
   claim if succeeds { result.farthest_move() <= options.max_move }
   claim if succeeds {

@@ -38,6 +38,18 @@ test "the order is an allowed candidate, and no other has less padding" (seed: u
   expect model_padding(lengths, chosen) == allowed.map(order => model_padding(lengths, order)).min()
 }
 
+test "no window is sorted if its halves can do as well by themselves" (seed: u8) {
+  spread = sim.one_of([2, 3, 5])
+  lengths = List.filled_by(seed % 81, _ => Sim.below(spread))
+  max_move = Sim.below(lengths.size + 1)
+  allowed = candidates(lengths, 0, 128).filter(order => model_move(order) <= max_move)
+
+  // The model lists a sorted window before any candidate that keeps its halves apart.
+  least = allowed.map(order => model_padding(lengths, order)).min()
+  expect order_for(lengths, max_move)
+    == allowed.last_where(order => model_padding(lengths, order) == least)
+}
+
 test "a move of exactly the limit is allowed" {
   // Sorting takes the row at place 8 to place 1.
   lengths = [5, 1, 1, 1, 1, 1, 1, 1, 5]

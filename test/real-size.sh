@@ -11,4 +11,6 @@ for flag in "" --no-avx512; do
   stet build bench/study.stet $flag -o "$folder/study"
   "$folder/study" 10007 435
   "$folder/study" 100003 19
+  stet build bench/shapes.stet $flag -o "$folder/shapes"
+  "$folder/shapes" 100
 done

@@ -2,6 +2,7 @@
 
 ## Open questions about the spec
 - **May `multiply_into` give up "allocates nothing", to use all cores?** It's taken not to, since the README promises that and a caller's own `claim never allocates` can rest on it. Stet counts any parallel loop as allocating. So `multiply` uses all cores, and is about three times as fast on a large matrix. To change that, drop the claim and have `multiply_into` make the same two calls as `multiply`.
+- **Do calls with only a few load patterns matter?** They're taken not to, since the spec speaks of thousands. `multiply_many` takes a whole batch's time on one core, so with two inputs it's about five times as slow as calling `multiply` twice on four cores. It could take a few inputs one at a time, but where to switch depends on the machine.
 - **What is the "reordering limit"?** It's taken to be a distance: no row may end up more than `max_move` places from where it began. Long rows are set aside first, so they don't count as places.
 - **What are the "candidates"?** A candidate cuts the rows into windows, and sorts each window longest row first. A window has 8, 16, 32, … rows and starts at a multiple of its size. One of 8 rows is a single slice, so it is left unsorted. Each part of the matrix can have its own size of window. So "least padding" is among these, and not among all permutations.
 - **How long is "very long"?** By default, more than 8 times the mean length of the rows that have entries. The caller can give another length.

@@ -29,7 +29,7 @@ demo/main.stet is a longer example. Build it with `stet build demo/main.stet -o 
 |-|-|
 | `Matrix.from_csr(…)` | Packs compressed sparse rows: row r has the entries in `row_starts[r]..row_starts[r + 1]`. A row's columns may be unsorted or repeated. There can be up to 2^32 columns. |
 | `multiply(input)`, `multiply_into(input, edit output)` | One product. The first uses all cores. The second allocates nothing, which keeps it to one core, so on a large matrix it takes about three times as long. |
-| `multiply_many(inputs)`, `multiply_many_into(inputs, edit outputs)` | Many products, 8 at a time (16 for F32) and on all cores. Use these when you can. |
+| `multiply_many(inputs)`, `multiply_many_into(inputs, edit outputs)` | Many products, in batches of 8 (16 for F32), which the cores share. Use these when you have more inputs than one batch. A batch stays on one core, and takes as long when it's partly empty, so for just a few, calling `multiply` for each is faster. |
 | `refresh(values)` | Replaces the values, in the order that `from_csr` took them, and keeps the layout. It uses all cores. |
 | `row_count()`, `column_count()`, `entry_count()` | The matrix's sizes. |
 | `padding()`, `farthest_move()`, `sliced_rows()`, `long_rows()` | The layout that was chosen. |
@@ -62,13 +62,13 @@ A single product takes about as long as reading the matrix does, so the package 
 - **Columns near the diagonal.** Neighboring slices form *bands*, and a band that spans at most 65,536 columns stores each in 16 bits.
 - **Columns in blocks.** If a slice's rows have their columns in runs of 2, 3, 4 or 6 neighbors, only the first of each run is stored.
 - **Integers below 2^31 in magnitude.** Such values take half the room, and such inputs multiply faster.
-- **Long rows whose columns are in order.** For many products, each busy core then needs scratch space only for the columns near its band, which is under 1 MB in the study. At worst it needs the size of a batch of inputs and outputs.
+- **Columns that advance with the rows, and a few long rows whose columns are in order.** For many products, each busy core then needs scratch space only for the columns near its band, which is under 1 MB in the study. It needs more for a late row that reads an early column, as in a ring, or for a wide stretch of columns that no slice reads. At worst that's about the size of a full batch of inputs and outputs, even if you pass only two.
 - **A moderate `max_move`.** No row moves between bands, and bands are what the cores share in a single product or a refresh. A limit that lets the whole matrix be sorted leaves those to one core.
 
 An input that's full of infinities or NaNs takes about three times as long, because a padded row that meets one is added up again.
 
 ## What's proved
-All of this is proved for `F64`, `F32` and `Int`, with any matrix and any options, and whichever call you use for a product. The claims are on the calls in sliced.stet, and proved.stet restates those about products against a plain matrix that shares no code with the package.
+All of this is proved for `F64`, `F32` and `Int`, with any matrix and any options, and whichever call you use for a product. The claims are on the calls in sliced.stet, and proved.stet restates those about products against a plain matrix whose sums share no code with the package.
 
 - **Integers are exact.** Each row of a product is its true sum. A call fails with `Overflow` only if some row's true sum doesn't fit in an Int, and names the lowest such row of the first such input. So you never get a wrapped number.
 - **Floats are a plain loop's,** bit for bit, with infinities and -0. Where a plain loop gives a NaN, so does the package, though the proof doesn't tell one NaN from another. So padding never changes a result.
@@ -76,6 +76,7 @@ All of this is proved for `F64`, `F32` and `Int`, with any matrix and any option
 - **The layout is the best candidate.** `sliced_rows()` is in a candidate's order, and `farthest_move()` is its farthest move, which is at most `max_move`. `padding()` is both that order's padding and what the stored slices have, and no candidate within the limit has less.
 - **A refreshed matrix answers as a new one does** that's built from the same values, and its layout is as it was.
 - **Only bad calls are refused.** `from_csr` refuses exactly the arrays that aren't a matrix, `refresh` exactly the lists whose size isn't `entry_count()`, and a product exactly the wrong sizes and the overflows. A refused call leaves the matrix and your outputs as they were.
+- **A failure tells the truth.** A `WrongSize` names a list whose size is wrong, and gives the size that it has and the one that it should have. A `Malformed` names a wrong column count, or the first wrong item in `row_starts` or in `columns`.
 - **No call can stop your program,** whatever you pass it: packing, refreshing and multiplying always end, and never panic. The compiler still keeps many run-time checks of indexes, but none of them can fail.
 
 The compiler also checks that `multiply_into` allocates nothing.
@@ -89,7 +90,8 @@ A program that only calls the package has nothing to prove. If one of your own c
 
 ## What's only tested
 - That a window is only sorted if that saves padding, and that a slice gets the largest blocks that it can.
-- Which position a `Malformed` names, the fields of a `WrongSize`, and the text of each failure.
-- The built code. test/real-size.sh compares products of all three kinds with a plain loop's, on all cores, with and without AVX-512.
+- Which mistake is named if a call has several, and the text of each failure.
+- That a call is refused before it takes memory for its answer.
+- The built code. test/real-size.sh compares products of all three kinds with a plain loop's, on all cores, with and without AVX-512. It uses the benchmarks' meshes, and generated matrices of many shapes.
 
 The tests also compare generated matrices with a plain one, including those that are banded, that have bands of more than 65,536 columns, or whose columns run against the order of the rows.

@@ -15,6 +15,11 @@ pub trait Entry: Addable {
   // What a plain loop does for each entry, for the proofs. Unlike code, it's known to return.
   spec plus_product(self, a: Self, b: Self) -> Self
 
+  // Returns `self + value`, and the same for the proofs. An integer wraps, so totals.stet has to
+  // check the sum first.
+  add_value(self, value: Self) -> Self uses nothing
+  spec plus_value(self, value: Self) -> Self
+
   // These two are only called for integers.
   as_integer(self) -> Int uses nothing
   from_small(small: i32) -> Self uses nothing
@@ -25,6 +30,8 @@ pub Int is Entry {
   byte_count = 8
   inline fn add_product(self, a: Int, b: Int) -> Int { self +% a *% b }
   spec fn plus_product(self, a: Int, b: Int) -> Int { self +% a *% b }
+  inline fn add_value(self, value: Int) -> Int { self +% value }
+  spec fn plus_value(self, value: Int) -> Int { self +% value }
   inline fn as_integer(self) -> Int { self }
   inline fn from_small(small: i32) -> Int { small }
 }
@@ -35,6 +42,8 @@ pub F64 is Entry {
   byte_count = 8
   inline fn add_product(self, a: F64, b: F64) -> F64 { self + a * b }
   spec fn plus_product(self, a: F64, b: F64) -> F64 { self + a * b }
+  inline fn add_value(self, value: F64) -> F64 { self + value }
+  spec fn plus_value(self, value: F64) -> F64 { self + value }
   inline fn as_integer(self) -> Int { panic("a float isn't an integer") }
   inline fn from_small(_small: i32) -> F64 { panic("floats are kept whole") }
 }
@@ -44,6 +53,8 @@ pub F32 is Entry {
   byte_count = 4
   inline fn add_product(self, a: F32, b: F32) -> F32 { self + a * b }
   spec fn plus_product(self, a: F32, b: F32) -> F32 { self + a * b }
+  inline fn add_value(self, value: F32) -> F32 { self + value }
+  spec fn plus_value(self, value: F32) -> F32 { self + value }
   inline fn as_integer(self) -> Int { panic("a float isn't an integer") }
   inline fn from_small(_small: i32) -> F32 { panic("floats are kept whole") }
 }

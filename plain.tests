@@ -161,3 +161,76 @@ pub fn Plain.any_input<T: Owned + Copy>(self, unused: T, load: fn() -> T) -> Lis
   for column in @columns { input[column] = load() }
   input
 }
+
+// Contribution n is `values[n]`, at `rows[n]` and `columns[n]`.
+pub data Contributions<T> {
+  row_count: Int,
+  column_count: Int,
+  rows: List<u32>,
+  columns: List<u32>,
+  values: List<T>,
+}
+
+// Each position that has contributions, by row and then by column, with their values in order.
+pub fn Contributions.by_position<T: Owned + Copy>(self) -> List<((Int, Int), List<T>)> {
+  var found = Map<(Int, Int), List<T>>()
+  for number, value in @values {
+    (row, column) = (Int(@rows[number]), Int(@columns[number]))
+    found.get_or_insert((row, column), []).push(value)
+  }
+
+  found.map((position, values) => (position, copy values)).sorted_by(each => each.0)
+}
+
+// The matrix that has the `sum` of the values at each position.
+pub fn Contributions.summed<T: Owned + Copy>(self, sum: fn([T]) -> T) -> Plain<T> {
+  entries = @by_position()
+  Plain {
+    column_count: @column_count,
+    row_starts: List.filled_by(
+      @row_count + 1,
+      row => entries.partition_point(entry => entry.0.0 < row),
+    ),
+    columns: entries.map(entry => u32(entry.0.1)),
+    values: entries.map(entry => sum(entry.1)),
+  }
+}
+
+pub fn float_sum<T: Float>(values: [T]) -> T {
+  var sum = values[0]
+  for value in values[1..] { sum += value }
+  sum
+}
+
+// The true sum, or none if that isn't an Int.
+pub fn true_sum(values: [Int]) -> Int? {
+  var sum = Integer.from_int(0)
+  for value in values { sum = sum.add(Integer.from_int(value)) }
+  sum.to_int()
+}
+
+// The lowest row and column whose true sum isn't an Int.
+pub fn first_misfit(given: Contributions<Int>) -> (Int, Int)? {
+  given.by_position().first_where(entry => true_sum(entry.1) is none).map(entry => entry.0)
+}
+
+// The positions of any matrix, some of them several times, and in no order.
+pub fn any_contributions<T: Owned>(seed: u8, value: fn() -> T) -> Contributions<T> {
+  pattern = any_matrix(seed, () => 0)
+  var positions = List<(u32, u32)>()
+  for row in 0..pattern.row_count() {
+    for column in pattern.columns[pattern.row_starts[row]..pattern.row_starts[row + 1]] {
+      for _ in 0..sim.one_of([1, 1, 1, 2, 4]) {
+        positions.insert(Sim.below(positions.size + 1), (u32(row), column))
+      }
+    }
+  }
+
+  Contributions {
+    row_count: pattern.row_count(),
+    column_count: pattern.column_count,
+    rows: positions.map(position => position.0),
+    columns: positions.map(position => position.1),
+    values: positions.map(_ => value()),
+  }
+}

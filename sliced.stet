@@ -2,11 +2,16 @@
 //
 //     matrix = Matrix<F64>.from_csr(3, [0, 2, 3], [0, 2, 1], [4.0, 1.0, 2.0])
 //     product = matrix.multiply([1.0, 10.0, 100.0])  // [104.0, 20.0]
+//
+// assembled.stet has the matrix that's made from contributions.
 
 pub module
 
+part assembled
+
 import parallel
 import ./batches
+import ./contributions { Groups, Positions }
 import ./csr
 import ./entry { Entry, is_all_small, largest_magnitude, largest_on_all_cores, largest_small }
 import ./layout { Layout, has_each_row_once, is_best, usual_band_steps }
@@ -14,6 +19,7 @@ import ./overflow
 import ./padding
 import ./products
 import ./split { default_longest_sliced, eight_means, lists_long_rows }
+import ./totals { Totals }
 import ./values { Values }
 
 pub type Malformed = csr.Malformed

@@ -1,0 +1,80 @@
+// A matrix that's assembled from (row, column, value) contributions. It's a packed matrix of their
+// sums, together with what it takes to add those up again.
+part of sliced
+
+pub type BadContributions = contributions.BadContributions
+pub type EntryOverflow = totals.EntryOverflow
+
+// T is F64, F32 or Int.
+pub type AssembledMatrix<T: Entry> { groups: Groups, totals: Totals<T>, packed: Matrix<T> }
+
+// Contribution n adds `values[n]` at row `rows[n]` and column `columns[n]`. They may come in any
+// order. Those at one position make one entry, and are added in order of number.
+pub fn AssembledMatrix.from_contributions(
+  row_count: Int,
+  column_count: Int,
+  rows: [u32],
+  columns: [u32],
+  values: [T],
+  options: Options = Options {},
+) -> AssembledMatrix<T> fails BadContributions | WrongSize | EntryOverflow {
+  contributions.check_shape(row_count, column_count, rows, columns)
+  check_size(:values, rows.size, values.size)
+  contributions.check_inside(row_count, column_count, rows, columns)
+
+  groups = Groups.new(row_count, Positions { rows, columns })
+  AssembledMatrix.pack(column_count, groups, values, options, usual_band_steps)
+}
+
+// Tests pass a small `band_steps`, as they do for a Matrix.
+inline fn AssembledMatrix.pack(
+  column_count: Size,
+  take groups: Groups,
+  values: [T],
+  options: Options,
+  band_steps: Size,
+) -> AssembledMatrix<T> fails EntryOverflow {
+  summed = Totals.new(groups, values)
+  packed =
+    Matrix.pack(column_count, groups.row_starts, groups.columns, summed.sums, options, band_steps)
+  AssembledMatrix { groups, totals: summed, packed }
+}
+
+pub fn AssembledMatrix.contribution_count(self) -> Size { @totals.values.size }
+
+// The rest of the calls are those of a Matrix.
+
+pub fn AssembledMatrix.row_count(self) -> Size { @packed.row_count() }
+
+pub fn AssembledMatrix.column_count(self) -> Size { @packed.column_count() }
+
+pub fn AssembledMatrix.entry_count(self) -> Size { @packed.entry_count() }
+
+pub fn AssembledMatrix.padding(self) -> Size { @packed.padding() }
+
+pub fn AssembledMatrix.farthest_move(self) -> Size { @packed.farthest_move() }
+
+pub fn AssembledMatrix.sliced_rows(self) -> [Size] { @packed.sliced_rows() }
+
+pub fn AssembledMatrix.long_rows(self) -> List<Size> { @packed.long_rows() }
+
+pub fn AssembledMatrix.multiply(self, input: [T]) -> List<T> fails WrongSize | Overflow {
+  @packed.multiply(input)
+}
+
+pub fn AssembledMatrix.multiply_into(self, input: [T], edit output: [T])
+    fails WrongSize | Overflow {
+  claim never allocates
+
+  @packed.multiply_into(input, edit output)
+}
+
+pub fn AssembledMatrix.multiply_many(self, inputs: [List<T>]) -> List<List<T>>
+    fails WrongSize | Overflow {
+  @packed.multiply_many(inputs)
+}
+
+pub fn AssembledMatrix.multiply_many_into(self, inputs: [List<T>], edit outputs: [List<T>])
+    fails WrongSize | Overflow {
+  @packed.multiply_many_into(inputs, edit outputs)
+}

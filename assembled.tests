@@ -1,0 +1,184 @@
+import sim
+import ./plain {
+  Contributions, Plain, any_contributions, any_float, any_int, first_misfit, float_sum, true_sum,
+}
+
+fn listed<T: Entry>(row_count: Int, column_count: Int, each: [(u32, u32, T)]) -> Contributions<T> {
+  Contributions {
+    row_count,
+    column_count,
+    rows: each.map(one => one.0),
+    columns: each.map(one => one.1),
+    values: each.map(one => one.2),
+  }
+}
+
+fn assembled<T: Entry>(
+  given: Contributions<T>,
+  options: Options = Options {},
+) -> AssembledMatrix<T> {
+  Contributions { row_count, column_count, rows, columns, values } = given
+  AssembledMatrix.from_contributions(row_count, column_count, rows, columns, values, options)
+}
+
+fn two_springs<T: Entry>(number: fn(Int) -> T) -> Contributions<T> {
+  Contributions {
+    row_count: 3,
+    column_count: 3,
+    rows: [1, 1, 2, 2, 0, 0, 1, 1],
+    columns: [1, 2, 1, 2, 0, 1, 0, 1],
+    values: [3, -3, -3, 3, 2, -2, -2, 2].map(number),
+  }
+}
+
+fn expect_two_springs<T: Entry>(number: fn(Int) -> T) {
+  matrix = assembled(two_springs(number))
+  expect (matrix.contribution_count(), matrix.entry_count(), matrix.padding()) == (8, 7, 17)
+  expect matrix.multiply([1, 10, 100].map(number)) == [-18, -252, 270].map(number)
+}
+
+test "two springs, in each kind of entry" {
+  expect_two_springs(n => n)
+  expect_two_springs(n => F64(n))
+  expect_two_springs(n => F32(n))
+}
+
+test "a row's length counts entries, and not contributions" {
+  expect assembled(two_springs(n => n), Options { longest_sliced: 3 }).long_rows().is_empty()
+  matrix = assembled(two_springs(n => n), Options { longest_sliced: 2 })
+  expect matrix.long_rows() == [1] and matrix.padding() == 12
+}
+
+test "contributions are added in order of number, and entries in order of column" {
+  matrix = assembled(listed<F64>(2, 3, [
+    (0, 2, 1.0),
+    (0, 0, 1e16),
+    (0, 1, -1e16),
+    (1, 0, 1.0),
+    (1, 0, 1e16),
+    (1, 0, -1e16),
+  ]))
+  expect matrix.entry_count() == 4 and matrix.multiply([1.0; 3]) == [1.0, 0.0]
+}
+
+test "contributions that cancel still make an entry" {
+  matrix = assembled(listed<F64>(2, 2, [(0, 1, 5.0), (0, 1, -5.0), (1, 0, 2.0)]))
+  product = matrix.multiply([1.0, F64.infinity()])
+  expect matrix.entry_count() == 2 and product[0].is_nan() and product[1] == 2.0
+}
+
+test "only an integer entry's final sum has to fit" {
+  high = Int.max_value()
+  each: List<(u32, u32, Int)> = [(0, 0, 1), (1, 1, high), (1, 1, 1), (1, 1, -1)]
+  expect assembled(listed(2, 2, each)).multiply([1, 1]) == [1, high]
+  expect assembled(listed(2, 2, each[..3])) fails EntryOverflow { row: 1, column: 1 }
+}
+
+test "an integer entry may be the lowest Int, but can't wrap round to fit" {
+  low = Int.min_value()
+  expect assembled(listed<Int>(1, 1, [(0, 0, low + 1), (0, 0, -1)])).multiply([1]) == [low]
+  expect assembled(listed<Int>(1, 1, [(0, 0, low), (0, 0, each(-1, low))])) fails EntryOverflow {
+    row: 0,
+    column: 0,
+  }
+}
+
+test "contributions that aren't a matrix are refused" {
+  expect assembled(listed<Int>(2, 2, [(0, 0, 1), (0, 2, 1), (2, 0, 1)])) fails :outside(1)
+  expect assembled(listed<Int>(-1, 2, [])) fails :bad_row_count(-1)
+  expect assembled(listed<Int>(2, -1, [])) fails :bad_column_count(-1)
+  given = two_springs(n => n)
+  expect assembled(Contributions { ..given, columns: [0] }) fails :uneven_lists(8, 1)
+  expect assembled(Contributions { ..given, values: [0] }) fails WrongSize {
+    argument: :values,
+    expected: 8,
+    found: 1,
+  }
+
+  // It's refused before any room is made for these rows.
+  expect assembled(listed<Int>(1 << 32, 1, [(0, 1, 1)])) fails :outside(0)
+}
+
+test "a matrix may have no contributions, no rows, or 2^32 columns" {
+  expect assembled(listed<Int>(3, 2, [])).multiply([1, 1]) == [0, 0, 0]
+  expect assembled(listed<Int>(0, 0, [])).multiply([]).is_empty()
+  expect assembled(listed<Int>(1, 1 << 32, [(0, 0xffff_ffff, 1), (0, 0, 1)])).entry_count() == 2
+}
+
+expect "{EntryOverflow { row: 2, column: 7 }}"
+  == "the entry at row 2, column 7 doesn't fit in 64 bits"
+
+// The options, and the size of a band.
+data Packing { options: Options, band_steps: Size }
+
+fn any_packing() -> Packing {
+  Packing { options: any_options(), band_steps: sim.one_of([0, 10, 40, usual_band_steps]) }
+}
+
+fn Packing.assemble<T: Entry>(self, given: Contributions<T>) -> AssembledMatrix<T> {
+  if @band_steps == usual_band_steps { return assembled(given, @options) }
+
+  groups = Groups.new(given.row_count, Positions { rows: given.rows, columns: given.columns })
+  AssembledMatrix.pack(given.column_count, groups, given.values, @options, @band_steps)
+}
+
+// Compares all that's stored, so the two also take the same paths through a product.
+fn expect_as_packed<T: Entry + Shown>(
+  matrix: AssembledMatrix<T>,
+  summed: Plain<T>,
+  packing: Packing,
+  load: fn() -> T,
+) {
+  Plain { column_count, row_starts, columns, values } = summed
+  new = Matrix.pack(column_count, row_starts, columns, values, packing.options, packing.band_steps)
+  expect are_the_same(matrix.packed.layout, new.layout)
+  expect (matrix.row_count(), matrix.column_count(), matrix.entry_count())
+    == (summed.row_count(), column_count, values.size)
+  expect (matrix.padding(), matrix.farthest_move()) == (new.padding(), new.farthest_move())
+  expect matrix.sliced_rows() == new.sliced_rows() and matrix.long_rows() == new.long_rows()
+
+  // A product's text tells 0 from -0, and is the same for any NaN.
+  inputs = List.filled_by(2, _ => List.filled_by(column_count, _ => load()))
+  expected = "{new.multiply_many(inputs)}" catch e { "{e}" }
+  expect ("{matrix.multiply_many(inputs)}" catch e { "{e}" }) == expected
+}
+
+fn int_sum(values: [Int]) -> Int { true_sum(values) else panic("the entry doesn't fit") }
+
+test "an assembled matrix of floats is the one that's packed from its sums" (seed: u8) {
+  packing = any_packing()
+  if Sim.below(2) == 0 {
+    given = any_contributions(seed, any_float)
+    expect_as_packed(packing.assemble(given), given.summed(float_sum), packing, any_float)
+  } else {
+    given = any_contributions(seed, any_f32)
+    expect_as_packed(packing.assemble(given), given.summed(float_sum), packing, any_f32)
+  }
+}
+
+fn any_f32() -> F32 { F32(any_float()) }
+
+test "integer entries are true sums, or the first that doesn't fit is named" (seed: u8) {
+  (packing, rarity) = (any_packing(), sim.one_of([3, 30, 300]))
+  given = any_contributions(seed, () => any_int(rarity))
+  if first_misfit(given) is some(first) {
+    expect misfit_in(() => { _ = packing.assemble(given) }) == first
+  } else {
+    expect_as_packed(packing.assemble(given), given.summed(int_sum), packing, () => Sim.below(2))
+  }
+}
+
+fn misfit_in<E>(call: fn() fails E | EntryOverflow) -> (Int, Int)? {
+  call() catch EntryOverflow(e) { return (e.row, e.column) }
+  none
+}
+
+test "an assembled matrix offers every product" {
+  matrix = assembled(two_springs(n => n))
+  inputs: List<List<Int>> = [[1, 10, 100], [1, 0, 0]]
+  var outputs = List.filled(2, List.filled(3, 99))
+  matrix.multiply_many_into(inputs, edit outputs)
+  expect outputs == [[-18, -252, 270], [2, -2, 0]] and matrix.multiply_many(inputs) == outputs
+  matrix.multiply_into(inputs[0], edit outputs[1])
+  expect outputs[1] == outputs[0]
+}

@@ -1,0 +1,62 @@
+// Keeps the contributions' values, and each entry's sum of them.
+//
+// The sums wrap, which gives the true sum of an integer entry whenever that fits. So an entry is
+// checked before it's added up.
+import parallel
+import ./contributions { Groups }
+import ./entry { Entry }
+
+// The sum of an integer entry's contributions doesn't fit in an Int. This is the lowest row that
+// has such an entry, and the lowest such column in it.
+pub data EntryOverflow { row: Size, column: Size }
+
+EntryOverflow is Shown {
+  fn text(self) -> Text {
+    "the entry at row {@row}, column {@column} doesn't fit in 64 bits"
+  }
+}
+
+// There's a value for each contribution, and a sum for each entry.
+pub data Totals<T: Entry> { values: List<T>, sums: List<T> }
+
+internal fn Totals.new(groups: Groups, values: [T]) -> Totals<T> fails EntryOverflow {
+  check_all_fit(groups, values)
+  var totals = Totals<T> {
+    values: List.filled(values.size, 0),
+    sums: List.filled(groups.columns.size, 0),
+  }
+
+  totals.fill(groups, values)
+  totals
+}
+
+fn Totals.fill(edit self, groups: Groups, values: [T]) {
+  @values.parallel_each((number, edit value) => { value = values[number] })
+  @sums.parallel_each((entry, edit sum) => { sum = sum_of(groups.numbers_of(entry), values) })
+}
+
+inline fn sum_of<T: Entry>(numbers: [Size], values: [T]) -> T {
+  var sum: T = 0
+  for number in numbers { sum = sum.add_value(values[number]) }
+  sum
+}
+
+fn check_all_fit<T: Entry>(groups: Groups, values: [T]) fails EntryOverflow {
+  if not T.is_integer { return }
+
+  parallel.each_index(groups.row_starts.size - 1, row => {
+    for entry in groups.row_starts[row]..groups.row_starts[row + 1] {
+      if not fits(groups.numbers_of(entry), values) {
+        fail EntryOverflow { row, column: groups.columns[entry] }
+      }
+    }
+  })
+}
+
+inline fn fits<T: Entry>(numbers: [Size], values: [T]) -> Bool {
+  if not T.is_integer { return true }
+
+  var sum: i128 = 0
+  for number in numbers { sum += values[number].as_integer() }
+  Int.min_value() <= sum <= Int.max_value()
+}

@@ -9,7 +9,8 @@ pub type EntryOverflow = totals.EntryOverflow
 pub type AssembledMatrix<T: Entry> { groups: Groups, totals: Totals<T>, packed: Matrix<T> }
 
 // Contribution n adds `values[n]` at row `rows[n]` and column `columns[n]`. They may come in any
-// order. Those at one position make one entry, and are added in order of number.
+// order. Those at one position make one entry, and are added in order of number. If the matrix
+// is symmetric, each one that's off the diagonal also counts at its mirror position.
 pub fn AssembledMatrix.from_contributions(
   row_count: Int,
   column_count: Int,
@@ -17,12 +18,13 @@ pub fn AssembledMatrix.from_contributions(
   columns: [u32],
   values: [T],
   options: Options = Options {},
+  is_symmetric: Bool = false,
 ) -> AssembledMatrix<T> fails BadContributions | WrongSize | EntryOverflow {
-  contributions.check_shape(row_count, column_count, rows, columns)
+  contributions.check_shape(row_count, column_count, rows, columns, is_symmetric)
   check_size(:values, rows.size, values.size)
   contributions.check_inside(row_count, column_count, rows, columns)
 
-  groups = Groups.new(row_count, Positions { rows, columns })
+  groups = Groups.new(row_count, Positions { rows, columns, is_symmetric })
   AssembledMatrix.pack(column_count, groups, values, options, usual_band_steps)
 }
 
@@ -40,6 +42,7 @@ inline fn AssembledMatrix.pack(
   AssembledMatrix { groups, totals: summed, packed }
 }
 
+// A contribution counts once, even if it's mirrored.
 pub fn AssembledMatrix.contribution_count(self) -> Size { @totals.values.size }
 
 // The rest of the calls are those of a Matrix.

@@ -17,8 +17,10 @@ fn assembled<T: Entry>(
   given: Contributions<T>,
   options: Options = Options {},
 ) -> AssembledMatrix<T> {
-  Contributions { row_count, column_count, rows, columns, values } = given
-  AssembledMatrix.from_contributions(row_count, column_count, rows, columns, values, options)
+  Contributions { row_count, column_count, rows, columns, values, is_symmetric } = given
+  AssembledMatrix.from_contributions(
+    row_count, column_count, rows, columns, values, options, is_symmetric,
+  )
 }
 
 fn two_springs<T: Entry>(number: fn(Int) -> T) -> Contributions<T> {
@@ -65,6 +67,26 @@ test "contributions that cancel still make an entry" {
   matrix = assembled(listed<F64>(2, 2, [(0, 1, 5.0), (0, 1, -5.0), (1, 0, 2.0)]))
   product = matrix.multiply([1.0, F64.infinity()])
   expect matrix.entry_count() == 2 and product[0].is_nan() and product[1] == 2.0
+}
+
+fn symmetric(column_count: Int) -> Contributions<Int> {
+  given = listed<Int>(3, column_count, [(0, 0, 4), (0, 1, 1), (1, 0, 2), (2, 1, 5)])
+  Contributions { ..given, is_symmetric: true }
+}
+
+test "a symmetric matrix mirrors the contributions of both triangles, and is square" {
+  matrix = assembled(symmetric(3))
+  expect (matrix.contribution_count(), matrix.entry_count()) == (4, 5)
+  expect matrix.multiply([1, 10, 100]) == [34, 503, 50]
+  expect assembled(symmetric(4)) fails :not_square(3, 4)
+}
+
+test "a mirrored entry that doesn't fit is named by its lower row" {
+  given = listed<Int>(3, 3, [(2, 1, Int.max_value()), (2, 1, 1)])
+  expect assembled(Contributions { ..given, is_symmetric: true }) fails EntryOverflow {
+    row: 1,
+    column: 2,
+  }
 }
 
 test "only an integer entry's final sum has to fit" {
@@ -118,7 +140,8 @@ fn any_packing() -> Packing {
 fn Packing.assemble<T: Entry>(self, given: Contributions<T>) -> AssembledMatrix<T> {
   if @band_steps == usual_band_steps { return assembled(given, @options) }
 
-  groups = Groups.new(given.row_count, Positions { rows: given.rows, columns: given.columns })
+  Contributions { rows, columns, is_symmetric, .. } = given
+  groups = Groups.new(given.row_count, Positions { rows, columns, is_symmetric })
   AssembledMatrix.pack(given.column_count, groups, given.values, @options, @band_steps)
 }
 

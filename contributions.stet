@@ -5,11 +5,13 @@ import parallel
 // Rows and columns are stored in 32 bits.
 const max_count = 1 << 32
 
-// Why some contributions aren't a matrix. `uneven_lists` holds the sizes of the lists of rows and
-// of columns, and `outside` holds the number of the first contribution that's outside the matrix.
+// Why some contributions aren't a matrix. `not_square` holds the counts of rows and of columns,
+// `uneven_lists` the sizes of the lists of those, and `outside` the number of the first
+// contribution that's outside the matrix.
 pub type BadContributions =
   | bad_row_count(Int)
   | bad_column_count(Int)
+  | not_square(Size, Size)
   | uneven_lists(Size, Size)
   | outside(Size)
 
@@ -18,6 +20,7 @@ BadContributions is Shown {
     match self {
       :bad_row_count(count) => "a matrix has 0 to {max_count} rows, and not {count}"
       :bad_column_count(count) => "a matrix has 0 to {max_count} columns, and not {count}"
+      :not_square(rows, columns) => "a symmetric matrix is square, and not {rows} by {columns}"
       :uneven_lists(rows, columns) =>
         "the list of columns has a size of {columns}, and the list of rows has {rows}"
       :outside(number) => "contribution {number} is outside the matrix"
@@ -25,10 +28,16 @@ BadContributions is Shown {
   }
 }
 
-pub fn check_shape(row_count: Int, column_count: Int, rows: [u32], columns: [u32])
-    fails BadContributions {
+pub fn check_shape(
+  row_count: Int,
+  column_count: Int,
+  rows: [u32],
+  columns: [u32],
+  is_symmetric: Bool,
+) fails BadContributions {
   if row_count < 0 or row_count > max_count { fail :bad_row_count(row_count) }
   if column_count < 0 or column_count > max_count { fail :bad_column_count(column_count) }
+  if is_symmetric and row_count != column_count { fail :not_square(row_count, column_count) }
   if rows.size != columns.size { fail :uneven_lists(rows.size, columns.size) }
 }
 
@@ -41,7 +50,17 @@ internal fn check_inside(row_count: Int, column_count: Int, rows: [u32], columns
 }
 
 // Where each contribution is, by its number.
-pub data Positions { rows: List<u32>, columns: List<u32> }
+pub data Positions { rows: List<u32>, columns: List<u32>, is_symmetric: Bool }
+
+// Whether a contribution also counts with its row and its column swapped.
+inline fn Positions.is_mirrored(self, number: Size) -> Bool {
+  @is_symmetric and @rows[number] != @columns[number]
+}
+
+// The contribution must count in this row.
+inline fn Positions.column_in(self, row: Size, number: Size) -> u32 {
+  if @is_symmetric and @rows[number] != row { @rows[number] } else { @columns[number] }
+}
 
 pub type Groups {
   pub readonly positions: Positions,
@@ -59,14 +78,14 @@ internal fn Groups.new(row_count: Size, take positions: Positions) -> Groups {
   var numbers = positions.numbers_by_row(bounds)
 
   // The sort is stable, so the contributions at one position stay in order of number.
-  parallel.parts(edit numbers, bounds, (_, edit own) => {
-    own.sort_by_int(number => positions.columns[number])
+  parallel.parts(edit numbers, bounds, (row, edit own) => {
+    own.sort_by_int(number => positions.column_in(row, number))
   })
 
   var row_starts: List<Int> = [0], columns = List<u32>(), starts = List<Int>()
   for row in 0..row_count {
     for at in bounds[row]..bounds[row + 1] {
-      column = positions.columns[numbers[at]]
+      column = positions.column_in(row, numbers[at])
       if at == bounds[row] or column != columns[columns.size - 1] {
         columns.push(column)
         starts.push(at)
@@ -80,10 +99,15 @@ internal fn Groups.new(row_count: Size, take positions: Positions) -> Groups {
   Groups { positions, row_starts, columns, starts, numbers }
 }
 
-// Returns where each row starts and ends in a list of the contributions that's sorted by row.
+// Returns where each row starts and ends in a list of the contributions that's sorted by row. One
+// that's mirrored is in that list twice.
 fn Positions.row_bounds(self, row_count: Size) -> List<Int> {
   var bounds = List.filled(row_count + 1, 0)
-  for row in @rows { bounds[Int(row) + 1] += 1 }
+  for number, row in @rows {
+    bounds[Int(row) + 1] += 1
+    if @is_mirrored(number) { bounds[Int(@columns[number]) + 1] += 1 }
+  }
+
   for row in 0..row_count { bounds[row + 1] += bounds[row] }
   bounds
 }
@@ -94,6 +118,10 @@ fn Positions.numbers_by_row(self, bounds: [Int]) -> List<Size> {
   for number, row in @rows {
     numbers[next[row]] = number
     next[row] += 1
+    if @is_mirrored(number) {
+      numbers[next[@columns[number]]] = number
+      next[@columns[number]] += 1
+    }
   }
 
   numbers

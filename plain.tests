@@ -169,6 +169,7 @@ pub data Contributions<T> {
   rows: List<u32>,
   columns: List<u32>,
   values: List<T>,
+  is_symmetric: Bool = false,
 }
 
 // Each position that has contributions, by row and then by column, with their values in order.
@@ -177,6 +178,7 @@ pub fn Contributions.by_position<T: Owned + Copy>(self) -> List<((Int, Int), Lis
   for number, value in @values {
     (row, column) = (Int(@rows[number]), Int(@columns[number]))
     found.get_or_insert((row, column), []).push(value)
+    if @is_symmetric and row != column { found.get_or_insert((column, row), []).push(value) }
   }
 
   found.map((position, values) => (position, copy values)).sorted_by(each => each.0)
@@ -214,7 +216,8 @@ pub fn first_misfit(given: Contributions<Int>) -> (Int, Int)? {
   given.by_position().first_where(entry => true_sum(entry.1) is none).map(entry => entry.0)
 }
 
-// The positions of any matrix, some of them several times, and in no order.
+// The positions of any matrix, some of them several times, and in no order. A third of the
+// matrices are symmetric.
 pub fn any_contributions<T: Owned>(seed: u8, value: fn() -> T) -> Contributions<T> {
   pattern = any_matrix(seed, () => 0)
   var positions = List<(u32, u32)>()
@@ -226,9 +229,11 @@ pub fn any_contributions<T: Owned>(seed: u8, value: fn() -> T) -> Contributions<
     }
   }
 
+  (is_symmetric, side) = (Sim.below(3) == 0, max(pattern.row_count(), pattern.column_count))
   Contributions {
-    row_count: pattern.row_count(),
-    column_count: pattern.column_count,
+    row_count: if is_symmetric { side } else { pattern.row_count() },
+    column_count: if is_symmetric { side } else { pattern.column_count },
+    is_symmetric,
     rows: positions.map(position => position.0),
     columns: positions.map(position => position.1),
     values: positions.map(_ => value()),

@@ -42,6 +42,13 @@ inline fn AssembledMatrix.pack(
   AssembledMatrix { groups, totals: summed, packed }
 }
 
+// Replaces the value of every contribution, in order of number, and keeps the layout.
+pub fn AssembledMatrix.refresh(edit self, values: [T]) fails WrongSize | EntryOverflow {
+  check_size(:values, @contribution_count(), values.size)
+  @totals.refresh(@groups, values)
+  @packed.refresh(@totals.sums)
+}
+
 // A contribution counts once, even if it's mirrored.
 pub fn AssembledMatrix.contribution_count(self) -> Size { @totals.values.size }
 

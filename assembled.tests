@@ -34,9 +34,13 @@ fn two_springs<T: Entry>(number: fn(Int) -> T) -> Contributions<T> {
 }
 
 fn expect_two_springs<T: Entry>(number: fn(Int) -> T) {
-  matrix = assembled(two_springs(number))
+  var matrix = assembled(two_springs(number))
   expect (matrix.contribution_count(), matrix.entry_count(), matrix.padding()) == (8, 7, 17)
   expect matrix.multiply([1, 10, 100].map(number)) == [-18, -252, 270].map(number)
+  expect matrix.refresh([0; 7].map(number)) fails WrongSize { expected: 8, found: 7, .. }
+  expect matrix.multiply([1, 10, 100].map(number)) == [-18, -252, 270].map(number)
+  matrix.refresh([1, -1, -1, 1, 4, -4, -4, 4].map(number))
+  expect matrix.multiply([1, 10, 100].map(number)) == [-36, -54, 90].map(number)
 }
 
 test "two springs, in each kind of entry" {
@@ -204,4 +208,36 @@ test "an assembled matrix offers every product" {
   expect outputs == [[-18, -252, 270], [2, -2, 0]] and matrix.multiply_many(inputs) == outputs
   matrix.multiply_into(inputs[0], edit outputs[1])
   expect outputs[1] == outputs[0]
+}
+
+// Takes a few random steps in both the matrix and a plain list of contributions.
+fn expect_to_follow<T: Entry + Shown>(
+  take given: Contributions<T>,
+  value: fn() -> T,
+  load: fn() -> T,
+  sum: fn([T]) -> T,
+  misfit: fn(Contributions<T>) -> (Int, Int)?,
+) {
+  packing = any_packing()
+  var matrix = packing.assemble(given)
+  for _ in 0..3 {
+    next = Contributions { ..given, values: given.values.map(_ => value()) }
+    expect misfit_in(() => matrix.refresh(next.values)) == misfit(next)
+    if misfit(next) is none { given = next }
+    expect_as_packed(matrix, given.summed(sum), packing, load)
+  }
+}
+
+test "after any steps, a matrix of floats is as if newly assembled" (seed: u8) {
+  if Sim.below(2) == 0 {
+    expect_to_follow(any_contributions(seed, any_float), any_float, any_float, float_sum, _ => none)
+  } else {
+    expect_to_follow(any_contributions(seed, any_f32), any_f32, any_f32, float_sum, _ => none)
+  }
+}
+
+test "after any steps, some refused, a matrix of integers is as if newly assembled" (seed: u8) {
+  rarity = sim.one_of([2, 10, 100])
+  given = any_contributions(seed, () => Sim.below(7) - 3)
+  expect_to_follow(given, () => any_int(rarity), () => Sim.below(2), int_sum, first_misfit)
 }

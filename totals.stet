@@ -20,17 +20,17 @@ EntryOverflow is Shown {
 pub data Totals<T: Entry> { values: List<T>, sums: List<T> }
 
 internal fn Totals.new(groups: Groups, values: [T]) -> Totals<T> fails EntryOverflow {
-  check_all_fit(groups, values)
   var totals = Totals<T> {
     values: List.filled(values.size, 0),
     sums: List.filled(groups.columns.size, 0),
   }
 
-  totals.fill(groups, values)
+  totals.refresh(groups, values)
   totals
 }
 
-fn Totals.fill(edit self, groups: Groups, values: [T]) {
+internal fn Totals.refresh(edit self, groups: Groups, values: [T]) fails EntryOverflow {
+  check_all_fit(groups, values)
   @values.parallel_each((number, edit value) => { value = values[number] })
   @sums.parallel_each((entry, edit sum) => { sum = sum_of(groups.numbers_of(entry), values) })
 }

@@ -77,6 +77,10 @@ pub spec fn is_all_small<T: Entry>(items: [T]) -> Bool {
 }
 
 // Returns 0 for floats, which never overflow.
+pub inline fn magnitude<T: Entry>(number: T) -> i128 {
+  if T.is_integer { i128(number.as_integer()).abs() } else { 0 }
+}
+
 pub simd fn largest_magnitude<T: Entry>(items: [T]) -> i128 {
   claim is_bound(result, items)
   claim never panics

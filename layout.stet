@@ -296,6 +296,20 @@ pub fn Layout.entries_of_band(self, band_number: Size) -> Span {
   Span { start: @row_starts[rows.start], end: @row_starts[rows.end] }
 }
 
+// The band that a row is in, or that a long row is among. The first rows are in none if they're
+// long.
+pub fn Layout.band_of(self, row: Size) -> Size? {
+  Size.of(@row_bounds.partition_point(bound => bound <= row) - 1)
+}
+
+// Returns each row's position in `sliced_rows + long_rows`.
+pub fn Layout.places(self) -> List<Size> {
+  var places = List<Size>.filled(@row_count(), 0)
+  for place, row in @sliced_rows { places[row] = place }
+  for at, long in @long_rows { places[long.row] = @sliced_rows.size + at }
+  places
+}
+
 fn entries_of(row_starts: [Int], row: Size) -> Run {
   Run { start: row_starts[row], size: row_starts[row + 1] - row_starts[row] }
 }

@@ -155,6 +155,11 @@ pub fn Matrix.refresh(edit self, values: [T]) fails WrongSize {
   @values.refresh(@layout, values)
 }
 
+// Like a refresh in which only one entry differs. `place` is its row's in `Layout.places`.
+fn Matrix.set(edit self, row: Size, place: Size, entry: Size, values: [T]) {
+  @values.set(@layout, row, place, entry, values)
+}
+
 pub fn Matrix.row_count(self) -> Size {
   claim never panics
 

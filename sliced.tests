@@ -494,3 +494,22 @@ test "a refused call takes less memory than one product would" (call: Refusable,
 
   expect is_refused
 }
+
+test "setting one entry gives the new values' products, however large it is" (seed: u8) {
+  var given = any_matrix(seed, () => Sim.below(9)), matrix = packed(given, any_options())
+  places = matrix.layout.places()
+  for _ in 0..min(given.values.size, 4) {
+    entry = Sim.below(given.values.size)
+    row = given.row_starts.partition_point(start => start <= entry) - 1
+    given.values[entry] = sim.one_of([-5, (1 << 31) - 1, 1 << 31, Int.min_value()])
+    matrix.set(row, places[row], entry, given.values)
+    input = List.filled_by(given.column_count, _ => Sim.below(3))
+    expected = exact_product(given, input)
+    found = matrix.multiply(input) catch Overflow(e) {
+      expect expected.find(none) == e.row
+      continue
+    }
+
+    expect found.map(number => some(number)) == expected
+  }
+}

@@ -2,7 +2,7 @@
 part proofs/values
 
 import ./bands { Band, Shape, rows_in, run_in, steps_in }
-import ./entry { Entry, largest_magnitude, largest_small }
+import ./entry { Entry, largest_magnitude, largest_small, magnitude }
 import ./layout { Layout, run_of }
 import ./split { LongRow }
 import ./transpose { Run, interleave_runs, item_or, lanes }
@@ -47,6 +47,20 @@ internal fn Values.refresh(edit self, layout: Layout, given: [T]) {
   prove every at, band in @bands { band.holds(layout, at, given) }
   copy_long_rows(layout, given, edit @long)
   @largest = largest_of(layout, @bands, @long, proof_only(given))
+  @given = proof_only(given)
+}
+
+// Stores one entry of `given`, whose others must be as they were. `place` is its row's, as
+// `Layout.places` gives it. No `largest` falls, so one may now be more than it has to be.
+internal fn Values.set(edit self, layout: Layout, row: Size, place: Size, entry: Size, given: [T]) {
+  value = given[entry]
+  if place >= layout.sliced_rows.size {
+    long = layout.long_rows[place - layout.sliced_rows.size]
+    @long[long.start + entry - layout.row_starts[row]] = value
+  }
+
+  if layout.band_of(row) is some(at) { @bands[at].set(layout, at, row, place, entry, given) }
+  @largest = max(@largest, magnitude(value))
   @given = proof_only(given)
 }
 
@@ -115,6 +129,39 @@ fn BandValues.refresh(edit self, layout: Layout, band_number: Size, given: [T]) 
 
   entries = layout.entries_of_band(band_number)
   @largest = largest_magnitude(given[entries.start..entries.end])
+  @pack(layout, band_number, given)
+}
+
+fn BandValues.set(
+  edit self,
+  layout: Layout,
+  band_number: Size,
+  row: Size,
+  place: Size,
+  entry: Size,
+  given: [T],
+) {
+  value = given[entry]
+  @largest = max(@largest, magnitude(value))
+
+  // A band's `largest` also covers the long rows that are among its own.
+  if place >= layout.sliced_rows.size { return }
+
+  band = layout.bands[band_number]
+  (slice, lane) = ((place - band.places.start) / lanes, (place - band.places.start) % lanes)
+  step = band.slices[slice].start + entry - layout.row_starts[row]
+  if @steps is :small(_) and magnitude(value) > largest_small {
+    return @pack(layout, band_number, given)
+  }
+
+  match edit @steps {
+    :whole(steps) => steps[step][lane] = value
+    :small(steps) => steps[step][lane] = as_small(value)
+  }
+}
+
+// Stores all of the band's values, as small integers if `largest` allows.
+fn BandValues.pack(edit self, layout: Layout, band_number: Size, given: [T]) {
   is_small = T.is_integer and @largest <= largest_small
   if is_small != (@steps is :small(_)) {
     @steps = if is_small { :small([]) } else { :whole([]) }

@@ -3,10 +3,17 @@
 part of sliced
 
 pub type BadContributions = contributions.BadContributions
+pub type UnknownNumber = contributions.UnknownNumber
 pub type EntryOverflow = totals.EntryOverflow
 
 // T is F64, F32 or Int.
-pub type AssembledMatrix<T: Entry> { groups: Groups, totals: Totals<T>, packed: Matrix<T> }
+pub type AssembledMatrix<T: Entry> {
+  groups: Groups,
+  totals: Totals<T>,
+  packed: Matrix<T>,
+  // Where each row is stored, so that a change needn't search for it.
+  places: List<Size>,
+}
 
 // Contribution n adds `values[n]` at row `rows[n]` and column `columns[n]`. They may come in any
 // order. Those at one position make one entry, and are added in order of number. If the matrix
@@ -39,7 +46,7 @@ inline fn AssembledMatrix.pack(
   summed = Totals.new(groups, values)
   packed =
     Matrix.pack(column_count, groups.row_starts, groups.columns, summed.sums, options, band_steps)
-  AssembledMatrix { groups, totals: summed, packed }
+  AssembledMatrix { groups, totals: summed, places: packed.layout.places(), packed }
 }
 
 // Replaces the value of every contribution, in order of number, and keeps the layout.
@@ -47,6 +54,21 @@ pub fn AssembledMatrix.refresh(edit self, values: [T]) fails WrongSize | EntryOv
   check_size(:values, @contribution_count(), values.size)
   @totals.refresh(@groups, values)
   @packed.refresh(@totals.sums)
+}
+
+// Gives contribution `numbers[k]` the value `values[k]`, and keeps the layout. If a number repeats,
+// its last value wins. The time depends on the entries that it touches, and not on the others.
+pub fn AssembledMatrix.change(edit self, numbers: [Int], values: [T])
+    fails WrongSize | UnknownNumber | EntryOverflow {
+  check_size(:values, numbers.size, values.size)
+  contributions.check_numbers(@contribution_count(), numbers)
+
+  touched = @groups.touched_by(numbers)
+  @totals.replace(@groups, numbers, values, touched)
+  for spot in touched {
+    @totals.add_up(@groups, spot.entry)
+    @packed.set(spot.row, @places[spot.row], spot.entry, @totals.sums)
+  }
 }
 
 // A contribution counts once, even if it's mirrored.

@@ -3,13 +3,17 @@ import ./plain {
   Contributions, Plain, any_contributions, any_float, any_int, first_misfit, float_sum, true_sum,
 }
 
-fn listed<T: Entry>(row_count: Int, column_count: Int, each: [(u32, u32, T)]) -> Contributions<T> {
+fn listed<T: Entry>(
+  row_count: Int,
+  column_count: Int,
+  triples: [(u32, u32, T)],
+) -> Contributions<T> {
   Contributions {
     row_count,
     column_count,
-    rows: each.map(one => one.0),
-    columns: each.map(one => one.1),
-    values: each.map(one => one.2),
+    rows: triples.map(one => one.0),
+    columns: triples.map(one => one.1),
+    values: triples.map(one => one.2),
   }
 }
 
@@ -51,8 +55,13 @@ test "two springs, in each kind of entry" {
 
 test "a row's length counts entries, and not contributions" {
   expect assembled(two_springs(n => n), Options { longest_sliced: 3 }).long_rows().is_empty()
-  matrix = assembled(two_springs(n => n), Options { longest_sliced: 2 })
+  var matrix = assembled(two_springs(n => n), Options { longest_sliced: 2 })
   expect matrix.long_rows() == [1] and matrix.padding() == 12
+
+  // The last value for 7 wins.
+  matrix.change([7, 3, 7], [9, 4, 12])
+  expect matrix.multiply([1, 10, 100]) == [-18, -152, 370]
+  expect matrix.long_rows() == [1] and matrix.sliced_rows() == [0, 2] and matrix.padding() == 12
 }
 
 test "contributions are added in order of number, and entries in order of column" {
@@ -68,9 +77,18 @@ test "contributions are added in order of number, and entries in order of column
 }
 
 test "contributions that cancel still make an entry" {
-  matrix = assembled(listed<F64>(2, 2, [(0, 1, 5.0), (0, 1, -5.0), (1, 0, 2.0)]))
+  var matrix = assembled(listed<F64>(2, 2, [(0, 1, 5.0), (0, 1, -5.0), (1, 0, 2.0)]))
   product = matrix.multiply([1.0, F64.infinity()])
   expect matrix.entry_count() == 2 and product[0].is_nan() and product[1] == 2.0
+  matrix.change([1], [-4.0])
+  expect matrix.multiply([1.0, 10.0]) == [10.0, 2.0]
+}
+
+test "changes don't make an entry drift" {
+  var matrix = assembled(listed<F64>(1, 1, [(0, 0, 0.1), (0, 0, 0.2)]))
+  expect matrix.multiply([1.0]) == [0.30000000000000004]
+  for value in [1e30, F64.infinity(), 0.1] { matrix.change([0], [value]) }
+  expect matrix.multiply([1.0]) == [0.30000000000000004]
 }
 
 fn symmetric(column_count: Int) -> Contributions<Int> {
@@ -85,6 +103,13 @@ test "a symmetric matrix mirrors the contributions of both triangles, and is squ
   expect assembled(symmetric(4)) fails :not_square(3, 4)
 }
 
+test "a change reaches the mirror position, and products are judged by its values" {
+  var matrix = assembled(symmetric(3))
+  matrix.change([3], [1 << 40])
+  expect matrix.multiply([1, 10, 100]) == [34, 109951162777603, 10995116277760]
+  expect matrix.multiply([0, 0, 1 << 23]) fails Overflow { input: 0, row: 1 }
+}
+
 test "a mirrored entry that doesn't fit is named by its lower row" {
   given = listed<Int>(3, 3, [(2, 1, Int.max_value()), (2, 1, 1)])
   expect assembled(Contributions { ..given, is_symmetric: true }) fails EntryOverflow {
@@ -95,9 +120,15 @@ test "a mirrored entry that doesn't fit is named by its lower row" {
 
 test "only an integer entry's final sum has to fit" {
   high = Int.max_value()
-  each: List<(u32, u32, Int)> = [(0, 0, 1), (1, 1, high), (1, 1, 1), (1, 1, -1)]
-  expect assembled(listed(2, 2, each)).multiply([1, 1]) == [1, high]
-  expect assembled(listed(2, 2, each[..3])) fails EntryOverflow { row: 1, column: 1 }
+  triples: List<(u32, u32, Int)> = [(0, 0, 1), (1, 1, high), (1, 1, 1), (1, 1, -1)]
+  var matrix = assembled(listed(2, 2, triples))
+  expect matrix.multiply([1, 1]) == [1, high]
+  expect matrix.change([0, 3], [5, 0]) fails EntryOverflow { row: 1, column: 1 }
+  expect matrix.refresh([5, high, 1, 0]) fails EntryOverflow { row: 1, column: 1 }
+  expect matrix.multiply([1, 1]) == [1, high]
+  matrix.change([3, 2], [0, 0])
+  expect matrix.multiply([1, 1]) == [1, high]
+  expect assembled(listed(2, 2, triples[..3])) fails EntryOverflow { row: 1, column: 1 }
 }
 
 test "an integer entry may be the lowest Int, but can't wrap round to fit" {
@@ -123,6 +154,19 @@ test "contributions that aren't a matrix are refused" {
 
   // It's refused before any room is made for these rows.
   expect assembled(listed<Int>(1 << 32, 1, [(0, 1, 1)])) fails :outside(0)
+}
+
+test "a change that's refused or empty changes nothing" {
+  var matrix = assembled(two_springs(n => n))
+  expect matrix.change([0, 8], [0, 0]) fails UnknownNumber { place: 1, number: 8 }
+  expect matrix.change([0, 1], [0]) fails WrongSize { argument: :values, expected: 2, found: 1 }
+  expect matrix.change([0, 0], [9, Int.max_value()]) fails EntryOverflow { row: 1, column: 1 }
+  matrix.change([], [])
+  expect matrix.multiply([1, 10, 100]) == [-18, -252, 270]
+
+  // This adds up number 0 again, so it would show a refused value that had been kept.
+  matrix.change([7], [2])
+  expect matrix.multiply([1, 10, 100]) == [-18, -252, 270]
 }
 
 test "a matrix may have no contributions, no rows, or 2^32 columns" {
@@ -220,9 +264,27 @@ fn expect_to_follow<T: Entry + Shown>(
 ) {
   packing = any_packing()
   var matrix = packing.assemble(given)
-  for _ in 0..3 {
-    next = Contributions { ..given, values: given.values.map(_ => value()) }
-    expect misfit_in(() => matrix.refresh(next.values)) == misfit(next)
+
+  // Most changes are to these few, so that they repeat a number, and undo each other.
+  count = given.values.size
+  favorites = List.filled_by(min(count, 6), _ => Sim.below(count))
+  for _ in 0..5 {
+    var next = copy given
+    if Sim.below(5) == 0 {
+      next.values = given.values.map(_ => value())
+      expect misfit_in(() => matrix.refresh(next.values)) == misfit(next)
+    } else {
+      numbers = if count > 0 and Sim.below(4) == 0 {
+        List.filled_by(Sim.below(count), _ => Sim.below(count))
+      } else {
+        favorites.map(_ => sim.one_of(favorites))
+      }
+
+      values = numbers.map(_ => value())
+      for at, number in numbers { next.values[number] = values[at] }
+      expect misfit_in(() => matrix.change(numbers, values)) == misfit(next)
+    }
+
     if misfit(next) is none { given = next }
     expect_as_packed(matrix, given.summed(sum), packing, load)
   }

@@ -49,6 +49,21 @@ internal fn check_inside(row_count: Int, column_count: Int, rows: [u32], columns
   }
 }
 
+// No contribution has this number, which is the first such in the caller's list, and is at `place`.
+pub data UnknownNumber { place: Size, number: Int }
+
+UnknownNumber is Shown {
+  fn text(self) -> Text {
+    "numbers[{@place}] is {@number}, and no contribution has that number"
+  }
+}
+
+pub fn check_numbers(count: Size, numbers: [Int]) fails UnknownNumber {
+  if numbers.find_where(number => number < 0 or number >= count) is some(place) {
+    fail UnknownNumber { place, number: numbers[place] }
+  }
+}
+
 // Where each contribution is, by its number.
 pub data Positions { rows: List<u32>, columns: List<u32>, is_symmetric: Bool }
 
@@ -131,4 +146,28 @@ pub inline fn Groups.numbers_of(self, entry: Size) -> [Size] {
   from self
 
   @numbers[@starts[entry]..@starts[entry + 1]]
+}
+
+// An entry, and the row that it's in.
+pub data Spot { row: Size, entry: Size }
+
+// Returns the entries that these contributions are in, once each, by row and then by column. The
+// numbers must have passed `check_numbers`.
+internal fn Groups.touched_by(self, numbers: [Int]) -> List<Spot> {
+  var spots = List<Spot>()
+  for number in numbers {
+    (row, column) = (@positions.rows[number], @positions.columns[number])
+    spots.push(@spot_at(row, column))
+    if @positions.is_mirrored(number) { spots.push(@spot_at(column, row)) }
+  }
+
+  spots.sort_by_int(spot => spot.entry)
+  spots.dedup()
+  spots
+}
+
+// There must be an entry at this position.
+fn Groups.spot_at(self, row: Size, column: Size) -> Spot {
+  own = @columns[@row_starts[row]..@row_starts[row + 1]]
+  Spot { row, entry: @row_starts[row] + own.partition_point(other => other < column) }
 }

@@ -52,3 +52,15 @@ expect "{BadContributions.outside(1)}" == "contribution 1 is outside the matrix"
 
 expect "{BadContributions.uneven_lists(2, 1)}"
   == "the list of columns has a size of 1, and the list of rows has 2"
+
+test "an entry is touched once, however many of its numbers are listed" {
+  positions = Positions { rows: [2, 0, 1, 1], columns: [1, 0, 2, 1], is_symmetric: true }
+  expect Groups.new(3, positions).touched_by([2, 1, 0, 2]).map(spot => (spot.row, spot.entry))
+    == [(0, 0), (1, 2), (2, 3)]
+}
+
+expect check_numbers(3, [0, 2, 3, -1]) fails UnknownNumber { place: 2, number: 3 }
+expect check_numbers(3, [-1, 3]) fails UnknownNumber { place: 0, number: -1 }
+
+expect "{UnknownNumber { place: 1, number: 8 }}"
+  == "numbers[1] is 8, and no contribution has that number"

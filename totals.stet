@@ -3,7 +3,7 @@
 // The sums wrap, which gives the true sum of an integer entry whenever that fits. So an entry is
 // checked before it's added up.
 import parallel
-import ./contributions { Groups }
+import ./contributions { Groups, Spot }
 import ./entry { Entry }
 
 // The sum of an integer entry's contributions doesn't fit in an Int. This is the lowest row that
@@ -33,6 +33,28 @@ internal fn Totals.refresh(edit self, groups: Groups, values: [T]) fails EntryOv
   check_all_fit(groups, values)
   @values.parallel_each((number, edit value) => { value = values[number] })
   @sums.parallel_each((entry, edit sum) => { sum = sum_of(groups.numbers_of(entry), values) })
+}
+
+// Replaces these contributions' values, unless an entry that they touch wouldn't fit. The caller
+// then has to `add_up` each of `touched`.
+internal fn Totals.replace(edit self, groups: Groups, numbers: [Int], values: [T], touched: [Spot])
+    fails EntryOverflow {
+  before = numbers.map(number => @values[number])
+  write(edit @values, numbers, values)
+  if touched.first_where(spot => not fits(groups.numbers_of(spot.entry), @values)) is some(spot) {
+    write(edit @values, numbers, before)
+    fail EntryOverflow { row: spot.row, column: groups.columns[spot.entry] }
+  }
+}
+
+fn write<T: Entry>(edit all: [T], numbers: [Int], values: [T]) {
+  for at, number in numbers { all[number] = values[at] }
+}
+
+// Adds up all of the entry's contributions again. Adding just a difference would round otherwise,
+// and could never undo an infinity.
+internal fn Totals.add_up(edit self, groups: Groups, entry: Size) {
+  @sums[entry] = sum_of(groups.numbers_of(entry), @values)
 }
 
 inline fn sum_of<T: Entry>(numbers: [Size], values: [T]) -> T {

@@ -69,6 +69,10 @@ pub fn AssembledMatrix.change(edit self, numbers: [Int], values: [T])
     @totals.add_up(@groups, spot.entry)
     @packed.set(spot.row, @places[spot.row], spot.entry, @totals.sums)
   }
+
+  if T.is_integer {
+    @packed.tighten(touched.map(spot => spot.row), @totals.peaks, @totals.sums)
+  }
 }
 
 // A contribution counts once, even if it's mirrored.

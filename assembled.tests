@@ -193,8 +193,8 @@ fn Packing.assemble<T: Entry>(self, given: Contributions<T>) -> AssembledMatrix<
   AssembledMatrix.pack(given.column_count, groups, given.values, @options, @band_steps)
 }
 
-// Compares all that's stored, so the two also take the same paths through a product.
-fn expect_as_packed<T: Entry + Shown>(
+// The two also have to store their values alike, so that their products are equally fast.
+fn expect_as_packed<T: Entry + Bits>(
   matrix: AssembledMatrix<T>,
   summed: Plain<T>,
   packing: Packing,
@@ -208,10 +208,35 @@ fn expect_as_packed<T: Entry + Shown>(
   expect (matrix.padding(), matrix.farthest_move()) == (new.padding(), new.farthest_move())
   expect matrix.sliced_rows() == new.sliced_rows() and matrix.long_rows() == new.long_rows()
 
-  // A product's text tells 0 from -0, and is the same for any NaN.
-  inputs = List.filled_by(2, _ => List.filled_by(column_count, _ => load()))
-  expected = "{new.multiply_many(inputs)}" catch e { "{e}" }
-  expect ("{matrix.multiply_many(inputs)}" catch e { "{e}" }) == expected
+  expect matrix.packed.values.largest == new.values.largest
+  expect matrix.packed.values.bands.map(band => (band.largest, band.steps is :small(_)))
+    == new.values.bands.map(band => (band.largest, band.steps is :small(_)))
+
+  input = List.filled_by(column_count, _ => load())
+  expect answer(() => matrix.multiply(input)) == answer(() => new.multiply(input))
+  expect answer(() => matrix.multiply_many([input])[0]) == answer(() => new.multiply(input))
+}
+
+// Unlike `==`, these tell 0 from -0, and count a NaN as equal to a NaN.
+trait Bits { all_bits(self) -> u64 }
+
+F64 is Bits {
+  fn all_bits(self) -> u64 { @bits() }
+}
+
+F32 is Bits {
+  fn all_bits(self) -> u64 { @bits() }
+}
+
+Int is Bits {
+  fn all_bits(self) -> u64 { u64.wrap(self) }
+}
+
+type Answer = product(List<u64>) | overflow(Size)
+
+fn answer<T: Bits>(call: fn() -> List<T> fails WrongSize | Overflow) -> Answer {
+  product = call() catch Overflow(e) { return :overflow(e.row) }
+  :product(product.map(number => number.all_bits()))
 }
 
 fn int_sum(values: [Int]) -> Int { true_sum(values) else panic("the entry doesn't fit") }
@@ -255,7 +280,7 @@ test "an assembled matrix offers every product" {
 }
 
 // Takes a few random steps in both the matrix and a plain list of contributions.
-fn expect_to_follow<T: Entry + Shown>(
+fn expect_to_follow<T: Entry + Bits>(
   take given: Contributions<T>,
   value: fn() -> T,
   load: fn() -> T,
@@ -302,4 +327,13 @@ test "after any steps, some refused, a matrix of integers is as if newly assembl
   rarity = sim.one_of([2, 10, 100])
   given = any_contributions(seed, () => Sim.below(7) - 3)
   expect_to_follow(given, () => any_int(rarity), () => Sim.below(2), int_sum, first_misfit)
+}
+
+test "a large integer that's changed back no longer slows the products" {
+  var matrix = assembled(two_springs(n => n), Options { longest_sliced: each(0, 2, 3) })
+  number = each(0..8)
+  matrix.change([number], [1 << 60])
+  matrix.change([number], [two_springs(n => n).values[number]])
+  expect matrix.packed.values.largest == 5
+  expect matrix.packed.values.bands.all(band => band.steps is :small(_))
 }

@@ -17,6 +17,7 @@ import ./entry { Entry, is_all_small, largest_magnitude, largest_on_all_cores, l
 import ./layout { Layout, has_each_row_once, is_best, usual_band_steps }
 import ./overflow
 import ./padding
+import ./peaks { Peaks }
 import ./products
 import ./split { default_longest_sliced, eight_means, lists_long_rows }
 import ./totals { Totals }
@@ -158,6 +159,11 @@ pub fn Matrix.refresh(edit self, values: [T]) fails WrongSize {
 // Like a refresh in which only one entry differs. `place` is its row's in `Layout.places`.
 fn Matrix.set(edit self, row: Size, place: Size, entry: Size, values: [T]) {
   @values.set(@layout, row, place, entry, values)
+}
+
+// Gives back the speed that `set` in these rows may have cost a matrix of integers.
+fn Matrix.tighten(edit self, rows: [Size], peaks: Peaks, values: [T]) {
+  @values.tighten(@layout, rows, peaks, values)
 }
 
 pub fn Matrix.row_count(self) -> Size {

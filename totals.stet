@@ -5,6 +5,7 @@
 import parallel
 import ./contributions { Groups, Spot }
 import ./entry { Entry }
+import ./peaks { Peaks }
 
 // The sum of an integer entry's contributions doesn't fit in an Int. This is the lowest row that
 // has such an entry, and the lowest such column in it.
@@ -16,13 +17,14 @@ EntryOverflow is Shown {
   }
 }
 
-// There's a value for each contribution, and a sum for each entry.
-pub data Totals<T: Entry> { values: List<T>, sums: List<T> }
+// There's a value for each contribution, and a sum for each entry. Only integers have peaks.
+pub data Totals<T: Entry> { values: List<T>, sums: List<T>, peaks: Peaks }
 
 internal fn Totals.new(groups: Groups, values: [T]) -> Totals<T> fails EntryOverflow {
   var totals = Totals<T> {
     values: List.filled(values.size, 0),
     sums: List.filled(groups.columns.size, 0),
+    peaks: Peaks.new<T>([]),
   }
 
   totals.refresh(groups, values)
@@ -33,6 +35,7 @@ internal fn Totals.refresh(edit self, groups: Groups, values: [T]) fails EntryOv
   check_all_fit(groups, values)
   @values.parallel_each((number, edit value) => { value = values[number] })
   @sums.parallel_each((entry, edit sum) => { sum = sum_of(groups.numbers_of(entry), values) })
+  if T.is_integer { @peaks = Peaks.new(@sums) }
 }
 
 // Replaces these contributions' values, unless an entry that they touch wouldn't fit. The caller
@@ -55,6 +58,7 @@ fn write<T: Entry>(edit all: [T], numbers: [Int], values: [T]) {
 // and could never undo an infinity.
 internal fn Totals.add_up(edit self, groups: Groups, entry: Size) {
   @sums[entry] = sum_of(groups.numbers_of(entry), @values)
+  if T.is_integer { @peaks.update(@sums, entry) }
 }
 
 inline fn sum_of<T: Entry>(numbers: [Size], values: [T]) -> T {

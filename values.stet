@@ -4,6 +4,7 @@ part proofs/values
 import ./bands { Band, Shape, rows_in, run_in, steps_in }
 import ./entry { Entry, largest_magnitude, largest_small, magnitude }
 import ./layout { Layout, run_of }
+import ./peaks { Peaks }
 import ./split { LongRow }
 import ./transpose { Run, interleave_runs, item_or, lanes }
 
@@ -51,7 +52,7 @@ internal fn Values.refresh(edit self, layout: Layout, given: [T]) {
 }
 
 // Stores one entry of `given`, whose others must be as they were. `place` is its row's, as
-// `Layout.places` gives it. No `largest` falls, so one may now be more than it has to be.
+// `Layout.places` gives it. No `largest` falls until `tighten` is called.
 internal fn Values.set(edit self, layout: Layout, row: Size, place: Size, entry: Size, given: [T]) {
   value = given[entry]
   if place >= layout.sliced_rows.size {
@@ -62,6 +63,15 @@ internal fn Values.set(edit self, layout: Layout, row: Size, place: Size, entry:
   if layout.band_of(row) is some(at) { @bands[at].set(layout, at, row, place, entry, given) }
   @largest = max(@largest, magnitude(value))
   @given = proof_only(given)
+}
+
+// After `set` in these rows, which are in order, this leaves the values just as a refresh would. A
+// `largest` that stayed too high would keep a band's values whole, and products on the slow check.
+internal fn Values.tighten(edit self, layout: Layout, rows: [Size], peaks: Peaks, given: [T]) {
+  var bands = rows.filter_map(row => layout.band_of(row))
+  bands.dedup()
+  for at in bands { @bands[at].tighten(layout, at, peaks, given) }
+  @largest = peaks.largest_in(given, 0, given.size)
 }
 
 fn copy_long_rows<T: Entry>(layout: Layout, given: [T], edit long_values: [T]) {
@@ -158,6 +168,12 @@ fn BandValues.set(
     :whole(steps) => steps[step][lane] = value
     :small(steps) => steps[step][lane] = as_small(value)
   }
+}
+
+fn BandValues.tighten(edit self, layout: Layout, band_number: Size, peaks: Peaks, given: [T]) {
+  entries = layout.entries_of_band(band_number)
+  @largest = peaks.largest_in(given, entries.start, entries.end)
+  if (@largest <= largest_small) != (@steps is :small(_)) { @pack(layout, band_number, given) }
 }
 
 // Stores all of the band's values, as small integers if `largest` allows.

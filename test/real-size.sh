@@ -13,4 +13,7 @@ for flag in "" --no-avx512; do
   "$folder/study" 100003 19
   stet build bench/shapes.stet $flag -o "$folder/shapes"
   "$folder/shapes" 100
+  stet build bench/assembly.stet $flag -o "$folder/assembly"
+  "$folder/assembly" 23
 done
+"$folder/assembly" 420 whole

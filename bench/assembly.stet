@@ -1,0 +1,172 @@
+// Times assembling and changing a shell mesh, for each kind of entry, and exits with 1 if a product
+// differs from that of a matrix whose contributions are sorted and merged by hand. Its arguments
+// are the number of rings of nodes, and then any words that a case must have to be run, such as
+// `symmetric` or `F32`. 420 rings make 100,800 rows.
+import random { Rng }
+import ../entry { Entry }
+import ../sliced { AssembledMatrix, Matrix }
+
+const nodes_around = 40
+const change_count = 201
+
+type Listing = whole | symmetric | shuffled
+
+// Element e has the contributions whose numbers are in `numbers.chunk(e, element_size)`.
+data Tube {
+  size: Int,
+  rows: List<u32>,
+  columns: List<u32>,
+  is_symmetric: Bool,
+  element_size: Int,
+  numbers: List<Int>?,
+}
+
+// A tube of four-node plates, with six unknowns at each node. If it's symmetric, each plate gives
+// just one of its triangles.
+fn tube(rings: Int, listing: Listing, edit rng: Rng) -> Tube {
+  var rows = List<u32>(), columns = List<u32>()
+  for first in 0..(rings - 1) * nodes_around {
+    second = first - first % nodes_around + (first + 1) % nodes_around
+    nodes = [first, second, second + nodes_around, first + nodes_around]
+    for i in 0..24 {
+      for j in (if listing == :symmetric { i } else { 0 })..24 {
+        rows.push(u32(6 * nodes[i / 6] + i % 6))
+        columns.push(u32(6 * nodes[j / 6] + j % 6))
+      }
+    }
+  }
+
+  var numbers: List<Int>? = none
+  if listing == :shuffled {
+    var order = List.filled_by(rows.size, number => number)
+    rng.shuffle(edit order)
+    (old_rows, old_columns) = (copy rows, copy columns)
+    for at, number in order {
+      (rows[number], columns[number]) = (old_rows[at], old_columns[at])
+    }
+
+    numbers = order
+  }
+
+  Tube {
+    size: 6 * rings * nodes_around,
+    rows,
+    columns,
+    is_symmetric: listing == :symmetric,
+    element_size: if listing == :symmetric { 300 } else { 576 },
+    numbers,
+  }
+}
+
+fn Tube.any_element(self, edit rng: Rng) -> List<Int> {
+  start = @element_size * rng.below(@rows.size / @element_size)
+  List.filled_by(@element_size, k => if @numbers is some(all) { all[start + k] } else { start + k })
+}
+
+fn Tube.merged_by_hand<T: Entry>(self, values: [T]) -> Matrix<T> {
+  var terms = List<(Int, T)>()
+  for number, value in values {
+    (row, column) = (Int(@rows[number]), Int(@columns[number]))
+    terms.push((row * @size + column, value))
+    if @is_symmetric and row != column { terms.push((column * @size + row, value)) }
+  }
+
+  terms.sort_by_int(term => term.0)
+  var row_starts = List.filled(@size + 1, 0), columns = List<u32>(), sums = List<T>()
+  for at, (position, value) in terms {
+    if at > 0 and position == terms[at - 1].0 {
+      sums[sums.size - 1] += value
+    } else {
+      columns.push(u32(position % @size))
+      sums.push(value)
+      row_starts[position / @size + 1] = sums.size
+    }
+  }
+
+  Matrix.from_csr(@size, row_starts, columns, sums)
+}
+
+fn timed<E>(work: fn() fails E) -> Duration fails E {
+  start = Clock.monotonic()
+  work()
+  Clock.monotonic() - start
+}
+
+fn median(times: [Duration]) -> Duration { times.sorted()[times.size / 2] }
+
+// Between the ordinary changes, an element is given `huge` values, and then its own again.
+fn run<T: Entry>(name: Str, mesh: Tube, edit rng: Rng, number: fn(edit Rng) -> T, huge: T) -> Bool {
+  var values = List.filled_by(mesh.rows.size, _ => number(edit rng))
+  input = List.filled_by(mesh.size, _ => number(edit rng))
+  start = Clock.monotonic()
+  var matrix = AssembledMatrix.from_contributions(
+    mesh.size,
+    mesh.size,
+    mesh.rows,
+    mesh.columns,
+    values,
+    is_symmetric: mesh.is_symmetric,
+  )
+  assembling = Clock.monotonic() - start
+
+  values.reverse()
+  refreshes = List.filled_by(5, _ => timed(() => matrix.refresh(values)))
+  var changes = List<Duration>(), huge_changes = List<Duration>(), products = List<Duration>()
+  var product = List<T>()
+  for _ in 0..change_count {
+    element = mesh.any_element(edit rng)
+    huge_values = element.map(_ => huge)
+    huge_changes.push(timed(() => matrix.change(element, huge_values)))
+    matrix.change(element, element.map(at => values[at]))
+
+    other = mesh.any_element(edit rng)
+    new_values = other.map(_ => number(edit rng))
+    for k, at in other { values[at] = new_values[k] }
+    changes.push(timed(() => matrix.change(other, new_values)))
+    products.push(timed(() => { product = matrix.multiply(input) }))
+  }
+
+  spent = [assembling, median(refreshes), median(changes), median(huge_changes), median(products)]
+  print_row(name, spent.map(time => (time.float_seconds() * 1000.0).to_fixed(3)))
+  by_hand = mesh.merged_by_hand(values)
+  product == by_hand.multiply(input)
+    and matrix.multiply_many([input])[0] == product
+    and matrix.sliced_rows() == by_hand.sliced_rows()
+    and (matrix.entry_count(), matrix.padding()) == (by_hand.entry_count(), by_hand.padding())
+}
+
+fn print_row(name: Str, cells: [Text]) {
+  Console.print(name.pad_end(14) + cells.map(cell => cell.pad_start(13)).join(""))
+}
+
+fn run_all(rings: Int, words: [Text]) -> Bool {
+  print_row("ms", ["assembling", "a refresh", "a change", "a huge one", "multiply"])
+  var all_agree = true
+  for listing in Listing.all {
+    var rng = random.new(1)
+    mesh = tube(rings, listing, edit rng)
+    for kind in ["F64", "F32", "Int"] {
+      name = "{listing.name} {kind}"
+      if not words.all(word => name.contains(word)) { continue }
+      all_agree &= match kind {
+        "F64" => run(name, mesh, edit rng, (edit own) => own.float() - 0.5, F64.infinity())
+        "F32" => run(name, mesh, edit rng, (edit own) => F32(own.float() - 0.5), F32.infinity())
+        else => run(name, mesh, edit rng, (edit own) => own.below(1_999_999) - 999_999, 1 << 60)
+      }
+    }
+  }
+
+  all_agree
+}
+
+fn main() -> u8 {
+  args = Env.args().map(arg => "{arg}")
+  if args is [first, ..] and first.to_int() is some(rings) and rings >= 2 {
+    if run_all(rings, args[1..]) { return 0 }
+    Log.line("a product differs from that of the matrix that was merged by hand")
+    return 1
+  }
+
+  Log.line("usage: assembly RINGS [WORD...]")
+  2
+}

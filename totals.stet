@@ -4,7 +4,7 @@
 // checked before it's added up.
 import parallel
 import ./contributions { Groups, Spot }
-import ./entry { Entry }
+import ./entry { Entry, largest_on_all_cores }
 import ./peaks { Peaks }
 
 // The sum of an integer entry's contributions doesn't fit in an Int. This is the lowest row that
@@ -68,7 +68,8 @@ inline fn sum_of<T: Entry>(numbers: [Size], values: [T]) -> T {
 }
 
 fn check_all_fit<T: Entry>(groups: Groups, values: [T]) fails EntryOverflow {
-  if not T.is_integer { return }
+  // This quick bound clears all floats, and most integers.
+  if largest_on_all_cores(values) * values.size <= Int.max_value() { return }
 
   parallel.each_index(groups.row_starts.size - 1, row => {
     for entry in groups.row_starts[row]..groups.row_starts[row + 1] {

@@ -14,6 +14,10 @@ pub type AssembledMatrix<T: Entry> {
   // Where each row is stored, so that a change needn't search for it.
   places: List<Size>,
 }
+  claim @totals.holds(@groups) and @packed.layout.are_places(@places)
+  claim @packed.is_csr(
+    @packed.layout.column_count, @groups.row_starts, @groups.columns, @totals.sums,
+  )
 
 // Contribution n adds `values[n]` at row `rows[n]` and column `columns[n]`. They may come in any
 // order. Those at one position make one entry, and are added in order of number. If the matrix
@@ -27,11 +31,33 @@ pub fn AssembledMatrix.from_contributions(
   options: Options = Options {},
   is_symmetric: Bool = false,
 ) -> AssembledMatrix<T> fails BadContributions | WrongSize | EntryOverflow {
+  spec positions = Positions { rows, columns, is_symmetric }
+
+  claim succeeds
+    == (is_shape(row_count, column_count, rows, columns, is_symmetric)
+      and values.size == rows.size
+      and are_inside(row_count, column_count, rows, columns, rows.size)
+      and all_fit(positions, values))
+  claim if fails BadContributions(fault) {
+    fault.is_true_of(row_count, column_count, rows, columns, is_symmetric)
+  }
+
+  claim if fails WrongSize(wrong) { wrong.is_about(:values, rows.size, values.size) }
+  claim if fails EntryOverflow { row, column } { is_first_misfit(positions, values, row, column) }
+  claim if succeeds {
+    result.is_of(row_count, column_count, positions, values)
+      and result.contribution_count() == values.size
+  }
+
+  claim never panics except ["deep recursion"]
+  claim terminates
+
   contributions.check_shape(row_count, column_count, rows, columns, is_symmetric)
   check_size(:values, rows.size, values.size)
   contributions.check_inside(row_count, column_count, rows, columns)
 
   groups = Groups.new(row_count, Positions { rows, columns, is_symmetric })
+  proof groups.columns_are_inside(column_count)
   AssembledMatrix.pack(column_count, groups, values, options, usual_band_steps)
 }
 
@@ -43,14 +69,30 @@ inline fn AssembledMatrix.pack(
   options: Options,
   band_steps: Size,
 ) -> AssembledMatrix<T> fails EntryOverflow {
-  summed = Totals.new(groups, values)
+  proved require values.size == groups.positions.rows.size
+  proved require csr.is_well_formed(column_count, groups.row_starts, groups.columns)
+
+  added = Totals.new(groups, values)
   packed =
-    Matrix.pack(column_count, groups.row_starts, groups.columns, summed.sums, options, band_steps)
-  AssembledMatrix { groups, totals: summed, places: packed.layout.places(), packed }
+    Matrix.pack(column_count, groups.row_starts, groups.columns, added.sums, options, band_steps)
+  AssembledMatrix { groups, totals: added, places: packed.layout.places(), packed }
 }
 
 // Replaces the value of every contribution, in order of number, and keeps the layout.
 pub fn AssembledMatrix.refresh(edit self, values: [T]) fails WrongSize | EntryOverflow {
+  claim succeeds
+    == (values.size == (old self).contribution_count() and all_fit(@positions(), values))
+  claim if fails WrongSize(wrong) { wrong.is_about(:values, @contribution_count(), values.size) }
+  claim if fails EntryOverflow { row, column } {
+    is_first_misfit(@positions(), values, row, column)
+  }
+
+  claim if succeeds { identical(@values(), values) }
+  claim @keeps_layout_of(old self)
+  claim if fails { identical(self, old self) }
+  claim never panics
+  claim terminates
+
   check_size(:values, @contribution_count(), values.size)
   @totals.refresh(@groups, values)
   @packed.refresh(@totals.sums)
@@ -60,12 +102,31 @@ pub fn AssembledMatrix.refresh(edit self, values: [T]) fails WrongSize | EntryOv
 // its last value wins. The time depends on the entries that it touches, and not on the others.
 pub fn AssembledMatrix.change(edit self, numbers: [Int], values: [T])
     fails WrongSize | UnknownNumber | EntryOverflow {
+  spec after = changed((old self).values(), numbers, values, numbers.size)
+
+  claim succeeds
+    == (values.size == numbers.size
+      and (every number in numbers { 0 <= number < (old self).contribution_count() })
+      and all_fit(@positions(), after))
+  claim if fails WrongSize(wrong) { wrong.is_about(:values, numbers.size, values.size) }
+  claim if fails UnknownNumber(unknown) { unknown.is_true_of(@contribution_count(), numbers) }
+  claim if fails EntryOverflow { row, column } { is_first_misfit(@positions(), after, row, column) }
+  claim if succeeds { identical(@values(), after) }
+  claim @keeps_layout_of(old self)
+  claim if fails { identical(self, old self) }
+  claim never panics
+  claim terminates
+
   check_size(:values, numbers.size, values.size)
   contributions.check_numbers(@contribution_count(), numbers)
 
   touched = @groups.touched_by(numbers)
   @totals.replace(@groups, numbers, values, touched)
-  for spot in touched {
+  for at, spot in touched {
+    invariant @totals.holds_except(@groups, touched[at..]) and identical(@totals.values, after)
+    invariant identical(@packed.values.given, @totals.sums)
+    invariant identical(@packed.layout, old @packed.layout)
+
     @totals.add_up(@groups, spot.entry)
     @packed.set(spot.row, @places[spot.row], spot.entry, @totals.sums)
   }
@@ -113,4 +174,39 @@ pub fn AssembledMatrix.multiply_many(self, inputs: [List<T>]) -> List<List<T>>
 pub fn AssembledMatrix.multiply_many_into(self, inputs: [List<T>], edit outputs: [List<T>])
     fails WrongSize | Overflow {
   @packed.multiply_many_into(inputs, edit outputs)
+}
+
+internal spec fn AssembledMatrix.positions(self) -> Positions { @groups.positions }
+
+// The contributions' current values.
+pub spec fn AssembledMatrix.values(self) -> [T] { @totals.values }
+
+// The packed matrix that takes the products, and reports the layout.
+pub spec fn AssembledMatrix.matrix(self) -> Matrix<T> { @packed }
+
+internal spec fn AssembledMatrix.is_of(
+  self,
+  row_count: Int,
+  column_count: Int,
+  positions: Positions,
+  values: [T],
+) -> Bool {
+  @packed.layout.row_starts.size - 1 == row_count
+    and @packed.layout.column_count == column_count
+    and @positions() == positions
+    and identical(@values(), values)
+}
+
+pub spec fn AssembledMatrix.keeps_layout_of(self, before: AssembledMatrix<T>) -> Bool {
+  identical(@packed.layout, before.packed.layout) and identical(@groups, before.groups)
+}
+
+// Whatever calls it has had, its packed matrix is that of the current values' sums, which all fit.
+internal proof fn AssembledMatrix.has_the_sums(self) {
+  spec layout = @packed.layout
+
+  claim is_summed(@positions(), @values(), layout.row_starts, layout.columns, @packed.values.given)
+  claim all_fit(@positions(), @values())
+
+  @totals.are_summed(@groups)
 }

@@ -83,3 +83,7 @@ pub spec fn is_rising(bounds: [Int], limit: Int) -> Bool {
 pub spec fn length_of(row_starts: [Int], row: Int) -> Int {
   if 0 <= row < row_starts.size - 1 { row_starts[row + 1] - row_starts[row] } else { 0 }
 }
+
+pub spec fn is_in_row(row_starts: [Int], row: Int, entry: Int) -> Bool {
+  0 <= row < row_starts.size - 1 and row_starts[row] <= entry < row_starts[row + 1]
+}

@@ -76,6 +76,11 @@ pub spec fn is_all_small<T: Entry>(items: [T]) -> Bool {
   T.is_integer and is_bound((1 << 31) - 1, items)
 }
 
+pub spec fn differs_only_at<T: Entry>(items: [T], before: [T], changed: Int) -> Bool {
+  items.size == before.size
+    and every at in 0..items.size { at == changed or identical(items[at], before[at]) }
+}
+
 // Returns 0 for floats, which never overflow.
 pub inline fn magnitude<T: Entry>(number: T) -> i128 {
   if T.is_integer { i128(number.as_integer()).abs() } else { 0 }

@@ -298,15 +298,39 @@ pub fn Layout.entries_of_band(self, band_number: Size) -> Span {
 
 // The band that a row is in, or that a long row is among. The first rows are in none if they're
 // long.
-pub fn Layout.band_of(self, row: Size) -> Size? {
+internal fn Layout.band_of(self, row: Size) -> Size? {
+  proved require row < @row_starts.size - 1
+  claim if result is some(number) { number < @bands.size }
+  claim every number in 0..@bands.size { @is_in_band(number, row) == (result == number) }
+  claim never panics
+
+  proof @bounds_rise()
   Size.of(@row_bounds.partition_point(bound => bound <= row) - 1)
 }
 
 // Returns each row's position in `sliced_rows + long_rows`.
 pub fn Layout.places(self) -> List<Size> {
+  claim @are_places(result)
+  claim never panics
+
+  proof @rows_differ()
   var places = List<Size>.filled(@row_count(), 0)
-  for place, row in @sliced_rows { places[row] = place }
-  for at, long in @long_rows { places[long.row] = @sliced_rows.size + at }
+  for place, row in @sliced_rows {
+    invariant every done in 0..place { @is_place(@sliced_rows[done], places[@sliced_rows[done]]) }
+
+    places[row] = place
+  }
+
+  for at, long in @long_rows {
+    invariant every row in @sliced_rows { @is_place(row, places[row]) }
+    invariant every done in 0..at {
+      @is_place(@long_rows[done].row, places[@long_rows[done].row])
+    }
+
+    places[long.row] = @sliced_rows.size + at
+  }
+
+  prove every row, place in places { @is_place(row, place) } by { @row_is_kept(row) }
   places
 }
 

@@ -11,15 +11,18 @@ part assembled
 
 import parallel
 import ./batches
-import ./contributions { Groups, Positions }
+import ./contributions { Groups, Positions, are_inside, is_shape }
 import ./csr
-import ./entry { Entry, is_all_small, largest_magnitude, largest_on_all_cores, largest_small }
+import ./entry {
+  Entry, differs_only_at, is_all_small, largest_magnitude, largest_on_all_cores, largest_small,
+}
 import ./layout { Layout, has_each_row_once, is_best, usual_band_steps }
 import ./overflow
 import ./padding
 import ./peaks { Peaks }
 import ./products
 import ./split { default_longest_sliced, eight_means, lists_long_rows }
+import ./summed { all_fit, changed, is_first_misfit, is_summed }
 import ./totals { Totals }
 import ./values { Values }
 
@@ -158,11 +161,21 @@ pub fn Matrix.refresh(edit self, values: [T]) fails WrongSize {
 
 // Like a refresh in which only one entry differs. `place` is its row's in `Layout.places`.
 fn Matrix.set(edit self, row: Size, place: Size, entry: Size, values: [T]) {
+  proved require differs_only_at(values, @values.given, entry)
+  proved require @layout.is_place(row, place) and csr.is_in_row(@layout.row_starts, row, entry)
+  claim identical(@values.given, values) and identical(@layout, old @layout)
+  claim never panics
+
   @values.set(@layout, row, place, entry, values)
 }
 
 // Gives back the speed that `set` in these rows may have cost a matrix of integers.
 fn Matrix.tighten(edit self, rows: [Size], peaks: Peaks, values: [T]) {
+  proved require T.is_integer and identical(@values.given, values) and peaks.covers(values)
+  proved require every row in rows { row < @layout.row_starts.size - 1 }
+  claim identical(@values.given, values) and identical(@layout, old @layout)
+  claim never panics
+
   @values.tighten(@layout, rows, peaks, values)
 }
 

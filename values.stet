@@ -1,8 +1,9 @@
 // A matrix's values, in the places that its layout gives them. Padding has a value of 0.
 part proofs/values
 
-import ./bands { Band, Shape, rows_in, run_in, steps_in }
-import ./entry { Entry, largest_magnitude, largest_small, magnitude }
+import ./bands { Band, Shape, are_shapes_for, rows_in, run_in, steps_in }
+import ./csr { is_in_row }
+import ./entry { Entry, differs_only_at, largest_magnitude, largest_small, magnitude }
 import ./layout { Layout, run_of }
 import ./peaks { Peaks }
 import ./split { LongRow }
@@ -54,13 +55,29 @@ internal fn Values.refresh(edit self, layout: Layout, given: [T]) {
 // Stores one entry of `given`, whose others must be as they were. `place` is its row's, as
 // `Layout.places` gives it. No `largest` falls until `tighten` is called.
 internal fn Values.set(edit self, layout: Layout, row: Size, place: Size, entry: Size, given: [T]) {
+  proved require @holds(layout) and differs_only_at(given, @given, entry)
+  proved require layout.is_place(row, place) and is_in_row(layout.row_starts, row, entry)
+  claim @holds(layout) and identical(@given, given)
+  claim never panics
+
+  proof layout.place_is_unique(row, place)
+  proof layout.bounds_rise()
+  prove every at, band in @bands {
+    layout.is_in_band(at, row) or band.holds(layout, at, given)
+  } by {
+    if not layout.is_in_band(at, row) { band.ignores_row(layout, at, row, entry, @given, given) }
+  }
+
   value = given[entry]
   if place >= layout.sliced_rows.size {
     long = layout.long_rows[place - layout.sliced_rows.size]
     @long[long.start + entry - layout.row_starts[row]] = value
   }
 
-  if layout.band_of(row) is some(at) { @bands[at].set(layout, at, row, place, entry, given) }
+  if layout.band_of(row) is some(at) {
+    @bands[at].set(layout, at, row, place, entry, given, @given)
+  }
+
   @largest = max(@largest, magnitude(value))
   @given = proof_only(given)
 }
@@ -68,9 +85,21 @@ internal fn Values.set(edit self, layout: Layout, row: Size, place: Size, entry:
 // After `set` in these rows, which are in order, this leaves the values just as a refresh would. A
 // `largest` that stayed too high would keep a band's values whole, and products on the slow check.
 internal fn Values.tighten(edit self, layout: Layout, rows: [Size], peaks: Peaks, given: [T]) {
-  var bands = rows.filter_map(row => layout.band_of(row))
-  bands.dedup()
-  for at in bands { @bands[at].tighten(layout, at, peaks, given) }
+  proved require @holds(layout) and identical(@given, given) and peaks.covers(given)
+  proved require T.is_integer and every row in rows { row < layout.row_starts.size - 1 }
+  claim @holds(layout) and identical(@given, given)
+  claim never panics
+
+  var latest: Size? = none
+  for row in rows {
+    invariant @holds(layout)
+
+    if layout.band_of(row) is some(at) and latest != at {
+      @bands[at].tighten(layout, at, peaks, given)
+      latest = at
+    }
+  }
+
   @largest = peaks.largest_in(given, 0, given.size)
 }
 
@@ -150,7 +179,17 @@ fn BandValues.set(
   place: Size,
   entry: Size,
   given: [T],
+  before: ProofOnly<List<T>>,
 ) {
+  proved require given.size == layout.columns.size and differs_only_at(given, before, entry)
+  proved require @holds(layout, band_number, before) and layout.is_in_band(band_number, row)
+  proved require layout.is_place(row, place) and is_in_row(layout.row_starts, row, entry)
+  claim @holds(layout, band_number, given)
+  claim never panics
+
+  proof unfold @holds(layout, band_number, before)
+  proof layout.band_is_sound(band_number)
+  proof layout.only_lane_with(band_number, row, place, entry)
   value = given[entry]
   @largest = max(@largest, magnitude(value))
 
@@ -164,13 +203,34 @@ fn BandValues.set(
     return @pack(layout, band_number, given)
   }
 
+  spec earlier = @steps
   match edit @steps {
     :whole(steps) => steps[step][lane] = value
     :small(steps) => steps[step][lane] = as_small(value)
   }
+
+  proof one_lane_changes(
+    earlier,
+    @steps,
+    band.slices,
+    layout.runs_of(band),
+    slice,
+    lane,
+    step,
+    entry,
+    before,
+    given,
+  )
 }
 
 fn BandValues.tighten(edit self, layout: Layout, band_number: Size, peaks: Peaks, given: [T]) {
+  proved require given.size == layout.columns.size and @holds(layout, band_number, given)
+  proved require T.is_integer and peaks.covers(given)
+  claim @holds(layout, band_number, given)
+  claim never panics
+
+  proof unfold @holds(layout, band_number, given)
+  proof layout.band_is_sound(band_number)
   entries = layout.entries_of_band(band_number)
   @largest = peaks.largest_in(given, entries.start, entries.end)
   if (@largest <= largest_small) != (@steps is :small(_)) { @pack(layout, band_number, given) }
@@ -178,6 +238,12 @@ fn BandValues.tighten(edit self, layout: Layout, band_number: Size, peaks: Peaks
 
 // Stores all of the band's values, as small integers if `largest` allows.
 fn BandValues.pack(edit self, layout: Layout, band_number: Size, given: [T]) {
+  proved require given.size == layout.columns.size and band_number < layout.bands.size
+  proved require @steps.can_take(layout.bands[band_number])
+  proved require is_band_bound(@largest, layout, band_number, given)
+  claim @holds(layout, band_number, given)
+  claim never panics
+
   is_small = T.is_integer and @largest <= largest_small
   if is_small != (@steps is :small(_)) {
     @steps = if is_small { :small([]) } else { :whole([]) }

@@ -9,6 +9,16 @@ pub spec fn Layout.is_in_band(self, number: Int, row: Int) -> Bool {
   0 <= number < @row_bounds.size - 1 and @row_bounds[number] <= row < @row_bounds[number + 1]
 }
 
+// The row is at this position in `sliced_rows + long_rows`.
+pub spec fn Layout.is_place(self, row: Int, place: Int) -> Bool {
+  if 0 <= place < @sliced_rows.size { return @sliced_rows[place] == row }
+  @long_rows.get(place - @sliced_rows.size) is some(long) and long.row == row
+}
+
+pub spec fn Layout.are_places(self, places: [Size]) -> Bool {
+  places.size == @row_starts.size - 1 and every row, place in places { @is_place(row, place) }
+}
+
 // The number of rows between a band's bounds.
 pub spec fn Layout.band_size(self, number: Int) -> Int {
   if 0 <= number < @row_bounds.size - 1 { @row_bounds[number + 1] - @row_bounds[number] } else { 0 }
@@ -98,6 +108,33 @@ pub proof fn Layout.row_is_in_span(self, number: Int, slice: Int, lane: Int) {
 pub proof fn Layout.rows_differ(self) {
   claim @sliced_rows.all_distinct(row => row)
   claim every row in @sliced_rows { row < @row_starts.size - 1 }
+}
+
+pub proof fn Layout.place_is_unique(self, row: Int, place: Int) {
+  require @is_place(row, place)
+  claim every at, other in @sliced_rows { other != row or at == place }
+  claim every at, long in @long_rows { long.row != row or @sliced_rows.size + at == place }
+
+  spec all = @sliced_rows + @long_rows.map(long => long.row)
+  unfold has_each_row_once(all, @row_starts.size - 1)
+  prove all[place] == row
+  prove every at, long in @long_rows { all[@sliced_rows.size + at] == long.row }
+  prove every at, other in @sliced_rows { all[at] == other }
+}
+
+// Of a band's lanes, only the one at its row's place has an entry.
+pub proof fn Layout.only_lane_with(self, number: Int, row: Int, place: Int, entry: Int) {
+  spec band = @bands[number]
+
+  require 0 <= number < @bands.size
+  require @is_place(row, place) and csr.is_in_row(@row_starts, row, entry)
+
+  claim every at, run in @runs_of(band) {
+    (run.start <= entry < run.start + run.size) == (band.places.start + at == place)
+  }
+
+  @band_is_sound(number)
+  @place_is_unique(row, place)
 }
 
 pub proof fn Layout.slice_is_sound(self, number: Int, slice: Int) {

@@ -29,9 +29,14 @@ pub spec fn BandValues.holds(self, layout: Layout, band_number: Int, given: [T])
     and (every slice, shape in band.slices {
       @steps.has_slice(shape, rows_in(layout.runs_of(band), slice), given)
     })
-    and 0 <= @largest <= 1 << 63
+    and is_band_bound(@largest, layout, band_number, given)
+}
+
+spec fn is_band_bound<T: Entry>(bound: Int, layout: Layout, band_number: Int, given: [T]) -> Bool {
+  0 <= band_number < layout.row_bounds.size - 1
+    and 0 <= bound <= 1 << 63
     and every row in layout.row_bounds[band_number]..layout.row_bounds[band_number + 1] {
-      is_row_bound(@largest, run_of(layout.row_starts, row), given)
+      is_row_bound(bound, run_of(layout.row_starts, row), given)
     }
 }
 
@@ -115,4 +120,60 @@ pub proof fn Values.lane_is_sound(self, layout: Layout, band_number: Int, slice:
 
   layout.lane_is_sound(band_number, slice, lane)
   unfold @bands[band_number].holds(layout, band_number, @given)
+}
+
+// A change to an entry in another band's row leaves this band right.
+proof fn BandValues.ignores_row(
+  self,
+  layout: Layout,
+  band_number: Int,
+  row: Int,
+  entry: Int,
+  before: [T],
+  given: [T],
+) {
+  require @holds(layout, band_number, before) and not layout.is_in_band(band_number, row)
+  require differs_only_at(given, before, entry) and is_in_row(layout.row_starts, row, entry)
+  claim @holds(layout, band_number, given)
+
+  layout.band_is_sound(band_number)
+  unfold @holds(layout, band_number, before)
+  prove every run in layout.runs_of(layout.bands[band_number]) {
+    not run.start <= entry < run.start + run.size
+  }
+}
+
+// If an entry is in just one lane, then storing it there keeps all of the slices right.
+proof fn one_lane_changes<T: Entry>(
+  earlier: Steps<T>,
+  steps: Steps<T>,
+  slices: [Shape],
+  runs: [Run],
+  slice: Int,
+  lane: Int,
+  step: Int,
+  entry: Int,
+  before: [T],
+  given: [T],
+) {
+  require are_shapes_for(slices, runs) and 0 <= slice < slices.size and 0 <= lane < 8
+  require differs_only_at(given, before, entry) and 0 <= entry < given.size
+  require 8 * slice + lane < runs.size and every at, run in runs {
+    (run.start <= entry < run.start + run.size) == (at == 8 * slice + lane)
+  }
+
+  require step == slices[slice].start + entry - runs[8 * slice + lane].start
+  require every at, shape in slices { earlier.has_slice(shape, rows_in(runs, at), before) }
+  require steps.count() == earlier.count() and identical(steps.value(step, lane), given[entry])
+  require every k in 0..steps.count() {
+    every each in 0..8 {
+      (k == step and each == lane) or identical(steps.value(k, each), earlier.value(k, each))
+    }
+  }
+
+  claim every at, shape in slices { steps.has_slice(shape, rows_in(runs, at), given) }
+
+  prove rows_in(runs, slice)[lane] == runs[8 * slice + lane]
+  prove slices[slice].start <= step < slices[slice].end
+  prove every at, shape in slices { (shape.start <= step < shape.end) == (at == slice) }
 }

@@ -1,0 +1,298 @@
+// The terms for the claims of Totals, and the lemmas that tie a group's sums to those in
+// summed.stet.
+part of totals
+
+// What `sum_of` gives for the first `count` numbers.
+spec fn total<T: Entry>(numbers: [Size], values: [T], count: Int) -> T {
+  decreases max(count, 0)
+
+  if not 0 < count <= numbers.size { return 0 }
+  total(numbers, values, count - 1).plus_value(values.get(numbers[count - 1]) else 0)
+}
+
+spec fn true_total<T: Entry>(numbers: [Size], values: [T], count: Int) -> Int {
+  claim -(max(count, 0) << 63) <= result <= max(count, 0) << 63
+  decreases max(count, 0)
+
+  if not 0 < count <= numbers.size or not T.is_integer { return 0 }
+
+  value: T = values.get(numbers[count - 1]) else 0
+  true_total(numbers, values, count - 1) + value.as_integer()
+}
+
+spec fn entry_fits<T: Entry>(groups: Groups, values: [T], entry: Int) -> Bool {
+  opaque
+
+  -(1 << 63) <= true_total(groups.group(entry), values, groups.group(entry).size) < 1 << 63
+}
+
+spec fn entry_total<T: Entry>(groups: Groups, values: [T], entry: Int) -> T {
+  opaque
+
+  total(groups.group(entry), values, groups.group(entry).size)
+}
+
+spec fn fit_below<T: Entry>(groups: Groups, values: [T], end: Int) -> Bool {
+  every entry in 0..end { entry_fits(groups, values, entry) }
+}
+
+spec fn is_misfit<T: Entry>(groups: Groups, values: [T], spot: Spot) -> Bool {
+  is_in_row(groups.row_starts, spot.row, spot.entry) and not entry_fits(groups, values, spot.entry)
+}
+
+pub spec fn Totals.can_take(self, groups: Groups) -> Bool {
+  @values.size == groups.positions.rows.size and @sums.size == groups.columns.size
+}
+
+pub spec fn Totals.has_peaks(self) -> Bool { not T.is_integer or @peaks.covers(@sums) }
+
+pub spec fn Totals.is_added_up(self, groups: Groups, entry: Int) -> Bool {
+  0 <= entry < @sums.size and identical(@sums[entry], entry_total(groups, @values, entry))
+}
+
+// Each entry fits, and has its sum.
+pub spec fn Totals.holds(self, groups: Groups) -> Bool { @holds_except(groups, []) }
+
+pub spec fn Totals.holds_except(self, groups: Groups, stale: [Spot]) -> Bool {
+  @can_take(groups)
+    and @has_peaks()
+    and fit_below(groups, @values, @sums.size)
+    and every entry in 0..@sums.size {
+      @is_added_up(groups, entry) or any spot in stale { spot.entry == entry }
+    }
+}
+
+// The first `taken` of a position's numbers are those that are below `count`.
+proof fn sums_agree<T: Entry>(
+  positions: Positions,
+  numbers: [Size],
+  values: [T],
+  row: Int,
+  column: Int,
+  taken: Int,
+  count: Int,
+) {
+  require positions.is_group(numbers, row, column) and 0 <= taken <= numbers.size and 0 <= count
+  require every at, number in numbers { (at < taken) == (number < count) }
+  claim identical(total(numbers, values, taken), sum_at(positions, values, row, column, count))
+  claim true_total(numbers, values, taken) == true_sum_at(positions, values, row, column, count)
+  decreases count
+
+  unfold positions.is_group(numbers, row, column)
+  if count == 0 {
+    prove taken == 0 or numbers[0] < 0
+  } else if positions.is_at(count - 1, row, column) {
+    prove numbers.has(count - 1)
+    prove taken > 0 and numbers[taken - 1] == count - 1
+    sums_agree(positions, numbers, values, row, column, taken - 1, count - 1)
+  } else {
+    sums_agree(positions, numbers, values, row, column, taken, count - 1)
+  }
+}
+
+// Wrapping at each step only changes a sum by a multiple of 2^64.
+proof fn total_is_true<T: Entry>(numbers: [Size], values: [T], count: Int) {
+  require 0 <= count <= numbers.size
+  claim if T.is_integer {
+    (total(numbers, values, count).as_integer() - true_total(numbers, values, count)) % (1 << 64)
+      == 0
+  }
+
+  decreases count
+
+  if count > 0 { total_is_true(numbers, values, count - 1) }
+}
+
+proof fn entry_agrees<T: Entry>(groups: Groups, values: [T], row: Int, entry: Int) {
+  spec numbers = groups.group(entry)
+  spec column = groups.columns[entry]
+
+  require values.size == groups.positions.rows.size and is_in_row(groups.row_starts, row, entry)
+
+  claim entry_fits(groups, values, entry) == fits_at(groups.positions, values, row, column)
+  claim if entry_fits(groups, values, entry) {
+    is_sum_at(entry_total(groups, values, entry), groups.positions, values, row, column)
+  }
+
+  groups.entry_is_sound(row, entry)
+  sums_agree(groups.positions, numbers, values, row, column, numbers.size, values.size)
+  total_is_true(numbers, values, numbers.size)
+}
+
+proof fn unused_is_zero<T: Entry>(
+  positions: Positions,
+  values: [T],
+  row: Int,
+  column: Int,
+  count: Int,
+) {
+  require not is_used(positions, row, column)
+  claim true_sum_at(positions, values, row, column, count) == 0
+  decreases max(count, 0)
+
+  if count > 0 { unused_is_zero(positions, values, row, column, count - 1) }
+}
+
+// A position fits, unless it has an entry that doesn't.
+proof fn position_fits<T: Entry>(groups: Groups, values: [T], row: Int, column: Int) {
+  require values.size == groups.positions.rows.size
+  claim fits_at(groups.positions, values, row, column) or any entry in 0..groups.columns.size {
+    is_in_row(groups.row_starts, row, entry)
+      and groups.columns[entry] == column
+      and not entry_fits(groups, values, entry)
+  }
+
+  if is_used(groups.positions, row, column) {
+    groups.position_has_entry(row, column)
+    prove every entry in 0..groups.columns.size {
+      if is_in_row(groups.row_starts, row, entry) {
+        entry_fits(groups, values, entry)
+          == fits_at(groups.positions, values, row, groups.columns[entry])
+      }
+    } by {
+      entry_agrees(groups, values, row, entry)
+    }
+  } else {
+    unused_is_zero(groups.positions, values, row, column, values.size)
+  }
+}
+
+proof fn all_positions_fit<T: Entry>(groups: Groups, values: [T]) {
+  require values.size == groups.positions.rows.size
+    and fit_below(groups, values, groups.columns.size)
+  claim all_fit(groups.positions, values)
+
+  prove every row in 0..1 << 32 {
+    every column in 0..1 << 32 { fits_at(groups.positions, values, row, column) }
+  } by {
+    position_fits(groups, values, row, column)
+  }
+}
+
+proof fn misfit_is_first<T: Entry>(groups: Groups, values: [T], spot: Spot) {
+  spec column = groups.columns[spot.entry]
+
+  require values.size == groups.positions.rows.size
+  require is_misfit(groups, values, spot) and fit_below(groups, values, spot.entry)
+
+  claim is_first_misfit(groups.positions, values, spot.row, column)
+  claim not all_fit(groups.positions, values)
+
+  entry_agrees(groups, values, spot.row, spot.entry)
+  groups.entry_is_sound(spot.row, spot.entry)
+  prove every lower in 0..spot.row {
+    every each in 0..1 << 32 { fits_at(groups.positions, values, lower, each) }
+  } by {
+    position_fits(groups, values, lower, each)
+  }
+
+  prove every lower in 0..column { fits_at(groups.positions, values, spot.row, lower) } by {
+    position_fits(groups, values, spot.row, lower)
+  }
+}
+
+proof fn quick_bound_is_safe<T: Entry>(groups: Groups, values: [T], largest: Int) {
+  require values.size == groups.positions.rows.size and is_bound(largest, values)
+  require not T.is_integer or largest * values.size <= Int.max_value()
+  claim every entry in 0..groups.columns.size { entry_fits(groups, values, entry) } by {
+    row = groups.row_of(entry)
+    entry_agrees(groups, values, row, entry)
+    sum_is_bounded(groups.positions, values, row, groups.columns[entry], values.size, largest)
+  }
+}
+
+proof fn sum_is_bounded<T: Entry>(
+  positions: Positions,
+  values: [T],
+  row: Int,
+  column: Int,
+  count: Int,
+  largest: Int,
+) {
+  require is_bound(largest, values) and 0 <= count <= values.size
+  claim true_sum_at(positions, values, row, column, count).abs() <= largest * count
+  decreases count
+
+  if count > 0 {
+    sum_is_bounded(positions, values, row, column, count - 1, largest)
+  }
+}
+
+proof fn same_values_same_total<T: Entry>(numbers: [Size], values: [T], other: [T], count: Int) {
+  require values.size == other.size and 0 <= count <= numbers.size
+  require every number in numbers {
+    number < values.size and identical(values[number], other[number])
+  }
+
+  claim identical(total(numbers, values, count), total(numbers, other, count))
+  claim true_total(numbers, values, count) == true_total(numbers, other, count)
+  decreases count
+
+  if count > 0 { same_values_same_total(numbers, values, other, count - 1) }
+}
+
+// A change leaves the sums of the entries that it doesn't touch.
+proof fn others_stay<T: Entry>(
+  groups: Groups,
+  touched: [Spot],
+  numbers: [Int],
+  before: [T],
+  after: [T],
+) {
+  require groups.are_touched(touched, numbers)
+    and before.size == after.size == groups.positions.rows.size
+  require every number in 0..before.size {
+    numbers.has(number) or identical(after[number], before[number])
+  }
+
+  claim every entry in 0..groups.columns.size {
+    (any spot in touched { spot.entry == entry })
+      or (entry_fits(groups, after, entry) == entry_fits(groups, before, entry)
+        and identical(entry_total(groups, after, entry), entry_total(groups, before, entry)))
+  } by {
+    if not (any spot in touched { spot.entry == entry }) {
+      same_values_same_total(groups.group(entry), before, after, groups.group(entry).size)
+    }
+  }
+}
+
+// Writing back what the numbers had before restores them, even if some repeat.
+proof fn is_undone<T: Entry>(all: [T], after: [T], numbers: [Int], before: [T], count: Int) {
+  require all.size == after.size and 0 <= count <= numbers.size == before.size
+  require every at, number in numbers {
+    0 <= number < all.size and identical(before[at], all[number])
+  }
+
+  claim every at in 0..count {
+    identical(changed(after, numbers, before, count)[numbers[at]], all[numbers[at]])
+  }
+
+  decreases count
+
+  if count > 0 { is_undone(all, after, numbers, before, count - 1) }
+}
+
+pub proof fn Totals.are_summed(self, groups: Groups) {
+  require @holds(groups)
+  claim is_summed(groups.positions, @values, groups.row_starts, groups.columns, @sums)
+  claim all_fit(groups.positions, @values)
+
+  all_positions_fit(groups, @values)
+  prove every row in 0..groups.row_starts.size - 1 {
+    every entry in groups.row_starts[row]..groups.row_starts[row + 1] {
+      is_sum_at(@sums[entry], groups.positions, @values, row, groups.columns[entry])
+    }
+  } by {
+    entry_agrees(groups, @values, row, entry)
+  }
+
+  prove every row in 0..groups.row_starts.size - 1 {
+    is_row(
+      groups.positions,
+      row,
+      groups.columns[groups.row_starts[row]..groups.row_starts[row + 1]],
+    )
+  } by {
+    groups.row_is_sound(row)
+  }
+}

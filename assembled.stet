@@ -49,6 +49,15 @@ pub fn AssembledMatrix.from_contributions(
       and result.contribution_count() == values.size
   }
 
+  claim if succeeds {
+    identical(
+      result.packed,
+      Matrix.from_csr(
+        column_count, result.groups.row_starts, result.groups.columns, result.totals.sums, options,
+      ),
+    )
+  }
+
   claim never panics except ["deep recursion"]
   claim terminates
 
@@ -201,11 +210,17 @@ pub spec fn AssembledMatrix.keeps_layout_of(self, before: AssembledMatrix<T>) ->
   identical(@packed.layout, before.packed.layout) and identical(@groups, before.groups)
 }
 
-// Whatever calls it has had, its packed matrix is that of the current values' sums, which all fit.
-internal proof fn AssembledMatrix.has_the_sums(self) {
-  spec layout = @packed.layout
+// Whatever calls it has had, its packed matrix is that of these arrays, which are the current
+// values' sums.
+internal spec fn AssembledMatrix.row_starts(self) -> [Int] { @groups.row_starts }
 
-  claim is_summed(@positions(), @values(), layout.row_starts, layout.columns, @packed.values.given)
+internal spec fn AssembledMatrix.columns(self) -> [u32] { @groups.columns }
+
+internal spec fn AssembledMatrix.sums(self) -> [T] { @totals.sums }
+
+internal proof fn AssembledMatrix.has_the_sums(self) {
+  claim @packed.is_csr(@column_count(), @row_starts(), @columns(), @sums())
+  claim is_summed(@positions(), @values(), @row_starts(), @columns(), @sums())
   claim all_fit(@positions(), @values())
 
   @totals.are_summed(@groups)

@@ -1,12 +1,14 @@
 // States the rules of NOTES.md in a caller's words, about the calls that a caller makes. This file
 // is only here for its proofs. Generic code is proved just for the kinds of entry that something
 // uses, so it uses every call with all three.
-part proofs/proved
+part proved_assembly, proofs/proved
 
+import ./contributions { Positions, are_inside, is_shape }
 import ./csr { is_well_formed }
 import ./entry { Entry }
 import ./layout { run_of }
-import ./sliced { Matrix, Options, Overflow, WrongSize }
+import ./sliced { AssembledMatrix, Matrix, Options, Overflow, WrongSize }
+import ./summed { all_fit, changed, is_row, is_sum_at, is_summed }
 import ./sums { exact_sum, plain_sum }
 import ./transpose { Run }
 
@@ -217,13 +219,17 @@ fn product<T: Entry>(matrix: Matrix<T>, call: Call, input: [T]) -> List<T>
 
 type Answer<T: Entry> = product(List<T>) | overflow(Size) | wrong_size
 
-fn answer<T: Entry>(matrix: Matrix<T>, call: Call, input: [T]) -> Answer<T> {
-  claim match result {
+spec fn is_answer<T: Entry>(given: Answer<T>, matrix: Matrix<T>, input: [T]) -> Bool {
+  match given {
     :product(output) =>
       matrix.can_multiply(input, matrix.row_count()) and matrix.is_product(input, output)
     :overflow(row) => matrix.overflows_first_at(row, input)
     :wrong_size => input.size != matrix.column_count()
   }
+}
+
+fn answer<T: Entry>(matrix: Matrix<T>, call: Call, input: [T]) -> Answer<T> {
+  claim is_answer(result, matrix, input)
 
   Answer<T>.product(product(matrix, call, input)) catch e {
     match e {

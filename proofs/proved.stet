@@ -67,3 +67,100 @@ proof fn same_loads_same_sum(given: Csr<F64>, input: [F64], other: [F64], start:
 
   if start < end { same_loads_same_sum(given, input, other, start, end - 1) }
 }
+
+// The same contributions can only merge to the same arrays. This is so of the first `count` rows.
+proof fn merged_rows_match<T: Entry>(
+  given: Contributions<T>,
+  starts: [Int],
+  columns: [u32],
+  sums: [T],
+  other_starts: [Int],
+  other_columns: [u32],
+  other_sums: [T],
+  count: Int,
+) {
+  require 0 <= count < starts.size == other_starts.size and starts[0] == other_starts[0] == 0
+  require is_summed(given.positions, given.values, starts, columns, sums)
+  require is_summed(given.positions, given.values, other_starts, other_columns, other_sums)
+  claim every row in 0..count + 1 { starts[row] == other_starts[row] }
+  claim starts[count] <= min(columns.size, other_columns.size) and every entry in 0..starts[count] {
+    columns[entry] == other_columns[entry] and identical(sums[entry], other_sums[entry])
+  }
+
+  decreases count
+
+  if count > 0 {
+    row = count - 1
+    merged_rows_match(given, starts, columns, sums, other_starts, other_columns, other_sums, row)
+    own = columns[starts[row]..starts[count]]
+    other = other_columns[other_starts[row]..other_starts[count]]
+    rows_match(given.positions, row, own, other)
+    prove every entry in starts[row]..starts[count] {
+      columns[entry] == other_columns[entry] and identical(sums[entry], other_sums[entry])
+    } by {
+      prove own[entry - starts[row]] == other[entry - starts[row]]
+      unfold is_sum_at(sums[entry], given.positions, given.values, row, columns[entry])
+      unfold is_sum_at(other_sums[entry], given.positions, given.values, row, columns[entry])
+    }
+  }
+}
+
+proof fn rows_match(positions: Positions, row: Int, own: [u32], other: [u32]) {
+  require is_row(positions, row, own) and is_row(positions, row, other)
+  claim own == other
+
+  unfold is_row(positions, row, own)
+  unfold is_row(positions, row, other)
+  same_members_sorted(own, other, (a, b) => a < b)
+}
+
+proof fn is_the_merged_one<T: Entry>(
+  assembled: AssembledMatrix<T>,
+  given: Contributions<T>,
+  merged: Csr<T>,
+) {
+  require given.describe(assembled) and given.merge_to(merged)
+  claim assembled.row_starts() == merged.row_starts and assembled.columns() == merged.columns
+  claim identical(assembled.sums(), merged.values) and merged.describes(assembled.matrix())
+
+  assembled.has_the_sums()
+  merged_rows_match(
+    given,
+    assembled.row_starts(),
+    assembled.columns(),
+    assembled.sums(),
+    merged.row_starts,
+    merged.columns,
+    merged.values,
+    given.row_count,
+  )
+}
+
+proof fn same_contributions_same_sums<T: Entry>(
+  a: AssembledMatrix<T>,
+  b: AssembledMatrix<T>,
+  given: Contributions<T>,
+  input: [T],
+) {
+  require given.describe(a) and given.describe(b)
+  claim every row in 0..given.row_count {
+    identical(a.matrix().row_sum(input, row), b.matrix().row_sum(input, row))
+      and a.matrix().row_fits(input, row) == b.matrix().row_fits(input, row)
+  }
+
+  a.has_the_sums()
+  b.has_the_sums()
+  merged_rows_match(
+    given,
+    a.row_starts(),
+    a.columns(),
+    a.sums(),
+    b.row_starts(),
+    b.columns(),
+    b.sums(),
+    given.row_count,
+  )
+  prove a.row_starts() == b.row_starts()
+    and a.columns() == b.columns()
+    and identical(a.sums(), b.sums())
+}

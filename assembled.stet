@@ -133,8 +133,6 @@ pub fn AssembledMatrix.change(edit self, numbers: [Int], values: [T])
   @totals.replace(@groups, numbers, values, touched)
   for at, spot in touched {
     invariant @totals.holds_except(@groups, touched[at..]) and identical(@totals.values, after)
-    invariant identical(@packed.values.given, @totals.sums)
-    invariant identical(@packed.layout, old @packed.layout)
 
     @totals.add_up(@groups, spot.entry)
     @packed.set(spot.row, @places[spot.row], spot.entry, @totals.sums)

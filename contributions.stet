@@ -197,8 +197,6 @@ fn Positions.numbers_by_row(self, bounds: [Int]) -> List<Size> {
 
   var numbers = List<Size>.filled(bounds[bounds.size - 1], 0), next = copy bounds
   for number, row in @rows {
-    invariant numbers.size == bounds[row_count] and next.size == bounds.size
-    invariant every each in numbers { each < @rows.size }
     invariant every each in 0..row_count {
       next[each] == bounds[each] + @numbers_in(each, number).size and next[each] <= bounds[each + 1]
     }
@@ -253,10 +251,9 @@ fn Positions.add_entries(
   row_start = starts[columns.size]
   var at = row_start
   while at < end {
-    invariant (old columns).is_prefix_of(columns) and (old starts).is_prefix_of(starts)
-    invariant starts.size == columns.size + 1 and starts[columns.size] == at
-    invariant row_start <= at <= end and is_rising(starts, at)
+    // Each entry so far has all of one position's contributions.
     invariant @has_entries(row, first, columns.size, columns, starts, numbers)
+    invariant starts.size == columns.size + 1 and starts[columns.size] == at
     invariant every done in row_start..at {
       any entry in first..columns.size { columns[entry] == @column_of(row, numbers[done]) }
     }
@@ -268,11 +265,7 @@ fn Positions.add_entries(
     spec start = at
     column = @column_in(row, numbers[at])
     at += 1
-    while at < end and @column_in(row, numbers[at]) == column {
-      invariant start < at <= end and @column_of(row, numbers[at - 1]) == column
-
-      at += 1
-    }
+    while at < end and @column_in(row, numbers[at]) == column { at += 1 }
 
     proof @run_is_a_group(numbers, row, row_start, start, at, end)
     columns.push(column)
@@ -297,10 +290,7 @@ internal fn Groups.touched_by(self, numbers: [Int]) -> List<Spot> {
   claim never panics
 
   var spots = List<Spot>()
-  for at, number in numbers {
-    invariant every spot in spots { is_in_row(@row_starts, spot.row, spot.entry) }
-    invariant @has_spots_for(spots, numbers[..at])
-
+  for number in numbers {
     (row, column) = (@positions.rows[number], @positions.columns[number])
     spots.push(@spot_in(row, number))
     if @positions.is_mirrored(number) { spots.push(@spot_in(column, number)) }

@@ -304,7 +304,6 @@ internal fn Layout.band_of(self, row: Size) -> Size? {
   claim every number in 0..@bands.size { @is_in_band(number, row) == (result == number) }
   claim never panics
 
-  proof @bounds_rise()
   Size.of(@row_bounds.partition_point(bound => bound <= row) - 1)
 }
 
@@ -313,7 +312,6 @@ pub fn Layout.places(self) -> List<Size> {
   claim @are_places(result)
   claim never panics
 
-  proof @rows_differ()
   var places = List<Size>.filled(@row_count(), 0)
   for place, row in @sliced_rows {
     invariant every done in 0..place { @is_place(@sliced_rows[done], places[@sliced_rows[done]]) }

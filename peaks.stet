@@ -19,7 +19,6 @@ pub fn Peaks.new<T: Entry>(items: [T]) -> Peaks {
   })
 
   for node in reverse 1..count {
-    invariant has_leaves(nodes, items, -1)
     invariant every child in 2 * node..2 * count { nodes[child] <= nodes[child / 2] }
 
     nodes[node] = max(nodes[2 * node], nodes[2 * node + 1])

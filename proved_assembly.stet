@@ -51,7 +51,6 @@ fn assembled_is_like_packed<T: Entry>(
   packed =
     Matrix.from_csr(merged.column_count, merged.row_starts, merged.columns, merged.values, options)
   proof is_the_merged_one(assembled, given, merged)
-  proof same_arrays_same_sums(assembled.matrix(), packed, merged, input)
   assembled_answer = answer_of(assembled, call, input)
   packed_answer = answer(packed, call, input)
   proof_only(

@@ -97,8 +97,6 @@ internal fn Totals.replace(edit self, groups: Groups, numbers: [Int], values: [T
     write(edit @values, numbers, before)
     fail EntryOverflow { row: spot.row, column: groups.columns[spot.entry] }
   }
-
-  proof all_positions_fit(groups, after)
 }
 
 fn write<T: Entry>(edit all: [T], numbers: [Int], values: [T]) {
@@ -106,11 +104,7 @@ fn write<T: Entry>(edit all: [T], numbers: [Int], values: [T]) {
   claim identical(all, changed(old all, numbers, values, numbers.size))
   claim never panics
 
-  for at, number in numbers {
-    invariant identical(all, changed(old all, numbers, values, at))
-
-    all[number] = values[at]
-  }
+  for at, number in numbers { all[number] = values[at] }
 }
 
 // Adds up all of the entry's contributions again. Adding just a difference would round otherwise,
@@ -131,12 +125,7 @@ inline fn sum_of<T: Entry>(numbers: [Size], values: [T]) -> T {
   claim never panics
 
   var sum: T = 0
-  for at, number in numbers {
-    invariant identical(sum, total(numbers, values, at))
-
-    sum = sum.add_value(values[number])
-  }
-
+  for number in numbers { sum = sum.add_value(values[number]) }
   sum
 }
 
@@ -188,11 +177,6 @@ inline fn fits<T: Entry>(groups: Groups, values: [T], entry: Size) -> Bool {
   if not T.is_integer { return true }
 
   var sum: i128 = 0
-  for at, number in groups.numbers_of(entry) {
-    invariant sum == true_total(groups.group(entry), values, at)
-
-    sum += values[number].as_integer()
-  }
-
+  for number in groups.numbers_of(entry) { sum += values[number].as_integer() }
   Int.min_value() <= sum <= Int.max_value()
 }

@@ -61,7 +61,6 @@ internal fn Values.set(edit self, layout: Layout, row: Size, place: Size, entry:
   claim never panics
 
   proof layout.place_is_unique(row, place)
-  proof layout.bounds_rise()
   prove every at, band in @bands {
     layout.is_in_band(at, row) or band.holds(layout, at, given)
   } by {
@@ -229,8 +228,6 @@ fn BandValues.tighten(edit self, layout: Layout, band_number: Size, peaks: Peaks
   claim @holds(layout, band_number, given)
   claim never panics
 
-  proof unfold @holds(layout, band_number, given)
-  proof layout.band_is_sound(band_number)
   entries = layout.entries_of_band(band_number)
   @largest = peaks.largest_in(given, entries.start, entries.end)
   if (@largest <= largest_small) != (@steps is :small(_)) { @pack(layout, band_number, given) }

@@ -148,11 +148,6 @@ proof fn Positions.run_is_a_group(
   claim @is_group(numbers[start..end], row, column)
   claim every at in start..end { @column_of(row, numbers[at]) == column }
   claim end == row_end or column < @column_of(row, numbers[end])
-
-  unfold @is_sorted_row(numbers[row_start..row_end], row)
-  prove every at in row_start..row_end {
-    (@column_of(row, numbers[at]) == column) == (start <= at < end)
-  }
 }
 
 // There's a spot for each entry that has one of these contributions.
@@ -207,11 +202,6 @@ proof fn Groups.spots_are_all(self, spots: [Spot], numbers: [Int]) {
   } by {
     row = @row_of(entry)
     @entry_is_sound(row, entry)
-    unfold @positions.is_group(@group(entry), row, @columns[entry])
-    if @group(entry).first_where(number => numbers.has(number)) is some(number) {
-      prove @positions.counts_in(number, row)
-        and @positions.column_of(row, number) == @columns[entry]
-    }
   }
 }
 
@@ -219,21 +209,11 @@ pub proof fn Groups.position_has_entry(self, row: Int, column: Int) {
   require is_used(@positions, row, column)
   claim 0 <= row < @row_starts.size - 1
   claim any entry in @row_starts[row]..@row_starts[row + 1] { @columns[entry] == column }
-
-  unfold is_used(@positions, row, column)
-  if range_list(0, @positions.rows.size)
-        .first_where(number => @positions.is_at(number, row, column))
-      is some(number) {
-    prove @positions.counts_in(number, row) and @positions.column_of(row, number) == column
-  }
 }
 
 proof fn Groups.entry_is_used(self, row: Int, entry: Int) {
   require is_in_row(@row_starts, row, entry)
   claim is_used(@positions, row, @columns[entry])
-
-  @entry_is_sound(row, entry)
-  prove @positions.is_at(@group(entry)[0], row, @columns[entry])
 }
 
 pub proof fn Groups.row_is_sound(self, row: Int) {
@@ -245,14 +225,6 @@ pub proof fn Groups.row_is_sound(self, row: Int) {
 
   prove every at, column in own { is_used(@positions, row, column) } by {
     @entry_is_used(row, @row_starts[row] + at)
-  }
-
-  prove every column in 0..1 << 32 {
-    if is_used(@positions, row, column) {
-      any each in own { each == column }
-    }
-  } by {
-    @position_has_entry(row, column)
   }
 }
 

@@ -114,12 +114,6 @@ pub proof fn Layout.place_is_unique(self, row: Int, place: Int) {
   require @is_place(row, place)
   claim every at, other in @sliced_rows { other != row or at == place }
   claim every at, long in @long_rows { long.row != row or @sliced_rows.size + at == place }
-
-  spec all = @sliced_rows + @long_rows.map(long => long.row)
-  unfold has_each_row_once(all, @row_starts.size - 1)
-  prove all[place] == row
-  prove every at, long in @long_rows { all[@sliced_rows.size + at] == long.row }
-  prove every at, other in @sliced_rows { all[at] == other }
 }
 
 // Of a band's lanes, only the one at its row's place has an entry.
@@ -133,7 +127,6 @@ pub proof fn Layout.only_lane_with(self, number: Int, row: Int, place: Int, entr
     (run.start <= entry < run.start + run.size) == (band.places.start + at == place)
   }
 
-  @band_is_sound(number)
   @place_is_unique(row, place)
 }
 

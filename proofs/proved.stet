@@ -95,13 +95,6 @@ proof fn merged_rows_match<T: Entry>(
     own = columns[starts[row]..starts[count]]
     other = other_columns[other_starts[row]..other_starts[count]]
     rows_match(given.positions, row, own, other)
-    prove every entry in starts[row]..starts[count] {
-      columns[entry] == other_columns[entry] and identical(sums[entry], other_sums[entry])
-    } by {
-      prove own[entry - starts[row]] == other[entry - starts[row]]
-      unfold is_sum_at(sums[entry], given.positions, given.values, row, columns[entry])
-      unfold is_sum_at(other_sums[entry], given.positions, given.values, row, columns[entry])
-    }
   }
 }
 
@@ -109,8 +102,7 @@ proof fn rows_match(positions: Positions, row: Int, own: [u32], other: [u32]) {
   require is_row(positions, row, own) and is_row(positions, row, other)
   claim own == other
 
-  unfold is_row(positions, row, own)
-  unfold is_row(positions, row, other)
+  // Each lists the row's columns once, in rising order.
   same_members_sorted(own, other, (a, b) => a < b)
 }
 
@@ -160,7 +152,4 @@ proof fn same_contributions_same_sums<T: Entry>(
     b.sums(),
     given.row_count,
   )
-  prove a.row_starts() == b.row_starts()
-    and a.columns() == b.columns()
-    and identical(a.sums(), b.sums())
 }

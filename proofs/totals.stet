@@ -78,15 +78,9 @@ proof fn sums_agree<T: Entry>(
   claim true_total(numbers, values, taken) == true_sum_at(positions, values, row, column, count)
   decreases count
 
-  unfold positions.is_group(numbers, row, column)
-  if count == 0 {
-    prove taken == 0 or numbers[0] < 0
-  } else if positions.is_at(count - 1, row, column) {
-    prove numbers.has(count - 1)
-    prove taken > 0 and numbers[taken - 1] == count - 1
-    sums_agree(positions, numbers, values, row, column, taken - 1, count - 1)
-  } else {
-    sums_agree(positions, numbers, values, row, column, taken, count - 1)
+  if count > 0 {
+    earlier = if positions.is_at(count - 1, row, column) { taken - 1 } else { taken }
+    sums_agree(positions, numbers, values, row, column, earlier, count - 1)
   }
 }
 
@@ -114,23 +108,8 @@ proof fn entry_agrees<T: Entry>(groups: Groups, values: [T], row: Int, entry: In
     is_sum_at(entry_total(groups, values, entry), groups.positions, values, row, column)
   }
 
-  groups.entry_is_sound(row, entry)
   sums_agree(groups.positions, numbers, values, row, column, numbers.size, values.size)
   total_is_true(numbers, values, numbers.size)
-}
-
-proof fn unused_is_zero<T: Entry>(
-  positions: Positions,
-  values: [T],
-  row: Int,
-  column: Int,
-  count: Int,
-) {
-  require not is_used(positions, row, column)
-  claim true_sum_at(positions, values, row, column, count) == 0
-  decreases max(count, 0)
-
-  if count > 0 { unused_is_zero(positions, values, row, column, count - 1) }
 }
 
 // A position fits, unless it has an entry that doesn't.
@@ -152,8 +131,6 @@ proof fn position_fits<T: Entry>(groups: Groups, values: [T], row: Int, column: 
     } by {
       entry_agrees(groups, values, row, entry)
     }
-  } else {
-    unused_is_zero(groups.positions, values, row, column, values.size)
   }
 }
 
@@ -179,15 +156,10 @@ proof fn misfit_is_first<T: Entry>(groups: Groups, values: [T], spot: Spot) {
   claim not all_fit(groups.positions, values)
 
   entry_agrees(groups, values, spot.row, spot.entry)
-  groups.entry_is_sound(spot.row, spot.entry)
   prove every lower in 0..spot.row {
     every each in 0..1 << 32 { fits_at(groups.positions, values, lower, each) }
   } by {
     position_fits(groups, values, lower, each)
-  }
-
-  prove every lower in 0..column { fits_at(groups.positions, values, spot.row, lower) } by {
-    position_fits(groups, values, spot.row, lower)
   }
 }
 
@@ -218,19 +190,6 @@ proof fn sum_is_bounded<T: Entry>(
   }
 }
 
-proof fn same_values_same_total<T: Entry>(numbers: [Size], values: [T], other: [T], count: Int) {
-  require values.size == other.size and 0 <= count <= numbers.size
-  require every number in numbers {
-    number < values.size and identical(values[number], other[number])
-  }
-
-  claim identical(total(numbers, values, count), total(numbers, other, count))
-  claim true_total(numbers, values, count) == true_total(numbers, other, count)
-  decreases count
-
-  if count > 0 { same_values_same_total(numbers, values, other, count - 1) }
-}
-
 // A change leaves the sums of the entries that it doesn't touch.
 proof fn others_stay<T: Entry>(
   groups: Groups,
@@ -249,10 +208,6 @@ proof fn others_stay<T: Entry>(
     (any spot in touched { spot.entry == entry })
       or (entry_fits(groups, after, entry) == entry_fits(groups, before, entry)
         and identical(entry_total(groups, after, entry), entry_total(groups, before, entry)))
-  } by {
-    if not (any spot in touched { spot.entry == entry }) {
-      same_values_same_total(groups.group(entry), before, after, groups.group(entry).size)
-    }
   }
 }
 

@@ -1,5 +1,5 @@
 # sliced
-A sparse matrix that you pack once, and then multiply by many vectors, such as a bridge's stiffness matrix by thousands of load patterns. It sorts nearby rows by length, groups them into slices of eight, and interleaves each slice's entries, so that SIMD advances the rows together. Very long rows stay separate. Products come back in your own row order. Entries are `F64`, `F32` or `Int`.
+A sparse matrix that you pack once, and then multiply by many vectors, such as a bridge's stiffness matrix by thousands of load patterns. It sorts nearby rows by length, groups them into slices of eight, and interleaves each slice's entries, so that SIMD advances the rows together. Very long rows stay separate. Products come back in your own row order. Entries are `F64`, `F32` or `Int`. You give it compressed rows, or have it [assemble](#assembling-from-contributions) the elements' contributions.
 
 Add it with `stet add DIR local/sliced`, where DIR is this folder.
 
@@ -38,6 +38,47 @@ A call fails with `Malformed` if the arrays aren't a matrix, `WrongSize` if a li
 
 Each row is added up in the order that you gave, so floats have the same bits as a plain loop's. A 0 that you store is a real entry, and times an infinity it makes a NaN. Padding never does.
 
+## Assembling from contributions
+An `AssembledMatrix` is made from (row, column, value) contributions, which may come in any order, and are numbered from 0. You can then change a few of them, without adding up the rest again.
+
+```stet
+import local/sliced { AssembledMatrix }
+
+fn main() {
+  // Two springs in a chain. Contributions 0 to 3 join unknowns 1 and 2, and the rest join 0 and 1.
+  var matrix = AssembledMatrix<F64>.from_contributions(
+    row_count: 3,
+    column_count: 3,
+    rows: [1, 1, 2, 2, 0, 0, 1, 1],
+    columns: [1, 2, 1, 2, 0, 1, 0, 1],
+    values: [3.0, -3.0, -3.0, 3.0, 2.0, -2.0, -2.0, 2.0],
+  )
+
+  Console.print("{matrix.multiply([1.0, 10.0, 100.0])}")  // [-18, -252, 270]
+
+  // The first spring gets stiffer.
+  matrix.change(numbers: [0, 1, 2, 3], values: [5.0, -5.0, -5.0, 5.0])
+  Console.print("{matrix.multiply([1.0, 10.0, 100.0])}")  // [-18, -432, 450]
+}
+```
+
+| Call | What it does |
+|-|-|
+| `AssembledMatrix.from_contributions(…)` | Makes one entry of the contributions at each position, even if they're zero or cancel, and packs the entries in rising column order. It takes the same `options` as `from_csr`. With `is_symmetric: true`, each contribution off the diagonal also counts at its mirror position, whichever triangle it's in, so give each pair only once. |
+| `change(numbers, values)` | Replaces the values of those contributions, and keeps the layout. If a number repeats, its last value wins. |
+| `refresh(values)` | Replaces every contribution's value, in order of number, and keeps the layout. It uses all cores. |
+| `contribution_count()` | The number of contributions. A mirrored one counts once. |
+| The products, sizes and layout | As for a `Matrix`. A row's length and `entry_count()` count entries. |
+
+An entry's floats are added one at a time, in order of number. A change adds up each entry that it touches from the start, so nothing drifts. An integer entry is the true sum, and only the final sum has to fit, once the whole call is done.
+
+| Failure | When |
+|-|-|
+| `BadContributions` | A count isn't from 0 to 2^32 (`bad_row_count`, `bad_column_count`), a symmetric matrix is `not_square`, `rows` and `columns` are `uneven_lists`, or a contribution is `outside` the matrix. It names the first that's outside. |
+| `WrongSize` | `values` has the wrong size. |
+| `UnknownNumber` | No contribution has one of a change's numbers. It gives the first one's `place` in your list. |
+| `EntryOverflow` | An integer entry doesn't fit in an Int. It names the lowest `row` that has one, and then the lowest `column`. |
+
 ## Choosing the layout
 A slice is as wide as its longest row, and its other rows are padded. Sorting saves padding, but it brings together rows that read distant parts of the input, which costs cache misses.
 
@@ -67,6 +108,21 @@ A single product takes about as long as reading the matrix does, so the package 
 
 An input that's full of infinities or NaNs takes about three times as long, because a padded row that meets one is added up again.
 
+### Assembling and changing
+`stet build bench/assembly.stet -o tmp/assembly && tmp/assembly 420` assembles a shell mesh of 100,800 rows, whose 9.7 million contributions make 5.4 million entries. These are from the same machine, with the default options. The memory is what the matrix adds to the caller's own lists, at its peak, and it keeps nearly all of that.
+
+| Entries | Assembling | `refresh` | `change` of one element (576 contributions) | One `multiply` | Memory |
+|-|-:|-:|-:|-:|-:|
+| F64 | 190 ms | 14 ms | 0.04 ms | 0.6 ms | 390 MB |
+| F32 | 150 ms | 10 ms | 0.04 ms | 0.4 ms | 320 MB |
+| Int | 180 ms | 16 ms | 0.11 ms | 0.5 ms | 380 MB |
+
+Those contributions come element by element. If they're shuffled, assembling takes about twice as long, a refresh about 40 ms, and a change about 0.15 ms.
+
+A change's time depends on the contributions of the entries that it touches, and not on the matrix's size. It leaves the values stored as a refresh would, so later products are as fast. Two things cost more:
+- **Changing a large share.** A change stays on one core, and finds each entry by itself. For more than about 2% of the contributions, `refresh` is faster, and for all of them it's about 50 times as fast.
+- **An integer entry that crosses 2^31 in magnitude.** If it's the first in its band to go above, or the last to come back, the band is packed again. That usually takes about 0.1 ms, but a `max_move` that leaves the matrix one band makes it as slow as a packed matrix's refresh.
+
 ## What's proved
 All of this is proved for `F64`, `F32` and `Int`, with any matrix and any options, and whichever call you use for a product. The claims are on the calls in sliced.stet, and proved.stet restates those about products against a plain matrix whose sums share no code with the package.
 
@@ -79,10 +135,18 @@ All of this is proved for `F64`, `F32` and `Int`, with any matrix and any option
 - **A failure tells the truth.** A `WrongSize` names a list whose size is wrong, and gives the size that it has and the one that it should have. A `Malformed` names a wrong column count, or the first wrong item in `row_starts` or in `columns`.
 - **No call can stop your program,** whatever you pass it: packing, refreshing and multiplying always end, and never panic. The compiler still keeps many run-time checks of indexes, but none of them can fail.
 
-The compiler also checks that `multiply_into` allocates nothing.
+For an assembled matrix, the claims are in assembled.stet and proved_assembly.stet. summed.stet says what the entries have to be, by plain loops over all of the contributions.
+
+- **The entries are the sums.** There's one for each position that has contributions, in rising column order. A float entry is a plain loop's sum in order of number, and an integer entry is the true sum. That stays so after any refreshes and changes.
+- **It has the layout and the products of a matrix that's packed from those sums,** so all that's said above of products and layouts holds for it too.
+- **After any refreshes and changes, it answers as a new one does** that's assembled from the current values, and its layout is as it was. The current values are those that you gave, and the last for a repeated number.
+- **Only bad calls are refused,** which are those in the table of failures, and a refused call changes nothing. The failure is true, and names the first contribution that's outside, the first unknown number, or the lowest entry that doesn't fit.
+- **Assembling, refreshing and changing always end, and never panic.**
+
+The compiler also checks that `multiply_into` allocates nothing, for both types of matrix.
 
 ### Where the proofs stop
-- They don't cover running out of memory, or out of stack in `from_csr`, whose recursion goes at most 53 calls deep.
+- They don't cover running out of memory, or out of stack in `from_csr` or `from_contributions`, whose recursion goes at most 53 calls deep.
 - They're about the source. They trust the compiler's vector code, Stet's standard library, and that a parallel loop gives a plain loop's results.
 - They say nothing of speed or of the memory that's used.
 
@@ -91,7 +155,8 @@ A program that only calls the package has nothing to prove. If one of your own c
 ## What's only tested
 - That a window is only sorted if that saves padding, and that a slice gets the largest blocks that it can.
 - Which mistake is named if a call has several, and the text of each failure.
-- That a call is refused before it takes memory for its answer.
-- The built code. test/real-size.sh compares products of all three kinds with a plain loop's, on all cores, with and without AVX-512. It uses the benchmarks' meshes, and generated matrices of many shapes.
+- That a product or `from_csr` is refused before it takes memory for its answer.
+- That a change leaves integers stored as a refresh would, and that changing one element of the mesh takes less time than one product.
+- The built code. test/real-size.sh compares products of all three kinds with a plain loop's, on all cores, with and without AVX-512. It uses the benchmarks' meshes, and generated matrices of many shapes. It also compares assembled and changed matrices with ones that are merged by hand.
 
-The tests also compare generated matrices with a plain one, including those that are banded, that have bands of more than 65,536 columns, or whose columns run against the order of the rows.
+The tests also compare generated matrices with a plain one, including those that are banded, that have bands of more than 65,536 columns, or whose columns run against the order of the rows. They run random refreshes and changes against a plain list of contributions.

@@ -5,6 +5,12 @@ set -e
 package=$(pwd)
 folder=$(mktemp -d)
 trap 'rm -rf "$folder"' EXIT
+expect_no_proofs() {
+  stet prove > proved.txt 2>&1
+  cat proved.txt
+  if grep -q '^Proved' proved.txt; then exit 1; fi
+}
+
 stet new "$folder/app" tool empty
 cd "$folder/app"
 stet add "$package" local/sliced
@@ -20,6 +26,10 @@ fn main() {
 STET
 test "$(stet run)" = "[104, 20]
 [[5, 0], [1, 3]]"
-stet prove > proved.txt 2>&1
-cat proved.txt
-if grep -q '^Proved' proved.txt; then exit 1; fi
+expect_no_proofs
+
+# This is the README's example of assembling and changing.
+sed -n '/^import local.sliced { AssembledMatrix }$/,/^}$/p' "$package/README.md" > src/main.stet
+test "$(stet run)" = "[-18, -252, 270]
+[-18, -432, 450]"
+expect_no_proofs

@@ -16,4 +16,9 @@ for flag in "" --no-avx512; do
   stet build bench/assembly.stet $flag -o "$folder/assembly"
   "$folder/assembly" 23
 done
-"$folder/assembly" 420 whole
+
+# On the full mesh, the median change of one element has to beat the median product. It does so
+# about five times over, and more cores than four would only speed up the product.
+STET_CORES=4 "$folder/assembly" 420 whole > "$folder/times"
+cat "$folder/times"
+awk '$1 == "whole" && $5 < $7 { faster++ } END { exit faster != 3 }' "$folder/times"

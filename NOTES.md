@@ -15,6 +15,8 @@ There are none.
 9. An assembled matrix has exactly the layout and the products of one that's packed from its summed entries.
 10. After any run of refreshes and changes, I get the products of a matrix newly assembled from the current values, bit for bit, and the layout is as it was.
 11. An integer entry is the true sum of its contributions, or I'm told that it doesn't fit and nothing changes.
+12. Adding onto outputs that I filled with 0 gives me the ordinary products.
+13. I get the same outputs whether I add my products one at a time or all in one call.
 
 ## Decisions
 The owner has settled these.
@@ -34,4 +36,7 @@ The owner has settled these.
 - In a change, a repeated number's last value wins, and only the state after the whole change has to fit.
 - A change's time follows what it touches, and later products are as fast as after a refresh.
 - If a call has several mistakes, the first of these is named: the count of rows, the count of columns, a symmetric matrix that isn't square, a list's size, a contribution outside the matrix or an unknown number, an entry that doesn't fit.
+- When a product is added onto an output, rule 1 is about each row's total: the output's number plus the row's true sum. Only that has to fit, and the product by itself needn't.
+- Rule 2 covers the output's numbers too, so padding never turns a -0 into a 0.
+- If one of many added products is refused, none is added, by rule 7. So rule 13 is about calls that succeed.
 - `Malformed` and `Argument` get no new cases, since a caller's `match` on them would stop compiling. Assembling has failures of its own.

@@ -173,6 +173,13 @@ pub fn AssembledMatrix.multiply_into(self, input: [T], edit output: [T])
   @packed.multiply_into(input, edit output)
 }
 
+pub fn AssembledMatrix.add_product_onto(self, input: [T], edit output: [T])
+    fails WrongSize | Overflow {
+  claim never allocates
+
+  @packed.add_product_onto(input, edit output)
+}
+
 pub fn AssembledMatrix.multiply_many(self, inputs: [List<T>]) -> List<List<T>>
     fails WrongSize | Overflow {
   @packed.multiply_many(inputs)

@@ -337,3 +337,19 @@ test "a large integer that's changed back no longer slows the products" {
   expect matrix.packed.values.largest == 5
   expect matrix.packed.values.bands.all(band => band.steps is :small(_))
 }
+
+fn expect_hull_and_mooring<T: Entry>(number: fn(Int) -> T) {
+  (hull, input) = (assembled(two_springs(number)), [1, 10, 100].map(number))
+  var mooring = assembled(listed<T>(3, 3, [(2, 2, number(7))])), force = [-1, -2, -3].map(number)
+  hull.add_product_onto(input, edit force)
+  expect force == [-19, -254, 267].map(number)
+  mooring.change([0], [number(4)])
+  mooring.add_product_onto(input, edit force)
+  expect force == [-19, -254, 667].map(number)
+}
+
+test "a hull's and a mooring's products add onto one force" {
+  expect_hull_and_mooring(n => n)
+  expect_hull_and_mooring(n => F64(n))
+  expect_hull_and_mooring(n => F32(n))
+}

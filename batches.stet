@@ -72,7 +72,14 @@ fn multiply_part<T: Entry, width>(
   claim never panics
 
   if outputs.size == 1 {
-    return multiply_one_on_all_cores(layout, values, inputs[0], are_small, edit outputs[0])
+    return multiply_one_on_all_cores(
+      layout,
+      values,
+      inputs[0],
+      are_small,
+      :overwrite,
+      edit outputs[0],
+    )
   }
 
   var scratch = Scratch<T, width>.new(layout)

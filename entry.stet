@@ -3,7 +3,7 @@ import parallel
 import ./transpose { steps_ahead }
 
 // Only this package can add a kind, because padding relies on `sum.add_product(0, x)` being `sum`
-// or a NaN. For floats that's so of every sum but -0, and a sum that starts at +0 never becomes -0.
+// or a NaN. For floats that's so of every sum but -0, and a sum is only -0 if it started as -0.
 // padding.stet proves that of each kind.
 pub trait Entry: Addable {
   const is_integer: Bool
@@ -20,6 +20,8 @@ pub trait Entry: Addable {
   add_value(self, value: Self) -> Self uses nothing
   spec plus_value(self, value: Self) -> Self
 
+  is_minus_zero(self) -> Bool uses nothing
+
   // These two are only called for integers.
   as_integer(self) -> Int uses nothing
   from_small(small: i32) -> Self uses nothing
@@ -32,6 +34,7 @@ pub Int is Entry {
   spec fn plus_product(self, a: Int, b: Int) -> Int { self +% a *% b }
   inline fn add_value(self, value: Int) -> Int { self +% value }
   spec fn plus_value(self, value: Int) -> Int { self +% value }
+  inline fn is_minus_zero(self) -> Bool { false }
   inline fn as_integer(self) -> Int { self }
   inline fn from_small(small: i32) -> Int { small }
 }
@@ -44,6 +47,7 @@ pub F64 is Entry {
   spec fn plus_product(self, a: F64, b: F64) -> F64 { self + a * b }
   inline fn add_value(self, value: F64) -> F64 { self + value }
   spec fn plus_value(self, value: F64) -> F64 { self + value }
+  inline fn is_minus_zero(self) -> Bool { @bits() == 1 << 63 }
   inline fn as_integer(self) -> Int { panic("a float isn't an integer") }
   inline fn from_small(_small: i32) -> F64 { panic("floats are kept whole") }
 }
@@ -55,6 +59,7 @@ pub F32 is Entry {
   spec fn plus_product(self, a: F32, b: F32) -> F32 { self + a * b }
   inline fn add_value(self, value: F32) -> F32 { self + value }
   spec fn plus_value(self, value: F32) -> F32 { self + value }
+  inline fn is_minus_zero(self) -> Bool { @bits() == 1 << 31 }
   inline fn as_integer(self) -> Int { panic("a float isn't an integer") }
   inline fn from_small(_small: i32) -> F32 { panic("floats are kept whole") }
 }

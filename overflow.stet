@@ -2,23 +2,25 @@
 //
 // The inner loops wrap, which gives the exact answer whenever that fits, whatever the partial sums
 // do. So a product is checked before it's computed. A quick bound clears nearly every input, and
-// the rest have each row added up without wrapping.
+// the rest have each row that it doesn't clear added up without wrapping.
 part proofs/overflow
 
-import ./entry { Entry, is_bound }
+import ./entry { Entry, is_bound, largest_magnitude, magnitude }
 import ./layout { Layout, run_of }
 import ./split { LongRow }
+import ./starts { start_in }
 import ./sums { exact_sum, fits, load_for }
 import ./transpose { Run }
 import ./values { Values, is_row_bound }
 
-// Returns the lowest row whose result doesn't fit. `largest_input` is the input's largest
-// magnitude.
+// Returns the lowest row whose result doesn't fit, once it's added onto its start. `largest_input`
+// is the input's largest magnitude.
 internal fn first_row<T: Entry>(
   layout: Layout,
   values: Values<T>,
   input: [T],
   largest_input: i128,
+  starts: [T],
 ) -> Size? {
   proved require values.holds(layout) and input.size == layout.column_count
   proved require is_bound(largest_input, input)
@@ -30,9 +32,8 @@ internal fn first_row<T: Entry>(
 
   claim never panics
 
-  // No row's result is larger in magnitude than this times `largest_input`.
-  gain = values.largest * layout.longest_row
-  if not T.is_integer or gain == 0 or largest_input <= Int.max_value() / gain {
+  safe = largest_safe_start(values.largest * layout.longest_row, largest_input)
+  if not T.is_integer or largest_magnitude(starts) <= safe {
     prove every row in 0..layout.row_starts.size - 1 {
       row_fits(layout, values.given, input, row)
     } by {
@@ -58,7 +59,7 @@ internal fn first_row<T: Entry>(
       row >= layout.row_bounds[at] or is_noted(first, row, layout, values.given, input)
     }
 
-    first = first_in_band(layout, values, at, input, first)
+    first = first_in_band(layout, values, at, input, starts, safe, first)
   }
 
   for at, long in layout.long_rows {
@@ -68,7 +69,10 @@ internal fn first_row<T: Entry>(
       is_noted(first, layout.long_rows[done].row, layout, values.given, input)
     }
 
-    if not long_row_fits(layout, values, long, input) { first = min(first else long.row, long.row) }
+    start = start_in(starts, long.row)
+    if magnitude(start) > safe and not long_row_fits(layout, values, long, input, start) {
+      first = min(first else long.row, long.row)
+    }
   }
 
   prove every row in 0..layout.row_starts.size - 1 {
@@ -80,12 +84,21 @@ internal fn first_row<T: Entry>(
   first
 }
 
+// The quick bound. No row's entries add more than `gain * largest_input` in magnitude, so a row
+// fits if its start's magnitude is at most the result. That's -1 if even 0 isn't a safe start.
+fn largest_safe_start(gain: i128, largest_input: i128) -> i128 {
+  if gain > 0 and largest_input > Int.max_value() / gain { return -1 }
+  Int.max_value() - gain * largest_input
+}
+
 // Returns the lowest of `so_far` and the band's rows that don't fit.
 fn first_in_band<T: Entry>(
   layout: Layout,
   values: Values<T>,
   band_number: Size,
   input: [T],
+  starts: [T],
+  safe: i128,
   so_far: Size?,
 ) -> Size? {
   proved require values.holds(layout) and input.size == layout.column_count and T.is_integer
@@ -116,7 +129,9 @@ fn first_in_band<T: Entry>(
         is_noted(first, layout.sliced_rows[place], layout, values.given, input)
       }
 
-      if not sliced_row_fits(layout, values, band_number, slice, lane, input) {
+      start = start_in(starts, row)
+      if magnitude(start) <= safe { continue }
+      if not sliced_row_fits(layout, values, band_number, slice, lane, input, start) {
         first = min(first else row, row)
       }
     }
@@ -132,6 +147,7 @@ inline fn sliced_row_fits<T: Entry>(
   slice: Size,
   lane: Size,
   input: [T],
+  start: T,
 ) -> Bool {
   spec row = layout.run_at(band_number, slice, lane)
 
@@ -142,7 +158,7 @@ inline fn sliced_row_fits<T: Entry>(
 
   proof layout.lane_is_sound(band_number, slice, lane)
   proof values.lane_is_sound(layout, band_number, slice, lane)
-  var sum = ExactSum {}
+  var sum = ExactSum { wrapped: start.as_integer() }
   values.each_entry(layout, band_number, slice, lane, (k, value, column) => {
     invariant sum.value() == exact_sum(row, k, layout.columns, values.given, input)
 
@@ -157,6 +173,7 @@ inline fn long_row_fits<T: Entry>(
   values: Values<T>,
   long: LongRow,
   input: [T],
+  start: T,
 ) -> Bool {
   spec row = run_of(layout.row_starts, long.row)
 
@@ -165,7 +182,7 @@ inline fn long_row_fits<T: Entry>(
   claim result == fits(row, layout.columns, values.given, input)
   claim never panics
 
-  var sum = ExactSum {}
+  var sum = ExactSum { wrapped: start.as_integer() }
   for k in long.start..long.end {
     invariant sum.value() == exact_sum(row, k - long.start, layout.columns, values.given, input)
 
@@ -178,7 +195,7 @@ inline fn long_row_fits<T: Entry>(
 const int_count: i128 = 1 << 64
 
 // The number `wraps * 2^64 + wrapped`. A plain i128 could overflow after two products.
-type ExactSum { wraps: i128 = 0, wrapped: Int = 0 }
+type ExactSum { wraps: i128 = 0, wrapped: Int }
 
 spec fn ExactSum.value(self) -> Int { @wraps * (1 << 64) + @wrapped }
 

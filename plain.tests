@@ -10,8 +10,12 @@ pub fn Plain.row_count(self) -> Int { @row_starts.size - 1 }
 pub fn Plain.length(self, row: Int) -> Int { @row_starts[row + 1] - @row_starts[row] }
 
 pub fn Plain.product<T: Float>(self, input: [T]) -> List<T> {
+  @product_onto(input, List<T>.filled(@row_count(), 0))
+}
+
+pub fn Plain.product_onto<T: Float>(self, input: [T], held: [T]) -> List<T> {
   List.filled_by(@row_count(), row => {
-    var sum: T = 0
+    var sum = held[row]
     for at in @row_starts[row]..@row_starts[row + 1] { sum += @values[at] * input[@columns[at]] }
     sum
   })
@@ -19,8 +23,12 @@ pub fn Plain.product<T: Float>(self, input: [T]) -> List<T> {
 
 // The exact result of each row, or none where that isn't an Int.
 pub fn exact_product(given: Plain<Int>, input: [Int]) -> List<Int?> {
+  exact_product_onto(given, input, List.filled(given.row_count(), 0))
+}
+
+pub fn exact_product_onto(given: Plain<Int>, input: [Int], held: [Int]) -> List<Int?> {
   List.filled_by(given.row_count(), row => {
-    var sum = Integer.from_int(0)
+    var sum = Integer.from_int(held[row])
     for at in given.row_starts[row]..given.row_starts[row + 1] {
       load = Integer.from_int(input[given.columns[at]])
       sum = sum.add(Integer.from_int(given.values[at]).mul(load))

@@ -1,9 +1,10 @@
-// Multiplies by one vector. Each row adds up its entries in the caller's order, starting from 0, so
-// that floats round exactly as they do in a plain loop.
+// Multiplies by one vector. Each row adds its entries onto its start in the caller's order, so that
+// floats round exactly as they do in a plain loop.
 //
-// The loops don't mask the padding. Its value is 0, so it adds nothing to a sum, unless it meets an
-// input that's infinite or a NaN. Then the sum is a NaN, so a slice that has a NaN adds up its
-// padded rows again, without their padding. padding.stet proves that this gives the plain sum.
+// The loops don't mask the padding. Its value is 0, so it can only *spoil* a sum in two ways. It
+// makes a NaN if it meets an input that's infinite or a NaN, and it may turn a sum that started as
+// -0 into 0. So a slice that shows either sign adds up its padded rows again, without their
+// padding. padding.stet proves that this gives the plain sum.
 part proofs/products
 
 import parallel
@@ -15,6 +16,7 @@ import ./padding {
   table_can_be_read,
 }
 import ./split { LongRow }
+import ./starts { Mode }
 import ./sums { plain_sum }
 import ./transpose { lanes, steps_ahead, transposed }
 import ./values { Values }
@@ -33,6 +35,7 @@ internal fn multiply_one<T: Entry>(
   values: Values<T>,
   input: [T],
   is_small: Bool,
+  mode: Mode,
   edit output: [T],
 ) {
   proved require values.holds(layout) and input.size == layout.column_count
@@ -44,13 +47,13 @@ internal fn multiply_one<T: Entry>(
     invariant has_bands(output, layout, values.given, input, at)
 
     edit part = output[layout.row_bounds[at]..layout.row_bounds[at + 1]]
-    multiply_part(layout, values, at, input, is_small, edit part)
+    multiply_part(layout, values, at, input, is_small, mode, edit part)
   }
 
   for at, long in layout.long_rows {
     invariant has_long_rows(output, layout, values.given, input, at)
 
-    output[long.row] = long_sum(layout, values, long, input)
+    output[long.row] = long_sum(layout, values, long, input, mode.start(output[long.row]))
   }
 
   proof has_every_row(output, layout, values.given, input)
@@ -61,6 +64,7 @@ internal fn multiply_one_on_all_cores<T: Entry>(
   values: Values<T>,
   input: [T],
   is_small: Bool,
+  mode: Mode,
   edit output: [T],
 ) {
   proved require values.holds(layout) and input.size == layout.column_count
@@ -70,20 +74,21 @@ internal fn multiply_one_on_all_cores<T: Entry>(
 
   proof layout.bounds_rise()
   if layout.bands.size + layout.long_rows.size <= 1 {
-    return multiply_one(layout, values, input, is_small, edit output)
+    return multiply_one(layout, values, input, is_small, mode, edit output)
   }
 
   // allow(slow-guard): there is only one bound to test for each band.
   parallel.parts(edit output, layout.row_bounds, (at, edit part) => {
     invariant has_bands(output, layout, values.given, input, at)
 
-    multiply_part(layout, values, at, input, is_small, edit part)
+    multiply_part(layout, values, at, input, is_small, mode, edit part)
   })
 
-  sums = parallel.filled_by(
-    layout.long_rows.size,
-    at => long_sum(layout, values, layout.long_rows[at], input),
-  )
+  sums = parallel.filled_by(layout.long_rows.size, at => {
+    long = layout.long_rows[at]
+    long_sum(layout, values, long, input, mode.start(output[long.row]))
+  })
+
   prove every at, long in layout.long_rows {
     identical(sums[at], row_sum(layout, values.given, input, long.row))
   }
@@ -98,7 +103,7 @@ internal fn multiply_one_on_all_cores<T: Entry>(
 // A long row reads all over the input, so its loop asks for what it will need this many entries on.
 pub const entries_ahead = 128
 
-fn long_sum<T: Entry>(layout: Layout, values: Values<T>, long: LongRow, input: [T]) -> T {
+fn long_sum<T: Entry>(layout: Layout, values: Values<T>, long: LongRow, input: [T], start: T) -> T {
   proved require values.holds(layout)
     and input.size == layout.column_count
     and layout.long_rows.has(long)
@@ -107,7 +112,7 @@ fn long_sum<T: Entry>(layout: Layout, values: Values<T>, long: LongRow, input: [
 
   columns = layout.long_columns[long.start..long.end]
   weights = values.long[long.start..long.end]
-  var sum: T = 0
+  var sum = start
   for k in 0..columns.size {
     invariant identical(
       sum,
@@ -130,6 +135,7 @@ fn multiply_part<T: Entry>(
   band_number: Size,
   input: [T],
   is_small: Bool,
+  mode: Mode,
   edit output: [T],
 ) {
   proved require values.holds(layout) and input.size == layout.column_count
@@ -142,14 +148,14 @@ fn multiply_part<T: Entry>(
   proof each_way_adds_values(values.bands[band_number].steps, input)
   match values.bands[band_number].steps {
     :whole(steps) =>
-      multiply_steps(layout, values, band_number, steps, add_whole, input, edit output)
+      multiply_steps(layout, values, band_number, steps, add_whole, input, mode, edit output)
     :small(steps) => {
       if not T.is_integer {
         panic("floats are kept whole")
       } else if is_small {
-        multiply_steps(layout, values, band_number, steps, add_both_small, input, edit output)
+        multiply_steps(layout, values, band_number, steps, add_both_small, input, mode, edit output)
       } else {
-        multiply_steps(layout, values, band_number, steps, add_small, input, edit output)
+        multiply_steps(layout, values, band_number, steps, add_small, input, mode, edit output)
       }
     }
   }
@@ -162,6 +168,7 @@ fn multiply_steps<T: Entry, W: Plain>(
   steps: [[W; lanes]],
   add: fn(T, W, T) -> T,
   input: [T],
+  mode: Mode,
   edit output: [T],
 ) {
   proved require values.holds(layout) and input.size == layout.column_count
@@ -172,9 +179,9 @@ fn multiply_steps<T: Entry, W: Plain>(
 
   match layout.bands[band_number].offsets {
     :near(offsets) =>
-      multiply_band(layout, values, band_number, offsets, steps, add, input, edit output)
+      multiply_band(layout, values, band_number, offsets, steps, add, input, mode, edit output)
     :far(offsets) =>
-      multiply_band(layout, values, band_number, offsets, steps, add, input, edit output)
+      multiply_band(layout, values, band_number, offsets, steps, add, input, mode, edit output)
   }
 }
 
@@ -187,6 +194,7 @@ simd fn multiply_band<T: Entry, W: Plain, I: Offset>(
   steps: [[W; lanes]],
   add: fn(T, W, T) -> T,
   input: [T],
+  mode: Mode,
   edit output: [T],
 ) {
   proved require values.holds(layout) and input.size == layout.column_count
@@ -213,8 +221,9 @@ simd fn multiply_band<T: Entry, W: Plain, I: Offset>(
 
     columns = offsets.items[shape.first_offset..]
     weights = steps[shape.start..shape.end]
-    sums = slice_sums(shape.block, columns, weights, add, nearby)
     rows = all_rows.chunk_up_to(slice, lanes)
+    starts: [T; lanes] = if mode == :add { gather(output, rows, first_row) } else { [0; lanes] }
+    sums = slice_sums(shape.block, columns, weights, add, nearby, starts)
     prove every lane, row in rows {
       is_plain_or_nan(sums[lane], layout, values.given, input, row, shape)
     } by {
@@ -231,6 +240,7 @@ simd fn multiply_band<T: Entry, W: Plain, I: Offset>(
       shape,
       rows,
       first_row,
+      starts,
       sums,
       input,
       edit output,
@@ -244,18 +254,19 @@ inline fn slice_sums<T: Entry, W: Plain, I: Offset>(
   weights: [[W; lanes]],
   add: fn(T, W, T) -> T,
   input: [T],
+  starts: [T; lanes],
 ) -> [T; lanes] {
   proved require can_read(columns, block.size, weights.size, input.size)
   claim are_lane_sums(result, columns, block.size, weights, add, input, weights.size)
   claim never panics
 
   match block {
-    :six => block_sums<T, W, I, 6>(columns, weights, add, input)
-    :four => block_sums<T, W, I, 4>(columns, weights, add, input)
-    :three => block_sums<T, W, I, 3>(columns, weights, add, input)
-    :two => block_sums<T, W, I, 2>(columns, weights, add, input)
-    :one if T.byte_count == 4 => scattered_sums<T, W, I, 8>(columns, weights, add, input)
-    :one => scattered_sums<T, W, I, 4>(columns, weights, add, input)
+    :six => block_sums<T, W, I, 6>(columns, weights, add, input, starts)
+    :four => block_sums<T, W, I, 4>(columns, weights, add, input, starts)
+    :three => block_sums<T, W, I, 3>(columns, weights, add, input, starts)
+    :two => block_sums<T, W, I, 2>(columns, weights, add, input, starts)
+    :one if T.byte_count == 4 => scattered_sums<T, W, I, 8>(columns, weights, add, input, starts)
+    :one => scattered_sums<T, W, I, 4>(columns, weights, add, input, starts)
   }
 }
 
@@ -268,6 +279,7 @@ inline fn store_slice<T: Entry>(
   shape: Shape,
   rows: [Size],
   first_row: Size,
+  starts: [T; lanes],
   sums: [T; lanes],
   input: [T],
   edit output: [T],
@@ -285,7 +297,7 @@ inline fn store_slice<T: Entry>(
   proof layout.band_is_sound(band_number)
   proof layout.rows_differ()
   scatter(sums, rows, first_row, edit output)
-  if has_nan(sums) {
+  if has_nan(sums) or may_have_lost_sign(starts, sums) {
     for lane, row in rows {
       invariant has_slices(output, layout, values.given, input, band_number, slice)
       invariant every other, own in rows {
@@ -296,10 +308,25 @@ inline fn store_slice<T: Entry>(
       }
 
       if not layout.is_padded(row, shape) { continue }
-      output[row - first_row] = sum_without_padding(layout, values, band_number, slice, lane, input)
+      output[row - first_row] =
+        sum_without_padding(layout, values, band_number, slice, lane, input, starts[lane])
       proof unfold row_sum(layout, values.given, input, row)
     }
   }
+}
+
+// A lane that has no row gets 0.
+inline fn gather<T: Entry>(output: [T], rows: [Size], first_row: Size) -> [T; lanes] {
+  var numbers: [T; lanes] = [0; lanes]
+  if rows.size == lanes {
+    for lane in 0..lanes { numbers[lane] = output[rows[lane] - first_row] }
+  } else {
+    for lane in 0..lanes {
+      if lane < rows.size { numbers[lane] = output[rows[lane] - first_row] }
+    }
+  }
+
+  numbers
 }
 
 inline fn scatter<T: Entry>(sums: [T; lanes], rows: [Size], first_row: Size, edit output: [T]) {
@@ -328,6 +355,7 @@ fn sum_without_padding<T: Entry>(
   slice: Size,
   lane: Size,
   input: [T],
+  start: T,
 ) -> T {
   spec row = layout.run_at(band_number, slice, lane)
 
@@ -338,7 +366,7 @@ fn sum_without_padding<T: Entry>(
 
   proof layout.lane_is_sound(band_number, slice, lane)
   proof values.lane_is_sound(layout, band_number, slice, lane)
-  var sum: T = 0
+  var sum = start
   values.each_entry(layout, band_number, slice, lane, (k, value, column) => {
     invariant identical(sum, plain_sum(row, k, layout.columns, values.given, input))
 
@@ -360,6 +388,16 @@ pub inline fn has_nan<T: Entry, size>(numbers: [T; size]) -> Bool {
   found != 0
 }
 
+// Whether some sum started as -0, and is still a zero.
+pub inline fn may_have_lost_sign<T: Entry, size>(starts: [T; size], sums: [T; size]) -> Bool {
+  var found: u32 = 0
+  for i in 0..size {
+    found |= if starts[i].is_minus_zero() and sums[i] == 0 { u32(1) << i } else { 0 }
+  }
+
+  found != 0
+}
+
 // Each `group` of lanes is a vector of 32 bytes, which is the cheapest size to fill an item at a
 // time.
 inline fn scattered_sums<T: Entry, W: Plain, I: Offset, group>(
@@ -367,6 +405,7 @@ inline fn scattered_sums<T: Entry, W: Plain, I: Offset, group>(
   weights: [[W; lanes]],
   add: fn(T, W, T) -> T,
   input: [T],
+  starts: [T; lanes],
 ) -> [T; lanes] {
   proved require can_read(columns, 1, weights.size, input.size)
   claim are_lane_sums(result, columns, 1, weights, add, input, weights.size)
@@ -374,6 +413,10 @@ inline fn scattered_sums<T: Entry, W: Plain, I: Offset, group>(
 
   own_columns = columns[..weights.size]
   var groups: [[T; group]; lanes / group] = [[0; group]; lanes / group]
+  for g in 0..lanes / group {
+    for i in 0..group { groups[g][i] = starts[group * g + i] }
+  }
+
   for pair in 0..weights.size / 2 {
     column_pair = own_columns.chunk(pair, 2)
     weight_pair = weights.chunk(pair, 2)
@@ -436,12 +479,13 @@ inline fn block_sums<T: Entry, W: Plain, I: Offset, size>(
   weights: [[W; lanes]],
   add: fn(T, W, T) -> T,
   input: [T],
+  starts: [T; lanes],
 ) -> [T; lanes] {
   proved require can_read(columns, size, weights.size, input.size)
   claim are_lane_sums(result, columns, size, weights, add, input, weights.size)
   claim never panics
 
-  var sums: [T; lanes] = [0; lanes]
+  var sums = starts
   whole = weights.size / size
   for block, firsts in columns[..whole] {
     columns.prefetch(block + steps_ahead)

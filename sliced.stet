@@ -57,8 +57,8 @@ WrongSize is Shown {
   }
 }
 
-// A row of an integer product doesn't fit in an Int. This is the lowest such row, for the first
-// input that has one.
+// A row of an integer product doesn't fit in an Int, counting any number that it's added onto. This
+// is the lowest such row, for the first input that has one.
 pub data Overflow { input: Size, row: Size }
 
 Overflow is Shown {
@@ -223,9 +223,9 @@ pub fn Matrix.multiply(self, input: [T]) -> List<T> fails WrongSize | Overflow {
   claim never panics
   claim terminates
 
-  is_small = @check_product(0, input, @row_count(), largest_on_all_cores)
+  is_small = @check_product(0, input, @row_count(), [], largest_on_all_cores)
   var output = List<T>.filled(@row_count(), 0)
-  products.multiply_one_on_all_cores(@layout, @values, input, is_small, edit output)
+  products.multiply_one_on_all_cores(@layout, @values, input, is_small, :overwrite, edit output)
   output
 }
 
@@ -241,8 +241,17 @@ pub fn Matrix.multiply_into(self, input: [T], edit output: [T]) fails WrongSize 
   claim terminates
   claim never allocates
 
-  is_small = @check_product(0, input, output.size, largest_magnitude)
-  products.multiply_one(@layout, @values, input, is_small, edit output)
+  is_small = @check_product(0, input, output.size, [], largest_magnitude)
+  products.multiply_one(@layout, @values, input, is_small, :overwrite, edit output)
+}
+
+// Like `multiply_into`, but each row's sum starts from the number that `output` holds for it. With
+// integers, only that total has to fit.
+pub fn Matrix.add_product_onto(self, input: [T], edit output: [T]) fails WrongSize | Overflow {
+  claim never allocates
+
+  is_small = @check_product(0, input, output.size, output, largest_magnitude)
+  products.multiply_one(@layout, @values, input, is_small, :add, edit output)
 }
 
 // Returns the product with each input. It takes them 8 or 16 at a time, and uses several cores.
@@ -308,7 +317,7 @@ fn Matrix.check_products(self, inputs: [List<T>], output_sizes: [Size]) -> Bool
 
   if not T.is_integer {
     for at, input in inputs {
-      _ = @check_product(at, input, output_sizes[at], largest_magnitude)
+      _ = @check_product(at, input, output_sizes[at], [], largest_magnitude)
     }
 
     return false
@@ -317,17 +326,19 @@ fn Matrix.check_products(self, inputs: [List<T>], output_sizes: [Size]) -> Bool
   parallel
     .filled_by(
       inputs.size,
-      at => @check_product(at, inputs[at], output_sizes[at], largest_magnitude),
+      at => @check_product(at, inputs[at], output_sizes[at], [], largest_magnitude),
     )
     .all(is_small => is_small)
 }
 
-// Returns whether the input is all small integers.
+// Returns whether the input is all small integers. `starts` is the output if the product will be
+// added onto it, and otherwise it's empty.
 fn Matrix.check_product(
   self,
   at: Size,
   input: [T],
   output_size: Size,
+  starts: [T],
   largest_of: fn([T]) -> i128,
 ) -> Bool fails WrongSize | Overflow {
   claim succeeds == @can_multiply(input, output_size)
@@ -339,7 +350,7 @@ fn Matrix.check_product(
   check_size(:input(at), @column_count(), input.size)
   check_size(:output(at), @row_count(), output_size)
   largest = largest_of(input)
-  if overflow.first_row(@layout, @values, input, largest) is some(row) {
+  if overflow.first_row(@layout, @values, input, largest, starts) is some(row) {
     fail Overflow { input: at, row }
   }
 

@@ -2,7 +2,7 @@ import sim
 import tasks
 import ./plain {
   Plain, any_backward_matrix, any_banded_matrix, any_float, any_int, any_matrix, any_wide_matrix,
-  bits, exact_product,
+  bits, exact_product, exact_product_onto,
 }
 
 fn any_options() -> Options {
@@ -178,9 +178,7 @@ test "an integer product is exact, or names the first row that doesn't fit" (see
 
 // Multiplies a single row, which is kept separate if it's longer than `longest_sliced`.
 fn dot(values: [Int], input: [Int], longest_sliced: Size) -> Int {
-  columns = List.filled_by(values.size, column => u32(column))
-  options = Options { longest_sliced }
-  Matrix<Int>.from_csr(values.size, [0, values.size], columns, values, options).multiply(input)[0]
+  one_row(values, longest_sliced).multiply(input)[0]
 }
 
 test "integers are exact right up to both ends of their range" {
@@ -512,4 +510,139 @@ test "setting one entry gives the new values' products, however large it is" (se
 
     expect found.map(number => some(number)) == expected
   }
+}
+
+fn two_by_three<T: Entry>(number: fn(Int) -> T) -> Matrix<T> {
+  Matrix.from_csr(3, [0, 2, 3], [0, 2, 1], [4, 1, 2].map(number))
+}
+
+fn added<T: Entry>(matrix: Matrix<T>, input: [T], held: [T]) -> List<T> {
+  var output = copy held
+  matrix.add_product_onto(input, edit output)
+  output
+}
+
+fn expect_added_twice<T: Entry>(number: fn(Int) -> T) {
+  (matrix, input) = (two_by_three(number), [1, 10, 100].map(number))
+  var output = [5, -7].map(number)
+  matrix.add_product_onto(input, edit output)
+  expect output == [109, 13].map(number)
+  matrix.add_product_onto(input, edit output)
+  expect output == [213, 33].map(number)
+  matrix.multiply_into(input, edit output)
+  expect output == [104, 20].map(number)
+}
+
+test "a product can be added twice, and then still overwrite" {
+  expect_added_twice(n => n)
+  expect_added_twice(n => F64(n))
+  expect_added_twice(n => F32(n))
+}
+
+fn one_row<T: Entry>(values: [T], longest_sliced: Size) -> Matrix<T> {
+  columns = List.filled_by(values.size, column => u32(column))
+  Matrix.from_csr(values.size, [0, values.size], columns, values, Options { longest_sliced })
+}
+
+test "entries are added onto the output's number one at a time" {
+  longest = each(0, 9)
+  expect added(one_row<F64>([1.0; 2], longest), [1.0; 2], [1e16]) == [1e16]
+  expect added(one_row<F32>([1.0; 2], longest), [1.0; 2], [16777216.0]) == [16777216.0]
+  expect added(one_row<Int>([1; 2], longest), [1; 2], [16777216]) == [16777218]
+}
+
+fn expect_uneven_rows<T: Entry>(options: Options, number: fn(Int) -> T) {
+  var row_starts: List<Int> = [0], columns = List<u32>()
+  for row in 0..20 {
+    for column in 0..row % 5 { columns.push(u32(column)) }
+    row_starts.push(columns.size)
+  }
+
+  matrix = Matrix.from_csr(4, row_starts, columns, columns.map(_ => number(1)), options)
+  held = List.filled_by(20, row => number(10_000 * (row + 1)))
+  expect added(matrix, [1, 10, 100, 1000].map(number), held)
+    == List.filled_by(20, row => number(10_000 * (row + 1) + [0, 1, 11, 111, 1111][row % 5]))
+}
+
+test "uneven rows are each added onto their own number" {
+  options = each(Options {}, Options { max_move: 0 }, Options { longest_sliced: 3 })
+  expect_uneven_rows(options, n => n)
+  expect_uneven_rows(options, n => F64(n))
+  expect_uneven_rows(options, n => F32(n))
+}
+
+fn expect_wrong_output<T: Entry>(number: fn(Int) -> T) {
+  var output = [5, -7, 9].map(number)
+  expect two_by_three(number)
+    .add_product_onto([1, 10, 100].map(number), edit output) fails WrongSize {
+      argument: :output(0),
+      expected: 2,
+      found: 3,
+    }
+
+  expect output == [5, -7, 9].map(number)
+}
+
+test "nothing is added onto an output of the wrong size" {
+  expect_wrong_output(n => n)
+  expect_wrong_output(n => F64(n))
+  expect_wrong_output(n => F32(n))
+}
+
+test "padding neither takes the sign from an output's -0, nor loses its number to an infinity" {
+  // Row 1 is empty, and padding reads column 0.
+  matrix = Matrix<F64>.from_csr(2, [0, 2, 2, 3, 4], [0, 1, 1, 1], [1.0, 1.0, -1.0, 1.0])
+  load = each(0.0, 1.0, -1.0, F64.infinity())
+  expect bits(added(matrix, [load, 0.0], [-0.0; 4])) == bits([load, -0.0, -0.0, 0.0])
+  expect added(matrix, [load, 2.0], [5.0, 6.0, 7.0, 8.0]) == [load + 7.0, 6.0, 5.0, 10.0]
+}
+
+// A sum only stays -0 if all of its terms are, so some runs need mostly zeros.
+fn float_or_zero(zeros_in_8: Int, zero: F64) -> F64 {
+  if Sim.below(8) < zeros_in_8 { zero } else { any_float() }
+}
+
+fn expect_added_floats<T: Entry + Float>(seed: u8, narrow: fn(F64) -> T, widen: fn(T) -> F64) {
+  zeros = sim.one_of([0, 4, 7, 8])
+  given = any_matrix(seed, () => narrow(float_or_zero(zeros, -0.0)))
+  matrix = packed(given, any_options())
+  input = List.filled_by(given.column_count, _ => narrow(float_or_zero(zeros, 0.0)))
+  held = List.filled_by(given.row_count(), _ => narrow(float_or_zero(zeros, -0.0)))
+  expect bits(added(matrix, input, held).map(widen))
+    == bits(given.product_onto(input, held).map(widen))
+  expect bits(added(matrix, input, held.map(_ => narrow(0.0))).map(widen))
+    == bits(matrix.multiply(input).map(widen))
+}
+
+test "added floats have a plain loop's bits, and onto 0 they're the ordinary product" (seed: u8) {
+  expect_added_floats(seed, x => x, x => x)
+  expect_added_floats(seed, x => F32(x), x => x)
+}
+
+test "an added integer product is exact, or names the first total that doesn't fit" (seed: u8) {
+  (rarity, held_rarity) = (sim.one_of([3, 30, 300, 1_000_000]), sim.one_of([2, 20, 1_000_000]))
+  given = any_matrix(seed, () => any_int(rarity))
+  matrix = packed(given, any_options())
+  input = List.filled_by(given.column_count, _ => any_int(rarity))
+  held = List.filled_by(given.row_count(), _ => any_int(held_rarity))
+  expected = exact_product_onto(given, input, held)
+  var output = copy held
+  matrix.add_product_onto(input, edit output) catch Overflow(e) {
+    expect e.input == 0 and expected.find(none) == e.row and output == held
+    return
+  }
+
+  expect output.map(number => some(number)) == expected
+}
+
+test "an integer total has to fit, and the product by itself needn't" {
+  (low, high) = (Int.min_value(), Int.max_value())
+  matrix = one_row<Int>([1, 1], each(0, 9))
+  expect added(matrix, [1, 1], [high - 2]) == [high]
+  expect added(matrix, [1, 1], [high - 1]) fails Overflow { input: 0, row: 0 }
+  expect added(matrix, [-1, -1], [low + 2]) == [low]
+  expect added(matrix, [-1, -1], [low + 1]) fails Overflow { input: 0, row: 0 }
+  expect added(matrix, [1, -1], [high]) == [high]
+  expect added(matrix, [0, 0], [low]) == [low]
+  expect added(matrix, [high, high], [low]) == [high - 1]
 }

@@ -1,0 +1,16 @@
+// Says what a row's sum starts from: 0, or the number that the output holds for that row.
+import ./entry { Entry }
+
+// What a product does to its output.
+pub type Mode = overwrite | add
+
+// The start of a row for which the output holds `held`.
+pub inline fn Mode.start<T: Entry>(self, held: T) -> T {
+  if self == :add { held } else { 0 }
+}
+
+// A list of `starts` has a number for each row. It's empty if they all start from 0, so that a
+// product can be checked before it has an output.
+pub inline fn start_in<T: Entry>(starts: [T], row: Size) -> T {
+  if starts.is_empty() { 0 } else { starts[row] }
+}

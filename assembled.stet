@@ -190,6 +190,11 @@ pub fn AssembledMatrix.multiply_many_into(self, inputs: [List<T>], edit outputs:
   @packed.multiply_many_into(inputs, edit outputs)
 }
 
+pub fn AssembledMatrix.add_products_onto(self, inputs: [List<T>], edit outputs: [List<T>])
+    fails WrongSize | Overflow {
+  @packed.add_products_onto(inputs, edit outputs)
+}
+
 internal spec fn AssembledMatrix.positions(self) -> Positions { @groups.positions }
 
 // The contributions' current values.

@@ -346,6 +346,10 @@ fn expect_hull_and_mooring<T: Entry>(number: fn(Int) -> T) {
   mooring.change([0], [number(4)])
   mooring.add_product_onto(input, edit force)
   expect force == [-19, -254, 667].map(number)
+
+  var forces = List.filled(2, [-1, -2, -3].map(number))
+  for part in [hull, mooring] { part.add_products_onto([input, input], edit forces) }
+  expect forces == [force, force]
 }
 
 test "a hull's and a mooring's products add onto one force" {

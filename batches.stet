@@ -11,11 +11,12 @@ import ./padding {
 }
 import ./products {
   entries_ahead, has_bands, has_every_row, has_long_rows, has_nan, is_plain_or_nan,
-  is_plain_product, multiply_one_on_all_cores, prefetch_after,
+  is_plain_product, may_have_lost_sign, multiply_one_on_all_cores, prefetch_after,
 }
 import ./split { LongRow }
+import ./starts { Mode }
 import ./sums { plain_sum }
-import ./transpose { Run, deinterleave, lanes, steps_ahead }
+import ./transpose { Run, deinterleave, interleave, lanes, steps_ahead }
 import ./values { Values }
 import ./window { Window, are_loads, end_before }
 
@@ -28,6 +29,7 @@ internal fn multiply_many<T: Entry>(
   values: Values<T>,
   inputs: [List<T>],
   are_small: Bool,
+  mode: Mode,
   edit outputs: [List<T>],
 ) {
   require inputs.size == outputs.size
@@ -37,9 +39,9 @@ internal fn multiply_many<T: Entry>(
 
   // A batch fills the widest vector that a processor may have.
   if T.byte_count == 4 {
-    share_out<T, 16>(layout, values, inputs, are_small, edit outputs)
+    share_out<T, 16>(layout, values, inputs, are_small, mode, edit outputs)
   } else {
-    share_out<T, 8>(layout, values, inputs, are_small, edit outputs)
+    share_out<T, 8>(layout, values, inputs, are_small, mode, edit outputs)
   }
 }
 
@@ -48,6 +50,7 @@ fn share_out<T: Entry, width>(
   values: Values<T>,
   inputs: [List<T>],
   are_small: Bool,
+  mode: Mode,
   edit outputs: [List<T>],
 ) {
   proved require values.holds(layout) and are_ready(layout, inputs, are_small, outputs)
@@ -56,7 +59,14 @@ fn share_out<T: Entry, width>(
 
   part_size = width * max(inputs.size.ceil_div(width * most_parts), 1)
   outputs.parallel_chunks(part_size, (start, edit part) => {
-    multiply_part<T, width>(layout, values, inputs[start..start + part.size], are_small, edit part)
+    multiply_part<T, width>(
+      layout,
+      values,
+      inputs[start..start + part.size],
+      are_small,
+      mode,
+      edit part,
+    )
   })
 }
 
@@ -65,6 +75,7 @@ fn multiply_part<T: Entry, width>(
   values: Values<T>,
   inputs: [List<T>],
   are_small: Bool,
+  mode: Mode,
   edit outputs: [List<T>],
 ) {
   proved require values.holds(layout) and are_ready(layout, inputs, are_small, outputs)
@@ -72,20 +83,13 @@ fn multiply_part<T: Entry, width>(
   claim never panics
 
   if outputs.size == 1 {
-    return multiply_one_on_all_cores(
-      layout,
-      values,
-      inputs[0],
-      are_small,
-      :overwrite,
-      edit outputs[0],
-    )
+    return multiply_one_on_all_cores(layout, values, inputs[0], are_small, mode, edit outputs[0])
   }
 
   var scratch = Scratch<T, width>.new(layout)
   for start in 0..outputs.size by width {
     end = min(start + width, outputs.size)
-    batch = Batch { layout, values, inputs: inputs[start..end], are_small }
+    batch = Batch { layout, values, inputs: inputs[start..end], are_small, mode }
     batch.multiply(edit scratch, edit outputs[start..end])
   }
 }
@@ -95,12 +99,14 @@ data Batch<T: Entry> {
   values: read Values<T>,
   inputs: [List<T>],
   are_small: Bool,
+  mode: Mode,
 }
 
 // A long row's sums, for the first `done` of its entries.
 data Progress<T: Entry, width> { done: Size, sums: [T; width] }
 
-// `results` has the sums for the rows of one band.
+// `results` has the sums for the rows of one band. If they're added onto the outputs, it has each
+// row's starts until then.
 data Scratch<T: Entry, width> {
   window: Window<T, width>,
   results: List<[T; width]>,
@@ -130,6 +136,9 @@ fn Batch.multiply<T: Entry, width>(self, edit scratch: Scratch<T, width>, edit o
   scratch.window.rewind()
   scratch.long_rows.clear()
   scratch.long_rows.grow_to(@layout.long_rows.size, Progress { done: 0, sums: [0; width] })
+
+  // This has to come before the bands, since storing one writes over the long rows among its own.
+  if @mode == :add { @load_long_rows(outputs, edit scratch.long_rows) }
   for at in 0..@layout.bands.size {
     // The window and the long rows are where the last stop left them, and the earlier bands are
     // done.
@@ -184,8 +193,19 @@ fn Batch.store_band<T: Entry, width>(
   rows = @layout.rows_of_band(band_number)
   edit results = scratch[..rows.size()]
   loads = window.part(@layout.bands[band_number].columns)
+  if @mode == :add { interleave(outputs, rows.start, edit results) }
   @multiply_values(band_number, loads, outputs, edit results)
   deinterleave(results, rows.start, edit outputs)
+}
+
+fn Batch.load_long_rows<T: Entry, width>(
+  self,
+  outputs: [List<T>],
+  edit long_rows: [Progress<T, width>],
+) {
+  for at, edit progress in long_rows {
+    for lane, output in outputs { progress.sums[lane] = output[@layout.long_rows[at].row] }
+  }
 }
 
 fn Batch.store_long_rows<T: Entry, width>(
@@ -296,6 +316,9 @@ simd fn Batch.multiply_band<T: Entry, W: Plain, I: Offset, width>(
   nearby = loads[..offsets.column_count]
   first_row = @layout.rows_of_band(band_number).start
   next_column = @layout.route.stops[band_number].end
+
+  // Adding has just read this band's part of the outputs, and will read the next band's.
+  next_row = if @mode == :add { first_row + results.size } else { first_row }
   for slice, shape in band.slices {
     // The rows of the earlier slices have their plain sums.
     invariant @has_slices(results, band_number, slice)
@@ -306,13 +329,15 @@ simd fn Batch.multiply_band<T: Entry, W: Plain, I: Offset, width>(
     // The transposes before and after a band would otherwise spend their time waiting for memory.
     if lanes * slice % width == 0 {
       for input in @inputs { input.prefetch(next_column + lanes * slice) }
-      for output in outputs { output.prefetch(first_row + lanes * slice) }
+      for output in outputs { output.prefetch(next_row + lanes * slice) }
     }
 
     columns = offsets.items[shape.first_offset..]
     weights = steps[shape.start..shape.end]
-    sums = slice_sums(shape.block, columns, weights, add, nearby)
     rows = @layout.rows_in(band, slice)
+    var sums: [[T; width]; lanes] = [[0; width]; lanes]
+    if @mode == :add { gather(results, rows, first_row, edit sums) }
+    add_slice(edit sums, shape.block, columns, weights, add, nearby)
     prove every lane, row in rows { @are_plain_or_nan(sums[lane], row, shape) } by {
       prove every i, input in @inputs {
         is_plain_or_nan(sums[lane][i], @layout, @values.given, input, row, shape)
@@ -336,21 +361,21 @@ simd fn Batch.multiply_band<T: Entry, W: Plain, I: Offset, width>(
   }
 }
 
-inline fn slice_sums<T: Entry, W: Plain, I: Offset, width>(
+inline fn add_slice<T: Entry, W: Plain, I: Offset, width>(
+  edit sums: [[T; width]; lanes],
   block: Block,
   columns: [[I; lanes]],
   weights: [[W; lanes]],
   add: fn(T, W, T) -> T,
   loads: [[T; width]],
-) -> [[T; width]; lanes] {
+) {
   proved require can_read(columns, block.size, weights.size, loads.size)
   claim every lane in 0..8 {
-    are_lane_sums(result[lane], columns, block.size, weights, add, loads, lane, weights.size)
+    are_lane_sums(sums[lane], columns, block.size, weights, add, loads, lane, weights.size)
   }
 
   claim never panics
 
-  var sums: [[T; width]; lanes] = [[0; width]; lanes]
   match block {
     :six => add_blocks<T, W, I, width, 6>(edit sums, columns, weights, add, loads)
     :four => add_blocks<T, W, I, width, 4>(edit sums, columns, weights, add, loads)
@@ -358,8 +383,6 @@ inline fn slice_sums<T: Entry, W: Plain, I: Offset, width>(
     :two => add_blocks<T, W, I, width, 2>(edit sums, columns, weights, add, loads)
     :one => add_blocks<T, W, I, width, 1>(edit sums, columns, weights, add, loads)
   }
-
-  sums
 }
 
 // Stores the sums of a slice's rows, and adds up again any that padding may have spoiled.
@@ -383,21 +406,37 @@ inline fn Batch.store_slice<T: Entry, width>(
 
   proof @layout.band_is_sound(band_number)
   proof @layout.rows_differ()
-  scatter(sums, rows, first_row, edit results)
-  if any_has_nan(sums) {
-    for lane, row in rows {
-      invariant @has_slices(results, band_number, slice)
-      invariant every other, own in rows {
-        if other < lane {
-          @are_row_sums(results[own - first_row], own)
-        } else {
-          identical(results[own - first_row], sums[other])
-        }
-      }
+  if not any_has_nan(sums)
+      and not (@mode == :add and any_may_have_lost_sign(sums, rows, first_row, results)) {
+    return scatter(sums, rows, first_row, edit results)
+  }
 
-      if not @layout.is_padded(row, shape) { continue }
-      results[row - first_row] = @sums_without_padding(band_number, slice, lane, loads)
+  var starts: [[T; width]; lanes] = [[0; width]; lanes]
+  if @mode == :add { gather(results, rows, first_row, edit starts) }
+  scatter(sums, rows, first_row, edit results)
+  for lane, row in rows {
+    invariant @has_slices(results, band_number, slice)
+    invariant every other, own in rows {
+      if other < lane {
+        @are_row_sums(results[own - first_row], own)
+      } else {
+        identical(results[own - first_row], sums[other])
+      }
     }
+
+    if not @layout.is_padded(row, shape) { continue }
+    results[row - first_row] = @sums_without_padding(band_number, slice, lane, loads, starts[lane])
+  }
+}
+
+inline fn gather<T: Entry, width>(
+  results: [[T; width]],
+  rows: [Size],
+  first_row: Size,
+  edit sums: [[T; width]; lanes],
+) {
+  for lane in 0..lanes {
+    if lane < rows.size { sums[lane] = results[rows[lane] - first_row] }
   }
 }
 
@@ -427,6 +466,7 @@ inline fn Batch.sums_without_padding<T: Entry, width>(
   slice: Size,
   lane: Size,
   loads: [[T; width]],
+  starts: [T; width],
 ) -> [T; width] {
   spec row = @layout.run_at(band_number, slice, lane)
 
@@ -439,7 +479,7 @@ inline fn Batch.sums_without_padding<T: Entry, width>(
   proof @layout.row_is_in_span(band_number, slice, lane)
   proof @values.lane_is_sound(@layout, band_number, slice, lane)
   first_column = @layout.bands[band_number].columns.start
-  var sums: [T; width] = [0; width]
+  var sums = starts
   @values.each_entry(@layout, band_number, slice, lane, (k, value, column) => {
     invariant @are_plain_sums(sums, row, k)
 
@@ -469,6 +509,23 @@ inline fn any_has_nan<T: Entry, width>(sums: [[T; width]; lanes]) -> Bool {
   }
 
   has_nan(totals)
+}
+
+// `results` still has the rows' starts.
+inline fn any_may_have_lost_sign<T: Entry, width>(
+  sums: [[T; width]; lanes],
+  rows: [Size],
+  first_row: Size,
+  results: [[T; width]],
+) -> Bool {
+  var found = false
+  for lane in 0..lanes {
+    if lane < rows.size {
+      found |= may_have_lost_sign(results[rows[lane] - first_row], sums[lane])
+    }
+  }
+
+  found
 }
 
 inline fn add_blocks<T: Entry, W: Plain, I: Offset, width, size>(

@@ -22,6 +22,7 @@ import ./padding
 import ./peaks { Peaks }
 import ./products
 import ./split { default_longest_sliced, eight_means, lists_long_rows }
+import ./starts { starts_at }
 import ./summed { all_fit, changed, is_first_misfit, is_summed }
 import ./totals { Totals }
 import ./values { Values }
@@ -267,9 +268,9 @@ pub fn Matrix.multiply_many(self, inputs: [List<T>]) -> List<List<T>> fails Wron
   claim terminates
 
   // The check comes first, since wrong inputs may call for more outputs than memory can hold.
-  are_small = @check_products(inputs, List.filled(inputs.size, @row_count()))
+  are_small = @check_products(inputs, List.filled(inputs.size, @row_count()), [])
   var outputs = parallel.filled_by(inputs.size, _ => List<T>.filled(@row_count(), 0))
-  batches.multiply_many(@layout, @values, inputs, are_small, edit outputs)
+  batches.multiply_many(@layout, @values, inputs, are_small, :overwrite, edit outputs)
   outputs
 }
 
@@ -294,13 +295,22 @@ pub fn Matrix.multiply_many_into(self, inputs: [List<T>], edit outputs: [List<T>
   claim terminates
 
   check_size(:outputs, inputs.size, outputs.size)
-  are_small = @check_products(inputs, outputs.map(output => output.size))
-  batches.multiply_many(@layout, @values, inputs, are_small, edit outputs)
+  are_small = @check_products(inputs, outputs.map(output => output.size), [])
+  batches.multiply_many(@layout, @values, inputs, are_small, :overwrite, edit outputs)
+}
+
+// Like `multiply_many_into`, but adds each product onto the output at its position, as
+// `add_product_onto` does.
+pub fn Matrix.add_products_onto(self, inputs: [List<T>], edit outputs: [List<T>])
+    fails WrongSize | Overflow {
+  check_size(:outputs, inputs.size, outputs.size)
+  are_small = @check_products(inputs, outputs.map(output => output.size), outputs)
+  batches.multiply_many(@layout, @values, inputs, are_small, :add, edit outputs)
 }
 
 // Returns whether the inputs are all small integers. Only integers have to be read to be checked,
 // so only they are worth sharing among the cores.
-fn Matrix.check_products(self, inputs: [List<T>], output_sizes: [Size]) -> Bool
+fn Matrix.check_products(self, inputs: [List<T>], output_sizes: [Size], starts: [List<T>]) -> Bool
     fails WrongSize | Overflow {
   proved require inputs.size == output_sizes.size
   claim succeeds == (every at, input in inputs { @can_multiply(input, output_sizes[at]) })
@@ -317,7 +327,7 @@ fn Matrix.check_products(self, inputs: [List<T>], output_sizes: [Size]) -> Bool
 
   if not T.is_integer {
     for at, input in inputs {
-      _ = @check_product(at, input, output_sizes[at], [], largest_magnitude)
+      _ = @check_product(at, input, output_sizes[at], starts_at(starts, at), largest_magnitude)
     }
 
     return false
@@ -326,7 +336,13 @@ fn Matrix.check_products(self, inputs: [List<T>], output_sizes: [Size]) -> Bool
   parallel
     .filled_by(
       inputs.size,
-      at => @check_product(at, inputs[at], output_sizes[at], [], largest_magnitude),
+      at => @check_product(
+        at,
+        inputs[at],
+        output_sizes[at],
+        starts_at(starts, at),
+        largest_magnitude,
+      ),
     )
     .all(is_small => is_small)
 }

@@ -516,10 +516,16 @@ fn two_by_three<T: Entry>(number: fn(Int) -> T) -> Matrix<T> {
   Matrix.from_csr(3, [0, 2, 3], [0, 2, 1], [4, 1, 2].map(number))
 }
 
-fn added<T: Entry>(matrix: Matrix<T>, input: [T], held: [T]) -> List<T> {
-  var output = copy held
-  matrix.add_product_onto(input, edit output)
-  output
+// A batch has loops of its own, and takes at least two inputs.
+fn added<T: Entry>(matrix: Matrix<T>, input: [T], held: [T], is_batch: Bool = false) -> List<T> {
+  var outputs = List.filled(2, copy held)
+  if is_batch {
+    matrix.add_products_onto(List.filled(2, copy input), edit outputs)
+  } else {
+    matrix.add_product_onto(input, edit outputs[1])
+  }
+
+  outputs[1]
 }
 
 fn expect_added_twice<T: Entry>(number: fn(Int) -> T) {
@@ -545,13 +551,14 @@ fn one_row<T: Entry>(values: [T], longest_sliced: Size) -> Matrix<T> {
 }
 
 test "entries are added onto the output's number one at a time" {
+  is_batch = each(false, true)
   longest = each(0, 9)
-  expect added(one_row<F64>([1.0; 2], longest), [1.0; 2], [1e16]) == [1e16]
-  expect added(one_row<F32>([1.0; 2], longest), [1.0; 2], [16777216.0]) == [16777216.0]
-  expect added(one_row<Int>([1; 2], longest), [1; 2], [16777216]) == [16777218]
+  expect added(one_row<F64>([1.0; 2], longest), [1.0; 2], [1e16], is_batch) == [1e16]
+  expect added(one_row<F32>([1.0; 2], longest), [1.0; 2], [16777216.0], is_batch) == [16777216.0]
+  expect added(one_row<Int>([1; 2], longest), [1; 2], [16777216], is_batch) == [16777218]
 }
 
-fn expect_uneven_rows<T: Entry>(options: Options, number: fn(Int) -> T) {
+fn expect_uneven_rows<T: Entry>(options: Options, is_batch: Bool, number: fn(Int) -> T) {
   var row_starts: List<Int> = [0], columns = List<u32>()
   for row in 0..20 {
     for column in 0..row % 5 { columns.push(u32(column)) }
@@ -560,15 +567,16 @@ fn expect_uneven_rows<T: Entry>(options: Options, number: fn(Int) -> T) {
 
   matrix = Matrix.from_csr(4, row_starts, columns, columns.map(_ => number(1)), options)
   held = List.filled_by(20, row => number(10_000 * (row + 1)))
-  expect added(matrix, [1, 10, 100, 1000].map(number), held)
+  expect added(matrix, [1, 10, 100, 1000].map(number), held, is_batch)
     == List.filled_by(20, row => number(10_000 * (row + 1) + [0, 1, 11, 111, 1111][row % 5]))
 }
 
 test "uneven rows are each added onto their own number" {
+  is_batch = each(false, true)
   options = each(Options {}, Options { max_move: 0 }, Options { longest_sliced: 3 })
-  expect_uneven_rows(options, n => n)
-  expect_uneven_rows(options, n => F64(n))
-  expect_uneven_rows(options, n => F32(n))
+  expect_uneven_rows(options, is_batch, n => n)
+  expect_uneven_rows(options, is_batch, n => F64(n))
+  expect_uneven_rows(options, is_batch, n => F32(n))
 }
 
 fn expect_wrong_output<T: Entry>(number: fn(Int) -> T) {
@@ -590,11 +598,13 @@ test "nothing is added onto an output of the wrong size" {
 }
 
 test "padding neither takes the sign from an output's -0, nor loses its number to an infinity" {
+  is_batch = each(false, true)
+
   // Row 1 is empty, and padding reads column 0.
   matrix = Matrix<F64>.from_csr(2, [0, 2, 2, 3, 4], [0, 1, 1, 1], [1.0, 1.0, -1.0, 1.0])
   load = each(0.0, 1.0, -1.0, F64.infinity())
-  expect bits(added(matrix, [load, 0.0], [-0.0; 4])) == bits([load, -0.0, -0.0, 0.0])
-  expect added(matrix, [load, 2.0], [5.0, 6.0, 7.0, 8.0]) == [load + 7.0, 6.0, 5.0, 10.0]
+  expect bits(added(matrix, [load, 0.0], [-0.0; 4], is_batch)) == bits([load, -0.0, -0.0, 0.0])
+  expect added(matrix, [load, 2.0], [5.0, 6.0, 7.0, 8.0], is_batch) == [load + 7.0, 6.0, 5.0, 10.0]
 }
 
 // A sum only stays -0 if all of its terms are, so some runs need mostly zeros.
@@ -636,13 +646,124 @@ test "an added integer product is exact, or names the first total that doesn't f
 }
 
 test "an integer total has to fit, and the product by itself needn't" {
+  is_batch = each(false, true)
   (low, high) = (Int.min_value(), Int.max_value())
   matrix = one_row<Int>([1, 1], each(0, 9))
-  expect added(matrix, [1, 1], [high - 2]) == [high]
-  expect added(matrix, [1, 1], [high - 1]) fails Overflow { input: 0, row: 0 }
-  expect added(matrix, [-1, -1], [low + 2]) == [low]
-  expect added(matrix, [-1, -1], [low + 1]) fails Overflow { input: 0, row: 0 }
-  expect added(matrix, [1, -1], [high]) == [high]
-  expect added(matrix, [0, 0], [low]) == [low]
-  expect added(matrix, [high, high], [low]) == [high - 1]
+  expect added(matrix, [1, 1], [high - 2], is_batch) == [high]
+  expect added(matrix, [1, 1], [high - 1], is_batch) fails Overflow { input: 0, row: 0 }
+  expect added(matrix, [-1, -1], [low + 2], is_batch) == [low]
+  expect added(matrix, [-1, -1], [low + 1], is_batch) fails Overflow { input: 0, row: 0 }
+  expect added(matrix, [1, -1], [high], is_batch) == [high]
+  expect added(matrix, [0, 0], [low], is_batch) == [low]
+  expect added(matrix, [high, high], [low], is_batch) == [high - 1]
+}
+
+fn expect_many_added<T: Entry>(count: Int, number: fn(Int) -> T) {
+  inputs = List.filled_by(count, k => [k, 1, 2].map(number))
+  var outputs = List.filled_by(count, k => [100, k].map(number))
+  two_by_three(number).add_products_onto(inputs, edit outputs)
+  expect outputs == List.filled_by(count, k => [102 + 4 * k, k + 2].map(number))
+}
+
+test "each product goes onto its own output, however the inputs are shared out" {
+  count = each(0, 1, 17, 35, 300)
+  expect_many_added(count, n => n)
+  expect_many_added(count, n => F64(n))
+  expect_many_added(count, n => F32(n))
+}
+
+fn expect_wrong_lists<T: Entry>(number: fn(Int) -> T) {
+  (matrix, input) = (two_by_three(number), [1, 10, 100].map(number))
+  held = [[5, -7].map(number), [6, 8].map(number), [5, -7, 9].map(number)]
+  var outputs = copy held
+  expect matrix.add_products_onto([input, input], edit outputs[..1]) fails WrongSize {
+    argument: :outputs,
+    expected: 2,
+    found: 1,
+  }
+
+  expect matrix.add_products_onto([input, [1, 10].map(number)], edit outputs[..2]) fails WrongSize {
+    argument: :input(1),
+    expected: 3,
+    found: 2,
+  }
+
+  expect matrix.add_products_onto([input, input, input], edit outputs) fails WrongSize {
+    argument: :output(2),
+    expected: 2,
+    found: 3,
+  }
+
+  expect outputs == held
+}
+
+test "if one size among many is wrong, no product is added" {
+  expect_wrong_lists(n => n)
+  expect_wrong_lists(n => F64(n))
+  expect_wrong_lists(n => F32(n))
+}
+
+test "if one total among many doesn't fit, the first is named, and no product is added" {
+  var held = List.filled(20, List.filled(2, 5))
+  (held[11][1], held[19][0]) = (Int.max_value() - 1, Int.max_value())
+  var outputs = copy held
+  expect two_by_three(n => n)
+    .add_products_onto(List.filled(20, List.filled(3, 1)), edit outputs) fails Overflow {
+      input: 11,
+      row: 1,
+    }
+
+  expect outputs == held
+}
+
+fn any_shape<T: Owned>(seed: u8, value: fn() -> T) -> Plain<T> {
+  match Sim.below(3) {
+    0 => any_matrix(seed, value)
+    1 => any_banded_matrix(seed, value)
+    else => any_backward_matrix(seed, value)
+  }
+}
+
+// The tests above compare single products with a plain matrix's.
+fn expect_many_like_one<T: Entry>(
+  given: Plain<T>,
+  load: fn() -> T,
+  start: fn() -> T,
+  key: fn(T) -> u64,
+) {
+  matrix = packed(given, any_options())
+  count = Sim.below(sim.one_of([5, 5, 20]))
+  inputs = List.filled_by(count, _ => List.filled_by(given.column_count, _ => load()))
+  held = inputs.map(_ => List.filled_by(given.row_count(), _ => start()))
+  var outputs = copy held, from_zero = inputs.map(_ => List<T>.filled(given.row_count(), 0))
+  matrix.add_products_onto(inputs, edit outputs)
+  matrix.add_products_onto(inputs, edit from_zero)
+  for at, product in matrix.multiply_many(inputs) {
+    expect outputs[at].map(key) == added(matrix, inputs[at], held[at]).map(key)
+    expect from_zero[at].map(key) == product.map(key)
+  }
+}
+
+test "adding many products is like adding each, and onto 0 it's like overwriting" (seed: u8) {
+  (zeros, bit_count) = (sim.one_of([0, 4, 7, 8]), sim.one_of([15, 25, 35]))
+  match seed % 3 {
+    0 => expect_many_like_one(
+      any_shape(seed, () => float_or_zero(zeros, -0.0)),
+      () => float_or_zero(zeros, 0.0),
+      () => float_or_zero(zeros, -0.0),
+      F64.bits,
+    )
+    1 => expect_many_like_one(
+      any_shape(seed, () => F32(float_or_zero(zeros, -0.0))),
+      () => F32(float_or_zero(zeros, 0.0)),
+      () => F32(float_or_zero(zeros, -0.0)),
+      x => x.bits(),
+    )
+    else => expect_many_like_one(
+      any_shape(seed, () => any_signed(bit_count)),
+      () => any_signed(50 - bit_count),
+      () => any_signed(62),
+      x => u64.wrap(x),
+    )
+  }
 }

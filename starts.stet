@@ -14,3 +14,8 @@ pub inline fn Mode.start<T: Entry>(self, held: T) -> T {
 pub inline fn start_in<T: Entry>(starts: [T], row: Size) -> T {
   if starts.is_empty() { 0 } else { starts[row] }
 }
+
+// The starts for one of many products. `all` has a list for each, or is empty in the same way.
+pub inline fn starts_at<T: Entry>(all: [List<T>], at: Size) -> [T] {
+  if all.is_empty() { [] } else { all[at][..] }
+}

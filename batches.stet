@@ -285,8 +285,7 @@ fn Batch.multiply_steps<T: Entry, W: Plain, width>(
   }
 }
 
-// Here a vector holds one row's sums for the whole batch, and a slice's rows advance together in
-// eight vectors, so that no addition waits for the one before. `outputs` is only prefetched.
+// As for one vector, each mode has its own copy of the loop.
 simd fn Batch.multiply_band<T: Entry, W: Plain, I: Offset, width>(
   self,
   band_number: Size,
@@ -294,6 +293,35 @@ simd fn Batch.multiply_band<T: Entry, W: Plain, I: Offset, width>(
   steps: [[W; lanes]],
   add: fn(T, W, T) -> T,
   loads: [[T; width]],
+  outputs: [List<T>],
+  edit results: [[T; width]],
+) {
+  proved require @can_multiply(band_number, loads, results)
+  proved require every input in @inputs {
+    adds_values(add, steps, @values.bands[band_number].steps, input)
+  }
+
+  proved require @layout.has_table(band_number, offsets)
+  claim @has_slices(results, band_number, @layout.bands[band_number].slices.size)
+  claim never panics
+
+  match @mode {
+    :overwrite =>
+      @multiply_slices(band_number, offsets, steps, add, loads, :overwrite, outputs, edit results)
+    :add => @multiply_slices(band_number, offsets, steps, add, loads, :add, outputs, edit results)
+  }
+}
+
+// Here a vector holds one row's sums for the whole batch, and a slice's rows advance together in
+// eight vectors, so that no addition waits for the one before. `outputs` is only prefetched.
+inline fn Batch.multiply_slices<T: Entry, W: Plain, I: Offset, width>(
+  self,
+  band_number: Size,
+  offsets: Table<I>,
+  steps: [[W; lanes]],
+  add: fn(T, W, T) -> T,
+  loads: [[T; width]],
+  mode: Mode,
   outputs: [List<T>],
   edit results: [[T; width]],
 ) {
@@ -318,7 +346,7 @@ simd fn Batch.multiply_band<T: Entry, W: Plain, I: Offset, width>(
   next_column = @layout.route.stops[band_number].end
 
   // Adding has just read this band's part of the outputs, and will read the next band's.
-  next_row = if @mode == :add { first_row + results.size } else { first_row }
+  next_row = if mode == :add { first_row + results.size } else { first_row }
   for slice, shape in band.slices {
     // The rows of the earlier slices have their plain sums.
     invariant @has_slices(results, band_number, slice)
@@ -332,11 +360,13 @@ simd fn Batch.multiply_band<T: Entry, W: Plain, I: Offset, width>(
       for output in outputs { output.prefetch(next_row + lanes * slice) }
     }
 
+    if mode == :add and shape.start == shape.end { continue }
+
     columns = offsets.items[shape.first_offset..]
     weights = steps[shape.start..shape.end]
     rows = @layout.rows_in(band, slice)
     var sums: [[T; width]; lanes] = [[0; width]; lanes]
-    if @mode == :add { gather(results, rows, first_row, edit sums) }
+    if mode == :add { gather(results, rows, first_row, edit sums) }
     add_slice(edit sums, shape.block, columns, weights, add, nearby)
     prove every lane, row in rows { @are_plain_or_nan(sums[lane], row, shape) } by {
       prove every i, input in @inputs {
@@ -357,7 +387,7 @@ simd fn Batch.multiply_band<T: Entry, W: Plain, I: Offset, width>(
       }
     }
 
-    @store_slice(band_number, slice, shape, rows, first_row, sums, loads, edit results)
+    @store_slice(band_number, slice, shape, rows, first_row, sums, loads, mode, edit results)
   }
 }
 
@@ -395,6 +425,7 @@ inline fn Batch.store_slice<T: Entry, width>(
   first_row: Size,
   sums: [[T; width]; lanes],
   loads: [[T; width]],
+  mode: Mode,
   edit results: [[T; width]],
 ) {
   proved require @can_multiply(band_number, loads, results)
@@ -407,25 +438,18 @@ inline fn Batch.store_slice<T: Entry, width>(
   proof @layout.band_is_sound(band_number)
   proof @layout.rows_differ()
   if not any_has_nan(sums)
-      and not (@mode == :add and any_may_have_lost_sign(sums, rows, first_row, results)) {
+      and not (mode == :add and any_may_have_lost_sign(sums, rows, first_row, results)) {
     return scatter(sums, rows, first_row, edit results)
   }
 
-  var starts: [[T; width]; lanes] = [[0; width]; lanes]
-  if @mode == :add { gather(results, rows, first_row, edit starts) }
-  scatter(sums, rows, first_row, edit results)
   for lane, row in rows {
-    invariant @has_slices(results, band_number, slice)
-    invariant every other, own in rows {
-      if other < lane {
-        @are_row_sums(results[own - first_row], own)
-      } else {
-        identical(results[own - first_row], sums[other])
-      }
+    edit numbers = results[row - first_row]
+    if @layout.is_padded(row, shape) {
+      starts: [T; width] = if mode == :add { numbers } else { [0; width] }
+      numbers = @sums_without_padding(band_number, slice, lane, loads, starts)
+    } else {
+      numbers = sums[lane]
     }
-
-    if not @layout.is_padded(row, shape) { continue }
-    results[row - first_row] = @sums_without_padding(band_number, slice, lane, loads, starts[lane])
   }
 }
 

@@ -185,8 +185,44 @@ fn multiply_steps<T: Entry, W: Plain>(
   }
 }
 
-// Multiplies by one vector, with a row in each lane.
+// Each mode has its own copy of the loop, since testing it at each slice would slow short rows.
 simd fn multiply_band<T: Entry, W: Plain, I: Offset>(
+  layout: Layout,
+  values: Values<T>,
+  band_number: Size,
+  offsets: Table<I>,
+  steps: [[W; lanes]],
+  add: fn(T, W, T) -> T,
+  input: [T],
+  mode: Mode,
+  edit output: [T],
+) {
+  proved require values.holds(layout) and input.size == layout.column_count
+  proved require band_number < layout.bands.size and output.size == layout.band_size(band_number)
+  proved require adds_values(add, steps, values.bands[band_number].steps, input)
+  proved require layout.has_table(band_number, offsets)
+  claim has_band(output, layout, values.given, input, band_number)
+  claim never panics
+
+  match mode {
+    :overwrite => multiply_slices(
+      layout,
+      values,
+      band_number,
+      offsets,
+      steps,
+      add,
+      input,
+      :overwrite,
+      edit output,
+    )
+    :add =>
+      multiply_slices(layout, values, band_number, offsets, steps, add, input, :add, edit output)
+  }
+}
+
+// Multiplies by one vector, with a row in each lane.
+inline fn multiply_slices<T: Entry, W: Plain, I: Offset>(
   layout: Layout,
   values: Values<T>,
   band_number: Size,
@@ -212,6 +248,8 @@ simd fn multiply_band<T: Entry, W: Plain, I: Offset>(
   for slice, shape in band.slices {
     // The rows of the earlier slices have their plain sums.
     invariant has_slices(output, layout, values.given, input, band_number, slice)
+
+    if mode == :add and shape.start == shape.end { continue }
 
     proof table_can_be_read(layout, band_number, slice, offsets)
     input.prefetch(band.columns.end + lanes * slice)
@@ -243,6 +281,7 @@ simd fn multiply_band<T: Entry, W: Plain, I: Offset>(
       starts,
       sums,
       input,
+      mode,
       edit output,
     )
   }
@@ -259,6 +298,8 @@ inline fn slice_sums<T: Entry, W: Plain, I: Offset>(
   proved require can_read(columns, block.size, weights.size, input.size)
   claim are_lane_sums(result, columns, block.size, weights, add, input, weights.size)
   claim never panics
+
+  if weights.is_empty() { return starts }
 
   match block {
     :six => block_sums<T, W, I, 6>(columns, weights, add, input, starts)
@@ -282,6 +323,7 @@ inline fn store_slice<T: Entry>(
   starts: [T; lanes],
   sums: [T; lanes],
   input: [T],
+  mode: Mode,
   edit output: [T],
 ) {
   proved require values.holds(layout) and input.size == layout.column_count
@@ -296,29 +338,27 @@ inline fn store_slice<T: Entry>(
 
   proof layout.band_is_sound(band_number)
   proof layout.rows_differ()
-  scatter(sums, rows, first_row, edit output)
-  if has_nan(sums) or may_have_lost_sign(starts, sums) {
-    for lane, row in rows {
-      invariant has_slices(output, layout, values.given, input, band_number, slice)
-      invariant every other, own in rows {
-        identical(
-          output[own - first_row],
-          if other < lane { row_sum(layout, values.given, input, own) } else { sums[other] },
-        )
-      }
+  if not has_nan(sums) and not (mode == :add and may_have_lost_sign(starts, sums)) {
+    return scatter(sums, rows, first_row, edit output)
+  }
 
-      if not layout.is_padded(row, shape) { continue }
-      output[row - first_row] =
-        sum_without_padding(layout, values, band_number, slice, lane, input, starts[lane])
-      proof unfold row_sum(layout, values.given, input, row)
+  for lane, row in rows {
+    edit number = output[row - first_row]
+    number = if layout.is_padded(row, shape) {
+      sum_without_padding(layout, values, band_number, slice, lane, input, mode.start(number))
+    } else {
+      sums[lane]
     }
   }
 }
 
-// A lane that has no row gets 0.
+// A lane that has no row gets 0. Eight rows that were left in order take just one load.
 inline fn gather<T: Entry>(output: [T], rows: [Size], first_row: Size) -> [T; lanes] {
   var numbers: [T; lanes] = [0; lanes]
-  if rows.size == lanes {
+  if rows.size == lanes and are_neighbors(rows) {
+    own = output[rows[0] - first_row..][..lanes]
+    for lane in 0..lanes { numbers[lane] = own[lane] }
+  } else if rows.size == lanes {
     for lane in 0..lanes { numbers[lane] = output[rows[lane] - first_row] }
   } else {
     for lane in 0..lanes {
@@ -327,6 +367,17 @@ inline fn gather<T: Entry>(output: [T], rows: [Size], first_row: Size) -> [T; la
   }
 
   numbers
+}
+
+inline fn are_neighbors(rows: [Size]) -> Bool {
+  if rows[lanes - 1] != rows[0] + lanes - 1 { return false }
+
+  var strays: u32 = 0
+  for lane in 0..lanes {
+    strays |= if rows[lane] != rows[0] + lane { u32(1) << lane } else { 0 }
+  }
+
+  strays == 0
 }
 
 inline fn scatter<T: Entry>(sums: [T; lanes], rows: [Size], first_row: Size, edit output: [T]) {

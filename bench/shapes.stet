@@ -60,6 +60,23 @@ fn any_ints(count: Int, bit_count: Int, edit rng: Rng) -> List<Int> {
   List.filled_by(count, _ => rng.below(2 << bit_count) - (1 << bit_count))
 }
 
+fn Pattern.product<T: Entry>(
+  self,
+  values: [T],
+  input: [T],
+  starts: [T],
+  plain_step: fn(T, T, T) -> T,
+) -> List<T> {
+  List.filled_by(starts.size, row => {
+    var sum = starts[row]
+    for at in @row_starts[row]..@row_starts[row + 1] {
+      sum = plain_step(sum, values[at], input[@columns[at]])
+    }
+
+    sum
+  })
+}
+
 // `plain_step` is `sum + value * load`, and `bits` tells apart the numbers that `==` doesn't.
 fn agrees<T: Entry>(
   edit rng: Rng,
@@ -68,7 +85,8 @@ fn agrees<T: Entry>(
   plain_step: fn(T, T, T) -> T,
   bits: fn(T) -> u64,
 ) -> Bool {
-  Pattern { column_count, row_starts, columns } = any_pattern(edit rng)
+  pattern = any_pattern(edit rng)
+  Pattern { column_count, row_starts, columns } = pattern
   var values = any_values(columns.size, edit rng)
   var matrix = Matrix.from_csr(column_count, row_starts, columns, values, any_options(edit rng))
   if rng.chance(0.5) {
@@ -78,20 +96,22 @@ fn agrees<T: Entry>(
 
   input_count = 1 + rng.below(if column_count < 1000 { 300 } else { 20 })
   inputs = List.filled_by(input_count, _ => any_input(column_count, edit rng))
-  expected = inputs.map(input => List.filled_by(row_starts.size - 1, row => {
-    var sum: T = 0
-    for at in row_starts[row]..row_starts[row + 1] {
-      sum = plain_step(sum, values[at], input[columns[at]])
-    }
+  zeros = List<T>.filled(matrix.row_count(), 0)
+  expected = inputs.map(input => pattern.product(values, input, zeros, plain_step).map(bits))
+  var held = inputs.map(_ => any_input(matrix.row_count(), edit rng))
+  totals = List.filled_by(input_count, at => {
+    pattern.product(values, inputs[at], held[at], plain_step).map(bits)
+  })
 
-    bits(sum)
-  }))
-
-  var output = any_input(matrix.row_count(), edit rng)
+  var output = copy held[0], total = copy held[0]
   matrix.multiply_into(inputs[0], edit output)
+  matrix.add_product_onto(inputs[0], edit total)
+  matrix.add_products_onto(inputs, edit held)
   output.map(bits) == expected[0]
     and matrix.multiply(inputs[0]).map(bits) == expected[0]
     and matrix.multiply_many(inputs).map(product => product.map(bits)) == expected
+    and total.map(bits) == totals[0]
+    and held.map(sums => sums.map(bits)) == totals
 }
 
 fn all_kinds_agree(seed: Int) -> Bool {

@@ -7,16 +7,17 @@ import ./bands { Block, Offset, Shape, Span, Table }
 import ./entry { Entry, add_both_small, add_small, add_whole, is_all_small }
 import ./layout { Layout, run_of }
 import ./padding {
-  adds_values, can_read, is_nan, lane_is_plain_or_nan, lane_sum, row_sum, table_can_be_read,
+  adds_values, can_read, is_nan, is_sign_in_doubt, lane_is_plain_or_spoiled, lane_sum, row_sum,
+  table_can_be_read,
 }
 import ./products {
-  entries_ahead, has_bands, has_every_row, has_long_rows, has_nan, is_plain_or_nan,
+  entries_ahead, has_bands, has_every_row, has_long_rows, has_nan, is_plain_or_spoiled,
   is_plain_product, may_have_lost_sign, multiply_one_on_all_cores, prefetch_after,
 }
 import ./split { LongRow }
-import ./starts { Mode }
+import ./starts { Mode, starts_of }
 import ./sums { plain_sum }
-import ./transpose { Run, deinterleave, interleave, lanes, steps_ahead }
+import ./transpose { deinterleave, interleave, lanes, steps_ahead }
 import ./values { Values }
 import ./window { Window, are_loads, end_before }
 
@@ -34,7 +35,7 @@ internal fn multiply_many<T: Entry>(
 ) {
   require inputs.size == outputs.size
   proved require values.holds(layout) and are_ready(layout, inputs, are_small, outputs)
-  claim are_plain_products(outputs, layout, values.given, inputs)
+  claim are_plain_products(outputs, layout, values.given, inputs, mode, old outputs)
   claim never panics
 
   // A batch fills the widest vector that a processor may have.
@@ -54,7 +55,7 @@ fn share_out<T: Entry, width>(
   edit outputs: [List<T>],
 ) {
   proved require values.holds(layout) and are_ready(layout, inputs, are_small, outputs)
-  claim are_plain_products(outputs, layout, values.given, inputs)
+  claim are_plain_products(outputs, layout, values.given, inputs, mode, old outputs)
   claim never panics
 
   part_size = width * max(inputs.size.ceil_div(width * most_parts), 1)
@@ -79,7 +80,7 @@ fn multiply_part<T: Entry, width>(
   edit outputs: [List<T>],
 ) {
   proved require values.holds(layout) and are_ready(layout, inputs, are_small, outputs)
-  claim are_plain_products(outputs, layout, values.given, inputs)
+  claim are_plain_products(outputs, layout, values.given, inputs, mode, old outputs)
   claim never panics
 
   if outputs.size == 1 {
@@ -89,7 +90,15 @@ fn multiply_part<T: Entry, width>(
   var scratch = Scratch<T, width>.new(layout)
   for start in 0..outputs.size by width {
     end = min(start + width, outputs.size)
-    batch = Batch { layout, values, inputs: inputs[start..end], are_small, mode }
+    batch = Batch {
+      layout,
+      values,
+      inputs: inputs[start..end],
+      are_small,
+      mode,
+      before: proof_only(outputs[start..end]),
+    }
+
     batch.multiply(edit scratch, edit outputs[start..end])
   }
 }
@@ -100,6 +109,8 @@ data Batch<T: Entry> {
   inputs: [List<T>],
   are_small: Bool,
   mode: Mode,
+  // What the outputs held at first.
+  before: ProofOnly<List<List<T>>>,
 }
 
 // A long row's sums, for the first `done` of its entries.
@@ -128,8 +139,8 @@ fn Scratch.new<T: Entry, width>(layout: Layout) -> Scratch<T, width> {
 
 fn Batch.multiply<T: Entry, width>(self, edit scratch: Scratch<T, width>, edit outputs: [List<T>]) {
   proved require @is_ready(width) and are_ready(@layout, @inputs, @are_small, outputs)
-  proved require scratch.has_room_for(@layout)
-  claim are_plain_products(outputs, @layout, @values.given, @inputs)
+  proved require scratch.has_room_for(@layout) and identical(outputs, @before)
+  claim are_plain_products(outputs, @layout, @values.given, @inputs, @mode, @before)
     and scratch.has_room_for(@layout)
   claim never panics
 
@@ -143,6 +154,7 @@ fn Batch.multiply<T: Entry, width>(self, edit scratch: Scratch<T, width>, edit o
     // The window and the long rows are where the last stop left them, and the earlier bands are
     // done.
     invariant @is_before(at, scratch.window, scratch.long_rows) and @has_bands(outputs, at)
+    invariant @keeps_starts(outputs, @layout.row_bounds[at])
 
     @move_to(at, edit scratch.window, edit scratch.long_rows)
     @store_band(at, scratch.window, edit scratch.results, edit outputs)
@@ -186,7 +198,9 @@ fn Batch.store_band<T: Entry, width>(
   proved require @is_ready(width) and band_number < @layout.bands.size
   proved require window.holds(@inputs) and window.held.covers(@layout.bands[band_number].columns)
   proved require @layout.band_size(band_number) <= scratch.size and @has_bands(outputs, band_number)
+  proved require @keeps_starts(outputs, @layout.row_bounds[band_number])
   claim @has_bands(outputs, band_number + 1)
+  claim @keeps_starts(outputs, @layout.row_bounds[band_number + 1])
   claim never panics
 
   proof @layout.band_is_sound(band_number)
@@ -203,6 +217,16 @@ fn Batch.load_long_rows<T: Entry, width>(
   outputs: [List<T>],
   edit long_rows: [Progress<T, width>],
 ) {
+  proved require @is_ready(width) and are_ready(@layout, @inputs, @are_small, outputs)
+  proved require @mode == :add and @keeps_starts(outputs, 0)
+  proved require long_rows.size == @layout.long_rows.size
+  claim every at, progress in long_rows {
+    progress.done == (old long_rows)[at].done
+      and @are_starts(progress.sums, @layout.long_rows[at].row)
+  }
+
+  claim never panics
+
   for at, edit progress in long_rows {
     for lane, output in outputs { progress.sums[lane] = output[@layout.long_rows[at].row] }
   }
@@ -215,7 +239,7 @@ fn Batch.store_long_rows<T: Entry, width>(
 ) {
   proved require @is_ready(width) and @has_bands(outputs, @layout.bands.size)
   proved require @have_reached(long_rows, @layout.column_count)
-  claim are_plain_products(outputs, @layout, @values.given, @inputs)
+  claim are_plain_products(outputs, @layout, @values.given, @inputs, @mode, @before)
   claim never panics
 
   prove every at, long in @layout.long_rows { @are_row_sums(long_rows[at].sums, long.row) } by {
@@ -224,16 +248,24 @@ fn Batch.store_long_rows<T: Entry, width>(
 
   for at, long in @layout.long_rows {
     invariant every lane, input in @inputs {
-      has_long_rows(outputs[lane], @layout, @values.given, input, at)
+      has_long_rows(
+        outputs[lane],
+        @layout,
+        @values.given,
+        input,
+        @mode,
+        starts_of(@before, lane),
+        at,
+      )
     }
 
     for lane, edit output in outputs { output[long.row] = long_rows[at].sums[lane] }
   }
 
   prove every lane, input in @inputs {
-    is_plain_product(outputs[lane], @layout, @values.given, input)
+    is_plain_product(outputs[lane], @layout, @values.given, input, @mode, starts_of(@before, lane))
   } by {
-    has_every_row(outputs[lane], @layout, @values.given, input)
+    has_every_row(outputs[lane], @layout, @values.given, input, @mode, starts_of(@before, lane))
   }
 }
 
@@ -245,6 +277,7 @@ fn Batch.multiply_values<T: Entry, width>(
   edit results: [[T; width]],
 ) {
   proved require @can_multiply(band_number, loads, results)
+  proved require @has_slices(results, band_number, 0)
   claim @has_slices(results, band_number, @layout.bands[band_number].slices.size)
   claim never panics
 
@@ -276,6 +309,7 @@ fn Batch.multiply_steps<T: Entry, W: Plain, width>(
     adds_values(add, steps, @values.bands[band_number].steps, input)
   }
 
+  proved require @has_slices(results, band_number, 0)
   claim @has_slices(results, band_number, @layout.bands[band_number].slices.size)
   claim never panics
 
@@ -302,6 +336,7 @@ simd fn Batch.multiply_band<T: Entry, W: Plain, I: Offset, width>(
   }
 
   proved require @layout.has_table(band_number, offsets)
+  proved require @has_slices(results, band_number, 0)
   claim @has_slices(results, band_number, @layout.bands[band_number].slices.size)
   claim never panics
 
@@ -325,12 +360,13 @@ inline fn Batch.multiply_slices<T: Entry, W: Plain, I: Offset, width>(
   outputs: [List<T>],
   edit results: [[T; width]],
 ) {
-  proved require @can_multiply(band_number, loads, results)
+  proved require @can_multiply(band_number, loads, results) and mode == @mode
   proved require every input in @inputs {
     adds_values(add, steps, @values.bands[band_number].steps, input)
   }
 
   proved require @layout.has_table(band_number, offsets)
+  proved require @has_slices(results, band_number, 0)
   claim @has_slices(results, band_number, @layout.bands[band_number].slices.size)
   claim never panics
 
@@ -360,19 +396,32 @@ inline fn Batch.multiply_slices<T: Entry, W: Plain, I: Offset, width>(
       for output in outputs { output.prefetch(next_row + lanes * slice) }
     }
 
-    if mode == :add and shape.start == shape.end { continue }
+    if mode == :add and shape.start == shape.end {
+      proof padding.empty_slice_adds_nothing(@layout, @values.given, band_number, slice)
+      continue
+    }
 
     columns = offsets.items[shape.first_offset..]
     weights = steps[shape.start..shape.end]
     rows = @layout.rows_in(band, slice)
     var sums: [[T; width]; lanes] = [[0; width]; lanes]
     if mode == :add { gather(results, rows, first_row, edit sums) }
+    spec starts = sums
+    prove every lane, row in rows { @are_starts(starts[lane], row) }
     add_slice(edit sums, shape.block, columns, weights, add, nearby)
-    prove every lane, row in rows { @are_plain_or_nan(sums[lane], row, shape) } by {
+    prove every lane, row in rows { @are_plain_or_spoiled(sums[lane], row, shape) } by {
       prove every i, input in @inputs {
-        is_plain_or_nan(sums[lane][i], @layout, @values.given, input, row, shape)
+        is_plain_or_spoiled(
+          sums[lane][i],
+          @layout,
+          @values.given,
+          input,
+          row,
+          shape,
+          starts[lane][i],
+        )
       } by {
-        lane_is_plain_or_nan(
+        lane_is_plain_or_spoiled(
           @layout,
           @values,
           band_number,
@@ -383,6 +432,7 @@ inline fn Batch.multiply_slices<T: Entry, W: Plain, I: Offset, width>(
           add,
           input,
           lane_of(nearby, i),
+          starts[lane][i],
         )
       }
     }
@@ -401,7 +451,17 @@ inline fn add_slice<T: Entry, W: Plain, I: Offset, width>(
 ) {
   proved require can_read(columns, block.size, weights.size, loads.size)
   claim every lane in 0..8 {
-    are_lane_sums(sums[lane], columns, block.size, weights, add, loads, lane, weights.size)
+    are_lane_sums(
+      sums[lane],
+      columns,
+      block.size,
+      weights,
+      add,
+      loads,
+      lane,
+      weights.size,
+      (old sums)[lane],
+    )
   }
 
   claim never panics
@@ -428,10 +488,10 @@ inline fn Batch.store_slice<T: Entry, width>(
   mode: Mode,
   edit results: [[T; width]],
 ) {
-  proved require @can_multiply(band_number, loads, results)
+  proved require @can_multiply(band_number, loads, results) and mode == @mode
   proved require @layout.is_slice(band_number, slice, shape, rows, first_row)
   proved require @has_slices(results, band_number, slice)
-  proved require every lane, row in rows { @are_plain_or_nan(sums[lane], row, shape) }
+  proved require every lane, row in rows { @are_plain_or_spoiled(sums[lane], row, shape) }
   claim @has_slices(results, band_number, slice + 1)
   claim never panics
 
@@ -443,6 +503,13 @@ inline fn Batch.store_slice<T: Entry, width>(
   }
 
   for lane, row in rows {
+    invariant results.size == (old results).size and every at, numbers in results {
+      (any done in 0..lane { rows[done] - first_row == at })
+        or identical(numbers, (old results)[at])
+    }
+
+    invariant every done in 0..lane { @are_row_sums(results[rows[done] - first_row], rows[done]) }
+
     edit numbers = results[row - first_row]
     if @layout.is_padded(row, shape) {
       starts: [T; width] = if mode == :add { numbers } else { [0; width] }
@@ -459,6 +526,10 @@ inline fn gather<T: Entry, width>(
   first_row: Size,
   edit sums: [[T; width]; lanes],
 ) {
+  proved require rows.size <= 8 and every row in rows { 0 <= row - first_row < results.size }
+  claim every lane, row in rows { identical(sums[lane], results[row - first_row]) }
+  claim never panics
+
   for lane in 0..lanes {
     if lane < rows.size { sums[lane] = results[rows[lane] - first_row] }
   }
@@ -492,11 +563,12 @@ inline fn Batch.sums_without_padding<T: Entry, width>(
   loads: [[T; width]],
   starts: [T; width],
 ) -> [T; width] {
-  spec row = @layout.run_at(band_number, slice, lane)
+  spec row = @layout.sliced_rows[@layout.bands[band_number].places.start + 8 * slice + lane]
 
   proved require @is_ready(width) and @layout.has_row_at(band_number, slice, lane)
   proved require are_loads(loads, @inputs, @layout.bands[band_number].columns)
-  claim @are_plain_sums(result, row, row.size)
+  proved require @are_starts(starts, row)
+  claim @are_row_sums(result, row)
   claim never panics
 
   proof @layout.lane_is_sound(band_number, slice, lane)
@@ -542,6 +614,15 @@ inline fn any_may_have_lost_sign<T: Entry, width>(
   first_row: Size,
   results: [[T; width]],
 ) -> Bool {
+  proved require rows.size <= 8 and every row in rows { 0 <= row - first_row < results.size }
+  claim result or every lane, row in rows {
+    every i in 0..width {
+      not is_sign_in_doubt(sums[lane][i], results[row - first_row][i])
+    }
+  }
+
+  claim never panics
+
   var found = false
   for lane in 0..lanes {
     if lane < rows.size {
@@ -560,12 +641,18 @@ inline fn add_blocks<T: Entry, W: Plain, I: Offset, width, size>(
   loads: [[T; width]],
 ) {
   proved require can_read(columns, size, weights.size, loads.size)
-  proved require every other in 0..8 {
-    are_lane_sums(sums[other], columns, size, weights, add, loads, other, 0)
-  }
-
   claim every other in 0..8 {
-    are_lane_sums(sums[other], columns, size, weights, add, loads, other, weights.size)
+    are_lane_sums(
+      sums[other],
+      columns,
+      size,
+      weights,
+      add,
+      loads,
+      other,
+      weights.size,
+      (old sums)[other],
+    )
   }
 
   claim never panics
@@ -586,6 +673,7 @@ inline fn add_blocks<T: Entry, W: Plain, I: Offset, width, size>(
           loads,
           other,
           block * size + if other < lane { size } else { 0 },
+          (old sums)[other],
         )
       }
 
@@ -605,6 +693,7 @@ inline fn add_blocks<T: Entry, W: Plain, I: Offset, width, size>(
               loads,
               other,
               block * size + if other < lane { size } else if other == lane { k } else { 0 },
+              (old sums)[other],
             )
           }
 
@@ -627,6 +716,7 @@ inline fn add_blocks<T: Entry, W: Plain, I: Offset, width, size>(
           loads,
           other,
           whole * size + k + if other < lane { 1 } else { 0 },
+          (old sums)[other],
         )
       }
 
@@ -679,7 +769,7 @@ inline fn Batch.sweep<T: Entry, width>(
   prove every at, column in columns { column == @layout.columns[row.start + at] }
   var sums = copy progress.sums, k = progress.done
   while k < columns.size and columns[k] < held.end {
-    invariant progress.done <= k <= columns.size and @are_plain_sums(sums, row, k)
+    invariant progress.done <= k <= columns.size and @are_plain_sums(sums, long.row, k)
 
     columns.prefetch(k + entries_ahead)
     weights.prefetch(k + entries_ahead)
@@ -720,7 +810,10 @@ pub spec fn are_plain_products<T: Entry>(
   layout: Layout,
   given: [T],
   inputs: [List<T>],
+  mode: Mode,
+  before: [List<T>],
 ) -> Bool {
-  outputs.size == inputs.size
-    and every at, output in outputs { is_plain_product(output, layout, given, inputs[at]) }
+  outputs.size == inputs.size and every at, output in outputs {
+    is_plain_product(output, layout, given, inputs[at], mode, starts_of(before, at))
+  }
 }

@@ -8,7 +8,7 @@ part proofs/overflow
 import ./entry { Entry, is_bound, largest_magnitude, magnitude }
 import ./layout { Layout, run_of }
 import ./split { LongRow }
-import ./starts { start_in }
+import ./starts { start_in, start_of }
 import ./sums { exact_sum, fits, load_for }
 import ./transpose { Run }
 import ./values { Values, is_row_bound }
@@ -24,49 +24,38 @@ internal fn first_row<T: Entry>(
 ) -> Size? {
   proved require values.holds(layout) and input.size == layout.column_count
   proved require is_bound(largest_input, input)
+  proved require starts.size == 0 or starts.size == layout.row_starts.size - 1
   claim if result is some(row) {
-    is_first_overflow(row, layout, values.given, input)
+    is_first_overflow(row, layout, values.given, input, starts)
   } else {
-    all_fit(layout, values.given, input)
+    all_fit(layout, values.given, input, starts)
   }
 
   claim never panics
 
   safe = largest_safe_start(values.largest * layout.longest_row, largest_input)
-  if not T.is_integer or largest_magnitude(starts) <= safe {
-    prove every row in 0..layout.row_starts.size - 1 {
-      row_fits(layout, values.given, input, row)
-    } by {
-      quick_bound_is_safe(
-        run_of(layout.row_starts, row),
-        layout.columns,
-        values.given,
-        input,
-        values.largest,
-        largest_input,
-        layout.longest_row,
-      )
-    }
-
-    return none
-  }
+  proof safe_starts_fit(layout, values, input, largest_input, starts, safe)
+  if not T.is_integer or largest_magnitude(starts) <= safe { return none }
 
   var first: Size? = none
   proof layout.bounds_rise()
   for at in 0..layout.bands.size {
-    invariant is_an_overflow(first, layout, values.given, input)
+    invariant is_an_overflow(first, layout, values.given, input, starts)
     invariant every row in layout.sliced_rows {
-      row >= layout.row_bounds[at] or is_noted(first, row, layout, values.given, input)
+      row >= layout.row_bounds[at] or is_noted(first, row, layout, values.given, input, starts)
     }
 
     first = first_in_band(layout, values, at, input, starts, safe, first)
   }
 
   for at, long in layout.long_rows {
-    invariant is_an_overflow(first, layout, values.given, input)
-    invariant every row in layout.sliced_rows { is_noted(first, row, layout, values.given, input) }
+    invariant is_an_overflow(first, layout, values.given, input, starts)
+    invariant every row in layout.sliced_rows {
+      is_noted(first, row, layout, values.given, input, starts)
+    }
+
     invariant every done in 0..at {
-      is_noted(first, layout.long_rows[done].row, layout, values.given, input)
+      is_noted(first, layout.long_rows[done].row, layout, values.given, input, starts)
     }
 
     start = start_in(starts, long.row)
@@ -76,7 +65,7 @@ internal fn first_row<T: Entry>(
   }
 
   prove every row in 0..layout.row_starts.size - 1 {
-    is_noted(first, row, layout, values.given, input)
+    is_noted(first, row, layout, values.given, input, starts)
   } by {
     layout.row_is_kept(row)
   }
@@ -87,6 +76,10 @@ internal fn first_row<T: Entry>(
 // The quick bound. No row's entries add more than `gain * largest_input` in magnitude, so a row
 // fits if its start's magnitude is at most the result. That's -1 if even 0 isn't a safe start.
 fn largest_safe_start(gain: i128, largest_input: i128) -> i128 {
+  proved require 0 <= gain and 0 <= largest_input
+  claim result == -1 or result + gain * largest_input == Int.max_value()
+  claim never panics
+
   if gain > 0 and largest_input > Int.max_value() / gain { return -1 }
   Int.max_value() - gain * largest_input
 }
@@ -103,10 +96,14 @@ fn first_in_band<T: Entry>(
 ) -> Size? {
   proved require values.holds(layout) and input.size == layout.column_count and T.is_integer
   proved require band_number < layout.bands.size
-    and is_an_overflow(so_far, layout, values.given, input)
-  claim is_an_overflow(result, layout, values.given, input) and is_no_later(result, so_far)
+    and is_an_overflow(so_far, layout, values.given, input, starts)
+  proved require starts.size == 0 or starts.size == layout.row_starts.size - 1
+  proved require is_safe(safe, layout, values.given, input, starts)
+  claim is_an_overflow(result, layout, values.given, input, starts) and is_no_later(result, so_far)
   claim every row in layout.sliced_rows {
-    if layout.is_in_band(band_number, row) { is_noted(result, row, layout, values.given, input) }
+    if layout.is_in_band(band_number, row) {
+      is_noted(result, row, layout, values.given, input, starts)
+    }
   }
 
   claim never panics
@@ -115,18 +112,20 @@ fn first_in_band<T: Entry>(
   band = layout.bands[band_number]
   var first = so_far
   for slice in 0..band.slices.size {
-    invariant is_an_overflow(first, layout, values.given, input) and is_no_later(first, so_far)
+    invariant is_an_overflow(first, layout, values.given, input, starts)
+      and is_no_later(first, so_far)
     invariant every place in band.places.start..min(
       band.places.start + 8 * slice,
       band.places.end,
     ) {
-      is_noted(first, layout.sliced_rows[place], layout, values.given, input)
+      is_noted(first, layout.sliced_rows[place], layout, values.given, input, starts)
     }
 
     for lane, row in layout.rows_in(band, slice) {
-      invariant is_an_overflow(first, layout, values.given, input) and is_no_later(first, so_far)
+      invariant is_an_overflow(first, layout, values.given, input, starts)
+        and is_no_later(first, so_far)
       invariant every place in band.places.start..band.places.start + 8 * slice + lane {
-        is_noted(first, layout.sliced_rows[place], layout, values.given, input)
+        is_noted(first, layout.sliced_rows[place], layout, values.given, input, starts)
       }
 
       start = start_in(starts, row)
@@ -153,14 +152,15 @@ inline fn sliced_row_fits<T: Entry>(
 
   proved require values.holds(layout) and input.size == layout.column_count and T.is_integer
   proved require layout.has_row_at(band_number, slice, lane)
-  claim result == fits(row, layout.columns, values.given, input)
+  claim result == fits(row, layout.columns, values.given, input, start)
   claim never panics
 
   proof layout.lane_is_sound(band_number, slice, lane)
   proof values.lane_is_sound(layout, band_number, slice, lane)
   var sum = ExactSum { wrapped: start.as_integer() }
   values.each_entry(layout, band_number, slice, lane, (k, value, column) => {
-    invariant sum.value() == exact_sum(row, k, layout.columns, values.given, input)
+    invariant sum.value()
+      == start.as_integer() + exact_sum(row, k, layout.columns, values.given, input)
 
     sum.add_product(value.as_integer(), input[column].as_integer())
   })
@@ -179,12 +179,13 @@ inline fn long_row_fits<T: Entry>(
 
   proved require values.holds(layout) and input.size == layout.column_count and T.is_integer
   proved require layout.long_rows.has(long)
-  claim result == fits(row, layout.columns, values.given, input)
+  claim result == fits(row, layout.columns, values.given, input, start)
   claim never panics
 
   var sum = ExactSum { wrapped: start.as_integer() }
   for k in long.start..long.end {
-    invariant sum.value() == exact_sum(row, k - long.start, layout.columns, values.given, input)
+    invariant sum.value()
+      == start.as_integer() + exact_sum(row, k - long.start, layout.columns, values.given, input)
 
     sum.add_product(values.long[k].as_integer(), input[layout.long_columns[k]].as_integer())
   }
@@ -215,16 +216,28 @@ fn ExactSum.fits(self) -> Bool {
   @wraps == 0
 }
 
-pub spec fn row_fits<T: Entry>(layout: Layout, given: [T], input: [T], row: Int) -> Bool {
-  fits(run_of(layout.row_starts, row), layout.columns, given, input)
+pub spec fn row_fits<T: Entry>(
+  layout: Layout,
+  given: [T],
+  input: [T],
+  starts: [T],
+  row: Int,
+) -> Bool {
+  fits(run_of(layout.row_starts, row), layout.columns, given, input, start_of(starts, row))
 }
 
-pub spec fn all_fit<T: Entry>(layout: Layout, given: [T], input: [T]) -> Bool {
-  every row in 0..layout.row_starts.size - 1 { row_fits(layout, given, input, row) }
+pub spec fn all_fit<T: Entry>(layout: Layout, given: [T], input: [T], starts: [T]) -> Bool {
+  every row in 0..layout.row_starts.size - 1 { row_fits(layout, given, input, starts, row) }
 }
 
-pub spec fn is_first_overflow<T: Entry>(row: Int, layout: Layout, given: [T], input: [T]) -> Bool {
+pub spec fn is_first_overflow<T: Entry>(
+  row: Int,
+  layout: Layout,
+  given: [T],
+  input: [T],
+  starts: [T],
+) -> Bool {
   0 <= row < layout.row_starts.size - 1
-    and not row_fits(layout, given, input, row)
-    and every lower in 0..row { row_fits(layout, given, input, lower) }
+    and not row_fits(layout, given, input, starts, row)
+    and every lower in 0..row { row_fits(layout, given, input, starts, lower) }
 }

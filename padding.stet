@@ -1,5 +1,5 @@
-// Says what the inner loops add up, padding and all, and proves that it's the plain sum or a NaN.
-// None of this is ever run.
+// Says what the inner loops add up, padding and all, and proves that it's the plain sum or looks
+// spoiled. None of this is ever run.
 import ./bands { Offset, Table, offset_at }
 import ./entry { Entry, add_both_small, add_small, add_whole, is_all_small }
 import ./layout { Layout, run_of }
@@ -16,13 +16,18 @@ pub spec fn lane_sum<T: Entry, W: Plain, I: Offset>(
   input: [T],
   lane: Int,
   count: Int,
+  start: T,
 ) -> T {
   decreases max(count, 0)
 
-  if not (0 < count <= weights.size and 0 <= lane < 8) { return 0 }
+  if not (0 < count <= weights.size and 0 <= lane < 8) { return start }
 
   load: T = input.get(offset_at(blocks, size, lane, count - 1)) else 0
-  add(lane_sum(blocks, size, weights, add, input, lane, count - 1), weights[count - 1][lane], load)
+  add(
+    lane_sum(blocks, size, weights, add, input, lane, count - 1, start),
+    weights[count - 1][lane],
+    load,
+  )
 }
 
 // Each block of `step_count` steps has its offsets, and its load is inside an input of this size.
@@ -78,14 +83,22 @@ pub spec fn can_add<T: Entry>(steps: Steps<T>, input: [T]) -> Bool {
   }
 }
 
-pub spec fn row_sum<T: Entry>(layout: Layout, given: [T], input: [T], row: Int) -> T {
+pub spec fn row_sum<T: Entry>(layout: Layout, given: [T], input: [T], row: Int, start: T) -> T {
   opaque
 
   run = run_of(layout.row_starts, row)
-  plain_sum(run, run.size, layout.columns, given, input)
+  plain_sum(run, run.size, layout.columns, given, input, start)
 }
 
 pub spec fn is_nan<T: Entry>(number: T) -> Bool { number != number }
+
+pub spec fn looks_spoiled<T: Entry>(sum: T, start: T) -> Bool {
+  is_nan(sum) or is_sign_in_doubt(sum, start)
+}
+
+pub spec fn is_sign_in_doubt<T: Entry>(sum: T, start: T) -> Bool {
+  is_minus_zero(start) and sum == 0
+}
 
 // `nearby` starts with the numbers that `input` has from column `start` on.
 pub spec fn is_part_of<T: Entry>(nearby: [T], input: [T], start: Int) -> Bool {
@@ -94,8 +107,8 @@ pub spec fn is_part_of<T: Entry>(nearby: [T], input: [T], start: Int) -> Bool {
     and every at, load in nearby { identical(load, input[start + at]) }
 }
 
-// A lane that has a row ends with that row's plain sum, or else it's padded and ends with a NaN.
-pub proof fn lane_is_plain_or_nan<T: Entry, W: Plain, I: Offset>(
+// A lane that has a row ends with that row's plain sum, or else it's padded and looks spoiled.
+pub proof fn lane_is_plain_or_spoiled<T: Entry, W: Plain, I: Offset>(
   layout: Layout,
   values: Values<T>,
   band_number: Int,
@@ -106,6 +119,7 @@ pub proof fn lane_is_plain_or_nan<T: Entry, W: Plain, I: Offset>(
   add: fn(T, W, T) -> T,
   input: [T],
   nearby: [T],
+  start: T,
 ) {
   spec band = layout.bands[band_number]
   spec shape = band.slices[slice]
@@ -118,6 +132,7 @@ pub proof fn lane_is_plain_or_nan<T: Entry, W: Plain, I: Offset>(
     nearby,
     lane,
     shape.width(),
+    start,
   )
 
   require values.holds(layout) and layout.has_row_at(band_number, slice, lane)
@@ -126,8 +141,8 @@ pub proof fn lane_is_plain_or_nan<T: Entry, W: Plain, I: Offset>(
   require nearby.size == table.column_count and is_part_of(nearby, input, band.columns.start)
   require shape.first_offset <= table.items.size and shape.start <= shape.end <= steps.size
 
-  claim identical(sum, row_sum(layout, values.given, input, row))
-    or (run_of(layout.row_starts, row).size < shape.width() and is_nan(sum))
+  claim identical(sum, row_sum(layout, values.given, input, row, start))
+    or (run_of(layout.row_starts, row).size < shape.width() and looks_spoiled(sum, start))
 
   run = layout.run_at(band_number, slice, lane)
   (blocks, size, weights) =
@@ -155,8 +170,32 @@ pub proof fn lane_is_plain_or_nan<T: Entry, W: Plain, I: Offset>(
 
   padding_adds_nothing(
     blocks, size, weights, add, nearby, lane, weights.size, run, layout.columns, values.given,
-    input,
+    input, start,
   )
+}
+
+pub proof fn empty_slice_adds_nothing<T: Entry>(
+  layout: Layout,
+  given: [T],
+  band_number: Int,
+  slice: Int,
+) {
+  spec band = layout.bands[band_number]
+  spec first = band.places.start + 8 * slice
+
+  require layout.has_slice_at(band_number, slice) and band.slices[slice].width() == 0
+
+  claim every place, row in layout.sliced_rows {
+    if first <= place < min(first + 8, band.places.end) {
+      every input: [T] {
+        every start: T { identical(row_sum(layout, given, input, row, start), start) }
+      }
+    }
+  } by {
+    if first <= place < min(first + 8, band.places.end) {
+      layout.lane_is_sound(band_number, slice, place - first)
+    }
+  }
 }
 
 pub proof fn table_can_be_read<I: Offset>(
@@ -219,8 +258,9 @@ proof fn padding_adds_nothing<T: Entry, W: Plain, I: Offset>(
   columns: [u32],
   given: [T],
   input: [T],
+  start: T,
 ) {
-  spec sum = lane_sum(blocks, size, weights, add, nearby, lane, count)
+  spec sum = lane_sum(blocks, size, weights, add, nearby, lane, count, start)
 
   require 0 <= count <= weights.size and row.size <= weights.size and 0 <= lane < 8
   require every k in 0..weights.size {
@@ -230,8 +270,8 @@ proof fn padding_adds_nothing<T: Entry, W: Plain, I: Offset>(
       and (k >= row.size or identical(nearby[offset], load_for(row, k, columns, input)))
   }
 
-  claim identical(sum, plain_sum(row, min(count, row.size), columns, given, input))
-    or (count > row.size and is_nan(sum))
+  claim identical(sum, plain_sum(row, min(count, row.size), columns, given, input, start))
+    or (count > row.size and looks_spoiled(sum, start))
 
   decreases count
 
@@ -248,12 +288,13 @@ proof fn padding_adds_nothing<T: Entry, W: Plain, I: Offset>(
       columns,
       given,
       input,
+      start,
     )
-    before = lane_sum(blocks, size, weights, add, nearby, lane, count - 1)
+    before = lane_sum(blocks, size, weights, add, nearby, lane, count - 1, start)
     load = nearby[offset_at(blocks, size, lane, count - 1)]
     prove identical(sum, before.add_product(item_or(given, row, count - 1, 0), load))
     if count > row.size {
-      sum_is_never_minus_zero(row, row.size, columns, given, input)
+      no_sum_becomes_minus_zero(row, row.size, columns, given, input, start)
 
       // This step is padding, so its value is 0.
       zero_adds_nothing(before, load)
@@ -274,17 +315,19 @@ proof fn zero_adds_nothing<T: Entry>(sum: T, load: T) {
     or is_nan(sum.add_product(0, load))
 }
 
-proof fn sum_is_never_minus_zero<T: Entry>(
+proof fn no_sum_becomes_minus_zero<T: Entry>(
   row: Run,
   count: Int,
   columns: [u32],
   given: [T],
   input: [T],
+  start: T,
 ) {
-  claim not is_minus_zero(plain_sum(row, count, columns, given, input))
+  claim is_minus_zero(start)
+    or not is_minus_zero(plain_sum(row, count, columns, given, input, start))
   decreases max(count, 0)
 
   if count > 0 {
-    sum_is_never_minus_zero(row, count - 1, columns, given, input)
+    no_sum_becomes_minus_zero(row, count - 1, columns, given, input, start)
   }
 }

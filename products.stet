@@ -12,8 +12,8 @@ import ./bands { Block, Offset, Shape, Table }
 import ./entry { Entry, add_both_small, add_small, add_whole, is_all_small }
 import ./layout { Layout, run_of }
 import ./padding {
-  adds_values, can_read, each_way_adds_values, is_nan, lane_is_plain_or_nan, lane_sum, row_sum,
-  table_can_be_read,
+  adds_values, can_read, each_way_adds_values, is_nan, is_sign_in_doubt, lane_is_plain_or_spoiled,
+  lane_sum, looks_spoiled, row_sum, table_can_be_read,
 }
 import ./split { LongRow }
 import ./starts { Mode }
@@ -40,23 +40,27 @@ internal fn multiply_one<T: Entry>(
 ) {
   proved require values.holds(layout) and input.size == layout.column_count
   proved require output.size == layout.row_starts.size - 1 and (not is_small or is_all_small(input))
-  claim is_plain_product(output, layout, values.given, input)
+  claim is_plain_product(output, layout, values.given, input, mode, old output)
   claim never panics
 
+  proof layout.bounds_rise()
+  proof layout.long_rows_differ()
   for at in 0..layout.bands.size {
-    invariant has_bands(output, layout, values.given, input, at)
+    invariant has_bands(output, layout, values.given, input, mode, old output, at)
+    invariant keeps_the_rest(output, layout, old output, at, 0)
 
     edit part = output[layout.row_bounds[at]..layout.row_bounds[at + 1]]
     multiply_part(layout, values, at, input, is_small, mode, edit part)
   }
 
   for at, long in layout.long_rows {
-    invariant has_long_rows(output, layout, values.given, input, at)
+    invariant has_long_rows(output, layout, values.given, input, mode, old output, at)
+    invariant keeps_the_rest(output, layout, old output, layout.bands.size, at)
 
     output[long.row] = long_sum(layout, values, long, input, mode.start(output[long.row]))
   }
 
-  proof has_every_row(output, layout, values.given, input)
+  proof has_every_row(output, layout, values.given, input, mode, old output)
 }
 
 internal fn multiply_one_on_all_cores<T: Entry>(
@@ -69,17 +73,19 @@ internal fn multiply_one_on_all_cores<T: Entry>(
 ) {
   proved require values.holds(layout) and input.size == layout.column_count
   proved require output.size == layout.row_starts.size - 1 and (not is_small or is_all_small(input))
-  claim is_plain_product(output, layout, values.given, input)
+  claim is_plain_product(output, layout, values.given, input, mode, old output)
   claim never panics
 
   proof layout.bounds_rise()
+  proof layout.long_rows_differ()
   if layout.bands.size + layout.long_rows.size <= 1 {
     return multiply_one(layout, values, input, is_small, mode, edit output)
   }
 
   // allow(slow-guard): there is only one bound to test for each band.
   parallel.parts(edit output, layout.row_bounds, (at, edit part) => {
-    invariant has_bands(output, layout, values.given, input, at)
+    invariant has_bands(output, layout, values.given, input, mode, old output, at)
+    invariant keeps_the_rest(output, layout, old output, at, 0)
 
     multiply_part(layout, values, at, input, is_small, mode, edit part)
   })
@@ -90,14 +96,19 @@ internal fn multiply_one_on_all_cores<T: Entry>(
   })
 
   prove every at, long in layout.long_rows {
-    identical(sums[at], row_sum(layout, values.given, input, long.row))
+    identical(
+      sums[at],
+      row_sum(layout, values.given, input, long.row, mode.start_of(old output, long.row)),
+    )
   }
 
   for at, long in layout.long_rows {
-    invariant has_long_rows(output, layout, values.given, input, at)
+    invariant has_long_rows(output, layout, values.given, input, mode, old output, at)
 
     output[long.row] = sums[at]
   }
+
+  proof has_every_row(output, layout, values.given, input, mode, old output)
 }
 
 // A long row reads all over the input, so its loop asks for what it will need this many entries on.
@@ -107,7 +118,7 @@ fn long_sum<T: Entry>(layout: Layout, values: Values<T>, long: LongRow, input: [
   proved require values.holds(layout)
     and input.size == layout.column_count
     and layout.long_rows.has(long)
-  claim identical(result, row_sum(layout, values.given, input, long.row))
+  claim identical(result, row_sum(layout, values.given, input, long.row, start))
   claim never panics
 
   columns = layout.long_columns[long.start..long.end]
@@ -116,7 +127,7 @@ fn long_sum<T: Entry>(layout: Layout, values: Values<T>, long: LongRow, input: [
   for k in 0..columns.size {
     invariant identical(
       sum,
-      plain_sum(run_of(layout.row_starts, long.row), k, layout.columns, values.given, input),
+      plain_sum(run_of(layout.row_starts, long.row), k, layout.columns, values.given, input, start),
     )
 
     columns.prefetch(k + 4 * entries_ahead)
@@ -141,7 +152,7 @@ fn multiply_part<T: Entry>(
   proved require values.holds(layout) and input.size == layout.column_count
   proved require band_number < layout.bands.size and output.size == layout.band_size(band_number)
   proved require not is_small or is_all_small(input)
-  claim has_band(output, layout, values.given, input, band_number)
+  claim has_band(output, layout, values.given, input, mode, old output, band_number)
   claim never panics
 
   // Whichever way is chosen, it adds the same as a plain loop.
@@ -174,7 +185,7 @@ fn multiply_steps<T: Entry, W: Plain>(
   proved require values.holds(layout) and input.size == layout.column_count
   proved require band_number < layout.bands.size and output.size == layout.band_size(band_number)
   proved require adds_values(add, steps, values.bands[band_number].steps, input)
-  claim has_band(output, layout, values.given, input, band_number)
+  claim has_band(output, layout, values.given, input, mode, old output, band_number)
   claim never panics
 
   match layout.bands[band_number].offsets {
@@ -201,7 +212,7 @@ simd fn multiply_band<T: Entry, W: Plain, I: Offset>(
   proved require band_number < layout.bands.size and output.size == layout.band_size(band_number)
   proved require adds_values(add, steps, values.bands[band_number].steps, input)
   proved require layout.has_table(band_number, offsets)
-  claim has_band(output, layout, values.given, input, band_number)
+  claim has_band(output, layout, values.given, input, mode, old output, band_number)
   claim never panics
 
   match mode {
@@ -237,7 +248,7 @@ inline fn multiply_slices<T: Entry, W: Plain, I: Offset>(
   proved require band_number < layout.bands.size and output.size == layout.band_size(band_number)
   proved require adds_values(add, steps, values.bands[band_number].steps, input)
   proved require layout.has_table(band_number, offsets)
-  claim has_band(output, layout, values.given, input, band_number)
+  claim has_band(output, layout, values.given, input, mode, old output, band_number)
   claim never panics
 
   proof layout.band_is_sound(band_number)
@@ -247,9 +258,12 @@ inline fn multiply_slices<T: Entry, W: Plain, I: Offset>(
   all_rows = layout.sliced_rows[band.places.start..band.places.end]
   for slice, shape in band.slices {
     // The rows of the earlier slices have their plain sums.
-    invariant has_slices(output, layout, values.given, input, band_number, slice)
+    invariant has_slices(output, layout, values.given, input, mode, old output, band_number, slice)
 
-    if mode == :add and shape.start == shape.end { continue }
+    if mode == :add and shape.start == shape.end {
+      proof padding.empty_slice_adds_nothing(layout, values.given, band_number, slice)
+      continue
+    }
 
     proof table_can_be_read(layout, band_number, slice, offsets)
     input.prefetch(band.columns.end + lanes * slice)
@@ -261,12 +275,26 @@ inline fn multiply_slices<T: Entry, W: Plain, I: Offset>(
     weights = steps[shape.start..shape.end]
     rows = all_rows.chunk_up_to(slice, lanes)
     starts: [T; lanes] = if mode == :add { gather(output, rows, first_row) } else { [0; lanes] }
+    prove every lane, row in rows {
+      identical(starts[lane], mode.start_of(old output, row - first_row))
+    }
+
     sums = slice_sums(shape.block, columns, weights, add, nearby, starts)
     prove every lane, row in rows {
-      is_plain_or_nan(sums[lane], layout, values.given, input, row, shape)
+      is_plain_or_spoiled(sums[lane], layout, values.given, input, row, shape, starts[lane])
     } by {
-      lane_is_plain_or_nan(
-        layout, values, band_number, slice, lane, offsets, steps, add, input, nearby,
+      lane_is_plain_or_spoiled(
+        layout,
+        values,
+        band_number,
+        slice,
+        lane,
+        offsets,
+        steps,
+        add,
+        input,
+        nearby,
+        starts[lane],
       )
     }
 
@@ -282,6 +310,7 @@ inline fn multiply_slices<T: Entry, W: Plain, I: Offset>(
       sums,
       input,
       mode,
+      proof_only(old output),
       edit output,
     )
   }
@@ -296,7 +325,7 @@ inline fn slice_sums<T: Entry, W: Plain, I: Offset>(
   starts: [T; lanes],
 ) -> [T; lanes] {
   proved require can_read(columns, block.size, weights.size, input.size)
-  claim are_lane_sums(result, columns, block.size, weights, add, input, weights.size)
+  claim are_lane_sums(result, columns, block.size, weights, add, input, weights.size, starts)
   claim never panics
 
   if weights.is_empty() { return starts }
@@ -324,16 +353,21 @@ inline fn store_slice<T: Entry>(
   sums: [T; lanes],
   input: [T],
   mode: Mode,
+  before: ProofOnly<List<T>>,
   edit output: [T],
 ) {
   proved require values.holds(layout) and input.size == layout.column_count
   proved require layout.is_slice(band_number, slice, shape, rows, first_row)
-  proved require has_slices(output, layout, values.given, input, band_number, slice)
+  proved require has_slices(output, layout, values.given, input, mode, before, band_number, slice)
   proved require every lane, row in rows {
-    is_plain_or_nan(sums[lane], layout, values.given, input, row, shape)
+    identical(starts[lane], mode.start_of(before, row - first_row))
   }
 
-  claim has_slices(output, layout, values.given, input, band_number, slice + 1)
+  proved require every lane, row in rows {
+    is_plain_or_spoiled(sums[lane], layout, values.given, input, row, shape, starts[lane])
+  }
+
+  claim has_slices(output, layout, values.given, input, mode, before, band_number, slice + 1)
   claim never panics
 
   proof layout.band_is_sound(band_number)
@@ -343,6 +377,17 @@ inline fn store_slice<T: Entry>(
   }
 
   for lane, row in rows {
+    invariant output.size == (old output).size and every at, number in output {
+      (any done in 0..lane { rows[done] - first_row == at }) or identical(number, (old output)[at])
+    }
+
+    invariant every done in 0..lane {
+      identical(
+        output[rows[done] - first_row],
+        row_sum(layout, values.given, input, rows[done], starts[done]),
+      )
+    }
+
     edit number = output[row - first_row]
     number = if layout.is_padded(row, shape) {
       sum_without_padding(layout, values, band_number, slice, lane, input, mode.start(number))
@@ -354,6 +399,10 @@ inline fn store_slice<T: Entry>(
 
 // A lane that has no row gets 0. Eight rows that were left in order take just one load.
 inline fn gather<T: Entry>(output: [T], rows: [Size], first_row: Size) -> [T; lanes] {
+  proved require rows.size <= 8 and every row in rows { 0 <= row - first_row < output.size }
+  claim every lane, row in rows { identical(result[lane], output[row - first_row]) }
+  claim never panics
+
   var numbers: [T; lanes] = [0; lanes]
   if rows.size == lanes and are_neighbors(rows) {
     own = output[rows[0] - first_row..][..lanes]
@@ -370,6 +419,13 @@ inline fn gather<T: Entry>(output: [T], rows: [Size], first_row: Size) -> [T; la
 }
 
 inline fn are_neighbors(rows: [Size]) -> Bool {
+  proved require rows.size == 8
+  claim if result {
+    every lane in 0..8 { rows[lane] == rows[0] + lane }
+  }
+
+  claim never panics
+
   if rows[lanes - 1] != rows[0] + lanes - 1 { return false }
 
   var strays: u32 = 0
@@ -412,14 +468,14 @@ fn sum_without_padding<T: Entry>(
 
   proved require values.holds(layout) and input.size == layout.column_count
   proved require layout.has_row_at(band_number, slice, lane)
-  claim identical(result, plain_sum(row, row.size, layout.columns, values.given, input))
+  claim identical(result, plain_sum(row, row.size, layout.columns, values.given, input, start))
   claim never panics
 
   proof layout.lane_is_sound(band_number, slice, lane)
   proof values.lane_is_sound(layout, band_number, slice, lane)
   var sum = start
   values.each_entry(layout, band_number, slice, lane, (k, value, column) => {
-    invariant identical(sum, plain_sum(row, k, layout.columns, values.given, input))
+    invariant identical(sum, plain_sum(row, k, layout.columns, values.given, input, start))
 
     sum = sum.add_product(value, input[column])
   })
@@ -441,6 +497,9 @@ pub inline fn has_nan<T: Entry, size>(numbers: [T; size]) -> Bool {
 
 // Whether some sum started as -0, and is still a zero.
 pub inline fn may_have_lost_sign<T: Entry, size>(starts: [T; size], sums: [T; size]) -> Bool {
+  claim result == any i in 0..size { is_sign_in_doubt(sums[i], starts[i]) }
+  claim never panics
+
   var found: u32 = 0
   for i in 0..size {
     found |= if starts[i].is_minus_zero() and sums[i] == 0 { u32(1) << i } else { 0 }
@@ -459,7 +518,7 @@ inline fn scattered_sums<T: Entry, W: Plain, I: Offset, group>(
   starts: [T; lanes],
 ) -> [T; lanes] {
   proved require can_read(columns, 1, weights.size, input.size)
-  claim are_lane_sums(result, columns, 1, weights, add, input, weights.size)
+  claim are_lane_sums(result, columns, 1, weights, add, input, weights.size, starts)
   claim never panics
 
   own_columns = columns[..weights.size]
@@ -476,7 +535,7 @@ inline fn scattered_sums<T: Entry, W: Plain, I: Offset, group>(
       invariant every lane in 0..8 {
         identical(
           groups[lane / group][lane % group],
-          lane_sum(columns, 1, weights, add, input, lane, 2 * pair + k),
+          lane_sum(columns, 1, weights, add, input, lane, 2 * pair + k, starts[lane]),
         )
       }
 
@@ -533,7 +592,7 @@ inline fn block_sums<T: Entry, W: Plain, I: Offset, size>(
   starts: [T; lanes],
 ) -> [T; lanes] {
   proved require can_read(columns, size, weights.size, input.size)
-  claim are_lane_sums(result, columns, size, weights, add, input, weights.size)
+  claim are_lane_sums(result, columns, size, weights, add, input, weights.size, starts)
   claim never panics
 
   var sums = starts
@@ -543,7 +602,7 @@ inline fn block_sums<T: Entry, W: Plain, I: Offset, size>(
     steps = weights.chunk(block, size)
     loads = load_blocks(firsts, input)
     for k in 0..size {
-      invariant are_lane_sums(sums, columns, size, weights, add, input, block * size + k)
+      invariant are_lane_sums(sums, columns, size, weights, add, input, block * size + k, starts)
 
       prefetch_after(steps[k])
       add_step(edit sums, steps[k], add, loads[k])
@@ -562,6 +621,7 @@ inline fn block_sums<T: Entry, W: Plain, I: Offset, size>(
         add,
         input,
         whole * size + min(k, rest.size),
+        starts,
       )
 
       if k < rest.size {
@@ -606,13 +666,16 @@ inline fn add_step<T: Entry, W: Plain>(
   for lane in 0..lanes { sums[lane] = add(sums[lane], weights[lane], loads[lane]) }
 }
 
-// Each row has the sum that a plain loop gives it.
+// Each row has the sum that a plain loop gives it. `before` is what the output held.
 pub spec fn is_plain_product<T: Entry>(
   output: [T],
   layout: Layout,
   given: [T],
   input: [T],
+  mode: Mode,
+  before: [T],
 ) -> Bool {
-  output.size == layout.row_starts.size - 1
-    and every row, number in output { identical(number, row_sum(layout, given, input, row)) }
+  output.size == layout.row_starts.size - 1 and every row, number in output {
+    identical(number, row_sum(layout, given, input, row, mode.start_of(before, row)))
+  }
 }

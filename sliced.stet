@@ -22,7 +22,7 @@ import ./padding
 import ./peaks { Peaks }
 import ./products
 import ./split { default_longest_sliced, eight_means, lists_long_rows }
-import ./starts { starts_at }
+import ./starts { start_of, starts_at, starts_of }
 import ./summed { all_fit, changed, is_first_misfit, is_summed }
 import ./totals { Totals }
 import ./values { Values }
@@ -249,6 +249,16 @@ pub fn Matrix.multiply_into(self, input: [T], edit output: [T]) fails WrongSize 
 // Like `multiply_into`, but each row's sum starts from the number that `output` holds for it. With
 // integers, only that total has to fit.
 pub fn Matrix.add_product_onto(self, input: [T], edit output: [T]) fails WrongSize | Overflow {
+  claim succeeds == @can_add(input, old output)
+  claim if fails Overflow { input: named, row } {
+    named == 0 and @total_overflows_first_at(row, input, old output)
+  }
+
+  claim if fails WrongSize(wrong) { @is_wrong_size(wrong, 0, input, output.size) }
+  claim if succeeds { @is_total(input, old output, output) }
+  claim if fails { identical(output, old output) }
+  claim never panics
+  claim terminates
   claim never allocates
 
   is_small = @check_product(0, input, output.size, output, largest_magnitude)
@@ -303,6 +313,29 @@ pub fn Matrix.multiply_many_into(self, inputs: [List<T>], edit outputs: [List<T>
 // `add_product_onto` does.
 pub fn Matrix.add_products_onto(self, inputs: [List<T>], edit outputs: [List<T>])
     fails WrongSize | Overflow {
+  claim succeeds
+    == (inputs.size == outputs.size
+      and every at, input in inputs { @can_add(input, (old outputs)[at]) })
+  claim if fails Overflow { input: named, row } {
+    @is_first_total_to_overflow(named, row, inputs, old outputs)
+  }
+
+  claim if fails WrongSize(wrong) {
+    if inputs.size != outputs.size {
+      wrong.is_about(:outputs, inputs.size, outputs.size)
+    } else {
+      any at, input in inputs { @is_wrong_size(wrong, at, input, outputs[at].size) }
+    }
+  }
+
+  claim if succeeds {
+    every at, input in inputs { @is_total(input, (old outputs)[at], outputs[at]) }
+  }
+
+  claim if fails { identical(outputs, old outputs) }
+  claim never panics
+  claim terminates
+
   check_size(:outputs, inputs.size, outputs.size)
   are_small = @check_products(inputs, outputs.map(output => output.size), outputs)
   batches.multiply_many(@layout, @values, inputs, are_small, :add, edit outputs)
@@ -313,8 +346,16 @@ pub fn Matrix.add_products_onto(self, inputs: [List<T>], edit outputs: [List<T>]
 fn Matrix.check_products(self, inputs: [List<T>], output_sizes: [Size], starts: [List<T>]) -> Bool
     fails WrongSize | Overflow {
   proved require inputs.size == output_sizes.size
-  claim succeeds == (every at, input in inputs { @can_multiply(input, output_sizes[at]) })
-  claim if fails Overflow { input: named, row } { @is_first_to_overflow(named, row, inputs) }
+  proved require starts.size == 0 or starts.size == inputs.size
+  proved require every at, own in starts { own.size == output_sizes[at] }
+  claim succeeds == (every at, input in inputs {
+    @can_start_from(starts_of(starts, at), input, output_sizes[at])
+  })
+
+  claim if fails Overflow { input: named, row } {
+    @is_first_total_to_overflow(named, row, inputs, starts)
+  }
+
   claim if fails WrongSize(wrong) {
     any at, input in inputs { @is_wrong_size(wrong, at, input, output_sizes[at]) }
   }
@@ -357,8 +398,12 @@ fn Matrix.check_product(
   starts: [T],
   largest_of: fn([T]) -> i128,
 ) -> Bool fails WrongSize | Overflow {
-  claim succeeds == @can_multiply(input, output_size)
-  claim if fails Overflow { input: named, row } { named == at and @overflows_first_at(row, input) }
+  proved require starts.size == 0 or starts.size == output_size
+  claim succeeds == @can_start_from(starts, input, output_size)
+  claim if fails Overflow { input: named, row } {
+    named == at and @total_overflows_first_at(row, input, starts)
+  }
+
   claim if fails WrongSize(wrong) { @is_wrong_size(wrong, at, input, output_size) }
   claim if succeeds and result { is_all_small(input) }
   claim never panics
@@ -393,12 +438,12 @@ pub spec fn Matrix.is_csr(
 
 // What a plain loop over the matrix's arrays gives for one row. Integers wrap here.
 pub spec fn Matrix.row_sum(self, input: [T], row: Int) -> T {
-  padding.row_sum(@layout, @values.given, input, row)
+  padding.row_sum(@layout, @values.given, input, row, 0)
 }
 
 // The row's true sum fits in an Int, or it's a row of floats.
 pub spec fn Matrix.row_fits(self, input: [T], row: Int) -> Bool {
-  overflow.row_fits(@layout, @values.given, input, row)
+  overflow.row_fits(@layout, @values.given, input, [], row)
 }
 
 pub spec fn Matrix.has_sizes(self, input: [T], output_size: Int) -> Bool {
@@ -424,12 +469,12 @@ pub spec fn Matrix.is_wrong_size(
 
 // The sizes are right, and the true sum of each integer row fits in an Int.
 pub spec fn Matrix.can_multiply(self, input: [T], output_size: Int) -> Bool {
-  @has_sizes(input, output_size) and overflow.all_fit(@layout, @values.given, input)
+  @has_sizes(input, output_size) and overflow.all_fit(@layout, @values.given, input, [])
 }
 
 // Each row of `output` is what a plain loop over the matrix's arrays gives.
 pub spec fn Matrix.is_product(self, input: [T], output: [T]) -> Bool {
-  products.is_plain_product(output, @layout, @values.given, input)
+  products.is_plain_product(output, @layout, @values.given, input, :overwrite, [])
 }
 
 pub spec fn Matrix.are_products(self, inputs: [List<T>], outputs: [List<T>]) -> Bool {
@@ -438,11 +483,53 @@ pub spec fn Matrix.are_products(self, inputs: [List<T>], outputs: [List<T>]) -> 
 
 pub spec fn Matrix.overflows_first_at(self, row: Int, input: [T]) -> Bool {
   input.size == @layout.column_count
-    and overflow.is_first_overflow(row, @layout, @values.given, input)
+    and overflow.is_first_overflow(row, @layout, @values.given, input, [])
 }
 
 pub spec fn Matrix.is_first_to_overflow(self, at: Int, row: Int, inputs: [List<T>]) -> Bool {
+  0 <= at < inputs.size and @overflows_first_at(row, inputs[at]) and every earlier in 0..at {
+    overflow.all_fit(@layout, @values.given, inputs[earlier], [])
+  }
+}
+
+// The rest say the same of a product that's added onto an output. A row's *total* is its sum when
+// that starts from the number that the output `held` for it.
+
+pub spec fn Matrix.row_total(self, input: [T], held: [T], row: Int) -> T {
+  padding.row_sum(@layout, @values.given, input, row, start_of(held, row))
+}
+
+pub spec fn Matrix.total_fits(self, input: [T], held: [T], row: Int) -> Bool {
+  overflow.row_fits(@layout, @values.given, input, held, row)
+}
+
+pub spec fn Matrix.can_add(self, input: [T], held: [T]) -> Bool {
+  @can_start_from(held, input, held.size)
+}
+
+spec fn Matrix.can_start_from(self, starts: [T], input: [T], output_size: Int) -> Bool {
+  @has_sizes(input, output_size) and overflow.all_fit(@layout, @values.given, input, starts)
+}
+
+pub spec fn Matrix.is_total(self, input: [T], held: [T], output: [T]) -> Bool {
+  products.is_plain_product(output, @layout, @values.given, input, :add, held)
+}
+
+pub spec fn Matrix.total_overflows_first_at(self, row: Int, input: [T], held: [T]) -> Bool {
+  input.size == @layout.column_count
+    and overflow.is_first_overflow(row, @layout, @values.given, input, held)
+}
+
+pub spec fn Matrix.is_first_total_to_overflow(
+  self,
+  at: Int,
+  row: Int,
+  inputs: [List<T>],
+  held: [List<T>],
+) -> Bool {
   0 <= at < inputs.size
-    and @overflows_first_at(row, inputs[at])
-    and every earlier in 0..at { overflow.all_fit(@layout, @values.given, inputs[earlier]) }
+    and @total_overflows_first_at(row, inputs[at], starts_of(held, at))
+    and every earlier in 0..at {
+      overflow.all_fit(@layout, @values.given, inputs[earlier], starts_of(held, earlier))
+    }
 }

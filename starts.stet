@@ -19,3 +19,16 @@ pub inline fn start_in<T: Entry>(starts: [T], row: Size) -> T {
 pub inline fn starts_at<T: Entry>(all: [List<T>], at: Size) -> [T] {
   if all.is_empty() { [] } else { all[at][..] }
 }
+
+// The same three for the proofs, which need an answer for every position.
+pub spec fn Mode.start_of<T: Entry>(self, before: [T], row: Int) -> T {
+  if self == :add { start_of(before, row) } else { 0 }
+}
+
+pub spec fn start_of<T: Entry>(starts: [T], row: Int) -> T {
+  if 0 <= row < starts.size { starts[row] } else { 0 }
+}
+
+pub spec fn starts_of<T: Entry>(all: [List<T>], at: Int) -> [T] {
+  if 0 <= at < all.size { all[at] } else { [] }
+}

@@ -9,13 +9,20 @@ pub spec fn load_for<T: Entry>(row: Run, k: Int, columns: [u32], input: [T]) -> 
   if column < input.size { input[column] } else { 0 }
 }
 
-// What a plain loop gives: it starts at 0, and adds each value times its load, in order.
-pub spec fn plain_sum<T: Entry>(row: Run, count: Int, columns: [u32], given: [T], input: [T]) -> T {
+// What a plain loop gives: it adds each value times its load onto `start`, in order.
+pub spec fn plain_sum<T: Entry>(
+  row: Run,
+  count: Int,
+  columns: [u32],
+  given: [T],
+  input: [T],
+  start: T,
+) -> T {
   decreases max(count, 0)
 
-  if count <= 0 { return 0 }
+  if count <= 0 { return start }
 
-  so_far = plain_sum(row, count - 1, columns, given, input)
+  so_far = plain_sum(row, count - 1, columns, given, input, start)
   so_far.plus_product(item_or(given, row, count - 1, 0), load_for(row, count - 1, columns, input))
 }
 
@@ -38,8 +45,11 @@ pub spec fn exact_sum<T: Entry>(
 }
 
 // A float row always fits.
-pub spec fn fits<T: Entry>(row: Run, columns: [u32], given: [T], input: [T]) -> Bool {
+pub spec fn fits<T: Entry>(row: Run, columns: [u32], given: [T], input: [T], start: T) -> Bool {
   opaque
 
-  Int.min_value() <= exact_sum(row, row.size, columns, given, input) <= Int.max_value()
+  if not T.is_integer { return true }
+
+  total = start.as_integer() + exact_sum(row, row.size, columns, given, input)
+  Int.min_value() <= total <= Int.max_value()
 }

@@ -24,13 +24,27 @@ spec fn Batch.can_multiply<T: Entry, width>(
     and results.size == @layout.band_size(band_number)
 }
 
-spec fn Batch.has_bands(self, outputs: [List<T>], count: Int) -> Bool {
-  outputs.size == @inputs.size and every lane, output in outputs {
-    has_bands(output, @layout, @values.given, @inputs[lane], count)
+spec fn Batch.start(self, i: Int, row: Int) -> T { @mode.start_of(starts_of(@before, i), row) }
+
+spec fn Batch.are_starts<T: Entry, width>(self, sums: [T; width], row: Int) -> Bool {
+  @inputs.size <= width and every i in 0..@inputs.size { identical(sums[i], @start(i, row)) }
+}
+
+// The outputs still have any starts that are needed, from this row on.
+spec fn Batch.keeps_starts(self, outputs: [List<T>], first_row: Int) -> Bool {
+  @mode == :overwrite or every lane, output in outputs {
+    every row, number in output { row < first_row or identical(number, @start(lane, row)) }
   }
 }
 
-// The results have the rows of the band's first `count` slices.
+spec fn Batch.has_bands(self, outputs: [List<T>], count: Int) -> Bool {
+  outputs.size == @inputs.size and every lane, output in outputs {
+    has_bands(output, @layout, @values.given, @inputs[lane], @mode, starts_of(@before, lane), count)
+  }
+}
+
+// The results have the rows of the band's first `count` slices, and any starts that the
+// others need.
 spec fn Batch.has_slices<T: Entry, width>(
   self,
   results: [[T; width]],
@@ -39,38 +53,52 @@ spec fn Batch.has_slices<T: Entry, width>(
 ) -> Bool {
   band = @layout.bands.get(band_number) else return false
   results.size == @layout.band_size(band_number) and every place, row in @layout.sliced_rows {
-    if band.places.start <= place < band.places.start + 8 * count
-        and @layout.is_in_band(band_number, row) {
-      @are_row_sums(results[row - @layout.row_bounds[band_number]], row)
+    if @layout.is_in_band(band_number, row) {
+      numbers = results[row - @layout.row_bounds[band_number]]
+      if band.places.start <= place < band.places.start + 8 * count {
+        @are_row_sums(numbers, row)
+      } else {
+        @mode == :overwrite or @are_starts(numbers, row)
+      }
     }
   }
 }
 
 spec fn Batch.are_row_sums<T: Entry, width>(self, sums: [T; width], row: Int) -> Bool {
   @inputs.size <= width and every i, input in @inputs {
-    identical(sums[i], row_sum(@layout, @values.given, input, row))
+    identical(sums[i], row_sum(@layout, @values.given, input, row, @start(i, row)))
   }
 }
 
 spec fn Batch.are_plain_sums<T: Entry, width>(
   self,
   sums: [T; width],
-  row: Run,
+  row: Int,
   count: Int,
 ) -> Bool {
   @inputs.size <= width and every i, input in @inputs {
-    identical(sums[i], plain_sum(row, count, @layout.columns, @values.given, input))
+    identical(
+      sums[i],
+      plain_sum(
+        run_of(@layout.row_starts, row),
+        count,
+        @layout.columns,
+        @values.given,
+        input,
+        @start(i, row),
+      ),
+    )
   }
 }
 
-spec fn Batch.are_plain_or_nan<T: Entry, width>(
+spec fn Batch.are_plain_or_spoiled<T: Entry, width>(
   self,
   sums: [T; width],
   row: Int,
   shape: Shape,
 ) -> Bool {
   @inputs.size <= width and every i, input in @inputs {
-    is_plain_or_nan(sums[i], @layout, @values.given, input, row, shape)
+    is_plain_or_spoiled(sums[i], @layout, @values.given, input, row, shape, @start(i, row))
   }
 }
 
@@ -106,7 +134,7 @@ spec fn Batch.has_reached<T: Entry, width>(
   column: Int,
 ) -> Bool {
   long.start + progress.done <= long.end <= @layout.long_columns.size
-    and @are_plain_sums(progress.sums, run_of(@layout.row_starts, long.row), progress.done)
+    and @are_plain_sums(progress.sums, long.row, progress.done)
     and every at in long.start + progress.done..long.end { column <= @layout.long_columns[at] }
 }
 
@@ -138,10 +166,14 @@ spec fn are_lane_sums<T: Entry, W: Plain, I: Offset, width>(
   loads: [[T; width]],
   lane: Int,
   count: Int,
+  starts: [T; width],
 ) -> Bool {
   opaque
 
   every i in 0..width {
-    identical(sums[i], lane_sum(columns, size, weights, add, lane_of(loads, i), lane, count))
+    identical(
+      sums[i],
+      lane_sum(columns, size, weights, add, lane_of(loads, i), lane, count, starts[i]),
+    )
   }
 }

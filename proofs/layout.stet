@@ -110,6 +110,13 @@ pub proof fn Layout.rows_differ(self) {
   claim every row in @sliced_rows { row < @row_starts.size - 1 }
 }
 
+pub proof fn Layout.long_rows_differ(self) {
+  claim @long_rows.all_distinct(long => long.row)
+  claim every long in @long_rows {
+    long.row < @row_starts.size - 1 and not @sliced_rows.has(long.row)
+  }
+}
+
 pub proof fn Layout.place_is_unique(self, row: Int, place: Int) {
   require @is_place(row, place)
   claim every at, other in @sliced_rows { other != row or at == place }

@@ -26,7 +26,7 @@ proof fn sums_are_plain<T: Entry + Float>(matrix: Matrix<T>, given: Csr<T>, inpu
 proof fn sum_is_plain<T: Entry + Float>(given: Csr<T>, input: [T], row: Run, count: Int) {
   require 0 <= count <= row.size and row.start + row.size <= given.columns.size == given.values.size
   claim identical(
-    plain_sum(row, count, given.columns, given.values, input),
+    plain_sum(row, count, given.columns, given.values, input, 0),
     float_sum(given, input, row.start, row.start + count),
   )
   decreases count
@@ -53,7 +53,7 @@ proof fn sum_is_true(given: Csr<Int>, input: [Int], row: Run, count: Int) {
   require 0 <= count <= row.size and row.start + row.size <= given.columns.size == given.values.size
 
   claim exact_sum(row, count, given.columns, given.values, input) == sum
-  claim (plain_sum(row, count, given.columns, given.values, input) - sum) % (1 << 64) == 0
+  claim (plain_sum(row, count, given.columns, given.values, input, 0) - sum) % (1 << 64) == 0
 
   decreases count
 

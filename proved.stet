@@ -1,7 +1,7 @@
 // States the rules of NOTES.md in a caller's words, about the calls that a caller makes. This file
 // is only here for its proofs. Generic code is proved just for the kinds of entry that something
 // uses, so it uses every call with all three.
-part proved_assembly, proofs/proved
+part proved_adding, proved_assembly, proofs/proved
 
 import ./contributions { Positions, are_inside, is_shape }
 import ./csr { is_well_formed }

@@ -42,22 +42,71 @@ proof fn sums_are_true(matrix: Matrix<Int>, given: Csr<Int>, input: [Int]) {
         or matrix.row_sum(input, row) == true_row(given, input, row))
   } by {
     run = run_of(given.row_starts, row)
-    sum_is_true(given, input, run, run.size)
+    sum_is_true(given, input, run, run.size, 0)
   }
 }
 
 // Wrapping at each step only changes a sum by a multiple of 2^64.
-proof fn sum_is_true(given: Csr<Int>, input: [Int], row: Run, count: Int) {
+proof fn sum_is_true(given: Csr<Int>, input: [Int], row: Run, count: Int, start: Int) {
   spec sum = true_sum(given, input, row.start, row.start + count)
 
   require 0 <= count <= row.size and row.start + row.size <= given.columns.size == given.values.size
 
   claim exact_sum(row, count, given.columns, given.values, input) == sum
-  claim (plain_sum(row, count, given.columns, given.values, input, 0) - sum) % (1 << 64) == 0
+  claim (plain_sum(row, count, given.columns, given.values, input, start) - start - sum) % (1 << 64)
+    == 0
 
   decreases count
 
-  if count > 0 { sum_is_true(given, input, row, count - 1) }
+  if count > 0 { sum_is_true(given, input, row, count - 1, start) }
+}
+
+proof fn totals_are_plain<T: Entry + Float>(
+  matrix: Matrix<T>,
+  given: Csr<T>,
+  input: [T],
+  held: [T],
+) {
+  require given.describes(matrix)
+  claim every row in 0..min(given.row_count(), held.size) {
+    matrix.total_fits(input, held, row)
+      and identical(
+        matrix.row_total(input, held, row),
+        float_total(given, input, held[row], given.start(row), given.start(row + 1)),
+      )
+  } by {
+    run = run_of(given.row_starts, row)
+    total_is_plain(given, input, run, run.size, held[row])
+  }
+}
+
+proof fn total_is_plain<T: Entry + Float>(
+  given: Csr<T>,
+  input: [T],
+  row: Run,
+  count: Int,
+  start: T,
+) {
+  require 0 <= count <= row.size and row.start + row.size <= given.columns.size == given.values.size
+  claim identical(
+    plain_sum(row, count, given.columns, given.values, input, start),
+    float_total(given, input, start, row.start, row.start + count),
+  )
+  decreases count
+
+  if count > 0 { total_is_plain(given, input, row, count - 1, start) }
+}
+
+proof fn totals_are_true(matrix: Matrix<Int>, given: Csr<Int>, input: [Int], held: [Int]) {
+  require given.describes(matrix) and every number in held { is_int(number) }
+  claim every row in 0..min(given.row_count(), held.size) {
+    matrix.total_fits(input, held, row) == is_int(true_total(given, input, held, row))
+      and (not matrix.total_fits(input, held, row)
+        or matrix.row_total(input, held, row) == true_total(given, input, held, row))
+  } by {
+    run = run_of(given.row_starts, row)
+    sum_is_true(given, input, run, run.size, held[row])
+  }
 }
 
 proof fn same_loads_same_sum(given: Csr<F64>, input: [F64], other: [F64], start: Int, end: Int) {

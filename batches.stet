@@ -154,6 +154,8 @@ fn Batch.multiply<T: Entry, width>(self, edit scratch: Scratch<T, width>, edit o
     // The window and the long rows are where the last stop left them, and the earlier bands are
     // done.
     invariant @is_before(at, scratch.window, scratch.long_rows) and @has_bands(outputs, at)
+
+    // Storing those hasn't touched the later rows' starts.
     invariant @keeps_starts(outputs, @layout.row_bounds[at])
 
     @move_to(at, edit scratch.window, edit scratch.long_rows)
@@ -407,7 +409,6 @@ inline fn Batch.multiply_slices<T: Entry, W: Plain, I: Offset, width>(
     var sums: [[T; width]; lanes] = [[0; width]; lanes]
     if mode == :add { gather(results, rows, first_row, edit sums) }
     spec starts = sums
-    prove every lane, row in rows { @are_starts(starts[lane], row) }
     add_slice(edit sums, shape.block, columns, weights, add, nearby)
     prove every lane, row in rows { @are_plain_or_spoiled(sums[lane], row, shape) } by {
       prove every i, input in @inputs {

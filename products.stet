@@ -275,10 +275,6 @@ inline fn multiply_slices<T: Entry, W: Plain, I: Offset>(
     weights = steps[shape.start..shape.end]
     rows = all_rows.chunk_up_to(slice, lanes)
     starts: [T; lanes] = if mode == :add { gather(output, rows, first_row) } else { [0; lanes] }
-    prove every lane, row in rows {
-      identical(starts[lane], mode.start_of(old output, row - first_row))
-    }
-
     sums = slice_sums(shape.block, columns, weights, add, nearby, starts)
     prove every lane, row in rows {
       is_plain_or_spoiled(sums[lane], layout, values.given, input, row, shape, starts[lane])

@@ -30,6 +30,7 @@ demo/main.stet is a longer example. Build it with `stet build demo/main.stet -o 
 | `Matrix.from_csr(…)` | Packs compressed sparse rows: row r has the entries in `row_starts[r]..row_starts[r + 1]`. A row's columns may be unsorted or repeated. There can be up to 2^32 columns. |
 | `multiply(input)`, `multiply_into(input, edit output)` | One product. The first uses all cores. The second allocates nothing, which keeps it to one core, so on a large matrix it takes about three times as long. |
 | `multiply_many(inputs)`, `multiply_many_into(inputs, edit outputs)` | Many products, in batches of 8 (16 for F32), which the cores share. Use these when you have more inputs than one batch. A batch stays on one core, and takes as long when it's partly empty, so for just a few, calling `multiply` for each is faster. |
+| `add_product_onto(input, edit output)`, `add_products_onto(inputs, edit outputs)` | Like `multiply_into` and `multiply_many_into`, but they [add onto](#adding-onto-an-output) what the outputs hold. |
 | `refresh(values)` | Replaces the values, in the order that `from_csr` took them, and keeps the layout. It uses all cores. |
 | `row_count()`, `column_count()`, `entry_count()` | The matrix's sizes. |
 | `padding()`, `farthest_move()`, `sliced_rows()`, `long_rows()` | The layout that was chosen. |
@@ -37,6 +38,25 @@ demo/main.stet is a longer example. Build it with `stet build demo/main.stet -o 
 A call fails with `Malformed` if the arrays aren't a matrix, `WrongSize` if a list has the wrong size, or `Overflow` if a row of an integer product doesn't fit in an Int. Only a row's final sum has to fit. The check for that is quick, unless the largest value, the largest input and the longest row's length multiply to 2^63 or more. Then it adds up every row exactly, which takes about 20 times as long as a single product.
 
 Each row is added up in the order that you gave, so floats have the same bits as a plain loop's. A 0 that you store is a real entry, and times an infinity it makes a NaN. Padding never does.
+
+## Adding onto an output
+A force is often a sum, such as a weight plus a hull's product plus a mooring's. Both types of matrix can add a product onto an output, so you needn't keep a second set.
+
+```stet
+import local/sliced { Matrix }
+
+fn main() {
+  matrix = Matrix<F64>.from_csr(3, [0, 2, 3], [0, 2, 1], [4.0, 1.0, 2.0])
+  var force: List<F64> = [5.0, -7.0]
+  matrix.add_product_onto([1.0, 10.0, 100.0], edit force)
+  Console.print("{force}")  // [109, 13]
+}
+```
+
+- Each row's sum starts from the output's number, and the row's entries are added onto that one at a time, in the usual order. So floats may round differently than if you added a finished product by hand. A row with no entries keeps its number, even if that's -0.
+- `add_product_onto` allocates nothing, which keeps it to one core. `add_products_onto` adds each product onto the output at the same position. It shares batches among the cores, with the same scratch space as `multiply_many_into`.
+- With integers, it's each row's *total* that has to fit, which is the output's number plus the row's true sum. Otherwise the call fails with `Overflow`. The product by itself needn't fit. A row whose number is too near the limit for the quick check is added up exactly.
+- Wrong sizes are refused as they are when you overwrite. A refused call adds nothing to any output.
 
 ## Assembling from contributions
 An `AssembledMatrix` is made from (row, column, value) contributions, which may come in any order, and are numbered from 0. You can then change a few of them, without adding up the rest again.
@@ -108,6 +128,22 @@ A single product takes about as long as reading the matrix does, so the package 
 
 An input that's full of infinities or NaNs takes about three times as long, because a padded row that meets one is added up again.
 
+### Adding
+`stet build bench/adding.stet -o tmp/adding && tmp/adding 100800 500` compares adding with overwriting a second set of outputs and adding that by hand, with no check for overflow. For many products, the adding by hand uses all cores. These are the best times, in milliseconds.
+
+| Matrix | One, by hand | `add_product_onto` | 500, by hand | `add_products_onto` |
+|-|-:|-:|-:|-:|
+| Shell, F64 | 1.86 | 1.81 | 84 | 75 |
+| Shell, F32 | 0.99 | 1.01 | 40 | 35 |
+| Shell, Int | 1.31 | 1.33 | 87 | 78 |
+| Irregular, F64 | 1.33 | 1.35 | 67 | 59 |
+| Irregular, F32 | 1.11 | 1.13 | 34 | 30 |
+| Irregular, Int | 1.22 | 1.22 | 67 | 62 |
+
+If nearly all rows are empty, as a mooring's are, adding one product is several times as fast as doing it by hand. In two cases adding can be the slower way:
+- **Rows of only a few entries.** One product, or many of integers, can take up to about 15% longer.
+- **Outputs full of -0, whose sums stay zero.** Padding could lose that sign, so those rows are added up again, which takes up to about four times as long. So are the rows of an output that's full of NaNs. Outputs of 0 don't cost that.
+
 ### Assembling and changing
 `stet build bench/assembly.stet -o tmp/assembly && tmp/assembly 420` assembles a shell mesh of 100,800 rows, whose 9.7 million contributions make 5.4 million entries. These are from the same machine, with the default options. The memory is what the matrix adds to the caller's own lists, at its peak, and it keeps nearly all of that.
 
@@ -143,7 +179,15 @@ For an assembled matrix, the claims are in assembled.stet and proved_assembly.st
 - **Only bad calls are refused,** which are those in the table of failures, and a refused call changes nothing. The failure is true, and names the first contribution that's outside, the first unknown number, or the lowest entry that doesn't fit.
 - **Assembling, refreshing and changing always end, and never panic.**
 
-The compiler also checks that `multiply_into` allocates nothing, for both types of matrix.
+For adding onto an output, the claims are in sliced.stet and proved_adding.stet. They cover both calls of a `Matrix`. An assembled matrix only passes those on to its packed one, and its totals are proved to be the same.
+
+- **Each total is right.** A float has the bits of a plain loop that starts from the output's number, so padding never changes it, and an empty row keeps its number. An integer is the true total.
+- **Adding onto zeros gives the ordinary product.**
+- **One call for many gives what a call for each does,** and succeeds just when all of those would.
+- **Only bad calls are refused,** which are those with a wrong size or an integer total that doesn't fit. The failure is true, an `Overflow` names the lowest such row of the first such input, and no output changes.
+- **Adding always ends, and never panics.**
+
+The compiler also checks that `multiply_into` and `add_product_onto` allocate nothing, for both types of matrix.
 
 ### Where the proofs stop
 - They don't cover running out of memory, or out of stack in `from_csr` or `from_contributions`, whose recursion goes at most 53 calls deep.
@@ -156,7 +200,8 @@ A program that only calls the package has nothing to prove. If one of your own c
 - That a window is only sorted if that saves padding, and that a slice gets the largest blocks that it can.
 - Which mistake is named if a call has several, and the text of each failure.
 - That a product or `from_csr` is refused before it takes memory for its answer.
+- That adding many products takes no second set of outputs.
 - That a change leaves integers stored as a refresh would, and that changing one element of the mesh takes less time than one product.
-- The built code. test/real-size.sh compares products of all three kinds with a plain loop's, on all cores, with and without AVX-512. It uses the benchmarks' meshes, and generated matrices of many shapes. It also compares assembled and changed matrices with ones that are merged by hand.
+- The built code. test/real-size.sh compares overwritten and added products of all three kinds with a plain loop's, on all cores, and test/no-avx512.sh runs it again without AVX-512. It uses the benchmarks' meshes, and generated matrices of many shapes. It also compares assembled and changed matrices with ones that are merged by hand.
 
 The tests also compare generated matrices with a plain one, including those that are banded, that have bands of more than 65,536 columns, or whose columns run against the order of the rows. They run random refreshes and changes against a plain list of contributions.

@@ -767,3 +767,19 @@ test "adding many products is like adding each, and onto 0 it's like overwriting
     )
   }
 }
+
+test "adding many products takes no second set of outputs" {
+  (size, count) = (1024, 16)
+  (row_starts, columns) = (List.filled_by(size + 1, at => at), List.filled_by(size, at => u32(at)))
+  matrix = Matrix.pack(size, row_starts, columns, List.filled(size, 2), Options {}, 0)
+  inputs = List.filled(count, List.filled(size, 3))
+
+  // There's room for the outputs, and half as much again.
+  are_added = tasks.isolated(tasks.Limits { memory: 12 * size * count }, () => {
+    var outputs = List.filled(count, List.filled(size, 1))
+    matrix.add_products_onto(inputs, edit outputs)
+    outputs.all(output => output.all(number => number == 7))
+  })
+
+  expect are_added
+}

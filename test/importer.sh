@@ -33,3 +33,8 @@ sed -n '/^import local.sliced { AssembledMatrix }$/,/^}$/p' "$package/README.md"
 test "$(stet run)" = "[-18, -252, 270]
 [-18, -432, 450]"
 expect_no_proofs
+
+# And this is its example of adding.
+sed -n '/^import local.sliced { Matrix }$/,/^}$/p' "$package/README.md" > src/main.stet
+test "$(stet run)" = "[109, 13]"
+expect_no_proofs

@@ -163,7 +163,7 @@ A change's time depends on the contributions of the entries that it touches, and
 All of this is proved for `F64`, `F32` and `Int`, with any matrix and any options, and whichever call you use for a product. The claims are on the calls in sliced.stet, and proved.stet restates those about products against a plain matrix whose sums share no code with the package.
 
 - **Integers are exact.** Each row of a product is its true sum. A call fails with `Overflow` only if some row's true sum doesn't fit in an Int, and names the lowest such row of the first such input. So you never get a wrapped number.
-- **Floats are a plain loop's,** bit for bit, with infinities and -0. Where a plain loop gives a NaN, so does the package, though the proof doesn't tell one NaN from another. So padding never changes a result.
+- **Floats are a plain loop's,** bit for bit, with infinities and -0. Where a plain loop gives a NaN, so does the package. So padding never changes a result.
 - **Products are in your row order.** Between them, `sliced_rows()` and `long_rows()` have each row once, and the long rows are just those over the limit.
 - **The layout is the best candidate.** `sliced_rows()` is in a candidate's order, and `farthest_move()` is its farthest move, which is at most `max_move`. `padding()` is both that order's padding and what the stored slices have, and no candidate within the limit has less.
 - **A refreshed matrix answers as a new one does** that's built from the same values, and its layout is as it was.
@@ -173,13 +173,13 @@ All of this is proved for `F64`, `F32` and `Int`, with any matrix and any option
 
 For an assembled matrix, the claims are in assembled.stet and proved_assembly.stet. summed.stet says what the entries have to be, by plain loops over all of the contributions.
 
-- **The entries are the sums.** There's one for each position that has contributions, in rising column order. A float entry is a plain loop's sum in order of number, and an integer entry is the true sum. That stays so after any refreshes and changes.
-- **It has the layout and the products of a matrix that's packed from those sums,** so all that's said above of products and layouts holds for it too.
+- **The entries are the sums.** There's one for each position that has contributions, in rising column order. A float entry starts from 0 and adds its contributions in order of number, so a lone -0 becomes 0. An integer entry is the true sum. That stays so after any refreshes and changes.
+- **It has the layout and the products of a matrix that's packed from those sums.** It holds just such a matrix, and passes each product on to it. Passing it on is [only partly proved](#where-the-proofs-stop).
 - **After any refreshes and changes, it answers as a new one does** that's assembled from the current values, and its layout is as it was. The current values are those that you gave, and the last for a repeated number.
 - **Only bad calls are refused,** which are those in the table of failures, and a refused call changes nothing. The failure is true, and names the first contribution that's outside, the first unknown number, or the lowest entry that doesn't fit.
 - **Assembling, refreshing and changing always end, and never panic.**
 
-For adding onto an output, the claims are in sliced.stet and proved_adding.stet. They cover both calls of a `Matrix`. An assembled matrix only passes those on to its packed one, and its totals are proved to be the same.
+For adding onto an output, the claims are in sliced.stet and proved_adding.stet. They cover both calls of a `Matrix`. An assembled matrix is proved to give the same totals.
 
 - **Each total is right.** A float has the bits of a plain loop that starts from the output's number, so padding never changes it, and an empty row keeps its number. An integer is the true total.
 - **Adding onto zeros gives the ordinary product.**
@@ -190,17 +190,20 @@ For adding onto an output, the claims are in sliced.stet and proved_adding.stet.
 The compiler also checks that `multiply_into` and `add_product_onto` allocate nothing, for both types of matrix.
 
 ### Where the proofs stop
+- An assembled matrix's `multiply` calls are proved for one input at a time, with an output of zeros. That they keep several inputs in order, and overwrite whatever the outputs held, is only tested.
+- When an assembled matrix refuses a product, it passes on its packed matrix's failure. No claim of its own says that your outputs are unchanged, that a `WrongSize` is true, or that an `Overflow` from adding names the right row.
+- The proofs don't tell one NaN from another.
 - They don't cover running out of memory, or out of stack in `from_csr` or `from_contributions`, whose recursion goes at most 53 calls deep.
 - They're about the source. They trust the compiler's vector code, Stet's standard library, and that a parallel loop gives a plain loop's results.
 - They say nothing of speed or of the memory that's used.
 
-A program that only calls the package has nothing to prove. If one of your own claims relies on the package's, your `stet prove` proves those again, which takes a minute or more the first time.
+A program that only calls the package has nothing to prove. If one of your own claims relies on the package's, your `stet prove` proves those again, which takes a minute or more the first time. For now that fails if it relies on a call for many `Int` products, which is a bug that [REVIEWS.md](REVIEWS.md) describes.
 
 ## What's only tested
 - That a window is only sorted if that saves padding, and that a slice gets the largest blocks that it can.
 - Which mistake is named if a call has several, and the text of each failure.
 - That a product or `from_csr` is refused before it takes memory for its answer.
-- That adding many products takes no second set of outputs.
+- That adding many products takes no second set of outputs. It does take [scratch space](#speed), which for a ring or a very large `max_move` can be a batch of inputs and outputs for each core.
 - That a change leaves integers stored as a refresh would, and that changing one element of the mesh takes less time than one product.
 - The built code. test/real-size.sh compares overwritten and added products of all three kinds with a plain loop's, on all cores, and test/no-avx512.sh runs it again without AVX-512. It uses the benchmarks' meshes, and generated matrices of many shapes. It also compares assembled and changed matrices with ones that are merged by hand.
 

@@ -39,7 +39,7 @@ fn main() {
    | Int, with `max_move: 1 << 40` | 0.94 | 1.04 | 68 | 85 |
    | Ordinary numbers and default options | 0.84 | 0.86 | 40 | 38 |
 
-2. **With a few dozen inputs, scratch space can be as large as a second set of outputs.** Adding 32 products onto 26 MB of outputs took 1 MB more on that matrix, 25 MB when it was closed into a ring, and 50 MB with `max_move: 1 << 40`. With 500 products it took about the same. NOTES.md settles the ring, but neither it nor README.md says that a large `max_move` costs memory.
+2. **With a few dozen inputs, scratch space can be as large as a second set of outputs.** Adding 32 products onto 26 MB of outputs took 1 MB more on that matrix, 25 MB when it was closed into a ring, and 50 MB with `max_move: 1 << 40`. With 500 products it took about the same. NOTES.md settles the ring, but not a large `max_move`, whose cost README.md now mentions.
 3. **An entry whose only contribution is -0 is assembled as 0,** and adding now shows that. With the input [1] and the output [-0], a 1 by 1 matrix that's assembled from -0 leaves 0, and one that's packed from -0 leaves -0. That's right if an entry's sum starts from 0, as the claims say, but NOTES.md doesn't say what it starts from.
 
 ### What I tried

@@ -398,7 +398,9 @@ fn Matrix.check_product(
   starts: [T],
   largest_of: fn([T]) -> i128,
 ) -> Bool fails WrongSize | Overflow {
-  proved require starts.size == 0 or starts.size == output_size
+  // This can't be a `proved require`. An importer proves the closure in `check_products` without
+  // that function's facts, and so couldn't meet it. `never panics` still shows that it holds.
+  require starts.size == 0 or starts.size == output_size
   claim succeeds == @can_start_from(starts, input, output_size)
   claim if fails Overflow { input: named, row } {
     named == at and @total_overflows_first_at(row, input, starts)

@@ -38,3 +38,19 @@ expect_no_proofs
 sed -n '/^import local.sliced { Matrix }$/,/^}$/p' "$package/README.md" > src/main.stet
 test "$(stet run)" = "[109, 13]"
 expect_no_proofs
+
+# A program that demands proof that it ends is released, however it makes its matrix.
+expect_to_end() {
+  cat > src/main.stet <<STET
+must terminate
+
+import local/sliced { $1 }
+
+fn main() { Console.print("{$1<F64>.$2.multiply([3.0])}") }
+STET
+  stet release
+  test "$(out/main)" = "[6]"
+}
+
+expect_to_end Matrix "from_csr(1, [0, 1], [0], [2.0])"
+expect_to_end AssembledMatrix "from_contributions(1, 1, [0, 0], [0, 0], [1.0, 1.0])"

@@ -86,6 +86,7 @@ program() {
   claim if succeeds { result.row_count() == 1 and result.column_count() == 1 }
   claim never panics except ["deep recursion"]
   claim terminates' ;;
+    ending) echo 'must terminate' ;;
   esac
 
   cat <<STET
@@ -114,7 +115,7 @@ for kind in ${*:-Int F64 F32}; do
   for type in Matrix AssembledMatrix; do
     for call in $for_one $for_many refresh change; do
       if [ $type.$call = Matrix.change ]; then continue; fi
-      for demand in unrelated borrowed; do
+      for demand in unrelated borrowed ending; do
         program | sed "s/\bT\b/$kind/g" > src/main.stet
         if stet release > released.txt 2>&1 && test "$(out/main | tr -d '[]')" = 6; then
           echo "passed: $type<$kind>.$call, $demand"

@@ -84,6 +84,7 @@ fn choose(rows: [Row], start: Size, max_move: Size) -> Choice {
   claim is_permutation(result.best, rows)
   claim terminates
   claim never panics except ["deep recursion"]
+  decreases rows.size
 
   if rows.size <= lanes {
     return Choice { best: rows, sorted: rows.sorted_by(row => -row.length) }
@@ -111,6 +112,9 @@ fn choose(rows: [Row], start: Size, max_move: Size) -> Choice {
 fn first_half(size: Size) -> Size {
   require size > lanes
   claim result == half_window(size, 8)
+
+  // A caller's `must terminate` can only use a claim that's as simple as this.
+  claim 0 < result < size
 
   var half: Size = lanes
   while half < size - half { half *= 2 }

@@ -1,4 +1,4 @@
-// The two stiffness matrices of the study, without their values.
+// The benchmarks' stiffness matrices, without their values.
 import random
 
 pub data Mesh { size: Int, row_starts: List<Int>, columns: List<u32> }
@@ -36,6 +36,18 @@ pub fn irregular(size: Int, edit rng: random.Rng) -> Mesh {
       mesh.columns.push(u32(column))
     }
 
+    mesh.row_starts.push(mesh.columns.size)
+  }
+
+  mesh
+}
+
+// Row r has 10 + r % 30 neighboring columns, which start at r unless they'd pass the last one.
+pub fn band() -> Mesh {
+  var mesh = Mesh { size: 100_800, row_starts: [0], columns: [] }
+  for row in 0..mesh.size {
+    count = 10 + row % 30
+    for k in 0..count { mesh.columns.push(u32(min(row, mesh.size - count) + k)) }
     mesh.row_starts.push(mesh.columns.size)
   }
 

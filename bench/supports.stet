@@ -1,0 +1,167 @@
+// Times integer products of matrices that have a few huge entries, as stiff supports do. It exits
+// with 1 if an answer is wrong, or if a call takes more than twice its time without them.
+import ../sliced { AssembledMatrix, Matrix, Options, Overflow }
+import ./meshes { Mesh }
+
+const stiffness = 1_000_000_000_000
+const middle = 50_400
+const pattern_count = 100
+
+type Call =
+  | multiply
+  | multiply_into
+  | add_product_onto
+  | multiply_many
+  | multiply_many_into
+  | add_products_onto
+
+type Either = packed(Matrix<Int>) | assembled(AssembledMatrix<Int>)
+
+fn Either.run(self, call: Call, inputs: [List<Int>], edit outputs: List<List<Int>>) {
+  match self {
+    :packed(matrix) => match call {
+      :multiply => outputs[0] = matrix.multiply(inputs[0])
+      :multiply_into => matrix.multiply_into(inputs[0], edit outputs[0])
+      :add_product_onto => matrix.add_product_onto(inputs[0], edit outputs[0])
+      :multiply_many => outputs = matrix.multiply_many(inputs)
+      :multiply_many_into => matrix.multiply_many_into(inputs, edit outputs)
+      :add_products_onto => matrix.add_products_onto(inputs, edit outputs)
+    }
+    :assembled(matrix) => match call {
+      :multiply => outputs[0] = matrix.multiply(inputs[0])
+      :multiply_into => matrix.multiply_into(inputs[0], edit outputs[0])
+      :add_product_onto => matrix.add_product_onto(inputs[0], edit outputs[0])
+      :multiply_many => outputs = matrix.multiply_many(inputs)
+      :multiply_many_into => matrix.multiply_many_into(inputs, edit outputs)
+      :add_products_onto => matrix.add_products_onto(inputs, edit outputs)
+    }
+  }
+}
+
+fn pack(mesh: Mesh, values: [Int], options: Options = Options {}) -> Matrix<Int> {
+  Matrix.from_csr(mesh.size, mesh.row_starts, mesh.columns, values, options)
+}
+
+// There's one contribution for each entry.
+fn assemble(mesh: Mesh, values: [Int], options: Options = Options {}) -> AssembledMatrix<Int> {
+  var rows = List<u32>()
+  for row in 0..mesh.size { rows.grow_to(mesh.row_starts[row + 1], u32(row)) }
+  AssembledMatrix.from_contributions(mesh.size, mesh.size, rows, mesh.columns, values, options)
+}
+
+fn with_supports(mesh: Mesh, rows: [Int]) -> List<Int> {
+  var values = List.filled(mesh.columns.size, 3)
+  for row in rows { values[mesh.row_starts[row]] = stiffness }
+  values
+}
+
+data Missed { what: Text }
+
+fn check(what: Str, is_right: Bool) {
+  if not is_right { fail Missed { what } }
+}
+
+// The best times so far for one call, in milliseconds.
+data Times { plain: F64 = F64.infinity(), stiff: F64 = F64.infinity() }
+
+fn Either.time(self, call: Call, inputs: [List<Int>], edit outputs: List<List<Int>>) -> F64 {
+  if call == :add_product_onto { outputs[0].fill(1) }
+  if call == :add_products_onto {
+    for edit output in outputs { output.fill(1) }
+  }
+
+  start = Clock.monotonic()
+  @run(call, inputs, edit outputs)
+  (Clock.monotonic() - start).float_seconds() * 1000.0
+}
+
+// Prints each call's times, and returns whether `stiff` is within twice `plain` for all of them.
+// Since the machine may be busy, a call that isn't is tried again until `patience` runs out.
+fn compare(name: Str, plain: Either, stiff: Either, input: [Int], patience: Duration) -> Bool {
+  inputs = List.filled(pattern_count, copy input)
+  var outputs = copy inputs, is_fast = true
+  Console.print(name)
+  for call in Call.all {
+    var best = Times {}, rounds = 0
+    deadline = Clock.monotonic() + patience
+    while rounds < 2 or (best.stiff > 2.0 * best.plain and Clock.monotonic() < deadline) {
+      for _ in 0..3 {
+        best.plain = min(best.plain, plain.time(call, inputs, edit outputs))
+      }
+
+      for _ in 0..3 {
+        best.stiff = min(best.stiff, stiff.time(call, inputs, edit outputs))
+      }
+
+      rounds += 1
+    }
+
+    cells = [best.plain, best.stiff, best.stiff / best.plain]
+    print_row("  {call.name}", cells.map(cell => cell.to_fixed(2)))
+    is_fast &= best.stiff <= 2.0 * best.plain
+  }
+
+  is_fast
+}
+
+fn check_speed(name: Str, plain: Either, stiff: Either, input: [Int]) {
+  check("the speed with {name}", compare(name, plain, stiff, input, 20s))
+}
+
+fn print_row(name: Str, cells: [Text]) {
+  Console.print(name.pad_end(20) + cells.map(cell => cell.pad_start(10)).join(""))
+}
+
+fn check_supports(band: Mesh, rows: [Int]) {
+  (matrix, input) = (pack(band, with_supports(band, rows)), List.filled(band.size, 999_999))
+  plain = pack(band, with_supports(band, []))
+  check("the product with no support", plain.multiply(input)[middle] == 29_999_970)
+  check(
+    "the product with supports",
+    matrix.multiply(input)[middle..middle + 2] == [999_999_000_026_999_973, 32_999_967],
+  )
+  check_speed(rows.size.with_noun("support", "supports"), :packed(plain), :packed(matrix), input)
+}
+
+fn refused_row<E>(work: fn() fails E | Overflow) -> Size? {
+  work() catch Overflow(overflow) { return overflow.row }
+  none
+}
+
+fn check_edge_of_fitting(band: Mesh) {
+  matrix = pack(band, with_supports(band, [middle]))
+  (fitting, too_large) = (List.filled(band.size, 9_223_372), List.filled(band.size, 9_223_373))
+  check("the largest product", matrix.multiply(fitting)[middle] == 9_223_372_000_249_031_044)
+  check("too large a product", refused_row(() => { _ = matrix.multiply(too_large) }) == middle)
+
+  var output = List.filled(band.size, 36_605_744_763)
+  matrix.add_product_onto(fitting, edit output)
+  check("the largest total", output[middle] == Int.max_value())
+
+  output.fill(36_605_744_764)
+  row = refused_row(() => matrix.add_product_onto(fitting, edit output))
+  check("too large a total", row == middle and output.all(number => number == 36_605_744_764))
+
+  output.fill(0)
+  output[7] = Int.max_value()
+  check("the lowest row", refused_row(() => matrix.add_product_onto(too_large, edit output)) == 7)
+}
+
+fn check_coming_and_going(band: Mesh) {
+  (before, input) = (assemble(band, with_supports(band, [])), List.filled(band.size, 9_223_373))
+  var matrix = copy before
+  matrix.change([band.row_starts[middle]], [stiffness])
+  check("a support that came", refused_row(() => { _ = matrix.multiply(input) }) == middle)
+  matrix.change([band.row_starts[middle]], [3])
+  check("a support that went", matrix.multiply(input)[middle] == 276_701_190)
+  check_speed("a support that came and went", :assembled(before), :assembled(matrix), input)
+}
+
+fn main() {
+  print_row("ms", ["without", "with", "ratio"])
+  band = meshes.band()
+  check_edge_of_fitting(band)
+  check_coming_and_going(band)
+  check_supports(band, [middle])
+  check_supports(band, List.filled_by(40, k => 2520 * k))
+}

@@ -1,5 +1,6 @@
 // Times integer products of matrices that have a few huge entries, as stiff supports do. It exits
-// with 1 if an answer is wrong, or if a call takes more than twice its time without them.
+// with 1 if an answer is wrong, or if a call takes more than about twice its time without them.
+import random
 import ../sliced { AssembledMatrix, Matrix, Options, Overflow }
 import ./meshes { Mesh }
 
@@ -75,16 +76,16 @@ fn Either.time(self, call: Call, inputs: [List<Int>], edit outputs: List<List<In
   (Clock.monotonic() - start).float_seconds() * 1000.0
 }
 
-// Prints each call's times, and returns whether `stiff` is within twice `plain` for all of them.
-// Since the machine may be busy, a call that isn't is tried again until `patience` runs out.
-fn compare(name: Str, plain: Either, stiff: Either, input: [Int], patience: Duration) -> Bool {
+// Prints each call's times, and checks that `stiff` takes at most `limit` times as long as `plain`.
+// Since the machine may be busy, a call that doesn't is tried again for a while.
+fn check_speed(name: Str, plain: Either, stiff: Either, input: [Int], limit: F64 = 2.0) {
   inputs = List.filled(pattern_count, copy input)
-  var outputs = copy inputs, is_fast = true
+  var outputs = copy inputs
   Console.print(name)
   for call in Call.all {
     var best = Times {}, rounds = 0
-    deadline = Clock.monotonic() + patience
-    while rounds < 2 or (best.stiff > 2.0 * best.plain and Clock.monotonic() < deadline) {
+    deadline = Clock.monotonic() + 20s
+    while rounds < 2 or (best.stiff > limit * best.plain and Clock.monotonic() < deadline) {
       for _ in 0..3 {
         best.plain = min(best.plain, plain.time(call, inputs, edit outputs))
       }
@@ -98,14 +99,8 @@ fn compare(name: Str, plain: Either, stiff: Either, input: [Int], patience: Dura
 
     cells = [best.plain, best.stiff, best.stiff / best.plain]
     print_row("  {call.name}", cells.map(cell => cell.to_fixed(2)))
-    is_fast &= best.stiff <= 2.0 * best.plain
+    check("the speed with {name}", best.stiff <= limit * best.plain)
   }
-
-  is_fast
-}
-
-fn check_speed(name: Str, plain: Either, stiff: Either, input: [Int]) {
-  check("the speed with {name}", compare(name, plain, stiff, input, 20s))
 }
 
 fn print_row(name: Str, cells: [Text]) {
@@ -157,6 +152,68 @@ fn check_coming_and_going(band: Mesh) {
   check_speed("a support that came and went", :assembled(before), :assembled(matrix), input)
 }
 
+// How a matrix gets its supports.
+type Way = packed | refreshed | assembled | assembled_and_refreshed | changed
+
+fn Way.make(self, mesh: Mesh, options: Options, before: [Int], after: [Int]) -> Either {
+  if self is :packed | :refreshed {
+    var matrix = pack(mesh, if self == :packed { after } else { before }, options)
+    if self == :refreshed { matrix.refresh(after) }
+    return :packed(matrix)
+  }
+
+  var matrix = assemble(mesh, if self == :assembled { after } else { before }, options)
+  if self == :assembled_and_refreshed { matrix.refresh(after) }
+  if self == :changed {
+    for number, value in after {
+      if value != before[number] { matrix.change([number], [value]) }
+    }
+  }
+
+  :assembled(matrix)
+}
+
+// Forty supports of either sign are anywhere in any mesh, with any options. The other entries may
+// need more than 32 bits too. If the matrix is one band, a support doubles the room that all of its
+// values take, so the limit is a little over twice.
+fn check_drawn_supports(seed: Int) {
+  var rng = random.new(seed)
+  (shape, mesh) = match seed % 3 {
+    0 => ("band", meshes.band())
+    1 => ("shell", meshes.shell(10_000, edit rng))
+    else => ("irregular", meshes.irregular(60_000, edit rng))
+  }
+
+  (largest, support, load) = [
+    (3, stiffness, 999_999),
+    (999, 2_000_000_000, 9_999_999),
+    (999_999, 1 << 56, 100),
+    (1 << 34, 1 << 52, 1000),
+  ][rng.below(4)]
+  before = List.filled_by(mesh.columns.size, _ => rng.below(2 * largest + 1) - largest)
+  var after = copy before
+  for part in 0..40 {
+    row = part * (mesh.size / 40) + rng.below(mesh.size / 40)
+    (start, end) = (mesh.row_starts[row], mesh.row_starts[row + 1])
+    after[start + rng.below(end - start)] = if rng.chance(0.5) { support } else { -support }
+  }
+
+  (packing, options) = [
+    ("default options", Options {}),
+    ("unsorted", Options { max_move: 0 }),
+    ("one band", Options { max_move: 1 << 40 }),
+    ("many long rows", Options { longest_sliced: 25 }),
+  ][seed % 4]
+  way = Way.all[seed % 5]
+  check_speed(
+    "supports of {support} among entries of up to {largest}: {shape}, {packing}, {way.name}",
+    way.make(mesh, options, before, before),
+    way.make(mesh, options, before, after),
+    List.filled_by(mesh.size, _ => rng.below(2 * load + 1) - load),
+    limit: 2.5,
+  )
+}
+
 fn main() {
   print_row("ms", ["without", "with", "ratio"])
   band = meshes.band()
@@ -164,4 +221,5 @@ fn main() {
   check_coming_and_going(band)
   check_supports(band, [middle])
   check_supports(band, List.filled_by(40, k => 2520 * k))
+  for seed in 0..12 { check_drawn_supports(seed) }
 }

@@ -135,7 +135,7 @@ pub fn AssembledMatrix.change(edit self, numbers: [Int], values: [T])
     invariant @totals.holds_except(@groups, touched[at..]) and identical(@totals.values, after)
 
     @totals.add_up(@groups, spot.entry)
-    @packed.set(spot.row, @places[spot.row], spot.entry, @totals.sums)
+    @packed.set(spot.row, @places[spot.row], spot.entry, @totals.peaks, @totals.sums)
   }
 
   if T.is_integer {

@@ -208,9 +208,7 @@ fn expect_as_packed<T: Entry + Bits>(
   expect (matrix.padding(), matrix.farthest_move()) == (new.padding(), new.farthest_move())
   expect matrix.sliced_rows() == new.sliced_rows() and matrix.long_rows() == new.long_rows()
 
-  expect matrix.packed.values.largest == new.values.largest
-  expect matrix.packed.values.bands.map(band => (band.largest, band.steps is :small(_)))
-    == new.values.bands.map(band => (band.largest, band.steps is :small(_)))
+  expect_stored_alike(matrix.packed.values, new.values)
 
   input = List.filled_by(column_count, _ => load())
   expect answer(() => matrix.multiply(input)) == answer(() => new.multiply(input))

@@ -1,6 +1,6 @@
 // The kinds of number that a matrix can hold.
 import parallel
-import ./transpose { steps_ahead }
+import ./transpose { lanes, steps_ahead }
 
 // Only this package can add a kind, because padding relies on `sum.add_product(0, x)` being `sum`
 // or a NaN. For floats that's so of every sum but -0, and a sum is only -0 if it started as -0.
@@ -67,6 +67,9 @@ pub F32 is Entry {
 // An integer is *small* if its magnitude is at most this, so that it fits in an i32.
 pub const largest_small: i128 = (1 << 31) - 1
 
+// The magnitude of an Int, in half the room of an i128.
+pub type Magnitude = u64 where it <= 1 << 63
+
 // No integer among the items has a larger magnitude than `bound`.
 pub spec fn is_bound<T: Entry>(bound: Int, items: [T]) -> Bool {
   0 <= bound <= 1 << 63
@@ -116,6 +119,27 @@ pub simd fn largest_magnitude<T: Entry>(items: [T]) -> i128 {
   }
 
   max(-i128(low), i128(high))
+}
+
+// The same for a slice's steps, whose items stand for the numbers that `restored` gives.
+pub simd fn largest_in_steps<T: Entry, W: Plain>(
+  steps: [[W; lanes]],
+  restored: fn(W) -> T,
+) -> Magnitude {
+  if not T.is_integer { return 0 }
+
+  var by_lane = [u64(0); lanes]
+  for step in steps {
+    for lane in 0..lanes {
+      // The lowest Int wraps to itself, and then to its magnitude.
+      value = restored(step[lane]).as_integer()
+      by_lane[lane] = max(by_lane[lane], u64.wrap(max(value, 0 -% value)))
+    }
+  }
+
+  var largest = u64(0)
+  for lane in 0..lanes { largest = max(largest, by_lane[lane]) }
+  largest
 }
 
 pub fn largest_on_all_cores<T: Entry>(items: [T]) -> i128 {

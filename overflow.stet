@@ -1,8 +1,9 @@
 // Finds the rows of an integer product that don't fit in an Int.
 //
 // The inner loops wrap, which gives the exact answer whenever that fits, whatever the partial sums
-// do. So a product is checked before it's computed. A quick bound clears nearly every input, and
-// the rest have each row that it doesn't clear added up without wrapping.
+// do. So a product is checked before it's computed. A quick bound usually clears the whole matrix.
+// If not, it's tried on each band, slice and long row, with their own largest entries, and only the
+// rows that it still doesn't clear are added up without wrapping.
 part proofs/overflow
 
 import ./entry { Entry, is_bound, largest_magnitude, magnitude }
@@ -33,9 +34,11 @@ internal fn first_row<T: Entry>(
 
   claim never panics
 
-  safe = largest_safe_start(values.largest * layout.longest_row, largest_input)
+  if not T.is_integer { return none }
+
+  safe = largest_safe_start(values.largest, layout.longest_row, largest_input)
   proof safe_starts_fit(layout, values, input, largest_input, starts, safe)
-  if not T.is_integer or largest_magnitude(starts) <= safe { return none }
+  if largest_magnitude(starts) <= safe { return none }
 
   var first: Size? = none
   proof layout.bounds_rise()
@@ -45,7 +48,7 @@ internal fn first_row<T: Entry>(
       row >= layout.row_bounds[at] or is_noted(first, row, layout, values.given, input, starts)
     }
 
-    first = first_in_band(layout, values, at, input, starts, safe, first)
+    first = first_in_band(layout, values, at, input, largest_input, starts, first)
   }
 
   for at, long in layout.long_rows {
@@ -59,7 +62,9 @@ internal fn first_row<T: Entry>(
     }
 
     start = start_in(starts, long.row)
-    if magnitude(start) > safe and not long_row_fits(layout, values, long, input, start) {
+    own_safe =
+      largest_safe_start(values.largest_by_long_row[at], long.end - long.start, largest_input)
+    if magnitude(start) > own_safe and not long_row_fits(layout, values, long, input, start) {
       first = min(first else long.row, long.row)
     }
   }
@@ -73,15 +78,16 @@ internal fn first_row<T: Entry>(
   first
 }
 
-// The quick bound. No row's entries add more than `gain * largest_input` in magnitude, so a row
-// fits if its start's magnitude is at most the result. That's -1 if even 0 isn't a safe start.
-fn largest_safe_start(gain: i128, largest_input: i128) -> i128 {
-  proved require 0 <= gain and 0 <= largest_input
-  claim result == -1 or result + gain * largest_input == Int.max_value()
+// The quick bound. A row of at most `length` entries fits if its start's magnitude is at most the
+// result. That's negative if even 0 isn't a safe start.
+inline fn largest_safe_start(largest_value: i128, length: Size, largest_input: i128) -> i128 {
+  proved require 0 <= largest_value <= 1 << 63 and 0 <= largest_input <= 1 << 63
+  claim result < 0 or result + length * (largest_value * largest_input) == Int.max_value()
   claim never panics
 
-  if gain > 0 and largest_input > Int.max_value() / gain { return -1 }
-  Int.max_value() - gain * largest_input
+  // As u64s, these take one multiplication, which matters since it's done for each slice.
+  largest_term = Int.of(i128(u64(largest_value)) * u64(largest_input)) else return -1
+  Int.max_value() - i128(length) * largest_term
 }
 
 // Returns the lowest of `so_far` and the band's rows that don't fit.
@@ -90,15 +96,15 @@ fn first_in_band<T: Entry>(
   values: Values<T>,
   band_number: Size,
   input: [T],
+  largest_input: i128,
   starts: [T],
-  safe: i128,
   so_far: Size?,
 ) -> Size? {
   proved require values.holds(layout) and input.size == layout.column_count and T.is_integer
   proved require band_number < layout.bands.size
     and is_an_overflow(so_far, layout, values.given, input, starts)
   proved require starts.size == 0 or starts.size == layout.row_starts.size - 1
-  proved require is_safe(safe, layout, values.given, input, starts)
+  proved require is_bound(largest_input, input)
   claim is_an_overflow(result, layout, values.given, input, starts) and is_no_later(result, so_far)
   claim every row in layout.sliced_rows {
     if layout.is_in_band(band_number, row) {
@@ -110,8 +116,20 @@ fn first_in_band<T: Entry>(
 
   proof layout.band_is_sound(band_number)
   band = layout.bands[band_number]
+  own = values.bands[band_number]
+  rows = layout.rows_of_band(band_number)
+  largest_start = if starts.is_empty() {
+    0
+  } else {
+    largest_magnitude(starts[rows.start..rows.end])
+  }
+
+  if largest_start <= largest_safe_start(own.largest, layout.longest_row, largest_input) {
+    return so_far
+  }
+
   var first = so_far
-  for slice in 0..band.slices.size {
+  for slice, shape in band.slices {
     invariant is_an_overflow(first, layout, values.given, input, starts)
       and is_no_later(first, so_far)
     invariant every place in band.places.start..min(
@@ -120,6 +138,9 @@ fn first_in_band<T: Entry>(
     ) {
       is_noted(first, layout.sliced_rows[place], layout, values.given, input, starts)
     }
+
+    safe = largest_safe_start(own.bound_for(slice), shape.end - shape.start, largest_input)
+    if largest_start <= safe { continue }
 
     for lane, row in layout.rows_in(band, slice) {
       invariant is_an_overflow(first, layout, values.given, input, starts)
@@ -193,8 +214,6 @@ inline fn long_row_fits<T: Entry>(
   sum.fits()
 }
 
-const int_count: i128 = 1 << 64
-
 // The number `wraps * 2^64 + wrapped`. A plain i128 could overflow after two products.
 type ExactSum { wraps: i128 = 0, wrapped: Int }
 
@@ -207,7 +226,7 @@ fn ExactSum.add_product(edit self, a: Int, b: Int) {
 
   total = i128(a) * b + @wrapped
   @wrapped = Int.wrap(total)
-  @wraps += (total - @wrapped) / int_count
+  @wraps += (total - @wrapped) >> 64
 }
 
 fn ExactSum.fits(self) -> Bool {

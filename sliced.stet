@@ -161,13 +161,14 @@ pub fn Matrix.refresh(edit self, values: [T]) fails WrongSize {
 }
 
 // Like a refresh in which only one entry differs. `place` is its row's in `Layout.places`.
-fn Matrix.set(edit self, row: Size, place: Size, entry: Size, values: [T]) {
+fn Matrix.set(edit self, row: Size, place: Size, entry: Size, peaks: Peaks, values: [T]) {
+  proved require not T.is_integer or peaks.covers(values)
   proved require differs_only_at(values, @values.given, entry)
   proved require @layout.is_place(row, place) and csr.is_in_row(@layout.row_starts, row, entry)
   claim identical(@values.given, values) and identical(@layout, old @layout)
   claim never panics
 
-  @values.set(@layout, row, place, entry, values)
+  @values.set(@layout, row, place, entry, peaks, values)
 }
 
 // Gives back the speed that `set` in these rows may have cost a matrix of integers.

@@ -312,13 +312,21 @@ test "integers on either side of 32 bits are exact, as values and as inputs" {
   expect matrix.multiply_many([List.filled(9, 1), input]) == [[value], [value * load]]
 }
 
+// A bound that's too high would slow the products.
+fn expect_stored_alike<T: Entry>(values: Values<T>, new: Values<T>) {
+  expect values.largest == new.largest and values.largest_by_long_row == new.largest_by_long_row
+  expect values.bands.map(band => (band.largest, band.largest_by_slice, band.steps is :small(_)))
+    == new.bands.map(band => (band.largest, band.largest_by_slice, band.steps is :small(_)))
+}
+
 test "a refresh can take integers from small to large, and back" (seed: u8) {
   given = any_matrix(seed, () => Sim.below(9))
   var matrix = packed(given, any_options())
-  for rarity in [20, 1_000_000, 2] {
+  for rarity in [20, 1_000_000, 2, 20, 100] {
     values =
       given.values.map(_ => (Sim.below(9) - 4) * if Sim.below(rarity) == 0 { 1 << 40 } else { 1 })
     matrix.refresh(values)
+    expect_stored_alike(matrix.values, Values.new(matrix.layout, values))
     scale = sim.one_of([1, 1 << 10])
     inputs = List.filled_by(3, _ => List.filled_by(given.column_count, _ => scale * Sim.below(9)))
     expected = inputs.map(input => exact_product(Plain { ..given, values }, input))
@@ -500,7 +508,7 @@ test "setting one entry gives the new values' products, however large it is" (se
     entry = Sim.below(given.values.size)
     row = given.row_starts.partition_point(start => start <= entry) - 1
     given.values[entry] = sim.one_of([-5, (1 << 31) - 1, 1 << 31, Int.min_value()])
-    matrix.set(row, places[row], entry, given.values)
+    matrix.set(row, places[row], entry, Peaks.new(given.values), given.values)
     input = List.filled_by(given.column_count, _ => Sim.below(3))
     expected = exact_product(given, input)
     found = matrix.multiply(input) catch Overflow(e) {
@@ -782,4 +790,25 @@ test "adding many products takes no second set of outputs" {
   })
 
   expect are_added
+}
+
+test "with a few huge entries, each total is exact or the lowest misfit is named" (seed: u8) {
+  var given = any_shape(seed, () => Sim.below(7) - 3)
+  stiffness = sim.one_of([(1 << 31) - 1, 1_000_000_000_000, 1 << 62])
+  for _ in 0..min(given.values.size, 1 + Sim.below(3)) {
+    given.values[Sim.below(given.values.size)] = sim.one_of([stiffness, -stiffness])
+  }
+
+  // A support's term just fits, or just doesn't. One row may start at a limit.
+  edge = Int.max_value() / stiffness
+  input = List.filled_by(given.column_count, _ => sim.one_of([0, edge / 2, edge, -edge, edge + 1]))
+  odd_row = Sim.below(2 * given.row_count() + 1)
+  held = List.filled_by(given.row_count(), row => any_int(if row == odd_row { 1 } else { 1000 }))
+  expected = exact_product_onto(given, input, held)
+  totals = added(packed(given, any_options()), input, held, Sim.below(2) == 0) catch Overflow(e) {
+    expect expected.find(none) == e.row
+    return
+  }
+
+  expect totals.map(number => some(number)) == expected
 }

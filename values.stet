@@ -3,7 +3,9 @@ part proofs/values
 
 import ./bands { Band, Shape, are_shapes_for, rows_in, run_in, steps_in }
 import ./csr { is_in_row }
-import ./entry { Entry, differs_only_at, largest_magnitude, largest_small, magnitude }
+import ./entry {
+  Entry, Magnitude, differs_only_at, largest_in_steps, largest_magnitude, largest_small, magnitude,
+}
 import ./layout { Layout, run_of }
 import ./peaks { Peaks }
 import ./split { LongRow }
@@ -13,12 +15,20 @@ import ./transpose { Run, interleave_runs, item_or, lanes }
 pub type Steps<T: Entry> = whole(List<[T; lanes]>) | small(List<[i32; lanes]>)
 
 // Each `largest` is the largest magnitude among some integers, and 0 for floats.
-pub data BandValues<T: Entry> { steps: Steps<T>, largest: i128 }
+pub data BandValues<T: Entry> {
+  steps: Steps<T>,
+  largest: i128,
+  // This keeps a huge integer from slowing the check of the other slices. It's empty for floats
+  // and for small integers.
+  largest_by_slice: List<Magnitude> = [],
+}
 
 pub data Values<T: Entry> {
   bands: List<BandValues<T>>,
   long: List<T>,
   largest: i128,
+  // This is empty for floats.
+  largest_by_long_row: List<Magnitude>,
   // The values as the caller gave them, which only proofs can read.
   given: ProofOnly<List<T>>,
 }
@@ -33,6 +43,7 @@ internal fn Values.new(layout: Layout, given: [T]) -> Values<T> {
     bands: List.filled(layout.bands.size, BandValues { steps: :whole([]), largest: 0 }),
     long: List.filled(layout.long_columns.size, 0),
     largest: 0,
+    largest_by_long_row: List.filled(if T.is_integer { layout.long_rows.size } else { 0 }, 0),
     given: proof_only([]),
   }
 
@@ -48,13 +59,28 @@ internal fn Values.refresh(edit self, layout: Layout, given: [T]) {
   @bands.parallel_each((at, edit band) => band.refresh(layout, at, given))
   prove every at, band in @bands { band.holds(layout, at, given) }
   copy_long_rows(layout, given, edit @long)
-  @largest = largest_of(layout, @bands, @long, proof_only(given))
+  @largest_by_long_row.parallel_each((at, edit largest) => {
+    entries = layout.entries_of(layout.long_rows[at].row)
+    largest = Magnitude(largest_magnitude(given[entries.start..entries.start + entries.size]))
+  })
+
+  @largest = largest_of(layout, @bands, @largest_by_long_row, proof_only(given))
   @given = proof_only(given)
 }
 
 // Stores one entry of `given`, whose others must be as they were. `place` is its row's, as
-// `Layout.places` gives it. No `largest` falls until `tighten` is called.
-internal fn Values.set(edit self, layout: Layout, row: Size, place: Size, entry: Size, given: [T]) {
+// `Layout.places` gives it. The matrix's `largest` and its bands' don't fall until `tighten` is
+// called.
+internal fn Values.set(
+  edit self,
+  layout: Layout,
+  row: Size,
+  place: Size,
+  entry: Size,
+  peaks: Peaks,
+  given: [T],
+) {
+  proved require not T.is_integer or peaks.covers(given)
   proved require @holds(layout) and differs_only_at(given, @given, entry)
   proved require layout.is_place(row, place) and is_in_row(layout.row_starts, row, entry)
   claim @holds(layout) and identical(@given, given)
@@ -69,12 +95,16 @@ internal fn Values.set(edit self, layout: Layout, row: Size, place: Size, entry:
 
   value = given[entry]
   if place >= layout.sliced_rows.size {
-    long = layout.long_rows[place - layout.sliced_rows.size]
-    @long[long.start + entry - layout.row_starts[row]] = value
+    at = place - layout.sliced_rows.size
+    replaced =
+      replace(edit @long[layout.long_rows[at].start + entry - layout.row_starts[row]], value)
+    if T.is_integer and may_move(@largest_by_long_row[at], replaced, value) {
+      @largest_by_long_row[at] = largest_in_rows(layout, [row], peaks, given)
+    }
   }
 
   if layout.band_of(row) is some(at) {
-    @bands[at].set(layout, at, row, place, entry, given, @given)
+    @bands[at].set(layout, at, row, place, entry, peaks, given, @given)
   }
 
   @largest = max(@largest, magnitude(value))
@@ -119,15 +149,12 @@ fn copy_long_rows<T: Entry>(layout: Layout, given: [T], edit long_values: [T]) {
 fn largest_of<T: Entry>(
   layout: Layout,
   bands: [BandValues<T>],
-  long_values: [T],
+  largest_by_long_row: [Magnitude],
   given: ProofOnly<List<T>>,
 ) -> i128 {
   proved require given.size == layout.columns.size and bands.size == layout.bands.size
   proved require every at, band in bands { band.holds(layout, at, given) }
-  proved require every long in layout.long_rows {
-    has_long_values(long_values, long, layout.row_starts, given)
-  }
-
+  proved require are_long_row_bounds(largest_by_long_row, layout, given)
   claim 0 <= result <= 1 << 63
   claim every row in 0..layout.row_starts.size - 1 {
     is_row_bound(result, run_of(layout.row_starts, row), given)
@@ -135,15 +162,12 @@ fn largest_of<T: Entry>(
 
   claim never panics
 
-  var largest = largest_magnitude(long_values)
+  var largest = i128(largest_by_long_row.max() else 0)
   proof layout.bounds_rise()
   prove every row in 0..layout.row_bounds[0] {
     is_row_bound(largest, run_of(layout.row_starts, row), given)
   } by {
     layout.row_is_kept(row)
-    if layout.long_rows.first_where(long => long.row == row) is some(long) {
-      prove has_long_values(long_values, long, layout.row_starts, given)
-    }
   }
 
   for at, band in bands {
@@ -177,9 +201,11 @@ fn BandValues.set(
   row: Size,
   place: Size,
   entry: Size,
+  peaks: Peaks,
   given: [T],
   before: ProofOnly<List<T>>,
 ) {
+  proved require not T.is_integer or peaks.covers(given)
   proved require given.size == layout.columns.size and differs_only_at(given, before, entry)
   proved require @holds(layout, band_number, before) and layout.is_in_band(band_number, row)
   proved require layout.is_place(row, place) and is_in_row(layout.row_starts, row, entry)
@@ -204,7 +230,13 @@ fn BandValues.set(
 
   spec earlier = @steps
   match edit @steps {
-    :whole(steps) => steps[step][lane] = value
+    :whole(steps) => {
+      replaced = replace(edit steps[step][lane], value)
+      if T.is_integer and may_move(@largest_by_slice[slice], replaced, value) {
+        @largest_by_slice[slice] =
+          largest_in_rows(layout, layout.rows_in(band, slice), peaks, given)
+      }
+    }
     :small(steps) => steps[step][lane] = as_small(value)
   }
 
@@ -220,6 +252,32 @@ fn BandValues.set(
     before,
     given,
   )
+}
+
+// No value in the slice has a larger magnitude than this.
+pub inline fn BandValues.bound_for(self, slice: Size) -> i128 {
+  if @largest_by_slice.is_empty() { @largest } else { i128(@largest_by_slice[slice]) }
+}
+
+// Whether the largest magnitude among some integers may be different, once one has been replaced.
+inline fn may_move<T: Entry>(largest: Magnitude, replaced: T, value: T) -> Bool {
+  magnitude(value) > largest or magnitude(value) < largest == magnitude(replaced)
+}
+
+fn largest_in_rows<T: Entry>(layout: Layout, rows: [Size], peaks: Peaks, given: [T]) -> Magnitude {
+  proved require given.size == layout.columns.size and peaks.covers(given)
+  proved require every row in rows { row < layout.row_starts.size - 1 }
+  claim every row in rows { is_row_bound(result, run_of(layout.row_starts, row), given) }
+  claim never panics
+
+  var largest: Magnitude = 0
+  for row in rows {
+    entries = layout.entries_of(row)
+    own = peaks.largest_in(given, entries.start, entries.start + entries.size)
+    largest = max(largest, Magnitude(own))
+  }
+
+  largest
 }
 
 fn BandValues.tighten(edit self, layout: Layout, band_number: Size, peaks: Peaks, given: [T]) {
@@ -246,10 +304,24 @@ fn BandValues.pack(edit self, layout: Layout, band_number: Size, given: [T]) {
     @steps = if is_small { :small([]) } else { :whole([]) }
   }
 
+  count = if T.is_integer and not is_small { layout.bands[band_number].slices.size } else { 0 }
+  if @largest_by_slice.size != count { @largest_by_slice = List.filled(count, 0) }
+
   match edit @steps {
-    :whole(steps) => pack_band(layout, band_number, given, as_whole, edit steps)
+    :whole(steps) =>
+      pack_band(layout, band_number, given, as_whole, as_whole, edit steps, edit @largest_by_slice)
     :small(steps) => {
-      if T.is_integer { pack_band(layout, band_number, given, as_small, edit steps) }
+      if T.is_integer {
+        pack_band(
+          layout,
+          band_number,
+          given,
+          as_small,
+          T.from_small,
+          edit steps,
+          edit @largest_by_slice,
+        )
+      }
     }
   }
 }
@@ -261,12 +333,16 @@ inline fn as_small<T: Entry>(value: T) -> i32 {
   if T.is_integer { i32.wrap(value.as_integer()) } else { 0 }
 }
 
+// `restored` undoes `stored`. Unless `largest_by_slice` is empty, each slice is measured while it's
+// still in the cache.
 fn pack_band<T: Entry, W: Addable>(
   layout: Layout,
   band_number: Size,
   given: [T],
   stored: fn(T) -> W,
+  restored: fn(W) -> T,
   edit steps: List<[W; lanes]>,
+  edit largest_by_slice: [Magnitude],
 ) {
   spec slices = layout.bands[band_number].slices
   spec all_runs = layout.runs_of(layout.bands[band_number])
@@ -309,6 +385,9 @@ fn pack_band<T: Entry, W: Addable>(
       next_band + lanes * shape.start,
       edit steps[shape.start..shape.end],
     )
+    if not largest_by_slice.is_empty() {
+      largest_by_slice[slice] = largest_in_steps(steps[shape.start..shape.end], restored)
+    }
   }
 }
 

@@ -40,6 +40,14 @@ spec fn is_band_bound<T: Entry>(bound: Int, layout: Layout, band_number: Int, gi
     }
 }
 
+spec fn are_long_row_bounds<T: Entry>(bounds: [Magnitude], layout: Layout, given: [T]) -> Bool {
+  if not T.is_integer { return bounds.size == 0 }
+
+  bounds.size == layout.long_rows.size and every at, long in layout.long_rows {
+    is_row_bound(bounds[at], run_of(layout.row_starts, long.row), given)
+  }
+}
+
 pub spec fn Steps.count(self) -> Int {
   match self {
     :whole(steps) => steps.size

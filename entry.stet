@@ -122,7 +122,7 @@ pub simd fn largest_magnitude<T: Entry>(items: [T]) -> i128 {
 }
 
 // The same for a slice's steps, whose items stand for the numbers that `restored` gives.
-pub simd fn largest_in_steps<T: Entry, W: Plain>(
+pub inline fn largest_in_steps<T: Entry, W: Plain>(
   steps: [[W; lanes]],
   restored: fn(W) -> T,
 ) -> Magnitude {

@@ -296,6 +296,11 @@ pub fn Layout.entries_of_band(self, band_number: Size) -> Span {
   Span { start: @row_starts[rows.start], end: @row_starts[rows.end] }
 }
 
+// Whether a band has no long rows among its own.
+pub fn Layout.is_all_sliced(self, band_number: Size) -> Bool {
+  @bands[band_number].places.size() == @rows_of_band(band_number).size()
+}
+
 // The band that a row is in, or that a long row is among. The first rows are in none if they're
 // long.
 internal fn Layout.band_of(self, row: Size) -> Size? {

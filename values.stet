@@ -189,6 +189,15 @@ fn BandValues.refresh(edit self, layout: Layout, band_number: Size, given: [T]) 
   claim @holds(layout, band_number, given)
   claim never panics
 
+  // A band of large integers usually stays one. Packing those measures them, so they needn't be
+  // read first.
+  if T.is_integer and @largest > largest_small and layout.is_all_sliced(band_number) {
+    @largest = 1 << 63
+    @pack(layout, band_number, given)
+    @largest = @largest_by_slice.max() else 0
+    if @largest > largest_small { return }
+  }
+
   entries = layout.entries_of_band(band_number)
   @largest = largest_magnitude(given[entries.start..entries.end])
   @pack(layout, band_number, given)
@@ -335,7 +344,7 @@ inline fn as_small<T: Entry>(value: T) -> i32 {
 
 // `restored` undoes `stored`. Unless `largest_by_slice` is empty, each slice is measured while it's
 // still in the cache.
-fn pack_band<T: Entry, W: Addable>(
+simd fn pack_band<T: Entry, W: Addable>(
   layout: Layout,
   band_number: Size,
   given: [T],

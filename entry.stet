@@ -70,6 +70,10 @@ pub const largest_small: i128 = (1 << 31) - 1
 // The magnitude of an Int, in half the room of an i128.
 pub type Magnitude = u64 where it <= 1 << 63
 
+pub spec fn is_within<T: Entry>(number: T, bound: Int) -> Bool {
+  not T.is_integer or -bound <= number.as_integer() <= bound
+}
+
 // No integer among the items has a larger magnitude than `bound`.
 pub spec fn is_bound<T: Entry>(bound: Int, items: [T]) -> Bool {
   0 <= bound <= 1 << 63
@@ -126,10 +130,21 @@ pub inline fn largest_in_steps<T: Entry, W: Plain>(
   steps: [[W; lanes]],
   restored: fn(W) -> T,
 ) -> Magnitude {
+  claim every step in steps {
+    every lane in 0..8 { is_within(restored(step[lane]), result) }
+  }
+
+  claim never panics
+
   if not T.is_integer { return 0 }
 
   var by_lane = [u64(0); lanes]
-  for step in steps {
+  for at, step in steps {
+    invariant every lane in 0..8 { by_lane[lane] <= 1 << 63 }
+    invariant every done in 0..at {
+      every lane in 0..8 { is_within(restored(steps[done][lane]), by_lane[lane]) }
+    }
+
     for lane in 0..lanes {
       // The lowest Int wraps to itself, and then to its magnitude.
       value = restored(step[lane]).as_integer()

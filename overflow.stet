@@ -6,7 +6,7 @@
 // rows that it still doesn't clear are added up without wrapping.
 part proofs/overflow
 
-import ./entry { Entry, is_bound, largest_magnitude, magnitude }
+import ./entry { Entry, is_bound, is_within, largest_magnitude, magnitude }
 import ./layout { Layout, run_of }
 import ./split { LongRow }
 import ./starts { start_in, start_of }
@@ -37,7 +37,15 @@ internal fn first_row<T: Entry>(
   if not T.is_integer { return none }
 
   safe = largest_safe_start(values.largest, layout.longest_row, largest_input)
-  proof safe_starts_fit(layout, values, input, largest_input, starts, safe)
+  prove every row in 0..layout.row_starts.size - 1 {
+    is_safe(safe, layout, values.given, input, starts, row)
+  } by {
+    quick_bound_is_safe(
+      layout, values.given, input, starts, row, values.largest, layout.longest_row, largest_input,
+      safe,
+    )
+  }
+
   if largest_magnitude(starts) <= safe { return none }
 
   var first: Size? = none
@@ -64,6 +72,17 @@ internal fn first_row<T: Entry>(
     start = start_in(starts, long.row)
     own_safe =
       largest_safe_start(values.largest_by_long_row[at], long.end - long.start, largest_input)
+    proof quick_bound_is_safe(
+      layout,
+      values.given,
+      input,
+      starts,
+      long.row,
+      values.largest_by_long_row[at],
+      long.end - long.start,
+      largest_input,
+      own_safe,
+    )
     if magnitude(start) > own_safe and not long_row_fits(layout, values, long, input, start) {
       first = min(first else long.row, long.row)
     }
@@ -82,7 +101,7 @@ internal fn first_row<T: Entry>(
 // result. That's negative if even 0 isn't a safe start.
 inline fn largest_safe_start(largest_value: i128, length: Size, largest_input: i128) -> i128 {
   proved require 0 <= largest_value <= 1 << 63 and 0 <= largest_input <= 1 << 63
-  claim result < 0 or result + length * (largest_value * largest_input) == Int.max_value()
+  claim leaves_room(result, largest_value, length, largest_input)
   claim never panics
 
   // As u64s, these take one multiplication, which matters since it's done for each slice.
@@ -115,6 +134,7 @@ fn first_in_band<T: Entry>(
   claim never panics
 
   proof layout.band_is_sound(band_number)
+  proof values.band_is_bounded(layout, band_number)
   band = layout.bands[band_number]
   own = values.bands[band_number]
   rows = layout.rows_of_band(band_number)
@@ -124,9 +144,18 @@ fn first_in_band<T: Entry>(
     largest_magnitude(starts[rows.start..rows.end])
   }
 
-  if largest_start <= largest_safe_start(own.largest, layout.longest_row, largest_input) {
-    return so_far
+  safe_in_band = largest_safe_start(own.largest, layout.longest_row, largest_input)
+  prove every row in rows.start..rows.end {
+    is_safe(safe_in_band, layout, values.given, input, starts, row)
+  } by {
+    quick_bound_is_safe(
+      layout, values.given, input, starts, row, own.largest, layout.longest_row, largest_input,
+      safe_in_band,
+    )
   }
+
+  prove every row in rows.start..rows.end { is_within(start_of(starts, row), largest_start) }
+  if largest_start <= safe_in_band { return so_far }
 
   var first = so_far
   for slice, shape in band.slices {
@@ -140,6 +169,25 @@ fn first_in_band<T: Entry>(
     }
 
     safe = largest_safe_start(own.bound_for(slice), shape.end - shape.start, largest_input)
+    prove every place in band.places.start + 8 * slice
+        ..min(band.places.start + 8 * slice + 8, band.places.end) {
+      is_safe(safe, layout, values.given, input, starts, layout.sliced_rows[place])
+    } by {
+      layout.lane_is_sound(band_number, slice, place - band.places.start - 8 * slice)
+      values.lane_is_bounded(layout, band_number, slice, place - band.places.start - 8 * slice)
+      quick_bound_is_safe(
+        layout,
+        values.given,
+        input,
+        starts,
+        layout.sliced_rows[place],
+        own.bound_of(slice),
+        shape.width(),
+        largest_input,
+        safe,
+      )
+    }
+
     if largest_start <= safe { continue }
 
     for lane, row in layout.rows_in(band, slice) {

@@ -4,7 +4,8 @@ part proofs/values
 import ./bands { Band, Shape, are_shapes_for, rows_in, run_in, steps_in }
 import ./csr { is_in_row }
 import ./entry {
-  Entry, Magnitude, differs_only_at, largest_in_steps, largest_magnitude, largest_small, magnitude,
+  Entry, Magnitude, differs_only_at, is_within, largest_in_steps, largest_magnitude, largest_small,
+  magnitude,
 }
 import ./layout { Layout, run_of }
 import ./peaks { Peaks }
@@ -194,7 +195,9 @@ fn BandValues.refresh(edit self, layout: Layout, band_number: Size, given: [T]) 
   if T.is_integer and @largest > largest_small and layout.is_all_sliced(band_number) {
     @largest = 1 << 63
     @pack(layout, band_number, given)
-    @largest = @largest_by_slice.max() else 0
+    largest = @largest_by_slice.max() else 0
+    proof @slices_bound_it(layout, band_number, given, largest)
+    @largest = largest
     if @largest > largest_small { return }
   }
 
@@ -306,6 +309,7 @@ fn BandValues.pack(edit self, layout: Layout, band_number: Size, given: [T]) {
   proved require @steps.can_take(layout.bands[band_number])
   proved require is_band_bound(@largest, layout, band_number, given)
   claim @holds(layout, band_number, given)
+  claim old @largest <= largest_small or @steps is :whole(_)
   claim never panics
 
   is_small = T.is_integer and @largest <= largest_small
@@ -358,7 +362,14 @@ simd fn pack_band<T: Entry, W: Addable>(
 
   proved require given.size == layout.columns.size and band_number < layout.bands.size
   proved require steps.size == 0 or steps.size == steps_in(slices)
+  proved require largest_by_slice.size == 0 or largest_by_slice.size == slices.size
+  proved require largest_by_slice.size == 0
+    or every value in given { identical(restored(stored(value)), value) }
   claim steps.size == steps_in(slices)
+  claim every slice, bound in largest_by_slice {
+    is_slice_bound(bound, rows_in(all_runs, slice), given)
+  }
+
   claim every slice, shape in slices {
     is_packed(steps, stored, shape, rows_in(all_runs, slice), given)
   }
@@ -373,6 +384,10 @@ simd fn pack_band<T: Entry, W: Addable>(
     invariant steps.size == steps_in(slices)
     invariant every done in 0..slice {
       is_packed(steps, stored, slices[done], rows_in(all_runs, done), given)
+    }
+
+    invariant every done, bound in largest_by_slice {
+      done >= slice or is_slice_bound(bound, rows_in(all_runs, done), given)
     }
 
     spec own_runs = rows_in(all_runs, slice)
@@ -396,6 +411,13 @@ simd fn pack_band<T: Entry, W: Addable>(
     )
     if not largest_by_slice.is_empty() {
       largest_by_slice[slice] = largest_in_steps(steps[shape.start..shape.end], restored)
+      prove every lane, run in own_runs { is_row_bound(largest_by_slice[slice], run, given) } by {
+        prove every at in run.start..run.start + run.size {
+          is_within(given[at], largest_by_slice[slice])
+        } by {
+          prove identical(restored(steps[shape.start + at - run.start][lane]), given[at])
+        }
+      }
     }
   }
 }
@@ -435,6 +457,7 @@ pub spec fn Values.holds(self, layout: Layout) -> Bool {
     and @given.size == layout.columns.size
     and (every at, band in @bands { band.holds(layout, at, @given) })
     and (every long in layout.long_rows { has_long_values(@long, long, layout.row_starts, @given) })
+    and are_long_row_bounds(@largest_by_long_row, layout, @given)
     and 0 <= @largest <= 1 << 63
     and every row in 0..layout.row_starts.size - 1 {
       is_row_bound(@largest, run_of(layout.row_starts, row), @given)

@@ -195,6 +195,27 @@ pub proof fn Layout.band_is_sound(self, number: Int) {
   claim band.columns.start <= band.columns.end <= @column_count
 }
 
+// A band that has as many places as rows has each of those rows in a slice.
+pub proof fn Layout.band_has_every_row(self, number: Int) {
+  spec band = @bands[number]
+
+  require 0 <= number < @bands.size and band.places.end - band.places.start == @band_size(number)
+
+  claim number + 1 < @row_bounds.size
+    and every row in @row_bounds[number]..@row_bounds[number + 1] {
+      @runs_of(band).has(run_of(@row_starts, row))
+    }
+
+  @band_is_sound(number)
+  @rows_differ()
+  pigeonhole_in_range(
+    @sliced_rows[band.places.start..band.places.end],
+    row => row,
+    @row_bounds[number],
+    @row_bounds[number + 1],
+  )
+}
+
 // Each band has just the sliced rows that are between its two bounds, and none is outside them all.
 pub spec fn are_row_bounds(
   bounds: [Int],

@@ -31,71 +31,46 @@ spec fn is_no_later(first: Size?, other: Size?) -> Bool {
   if other is some(row) { first is some(lowest) and lowest <= row } else { true }
 }
 
-spec fn is_within<T: Entry>(start: T, bound: Int) -> Bool {
-  not T.is_integer or -bound <= start.as_integer() <= bound
-}
-
-// Each row fits whose start's magnitude is at most `safe`.
-spec fn is_safe<T: Entry>(safe: Int, layout: Layout, given: [T], input: [T], starts: [T]) -> Bool {
-  every row in 0..layout.row_starts.size - 1 {
-    not is_within(start_of(starts, row), safe) or row_fits(layout, given, input, starts, row)
-  }
-}
-
-proof fn safe_starts_fit<T: Entry>(
-  layout: Layout,
-  values: Values<T>,
-  input: [T],
-  largest_input: Int,
-  starts: [T],
+// The row fits, if its start's magnitude is at most `safe`.
+spec fn is_safe<T: Entry>(
   safe: Int,
-) {
-  require values.holds(layout) and is_bound(largest_input, input)
-  require safe == -1
-    or safe + values.largest * layout.longest_row * largest_input == Int.max_value()
-  claim is_safe(safe, layout, values.given, input, starts)
+  layout: Layout,
+  given: [T],
+  input: [T],
+  starts: [T],
+  row: Int,
+) -> Bool {
+  not is_within(start_of(starts, row), safe) or row_fits(layout, given, input, starts, row)
+}
 
-  prove every row in 0..layout.row_starts.size - 1 {
-    not is_within(start_of(starts, row), safe) or row_fits(layout, values.given, input, starts, row)
-  } by {
-    if is_within(start_of(starts, row), safe) {
-      quick_bound_is_safe(
-        run_of(layout.row_starts, row),
-        layout.columns,
-        values.given,
-        input,
-        values.largest,
-        largest_input,
-        layout.longest_row,
-        start_of(starts, row),
-      )
-    }
-  }
+// `safe` leaves room for this many terms, whose values and inputs are at most this large.
+spec fn leaves_room(safe: Int, largest_value: Int, length: Int, largest_input: Int) -> Bool {
+  opaque
+
+  safe < 0 or safe + length * (largest_value * largest_input) == Int.max_value()
 }
 
 proof fn quick_bound_is_safe<T: Entry>(
-  row: Run,
-  columns: [u32],
+  layout: Layout,
   given: [T],
   input: [T],
+  starts: [T],
+  row: Int,
   largest_value: Int,
+  length: Int,
   largest_input: Int,
-  longest_row: Int,
-  start: T,
+  safe: Int,
 ) {
-  spec gain = largest_value * longest_row
+  spec run = run_of(layout.row_starts, row)
 
-  require 0 <= largest_value
-    and is_row_bound(largest_value, row, given)
-    and is_bound(largest_input, input)
-  require row.size <= longest_row
-  require not T.is_integer or start.as_integer().abs() + gain * largest_input <= Int.max_value()
+  require 0 <= largest_value and is_row_bound(largest_value, run, given) and run.size <= length
+  require is_bound(largest_input, input) and leaves_room(safe, largest_value, length, largest_input)
 
-  claim fits(row, columns, given, input, start)
+  claim is_safe(safe, layout, given, input, starts, row)
 
-  if T.is_integer {
-    sum_is_bounded(row, row.size, columns, given, input, largest_value, largest_input)
-    prove row.size * (largest_value * largest_input) <= gain * largest_input
+  if T.is_integer and is_within(start_of(starts, row), safe) {
+    sum_is_bounded(run, run.size, layout.columns, given, input, largest_value, largest_input)
+    prove run.size * (largest_value * largest_input) <= length * (largest_value * largest_input)
   }
 }
 

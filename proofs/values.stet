@@ -4,6 +4,7 @@ part of values
 pub spec fn Values.can_take(self, layout: Layout) -> Bool {
   @bands.size == layout.bands.size
     and @long.size == layout.long_columns.size
+    and @largest_by_long_row.size == (if T.is_integer { layout.long_rows.size } else { 0 })
     and every at, band in @bands { band.steps.can_take(layout.bands[at]) }
 }
 
@@ -30,6 +31,15 @@ pub spec fn BandValues.holds(self, layout: Layout, band_number: Int, given: [T])
       @steps.has_slice(shape, rows_in(layout.runs_of(band), slice), given)
     })
     and is_band_bound(@largest, layout, band_number, given)
+    and @largest_by_slice.size
+      == (if T.is_integer and @steps is :whole(_) { band.slices.size } else { 0 })
+    and every slice, bound in @largest_by_slice {
+      is_slice_bound(bound, rows_in(layout.runs_of(band), slice), given)
+    }
+}
+
+spec fn is_slice_bound<T: Entry>(bound: Int, rows: [Run], given: [T]) -> Bool {
+  every row in rows { is_row_bound(bound, row, given) }
 }
 
 spec fn is_band_bound<T: Entry>(bound: Int, layout: Layout, band_number: Int, given: [T]) -> Bool {
@@ -128,6 +138,64 @@ pub proof fn Values.lane_is_sound(self, layout: Layout, band_number: Int, slice:
 
   layout.lane_is_sound(band_number, slice, lane)
   unfold @bands[band_number].holds(layout, band_number, @given)
+}
+
+pub proof fn Values.band_is_bounded(self, layout: Layout, band_number: Int) {
+  require @holds(layout) and 0 <= band_number < layout.bands.size
+  claim is_band_bound(@bands[band_number].largest, layout, band_number, @given)
+  claim @bands[band_number].largest_by_slice.size == 0
+    or @bands[band_number].largest_by_slice.size == layout.bands[band_number].slices.size
+
+  unfold @bands[band_number].holds(layout, band_number, @given)
+}
+
+pub proof fn Values.lane_is_bounded(
+  self,
+  layout: Layout,
+  band_number: Int,
+  slice: Size,
+  lane: Int,
+) {
+  require @holds(layout) and layout.has_row_at(band_number, slice, lane)
+  claim is_row_bound(
+    @bands[band_number].bound_of(slice),
+    layout.run_at(band_number, slice, lane),
+    @given,
+  )
+
+  layout.band_is_sound(band_number)
+  layout.lane_is_sound(band_number, slice, lane)
+  unfold @bands[band_number].holds(layout, band_number, @given)
+}
+
+// `bound_for`, for the proofs.
+pub spec fn BandValues.bound_of(self, slice: Int) -> Int {
+  if 0 <= slice < @largest_by_slice.size { @largest_by_slice[slice] } else { @largest }
+}
+
+// If a band has no long rows, a bound for all of its slices is one for the band.
+proof fn BandValues.slices_bound_it(
+  self,
+  layout: Layout,
+  band_number: Int,
+  given: [T],
+  bound: Int,
+) {
+  spec band = layout.bands[band_number]
+
+  require @holds(layout, band_number, given) and T.is_integer and @steps is :whole(_)
+  require band.places.end - band.places.start == layout.band_size(band_number)
+  require 0 <= bound <= 1 << 63 and every own in @largest_by_slice { own <= bound }
+
+  claim is_band_bound(bound, layout, band_number, given)
+
+  layout.band_is_sound(band_number)
+  layout.band_has_every_row(band_number)
+  unfold @holds(layout, band_number, given)
+  prove every at, run in layout.runs_of(band) { is_row_bound(bound, run, given) } by {
+    prove rows_in(layout.runs_of(band), at / 8)[at % 8] == run
+    prove is_row_bound(@largest_by_slice[at / 8], run, given)
+  }
 }
 
 // A change to an entry in another band's row leaves this band right.

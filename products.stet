@@ -368,6 +368,9 @@ inline fn store_slice<T: Entry>(
 
   proof layout.band_is_sound(band_number)
   proof layout.rows_differ()
+
+  // Without this, the proof takes a long search, which each importer has to repeat.
+  proof layout.long_rows_differ()
   if not has_nan(sums) and not (mode == :add and may_have_lost_sign(starts, sums)) {
     return scatter(sums, rows, first_row, edit output)
   }

@@ -36,6 +36,7 @@ The owner has settled these.
 - In a change, a repeated number's last value wins, and only the state after the whole change has to fit.
 - A change's time follows what it touches, and later products are as fast as after a refresh.
 - If a call has several mistakes, the first of these is named: the count of rows, the count of columns, a symmetric matrix that isn't square, a list's size, a contribution outside the matrix or an unknown number, an entry that doesn't fit.
+- In a call for many, a wrong count of outputs is named first. Then comes the first position with any mistake: its input's size, its output's size, and then its overflow.
 - When a product is added onto an output, rule 1 is about each row's total: the output's number plus the row's true sum. Only that has to fit, and the product by itself needn't.
 - Rule 2 covers the output's numbers too, so padding never turns a -0 into a 0.
 - If one of many added products is refused, none is added, by rule 7. So rule 13 is about calls that succeed.

@@ -724,6 +724,30 @@ test "if one total among many doesn't fit, the first is named, and no product is
   expect outputs == held
 }
 
+fn many_onto_zeros(inputs: [List<Int>], output_sizes: [Int], is_added: Bool) {
+  matrix = Matrix<Int>.from_csr(1, [0, 1], [0], [2])
+  var outputs = output_sizes.map(size => List.filled(size, 0))
+  if is_added {
+    matrix.add_products_onto(inputs, edit outputs)
+  } else {
+    matrix.multiply_many_into(inputs, edit outputs)
+  }
+}
+
+test "among many, the count of outputs is named first, and then the first position's mistake" {
+  is_added = each(false, true)
+  expect many_onto_zeros([[1 << 62], [1, 2]], [1, 1], is_added) fails Overflow { input: 0, row: 0 }
+  expect many_onto_zeros([[1, 2], [1 << 62]], [1, 1], is_added) fails WrongSize {
+    argument: :input(0),
+    expected: 1,
+    found: 2,
+  }
+
+  expect many_onto_zeros([[1, 2]], [2, 2], is_added) fails WrongSize { argument: :outputs, .. }
+  expect many_onto_zeros([[1, 2]], [2], is_added) fails WrongSize { argument: :input(0), .. }
+  expect many_onto_zeros([[1 << 62]], [0], is_added) fails WrongSize { argument: :output(0), .. }
+}
+
 fn any_shape<T: Owned>(seed: u8, value: fn() -> T) -> Plain<T> {
   match Sim.below(3) {
     0 => any_matrix(seed, value)

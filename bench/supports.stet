@@ -214,6 +214,27 @@ fn check_drawn_supports(seed: Int) {
   )
 }
 
+// These are allowed to be slow, so they're only timed.
+fn time_slow_cases(band: Mesh) {
+  plain = Either.packed(pack(band, with_supports(band, [])))
+  stiff = Either.packed(pack(band, with_supports(band, List.filled_by(band.size, row => row))))
+  var input = List.filled(band.size, 999_999)
+  stiff.print_times("a support in every row", input)
+  input[middle] = 1_000_000_000_000_000_000
+  plain.print_times("one huge number in each input", input)
+}
+
+fn Either.print_times(self, name: Str, input: [Int]) {
+  inputs = List.filled(pattern_count, copy input)
+  var outputs = copy inputs
+  Console.print(name)
+  for call in Call.all {
+    var best = F64.infinity()
+    for _ in 0..3 { best = min(best, @time(call, inputs, edit outputs)) }
+    print_row("  {call.name}", ["", best.to_fixed(2)])
+  }
+}
+
 fn main() {
   print_row("ms", ["without", "with", "ratio"])
   band = meshes.band()
@@ -222,4 +243,5 @@ fn main() {
   check_supports(band, [middle])
   check_supports(band, List.filled_by(40, k => 2520 * k))
   for seed in 0..12 { check_drawn_supports(seed) }
+  time_slow_cases(band)
 }

@@ -76,4 +76,18 @@ STET
 expect_borrowed_claim multiply_many_into "[[6]]"
 expect_borrowed_claim add_products_onto "[[7]]"
 
+expect_release "what README.md offers in place of must not panic" "[[6]]" <<'STET'
+must only panic explicitly
+
+import local/sliced { Matrix }
+
+fn forces(values: [Int], xs: [List<Int>]) -> List<List<Int>> {
+  claim never panics except ["deep recursion"]
+
+  Matrix<Int>.from_csr(1, [0, 1], [0], values).multiply_many(xs)
+}
+
+fn main() { Console.print("{forces([2], [[3]])}") }
+STET
+
 test $failures = 0

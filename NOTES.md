@@ -17,6 +17,8 @@ There are none.
 11. An integer entry is the true sum of its contributions, or I'm told that it doesn't fit and nothing changes.
 12. Adding onto outputs that I filled with 0 gives me the ordinary products.
 13. I get the same outputs whether I add my products one at a time or all in one call.
+14. A claim of mine that proves without the package, or that repeats one of the package's, doesn't stop my release.
+15. With huge entries anywhere, I still get the exact integer answer, or I'm told the lowest row that doesn't fit and no output changes.
 
 ## Decisions
 The owner has settled these.
@@ -26,11 +28,14 @@ The owner has settled these.
 - **A "candidate"** cuts the rows into windows, and sorts each window longest row first. A window has 8, 16, 32, … rows and starts at a multiple of its size. One of 8 rows is a single slice, so it is left unsorted. Each part of the matrix can have its own size of window. So "least padding" is among these, and not among all permutations.
 - **"Very long"** is by default more than 8 times the mean length of the rows that have entries. The caller can give another length.
 - **An integer product that doesn't fit in 64 bits** fails, and names the row. If the answer fits, it's given, even when a partial sum on the way to it wouldn't fit.
-- **Scratch memory for a ring** may be as large as README.md says.
+- **Scratch memory for a ring or a huge reordering limit** may be as large as README.md says.
+- **Adding may be slower than by hand,** in the cases that README.md gives.
+- **Huge inputs, or huge entries in most rows,** may make integer products slow.
+- **A caller that says `must not panic` may be refused,** and any claim of a caller's may have the package proved again.
 - **Callers can't write code that's generic** over the kinds of entry.
 
 ## Other rules
-- Contributions at one position make one entry, even if they're zero or cancel. Floats are added one at a time, in order of number, and only an integer entry's final sum has to fit.
+- Contributions at one position make one entry, even if they're zero or cancel. Floats start from 0 and are added one at a time, in order of number, and only an integer entry's final sum has to fit.
 - An assembled row's entries are in rising column order, and its length counts entries.
 - In a symmetric matrix, a contribution off the diagonal also counts at its mirror position, with the same number and value. So an entry that doesn't fit is named by its position above the diagonal.
 - In a change, a repeated number's last value wins, and only the state after the whole change has to fit.

@@ -35,7 +35,7 @@ demo/main.stet is a longer example. Build it with `stet build demo/main.stet -o 
 | `row_count()`, `column_count()`, `entry_count()` | The matrix's sizes. |
 | `padding()`, `farthest_move()`, `sliced_rows()`, `long_rows()` | The layout that was chosen. |
 
-A call fails with `Malformed` if the arrays aren't a matrix, `WrongSize` if a list has the wrong size, or `Overflow` if a row of an integer product doesn't fit in an Int. Only a row's final sum has to fit. The check for that is quick, unless the largest value, the largest input and the longest row's length multiply to 2^63 or more. Then it adds up every row exactly, which takes about 20 times as long as a single product.
+A call fails with `Malformed` if the arrays aren't a matrix, `WrongSize` if a list has the wrong size, or `Overflow` if a row of an integer product doesn't fit in an Int. Only a row's final sum has to fit. The check for that is quick, even with a few [huge entries](#huge-integers).
 
 Each row is added up in the order that you gave, so floats have the same bits as a plain loop's. A 0 that you store is a real entry, and times an infinity it makes a NaN. Padding never does.
 
@@ -140,9 +140,27 @@ An input that's full of infinities or NaNs takes about three times as long, beca
 | Irregular, F32 | 1.11 | 1.13 | 34 | 30 |
 | Irregular, Int | 1.22 | 1.22 | 67 | 62 |
 
-If nearly all rows are empty, as a mooring's are, adding one product is several times as fast as doing it by hand. In two cases adding can be the slower way:
+If nearly all rows are empty, as a mooring's are, adding one product is several times as fast as doing it by hand. In these cases adding can be the slower way:
 - **Rows of only a few entries.** One product, or many of integers, can take up to about 15% longer.
-- **Outputs full of -0, whose sums stay zero.** Padding could lose that sign, so those rows are added up again, which takes up to about four times as long. So are the rows of an output that's full of NaNs. Outputs of 0 don't cost that.
+- **Many long rows, or a huge `max_move`.** Many products can take 15% to 25% longer.
+- **Outputs that hold -0, NaNs or infinities.** Padding could lose the sign of a -0 whose sum stays zero, so those rows are added up again, which takes up to about four times as long. So are the rows of a slice that has a NaN, or in a call for many, infinities of both signs. Outputs of 0 don't cost that.
+
+### Huge integers
+An integer product is checked for overflow before it's computed. A quick bound clears a slice of eight rows, or a long row, if its largest entry, its length and the input's largest number multiply to less than 2^63. Any other is first added up exactly, on one core for each input, at about 3 ns an entry. So a stiff support slows only its own slice or long row, whether it was packed, assembled, refreshed or changed in. Its band's values also take twice the room.
+
+`stet build bench/supports.stet -o tmp/supports && tmp/supports` times a banded matrix of 100,800 rows and 2.5 million entries of 3, with inputs of 999999 and supports of 10^12. These are the best times, in milliseconds.
+
+| Case | `multiply` | `multiply_into` | `add_product_onto` | `multiply_many_into`, 100 | `add_products_onto`, 100 |
+|-|-:|-:|-:|-:|-:|
+| No support | 0.17 | 0.46 | 0.50 | 6.8 | 9.0 |
+| One support | 0.18 | 0.46 | 0.52 | 6.7 | 9.5 |
+| 40 supports | 0.23 | 0.56 | 0.61 | 8.1 | 11 |
+| A support in every row | 7 | 7 | 7 | 170 | 175 |
+| No support, and one 10^18 in each input | 9 | 9 | 9 | 220 | 225 |
+
+Without AVX-512, or with a `max_move` that leaves the matrix one band, 40 supports can take about twice as long as none. Products are 15 to 50 times as slow if the bound clears few rows, as in the table's last two lines:
+- **Huge entries in most slices,** or in long rows that have most of the entries.
+- **A huge number anywhere in an input,** since it counts for every row. In a band whose entries are all below 2^31, the band's largest entry also counts for each of its slices. That only matters once an input times a row's length passes 2^32.
 
 ### Assembling and changing
 `stet build bench/assembly.stet -o tmp/assembly && tmp/assembly 420` assembles a shell mesh of 100,800 rows, whose 9.7 million contributions make 5.4 million entries. These are from the same machine, with the default options. The memory is what the matrix adds to the caller's own lists, at its peak, and it keeps nearly all of that.
@@ -197,7 +215,11 @@ The compiler also checks that `multiply_into` and `add_product_onto` allocate no
 - They're about the source. They trust the compiler's vector code, Stet's standard library, and that a parallel loop gives a plain loop's results.
 - They say nothing of speed or of the memory that's used.
 
-A program that only calls the package has nothing to prove. If one of your own claims relies on the package's, your `stet prove` proves those again, which takes a minute or more the first time. For now that fails if it relies on a call for many `Int` products, which is a bug that [REVIEWS.md](REVIEWS.md) describes.
+### Your own claims
+A program that only calls the package has nothing to prove.
+- **Any claim of yours may have the package proved again,** even an unrelated one. That can take minutes the first time. Your claims can repeat the package's, and rely on them.
+- **A program that says `must terminate` is released,** whichever calls it makes.
+- **One that says `must not panic` may be refused.** Instead, write `claim never panics` on your own function that makes the calls, or `claim never panics except ["deep recursion"]` if it packs or assembles a matrix. `must only panic explicitly` covers the rest of your own code.
 
 ## What's only tested
 - That a window is only sorted if that saves padding, and that a slice gets the largest blocks that it can.
@@ -205,6 +227,8 @@ A program that only calls the package has nothing to prove. If one of your own c
 - That a product or `from_csr` is refused before it takes memory for its answer.
 - That adding many products takes no second set of outputs. It does take [scratch space](#speed), which for a ring or a very large `max_move` can be a batch of inputs and outputs for each core.
 - That a change leaves integers stored as a refresh would, and that changing one element of the mesh takes less time than one product.
+- That up to 40 supports make no call more than about twice as slow, which test/supports.sh times.
+- That callers with claims or `must terminate` are released. slow/callers.sh has a few of those, and slow/every-call.sh tries each product, refresh and change, with both types of matrix and all three kinds of entry. They take minutes, so `stet test --scripts` leaves them out. Run them after you change a claim, or code that one is about.
 - The built code. test/real-size.sh compares overwritten and added products of all three kinds with a plain loop's, on all cores, and test/no-avx512.sh runs it again without AVX-512. It uses the benchmarks' meshes, and generated matrices of many shapes. It also compares assembled and changed matrices with ones that are merged by hand.
 
 The tests also compare generated matrices with a plain one, including those that are banded, that have bands of more than 65,536 columns, or whose columns run against the order of the rows. They run random refreshes and changes against a plain list of contributions.

@@ -154,7 +154,6 @@ fn first_in_band<T: Entry>(
     )
   }
 
-  prove every row in rows.start..rows.end { is_within(start_of(starts, row), largest_start) }
   if largest_start <= safe_in_band { return so_far }
 
   var first = so_far
@@ -168,20 +167,20 @@ fn first_in_band<T: Entry>(
       is_noted(first, layout.sliced_rows[place], layout, values.given, input, starts)
     }
 
-    safe = largest_safe_start(own.bound_for(slice), shape.end - shape.start, largest_input)
+    largest_value = own.bound_for(slice)
+    safe = largest_safe_start(largest_value, shape.end - shape.start, largest_input)
     prove every place in band.places.start + 8 * slice
         ..min(band.places.start + 8 * slice + 8, band.places.end) {
       is_safe(safe, layout, values.given, input, starts, layout.sliced_rows[place])
     } by {
       layout.lane_is_sound(band_number, slice, place - band.places.start - 8 * slice)
-      values.lane_is_bounded(layout, band_number, slice, place - band.places.start - 8 * slice)
       quick_bound_is_safe(
         layout,
         values.given,
         input,
         starts,
         layout.sliced_rows[place],
-        own.bound_of(slice),
+        largest_value,
         shape.width(),
         largest_input,
         safe,

@@ -207,7 +207,6 @@ pub proof fn Layout.band_has_every_row(self, number: Int) {
     }
 
   @band_is_sound(number)
-  @rows_differ()
   pigeonhole_in_range(
     @sliced_rows[band.places.start..band.places.end],
     row => row,

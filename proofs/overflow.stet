@@ -70,7 +70,6 @@ proof fn quick_bound_is_safe<T: Entry>(
 
   if T.is_integer and is_within(start_of(starts, row), safe) {
     sum_is_bounded(run, run.size, layout.columns, given, input, largest_value, largest_input)
-    prove run.size * (largest_value * largest_input) <= length * (largest_value * largest_input)
   }
 }
 

@@ -145,32 +145,6 @@ pub proof fn Values.band_is_bounded(self, layout: Layout, band_number: Int) {
   claim is_band_bound(@bands[band_number].largest, layout, band_number, @given)
   claim @bands[band_number].largest_by_slice.size == 0
     or @bands[band_number].largest_by_slice.size == layout.bands[band_number].slices.size
-
-  unfold @bands[band_number].holds(layout, band_number, @given)
-}
-
-pub proof fn Values.lane_is_bounded(
-  self,
-  layout: Layout,
-  band_number: Int,
-  slice: Size,
-  lane: Int,
-) {
-  require @holds(layout) and layout.has_row_at(band_number, slice, lane)
-  claim is_row_bound(
-    @bands[band_number].bound_of(slice),
-    layout.run_at(band_number, slice, lane),
-    @given,
-  )
-
-  layout.band_is_sound(band_number)
-  layout.lane_is_sound(band_number, slice, lane)
-  unfold @bands[band_number].holds(layout, band_number, @given)
-}
-
-// `bound_for`, for the proofs.
-pub spec fn BandValues.bound_of(self, slice: Int) -> Int {
-  if 0 <= slice < @largest_by_slice.size { @largest_by_slice[slice] } else { @largest }
 }
 
 // If a band has no long rows, a bound for all of its slices is one for the band.
@@ -189,12 +163,9 @@ proof fn BandValues.slices_bound_it(
 
   claim is_band_bound(bound, layout, band_number, given)
 
-  layout.band_is_sound(band_number)
   layout.band_has_every_row(band_number)
-  unfold @holds(layout, band_number, given)
   prove every at, run in layout.runs_of(band) { is_row_bound(bound, run, given) } by {
     prove rows_in(layout.runs_of(band), at / 8)[at % 8] == run
-    prove is_row_bound(@largest_by_slice[at / 8], run, given)
   }
 }
 

@@ -4,7 +4,8 @@
 pub const max_columns = 1 << 32
 
 // Why some arrays aren't a matrix. `bad_row_start` and `bad_column` hold the position of the first
-// wrong item in `row_starts` or `columns`.
+// wrong item in `row_starts` or `columns`. A new case would stop a caller's `match` from compiling,
+// so add a new failure instead.
 pub type Malformed = bad_column_count(Int) | bad_row_start(Size) | bad_column(Size)
 
 Malformed is Shown {

@@ -82,7 +82,7 @@ fn total<T: Entry>(matrix: Matrix<T>, input: [T], held: [T]) -> List<T> fails Wr
   output
 }
 
-// Rule 12: adding onto zeros gives the ordinary product, and succeeds whenever that does.
+// Rule 11: adding onto zeros gives the ordinary product, and succeeds whenever that does.
 fn zeros_give_the_product<T: Entry>(matrix: Matrix<T>, call: Call, input: [T]) -> ProofOnly<Bool> {
   claim succeeds == matrix.can_multiply(input, matrix.row_count())
   claim if succeeds { result }
@@ -92,7 +92,7 @@ fn zeros_give_the_product<T: Entry>(matrix: Matrix<T>, call: Call, input: [T]) -
   proof_only(identical(added, ordinary))
 }
 
-// Rule 13: one call for many succeeds just if each call for one would, and gives what they give.
+// Rule 12: one call for many succeeds just if each call for one would, and gives what they give.
 fn many_are_like_one<T: Entry>(
   matrix: Matrix<T>,
   inputs: [List<T>],

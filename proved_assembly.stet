@@ -78,7 +78,7 @@ spec fn Edit.leads_to(self, after: Contributions<T>, matrix: AssembledMatrix<T>)
     }
 }
 
-// Rule 10: a matrix that has had any calls before, and now one more, answers as one does that's
+// Rule 6: a matrix that has had any calls before, and now one more, answers as one does that's
 // newly assembled from the current values, even with other options.
 fn edited_is_like_new<T: Entry>(
   edit matrix: AssembledMatrix<T>,

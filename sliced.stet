@@ -39,7 +39,8 @@ pub data Options {
   longest_sliced: Size? = none,
 }
 
-// `input` and `output` hold the vector's position in a call for many, and 0 in a call for one.
+// `input` and `output` hold the vector's position in a call for many, and 0 in a call for one. A
+// new case would stop a caller's `match` from compiling, so add a new failure instead.
 pub type Argument = values | input(Size) | output(Size) | outputs
 
 // A list that was passed in doesn't have the size that the matrix calls for.

@@ -1,6 +1,7 @@
 import sim
 import ./plain {
-  Contributions, Plain, any_contributions, any_float, any_int, first_misfit, float_sum, true_sum,
+  Contributions, Plain, any_contributions, any_float, any_int, bits, first_misfit, float_sum,
+  true_sum,
 }
 
 fn listed<T: Entry>(
@@ -354,4 +355,74 @@ test "a hull's and a mooring's products add onto one force" {
   expect_hull_and_mooring(n => n)
   expect_hull_and_mooring(n => F64(n))
   expect_hull_and_mooring(n => F32(n))
+}
+
+test "an assembled matrix refuses many products, and leaves the outputs alone" {
+  (springs, is_added) = (assembled(two_springs(n => n)), each(false, true))
+  (second, text) = each(
+    ([0, 0, 1 << 62].list(), "row 1 of product 1 doesn't fit in 64 bits"),
+    ([1, 10].list(), "input 1 has a size of 2, and should have 3"),
+  )
+  inputs: List<List<Int>> = [[1, 10, 100], second]
+  var outputs = List.filled(2, List.filled(3, 7))
+  expect refusal(() => {
+    if is_added {
+      springs.add_products_onto(inputs, edit outputs)
+    } else {
+      springs.multiply_many_into(inputs, edit outputs)
+    }
+  }) == text
+
+  expect outputs == [[7, 7, 7], [7, 7, 7]]
+}
+
+test "an assembled matrix's total may be the highest Int, and no more" {
+  (springs, high) = (assembled(two_springs(n => n)), Int.max_value())
+  var output: List<Int> = [0, 0, high - 270]
+  springs.add_product_onto([1, 10, 100], edit output)
+  expect output == [-18, -252, high]
+  output = [0, 0, high - 269]
+  expect springs.add_product_onto([1, 10, 100], edit output) fails Overflow { input: 0, row: 2 }
+  expect output == [0, 0, high - 269]
+}
+
+test "a lone -0 is assembled as 0, and packed as -0" {
+  var output: List<F64> = [-0.0]
+  Matrix<F64>.from_csr(1, [0, 1], [0], [-0.0]).add_product_onto([1.0], edit output)
+  expect bits(output) == bits([-0.0])
+  assembled(listed<F64>(1, 1, [(0, 0, -0.0)])).add_product_onto([1.0], edit output)
+  expect bits(output) == bits([0.0])
+}
+
+test "a repeated position is two entries if it's packed, and one if it's assembled" {
+  infinity = F64.infinity()
+  apart = Matrix<F64>.from_csr(1, [0, 2], [0, 0], [2.0, -1.0])
+  expect apart.entry_count() == 2 and apart.multiply([infinity])[0].is_nan()
+  merged = assembled(listed<F64>(1, 1, [(0, 0, 2.0), (0, 0, -1.0)]))
+  expect merged.entry_count() == 1 and merged.multiply([infinity]) == [infinity]
+}
+
+test "of several mistakes in assembling or changing, the first is named" {
+  high = Int.max_value()
+  expect refusal(() => assembled(listed<Int>(-1, -1, [])))
+    == "a matrix has 0 to 4294967296 rows, and not -1"
+  oblong = Contributions { ..listed<Int>(2, 3, [(0, 0, 1)]), values: [], is_symmetric: true }
+  expect refusal(() => assembled(oblong)) == "a symmetric matrix is square, and not 2 by 3"
+
+  given = listed<Int>(1, 1, [(0, 0, high), (0, 0, 1), (1, 0, 1)])
+  expect refusal(() => assembled(Contributions { ..given, values: [high, 1] }))
+    == "the list of values has a size of 2, and should have 3"
+  expect refusal(() => assembled(given)) == "contribution 2 is outside the matrix"
+
+  var springs = assembled(two_springs(n => n))
+  expect refusal(() => springs.change([0, 8], [high, 0]))
+    == "numbers[1] is 8, and no contribution has that number"
+}
+
+test "a copy is its own matrix" {
+  springs = assembled(two_springs(n => n))
+  var stiffer = copy springs
+  stiffer.change([0], [1_000_000_000_000])
+  expect stiffer.multiply([1, 10, 100]) == [-18, 9_999_999_999_718, 270]
+  expect springs.multiply([1, 10, 100]) == [-18, -252, 270]
 }

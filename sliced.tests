@@ -68,6 +68,21 @@ test "arrays that aren't a matrix are refused" {
   expect Matrix<F64>.from_csr(1, [0, 1], [0], []) fails WrongSize { argument: :values, .. }
 }
 
+// The text that a call fails with.
+fn refusal<R, E: Shown>(call: fn() -> R fails E) -> Text {
+  _ = call() catch e { return "{e}" }
+  "no failure"
+}
+
+test "of several mistakes in packing, the first is named" {
+  expect refusal(() => Matrix<Int>.from_csr(3, [0, 2, 1, 2], [0, 9], [1]))
+    == "row_starts[2] is wrong: they go from 0 to the number of entries, and never fall"
+  expect refusal(() => Matrix<Int>.from_csr(3, [0, 1, 1, 2], [0, 9], [1]))
+    == "columns[1] is outside the matrix"
+  expect refusal(() => Matrix<Int>.from_csr(3, [0, 1, 1, 2], [0, 2], [1]))
+    == "the list of values has a size of 1, and should have 2"
+}
+
 test "a vector of the wrong size is refused, and the output is left alone" {
   var output: List<F64> = [7.0, 7.0]
   expect small().multiply_into([1.0; 4], edit output) fails WrongSize {

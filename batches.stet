@@ -4,8 +4,9 @@
 part proofs/batches
 
 import ./bands { Block, Offset, Shape, Span, Table }
-import ./entry { Entry, add_both_small, add_small, add_whole, is_all_small }
+import ./entry { Entry, add_both_small, add_small, add_whole }
 import ./layout { Layout, run_of }
+import ./magnitudes { is_all_small }
 import ./padding {
   adds_values, can_read, is_nan, is_sign_in_doubt, lane_is_plain_or_spoiled, lane_sum, row_sum,
   table_can_be_read,

@@ -6,8 +6,9 @@
 // rows that it still doesn't clear are added up without wrapping.
 part proofs/overflow
 
-import ./entry { Entry, is_bound, is_within, largest_magnitude, magnitude }
+import ./entry { Entry }
 import ./layout { Layout, run_of }
+import ./magnitudes { Magnitude, is_bound, is_within, largest_magnitude, magnitude }
 import ./split { LongRow }
 import ./starts { start_in, start_of }
 import ./sums { exact_sum, fits, load_for }
@@ -20,7 +21,7 @@ internal fn first_row<T: Entry>(
   layout: Layout,
   values: Values<T>,
   input: [T],
-  largest_input: i128,
+  largest_input: Magnitude,
   starts: [T],
 ) -> Size? {
   proved require values.holds(layout) and input.size == layout.column_count
@@ -99,13 +100,16 @@ internal fn first_row<T: Entry>(
 
 // The quick bound. A row of at most `length` entries fits if its start's magnitude is at most the
 // result. That's negative if even 0 isn't a safe start.
-inline fn largest_safe_start(largest_value: i128, length: Size, largest_input: i128) -> i128 {
-  proved require 0 <= largest_value <= 1 << 63 and 0 <= largest_input <= 1 << 63
+inline fn largest_safe_start(
+  largest_value: Magnitude,
+  length: Size,
+  largest_input: Magnitude,
+) -> i128 {
   claim leaves_room(result, largest_value, length, largest_input)
   claim never panics
 
-  // As u64s, these take one multiplication, which matters since it's done for each slice.
-  largest_term = Int.of(i128(u64(largest_value)) * u64(largest_input)) else return -1
+  // These are u64s, so they take one multiplication, which matters since it's done for each slice.
+  largest_term = Int.of(i128(largest_value) * largest_input) else return -1
   Int.max_value() - i128(length) * largest_term
 }
 
@@ -115,7 +119,7 @@ fn first_in_band<T: Entry>(
   values: Values<T>,
   band_number: Size,
   input: [T],
-  largest_input: i128,
+  largest_input: Magnitude,
   starts: [T],
   so_far: Size?,
 ) -> Size? {

@@ -1,8 +1,9 @@
 // Says what the inner loops add up, padding and all, and proves that it's the plain sum or looks
 // spoiled. None of this is ever run.
 import ./bands { Offset, Table, offset_at }
-import ./entry { Entry, add_both_small, add_small, add_whole, is_all_small }
+import ./entry { Entry, add_both_small, add_small, add_whole }
 import ./layout { Layout, run_of }
+import ./magnitudes { is_all_small }
 import ./sums { load_for, plain_sum }
 import ./transpose { Run, item_or, lanes }
 import ./values { Steps, Values }

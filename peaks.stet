@@ -1,19 +1,20 @@
 // Finds the largest magnitude in any part of a list of integers that changes, without reading all
 // of that part. When a change shrinks the largest entry, this is how the next largest is found.
-import ./entry { Entry, is_bound, largest_magnitude }
+import ./entry { Entry }
+import ./magnitudes { Magnitude, is_bound, largest_magnitude }
 
 const block_size = 64
 
 // A binary tree, in which node n is the larger of nodes 2n and 2n + 1. Its second half is the
 // leaves, and each of those is the largest magnitude in one block of the list.
-pub type Peaks { nodes: List<i128> }
+pub type Peaks { nodes: List<Magnitude> }
 
 pub fn Peaks.new<T: Entry>(items: [T]) -> Peaks {
   claim result.covers(items)
   claim never panics
 
   count = items.size.ceil_div(block_size)
-  var nodes = List<i128>.filled(2 * count, 0)
+  var nodes = List<Magnitude>.filled(2 * count, 0)
   nodes[count..].parallel_each((block, edit leaf) => {
     leaf = largest_magnitude(items.chunk_up_to(block, block_size))
   })
@@ -46,7 +47,7 @@ internal fn Peaks.update<T: Entry>(edit self, items: [T], at: Size) {
 }
 
 // Returns the largest magnitude in `items[start..end]`.
-internal fn Peaks.largest_in<T: Entry>(self, items: [T], start: Size, end: Size) -> i128 {
+internal fn Peaks.largest_in<T: Entry>(self, items: [T], start: Size, end: Size) -> Magnitude {
   proved require @covers(items) and start <= end <= items.size
   claim is_bound(result, items[start..end])
   claim never panics
@@ -60,14 +61,14 @@ internal fn Peaks.largest_in<T: Entry>(self, items: [T], start: Size, end: Size)
 }
 
 // Returns the largest of the nodes in `start..end`. A pair's parent stands in for both.
-fn Peaks.largest_node(self, start: Size, end: Size) -> i128 {
+fn Peaks.largest_node(self, start: Size, end: Size) -> Magnitude {
   proved require is_tree(@nodes) and 1 <= start <= end <= @nodes.size
-  claim 0 <= result <= 1 << 63 and every node in start..end { @nodes[node] <= result }
+  claim every node in start..end { @nodes[node] <= result }
   claim never panics
 
-  var largest: i128 = 0, low = start, high = end
+  var largest: Magnitude = 0, low = start, high = end
   while low < high {
-    invariant 0 <= largest <= 1 << 63 and 1 <= low and high <= @nodes.size
+    invariant 1 <= low and high <= @nodes.size
     invariant every node in start..end {
       @nodes[node] <= largest or any above in low..high { @nodes[node] <= @nodes[above] }
     }
@@ -86,16 +87,14 @@ pub spec fn Peaks.covers_others<T: Entry>(self, items: [T], changed: Int) -> Boo
   has_leaves(@nodes, items, changed) and is_tree(@nodes)
 }
 
-spec fn has_leaves<T: Entry>(nodes: [i128], items: [T], changed: Int) -> Bool {
+spec fn has_leaves<T: Entry>(nodes: [Magnitude], items: [T], changed: Int) -> Bool {
   count = (items.size + 63) / 64
   nodes.size == 2 * count
-    and (every node in nodes { 0 <= node <= 1 << 63 })
     and (not T.is_integer or every at, item in items {
       at == changed or -nodes[count + at / 64] <= item.as_integer() <= nodes[count + at / 64]
     })
 }
 
-spec fn is_tree(nodes: [i128]) -> Bool {
-  (every node in nodes { 0 <= node <= 1 << 63 })
-    and every child in 2..nodes.size { nodes[child] <= nodes[child / 2] }
+spec fn is_tree(nodes: [Magnitude]) -> Bool {
+  every child in 2..nodes.size { nodes[child] <= nodes[child / 2] }
 }

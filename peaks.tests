@@ -12,8 +12,8 @@ test "the largest magnitude in any part is exact, as items grow and shrink" (siz
     peaks.update(items, at)
     start = Sim.below(items.size + 1)
     end = start + Sim.below(items.size - start + 1)
-    expect peaks.largest_in(items, start, end) == plain_largest(items[start..end])
-    expect peaks.largest_in(items, 0, items.size) == plain_largest(items)
+    expect i128(peaks.largest_in(items, start, end)) == plain_largest(items[start..end])
+    expect i128(peaks.largest_in(items, 0, items.size)) == plain_largest(items)
   }
 }
 
@@ -23,7 +23,7 @@ test "every run of whole blocks has its own largest, whatever the shape of the t
   peaks = Peaks.new(items)
   for start in 0..=items.size by block_size {
     for end in start..=items.size by block_size {
-      expect peaks.largest_in(items, start, end) == plain_largest(items[start..end])
+      expect i128(peaks.largest_in(items, start, end)) == plain_largest(items[start..end])
     }
   }
 }

@@ -9,8 +9,9 @@ part proofs/products
 
 import parallel
 import ./bands { Block, Offset, Shape, Table }
-import ./entry { Entry, add_both_small, add_small, add_whole, is_all_small }
+import ./entry { Entry, add_both_small, add_small, add_whole }
 import ./layout { Layout, run_of }
+import ./magnitudes { is_all_small }
 import ./padding {
   adds_values, can_read, each_way_adds_values, is_nan, is_sign_in_doubt, lane_is_plain_or_spoiled,
   lane_sum, looks_spoiled, row_sum, table_can_be_read,

@@ -13,10 +13,11 @@ import parallel
 import ./batches
 import ./contributions { Groups, Positions, are_inside, is_shape }
 import ./csr
-import ./entry {
-  Entry, differs_only_at, is_all_small, largest_magnitude, largest_on_all_cores, largest_small,
-}
+import ./entry { Entry, differs_only_at }
 import ./layout { Layout, has_each_row_once, is_best, usual_band_steps }
+import ./magnitudes {
+  Magnitude, is_all_small, largest_magnitude, largest_on_all_cores, largest_small,
+}
 import ./overflow
 import ./padding
 import ./peaks { Peaks }
@@ -398,7 +399,7 @@ fn Matrix.check_product(
   input: [T],
   output_size: Size,
   starts: [T],
-  largest_of: fn([T]) -> i128,
+  largest_of: fn([T]) -> Magnitude,
 ) -> Bool fails WrongSize | Overflow {
   // This can't be a `proved require`. An importer proves the closure in `check_products` without
   // that function's facts, and so couldn't meet it. `never panics` still shows that it holds.

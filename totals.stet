@@ -7,7 +7,8 @@ part proofs/totals
 import parallel
 import ./contributions { Groups, Positions, Spot }
 import ./csr { is_in_row }
-import ./entry { Entry, differs_only_at, is_bound, largest_on_all_cores }
+import ./entry { Entry, differs_only_at }
+import ./magnitudes { is_bound, largest_on_all_cores }
 import ./peaks { Peaks }
 import ./summed {
   all_fit, changed, fits_at, is_first_misfit, is_row, is_sum_at, is_summed, is_used, sum_at,
@@ -138,7 +139,7 @@ fn first_misfit<T: Entry>(groups: Groups, values: [T]) -> Spot? {
 
   // This quick bound clears all floats, and most integers.
   largest = largest_on_all_cores(values)
-  if largest * values.size <= Int.max_value() {
+  if i128(largest) * values.size <= Int.max_value() {
     proof quick_bound_is_safe(groups, values, largest)
     return none
   }

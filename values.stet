@@ -3,11 +3,11 @@ part proofs/values
 
 import ./bands { Band, Shape, are_shapes_for, rows_in, run_in, steps_in }
 import ./csr { is_in_row }
-import ./entry {
-  Entry, Magnitude, differs_only_at, is_within, largest_in_steps, largest_magnitude, largest_small,
-  magnitude,
-}
+import ./entry { Entry, differs_only_at }
 import ./layout { Layout, run_of }
+import ./magnitudes {
+  Magnitude, is_within, largest_in_steps, largest_magnitude, largest_small, magnitude,
+}
 import ./peaks { Peaks }
 import ./split { LongRow }
 import ./transpose { Run, interleave_runs, item_or, lanes }
@@ -18,7 +18,7 @@ pub type Steps<T: Entry> = whole(List<[T; lanes]>) | small(List<[i32; lanes]>)
 // Each `largest` is the largest magnitude among some integers, and 0 for floats.
 pub data BandValues<T: Entry> {
   steps: Steps<T>,
-  largest: i128,
+  largest: Magnitude,
   // This keeps a huge integer from slowing the check of the other slices. It's empty for floats
   // and for small integers.
   largest_by_slice: List<Magnitude> = [],
@@ -27,7 +27,7 @@ pub data BandValues<T: Entry> {
 pub data Values<T: Entry> {
   bands: List<BandValues<T>>,
   long: List<T>,
-  largest: i128,
+  largest: Magnitude,
   // This is empty for floats.
   largest_by_long_row: List<Magnitude>,
   // The values as the caller gave them, which only proofs can read.
@@ -62,7 +62,7 @@ internal fn Values.refresh(edit self, layout: Layout, given: [T]) {
   copy_long_rows(layout, given, edit @long)
   @largest_by_long_row.parallel_each((at, edit largest) => {
     entries = layout.entries_of(layout.long_rows[at].row)
-    largest = Magnitude(largest_magnitude(given[entries.start..entries.start + entries.size]))
+    largest = largest_magnitude(given[entries.start..entries.start + entries.size])
   })
 
   @largest = largest_of(layout, @bands, @largest_by_long_row, proof_only(given))
@@ -152,18 +152,17 @@ fn largest_of<T: Entry>(
   bands: [BandValues<T>],
   largest_by_long_row: [Magnitude],
   given: ProofOnly<List<T>>,
-) -> i128 {
+) -> Magnitude {
   proved require given.size == layout.columns.size and bands.size == layout.bands.size
   proved require every at, band in bands { band.holds(layout, at, given) }
   proved require are_long_row_bounds(largest_by_long_row, layout, given)
-  claim 0 <= result <= 1 << 63
   claim every row in 0..layout.row_starts.size - 1 {
     is_row_bound(result, run_of(layout.row_starts, row), given)
   }
 
   claim never panics
 
-  var largest = i128(largest_by_long_row.max() else 0)
+  var largest: Magnitude = largest_by_long_row.max() else 0
   proof layout.bounds_rise()
   prove every row in 0..layout.row_bounds[0] {
     is_row_bound(largest, run_of(layout.row_starts, row), given)
@@ -172,7 +171,6 @@ fn largest_of<T: Entry>(
   }
 
   for at, band in bands {
-    invariant 0 <= largest <= 1 << 63
     invariant every row in 0..layout.row_bounds[at] {
       is_row_bound(largest, run_of(layout.row_starts, row), given)
     }
@@ -267,8 +265,8 @@ fn BandValues.set(
 }
 
 // No value in the slice has a larger magnitude than this.
-pub inline fn BandValues.bound_for(self, slice: Size) -> i128 {
-  if @largest_by_slice.is_empty() { @largest } else { i128(@largest_by_slice[slice]) }
+pub inline fn BandValues.bound_for(self, slice: Size) -> Magnitude {
+  if @largest_by_slice.is_empty() { @largest } else { @largest_by_slice[slice] }
 }
 
 // Whether the largest magnitude among some integers may be different, once one has been replaced.
@@ -286,7 +284,7 @@ fn largest_in_rows<T: Entry>(layout: Layout, rows: [Size], peaks: Peaks, given: 
   for row in rows {
     entries = layout.entries_of(row)
     own = peaks.largest_in(given, entries.start, entries.start + entries.size)
-    largest = max(largest, Magnitude(own))
+    largest = max(largest, own)
   }
 
   largest
@@ -458,7 +456,6 @@ pub spec fn Values.holds(self, layout: Layout) -> Bool {
     and (every at, band in @bands { band.holds(layout, at, @given) })
     and (every long in layout.long_rows { has_long_values(@long, long, layout.row_starts, @given) })
     and are_long_row_bounds(@largest_by_long_row, layout, @given)
-    and 0 <= @largest <= 1 << 63
     and every row in 0..layout.row_starts.size - 1 {
       is_row_bound(@largest, run_of(layout.row_starts, row), @given)
     }

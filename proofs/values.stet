@@ -44,7 +44,6 @@ spec fn is_slice_bound<T: Entry>(bound: Int, rows: [Run], given: [T]) -> Bool {
 
 spec fn is_band_bound<T: Entry>(bound: Int, layout: Layout, band_number: Int, given: [T]) -> Bool {
   0 <= band_number < layout.row_bounds.size - 1
-    and 0 <= bound <= 1 << 63
     and every row in layout.row_bounds[band_number]..layout.row_bounds[band_number + 1] {
       is_row_bound(bound, run_of(layout.row_starts, row), given)
     }

@@ -333,7 +333,7 @@ test "a large integer that's changed back no longer slows the products" {
   number = each(0..8)
   matrix.change([number], [1 << 60])
   matrix.change([number], [two_springs(n => n).values[number]])
-  expect matrix.packed.values.largest == 5
+  expect matrix.packed.values.bounds.overall == 5
   expect matrix.packed.values.bands.all(band => band.steps is :small(_))
 }
 

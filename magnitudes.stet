@@ -10,6 +10,21 @@ pub type Magnitude = u64 where it <= 1 << 63
 // An integer is *small* if its magnitude is at most this, so that it fits in an i32.
 pub const largest_small: Magnitude = (1 << 31) - 1
 
+// No integer in a matrix or a band has a larger magnitude than `overall`, and none in its part k
+// has a larger one than `by_part[k]`. The parts keep a huge integer from slowing the check of the
+// others. A bound that's higher than it need be is still right, and only costs speed.
+pub data Bounds { overall: Magnitude = 0, by_part: List<Magnitude> = [] }
+
+// If the parts have no bounds of their own, the overall one serves for each.
+pub inline fn Bounds.for_part(self, part: Size) -> Magnitude {
+  if @by_part.is_empty() { @overall } else { @by_part[part] }
+}
+
+// Whether the largest magnitude among some integers may be different, once one has been replaced.
+pub inline fn may_move<T: Entry>(largest: Magnitude, replaced: T, value: T) -> Bool {
+  magnitude(value) > largest or magnitude(value) < largest == magnitude(replaced)
+}
+
 pub inline fn magnitude<T: Entry>(number: T) -> Magnitude {
   if not T.is_integer { return 0 }
 
@@ -45,29 +60,22 @@ pub simd fn largest_magnitude<T: Entry>(items: [T]) -> Magnitude {
   max(magnitude(low), magnitude(high))
 }
 
-// The same for a slice's steps, whose items stand for the numbers that `restored` gives.
-pub inline fn largest_in_steps<T: Entry, W: Plain>(
-  steps: [[W; lanes]],
-  restored: fn(W) -> T,
-) -> Magnitude {
+// The same for a slice's steps.
+pub inline fn largest_in_steps<T: Entry>(steps: [[T; lanes]]) -> Magnitude {
   claim every step in steps {
-    every lane in 0..8 { is_within(restored(step[lane]), result) }
+    every lane in 0..8 { is_within(step[lane], result) }
   }
 
   claim never panics
-
-  if not T.is_integer { return 0 }
 
   var by_lane = [u64(0); lanes]
   for at, step in steps {
     invariant every lane in 0..8 { by_lane[lane] <= 1 << 63 }
     invariant every done in 0..at {
-      every lane in 0..8 { is_within(restored(steps[done][lane]), by_lane[lane]) }
+      every lane in 0..8 { is_within(steps[done][lane], by_lane[lane]) }
     }
 
-    for lane in 0..lanes {
-      by_lane[lane] = max(by_lane[lane], magnitude(restored(step[lane])))
-    }
+    for lane in 0..lanes { by_lane[lane] = max(by_lane[lane], magnitude(step[lane])) }
   }
 
   var largest = u64(0)

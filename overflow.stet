@@ -37,13 +37,13 @@ internal fn first_row<T: Entry>(
 
   if not T.is_integer { return none }
 
-  safe = largest_safe_start(values.largest, layout.longest_row, largest_input)
+  safe = largest_safe_start(values.bounds.overall, layout.longest_row, largest_input)
   prove every row in 0..layout.row_starts.size - 1 {
     is_safe(safe, layout, values.given, input, starts, row)
   } by {
     quick_bound_is_safe(
-      layout, values.given, input, starts, row, values.largest, layout.longest_row, largest_input,
-      safe,
+      layout, values.given, input, starts, row, values.bounds.overall, layout.longest_row,
+      largest_input, safe,
     )
   }
 
@@ -71,15 +71,14 @@ internal fn first_row<T: Entry>(
     }
 
     start = start_in(starts, long.row)
-    own_safe =
-      largest_safe_start(values.largest_by_long_row[at], long.end - long.start, largest_input)
+    own_safe = largest_safe_start(values.bounds.by_part[at], long.end - long.start, largest_input)
     proof quick_bound_is_safe(
       layout,
       values.given,
       input,
       starts,
       long.row,
-      values.largest_by_long_row[at],
+      values.bounds.by_part[at],
       long.end - long.start,
       largest_input,
       own_safe,
@@ -148,13 +147,13 @@ fn first_in_band<T: Entry>(
     largest_magnitude(starts[rows.start..rows.end])
   }
 
-  safe_in_band = largest_safe_start(own.largest, layout.longest_row, largest_input)
+  safe_in_band = largest_safe_start(own.bounds.overall, layout.longest_row, largest_input)
   prove every row in rows.start..rows.end {
     is_safe(safe_in_band, layout, values.given, input, starts, row)
   } by {
     quick_bound_is_safe(
-      layout, values.given, input, starts, row, own.largest, layout.longest_row, largest_input,
-      safe_in_band,
+      layout, values.given, input, starts, row, own.bounds.overall, layout.longest_row,
+      largest_input, safe_in_band,
     )
   }
 
@@ -171,7 +170,7 @@ fn first_in_band<T: Entry>(
       is_noted(first, layout.sliced_rows[place], layout, values.given, input, starts)
     }
 
-    largest_value = own.bound_for(slice)
+    largest_value = own.bounds.for_part(slice)
     safe = largest_safe_start(largest_value, shape.end - shape.start, largest_input)
     prove every place in band.places.start + 8 * slice
         ..min(band.places.start + 8 * slice + 8, band.places.end) {

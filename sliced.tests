@@ -329,9 +329,9 @@ test "integers on either side of 32 bits are exact, as values and as inputs" {
 
 // A bound that's too high would slow the products.
 fn expect_stored_alike<T: Entry>(values: Values<T>, new: Values<T>) {
-  expect values.largest == new.largest and values.largest_by_long_row == new.largest_by_long_row
-  expect values.bands.map(band => (band.largest, band.largest_by_slice, band.steps is :small(_)))
-    == new.bands.map(band => (band.largest, band.largest_by_slice, band.steps is :small(_)))
+  expect values.bounds == new.bounds
+  expect values.bands.map(band => (band.bounds, band.steps is :small(_)))
+    == new.bands.map(band => (band.bounds, band.steps is :small(_)))
 }
 
 test "a refresh can take integers from small to large, and back" (seed: u8) {

@@ -1,4 +1,7 @@
 // A matrix's values, in the places that its layout gives them. Padding has a value of 0.
+//
+// Integers also have bounds on their magnitudes. After `refresh` or `tighten`, each is exactly the
+// largest magnitude that it covers. `set` may leave an overall bound higher than that.
 part proofs/values
 
 import ./bands { Band, Shape, are_shapes_for, rows_in, run_in, steps_in }
@@ -6,7 +9,8 @@ import ./csr { is_in_row }
 import ./entry { Entry, differs_only_at }
 import ./layout { Layout, run_of }
 import ./magnitudes {
-  Magnitude, is_within, largest_in_steps, largest_magnitude, largest_small, magnitude,
+  Bounds, Magnitude, is_within, largest_in_steps, largest_magnitude, largest_small, magnitude,
+  may_move,
 }
 import ./peaks { Peaks }
 import ./split { LongRow }
@@ -15,21 +19,18 @@ import ./transpose { Run, interleave_runs, item_or, lanes }
 // A band of small integers takes half the room, and so half the time to read.
 pub type Steps<T: Entry> = whole(List<[T; lanes]>) | small(List<[i32; lanes]>)
 
-// Each `largest` is the largest magnitude among some integers, and 0 for floats.
 pub data BandValues<T: Entry> {
   steps: Steps<T>,
-  largest: Magnitude,
-  // This keeps a huge integer from slowing the check of the other slices. It's empty for floats
-  // and for small integers.
-  largest_by_slice: List<Magnitude> = [],
+  // The parts are the slices. Only integers that are kept whole have bounds for those. The overall
+  // bound also covers any long rows that are among the band's own.
+  bounds: Bounds = Bounds {},
 }
 
 pub data Values<T: Entry> {
   bands: List<BandValues<T>>,
   long: List<T>,
-  largest: Magnitude,
-  // This is empty for floats.
-  largest_by_long_row: List<Magnitude>,
+  // The parts are the long rows. Only integers have bounds for those.
+  bounds: Bounds,
   // The values as the caller gave them, which only proofs can read.
   given: ProofOnly<List<T>>,
 }
@@ -41,10 +42,11 @@ internal fn Values.new(layout: Layout, given: [T]) -> Values<T> {
   claim never panics
 
   var values = Values<T> {
-    bands: List.filled(layout.bands.size, BandValues { steps: :whole([]), largest: 0 }),
+    bands: List.filled(layout.bands.size, BandValues { steps: :whole([]) }),
     long: List.filled(layout.long_columns.size, 0),
-    largest: 0,
-    largest_by_long_row: List.filled(if T.is_integer { layout.long_rows.size } else { 0 }, 0),
+    bounds: Bounds {
+      by_part: List.filled(if T.is_integer { layout.long_rows.size } else { 0 }, 0),
+    },
     given: proof_only([]),
   }
 
@@ -60,18 +62,17 @@ internal fn Values.refresh(edit self, layout: Layout, given: [T]) {
   @bands.parallel_each((at, edit band) => band.refresh(layout, at, given))
   prove every at, band in @bands { band.holds(layout, at, given) }
   copy_long_rows(layout, given, edit @long)
-  @largest_by_long_row.parallel_each((at, edit largest) => {
+  @bounds.by_part.parallel_each((at, edit largest) => {
     entries = layout.entries_of(layout.long_rows[at].row)
     largest = largest_magnitude(given[entries.start..entries.start + entries.size])
   })
 
-  @largest = largest_of(layout, @bands, @largest_by_long_row, proof_only(given))
+  @bounds.overall = largest_of(layout, @bands, @bounds.by_part, proof_only(given))
   @given = proof_only(given)
 }
 
 // Stores one entry of `given`, whose others must be as they were. `place` is its row's, as
-// `Layout.places` gives it. The matrix's `largest` and its bands' don't fall until `tighten` is
-// called.
+// `Layout.places` gives it.
 internal fn Values.set(
   edit self,
   layout: Layout,
@@ -99,8 +100,8 @@ internal fn Values.set(
     at = place - layout.sliced_rows.size
     replaced =
       replace(edit @long[layout.long_rows[at].start + entry - layout.row_starts[row]], value)
-    if T.is_integer and may_move(@largest_by_long_row[at], replaced, value) {
-      @largest_by_long_row[at] = largest_in_rows(layout, [row], peaks, given)
+    if T.is_integer and may_move(@bounds.by_part[at], replaced, value) {
+      @bounds.by_part[at] = largest_in_rows(layout, [row], peaks, given)
     }
   }
 
@@ -108,12 +109,12 @@ internal fn Values.set(
     @bands[at].set(layout, at, row, place, entry, peaks, given, @given)
   }
 
-  @largest = max(@largest, magnitude(value))
+  @bounds.overall = max(@bounds.overall, magnitude(value))
   @given = proof_only(given)
 }
 
 // After `set` in these rows, which are in order, this leaves the values just as a refresh would. A
-// `largest` that stayed too high would keep a band's values whole, and products on the slow check.
+// bound that stayed too high would keep a band's values whole, and products on the slow check.
 internal fn Values.tighten(edit self, layout: Layout, rows: [Size], peaks: Peaks, given: [T]) {
   proved require @holds(layout) and identical(@given, given) and peaks.covers(given)
   proved require T.is_integer and every row in rows { row < layout.row_starts.size - 1 }
@@ -130,7 +131,7 @@ internal fn Values.tighten(edit self, layout: Layout, rows: [Size], peaks: Peaks
     }
   }
 
-  @largest = peaks.largest_in(given, 0, given.size)
+  @bounds.overall = peaks.largest_in(given, 0, given.size)
 }
 
 fn copy_long_rows<T: Entry>(layout: Layout, given: [T], edit long_values: [T]) {
@@ -150,19 +151,19 @@ fn copy_long_rows<T: Entry>(layout: Layout, given: [T], edit long_values: [T]) {
 fn largest_of<T: Entry>(
   layout: Layout,
   bands: [BandValues<T>],
-  largest_by_long_row: [Magnitude],
+  long_row_bounds: [Magnitude],
   given: ProofOnly<List<T>>,
 ) -> Magnitude {
   proved require given.size == layout.columns.size and bands.size == layout.bands.size
   proved require every at, band in bands { band.holds(layout, at, given) }
-  proved require are_long_row_bounds(largest_by_long_row, layout, given)
+  proved require are_long_row_bounds(long_row_bounds, layout, given)
   claim every row in 0..layout.row_starts.size - 1 {
     is_row_bound(result, run_of(layout.row_starts, row), given)
   }
 
   claim never panics
 
-  var largest: Magnitude = largest_by_long_row.max() else 0
+  var largest: Magnitude = long_row_bounds.max() else 0
   proof layout.bounds_rise()
   prove every row in 0..layout.row_bounds[0] {
     is_row_bound(largest, run_of(layout.row_starts, row), given)
@@ -176,31 +177,28 @@ fn largest_of<T: Entry>(
     }
 
     proof unfold band.holds(layout, at, given)
-    largest = max(largest, band.largest)
+    largest = max(largest, band.bounds.overall)
   }
 
   largest
 }
 
 fn BandValues.refresh(edit self, layout: Layout, band_number: Size, given: [T]) {
-  proved require given.size == layout.columns.size and band_number < layout.bands.size
-  proved require @steps.can_take(layout.bands[band_number])
+  proved require @can_take(layout, band_number, given)
   claim @holds(layout, band_number, given)
   claim never panics
 
   // A band of large integers usually stays one. Packing those measures them, so they needn't be
   // read first.
-  if T.is_integer and @largest > largest_small and layout.is_all_sliced(band_number) {
-    @largest = 1 << 63
-    @pack(layout, band_number, given)
-    largest = @largest_by_slice.max() else 0
-    proof @slices_bound_it(layout, band_number, given, largest)
-    @largest = largest
-    if @largest > largest_small { return }
+  if T.is_integer and @bounds.overall > largest_small and layout.is_all_sliced(band_number) {
+    @pack_whole(layout, band_number, given)
+    @bounds.overall = @bounds.by_part.max() else 0
+    proof @slices_bound_it(layout, band_number, given)
+    if @bounds.overall > largest_small { return }
   }
 
   entries = layout.entries_of_band(band_number)
-  @largest = largest_magnitude(given[entries.start..entries.end])
+  @bounds.overall = largest_magnitude(given[entries.start..entries.end])
   @pack(layout, band_number, given)
 }
 
@@ -226,9 +224,8 @@ fn BandValues.set(
   proof layout.band_is_sound(band_number)
   proof layout.only_lane_with(band_number, row, place, entry)
   value = given[entry]
-  @largest = max(@largest, magnitude(value))
+  @bounds.overall = max(@bounds.overall, magnitude(value))
 
-  // A band's `largest` also covers the long rows that are among its own.
   if place >= layout.sliced_rows.size { return }
 
   band = layout.bands[band_number]
@@ -242,9 +239,8 @@ fn BandValues.set(
   match edit @steps {
     :whole(steps) => {
       replaced = replace(edit steps[step][lane], value)
-      if T.is_integer and may_move(@largest_by_slice[slice], replaced, value) {
-        @largest_by_slice[slice] =
-          largest_in_rows(layout, layout.rows_in(band, slice), peaks, given)
+      if T.is_integer and may_move(@bounds.by_part[slice], replaced, value) {
+        @bounds.by_part[slice] = largest_in_rows(layout, layout.rows_in(band, slice), peaks, given)
       }
     }
     :small(steps) => steps[step][lane] = as_small(value)
@@ -262,16 +258,6 @@ fn BandValues.set(
     before,
     given,
   )
-}
-
-// No value in the slice has a larger magnitude than this.
-pub inline fn BandValues.bound_for(self, slice: Size) -> Magnitude {
-  if @largest_by_slice.is_empty() { @largest } else { @largest_by_slice[slice] }
-}
-
-// Whether the largest magnitude among some integers may be different, once one has been replaced.
-inline fn may_move<T: Entry>(largest: Magnitude, replaced: T, value: T) -> Bool {
-  magnitude(value) > largest or magnitude(value) < largest == magnitude(replaced)
 }
 
 fn largest_in_rows<T: Entry>(layout: Layout, rows: [Size], peaks: Peaks, given: [T]) -> Magnitude {
@@ -297,41 +283,76 @@ fn BandValues.tighten(edit self, layout: Layout, band_number: Size, peaks: Peaks
   claim never panics
 
   entries = layout.entries_of_band(band_number)
-  @largest = peaks.largest_in(given, entries.start, entries.end)
-  if (@largest <= largest_small) != (@steps is :small(_)) { @pack(layout, band_number, given) }
+  @bounds.overall = peaks.largest_in(given, entries.start, entries.end)
+  if (@bounds.overall <= largest_small) != (@steps is :small(_)) {
+    @pack(layout, band_number, given)
+  }
 }
 
-// Stores all of the band's values, as small integers if `largest` allows.
+// Stores all of the band's values, as small integers if its bound allows.
 fn BandValues.pack(edit self, layout: Layout, band_number: Size, given: [T]) {
-  proved require given.size == layout.columns.size and band_number < layout.bands.size
-  proved require @steps.can_take(layout.bands[band_number])
-  proved require is_band_bound(@largest, layout, band_number, given)
+  proved require @can_take(layout, band_number, given)
+  proved require is_band_bound(@bounds.overall, layout, band_number, given)
   claim @holds(layout, band_number, given)
-  claim old @largest <= largest_small or @steps is :whole(_)
   claim never panics
 
-  is_small = T.is_integer and @largest <= largest_small
-  if is_small != (@steps is :small(_)) {
-    @steps = if is_small { :small([]) } else { :whole([]) }
+  if T.is_integer and @bounds.overall <= largest_small {
+    @pack_small(layout, band_number, given)
+  } else {
+    @pack_whole(layout, band_number, given)
   }
+}
 
-  count = if T.is_integer and not is_small { layout.bands[band_number].slices.size } else { 0 }
-  if @largest_by_slice.size != count { @largest_by_slice = List.filled(count, 0) }
+simd fn BandValues.pack_small(edit self, layout: Layout, band_number: Size, given: [T]) {
+  proved require @can_take(layout, band_number, given) and T.is_integer
+  proved require is_band_bound(@bounds.overall, layout, band_number, given)
+    and @bounds.overall <= largest_small
+  claim @holds(layout, band_number, given)
+  claim never panics
 
-  match edit @steps {
-    :whole(steps) =>
-      pack_band(layout, band_number, given, as_whole, as_whole, edit steps, edit @largest_by_slice)
-    :small(steps) => {
+  proof layout.band_is_sound(band_number)
+  band = layout.bands[band_number]
+  if @steps is :whole(_) { @steps = :small([]) }
+  @bounds.by_part = []
+  if edit @steps is :small(steps) {
+    if steps.is_empty() { steps = List.filled(band.step_count(), [0; lanes]) }
+    next_band = layout.entries_of_band(band_number).end
+    for slice in 0..band.slices.size {
+      invariant are_packed(steps, as_small, layout, band, slice, given)
+
+      interleave_slice(layout, band, slice, given, as_small, next_band, edit steps)
+    }
+  }
+}
+
+// This also finds the bound for each slice of integers, while that's still in the cache. It neither
+// needs the overall bound nor changes it.
+simd fn BandValues.pack_whole(edit self, layout: Layout, band_number: Size, given: [T]) {
+  spec all_runs = layout.runs_of(layout.bands[band_number])
+
+  proved require @can_take(layout, band_number, given)
+  claim @has_slices(layout, band_number, given) and @steps is :whole(_)
+  claim @bounds.overall == old @bounds.overall
+  claim never panics
+
+  proof layout.band_is_sound(band_number)
+  band = layout.bands[band_number]
+  if @steps is :small(_) { @steps = :whole([]) }
+  bound_count = if T.is_integer { band.slices.size } else { 0 }
+  if @bounds.by_part.size != bound_count { @bounds.by_part = List.filled(bound_count, 0) }
+  if edit @steps is :whole(steps) {
+    if steps.is_empty() { steps = List.filled(band.step_count(), [0; lanes]) }
+    next_band = layout.entries_of_band(band_number).end
+    for slice, shape in band.slices {
+      invariant are_packed(steps, as_whole, layout, band, slice, given)
+      invariant every done, bound in @bounds.by_part {
+        done >= slice or is_slice_bound(bound, rows_in(all_runs, done), given)
+      }
+
+      interleave_slice(layout, band, slice, given, as_whole, next_band, edit steps)
       if T.is_integer {
-        pack_band(
-          layout,
-          band_number,
-          given,
-          as_small,
-          T.from_small,
-          edit steps,
-          edit @largest_by_slice,
-        )
+        @bounds.by_part[slice] = largest_in_steps(steps[shape.start..shape.end])
+        proof steps_bound_it(steps, layout, band_number, slice, given, @bounds.by_part[slice])
       }
     }
   }
@@ -344,80 +365,39 @@ inline fn as_small<T: Entry>(value: T) -> i32 {
   if T.is_integer { i32.wrap(value.as_integer()) } else { 0 }
 }
 
-// `restored` undoes `stored`. Unless `largest_by_slice` is empty, each slice is measured while it's
-// still in the cache.
-simd fn pack_band<T: Entry, W: Addable>(
+// Puts one slice's values in the band's steps, each as `stored` gives it. `next_band` is where the
+// next band's values start in `given`, so that those can be prefetched.
+inline fn interleave_slice<T: Entry, W: Addable>(
   layout: Layout,
-  band_number: Size,
+  band: Band,
+  slice: Size,
   given: [T],
   stored: fn(T) -> W,
-  restored: fn(W) -> T,
-  edit steps: List<[W; lanes]>,
-  edit largest_by_slice: [Magnitude],
+  next_band: Size,
+  edit steps: [[W; lanes]],
 ) {
-  spec slices = layout.bands[band_number].slices
-  spec all_runs = layout.runs_of(layout.bands[band_number])
+  spec own_runs = rows_in(layout.runs_of(band), slice)
 
-  proved require given.size == layout.columns.size and band_number < layout.bands.size
-  proved require steps.size == 0 or steps.size == steps_in(slices)
-  proved require largest_by_slice.size == 0 or largest_by_slice.size == slices.size
-  proved require largest_by_slice.size == 0
-    or every value in given { identical(restored(stored(value)), value) }
-  claim steps.size == steps_in(slices)
-  claim every slice, bound in largest_by_slice {
-    is_slice_bound(bound, rows_in(all_runs, slice), given)
-  }
-
-  claim every slice, shape in slices {
-    is_packed(steps, stored, shape, rows_in(all_runs, slice), given)
-  }
-
+  proved require given.size == layout.columns.size and next_band <= given.size
+  proved require band.places.start <= band.places.end <= layout.sliced_rows.size
+  proved require are_shapes_for(band.slices, layout.runs_of(band)) and slice < band.slices.size
+  proved require are_packed(steps, stored, layout, band, slice, given)
+  claim are_packed(steps, stored, layout, band, slice + 1, given)
   claim never panics
 
-  proof layout.band_is_sound(band_number)
-  band = layout.bands[band_number]
-  if steps.is_empty() { steps = List.filled(band.step_count(), [0; lanes]) }
-  next_band = layout.entries_of_band(band_number).end
-  for slice, shape in band.slices {
-    invariant steps.size == steps_in(slices)
-    invariant every done in 0..slice {
-      is_packed(steps, stored, slices[done], rows_in(all_runs, done), given)
+  shape = band.slices[slice]
+  var runs = [Run { start: 0, size: 0 }; lanes]
+  for lane, row in layout.rows_in(band, slice) {
+    invariant every each in 0..8 {
+      runs[each] == if each < lane { run_in(own_runs, each) } else { Run { start: 0, size: 0 } }
     }
 
-    invariant every done, bound in largest_by_slice {
-      done >= slice or is_slice_bound(bound, rows_in(all_runs, done), given)
-    }
-
-    spec own_runs = rows_in(all_runs, slice)
-    var runs = [Run { start: 0, size: 0 }; lanes]
-    for lane, row in layout.rows_in(band, slice) {
-      invariant every each in 0..8 {
-        runs[each] == if each < lane { run_in(own_runs, each) } else { Run { start: 0, size: 0 } }
-      }
-
-      runs[lane] = layout.entries_of(row)
-    }
-
-    prove every lane in 0..8 { runs[lane] == run_in(own_runs, lane) }
-    interleave_runs(
-      given,
-      runs,
-      0,
-      stored,
-      next_band + lanes * shape.start,
-      edit steps[shape.start..shape.end],
-    )
-    if not largest_by_slice.is_empty() {
-      largest_by_slice[slice] = largest_in_steps(steps[shape.start..shape.end], restored)
-      prove every lane, run in own_runs { is_row_bound(largest_by_slice[slice], run, given) } by {
-        prove every at in run.start..run.start + run.size {
-          is_within(given[at], largest_by_slice[slice])
-        } by {
-          prove identical(restored(steps[shape.start + at - run.start][lane]), given[at])
-        }
-      }
-    }
+    runs[lane] = layout.entries_of(row)
   }
+
+  prove every lane in 0..8 { runs[lane] == run_in(own_runs, lane) }
+  needed_later = next_band + lanes * shape.start
+  interleave_runs(given, runs, 0, stored, needed_later, edit steps[shape.start..shape.end])
 }
 
 // Visits the position, the value and the column of each entry of the row in one lane of a slice, in
@@ -449,14 +429,14 @@ pub inline fn Values.each_entry(
   }
 }
 
-// Each of the caller's values is in the place that the layout gives it, and `largest` bounds them.
+// Each of the caller's values is in the place that the layout gives it, and is within its bounds.
 pub spec fn Values.holds(self, layout: Layout) -> Bool {
   @can_take(layout)
     and @given.size == layout.columns.size
     and (every at, band in @bands { band.holds(layout, at, @given) })
     and (every long in layout.long_rows { has_long_values(@long, long, layout.row_starts, @given) })
-    and are_long_row_bounds(@largest_by_long_row, layout, @given)
+    and are_long_row_bounds(@bounds.by_part, layout, @given)
     and every row in 0..layout.row_starts.size - 1 {
-      is_row_bound(@largest, run_of(layout.row_starts, row), @given)
+      is_row_bound(@bounds.overall, run_of(layout.row_starts, row), @given)
     }
 }

@@ -4,8 +4,14 @@ part of values
 pub spec fn Values.can_take(self, layout: Layout) -> Bool {
   @bands.size == layout.bands.size
     and @long.size == layout.long_columns.size
-    and @largest_by_long_row.size == (if T.is_integer { layout.long_rows.size } else { 0 })
+    and @bounds.by_part.size == (if T.is_integer { layout.long_rows.size } else { 0 })
     and every at, band in @bands { band.steps.can_take(layout.bands[at]) }
+}
+
+spec fn BandValues.can_take(self, layout: Layout, band_number: Int, given: [T]) -> Bool {
+  given.size == layout.columns.size
+    and 0 <= band_number < layout.bands.size
+    and @steps.can_take(layout.bands[band_number])
 }
 
 pub spec fn Steps.can_take(self, band: Band) -> Bool {
@@ -22,18 +28,21 @@ pub spec fn BandValues.holds(self, layout: Layout, band_number: Int, given: [T])
 
   claim if result { T.is_integer or @steps is :whole(_) }
 
-  if not 0 <= band_number < min(layout.bands.size, layout.row_bounds.size - 1) { return false }
+  @has_slices(layout, band_number, given)
+    and is_band_bound(@bounds.overall, layout, band_number, given)
+}
 
-  band = layout.bands[band_number]
+// All is right but the overall bound.
+spec fn BandValues.has_slices(self, layout: Layout, band_number: Int, given: [T]) -> Bool {
+  band = layout.bands.get(band_number) else return false
   @steps.count() == steps_in(band.slices)
     and (T.is_integer or @steps is :whole(_))
     and (every slice, shape in band.slices {
       @steps.has_slice(shape, rows_in(layout.runs_of(band), slice), given)
     })
-    and is_band_bound(@largest, layout, band_number, given)
-    and @largest_by_slice.size
+    and @bounds.by_part.size
       == (if T.is_integer and @steps is :whole(_) { band.slices.size } else { 0 })
-    and every slice, bound in @largest_by_slice {
+    and every slice, bound in @bounds.by_part {
       is_slice_bound(bound, rows_in(layout.runs_of(band), slice), given)
     }
 }
@@ -80,6 +89,20 @@ pub spec fn Steps.has_slice(self, shape: Shape, rows: [Run], given: [T]) -> Bool
     every lane in 0..8 {
       identical(@value(step, lane), item_or(given, run_in(rows, lane), step - shape.start, 0))
     }
+  }
+}
+
+// The steps have the band's first `count` slices.
+spec fn are_packed<T: Entry, W: Addable>(
+  steps: [[W; lanes]],
+  stored: fn(T) -> W,
+  layout: Layout,
+  band: Band,
+  count: Int,
+  given: [T],
+) -> Bool {
+  steps.size == steps_in(band.slices) and every slice, shape in band.slices {
+    slice >= count or is_packed(steps, stored, shape, rows_in(layout.runs_of(band), slice), given)
   }
 }
 
@@ -141,29 +164,52 @@ pub proof fn Values.lane_is_sound(self, layout: Layout, band_number: Int, slice:
 
 pub proof fn Values.band_is_bounded(self, layout: Layout, band_number: Int) {
   require @holds(layout) and 0 <= band_number < layout.bands.size
-  claim is_band_bound(@bands[band_number].largest, layout, band_number, @given)
-  claim @bands[band_number].largest_by_slice.size == 0
-    or @bands[band_number].largest_by_slice.size == layout.bands[band_number].slices.size
+  claim is_band_bound(@bands[band_number].bounds.overall, layout, band_number, @given)
+  claim @bands[band_number].bounds.by_part.size == 0
+    or @bands[band_number].bounds.by_part.size == layout.bands[band_number].slices.size
 }
 
-// If a band has no long rows, a bound for all of its slices is one for the band.
-proof fn BandValues.slices_bound_it(
-  self,
+// A bound for a slice's steps is one for its rows.
+proof fn steps_bound_it<T: Entry>(
+  steps: [[T; lanes]],
   layout: Layout,
   band_number: Int,
+  slice: Int,
   given: [T],
   bound: Int,
 ) {
+  spec shape = layout.bands[band_number].slices[slice]
+  spec runs = rows_in(layout.runs_of(layout.bands[band_number]), slice)
+
+  require given.size == layout.columns.size and layout.has_slice_at(band_number, slice)
+  require shape.start <= shape.end and is_packed(steps, as_whole, shape, runs, given)
+  require every step in steps[shape.start..shape.end] {
+    every lane in 0..8 { is_within(step[lane], bound) }
+  }
+
+  claim is_slice_bound(bound, runs, given)
+
+  layout.band_is_sound(band_number)
+  prove every lane, run in runs { is_row_bound(bound, run, given) } by {
+    layout.lane_is_sound(band_number, slice, lane)
+    prove every at in run.start..run.start + run.size { is_within(given[at], bound) } by {
+      prove identical(steps[shape.start..shape.end][at - run.start][lane], given[at])
+    }
+  }
+}
+
+// If a band has no long rows, a bound for all of its slices is one for the band.
+proof fn BandValues.slices_bound_it(self, layout: Layout, band_number: Int, given: [T]) {
   spec band = layout.bands[band_number]
 
-  require @holds(layout, band_number, given) and T.is_integer and @steps is :whole(_)
+  require @has_slices(layout, band_number, given) and T.is_integer and @steps is :whole(_)
   require band.places.end - band.places.start == layout.band_size(band_number)
-  require 0 <= bound <= 1 << 63 and every own in @largest_by_slice { own <= bound }
+  require every own in @bounds.by_part { own <= @bounds.overall }
 
-  claim is_band_bound(bound, layout, band_number, given)
+  claim is_band_bound(@bounds.overall, layout, band_number, given)
 
   layout.band_has_every_row(band_number)
-  prove every at, run in layout.runs_of(band) { is_row_bound(bound, run, given) } by {
+  prove every at, run in layout.runs_of(band) { is_row_bound(@bounds.overall, run, given) } by {
     prove rows_in(layout.runs_of(band), at / 8)[at % 8] == run
   }
 }

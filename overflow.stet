@@ -6,6 +6,7 @@
 // rows that it still doesn't clear are added up without wrapping.
 part proofs/overflow
 
+import ./bands { Band, Span }
 import ./entry { Entry }
 import ./layout { Layout, run_of }
 import ./magnitudes { Magnitude, is_bound, is_within, largest_magnitude, magnitude }
@@ -15,8 +16,16 @@ import ./sums { exact_sum, fits, load_for }
 import ./transpose { Run }
 import ./values { Values, is_row_bound }
 
-// Returns the lowest row whose result doesn't fit, once it's added onto its start. `largest_input`
-// is the input's largest magnitude.
+// A product that's being checked. `largest_input` is the input's largest magnitude.
+data Check<T: Entry> {
+  layout: read Layout,
+  values: read Values<T>,
+  input: [T],
+  largest_input: Magnitude,
+  starts: [T],
+}
+
+// Returns the lowest row whose result doesn't fit, once it's added onto its start.
 internal fn first_row<T: Entry>(
   layout: Layout,
   values: Values<T>,
@@ -37,177 +46,101 @@ internal fn first_row<T: Entry>(
 
   if not T.is_integer { return none }
 
-  safe = largest_safe_start(values.bounds.overall, layout.longest_row, largest_input)
-  prove every row in 0..layout.row_starts.size - 1 {
-    is_safe(safe, layout, values.given, input, starts, row)
-  } by {
-    quick_bound_is_safe(
-      layout, values.given, input, starts, row, values.bounds.overall, layout.longest_row,
-      largest_input, safe,
-    )
-  }
-
-  if largest_magnitude(starts) <= safe { return none }
+  check = Check { layout, values, input, largest_input, starts }
+  largest_start = check.largest_start(Span { start: 0, end: layout.row_count() })
+  if largest_start <= check.safe_start(values.bounds.overall, layout.longest_row) { return none }
 
   var first: Size? = none
   proof layout.bounds_rise()
   for at in 0..layout.bands.size {
-    invariant is_an_overflow(first, layout, values.given, input, starts)
+    invariant check.is_an_overflow(first)
     invariant every row in layout.sliced_rows {
-      row >= layout.row_bounds[at] or is_noted(first, row, layout, values.given, input, starts)
+      row >= layout.row_bounds[at] or check.is_noted(first, row)
     }
 
-    first = first_in_band(layout, values, at, input, largest_input, starts, first)
+    first = check.first_in_band(at, first)
   }
 
   for at, long in layout.long_rows {
-    invariant is_an_overflow(first, layout, values.given, input, starts)
-    invariant every row in layout.sliced_rows {
-      is_noted(first, row, layout, values.given, input, starts)
-    }
-
-    invariant every done in 0..at {
-      is_noted(first, layout.long_rows[done].row, layout, values.given, input, starts)
-    }
+    invariant check.is_an_overflow(first)
+    invariant every row in layout.sliced_rows { check.is_noted(first, row) }
+    invariant every done in 0..at { check.is_noted(first, layout.long_rows[done].row) }
 
     start = start_in(starts, long.row)
-    own_safe = largest_safe_start(values.bounds.by_part[at], long.end - long.start, largest_input)
-    proof quick_bound_is_safe(
-      layout,
-      values.given,
-      input,
-      starts,
-      long.row,
-      values.bounds.by_part[at],
-      long.end - long.start,
-      largest_input,
-      own_safe,
-    )
-    if magnitude(start) > own_safe and not long_row_fits(layout, values, long, input, start) {
+    safe = check.safe_start(values.bounds.by_part[at], long.end - long.start)
+    if magnitude(start) > safe and not long_row_fits(layout, values, long, input, start) {
       first = min(first else long.row, long.row)
     }
   }
 
-  prove every row in 0..layout.row_starts.size - 1 {
-    is_noted(first, row, layout, values.given, input, starts)
-  } by {
+  prove every row in 0..layout.row_starts.size - 1 { check.is_noted(first, row) } by {
     layout.row_is_kept(row)
   }
 
   first
 }
 
-// The quick bound. A row of at most `length` entries fits if its start's magnitude is at most the
-// result. That's negative if even 0 isn't a safe start.
-inline fn largest_safe_start(
-  largest_value: Magnitude,
-  length: Size,
-  largest_input: Magnitude,
-) -> i128 {
-  claim leaves_room(result, largest_value, length, largest_input)
-  claim never panics
-
-  // These are u64s, so they take one multiplication, which matters since it's done for each slice.
-  largest_term = Int.of(i128(largest_value) * largest_input) else return -1
-  Int.max_value() - i128(length) * largest_term
-}
-
 // Returns the lowest of `so_far` and the band's rows that don't fit.
-fn first_in_band<T: Entry>(
-  layout: Layout,
-  values: Values<T>,
-  band_number: Size,
-  input: [T],
-  largest_input: Magnitude,
-  starts: [T],
-  so_far: Size?,
-) -> Size? {
-  proved require values.holds(layout) and input.size == layout.column_count and T.is_integer
-  proved require band_number < layout.bands.size
-    and is_an_overflow(so_far, layout, values.given, input, starts)
-  proved require starts.size == 0 or starts.size == layout.row_starts.size - 1
-  proved require is_bound(largest_input, input)
-  claim is_an_overflow(result, layout, values.given, input, starts) and is_no_later(result, so_far)
-  claim every row in layout.sliced_rows {
-    if layout.is_in_band(band_number, row) {
-      is_noted(result, row, layout, values.given, input, starts)
-    }
+fn Check.first_in_band(self, band_number: Size, so_far: Size?) -> Size? {
+  proved require @is_ready() and band_number < @layout.bands.size and @is_an_overflow(so_far)
+  claim @is_an_overflow(result) and is_no_later(result, so_far)
+  claim every row in @layout.sliced_rows {
+    if @layout.is_in_band(band_number, row) { @is_noted(result, row) }
   }
 
   claim never panics
 
-  proof layout.band_is_sound(band_number)
-  proof values.band_is_bounded(layout, band_number)
-  band = layout.bands[band_number]
-  own = values.bands[band_number]
-  rows = layout.rows_of_band(band_number)
-  largest_start = if starts.is_empty() {
-    0
-  } else {
-    largest_magnitude(starts[rows.start..rows.end])
-  }
-
-  safe_in_band = largest_safe_start(own.bounds.overall, layout.longest_row, largest_input)
-  prove every row in rows.start..rows.end {
-    is_safe(safe_in_band, layout, values.given, input, starts, row)
-  } by {
-    quick_bound_is_safe(
-      layout, values.given, input, starts, row, own.bounds.overall, layout.longest_row,
-      largest_input, safe_in_band,
-    )
-  }
-
-  if largest_start <= safe_in_band { return so_far }
+  proof @layout.band_is_sound(band_number)
+  proof @values.band_is_bounded(@layout, band_number)
+  band = @layout.bands[band_number]
+  bounds = @values.bands[band_number].bounds
+  largest_start = @largest_start(@layout.rows_of_band(band_number))
+  if largest_start <= @safe_start(bounds.overall, @layout.longest_row) { return so_far }
 
   var first = so_far
   for slice, shape in band.slices {
-    invariant is_an_overflow(first, layout, values.given, input, starts)
-      and is_no_later(first, so_far)
-    invariant every place in band.places.start..min(
-      band.places.start + 8 * slice,
-      band.places.end,
-    ) {
-      is_noted(first, layout.sliced_rows[place], layout, values.given, input, starts)
-    }
+    invariant @is_an_overflow(first) and is_no_later(first, so_far)
+    invariant @are_noted(first, band, 8 * slice)
 
-    largest_value = own.bounds.for_part(slice)
-    safe = largest_safe_start(largest_value, shape.end - shape.start, largest_input)
-    prove every place in band.places.start + 8 * slice
-        ..min(band.places.start + 8 * slice + 8, band.places.end) {
-      is_safe(safe, layout, values.given, input, starts, layout.sliced_rows[place])
-    } by {
-      layout.lane_is_sound(band_number, slice, place - band.places.start - 8 * slice)
-      quick_bound_is_safe(
-        layout,
-        values.given,
-        input,
-        starts,
-        layout.sliced_rows[place],
-        largest_value,
-        shape.width(),
-        largest_input,
-        safe,
-      )
-    }
-
+    proof @values.slice_is_bounded(@layout, band_number, slice)
+    safe = @safe_start(bounds.for_part(slice), shape.end - shape.start)
     if largest_start <= safe { continue }
 
-    for lane, row in layout.rows_in(band, slice) {
-      invariant is_an_overflow(first, layout, values.given, input, starts)
-        and is_no_later(first, so_far)
-      invariant every place in band.places.start..band.places.start + 8 * slice + lane {
-        is_noted(first, layout.sliced_rows[place], layout, values.given, input, starts)
-      }
+    for lane, row in @layout.rows_in(band, slice) {
+      invariant @is_an_overflow(first) and is_no_later(first, so_far)
+      invariant @are_noted(first, band, 8 * slice + lane)
 
-      start = start_in(starts, row)
+      start = start_in(@starts, row)
       if magnitude(start) <= safe { continue }
-      if not sliced_row_fits(layout, values, band_number, slice, lane, input, start) {
+      if not sliced_row_fits(@layout, @values, band_number, slice, lane, @input, start) {
         first = min(first else row, row)
       }
     }
   }
 
   first
+}
+
+// The quick bound. A row of at most `length` entries, none larger than `largest_value`, fits if its
+// start's magnitude is at most the result. That's negative if even 0 isn't a safe start.
+inline fn Check.safe_start(self, largest_value: Magnitude, length: Size) -> i128 {
+  proved require @is_ready()
+  claim @all_fit_within(largest_value, length, result)
+  claim never panics
+
+  // These are u64s, so they take one multiplication, which matters since it's done for each slice.
+  largest_term = Int.of(i128(largest_value) * @largest_input) else return -1
+  safe = Int.max_value() - i128(length) * largest_term
+  proof @quick_bound_is_safe(largest_value, length, safe)
+  safe
+}
+
+inline fn Check.largest_start(self, rows: Span) -> Magnitude {
+  proved require @is_ready() and rows.start <= rows.end < @layout.row_starts.size
+  claim every row in rows.start..rows.end { is_within(start_of(@starts, row), result) }
+  claim never panics
+
+  if @starts.is_empty() { 0 } else { largest_magnitude(@starts[rows.start..rows.end]) }
 }
 
 inline fn sliced_row_fits<T: Entry>(

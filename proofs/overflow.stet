@@ -1,75 +1,70 @@
 // The terms and lemmas that overflow.stet's proofs need.
 part of overflow
 
-spec fn is_an_overflow<T: Entry>(
-  first: Size?,
-  layout: Layout,
-  given: [T],
-  input: [T],
-  starts: [T],
-) -> Bool {
-  if first is some(row) {
-    row < layout.row_starts.size - 1 and not row_fits(layout, given, input, starts, row)
-  } else {
-    true
-  }
+spec fn Check.is_ready(self) -> Bool {
+  T.is_integer
+    and @values.holds(@layout)
+    and @input.size == @layout.column_count
+    and is_bound(@largest_input, @input)
+    and (@starts.size == 0 or @starts.size == @layout.row_starts.size - 1)
+}
+
+spec fn Check.fits(self, row: Int) -> Bool {
+  row_fits(@layout, @values.given, @input, @starts, row)
+}
+
+spec fn Check.is_an_overflow(self, first: Size?) -> Bool {
+  if first is some(row) { row < @layout.row_starts.size - 1 and not @fits(row) } else { true }
 }
 
 // The row fits, or `first` is no later than it.
-spec fn is_noted<T: Entry>(
-  first: Size?,
-  row: Int,
-  layout: Layout,
-  given: [T],
-  input: [T],
-  starts: [T],
-) -> Bool {
-  row_fits(layout, given, input, starts, row) or (first is some(lowest) and lowest <= row)
+spec fn Check.is_noted(self, first: Size?, row: Int) -> Bool {
+  @fits(row) or (first is some(lowest) and lowest <= row)
+}
+
+// That's so of the rows in the band's first `count` places.
+spec fn Check.are_noted(self, first: Size?, band: Band, count: Int) -> Bool {
+  every place, row in @layout.sliced_rows {
+    if band.places.start <= place < min(band.places.start + count, band.places.end) {
+      @is_noted(first, row)
+    }
+  }
 }
 
 spec fn is_no_later(first: Size?, other: Size?) -> Bool {
   if other is some(row) { first is some(lowest) and lowest <= row } else { true }
 }
 
-// The row fits, if its start's magnitude is at most `safe`.
-spec fn is_safe<T: Entry>(
-  safe: Int,
-  layout: Layout,
-  given: [T],
-  input: [T],
-  starts: [T],
-  row: Int,
-) -> Bool {
-  not is_within(start_of(starts, row), safe) or row_fits(layout, given, input, starts, row)
+// Each row that's within these limits fits.
+spec fn Check.all_fit_within(self, largest_value: Int, length: Int, largest_start: Int) -> Bool {
+  every row in 0..@layout.row_starts.size - 1 {
+    run = run_of(@layout.row_starts, row)
+    if is_row_bound(largest_value, run, @values.given)
+        and run.size <= length
+        and is_within(start_of(@starts, row), largest_start) {
+      @fits(row)
+    }
+  }
 }
 
-// `safe` leaves room for this many terms, whose values and inputs are at most this large.
-spec fn leaves_room(safe: Int, largest_value: Int, length: Int, largest_input: Int) -> Bool {
-  opaque
+proof fn Check.quick_bound_is_safe(self, largest_value: Int, length: Int, largest_start: Int) {
+  require T.is_integer and is_bound(@largest_input, @input) and 0 <= largest_value
+  require length * (largest_value * @largest_input) + largest_start <= Int.max_value()
+  claim @all_fit_within(largest_value, length, largest_start)
 
-  safe < 0 or safe + length * (largest_value * largest_input) == Int.max_value()
-}
-
-proof fn quick_bound_is_safe<T: Entry>(
-  layout: Layout,
-  given: [T],
-  input: [T],
-  starts: [T],
-  row: Int,
-  largest_value: Int,
-  length: Int,
-  largest_input: Int,
-  safe: Int,
-) {
-  spec run = run_of(layout.row_starts, row)
-
-  require 0 <= largest_value and is_row_bound(largest_value, run, given) and run.size <= length
-  require is_bound(largest_input, input) and leaves_room(safe, largest_value, length, largest_input)
-
-  claim is_safe(safe, layout, given, input, starts, row)
-
-  if T.is_integer and is_within(start_of(starts, row), safe) {
-    sum_is_bounded(run, run.size, layout.columns, given, input, largest_value, largest_input)
+  prove every row in 0..@layout.row_starts.size - 1 {
+    run = run_of(@layout.row_starts, row)
+    if is_row_bound(largest_value, run, @values.given) and run.size <= length {
+      exact_sum(run, run.size, @layout.columns, @values.given, @input).abs()
+        <= length * (largest_value * @largest_input)
+    }
+  } by {
+    run = run_of(@layout.row_starts, row)
+    if is_row_bound(largest_value, run, @values.given) {
+      sum_is_bounded(
+        run, run.size, @layout.columns, @values.given, @input, largest_value, @largest_input,
+      )
+    }
   }
 }
 

@@ -169,6 +169,28 @@ pub proof fn Values.band_is_bounded(self, layout: Layout, band_number: Int) {
     or @bands[band_number].bounds.by_part.size == layout.bands[band_number].slices.size
 }
 
+// The slice's width and its bound hold for each of its rows.
+pub proof fn Values.slice_is_bounded(self, layout: Layout, band_number: Int, slice: Size) {
+  spec band = layout.bands[band_number]
+  spec first = band.places.start + 8 * slice
+
+  require @holds(layout) and layout.has_slice_at(band_number, slice)
+
+  claim every place, row in layout.sliced_rows {
+    if first <= place < min(first + 8, band.places.end) {
+      run = run_of(layout.row_starts, row)
+      run.size <= band.slices[slice].width()
+        and is_row_bound(@bands[band_number].bounds.for_part(slice), run, @given)
+    }
+  } by {
+    if first <= place < min(first + 8, band.places.end) {
+      layout.band_is_sound(band_number)
+      layout.lane_is_sound(band_number, slice, place - first)
+      unfold @bands[band_number].holds(layout, band_number, @given)
+    }
+  }
+}
+
 // A bound for a slice's steps is one for its rows.
 proof fn steps_bound_it<T: Entry>(
   steps: [[T; lanes]],

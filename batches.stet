@@ -16,7 +16,7 @@ import ./products {
   is_plain_product, may_have_lost_sign, multiply_one_on_all_cores, prefetch_after,
 }
 import ./split { LongRow }
-import ./starts { Mode, starts_of }
+import ./starts { Mode, held_of }
 import ./sums { plain_sum }
 import ./transpose { deinterleave, interleave, lanes, steps_ahead }
 import ./values { Values }
@@ -251,24 +251,16 @@ fn Batch.store_long_rows<T: Entry, width>(
 
   for at, long in @layout.long_rows {
     invariant every lane, input in @inputs {
-      has_long_rows(
-        outputs[lane],
-        @layout,
-        @values.given,
-        input,
-        @mode,
-        starts_of(@before, lane),
-        at,
-      )
+      has_long_rows(outputs[lane], @layout, @values.given, input, @mode, held_of(@before, lane), at)
     }
 
     for lane, edit output in outputs { output[long.row] = long_rows[at].sums[lane] }
   }
 
   prove every lane, input in @inputs {
-    is_plain_product(outputs[lane], @layout, @values.given, input, @mode, starts_of(@before, lane))
+    is_plain_product(outputs[lane], @layout, @values.given, input, @mode, held_of(@before, lane))
   } by {
-    has_every_row(outputs[lane], @layout, @values.given, input, @mode, starts_of(@before, lane))
+    has_every_row(outputs[lane], @layout, @values.given, input, @mode, held_of(@before, lane))
   }
 }
 
@@ -816,6 +808,6 @@ pub spec fn are_plain_products<T: Entry>(
   before: [List<T>],
 ) -> Bool {
   outputs.size == inputs.size and every at, output in outputs {
-    is_plain_product(output, layout, given, inputs[at], mode, starts_of(before, at))
+    is_plain_product(output, layout, given, inputs[at], mode, held_of(before, at))
   }
 }

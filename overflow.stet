@@ -11,18 +11,20 @@ import ./entry { Entry }
 import ./layout { Layout, run_of }
 import ./magnitudes { Magnitude, is_bound, is_within, largest_magnitude, magnitude }
 import ./split { LongRow }
-import ./starts { start_in, start_of }
+import ./starts { Mode }
 import ./sums { exact_sum, fits, load_for }
 import ./transpose { Run }
 import ./values { Values, is_row_bound }
 
-// A product that's being checked. `largest_input` is the input's largest magnitude.
+// A product that's being checked. `largest_input` is the input's largest magnitude, and `held` is
+// what the output holds.
 data Check<T: Entry> {
   layout: read Layout,
   values: read Values<T>,
   input: [T],
   largest_input: Magnitude,
-  starts: [T],
+  mode: Mode,
+  held: [T],
 }
 
 // Returns the lowest row whose result doesn't fit, once it's added onto its start.
@@ -31,22 +33,23 @@ internal fn first_row<T: Entry>(
   values: Values<T>,
   input: [T],
   largest_input: Magnitude,
-  starts: [T],
+  mode: Mode,
+  held: [T],
 ) -> Size? {
   proved require values.holds(layout) and input.size == layout.column_count
   proved require is_bound(largest_input, input)
-  proved require starts.size == 0 or starts.size == layout.row_starts.size - 1
+  proved require mode == :overwrite or held.size == layout.row_starts.size - 1
   claim if result is some(row) {
-    is_first_overflow(row, layout, values.given, input, starts)
+    is_first_overflow(row, layout, values.given, input, mode, held)
   } else {
-    all_fit(layout, values.given, input, starts)
+    all_fit(layout, values.given, input, mode, held)
   }
 
   claim never panics
 
   if not T.is_integer { return none }
 
-  check = Check { layout, values, input, largest_input, starts }
+  check = Check { layout, values, input, largest_input, mode, held }
   largest_start = check.largest_start(Span { start: 0, end: layout.row_count() })
   if largest_start <= check.safe_start(values.bounds.overall, layout.longest_row) { return none }
 
@@ -66,7 +69,7 @@ internal fn first_row<T: Entry>(
     invariant every row in layout.sliced_rows { check.is_noted(first, row) }
     invariant every done in 0..at { check.is_noted(first, layout.long_rows[done].row) }
 
-    start = start_in(starts, long.row)
+    start = mode.start_in(held, long.row)
     safe = check.safe_start(values.bounds.by_part[at], long.end - long.start)
     if magnitude(start) > safe and not long_row_fits(layout, values, long, input, start) {
       first = min(first else long.row, long.row)
@@ -110,7 +113,7 @@ fn Check.first_in_band(self, band_number: Size, so_far: Size?) -> Size? {
       invariant @is_an_overflow(first) and is_no_later(first, so_far)
       invariant @are_noted(first, band, 8 * slice + lane)
 
-      start = start_in(@starts, row)
+      start = @mode.start_in(@held, row)
       if magnitude(start) <= safe { continue }
       if not sliced_row_fits(@layout, @values, band_number, slice, lane, @input, start) {
         first = min(first else row, row)
@@ -137,10 +140,10 @@ inline fn Check.safe_start(self, largest_value: Magnitude, length: Size) -> i128
 
 inline fn Check.largest_start(self, rows: Span) -> Magnitude {
   proved require @is_ready() and rows.start <= rows.end < @layout.row_starts.size
-  claim every row in rows.start..rows.end { is_within(start_of(@starts, row), result) }
+  claim every row in rows.start..rows.end { is_within(@mode.start_of(@held, row), result) }
   claim never panics
 
-  if @starts.is_empty() { 0 } else { largest_magnitude(@starts[rows.start..rows.end]) }
+  if @mode == :add { largest_magnitude(@held[rows.start..rows.end]) } else { 0 }
 }
 
 inline fn sliced_row_fits<T: Entry>(
@@ -222,14 +225,21 @@ pub spec fn row_fits<T: Entry>(
   layout: Layout,
   given: [T],
   input: [T],
-  starts: [T],
+  mode: Mode,
+  held: [T],
   row: Int,
 ) -> Bool {
-  fits(run_of(layout.row_starts, row), layout.columns, given, input, start_of(starts, row))
+  fits(run_of(layout.row_starts, row), layout.columns, given, input, mode.start_of(held, row))
 }
 
-pub spec fn all_fit<T: Entry>(layout: Layout, given: [T], input: [T], starts: [T]) -> Bool {
-  every row in 0..layout.row_starts.size - 1 { row_fits(layout, given, input, starts, row) }
+pub spec fn all_fit<T: Entry>(
+  layout: Layout,
+  given: [T],
+  input: [T],
+  mode: Mode,
+  held: [T],
+) -> Bool {
+  every row in 0..layout.row_starts.size - 1 { row_fits(layout, given, input, mode, held, row) }
 }
 
 pub spec fn is_first_overflow<T: Entry>(
@@ -237,9 +247,10 @@ pub spec fn is_first_overflow<T: Entry>(
   layout: Layout,
   given: [T],
   input: [T],
-  starts: [T],
+  mode: Mode,
+  held: [T],
 ) -> Bool {
   0 <= row < layout.row_starts.size - 1
-    and not row_fits(layout, given, input, starts, row)
-    and every lower in 0..row { row_fits(layout, given, input, starts, lower) }
+    and not row_fits(layout, given, input, mode, held, row)
+    and every lower in 0..row { row_fits(layout, given, input, mode, held, lower) }
 }

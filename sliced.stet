@@ -23,7 +23,7 @@ import ./padding
 import ./peaks { Peaks }
 import ./products
 import ./split { default_longest_sliced, eight_means, lists_long_rows }
-import ./starts { start_of, starts_at, starts_of }
+import ./starts { Mode, held_of }
 import ./summed { all_fit, changed, is_first_misfit, is_summed }
 import ./totals { Totals }
 import ./values { Values }
@@ -227,7 +227,7 @@ pub fn Matrix.multiply(self, input: [T]) -> List<T> fails WrongSize | Overflow {
   claim never panics
   claim terminates
 
-  is_small = @check_product(0, input, @row_count(), [], largest_on_all_cores)
+  is_small = @check_product(0, input, @row_count(), :overwrite, [], largest_on_all_cores)
   var output = List<T>.filled(@row_count(), 0)
   products.multiply_one_on_all_cores(@layout, @values, input, is_small, :overwrite, edit output)
   output
@@ -245,7 +245,7 @@ pub fn Matrix.multiply_into(self, input: [T], edit output: [T]) fails WrongSize 
   claim terminates
   claim never allocates
 
-  is_small = @check_product(0, input, output.size, [], largest_magnitude)
+  is_small = @check_product(0, input, output.size, :overwrite, [], largest_magnitude)
   products.multiply_one(@layout, @values, input, is_small, :overwrite, edit output)
 }
 
@@ -264,7 +264,7 @@ pub fn Matrix.add_product_onto(self, input: [T], edit output: [T]) fails WrongSi
   claim terminates
   claim never allocates
 
-  is_small = @check_product(0, input, output.size, output, largest_magnitude)
+  is_small = @check_product(0, input, output.size, :add, output, largest_magnitude)
   products.multiply_one(@layout, @values, input, is_small, :add, edit output)
 }
 
@@ -281,7 +281,7 @@ pub fn Matrix.multiply_many(self, inputs: [List<T>]) -> List<List<T>> fails Wron
   claim terminates
 
   // The check comes first, since wrong inputs may call for more outputs than memory can hold.
-  are_small = @check_products(inputs, List.filled(inputs.size, @row_count()), [])
+  are_small = @check_products(inputs, List.filled(inputs.size, @row_count()), :overwrite, [])
   var outputs = parallel.filled_by(inputs.size, _ => List<T>.filled(@row_count(), 0))
   batches.multiply_many(@layout, @values, inputs, are_small, :overwrite, edit outputs)
   outputs
@@ -308,7 +308,7 @@ pub fn Matrix.multiply_many_into(self, inputs: [List<T>], edit outputs: [List<T>
   claim terminates
 
   check_size(:outputs, inputs.size, outputs.size)
-  are_small = @check_products(inputs, outputs.map(output => output.size), [])
+  are_small = @check_products(inputs, outputs.map(output => output.size), :overwrite, [])
   batches.multiply_many(@layout, @values, inputs, are_small, :overwrite, edit outputs)
 }
 
@@ -340,23 +340,27 @@ pub fn Matrix.add_products_onto(self, inputs: [List<T>], edit outputs: [List<T>]
   claim terminates
 
   check_size(:outputs, inputs.size, outputs.size)
-  are_small = @check_products(inputs, outputs.map(output => output.size), outputs)
+  are_small = @check_products(inputs, outputs.map(output => output.size), :add, outputs)
   batches.multiply_many(@layout, @values, inputs, are_small, :add, edit outputs)
 }
 
 // Returns whether the inputs are all small integers. Only integers have to be read to be checked,
 // so only they are worth sharing among the cores.
-fn Matrix.check_products(self, inputs: [List<T>], output_sizes: [Size], starts: [List<T>]) -> Bool
-    fails WrongSize | Overflow {
+fn Matrix.check_products(
+  self,
+  inputs: [List<T>],
+  output_sizes: [Size],
+  mode: Mode,
+  held: [List<T>],
+) -> Bool fails WrongSize | Overflow {
   proved require inputs.size == output_sizes.size
-  proved require starts.size == 0 or starts.size == inputs.size
-  proved require every at, own in starts { own.size == output_sizes[at] }
-  claim succeeds == (every at, input in inputs {
-    @can_start_from(starts_of(starts, at), input, output_sizes[at])
-  })
+  proved require mode == :overwrite
+    or (held.size == inputs.size and every at, own in held { own.size == output_sizes[at] })
+  claim succeeds
+    == (every at, input in inputs { @can_take(input, output_sizes[at], mode, held_of(held, at)) })
 
   claim if fails Overflow { input: named, row } {
-    @is_first_total_to_overflow(named, row, inputs, starts)
+    @is_first_overflow_among(named, row, inputs, mode, held)
   }
 
   claim if fails WrongSize(wrong) {
@@ -371,7 +375,14 @@ fn Matrix.check_products(self, inputs: [List<T>], output_sizes: [Size], starts: 
 
   if not T.is_integer {
     for at, input in inputs {
-      _ = @check_product(at, input, output_sizes[at], starts_at(starts, at), largest_magnitude)
+      _ = @check_product(
+        at,
+        input,
+        output_sizes[at],
+        mode,
+        mode.held_in(held, at),
+        largest_magnitude,
+      )
     }
 
     return false
@@ -384,29 +395,31 @@ fn Matrix.check_products(self, inputs: [List<T>], output_sizes: [Size], starts: 
         at,
         inputs[at],
         output_sizes[at],
-        starts_at(starts, at),
+        mode,
+        mode.held_in(held, at),
         largest_magnitude,
       ),
     )
     .all(is_small => is_small)
 }
 
-// Returns whether the input is all small integers. `starts` is the output if the product will be
-// added onto it, and otherwise it's empty.
+// Returns whether the input is all small integers. `held` is what the output holds, which only
+// adding reads.
 fn Matrix.check_product(
   self,
   at: Size,
   input: [T],
   output_size: Size,
-  starts: [T],
+  mode: Mode,
+  held: [T],
   largest_of: fn([T]) -> Magnitude,
 ) -> Bool fails WrongSize | Overflow {
   // This can't be a `proved require`. An importer proves the closure in `check_products` without
   // that function's facts, and so couldn't meet it. `never panics` still shows that it holds.
-  require starts.size == 0 or starts.size == output_size
-  claim succeeds == @can_start_from(starts, input, output_size)
+  require mode == :overwrite or held.size == output_size
+  claim succeeds == @can_take(input, output_size, mode, held)
   claim if fails Overflow { input: named, row } {
-    named == at and @total_overflows_first_at(row, input, starts)
+    named == at and @is_first_overflow(row, input, mode, held)
   }
 
   claim if fails WrongSize(wrong) { @is_wrong_size(wrong, at, input, output_size) }
@@ -416,7 +429,7 @@ fn Matrix.check_product(
   check_size(:input(at), @column_count(), input.size)
   check_size(:output(at), @row_count(), output_size)
   largest = largest_of(input)
-  if overflow.first_row(@layout, @values, input, largest, starts) is some(row) {
+  if overflow.first_row(@layout, @values, input, largest, mode, held) is some(row) {
     fail Overflow { input: at, row }
   }
 
@@ -441,16 +454,6 @@ pub spec fn Matrix.is_csr(
     and identical(@values.given, values)
 }
 
-// What a plain loop over the matrix's arrays gives for one row. Integers wrap here.
-pub spec fn Matrix.row_sum(self, input: [T], row: Int) -> T {
-  padding.row_sum(@layout, @values.given, input, row, 0)
-}
-
-// The row's true sum fits in an Int, or it's a row of floats.
-pub spec fn Matrix.row_fits(self, input: [T], row: Int) -> Bool {
-  overflow.row_fits(@layout, @values.given, input, [], row)
-}
-
 pub spec fn Matrix.has_sizes(self, input: [T], output_size: Int) -> Bool {
   input.size == @layout.column_count and output_size == @layout.row_starts.size - 1
 }
@@ -472,9 +475,51 @@ pub spec fn Matrix.is_wrong_size(
     or wrong.is_about(:output(at), @layout.row_starts.size - 1, output_size)
 }
 
-// The sizes are right, and the true sum of each integer row fits in an Int.
+pub spec fn Matrix.are_products(self, inputs: [List<T>], outputs: [List<T>]) -> Bool {
+  outputs.size == inputs.size and every at, input in inputs { @is_product(input, outputs[at]) }
+}
+
+// The rest of the terms come in pairs. The first of each is for a product that overwrites, whose
+// sums start from 0. The second is for one that's added. A row's *total* is its sum when that
+// starts from the number that the output `held` for it.
+
+// What a plain loop over the matrix's arrays gives for one row. Integers wrap here.
+pub spec fn Matrix.row_sum(self, input: [T], row: Int) -> T {
+  @result_for(row, input, :overwrite, [])
+}
+
+pub spec fn Matrix.row_total(self, input: [T], held: [T], row: Int) -> T {
+  @result_for(row, input, :add, held)
+}
+
+internal spec fn Matrix.result_for(self, row: Int, input: [T], mode: Mode, held: [T]) -> T {
+  padding.row_sum(@layout, @values.given, input, row, mode.start_of(held, row))
+}
+
+// The row's true result fits in an Int, or it's a row of floats.
+pub spec fn Matrix.row_fits(self, input: [T], row: Int) -> Bool {
+  @result_fits(row, input, :overwrite, [])
+}
+
+pub spec fn Matrix.total_fits(self, input: [T], held: [T], row: Int) -> Bool {
+  @result_fits(row, input, :add, held)
+}
+
+internal spec fn Matrix.result_fits(self, row: Int, input: [T], mode: Mode, held: [T]) -> Bool {
+  overflow.row_fits(@layout, @values.given, input, mode, held, row)
+}
+
+// The sizes are right, and every row fits.
 pub spec fn Matrix.can_multiply(self, input: [T], output_size: Int) -> Bool {
-  @has_sizes(input, output_size) and overflow.all_fit(@layout, @values.given, input, [])
+  @can_take(input, output_size, :overwrite, [])
+}
+
+pub spec fn Matrix.can_add(self, input: [T], held: [T]) -> Bool {
+  @can_take(input, held.size, :add, held)
+}
+
+spec fn Matrix.can_take(self, input: [T], output_size: Int, mode: Mode, held: [T]) -> Bool {
+  @has_sizes(input, output_size) and overflow.all_fit(@layout, @values.given, input, mode, held)
 }
 
 // Each row of `output` is what a plain loop over the matrix's arrays gives.
@@ -482,47 +527,27 @@ pub spec fn Matrix.is_product(self, input: [T], output: [T]) -> Bool {
   products.is_plain_product(output, @layout, @values.given, input, :overwrite, [])
 }
 
-pub spec fn Matrix.are_products(self, inputs: [List<T>], outputs: [List<T>]) -> Bool {
-  outputs.size == inputs.size and every at, input in inputs { @is_product(input, outputs[at]) }
-}
-
-pub spec fn Matrix.overflows_first_at(self, row: Int, input: [T]) -> Bool {
-  input.size == @layout.column_count
-    and overflow.is_first_overflow(row, @layout, @values.given, input, [])
-}
-
-pub spec fn Matrix.is_first_to_overflow(self, at: Int, row: Int, inputs: [List<T>]) -> Bool {
-  0 <= at < inputs.size and @overflows_first_at(row, inputs[at]) and every earlier in 0..at {
-    overflow.all_fit(@layout, @values.given, inputs[earlier], [])
-  }
-}
-
-// The rest say the same of a product that's added onto an output. A row's *total* is its sum when
-// that starts from the number that the output `held` for it.
-
-pub spec fn Matrix.row_total(self, input: [T], held: [T], row: Int) -> T {
-  padding.row_sum(@layout, @values.given, input, row, start_of(held, row))
-}
-
-pub spec fn Matrix.total_fits(self, input: [T], held: [T], row: Int) -> Bool {
-  overflow.row_fits(@layout, @values.given, input, held, row)
-}
-
-pub spec fn Matrix.can_add(self, input: [T], held: [T]) -> Bool {
-  @can_start_from(held, input, held.size)
-}
-
-spec fn Matrix.can_start_from(self, starts: [T], input: [T], output_size: Int) -> Bool {
-  @has_sizes(input, output_size) and overflow.all_fit(@layout, @values.given, input, starts)
-}
-
 pub spec fn Matrix.is_total(self, input: [T], held: [T], output: [T]) -> Bool {
   products.is_plain_product(output, @layout, @values.given, input, :add, held)
 }
 
+// This is the lowest row that doesn't fit.
+pub spec fn Matrix.overflows_first_at(self, row: Int, input: [T]) -> Bool {
+  @is_first_overflow(row, input, :overwrite, [])
+}
+
 pub spec fn Matrix.total_overflows_first_at(self, row: Int, input: [T], held: [T]) -> Bool {
+  @is_first_overflow(row, input, :add, held)
+}
+
+spec fn Matrix.is_first_overflow(self, row: Int, input: [T], mode: Mode, held: [T]) -> Bool {
   input.size == @layout.column_count
-    and overflow.is_first_overflow(row, @layout, @values.given, input, held)
+    and overflow.is_first_overflow(row, @layout, @values.given, input, mode, held)
+}
+
+// That's so for the input at this position, and every row fits for the earlier ones.
+pub spec fn Matrix.is_first_to_overflow(self, at: Int, row: Int, inputs: [List<T>]) -> Bool {
+  @is_first_overflow_among(at, row, inputs, :overwrite, [])
 }
 
 pub spec fn Matrix.is_first_total_to_overflow(
@@ -532,9 +557,20 @@ pub spec fn Matrix.is_first_total_to_overflow(
   inputs: [List<T>],
   held: [List<T>],
 ) -> Bool {
+  @is_first_overflow_among(at, row, inputs, :add, held)
+}
+
+spec fn Matrix.is_first_overflow_among(
+  self,
+  at: Int,
+  row: Int,
+  inputs: [List<T>],
+  mode: Mode,
+  held: [List<T>],
+) -> Bool {
   0 <= at < inputs.size
-    and @total_overflows_first_at(row, inputs[at], starts_of(held, at))
+    and @is_first_overflow(row, inputs[at], mode, held_of(held, at))
     and every earlier in 0..at {
-      overflow.all_fit(@layout, @values.given, inputs[earlier], starts_of(held, earlier))
+      overflow.all_fit(@layout, @values.given, inputs[earlier], mode, held_of(held, earlier))
     }
 }

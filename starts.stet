@@ -1,4 +1,5 @@
-// Says what a row's sum starts from: 0, or the number that the output holds for that row.
+// Says what a row's sum starts from. Overwriting an output is adding onto one that holds zeros, so
+// the two share their code and their proofs, and a Mode is all that tells them apart.
 import ./entry { Entry }
 
 // What a product does to its output.
@@ -9,26 +10,22 @@ pub inline fn Mode.start<T: Entry>(self, held: T) -> T {
   if self == :add { held } else { 0 }
 }
 
-// A list of `starts` has a number for each row. It's empty if they all start from 0, so that a
-// product can be checked before it has an output.
-pub inline fn start_in<T: Entry>(starts: [T], row: Size) -> T {
-  if starts.is_empty() { 0 } else { starts[row] }
+// The same, given all that the output holds. Overwriting never reads that, so such a product can be
+// checked before it has an output.
+pub inline fn Mode.start_in<T: Entry>(self, held: [T], row: Size) -> T {
+  if self == :add { held[row] } else { 0 }
 }
 
-// The starts for one of many products. `all` has a list for each, or is empty in the same way.
-pub inline fn starts_at<T: Entry>(all: [List<T>], at: Size) -> [T] {
-  if all.is_empty() { [] } else { all[at][..] }
+// What one of many outputs holds, if it will be read.
+pub inline fn Mode.held_in<T: Entry>(self, outputs: [List<T>], at: Size) -> [T] {
+  if self == :add { outputs[at][..] } else { [] }
 }
 
-// The same three for the proofs, which need an answer for every position.
-pub spec fn Mode.start_of<T: Entry>(self, before: [T], row: Int) -> T {
-  if self == :add { start_of(before, row) } else { 0 }
+// These two are for the proofs, which need an answer for every position.
+pub spec fn Mode.start_of<T: Entry>(self, held: [T], row: Int) -> T {
+  if self == :add and 0 <= row < held.size { held[row] } else { 0 }
 }
 
-pub spec fn start_of<T: Entry>(starts: [T], row: Int) -> T {
-  if 0 <= row < starts.size { starts[row] } else { 0 }
-}
-
-pub spec fn starts_of<T: Entry>(all: [List<T>], at: Int) -> [T] {
-  if 0 <= at < all.size { all[at] } else { [] }
+pub spec fn held_of<T: Entry>(outputs: [List<T>], at: Int) -> [T] {
+  if 0 <= at < outputs.size { outputs[at] } else { [] }
 }

@@ -24,7 +24,7 @@ spec fn Batch.can_multiply<T: Entry, width>(
     and results.size == @layout.band_size(band_number)
 }
 
-spec fn Batch.start(self, i: Int, row: Int) -> T { @mode.start_of(starts_of(@before, i), row) }
+spec fn Batch.start(self, i: Int, row: Int) -> T { @mode.start_of(held_of(@before, i), row) }
 
 spec fn Batch.are_starts<T: Entry, width>(self, sums: [T; width], row: Int) -> Bool {
   @inputs.size <= width and every i in 0..@inputs.size { identical(sums[i], @start(i, row)) }
@@ -39,7 +39,7 @@ spec fn Batch.keeps_starts(self, outputs: [List<T>], first_row: Int) -> Bool {
 
 spec fn Batch.has_bands(self, outputs: [List<T>], count: Int) -> Bool {
   outputs.size == @inputs.size and every lane, output in outputs {
-    has_bands(output, @layout, @values.given, @inputs[lane], @mode, starts_of(@before, lane), count)
+    has_bands(output, @layout, @values.given, @inputs[lane], @mode, held_of(@before, lane), count)
   }
 }
 

@@ -6,11 +6,11 @@ spec fn Check.is_ready(self) -> Bool {
     and @values.holds(@layout)
     and @input.size == @layout.column_count
     and is_bound(@largest_input, @input)
-    and (@starts.size == 0 or @starts.size == @layout.row_starts.size - 1)
+    and (@mode == :overwrite or @held.size == @layout.row_starts.size - 1)
 }
 
 spec fn Check.fits(self, row: Int) -> Bool {
-  row_fits(@layout, @values.given, @input, @starts, row)
+  row_fits(@layout, @values.given, @input, @mode, @held, row)
 }
 
 spec fn Check.is_an_overflow(self, first: Size?) -> Bool {
@@ -41,7 +41,7 @@ spec fn Check.all_fit_within(self, largest_value: Int, length: Int, largest_star
     run = run_of(@layout.row_starts, row)
     if is_row_bound(largest_value, run, @values.given)
         and run.size <= length
-        and is_within(start_of(@starts, row), largest_start) {
+        and is_within(@mode.start_of(@held, row), largest_start) {
       @fits(row)
     }
   }

@@ -8,6 +8,7 @@ import ./csr { is_well_formed }
 import ./entry { Entry }
 import ./layout { run_of }
 import ./sliced { AssembledMatrix, Matrix, Options, Overflow, WrongSize }
+import ./starts { Mode }
 import ./summed { all_fit, changed, is_row, is_sum_at, is_summed }
 import ./sums { exact_sum, plain_sum }
 import ./transpose { Run }
@@ -41,12 +42,23 @@ spec fn true_sum(given: Csr<Int>, input: [Int], start: Int, end: Int) -> Int {
   range_list(start, end).sum(at => given.value(at) * given.load(at, input))
 }
 
-// The same for floats, which are added in order, and rounded after each operation.
-spec fn float_sum<T: Entry + Float>(given: Csr<T>, input: [T], start: Int, end: Int) -> T {
+// The same for floats, which are added onto `number` in order, and rounded after each operation.
+spec fn float_sum<T: Entry + Float>(
+  given: Csr<T>,
+  input: [T],
+  number: T,
+  start: Int,
+  end: Int,
+) -> T {
   decreases max(end - start, 0)
 
-  if end <= start { return 0 }
-  float_sum(given, input, start, end - 1) + given.value(end - 1) * given.load(end - 1, input)
+  if end <= start { return number }
+  float_sum(given, input, number, start, end - 1)
+    + given.value(end - 1) * given.load(end - 1, input)
+}
+
+spec fn float_row<T: Entry + Float>(given: Csr<T>, input: [T], number: T, row: Int) -> T {
+  float_sum(given, input, number, given.start(row), given.start(row + 1))
 }
 
 spec fn true_row(given: Csr<Int>, input: [Int], row: Int) -> Int {
@@ -61,9 +73,8 @@ spec fn is_exact_product(output: [Int], given: Csr<Int>, input: [Int]) -> Bool {
 }
 
 spec fn is_float_product<T: Entry + Float>(output: [T], given: Csr<T>, input: [T]) -> Bool {
-  output.size == given.row_count() and every row, number in output {
-    identical(number, float_sum(given, input, given.start(row), given.start(row + 1)))
-  }
+  output.size == given.row_count()
+    and every row, number in output { identical(number, float_row(given, input, 0, row)) }
 }
 
 // Rules 1 and 3: an integer product is exact and in the caller's order, or the first row that
@@ -80,7 +91,7 @@ pub fn int_product(given: Csr<Int>, options: Options, call: Call, input: [Int]) 
   }
 
   matrix = given.pack(options)
-  proof sums_are_true(matrix, given, input)
+  proof sums_are_true(matrix, given, input, :overwrite, [])
   product(matrix, call, input)
 }
 
@@ -90,7 +101,7 @@ pub fn f64_product(given: Csr<F64>, options: Options, call: Call, input: [F64]) 
   claim if succeeds { is_float_product(result, given, input) }
 
   matrix = given.pack(options)
-  proof sums_are_plain(matrix, given, input)
+  proof sums_are_plain(matrix, given, input, :overwrite, [])
   product(matrix, call, input)
 }
 
@@ -99,7 +110,7 @@ pub fn f32_product(given: Csr<F32>, options: Options, call: Call, input: [F32]) 
   claim if succeeds { is_float_product(result, given, input) }
 
   matrix = given.pack(options)
-  proof sums_are_plain(matrix, given, input)
+  proof sums_are_plain(matrix, given, input, :overwrite, [])
   product(matrix, call, input)
 }
 
@@ -121,8 +132,8 @@ pub fn other_loads_are_ignored(
   claim succeeds == (input.size == given.column_count and other.size == given.column_count)
   claim if succeeds { result }
 
-  proof sums_are_plain(matrix, given, input)
-  proof sums_are_plain(matrix, given, other)
+  proof sums_are_plain(matrix, given, input, :overwrite, [])
+  proof sums_are_plain(matrix, given, other, :overwrite, [])
   proof same_loads_same_sum(given, input, other, given.start(row), given.start(row + 1))
   first = product(matrix, call, input)
   second = product(matrix, call, other)

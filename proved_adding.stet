@@ -11,24 +11,8 @@ spec fn is_float_total<T: Entry + Float>(
   input: [T],
   held: [T],
 ) -> Bool {
-  output.size == held.size and every row, number in output {
-    identical(number, float_total(given, input, held[row], given.start(row), given.start(row + 1)))
-  }
-}
-
-// Like `float_sum`, but the entries are added onto `number`.
-spec fn float_total<T: Entry + Float>(
-  given: Csr<T>,
-  input: [T],
-  number: T,
-  start: Int,
-  end: Int,
-) -> T {
-  decreases max(end - start, 0)
-
-  if end <= start { return number }
-  float_total(given, input, number, start, end - 1)
-    + given.value(end - 1) * given.load(end - 1, input)
+  output.size == held.size
+    and every row, number in output { identical(number, float_row(given, input, held[row], row)) }
 }
 
 spec fn Csr.has_sizes(self, input: [T], held: [T]) -> Bool {
@@ -52,7 +36,7 @@ pub fn int_total(given: Csr<Int>, options: Options, input: [Int], held: [Int]) -
   }
 
   matrix = given.pack(options)
-  proof totals_are_true(matrix, given, input, held)
+  proof sums_are_true(matrix, given, input, :add, held)
   total(matrix, input, held)
 }
 
@@ -63,7 +47,7 @@ pub fn f64_total(given: Csr<F64>, options: Options, input: [F64], held: [F64]) -
   claim if succeeds { is_float_total(result, given, input, held) }
 
   matrix = given.pack(options)
-  proof totals_are_plain(matrix, given, input, held)
+  proof sums_are_plain(matrix, given, input, :add, held)
   total(matrix, input, held)
 }
 
@@ -72,7 +56,7 @@ pub fn f32_total(given: Csr<F32>, options: Options, input: [F32], held: [F32]) -
   claim if succeeds { is_float_total(result, given, input, held) }
 
   matrix = given.pack(options)
-  proof totals_are_plain(matrix, given, input, held)
+  proof sums_are_plain(matrix, given, input, :add, held)
   total(matrix, input, held)
 }
 

@@ -9,40 +9,52 @@ proof fn same_arrays_same_sums<T: Entry>(a: Matrix<T>, b: Matrix<T>, given: Csr<
   }
 }
 
-proof fn sums_are_plain<T: Entry + Float>(matrix: Matrix<T>, given: Csr<T>, input: [T]) {
+proof fn sums_are_plain<T: Entry + Float>(
+  matrix: Matrix<T>,
+  given: Csr<T>,
+  input: [T],
+  mode: Mode,
+  held: [T],
+) {
   require given.describes(matrix)
   claim every row in 0..given.row_count() {
-    matrix.row_fits(input, row)
+    matrix.result_fits(row, input, mode, held)
       and identical(
-        matrix.row_sum(input, row),
-        float_sum(given, input, given.start(row), given.start(row + 1)),
+        matrix.result_for(row, input, mode, held),
+        float_row(given, input, mode.start_of(held, row), row),
       )
   } by {
     run = run_of(given.row_starts, row)
-    sum_is_plain(given, input, run, run.size)
+    sum_is_plain(given, input, run, run.size, mode.start_of(held, row))
   }
 }
 
-proof fn sum_is_plain<T: Entry + Float>(given: Csr<T>, input: [T], row: Run, count: Int) {
+proof fn sum_is_plain<T: Entry + Float>(given: Csr<T>, input: [T], row: Run, count: Int, start: T) {
   require 0 <= count <= row.size and row.start + row.size <= given.columns.size == given.values.size
   claim identical(
-    plain_sum(row, count, given.columns, given.values, input, 0),
-    float_sum(given, input, row.start, row.start + count),
+    plain_sum(row, count, given.columns, given.values, input, start),
+    float_sum(given, input, start, row.start, row.start + count),
   )
   decreases count
 
-  if count > 0 { sum_is_plain(given, input, row, count - 1) }
+  if count > 0 { sum_is_plain(given, input, row, count - 1, start) }
 }
 
-proof fn sums_are_true(matrix: Matrix<Int>, given: Csr<Int>, input: [Int]) {
-  require given.describes(matrix)
+proof fn sums_are_true(
+  matrix: Matrix<Int>,
+  given: Csr<Int>,
+  input: [Int],
+  mode: Mode,
+  held: [Int],
+) {
+  require given.describes(matrix) and every number in held { is_int(number) }
   claim every row in 0..given.row_count() {
-    matrix.row_fits(input, row) == is_int(true_row(given, input, row))
-      and (not matrix.row_fits(input, row)
-        or matrix.row_sum(input, row) == true_row(given, input, row))
+    exact = mode.start_of(held, row) + true_row(given, input, row)
+    matrix.result_fits(row, input, mode, held) == is_int(exact)
+      and (not is_int(exact) or matrix.result_for(row, input, mode, held) == exact)
   } by {
     run = run_of(given.row_starts, row)
-    sum_is_true(given, input, run, run.size, 0)
+    sum_is_true(given, input, run, run.size, mode.start_of(held, row))
   }
 }
 
@@ -61,57 +73,9 @@ proof fn sum_is_true(given: Csr<Int>, input: [Int], row: Run, count: Int, start:
   if count > 0 { sum_is_true(given, input, row, count - 1, start) }
 }
 
-proof fn totals_are_plain<T: Entry + Float>(
-  matrix: Matrix<T>,
-  given: Csr<T>,
-  input: [T],
-  held: [T],
-) {
-  require given.describes(matrix)
-  claim every row in 0..min(given.row_count(), held.size) {
-    matrix.total_fits(input, held, row)
-      and identical(
-        matrix.row_total(input, held, row),
-        float_total(given, input, held[row], given.start(row), given.start(row + 1)),
-      )
-  } by {
-    run = run_of(given.row_starts, row)
-    total_is_plain(given, input, run, run.size, held[row])
-  }
-}
-
-proof fn total_is_plain<T: Entry + Float>(
-  given: Csr<T>,
-  input: [T],
-  row: Run,
-  count: Int,
-  start: T,
-) {
-  require 0 <= count <= row.size and row.start + row.size <= given.columns.size == given.values.size
-  claim identical(
-    plain_sum(row, count, given.columns, given.values, input, start),
-    float_total(given, input, start, row.start, row.start + count),
-  )
-  decreases count
-
-  if count > 0 { total_is_plain(given, input, row, count - 1, start) }
-}
-
-proof fn totals_are_true(matrix: Matrix<Int>, given: Csr<Int>, input: [Int], held: [Int]) {
-  require given.describes(matrix) and every number in held { is_int(number) }
-  claim every row in 0..min(given.row_count(), held.size) {
-    matrix.total_fits(input, held, row) == is_int(true_total(given, input, held, row))
-      and (not matrix.total_fits(input, held, row)
-        or matrix.row_total(input, held, row) == true_total(given, input, held, row))
-  } by {
-    run = run_of(given.row_starts, row)
-    sum_is_true(given, input, run, run.size, held[row])
-  }
-}
-
 proof fn same_loads_same_sum(given: Csr<F64>, input: [F64], other: [F64], start: Int, end: Int) {
   require every at in start..end { identical(given.load(at, input), given.load(at, other)) }
-  claim identical(float_sum(given, input, start, end), float_sum(given, other, start, end))
+  claim identical(float_sum(given, input, 0, start, end), float_sum(given, other, 0, start, end))
   decreases max(end - start, 0)
 
   if start < end { same_loads_same_sum(given, input, other, start, end - 1) }

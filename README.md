@@ -189,7 +189,7 @@ All of this is proved for `F64`, `F32` and `Int`, with any matrix and any option
 - **A failure tells the truth.** A `WrongSize` names a list whose size is wrong, and gives the size that it has and the one that it should have. A `Malformed` names a wrong column count, or the first wrong item in `row_starts` or in `columns`.
 - **No call can stop your program,** whatever you pass it: packing, refreshing and multiplying always end, and never panic. The compiler still keeps many run-time checks of indexes, but none of them can fail.
 
-For an assembled matrix, the claims are in assembled.stet and proved_assembly.stet. summed.stet says what the entries have to be, by plain loops over all of the contributions.
+For an assembled matrix, the claims are in assembled.stet and proved_assembly.stet. specs/position_sums.stet says what the entries have to be, by plain loops over all of the contributions.
 
 - **The entries are the sums.** There's one for each position that has contributions, in rising column order. A float entry starts from 0 and adds its contributions in order of number, so a lone -0 becomes 0. An integer entry is the true sum. That stays so after any refreshes and changes.
 - **It has the layout and the products of a matrix that's packed from those sums.** It holds just such a matrix, and passes each product on to it. Passing it on is [only partly proved](#where-the-proofs-stop).

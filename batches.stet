@@ -7,17 +7,17 @@ import ./bands { Block, Offset, Shape, Span, Table }
 import ./entry { Entry, add_both_small, add_small, add_whole }
 import ./layout { Layout, run_of }
 import ./magnitudes { is_all_small }
-import ./padding {
-  adds_values, can_read, is_nan, is_sign_in_doubt, lane_is_plain_or_spoiled, lane_sum, row_sum,
-  table_can_be_read,
-}
 import ./products {
   entries_ahead, has_bands, has_every_row, has_long_rows, has_nan, is_plain_or_spoiled,
   is_plain_product, may_have_lost_sign, multiply_one_on_all_cores, prefetch_after,
 }
+import ./proofs/padded_sums {
+  adds_values, can_read, is_nan, is_sign_in_doubt, lane_is_plain_or_spoiled, lane_sum,
+  table_can_be_read,
+}
+import ./specs/row_sums { plain_sum, row_sum }
 import ./split { LongRow }
 import ./starts { Mode, held_of }
-import ./sums { plain_sum }
 import ./transpose { deinterleave, interleave, lanes, steps_ahead }
 import ./values { Values }
 import ./window { Window, are_loads, end_before }
@@ -392,7 +392,7 @@ inline fn Batch.multiply_slices<T: Entry, W: Plain, I: Offset, width>(
     }
 
     if mode == :add and shape.start == shape.end {
-      proof padding.empty_slice_adds_nothing(@layout, @values.given, band_number, slice)
+      proof padded_sums.empty_slice_adds_nothing(@layout, @values.given, band_number, slice)
       continue
     }
 

@@ -4,7 +4,7 @@ part proofs/contributions
 
 import parallel
 import ./csr { has_rows, is_in_row, is_rising }
-import ./summed { is_row, is_used }
+import ./specs/position_sums { is_row, is_used }
 
 // Rows and columns are stored in 32 bits.
 const max_count = 1 << 32

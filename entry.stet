@@ -2,7 +2,7 @@
 
 // Only this package can add a kind, because padding relies on `sum.add_product(0, x)` being `sum`
 // or a NaN. For floats that's so of every sum but -0, and a sum is only -0 if it started as -0.
-// padding.stet proves that of each kind.
+// proofs/padded_sums.stet proves that of each kind.
 pub trait Entry: Addable {
   const is_integer: Bool
   const byte_count: Int

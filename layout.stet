@@ -8,9 +8,9 @@ part proofs/layout
 import ./bands {
   Band, Offset, Shape, Span, Table, are_shapes_for, has_row, rows_in, run_in, steps_in, widest,
 }
-import ./candidates { is_candidate, is_unbeaten, is_within, longest, wasted }
 import ./csr { has_rows, is_rising, length_of }
 import ./ordering { Row }
+import ./specs/candidates { is_candidate, is_unbeaten, is_within, longest, wasted }
 import ./split {
   LongRow, Split, are_end_to_end, are_in_order, is_unsorted, lists_long_rows, lists_short_rows,
 }

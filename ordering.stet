@@ -4,7 +4,7 @@
 // the whole matrix, or a half of a window, down to a single slice, which isn't worth sorting. There
 // are exponentially many candidates, but no slice crosses from one half to the other. So the best
 // for a window is either to sort it, or to take the best for each half.
-import ./candidates {
+import ./specs/candidates {
   goes_before, half_window, is_candidate, is_longest_first, is_sorting, is_unbeaten, is_within,
   longest, wasted,
 }

@@ -10,9 +10,9 @@ import ./bands { Band, Span }
 import ./entry { Entry }
 import ./layout { Layout, run_of }
 import ./magnitudes { Magnitude, is_bound, is_within, largest_magnitude, magnitude }
+import ./specs/row_sums { exact_sum, fits, load_for }
 import ./split { LongRow }
 import ./starts { Mode }
-import ./sums { exact_sum, fits, load_for }
 import ./transpose { Run }
 import ./values { Values, is_row_bound }
 

@@ -4,7 +4,7 @@
 // The loops don't mask the padding. Its value is 0, so it can only *spoil* a sum in two ways. It
 // makes a NaN if it meets an input that's infinite or a NaN, and it may turn a sum that started as
 // -0 into 0. So a slice that shows either sign adds up its padded rows again, without their
-// padding. padding.stet proves that this gives the plain sum.
+// padding. proofs/padded_sums.stet proves that this gives the plain sum.
 part proofs/products
 
 import parallel
@@ -12,13 +12,13 @@ import ./bands { Block, Offset, Shape, Table }
 import ./entry { Entry, add_both_small, add_small, add_whole }
 import ./layout { Layout, run_of }
 import ./magnitudes { is_all_small }
-import ./padding {
+import ./proofs/padded_sums {
   adds_values, can_read, each_way_adds_values, is_nan, is_sign_in_doubt, lane_is_plain_or_spoiled,
-  lane_sum, looks_spoiled, row_sum, table_can_be_read,
+  lane_sum, looks_spoiled, table_can_be_read,
 }
+import ./specs/row_sums { plain_sum, row_sum }
 import ./split { LongRow }
 import ./starts { Mode }
-import ./sums { plain_sum }
 import ./transpose { lanes, steps_ahead, transposed }
 import ./values { Values }
 
@@ -262,7 +262,7 @@ inline fn multiply_slices<T: Entry, W: Plain, I: Offset>(
     invariant has_slices(output, layout, values.given, input, mode, old output, band_number, slice)
 
     if mode == :add and shape.start == shape.end {
-      proof padding.empty_slice_adds_nothing(layout, values.given, band_number, slice)
+      proof padded_sums.empty_slice_adds_nothing(layout, values.given, band_number, slice)
       continue
     }
 

@@ -8,9 +8,9 @@ import ./csr { is_well_formed }
 import ./entry { Entry }
 import ./layout { run_of }
 import ./sliced { AssembledMatrix, Matrix, Options, Overflow, WrongSize }
+import ./specs/position_sums { all_fit, changed, is_row, is_sum_at, is_summed }
+import ./specs/row_sums { exact_sum, plain_sum }
 import ./starts { Mode }
-import ./summed { all_fit, changed, is_row, is_sum_at, is_summed }
-import ./sums { exact_sum, plain_sum }
 import ./transpose { Run }
 
 // A plain sparse matrix. Its sums use nothing of the package's.

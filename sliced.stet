@@ -19,12 +19,12 @@ import ./magnitudes {
   Magnitude, is_all_small, largest_magnitude, largest_on_all_cores, largest_small,
 }
 import ./overflow
-import ./padding
 import ./peaks { Peaks }
 import ./products
+import ./specs/position_sums { all_fit, changed, is_first_misfit, is_summed }
+import ./specs/row_sums
 import ./split { default_longest_sliced, eight_means, lists_long_rows }
 import ./starts { Mode, held_of }
-import ./summed { all_fit, changed, is_first_misfit, is_summed }
 import ./totals { Totals }
 import ./values { Values }
 
@@ -493,7 +493,7 @@ pub spec fn Matrix.row_total(self, input: [T], held: [T], row: Int) -> T {
 }
 
 internal spec fn Matrix.result_for(self, row: Int, input: [T], mode: Mode, held: [T]) -> T {
-  padding.row_sum(@layout, @values.given, input, row, mode.start_of(held, row))
+  row_sums.row_sum(@layout, @values.given, input, row, mode.start_of(held, row))
 }
 
 // The row's true result fits in an Int, or it's a row of floats.

@@ -10,7 +10,7 @@ import ./csr { is_in_row }
 import ./entry { Entry, differs_only_at }
 import ./magnitudes { is_bound, largest_on_all_cores }
 import ./peaks { Peaks }
-import ./summed {
+import ./specs/position_sums {
   all_fit, changed, fits_at, is_first_misfit, is_row, is_sum_at, is_summed, is_used, sum_at,
   true_sum_at,
 }

@@ -1,5 +1,5 @@
 // The terms for the claims of Totals, and the lemmas that tie a group's sums to those in
-// summed.stet.
+// specs/position_sums.stet.
 part of totals
 
 // What `sum_of` gives for the first `count` numbers.

@@ -1,12 +1,12 @@
 // Says what the inner loops add up, padding and all, and proves that it's the plain sum or looks
 // spoiled. None of this is ever run.
-import ./bands { Offset, Table, offset_at }
-import ./entry { Entry, add_both_small, add_small, add_whole }
-import ./layout { Layout, run_of }
-import ./magnitudes { is_all_small }
-import ./sums { load_for, plain_sum }
-import ./transpose { Run, item_or, lanes }
-import ./values { Steps, Values }
+import ../bands { Offset, Table, offset_at }
+import ../entry { Entry, add_both_small, add_small, add_whole }
+import ../layout { Layout, run_of }
+import ../magnitudes { is_all_small }
+import ../specs/row_sums { load_for, plain_sum, row_sum }
+import ../transpose { Run, item_or, lanes }
+import ../values { Steps, Values }
 
 // One lane's sum after `count` steps of a slice, whose blocks have this size.
 pub spec fn lane_sum<T: Entry, W: Plain, I: Offset>(
@@ -82,13 +82,6 @@ pub spec fn can_add<T: Entry>(steps: Steps<T>, input: [T]) -> Bool {
       or (adds_values(add_small, weights, steps, input)
         and (not is_all_small(input) or adds_values(add_both_small, weights, steps, input)))
   }
-}
-
-pub spec fn row_sum<T: Entry>(layout: Layout, given: [T], input: [T], row: Int, start: T) -> T {
-  opaque
-
-  run = run_of(layout.row_starts, row)
-  plain_sum(run, run.size, layout.columns, given, input, start)
 }
 
 pub spec fn is_nan<T: Entry>(number: T) -> Bool { number != number }

@@ -1,7 +1,8 @@
 // Says what a row of a product has to be, for the proofs. None of this is ever run. Each sum is of
 // the first `count` entries of a row, which is a run of the caller's `columns` and `given` values.
-import ./entry { Entry }
-import ./transpose { Run, item_or }
+import ../entry { Entry }
+import ../layout { Layout, run_of }
+import ../transpose { Run, item_or }
 
 // The number in the input that a row's entry k is multiplied by.
 pub spec fn load_for<T: Entry>(row: Run, k: Int, columns: [u32], input: [T]) -> T {
@@ -24,6 +25,14 @@ pub spec fn plain_sum<T: Entry>(
 
   so_far = plain_sum(row, count - 1, columns, given, input, start)
   so_far.plus_product(item_or(given, row, count - 1, 0), load_for(row, count - 1, columns, input))
+}
+
+// The same for all of one of a matrix's rows.
+pub spec fn row_sum<T: Entry>(layout: Layout, given: [T], input: [T], row: Int, start: T) -> T {
+  opaque
+
+  run = run_of(layout.row_starts, row)
+  plain_sum(run, run.size, layout.columns, given, input, start)
 }
 
 // The true sum of an integer row, however large it is.

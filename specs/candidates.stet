@@ -1,5 +1,5 @@
 // Says what ordering.stet has to choose, for its proofs. None of this is ever run.
-import ./ordering { Row }
+import ../ordering { Row }
 
 // `order` comes from cutting `rows` into windows, and sorting each.
 pub spec fn is_candidate(order: [Row], rows: [Row]) -> Bool {

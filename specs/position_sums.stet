@@ -1,7 +1,7 @@
 // Says what an assembled matrix's entries have to be, for the proofs. None of this is ever run, and
 // it knows nothing of how contributions are grouped: each sum looks at all of the first `count`.
-import ./contributions { Positions }
-import ./entry { Entry }
+import ../contributions { Positions }
+import ../entry { Entry }
 
 // What a plain loop gives: it starts at 0, and adds each value at this position, in order.
 pub spec fn sum_at<T: Entry>(

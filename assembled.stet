@@ -4,19 +4,19 @@ part of sliced
 
 pub type BadContributions = contributions.BadContributions
 pub type UnknownNumber = contributions.UnknownNumber
-pub type EntryOverflow = totals.EntryOverflow
+pub type EntryOverflow = entry_sums.EntryOverflow
 
 // T is F64, F32 or Int.
 pub type AssembledMatrix<T: Entry> {
   groups: Groups,
-  totals: Totals<T>,
+  entry_sums: EntrySums<T>,
   packed: Matrix<T>,
   // Where each row is stored, so that a change needn't search for it.
   places: List<Size>,
 }
-  claim @totals.holds(@groups) and @packed.layout.are_places(@places)
+  claim @entry_sums.holds(@groups) and @packed.layout.are_places(@places)
   claim @packed.is_csr(
-    @packed.layout.column_count, @groups.row_starts, @groups.columns, @totals.sums,
+    @packed.layout.column_count, @groups.row_starts, @groups.columns, @entry_sums.sums,
   )
 
 // Contribution n adds `values[n]` at row `rows[n]` and column `columns[n]`. They may come in any
@@ -53,7 +53,8 @@ pub fn AssembledMatrix.from_contributions(
     identical(
       result.packed,
       Matrix.from_csr(
-        column_count, result.groups.row_starts, result.groups.columns, result.totals.sums, options,
+        column_count, result.groups.row_starts, result.groups.columns, result.entry_sums.sums,
+        options,
       ),
     )
   }
@@ -81,10 +82,10 @@ inline fn AssembledMatrix.pack(
   proved require values.size == groups.positions.rows.size
   proved require csr.is_well_formed(column_count, groups.row_starts, groups.columns)
 
-  added = Totals.new(groups, values)
+  added = EntrySums.new(groups, values)
   packed =
     Matrix.pack(column_count, groups.row_starts, groups.columns, added.sums, options, band_steps)
-  AssembledMatrix { groups, totals: added, places: packed.layout.places(), packed }
+  AssembledMatrix { groups, entry_sums: added, places: packed.layout.places(), packed }
 }
 
 // Replaces the value of every contribution, in order of number, and keeps the layout.
@@ -103,8 +104,8 @@ pub fn AssembledMatrix.refresh(edit self, values: [T]) fails WrongSize | EntryOv
   claim terminates
 
   check_size(:values, @contribution_count(), values.size)
-  @totals.refresh(@groups, values)
-  @packed.refresh(@totals.sums)
+  @entry_sums.refresh(@groups, values)
+  @packed.refresh(@entry_sums.sums)
 }
 
 // Gives contribution `numbers[k]` the value `values[k]`, and keeps the layout. If a number repeats,
@@ -130,21 +131,22 @@ pub fn AssembledMatrix.change(edit self, numbers: [Int], values: [T])
   contributions.check_numbers(@contribution_count(), numbers)
 
   touched = @groups.touched_by(numbers)
-  @totals.replace(@groups, numbers, values, touched)
+  @entry_sums.replace(@groups, numbers, values, touched)
   for at, spot in touched {
-    invariant @totals.holds_except(@groups, touched[at..]) and identical(@totals.values, after)
+    invariant @entry_sums.holds_except(@groups, touched[at..])
+      and identical(@entry_sums.values, after)
 
-    @totals.add_up(@groups, spot.entry)
-    @packed.set(spot.row, @places[spot.row], spot.entry, @totals.peaks, @totals.sums)
+    @entry_sums.add_up(@groups, spot.entry)
+    @packed.set(spot.row, @places[spot.row], spot.entry, @entry_sums.peaks, @entry_sums.sums)
   }
 
   if T.is_integer {
-    @packed.tighten(touched.map(spot => spot.row), @totals.peaks, @totals.sums)
+    @packed.tighten(touched.map(spot => spot.row), @entry_sums.peaks, @entry_sums.sums)
   }
 }
 
 // A contribution counts once, even if it's mirrored.
-pub fn AssembledMatrix.contribution_count(self) -> Size { @totals.values.size }
+pub fn AssembledMatrix.contribution_count(self) -> Size { @entry_sums.values.size }
 
 // The rest of the calls are those of a Matrix.
 
@@ -198,7 +200,7 @@ pub fn AssembledMatrix.add_products_onto(self, inputs: [List<T>], edit outputs: 
 internal spec fn AssembledMatrix.positions(self) -> Positions { @groups.positions }
 
 // The contributions' current values.
-pub spec fn AssembledMatrix.values(self) -> [T] { @totals.values }
+pub spec fn AssembledMatrix.values(self) -> [T] { @entry_sums.values }
 
 // The packed matrix that takes the products, and reports the layout.
 pub spec fn AssembledMatrix.matrix(self) -> Matrix<T> { @packed }
@@ -226,12 +228,12 @@ internal spec fn AssembledMatrix.row_starts(self) -> [Int] { @groups.row_starts 
 
 internal spec fn AssembledMatrix.columns(self) -> [u32] { @groups.columns }
 
-internal spec fn AssembledMatrix.sums(self) -> [T] { @totals.sums }
+internal spec fn AssembledMatrix.sums(self) -> [T] { @entry_sums.sums }
 
 internal proof fn AssembledMatrix.has_the_sums(self) {
   claim @packed.is_csr(@column_count(), @row_starts(), @columns(), @sums())
   claim is_summed(@positions(), @values(), @row_starts(), @columns(), @sums())
   claim all_fit(@positions(), @values())
 
-  @totals.are_summed(@groups)
+  @entry_sums.are_summed(@groups)
 }

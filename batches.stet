@@ -61,7 +61,7 @@ fn share_out<T: Entry, width>(
 
   part_size = width * max(inputs.size.ceil_div(width * most_parts), 1)
   outputs.parallel_chunks(part_size, (start, edit part) => {
-    multiply_part<T, width>(
+    multiply_batches<T, width>(
       layout,
       values,
       inputs[start..start + part.size],
@@ -72,7 +72,7 @@ fn share_out<T: Entry, width>(
   })
 }
 
-fn multiply_part<T: Entry, width>(
+fn multiply_batches<T: Entry, width>(
   layout: Layout,
   values: Values<T>,
   inputs: [List<T>],
@@ -588,17 +588,17 @@ inline fn any_has_nan<T: Entry, width>(sums: [[T; width]; lanes]) -> Bool {
 
   if T.is_integer { return false }
 
-  // A NaN spreads to the total. So may infinities that cancel, which only costs time.
-  var totals = copy sums[0]
+  // A NaN spreads when the lanes are added. So may infinities that cancel, which only costs time.
+  var combined = copy sums[0]
   for lane in 1..lanes {
     invariant every done in 0..lane {
-      every i in 0..width { is_nan(totals[i]) or not is_nan(sums[done][i]) }
+      every i in 0..width { is_nan(combined[i]) or not is_nan(sums[done][i]) }
     }
 
-    for i in 0..width { totals[i] += sums[lane][i] }
+    for i in 0..width { combined[i] += sums[lane][i] }
   }
 
-  has_nan(totals)
+  has_nan(combined)
 }
 
 // `results` still has the rows' starts.

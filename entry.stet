@@ -13,8 +13,8 @@ pub trait Entry: Addable {
   // What a plain loop does for each entry, for the proofs. Unlike code, it's known to return.
   spec plus_product(self, a: Self, b: Self) -> Self
 
-  // Returns `self + value`, and the same for the proofs. An integer wraps, so totals.stet has to
-  // check the sum first.
+  // Returns `self + value`, and the same for the proofs. An integer wraps, so entry_sums.stet has
+  // to check the sum first.
   add_value(self, value: Self) -> Self uses nothing
   spec plus_value(self, value: Self) -> Self
 

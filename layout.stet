@@ -10,7 +10,7 @@ import ./bands {
 }
 import ./csr { has_rows, is_rising, length_of }
 import ./ordering { Row }
-import ./specs/candidates { is_candidate, is_unbeaten, is_within, longest, wasted }
+import ./specs/candidates { is_candidate, is_unbeaten, moves_at_most, longest, wasted }
 import ./split {
   LongRow, Split, are_end_to_end, are_in_order, is_unsorted, lists_long_rows, lists_short_rows,
 }
@@ -43,7 +43,7 @@ pub type Layout {
   }
   claim are_end_to_end(@long_rows, @row_starts, @long_columns.size)
   claim every long in @long_rows { has_long_row(@long_columns, long, @row_starts, @columns) }
-  claim 0 <= 8 * step_total(@bands) + @long_columns.size - @columns.size <= 1 << 52
+  claim 0 <= 8 * steps_in_all(@bands) + @long_columns.size - @columns.size <= 1 << 52
   claim @route.serves(@bands, @column_count, @long_columns.size > 0)
   claim not @route.sweeps_long_rows or every long in @long_rows { is_in_order(@long_columns, long) }
 
@@ -106,7 +106,7 @@ internal fn Layout.new(
   )
 
   cuts = cut_into_bands(order, band_steps)
-  bands = pack_bands(cuts, sliced_rows, row_starts, columns, column_count)
+  bands = lay_out_bands(cuts, sliced_rows, row_starts, columns, column_count)
   proof bands_have_the_padding(
     bands, cuts, order, sliced_rows, row_starts, columns, column_count, bands.size,
   )
@@ -146,7 +146,7 @@ internal fn Layout.new(
   }
 }
 
-fn pack_bands(
+fn lay_out_bands(
   cuts: [Span],
   sliced_rows: [Size],
   row_starts: [Int],
@@ -168,13 +168,13 @@ fn pack_bands(
   // With `parallel.map` here, an importer that relies on these claims can't prove them again.
   var bands = List.filled(cuts.size, Band.empty())
   bands.parallel_each((at, edit band) => {
-    band = pack_band(cuts[at], sliced_rows, row_starts, columns, column_count)
+    band = lay_out_band(cuts[at], sliced_rows, row_starts, columns, column_count)
   })
 
   bands
 }
 
-fn pack_band(
+fn lay_out_band(
   places: Span,
   sliced_rows: [Size],
   row_starts: [Int],
@@ -263,7 +263,7 @@ pub fn Layout.padding(self) -> Size {
 
   var step_count = 0
   for at, band in @bands {
-    invariant 0 <= step_count == step_total(@bands[..at])
+    invariant 0 <= step_count == steps_in_all(@bands[..at])
 
     step_count += band.step_count()
   }
@@ -343,10 +343,10 @@ fn entries_of(row_starts: [Int], row: Size) -> Run {
 
 // The places that the stored steps have, less the entries that are in them.
 pub spec fn Layout.unused_places(self) -> Int {
-  8 * step_total(@bands) - (@columns.size - @long_columns.size)
+  8 * steps_in_all(@bands) - (@columns.size - @long_columns.size)
 }
 
-spec fn step_total(bands: [Band]) -> Int { bands.sum(band => steps_in(band.slices)) }
+spec fn steps_in_all(bands: [Band]) -> Int { bands.sum(band => steps_in(band.slices)) }
 
 pub spec fn has_each_row_once(rows: [Int], count: Int) -> Bool {
   opaque
@@ -407,9 +407,9 @@ spec fn is_least_padded(
   max_move: Int,
 ) -> Bool {
   is_candidate(order, unsorted)
-    and is_within(order, 0, max_move)
-    and is_within(order, 0, farthest_move)
-    and (farthest_move == 0 or not is_within(order, 0, farthest_move - 1))
+    and moves_at_most(order, 0, max_move)
+    and moves_at_most(order, 0, farthest_move)
+    and (farthest_move == 0 or not moves_at_most(order, 0, farthest_move - 1))
     and padding == wasted(order)
     and is_unbeaten(padding, unsorted, 0, max_move)
 }

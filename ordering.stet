@@ -5,7 +5,7 @@
 // are exponentially many candidates, but no slice crosses from one half to the other. So the best
 // for a window is either to sort it, or to take the best for each half.
 import ./specs/candidates {
-  goes_before, half_window, is_candidate, is_longest_first, is_sorting, is_unbeaten, is_within,
+  goes_before, half_window, is_candidate, is_longest_first, is_sorting, is_unbeaten, moves_at_most,
   longest, wasted,
 }
 import ./transpose { lanes }
@@ -19,8 +19,8 @@ data Choice { best: List<Row>, sorted: List<Row> }
 // Returns the candidate with the least padding, among those that move no row more than `max_move`
 // places. A window is only sorted if that saves padding.
 internal fn arrange(rows: [Row], max_move: Size) -> List<Row> {
-  proved require is_within(rows, 0, 0) and rows.sum(row => row.length) <= 1 << 48
-  claim is_candidate(result, rows) and is_within(result, 0, max_move)
+  proved require moves_at_most(rows, 0, 0) and rows.sum(row => row.length) <= 1 << 48
+  claim is_candidate(result, rows) and moves_at_most(result, 0, max_move)
   claim is_unbeaten(wasted(result), rows, 0, max_move)
   claim is_permutation(result, rows)
   claim never panics except ["deep recursion"]
@@ -64,8 +64,8 @@ fn slice_padding(slice: [Row]) -> Int {
 // How far the row that moved most has gone, for rows that now stand at `start` and after.
 internal fn farthest_move(rows: [Row], start: Size) -> Size {
   proved require start + rows.size <= 1 << 56
-  claim is_within(rows, start, result)
-  claim result == 0 or not is_within(rows, start, result - 1)
+  claim moves_at_most(rows, start, result)
+  claim result == 0 or not moves_at_most(rows, start, result - 1)
   claim never panics
 
   var farthest: Size = 0
@@ -76,10 +76,10 @@ internal fn farthest_move(rows: [Row], start: Size) -> Size {
 // Chooses for the window whose first row is at `start`.
 // allow(deep-input): each call halves the window, so it goes at most 53 deep.
 fn choose(rows: [Row], start: Size, max_move: Size) -> Choice {
-  proved require is_within(rows, start, 0) and rows.sum(row => row.length) <= 1 << 48
+  proved require moves_at_most(rows, start, 0) and rows.sum(row => row.length) <= 1 << 48
   proved require start + rows.size <= 1 << 56
   claim is_sorting(result.sorted, rows)
-  claim is_candidate(result.best, rows) and is_within(result.best, start, max_move)
+  claim is_candidate(result.best, rows) and moves_at_most(result.best, start, max_move)
   claim is_unbeaten(wasted(result.best), rows, start, max_move)
   claim is_permutation(result.best, rows)
   claim terminates

@@ -51,7 +51,7 @@ internal fn multiply_one<T: Entry>(
     invariant keeps_the_rest(output, layout, old output, at, 0)
 
     edit part = output[layout.row_bounds[at]..layout.row_bounds[at + 1]]
-    multiply_part(layout, values, at, input, is_small, mode, edit part)
+    multiply_values(layout, values, at, input, is_small, mode, edit part)
   }
 
   for at, long in layout.long_rows {
@@ -88,7 +88,7 @@ internal fn multiply_one_on_all_cores<T: Entry>(
     invariant has_bands(output, layout, values.given, input, mode, old output, at)
     invariant keeps_the_rest(output, layout, old output, at, 0)
 
-    multiply_part(layout, values, at, input, is_small, mode, edit part)
+    multiply_values(layout, values, at, input, is_small, mode, edit part)
   })
 
   sums = parallel.filled_by(layout.long_rows.size, at => {
@@ -141,7 +141,7 @@ fn long_sum<T: Entry>(layout: Layout, values: Values<T>, long: LongRow, input: [
 }
 
 // `output` is the band's own part.
-fn multiply_part<T: Entry>(
+fn multiply_values<T: Entry>(
   layout: Layout,
   values: Values<T>,
   band_number: Size,

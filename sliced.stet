@@ -14,6 +14,7 @@ import ./batches
 import ./contributions { Groups, Positions, are_inside, is_shape }
 import ./csr
 import ./entry { Entry, differs_only_at }
+import ./entry_sums { EntrySums }
 import ./layout { Layout, has_each_row_once, is_best, usual_band_steps }
 import ./magnitudes {
   Magnitude, is_all_small, largest_magnitude, largest_on_all_cores, largest_small,
@@ -25,7 +26,6 @@ import ./specs/position_sums { all_fit, changed, is_first_misfit, is_summed }
 import ./specs/row_sums
 import ./split { default_longest_sliced, eight_means, lists_long_rows }
 import ./starts { Mode, held_of }
-import ./totals { Totals }
 import ./values { Values }
 
 pub type Malformed = csr.Malformed

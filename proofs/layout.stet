@@ -397,7 +397,7 @@ proof fn bands_have_the_padding(
     band.holds(runs_in(cuts[at], sliced_rows, row_starts), columns, column_count)
   }
 
-  claim 8 * step_total(bands[..count])
+  claim 8 * steps_in_all(bands[..count])
     == room_for(order[..if count == 0 { 0 } else { cuts[count - 1].end }])
   decreases count
 

@@ -30,7 +30,7 @@ pub spec fn goes_before(a: Row, b: Row) -> Bool {
 }
 
 // With these rows standing at `start` and after, none has moved more than `limit` places.
-pub spec fn is_within(order: [Row], start: Int, limit: Int) -> Bool {
+pub spec fn moves_at_most(order: [Row], start: Int, limit: Int) -> Bool {
   every at in 0..order.size { -limit <= start + at - order[at].place <= limit }
 }
 
@@ -50,7 +50,7 @@ pub spec fn longest(rows: [Row]) -> Int {
 // No candidate within the limit has less padding than `amount`.
 pub spec fn is_unbeaten(amount: Int, rows: [Row], start: Int, limit: Int) -> Bool {
   every other: [Row] {
-    if is_candidate(other, rows) and is_within(other, start, limit) { amount <= wasted(other) }
+    if is_candidate(other, rows) and moves_at_most(other, start, limit) { amount <= wasted(other) }
   }
 }
 
@@ -68,14 +68,14 @@ pub proof fn whole_or_halves(
   require is_unbeaten(wasted(left), rows[..left.size], start, limit)
   require is_unbeaten(wasted(right), rows[left.size..], start + left.size, limit)
   require amount <= wasted(left) + wasted(right)
-  require amount <= wasted(sorted) or not is_within(sorted, start, limit)
+  require amount <= wasted(sorted) or not moves_at_most(sorted, start, limit)
   claim is_unbeaten(amount, rows, start, limit)
 
   half = left.size
   prove every other: [Row] {
-    if is_candidate(other, rows) and is_within(other, start, limit) { amount <= wasted(other) }
+    if is_candidate(other, rows) and moves_at_most(other, start, limit) { amount <= wasted(other) }
   } by {
-    if is_candidate(other, rows) and is_within(other, start, limit) {
+    if is_candidate(other, rows) and moves_at_most(other, start, limit) {
       if is_sorting(other, rows) {
         // Ties go by place, so a window can be sorted in only one way.
         sortings_agree(other, sorted, rows)

@@ -2,7 +2,7 @@
 //
 // The sums wrap, which gives the true sum of an integer entry whenever that fits. So an entry is
 // checked before it's added up.
-part proofs/totals
+part proofs/entry_sums
 
 import parallel
 import ./contributions { Groups, Positions, Spot }
@@ -26,9 +26,9 @@ EntryOverflow is Shown {
 }
 
 // There's a value for each contribution, and a sum for each entry. Only integers have peaks.
-pub data Totals<T: Entry> { values: List<T>, sums: List<T>, peaks: Peaks }
+pub data EntrySums<T: Entry> { values: List<T>, sums: List<T>, peaks: Peaks }
 
-internal fn Totals.new(groups: Groups, values: [T]) -> Totals<T> fails EntryOverflow {
+internal fn EntrySums.new(groups: Groups, values: [T]) -> EntrySums<T> fails EntryOverflow {
   proved require values.size == groups.positions.rows.size
   claim succeeds == all_fit(groups.positions, values)
   claim if fails EntryOverflow { row, column } {
@@ -38,17 +38,17 @@ internal fn Totals.new(groups: Groups, values: [T]) -> Totals<T> fails EntryOver
   claim if succeeds { result.holds(groups) and identical(result.values, values) }
   claim never panics
 
-  var totals = Totals<T> {
+  var added = EntrySums<T> {
     values: List.filled(values.size, 0),
     sums: List.filled(groups.columns.size, 0),
     peaks: Peaks.new<T>([]),
   }
 
-  totals.refresh(groups, values)
-  totals
+  added.refresh(groups, values)
+  added
 }
 
-internal fn Totals.refresh(edit self, groups: Groups, values: [T]) fails EntryOverflow {
+internal fn EntrySums.refresh(edit self, groups: Groups, values: [T]) fails EntryOverflow {
   proved require @can_take(groups) and values.size == @values.size
   claim succeeds == all_fit(groups.positions, values)
   claim if fails EntryOverflow { row, column } {
@@ -72,8 +72,13 @@ internal fn Totals.refresh(edit self, groups: Groups, values: [T]) fails EntryOv
 
 // Replaces these contributions' values, unless an entry that they touch wouldn't fit. The caller
 // then has to `add_up` each of `touched`.
-internal fn Totals.replace(edit self, groups: Groups, numbers: [Int], values: [T], touched: [Spot])
-    fails EntryOverflow {
+internal fn EntrySums.replace(
+  edit self,
+  groups: Groups,
+  numbers: [Int],
+  values: [T],
+  touched: [Spot],
+) fails EntryOverflow {
   spec after = changed(old @values, numbers, values, numbers.size)
 
   proved require @holds(groups) and groups.are_touched(touched, numbers)
@@ -110,7 +115,7 @@ fn write<T: Entry>(edit all: [T], numbers: [Int], values: [T]) {
 
 // Adds up all of the entry's contributions again. Adding just a difference would round otherwise,
 // and could never undo an infinity.
-internal fn Totals.add_up(edit self, groups: Groups, entry: Size) {
+internal fn EntrySums.add_up(edit self, groups: Groups, entry: Size) {
   proved require @can_take(groups) and @has_peaks() and entry < @sums.size
   claim identical(@values, old @values) and differs_only_at(@sums, old @sums, entry)
   claim @is_added_up(groups, entry) and @has_peaks()
@@ -122,7 +127,7 @@ internal fn Totals.add_up(edit self, groups: Groups, entry: Size) {
 
 inline fn sum_of<T: Entry>(numbers: [Size], values: [T]) -> T {
   proved require every number in numbers { number < values.size }
-  claim identical(result, total(numbers, values, numbers.size))
+  claim identical(result, group_sum(numbers, values, numbers.size))
   claim never panics
 
   var sum: T = 0

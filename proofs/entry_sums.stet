@@ -1,35 +1,35 @@
-// The terms for the claims of Totals, and the lemmas that tie a group's sums to those in
+// The terms for the claims of EntrySums, and the lemmas that tie a group's sums to those in
 // specs/position_sums.stet.
-part of totals
+part of entry_sums
 
 // What `sum_of` gives for the first `count` numbers.
-spec fn total<T: Entry>(numbers: [Size], values: [T], count: Int) -> T {
+spec fn group_sum<T: Entry>(numbers: [Size], values: [T], count: Int) -> T {
   decreases max(count, 0)
 
   if not 0 < count <= numbers.size { return 0 }
-  total(numbers, values, count - 1).plus_value(values.get(numbers[count - 1]) else 0)
+  group_sum(numbers, values, count - 1).plus_value(values.get(numbers[count - 1]) else 0)
 }
 
-spec fn true_total<T: Entry>(numbers: [Size], values: [T], count: Int) -> Int {
+spec fn true_group_sum<T: Entry>(numbers: [Size], values: [T], count: Int) -> Int {
   claim -(max(count, 0) << 63) <= result <= max(count, 0) << 63
   decreases max(count, 0)
 
   if not 0 < count <= numbers.size or not T.is_integer { return 0 }
 
   value: T = values.get(numbers[count - 1]) else 0
-  true_total(numbers, values, count - 1) + value.as_integer()
+  true_group_sum(numbers, values, count - 1) + value.as_integer()
 }
 
 spec fn entry_fits<T: Entry>(groups: Groups, values: [T], entry: Int) -> Bool {
   opaque
 
-  -(1 << 63) <= true_total(groups.group(entry), values, groups.group(entry).size) < 1 << 63
+  -(1 << 63) <= true_group_sum(groups.group(entry), values, groups.group(entry).size) < 1 << 63
 }
 
-spec fn entry_total<T: Entry>(groups: Groups, values: [T], entry: Int) -> T {
+spec fn entry_sum<T: Entry>(groups: Groups, values: [T], entry: Int) -> T {
   opaque
 
-  total(groups.group(entry), values, groups.group(entry).size)
+  group_sum(groups.group(entry), values, groups.group(entry).size)
 }
 
 spec fn fit_below<T: Entry>(groups: Groups, values: [T], end: Int) -> Bool {
@@ -40,20 +40,20 @@ spec fn is_misfit<T: Entry>(groups: Groups, values: [T], spot: Spot) -> Bool {
   is_in_row(groups.row_starts, spot.row, spot.entry) and not entry_fits(groups, values, spot.entry)
 }
 
-pub spec fn Totals.can_take(self, groups: Groups) -> Bool {
+pub spec fn EntrySums.can_take(self, groups: Groups) -> Bool {
   @values.size == groups.positions.rows.size and @sums.size == groups.columns.size
 }
 
-pub spec fn Totals.has_peaks(self) -> Bool { not T.is_integer or @peaks.covers(@sums) }
+pub spec fn EntrySums.has_peaks(self) -> Bool { not T.is_integer or @peaks.covers(@sums) }
 
-pub spec fn Totals.is_added_up(self, groups: Groups, entry: Int) -> Bool {
-  0 <= entry < @sums.size and identical(@sums[entry], entry_total(groups, @values, entry))
+pub spec fn EntrySums.is_added_up(self, groups: Groups, entry: Int) -> Bool {
+  0 <= entry < @sums.size and identical(@sums[entry], entry_sum(groups, @values, entry))
 }
 
 // Each entry fits, and has its sum.
-pub spec fn Totals.holds(self, groups: Groups) -> Bool { @holds_except(groups, []) }
+pub spec fn EntrySums.holds(self, groups: Groups) -> Bool { @holds_except(groups, []) }
 
-pub spec fn Totals.holds_except(self, groups: Groups, stale: [Spot]) -> Bool {
+pub spec fn EntrySums.holds_except(self, groups: Groups, stale: [Spot]) -> Bool {
   @can_take(groups)
     and @has_peaks()
     and fit_below(groups, @values, @sums.size)
@@ -74,8 +74,8 @@ proof fn sums_agree<T: Entry>(
 ) {
   require positions.is_group(numbers, row, column) and 0 <= taken <= numbers.size and 0 <= count
   require every at, number in numbers { (at < taken) == (number < count) }
-  claim identical(total(numbers, values, taken), sum_at(positions, values, row, column, count))
-  claim true_total(numbers, values, taken) == true_sum_at(positions, values, row, column, count)
+  claim identical(group_sum(numbers, values, taken), sum_at(positions, values, row, column, count))
+  claim true_group_sum(numbers, values, taken) == true_sum_at(positions, values, row, column, count)
   decreases count
 
   if count > 0 {
@@ -85,16 +85,17 @@ proof fn sums_agree<T: Entry>(
 }
 
 // Wrapping at each step only changes a sum by a multiple of 2^64.
-proof fn total_is_true<T: Entry>(numbers: [Size], values: [T], count: Int) {
+proof fn group_sum_is_true<T: Entry>(numbers: [Size], values: [T], count: Int) {
   require 0 <= count <= numbers.size
   claim if T.is_integer {
-    (total(numbers, values, count).as_integer() - true_total(numbers, values, count)) % (1 << 64)
+    (group_sum(numbers, values, count).as_integer() - true_group_sum(numbers, values, count))
+        % (1 << 64)
       == 0
   }
 
   decreases count
 
-  if count > 0 { total_is_true(numbers, values, count - 1) }
+  if count > 0 { group_sum_is_true(numbers, values, count - 1) }
 }
 
 proof fn entry_agrees<T: Entry>(groups: Groups, values: [T], row: Int, entry: Int) {
@@ -105,11 +106,11 @@ proof fn entry_agrees<T: Entry>(groups: Groups, values: [T], row: Int, entry: In
 
   claim entry_fits(groups, values, entry) == fits_at(groups.positions, values, row, column)
   claim if entry_fits(groups, values, entry) {
-    is_sum_at(entry_total(groups, values, entry), groups.positions, values, row, column)
+    is_sum_at(entry_sum(groups, values, entry), groups.positions, values, row, column)
   }
 
   sums_agree(groups.positions, numbers, values, row, column, numbers.size, values.size)
-  total_is_true(numbers, values, numbers.size)
+  group_sum_is_true(numbers, values, numbers.size)
 }
 
 // A position fits, unless it has an entry that doesn't.
@@ -207,7 +208,7 @@ proof fn others_stay<T: Entry>(
   claim every entry in 0..groups.columns.size {
     (any spot in touched { spot.entry == entry })
       or (entry_fits(groups, after, entry) == entry_fits(groups, before, entry)
-        and identical(entry_total(groups, after, entry), entry_total(groups, before, entry)))
+        and identical(entry_sum(groups, after, entry), entry_sum(groups, before, entry)))
   }
 }
 
@@ -227,7 +228,7 @@ proof fn is_undone<T: Entry>(all: [T], after: [T], numbers: [Int], before: [T], 
   if count > 0 { is_undone(all, after, numbers, before, count - 1) }
 }
 
-pub proof fn Totals.are_summed(self, groups: Groups) {
+pub proof fn EntrySums.are_summed(self, groups: Groups) {
   require @holds(groups)
   claim is_summed(groups.positions, @values, groups.row_starts, groups.columns, @sums)
   claim all_fit(groups.positions, @values)

@@ -60,8 +60,7 @@ internal simd fn interleave<T: Addable, width>(
   edit steps: [[T; width]],
 ) {
   require 1 <= lists.size <= width and width % lanes == 0
-  proved require 1 <= lists.size <= width
-    and every list in lists { start + steps.size <= list.size }
+  proved require every list in lists { start + steps.size <= list.size }
   claim every k, step in steps { is_interleaved(step, lists, start + k) }
   claim never panics
 
@@ -106,7 +105,7 @@ internal simd fn deinterleave<T: Addable, width>(
   edit lists: [List<T>],
 ) {
   require lists.size <= width and width % lanes == 0
-  proved require lists.size <= width and every list in lists { start + steps.size <= list.size }
+  proved require every list in lists { start + steps.size <= list.size }
   claim every lane, list in lists {
     is_copied(list, (old lists)[lane], steps, lane, start, steps.size)
   }

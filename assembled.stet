@@ -72,7 +72,7 @@ pub fn AssembledMatrix.from_contributions(
 }
 
 // Tests pass a small `band_steps`, as they do for a Matrix.
-inline fn AssembledMatrix.pack(
+internal inline fn AssembledMatrix.pack(
   column_count: Size,
   take groups: Groups,
   values: [T],

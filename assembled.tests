@@ -1,7 +1,8 @@
 import sim
+import ./helpers { Packing, any_packing, are_the_same, assembled, expect_stored_alike, refusal }
 import ./plain {
-  Contributions, Plain, any_contributions, any_float, any_int, bits, first_misfit, float_sum,
-  true_sum,
+  Bits, Contributions, Plain, any_contributions, any_f32, any_float, any_int, bits, first_misfit,
+  float_sum, true_sum,
 }
 
 fn listed<T: Entry>(
@@ -16,16 +17,6 @@ fn listed<T: Entry>(
     columns: triples.map(one => one.1),
     values: triples.map(one => one.2),
   }
-}
-
-fn assembled<T: Entry>(
-  given: Contributions<T>,
-  options: Options = Options {},
-) -> AssembledMatrix<T> {
-  Contributions { row_count, column_count, rows, columns, values, is_symmetric } = given
-  AssembledMatrix.from_contributions(
-    row_count, column_count, rows, columns, values, options, is_symmetric,
-  )
 }
 
 fn two_springs<T: Entry>(number: fn(Int) -> T) -> Contributions<T> {
@@ -179,21 +170,6 @@ test "a matrix may have no contributions, no rows, or 2^32 columns" {
 expect "{EntryOverflow { row: 2, column: 7 }}"
   == "the entry at row 2, column 7 doesn't fit in 64 bits"
 
-// The options, and the size of a band.
-data Packing { options: Options, band_steps: Size }
-
-fn any_packing() -> Packing {
-  Packing { options: any_options(), band_steps: sim.one_of([0, 10, 40, usual_band_steps]) }
-}
-
-fn Packing.assemble<T: Entry>(self, given: Contributions<T>) -> AssembledMatrix<T> {
-  if @band_steps == usual_band_steps { return assembled(given, @options) }
-
-  Contributions { rows, columns, is_symmetric, .. } = given
-  groups = Groups.new(given.row_count, Positions { rows, columns, is_symmetric })
-  AssembledMatrix.pack(given.column_count, groups, given.values, @options, @band_steps)
-}
-
 // The two also have to store their values alike, so that their products are equally fast.
 fn expect_as_packed<T: Entry + Bits>(
   matrix: AssembledMatrix<T>,
@@ -201,41 +177,25 @@ fn expect_as_packed<T: Entry + Bits>(
   packing: Packing,
   load: fn() -> T,
 ) {
-  Plain { column_count, row_starts, columns, values } = summed
-  new = Matrix.pack(column_count, row_starts, columns, values, packing.options, packing.band_steps)
+  new = packing.pack(summed)
   expect are_the_same(matrix.packed.layout, new.layout)
   expect (matrix.row_count(), matrix.column_count(), matrix.entry_count())
-    == (summed.row_count(), column_count, values.size)
+    == (summed.row_count(), summed.column_count, summed.values.size)
   expect (matrix.padding(), matrix.farthest_move()) == (new.padding(), new.farthest_move())
   expect matrix.sliced_rows() == new.sliced_rows() and matrix.long_rows() == new.long_rows()
 
   expect_stored_alike(matrix.packed.values, new.values)
 
-  input = List.filled_by(column_count, _ => load())
+  input = List.filled_by(summed.column_count, _ => load())
   expect answer(() => matrix.multiply(input)) == answer(() => new.multiply(input))
   expect answer(() => matrix.multiply_many([input])[0]) == answer(() => new.multiply(input))
-}
-
-// Unlike `==`, these tell 0 from -0, and count a NaN as equal to a NaN.
-trait Bits { all_bits(self) -> u64 }
-
-F64 is Bits {
-  fn all_bits(self) -> u64 { @bits() }
-}
-
-F32 is Bits {
-  fn all_bits(self) -> u64 { @bits() }
-}
-
-Int is Bits {
-  fn all_bits(self) -> u64 { u64.wrap(self) }
 }
 
 type Answer = product(List<u64>) | overflow(Size)
 
 fn answer<T: Bits>(call: fn() -> List<T> fails WrongSize | Overflow) -> Answer {
   product = call() catch Overflow(e) { return :overflow(e.row) }
-  :product(product.map(number => number.all_bits()))
+  :product(bits(product))
 }
 
 fn int_sum(values: [Int]) -> Int { true_sum(values) else panic("the entry doesn't fit") }
@@ -250,8 +210,6 @@ test "an assembled matrix of floats is the one that's packed from its sums" (see
     expect_as_packed(packing.assemble(given), given.summed(float_sum), packing, any_f32)
   }
 }
-
-fn any_f32() -> F32 { F32(any_float()) }
 
 test "integer entries are true sums, or the first that doesn't fit is named" (seed: u8) {
   (packing, rarity) = (any_packing(), sim.one_of([3, 30, 300]))

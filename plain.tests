@@ -88,14 +88,13 @@ pub fn any_float() -> F64 {
   sim.one_of([0.0, -0.0, infinity, -infinity, infinity - infinity, F64.max_value(), 5e-324])
 }
 
+pub fn any_f32() -> F32 { F32(any_float()) }
+
 // A small number, or one time in `rarity`, a number near some limit.
 pub fn any_int(rarity: Int) -> Int {
   if Sim.below(rarity) > 0 { return Sim.below(7) - 3 }
   sim.one_of([Int.min_value(), Int.max_value(), 1 << 62, -(1 << 61), (1 << 53) + 1, 1 << 32])
 }
-
-// Unlike `==`, comparing these tells 0 from -0, and counts a NaN as equal to a NaN.
-pub fn bits(floats: [F64]) -> List<u64> { floats.map(float => float.bits()) }
 
 // Up to 255 rows that stay near the diagonal, apart from a few long ones. Some stretches are empty.
 // The columns are in order, except now and then in one row.
@@ -246,4 +245,21 @@ pub fn any_contributions<T: Owned>(seed: u8, value: fn() -> T) -> Contributions<
     columns: positions.map(position => position.1),
     values: positions.map(_ => value()),
   }
+}
+
+// Unlike `==`, comparing these tells 0 from -0, and counts a NaN as equal to a NaN.
+pub fn bits<T: Bits>(numbers: [T]) -> List<u64> { numbers.map(number => number.all_bits()) }
+
+pub trait Bits { all_bits(self) -> u64 }
+
+pub F64 is Bits {
+  fn all_bits(self) -> u64 { @bits() }
+}
+
+pub F32 is Bits {
+  fn all_bits(self) -> u64 { @bits() }
+}
+
+pub Int is Bits {
+  fn all_bits(self) -> u64 { u64.wrap(self) }
 }

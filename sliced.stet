@@ -131,7 +131,7 @@ pub fn Matrix.from_csr(
 }
 
 // Tests pass a small `band_steps`, so that a small matrix has many bands.
-inline fn Matrix.pack(
+internal inline fn Matrix.pack(
   column_count: Size,
   row_starts: [Int],
   columns: [u32],

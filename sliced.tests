@@ -1,32 +1,16 @@
 import sim
 import tasks
+import ./helpers {
+  added, any_bands, any_options, any_packing, are_the_same, expect_exact, expect_exact_or_refused,
+  expect_stored_alike, one_row, refusal, two_by_three,
+}
 import ./plain {
-  Plain, any_backward_matrix, any_banded_matrix, any_float, any_int, any_matrix, any_wide_matrix,
-  bits, exact_product, exact_product_onto,
+  Bits, Plain, any_backward_matrix, any_banded_matrix, any_f32, any_float, any_int, any_matrix,
+  any_wide_matrix, bits, exact_product, exact_product_onto,
 }
-
-fn any_options() -> Options {
-  Options {
-    max_move: sim.one_of([0, 7, 15, 30, 1 << 56]),
-    longest_sliced: if Sim.below(2) == 0 { none } else { sim.one_of([0, 2, 9, 100]) },
-  }
-}
-
-// The bands are of any size, down to a single slice.
-fn packed<T: Entry>(given: Plain<T>, options: Options) -> Matrix<T> {
-  Plain { column_count, row_starts, columns, values } = given
-  band_steps = sim.one_of([0, 10, 40, usual_band_steps])
-  if band_steps == usual_band_steps {
-    return Matrix.from_csr(column_count, row_starts, columns, values, options)
-  }
-
-  Matrix.pack(column_count, row_starts, columns, values, options, band_steps)
-}
-
-fn small() -> Matrix<F64> { Matrix.from_csr(3, [0, 2, 3], [0, 2, 1], [4.0, 1.0, 2.0]) }
 
 test "a small matrix" {
-  matrix = small()
+  matrix = two_by_three(n => F64(n))
   expect (matrix.row_count(), matrix.column_count(), matrix.entry_count()) == (2, 3, 3)
   expect matrix.multiply([1.0, 10.0, 100.0]) == [104.0, 20.0]
 }
@@ -40,17 +24,17 @@ test "F64 products have the same bits as a plain matrix's" (seed: u8) {
   given = any_matrix(seed, any_float)
   input = List.filled_by(given.column_count, _ => any_float())
   var output = List.filled(given.row_count(), 99.0)
-  matrix = packed(given, any_options())
+  matrix = any_packing().pack(given)
   matrix.multiply_into(input, edit output)
   expect bits(output) == bits(given.product(input))
   expect bits(matrix.multiply(input)) == bits(output)
 }
 
 test "F32 products have the same bits as a plain matrix's" (seed: u8) {
-  given = any_matrix(seed, () => F32(any_float()))
-  input = List.filled_by(given.column_count, _ => F32(any_float()))
-  product = packed(given, any_options()).multiply(input)
-  expect product.map(F32.bits) == given.product(input).map(F32.bits)
+  given = any_matrix(seed, any_f32)
+  input = List.filled_by(given.column_count, _ => any_f32())
+  product = any_packing().pack(given).multiply(input)
+  expect bits(product) == bits(given.product(input))
 }
 
 test "padding doesn't turn an infinity into a NaN, or spread it to another row" {
@@ -68,12 +52,6 @@ test "arrays that aren't a matrix are refused" {
   expect Matrix<F64>.from_csr(1, [0, 1], [0], []) fails WrongSize { argument: :values, .. }
 }
 
-// The text that a call fails with.
-fn refusal<R, E: Shown>(call: fn() -> R fails E) -> Text {
-  _ = call() catch e { return "{e}" }
-  "no failure"
-}
-
 test "of several mistakes in packing, the first is named" {
   expect refusal(() => Matrix<Int>.from_csr(3, [0, 2, 1, 2], [0, 9], [1]))
     == "row_starts[2] is wrong: they go from 0 to the number of entries, and never fall"
@@ -85,13 +63,13 @@ test "of several mistakes in packing, the first is named" {
 
 test "a vector of the wrong size is refused, and the output is left alone" {
   var output: List<F64> = [7.0, 7.0]
-  expect small().multiply_into([1.0; 4], edit output) fails WrongSize {
+  expect two_by_three(n => F64(n)).multiply_into([1.0; 4], edit output) fails WrongSize {
     argument: :input(0),
     expected: 3,
     found: 4,
   }
 
-  expect small().multiply_into([1.0; 3], edit output[..1]) fails WrongSize {
+  expect two_by_three(n => F64(n)).multiply_into([1.0; 3], edit output[..1]) fails WrongSize {
     argument: :output(0),
     expected: 2,
     found: 1,
@@ -103,7 +81,7 @@ test "a vector of the wrong size is refused, and the output is left alone" {
 test "a matrix reports the layout that it has, which is within the limit" (seed: u8) {
   given = any_matrix(seed, any_float)
   options = any_options()
-  matrix = packed(given, options)
+  matrix = any_bands(options).pack(given)
   order = matrix.sliced_rows()
   expect (order + matrix.long_rows()).sorted()
     == List.filled_by(given.row_count(), row => Size(row))
@@ -119,13 +97,13 @@ test "a matrix reports the layout that it has, which is within the limit" (seed:
 
 test "a higher limit buys less padding" {
   given = plain.with_lengths(List.filled_by(32, row => [4, 3, 2, 1][row % 4]), 5, any_float)
-  paddings = [0, 15, 31].map(limit => packed(given, Options { max_move: limit }).padding())
+  paddings = [0, 15, 31].map(limit => any_bands(Options { max_move: limit }).pack(given).padding())
   expect paddings == [48, 16, 0]
 }
 
 test "a row is long if it has more entries than the caller's limit" {
   given = plain.with_lengths([3, 4, 0, 9], 5, any_float)
-  matrix = packed(given, Options { longest_sliced: 3 })
+  matrix = any_bands(Options { longest_sliced: 3 }).pack(given)
   expect matrix.long_rows() == [1, 3] and matrix.sliced_rows() == [0, 2]
   expect matrix.padding() == 8 * 3 - 3
 }
@@ -134,25 +112,12 @@ test "by default, a row is long if it's over eight times the mean of those with 
   // Sixteen rows have entries, so with 15 in the last, the mean is 30 / 16.
   (last, expected) = each((15, 0), (16, 1))
   given = plain.with_lengths(List.filled(50, 0) + List.filled(15, 1) + [last], 5, any_float)
-  expect packed(given, Options {}).long_rows().size == expected
-}
-
-// A Layout has no `==`, since one of its fields is only for proofs. This compares all the others.
-fn are_the_same(a: Layout, b: Layout) -> Bool {
-  (a.column_count, a.longest_row, a.farthest_move)
-      == (b.column_count, b.longest_row, b.farthest_move)
-    and a.row_starts == b.row_starts
-    and a.sliced_rows == b.sliced_rows
-    and a.bands == b.bands
-    and a.row_bounds == b.row_bounds
-    and a.long_rows == b.long_rows
-    and a.long_columns == b.long_columns
-    and a.route == b.route
+  expect any_bands(Options {}).pack(given).long_rows().size == expected
 }
 
 test "a refreshed matrix has the new values' products, and the old layout" (seed: u8) {
   given = any_matrix(seed, any_float)
-  var matrix = packed(given, any_options())
+  var matrix = any_packing().pack(given)
   layout = copy matrix.layout
   for _ in 0..2 {
     changed = Plain { ..given, values: given.values.map(_ => any_float()) }
@@ -164,7 +129,7 @@ test "a refreshed matrix has the new values' products, and the old layout" (seed
 }
 
 test "a refresh with the wrong number of values changes nothing" {
-  var matrix = small()
+  var matrix = two_by_three(n => F64(n))
   expect matrix.refresh(List.filled(each(0, 2, 4), 9.0)) fails WrongSize { expected: 3, .. }
   expect matrix.multiply([1.0, 10.0, 100.0]) == [104.0, 20.0]
 }
@@ -173,25 +138,14 @@ test "an integer product is exact, or names the first row that doesn't fit" (see
   rarity = sim.one_of([3, 30, 300, 1_000_000])
   given = any_matrix(seed, () => any_int(rarity))
   input = List.filled_by(given.column_count, _ => any_int(rarity))
-  matrix = packed(given, any_options())
-  expected = exact_product(given, input)
-  var output = List.filled(given.row_count(), 99)
-  if expected.find(none) is some(first) {
-    found = {
-      matrix.multiply_into(input, edit output)
-      -1
-    } catch Overflow(e) {
-      e.row
-    }
-
-    expect found == first and output.all(number => number == 99)
-  } else {
-    matrix.multiply_into(input, edit output)
-    expect output.map(number => some(number)) == expected
-  }
+  matrix = any_packing().pack(given)
+  expect_exact_or_refused(
+    exact_product(given, input),
+    List.filled(given.row_count(), 99),
+    (edit output) => { matrix.multiply_into(input, edit output) },
+  )
 }
 
-// Multiplies a single row, which is kept separate if it's longer than `longest_sliced`.
 fn dot(values: [Int], input: [Int], longest_sliced: Size) -> Int {
   one_row(values, longest_sliced).multiply(input)[0]
 }
@@ -230,7 +184,7 @@ test "many float products each have the same bits as a plain matrix's" (seed: u8
   given = any_matrix(seed, any_float)
   inputs = List.filled_by(Sim.below(19), _ => List.filled_by(given.column_count, _ => any_float()))
   var outputs = List.filled(inputs.size, List.filled(given.row_count(), 99.0))
-  packed(given, any_options()).multiply_many_into(inputs, edit outputs)
+  any_packing().pack(given).multiply_many_into(inputs, edit outputs)
   for at, input in inputs { expect bits(outputs[at]) == bits(given.product(input)) }
 }
 
@@ -241,9 +195,9 @@ test "many integer products are each exact" (seed: u8) {
     List.filled_by(given.column_count, _ => Sim.below(1 << 29))
   })
 
-  outputs = packed(given, any_options()).multiply_many(inputs)
-  expected = inputs.map(input => exact_product(given, input))
-  expect outputs.map(output => output.map(number => some(number))) == expected
+  outputs = any_packing().pack(given).multiply_many(inputs)
+  expect outputs.size == inputs.size
+  for at, input in inputs { expect_exact(outputs[at], exact_product(given, input)) }
 }
 
 test "with many inputs, padding is still harmless when all of them are infinite" {
@@ -327,16 +281,9 @@ test "integers on either side of 32 bits are exact, as values and as inputs" {
   expect matrix.multiply_many([List.filled(9, 1), input]) == [[value], [value * load]]
 }
 
-// A bound that's too high would slow the products.
-fn expect_stored_alike<T: Entry>(values: Values<T>, new: Values<T>) {
-  expect values.bounds == new.bounds
-  expect values.bands.map(band => (band.bounds, band.steps is :small(_)))
-    == new.bands.map(band => (band.bounds, band.steps is :small(_)))
-}
-
 test "a refresh can take integers from small to large, and back" (seed: u8) {
   given = any_matrix(seed, () => Sim.below(9))
-  var matrix = packed(given, any_options())
+  var matrix = any_packing().pack(given)
   for rarity in [20, 1_000_000, 2, 20, 100] {
     values =
       given.values.map(_ => (Sim.below(9) - 4) * if Sim.below(rarity) == 0 { 1 << 40 } else { 1 })
@@ -345,9 +292,10 @@ test "a refresh can take integers from small to large, and back" (seed: u8) {
     scale = sim.one_of([1, 1 << 10])
     inputs = List.filled_by(3, _ => List.filled_by(given.column_count, _ => scale * Sim.below(9)))
     expected = inputs.map(input => exact_product(Plain { ..given, values }, input))
-    expect matrix.multiply(inputs[0]).map(number => some(number)) == expected[0]
-    expect matrix.multiply_many(inputs).map(output => output.map(number => some(number)))
-      == expected
+    expect_exact(matrix.multiply(inputs[0]), expected[0])
+    outputs = matrix.multiply_many(inputs)
+    expect outputs.size == inputs.size
+    for at, output in outputs { expect_exact(output, expected[at]) }
   }
 }
 
@@ -356,20 +304,17 @@ test "many products of a banded matrix have the same bits as a plain matrix's" (
   inputs =
     List.filled_by(2 + Sim.below(3), _ => List.filled_by(given.column_count, _ => any_float()))
   var outputs = List.filled(inputs.size, List.filled(given.row_count(), 99.0))
-  matrix =
-    packed(given, Options { ..any_options(), longest_sliced: sim.one_of([20, 20, 20, 3, 99]) })
+  matrix = any_bands(Options { ..any_options(), longest_sliced: sim.one_of([20, 20, 20, 3, 99]) })
+    .pack(given)
   matrix.multiply_many_into(inputs, edit outputs)
   for at, input in inputs { expect bits(outputs[at]) == bits(given.product(input)) }
 }
 
 test "many F32 products each have the same bits as a plain matrix's" (seed: u8) {
-  given = any_matrix(seed, () => F32(any_float()))
-  inputs =
-    List.filled_by(Sim.below(35), _ => List.filled_by(given.column_count, _ => F32(any_float())))
-  outputs = packed(given, any_options()).multiply_many(inputs)
-  for at, input in inputs {
-    expect outputs[at].map(F32.bits) == given.product(input).map(F32.bits)
-  }
+  given = any_matrix(seed, any_f32)
+  inputs = List.filled_by(Sim.below(35), _ => List.filled_by(given.column_count, _ => any_f32()))
+  outputs = any_packing().pack(given).multiply_many(inputs)
+  for at, input in inputs { expect bits(outputs[at]) == bits(given.product(input)) }
 }
 
 test "a window slides over a long matrix, and starts afresh for each batch" {
@@ -393,9 +338,7 @@ test "a window slides over a long matrix, and starts afresh for each batch" {
   // With this many, a part has two batches.
   inputs = List.filled_by(130, at => List.filled_by(201, column => at * column % 11))
   outputs = matrix.multiply_many(inputs)
-  for at in [0, 7, 8, 15, 129] {
-    expect outputs[at].map(number => some(number)) == exact_product(given, inputs[at])
-  }
+  for at in [0, 7, 8, 15, 129] { expect_exact(outputs[at], exact_product(given, inputs[at])) }
 }
 
 test "one large integer is noticed, in whichever part of a long input it is" {
@@ -422,15 +365,11 @@ fn expect_by_every_call<T: Entry>(
 }
 
 // The unused columns hold NaNs, which only padding can meet.
-fn expect_plain_floats<T: Entry + Float>(
-  given: Plain<T>,
-  narrow: fn(F64) -> T,
-  widen: fn(T) -> F64,
-) {
+fn expect_plain_floats<T: Entry + Float + Bits>(given: Plain<T>, narrow: fn(F64) -> T) {
   unused = narrow(F64.infinity() - F64.infinity())
   inputs = List.filled_by(2, _ => given.any_input(unused, () => narrow(any_float())))
-  expect_by_every_call(packed(given, any_options()), inputs, (input, output) => {
-    bits(output.map(widen)) == bits(given.product(input).map(widen))
+  expect_by_every_call(any_packing().pack(given), inputs, (input, output) => {
+    bits(output) == bits(given.product(input))
   })
 }
 
@@ -439,7 +378,7 @@ fn expect_exact_integers(pattern: Plain<Int>) {
   (value_bits, load_bits) = sim.one_of([(20, 20), (35, 15), (15, 35)])
   given = Plain { ..pattern, values: pattern.values.map(_ => any_signed(value_bits)) }
   inputs = List.filled_by(2, _ => given.any_input(1, () => any_signed(load_bits)))
-  expect_by_every_call(packed(given, any_options()), inputs, (input, output) => {
+  expect_by_every_call(any_packing().pack(given), inputs, (input, output) => {
     output.map(number => some(number)) == exact_product(given, input)
   })
 }
@@ -448,16 +387,16 @@ fn any_signed(bit_count: Int) -> Int { (Sim.below(2047) - 1023) * ((1 << (bit_co
 
 test "products are plain where a band spans more than 65,536 columns" (seed: u8) {
   match seed % 3 {
-    0 => expect_plain_floats(any_wide_matrix(seed, any_float), x => x, x => x)
-    1 => expect_plain_floats(any_wide_matrix(seed, () => F32(any_float())), x => F32(x), x => x)
+    0 => expect_plain_floats(any_wide_matrix(seed, any_float), x => x)
+    1 => expect_plain_floats(any_wide_matrix(seed, any_f32), x => F32(x))
     else => expect_exact_integers(any_wide_matrix(seed, () => 0))
   }
 }
 
 test "products are plain where the columns run against the order of the rows" (size: u8) {
   match size % 3 {
-    0 => expect_plain_floats(any_backward_matrix(size, any_float), x => x, x => x)
-    1 => expect_plain_floats(any_backward_matrix(size, () => F32(any_float())), x => F32(x), x => x)
+    0 => expect_plain_floats(any_backward_matrix(size, any_float), x => x)
+    1 => expect_plain_floats(any_backward_matrix(size, any_f32), x => F32(x))
     else => expect_exact_integers(any_backward_matrix(size, () => 0))
   }
 }
@@ -517,7 +456,7 @@ test "a refused call takes less memory than one product would" (call: Refusable,
 }
 
 test "setting one entry gives the new values' products, however large it is" (seed: u8) {
-  var given = any_matrix(seed, () => Sim.below(9)), matrix = packed(given, any_options())
+  var given = any_matrix(seed, () => Sim.below(9)), matrix = any_packing().pack(given)
   places = matrix.layout.places()
   for _ in 0..min(given.values.size, 4) {
     entry = Sim.below(given.values.size)
@@ -525,30 +464,10 @@ test "setting one entry gives the new values' products, however large it is" (se
     given.values[entry] = sim.one_of([-5, (1 << 31) - 1, 1 << 31, Int.min_value()])
     matrix.set(row, places[row], entry, Peaks.new(given.values), given.values)
     input = List.filled_by(given.column_count, _ => Sim.below(3))
-    expected = exact_product(given, input)
-    found = matrix.multiply(input) catch Overflow(e) {
-      expect expected.find(none) == e.row
-      continue
-    }
-
-    expect found.map(number => some(number)) == expected
+    expect_exact_or_refused(exact_product(given, input), [], (edit output) => {
+      output = matrix.multiply(input)
+    })
   }
-}
-
-fn two_by_three<T: Entry>(number: fn(Int) -> T) -> Matrix<T> {
-  Matrix.from_csr(3, [0, 2, 3], [0, 2, 1], [4, 1, 2].map(number))
-}
-
-// A batch has loops of its own, and takes at least two inputs.
-fn added<T: Entry>(matrix: Matrix<T>, input: [T], held: [T], is_batch: Bool = false) -> List<T> {
-  var outputs = List.filled(2, copy held)
-  if is_batch {
-    matrix.add_products_onto(List.filled(2, copy input), edit outputs)
-  } else {
-    matrix.add_product_onto(input, edit outputs[1])
-  }
-
-  outputs[1]
 }
 
 fn expect_added_twice<T: Entry>(number: fn(Int) -> T) {
@@ -566,11 +485,6 @@ test "a product can be added twice, and then still overwrite" {
   expect_added_twice(n => n)
   expect_added_twice(n => F64(n))
   expect_added_twice(n => F32(n))
-}
-
-fn one_row<T: Entry>(values: [T], longest_sliced: Size) -> Matrix<T> {
-  columns = List.filled_by(values.size, column => u32(column))
-  Matrix.from_csr(values.size, [0, values.size], columns, values, Options { longest_sliced })
 }
 
 test "entries are added onto the output's number one at a time" {
@@ -635,37 +549,30 @@ fn float_or_zero(zeros_in_8: Int, zero: F64) -> F64 {
   if Sim.below(8) < zeros_in_8 { zero } else { any_float() }
 }
 
-fn expect_added_floats<T: Entry + Float>(seed: u8, narrow: fn(F64) -> T, widen: fn(T) -> F64) {
+fn expect_added_floats<T: Entry + Float + Bits>(seed: u8, narrow: fn(F64) -> T) {
   zeros = sim.one_of([0, 4, 7, 8])
   given = any_matrix(seed, () => narrow(float_or_zero(zeros, -0.0)))
-  matrix = packed(given, any_options())
+  matrix = any_packing().pack(given)
   input = List.filled_by(given.column_count, _ => narrow(float_or_zero(zeros, 0.0)))
   held = List.filled_by(given.row_count(), _ => narrow(float_or_zero(zeros, -0.0)))
-  expect bits(added(matrix, input, held).map(widen))
-    == bits(given.product_onto(input, held).map(widen))
-  expect bits(added(matrix, input, held.map(_ => narrow(0.0))).map(widen))
-    == bits(matrix.multiply(input).map(widen))
+  expect bits(added(matrix, input, held)) == bits(given.product_onto(input, held))
+  expect bits(added(matrix, input, held.map(_ => narrow(0.0)))) == bits(matrix.multiply(input))
 }
 
 test "added floats have a plain loop's bits, and onto 0 they're the ordinary product" (seed: u8) {
-  expect_added_floats(seed, x => x, x => x)
-  expect_added_floats(seed, x => F32(x), x => x)
+  expect_added_floats(seed, x => x)
+  expect_added_floats(seed, x => F32(x))
 }
 
 test "an added integer product is exact, or names the first total that doesn't fit" (seed: u8) {
   (rarity, held_rarity) = (sim.one_of([3, 30, 300, 1_000_000]), sim.one_of([2, 20, 1_000_000]))
   given = any_matrix(seed, () => any_int(rarity))
-  matrix = packed(given, any_options())
+  matrix = any_packing().pack(given)
   input = List.filled_by(given.column_count, _ => any_int(rarity))
   held = List.filled_by(given.row_count(), _ => any_int(held_rarity))
-  expected = exact_product_onto(given, input, held)
-  var output = copy held
-  matrix.add_product_onto(input, edit output) catch Overflow(e) {
-    expect e.input == 0 and expected.find(none) == e.row and output == held
-    return
-  }
-
-  expect output.map(number => some(number)) == expected
+  expect_exact_or_refused(exact_product_onto(given, input, held), held, (edit output) => {
+    matrix.add_product_onto(input, edit output)
+  })
 }
 
 test "an integer total has to fit, and the product by itself needn't" {
@@ -772,13 +679,8 @@ fn any_shape<T: Owned>(seed: u8, value: fn() -> T) -> Plain<T> {
 }
 
 // The tests above compare single products with a plain matrix's.
-fn expect_many_like_one<T: Entry>(
-  given: Plain<T>,
-  load: fn() -> T,
-  start: fn() -> T,
-  key: fn(T) -> u64,
-) {
-  matrix = packed(given, any_options())
+fn expect_many_like_one<T: Entry + Bits>(given: Plain<T>, load: fn() -> T, start: fn() -> T) {
+  matrix = any_packing().pack(given)
   count = Sim.below(sim.one_of([5, 5, 20]))
   inputs = List.filled_by(count, _ => List.filled_by(given.column_count, _ => load()))
   held = inputs.map(_ => List.filled_by(given.row_count(), _ => start()))
@@ -786,8 +688,8 @@ fn expect_many_like_one<T: Entry>(
   matrix.add_products_onto(inputs, edit outputs)
   matrix.add_products_onto(inputs, edit from_zero)
   for at, product in matrix.multiply_many(inputs) {
-    expect outputs[at].map(key) == added(matrix, inputs[at], held[at]).map(key)
-    expect from_zero[at].map(key) == product.map(key)
+    expect bits(outputs[at]) == bits(added(matrix, inputs[at], held[at]))
+    expect bits(from_zero[at]) == bits(product)
   }
 }
 
@@ -798,19 +700,16 @@ test "adding many products is like adding each, and onto 0 it's like overwriting
       any_shape(seed, () => float_or_zero(zeros, -0.0)),
       () => float_or_zero(zeros, 0.0),
       () => float_or_zero(zeros, -0.0),
-      F64.bits,
     )
     1 => expect_many_like_one(
       any_shape(seed, () => F32(float_or_zero(zeros, -0.0))),
       () => F32(float_or_zero(zeros, 0.0)),
       () => F32(float_or_zero(zeros, -0.0)),
-      x => x.bits(),
     )
     else => expect_many_like_one(
       any_shape(seed, () => any_signed(bit_count)),
       () => any_signed(50 - bit_count),
       () => any_signed(62),
-      x => u64.wrap(x),
     )
   }
 }
@@ -843,11 +742,8 @@ test "with a few huge entries, each total is exact or the lowest misfit is named
   input = List.filled_by(given.column_count, _ => sim.one_of([0, edge / 2, edge, -edge, edge + 1]))
   odd_row = Sim.below(2 * given.row_count() + 1)
   held = List.filled_by(given.row_count(), row => any_int(if row == odd_row { 1 } else { 1000 }))
-  expected = exact_product_onto(given, input, held)
-  totals = added(packed(given, any_options()), input, held, Sim.below(2) == 0) catch Overflow(e) {
-    expect expected.find(none) == e.row
-    return
-  }
-
-  expect totals.map(number => some(number)) == expected
+  (matrix, is_batch) = (any_packing().pack(given), Sim.below(2) == 0)
+  expect_exact_or_refused(exact_product_onto(given, input, held), held, (edit output) => {
+    output = added(matrix, input, held, is_batch)
+  })
 }

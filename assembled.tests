@@ -1,9 +1,7 @@
 import sim
+import ./generators { any_contributions, any_f32, any_float, any_int }
 import ./helpers { Packing, any_packing, are_the_same, assembled, expect_stored_alike, refusal }
-import ./plain {
-  Bits, Contributions, Plain, any_contributions, any_f32, any_float, any_int, bits, first_misfit,
-  float_sum, true_sum,
-}
+import ./plain { Bits, Contributions, Plain, bits, first_misfit, float_sum, true_sum }
 
 fn listed<T: Entry>(
   row_count: Int,

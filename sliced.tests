@@ -1,13 +1,14 @@
 import sim
 import tasks
+import ./generators {
+  any_backward_matrix, any_banded_matrix, any_f32, any_float, any_input, any_int, any_matrix,
+  any_shape, any_signed, any_wide_matrix, float_or_zero, with_lengths,
+}
 import ./helpers {
   added, any_bands, any_options, any_packing, are_the_same, expect_exact, expect_exact_or_refused,
   expect_stored_alike, one_row, refusal, two_by_three,
 }
-import ./plain {
-  Bits, Plain, any_backward_matrix, any_banded_matrix, any_f32, any_float, any_int, any_matrix,
-  any_wide_matrix, bits, exact_product, exact_product_onto,
-}
+import ./plain { Bits, Plain, bits, exact_product, exact_product_onto }
 
 test "a small matrix" {
   matrix = two_by_three(n => F64(n))
@@ -96,13 +97,13 @@ test "a matrix reports the layout that it has, which is within the limit" (seed:
 }
 
 test "a higher limit buys less padding" {
-  given = plain.with_lengths(List.filled_by(32, row => [4, 3, 2, 1][row % 4]), 5, any_float)
+  given = with_lengths(List.filled_by(32, row => [4, 3, 2, 1][row % 4]), 5, any_float)
   paddings = [0, 15, 31].map(limit => any_bands(Options { max_move: limit }).pack(given).padding())
   expect paddings == [48, 16, 0]
 }
 
 test "a row is long if it has more entries than the caller's limit" {
-  given = plain.with_lengths([3, 4, 0, 9], 5, any_float)
+  given = with_lengths([3, 4, 0, 9], 5, any_float)
   matrix = any_bands(Options { longest_sliced: 3 }).pack(given)
   expect matrix.long_rows() == [1, 3] and matrix.sliced_rows() == [0, 2]
   expect matrix.padding() == 8 * 3 - 3
@@ -111,7 +112,7 @@ test "a row is long if it has more entries than the caller's limit" {
 test "by default, a row is long if it's over eight times the mean of those with entries" {
   // Sixteen rows have entries, so with 15 in the last, the mean is 30 / 16.
   (last, expected) = each((15, 0), (16, 1))
-  given = plain.with_lengths(List.filled(50, 0) + List.filled(15, 1) + [last], 5, any_float)
+  given = with_lengths(List.filled(50, 0) + List.filled(15, 1) + [last], 5, any_float)
   expect any_bands(Options {}).pack(given).long_rows().size == expected
 }
 
@@ -367,7 +368,7 @@ fn expect_by_every_call<T: Entry>(
 // The unused columns hold NaNs, which only padding can meet.
 fn expect_plain_floats<T: Entry + Float + Bits>(given: Plain<T>, narrow: fn(F64) -> T) {
   unused = narrow(F64.infinity() - F64.infinity())
-  inputs = List.filled_by(2, _ => given.any_input(unused, () => narrow(any_float())))
+  inputs = List.filled_by(2, _ => any_input(given, unused, () => narrow(any_float())))
   expect_by_every_call(any_packing().pack(given), inputs, (input, output) => {
     bits(output) == bits(given.product(input))
   })
@@ -377,13 +378,11 @@ fn expect_plain_floats<T: Entry + Float + Bits>(given: Plain<T>, narrow: fn(F64)
 fn expect_exact_integers(pattern: Plain<Int>) {
   (value_bits, load_bits) = sim.one_of([(20, 20), (35, 15), (15, 35)])
   given = Plain { ..pattern, values: pattern.values.map(_ => any_signed(value_bits)) }
-  inputs = List.filled_by(2, _ => given.any_input(1, () => any_signed(load_bits)))
+  inputs = List.filled_by(2, _ => any_input(given, 1, () => any_signed(load_bits)))
   expect_by_every_call(any_packing().pack(given), inputs, (input, output) => {
     output.map(number => some(number)) == exact_product(given, input)
   })
 }
-
-fn any_signed(bit_count: Int) -> Int { (Sim.below(2047) - 1023) * ((1 << (bit_count - 10)) - 1) }
 
 test "products are plain where a band spans more than 65,536 columns" (seed: u8) {
   match seed % 3 {
@@ -544,11 +543,6 @@ test "padding neither takes the sign from an output's -0, nor loses its number t
   expect added(matrix, [load, 2.0], [5.0, 6.0, 7.0, 8.0], is_batch) == [load + 7.0, 6.0, 5.0, 10.0]
 }
 
-// A sum only stays -0 if all of its terms are, so some runs need mostly zeros.
-fn float_or_zero(zeros_in_8: Int, zero: F64) -> F64 {
-  if Sim.below(8) < zeros_in_8 { zero } else { any_float() }
-}
-
 fn expect_added_floats<T: Entry + Float + Bits>(seed: u8, narrow: fn(F64) -> T) {
   zeros = sim.one_of([0, 4, 7, 8])
   given = any_matrix(seed, () => narrow(float_or_zero(zeros, -0.0)))
@@ -668,14 +662,6 @@ test "among many, the count of outputs is named first, and then the first positi
   expect many_onto_zeros([[1, 2]], [2, 2], is_added) fails WrongSize { argument: :outputs, .. }
   expect many_onto_zeros([[1, 2]], [2], is_added) fails WrongSize { argument: :input(0), .. }
   expect many_onto_zeros([[1 << 62]], [0], is_added) fails WrongSize { argument: :output(0), .. }
-}
-
-fn any_shape<T: Owned>(seed: u8, value: fn() -> T) -> Plain<T> {
-  match Sim.below(3) {
-    0 => any_matrix(seed, value)
-    1 => any_banded_matrix(seed, value)
-    else => any_backward_matrix(seed, value)
-  }
 }
 
 // The tests above compare single products with a plain matrix's.

@@ -27,6 +27,13 @@ fn two_springs<T: Entry>(number: fn(Int) -> T) -> Contributions<T> {
   }
 }
 
+fn symmetric(column_count: Int) -> Contributions<Int> {
+  given = listed<Int>(3, column_count, [(0, 0, 4), (0, 1, 1), (1, 0, 2), (2, 1, 5)])
+  Contributions { ..given, is_symmetric: true }
+}
+
+// Assembling.
+
 fn expect_two_springs<T: Entry>(number: fn(Int) -> T) {
   var matrix = assembled(two_springs(number))
   expect (matrix.contribution_count(), matrix.entry_count(), matrix.padding()) == (8, 7, 17)
@@ -74,16 +81,20 @@ test "contributions that cancel still make an entry" {
   expect matrix.multiply([1.0, 10.0]) == [10.0, 2.0]
 }
 
-test "changes don't make an entry drift" {
-  var matrix = assembled(listed<F64>(1, 1, [(0, 0, 0.1), (0, 0, 0.2)]))
-  expect matrix.multiply([1.0]) == [0.30000000000000004]
-  for value in [1e30, F64.infinity(), 0.1] { matrix.change([0], [value]) }
-  expect matrix.multiply([1.0]) == [0.30000000000000004]
+test "a repeated position is two entries if it's packed, and one if it's assembled" {
+  infinity = F64.infinity()
+  apart = Matrix<F64>.from_csr(1, [0, 2], [0, 0], [2.0, -1.0])
+  expect apart.entry_count() == 2 and apart.multiply([infinity])[0].is_nan()
+  merged = assembled(listed<F64>(1, 1, [(0, 0, 2.0), (0, 0, -1.0)]))
+  expect merged.entry_count() == 1 and merged.multiply([infinity]) == [infinity]
 }
 
-fn symmetric(column_count: Int) -> Contributions<Int> {
-  given = listed<Int>(3, column_count, [(0, 0, 4), (0, 1, 1), (1, 0, 2), (2, 1, 5)])
-  Contributions { ..given, is_symmetric: true }
+test "a lone -0 is assembled as 0, and packed as -0" {
+  var output: List<F64> = [-0.0]
+  Matrix<F64>.from_csr(1, [0, 1], [0], [-0.0]).add_product_onto([1.0], edit output)
+  expect bits(output) == bits([-0.0])
+  assembled(listed<F64>(1, 1, [(0, 0, -0.0)])).add_product_onto([1.0], edit output)
+  expect bits(output) == bits([0.0])
 }
 
 test "a symmetric matrix mirrors the contributions of both triangles, and is square" {
@@ -93,11 +104,152 @@ test "a symmetric matrix mirrors the contributions of both triangles, and is squ
   expect assembled(symmetric(4)) fails :not_square(3, 4)
 }
 
+test "a matrix may have no contributions, no rows, or 2^32 columns" {
+  expect assembled(listed<Int>(3, 2, [])).multiply([1, 1]) == [0, 0, 0]
+  expect assembled(listed<Int>(0, 0, [])).multiply([]).is_empty()
+  expect assembled(listed<Int>(1, 1 << 32, [(0, 0xffff_ffff, 1), (0, 0, 1)])).entry_count() == 2
+}
+
+// Products.
+
+test "an assembled matrix offers every product" {
+  matrix = assembled(two_springs(n => n))
+  inputs: List<List<Int>> = [[1, 10, 100], [1, 0, 0]]
+  var outputs = List.filled(2, List.filled(3, 99))
+  matrix.multiply_many_into(inputs, edit outputs)
+  expect outputs == [[-18, -252, 270], [2, -2, 0]] and matrix.multiply_many(inputs) == outputs
+  matrix.multiply_into(inputs[0], edit outputs[1])
+  expect outputs[1] == outputs[0]
+}
+
+fn expect_hull_and_mooring<T: Entry>(number: fn(Int) -> T) {
+  (hull, input) = (assembled(two_springs(number)), [1, 10, 100].map(number))
+  var mooring = assembled(listed<T>(3, 3, [(2, 2, number(7))])), force = [-1, -2, -3].map(number)
+  hull.add_product_onto(input, edit force)
+  expect force == [-19, -254, 267].map(number)
+  mooring.change([0], [number(4)])
+  mooring.add_product_onto(input, edit force)
+  expect force == [-19, -254, 667].map(number)
+
+  var forces = List.filled(2, [-1, -2, -3].map(number))
+  for part in [hull, mooring] { part.add_products_onto([input, input], edit forces) }
+  expect forces == [force, force]
+}
+
+test "a hull's and a mooring's products add onto one force" {
+  expect_hull_and_mooring(n => n)
+  expect_hull_and_mooring(n => F64(n))
+  expect_hull_and_mooring(n => F32(n))
+}
+
+test "an assembled matrix's total may be the highest Int, and no more" {
+  (springs, high) = (assembled(two_springs(n => n)), Int.max_value())
+  var output: List<Int> = [0, 0, high - 270]
+  springs.add_product_onto([1, 10, 100], edit output)
+  expect output == [-18, -252, high]
+  output = [0, 0, high - 269]
+  expect springs.add_product_onto([1, 10, 100], edit output) fails Overflow { input: 0, row: 2 }
+  expect output == [0, 0, high - 269]
+}
+
+// Changes.
+
+test "changes don't make an entry drift" {
+  var matrix = assembled(listed<F64>(1, 1, [(0, 0, 0.1), (0, 0, 0.2)]))
+  expect matrix.multiply([1.0]) == [0.30000000000000004]
+  for value in [1e30, F64.infinity(), 0.1] { matrix.change([0], [value]) }
+  expect matrix.multiply([1.0]) == [0.30000000000000004]
+}
+
 test "a change reaches the mirror position, and products are judged by its values" {
   var matrix = assembled(symmetric(3))
   matrix.change([3], [1 << 40])
   expect matrix.multiply([1, 10, 100]) == [34, 109951162777603, 10995116277760]
   expect matrix.multiply([0, 0, 1 << 23]) fails Overflow { input: 0, row: 1 }
+}
+
+test "a copy is its own matrix" {
+  springs = assembled(two_springs(n => n))
+  var stiffer = copy springs
+  stiffer.change([0], [1_000_000_000_000])
+  expect stiffer.multiply([1, 10, 100]) == [-18, 9_999_999_999_718, 270]
+  expect springs.multiply([1, 10, 100]) == [-18, -252, 270]
+}
+
+test "a large integer that's changed back no longer slows the products" {
+  var matrix = assembled(two_springs(n => n), Options { longest_sliced: each(0, 2, 3) })
+  number = each(0..8)
+  matrix.change([number], [1 << 60])
+  matrix.change([number], [two_springs(n => n).values[number]])
+  expect matrix.packed.values.bounds.overall == 5
+  expect matrix.packed.values.bands.all(band => band.steps is :small(_))
+}
+
+// Refusals.
+
+test "contributions that aren't a matrix are refused" {
+  expect assembled(listed<Int>(2, 2, [(0, 0, 1), (0, 2, 1), (2, 0, 1)])) fails :outside(1)
+  expect assembled(listed<Int>(-1, 2, [])) fails :bad_row_count(-1)
+  expect assembled(listed<Int>(2, -1, [])) fails :bad_column_count(-1)
+  given = two_springs(n => n)
+  expect assembled(Contributions { ..given, columns: [0] }) fails :uneven_lists(8, 1)
+  expect assembled(Contributions { ..given, values: [0] }) fails WrongSize {
+    argument: :values,
+    expected: 8,
+    found: 1,
+  }
+
+  // It's refused before any room is made for these rows.
+  expect assembled(listed<Int>(1 << 32, 1, [(0, 1, 1)])) fails :outside(0)
+}
+
+test "of several mistakes in assembling or changing, the first is named" {
+  high = Int.max_value()
+  expect refusal(() => assembled(listed<Int>(-1, -1, [])))
+    == "a matrix has 0 to 4294967296 rows, and not -1"
+  oblong = Contributions { ..listed<Int>(2, 3, [(0, 0, 1)]), values: [], is_symmetric: true }
+  expect refusal(() => assembled(oblong)) == "a symmetric matrix is square, and not 2 by 3"
+
+  given = listed<Int>(1, 1, [(0, 0, high), (0, 0, 1), (1, 0, 1)])
+  expect refusal(() => assembled(Contributions { ..given, values: [high, 1] }))
+    == "the list of values has a size of 2, and should have 3"
+  expect refusal(() => assembled(given)) == "contribution 2 is outside the matrix"
+
+  var springs = assembled(two_springs(n => n))
+  expect refusal(() => springs.change([0, 8], [high, 0]))
+    == "numbers[1] is 8, and no contribution has that number"
+}
+
+test "a change that's refused or empty changes nothing" {
+  var matrix = assembled(two_springs(n => n))
+  expect matrix.change([0, 8], [0, 0]) fails UnknownNumber { place: 1, number: 8 }
+  expect matrix.change([0, 1], [0]) fails WrongSize { argument: :values, expected: 2, found: 1 }
+  expect matrix.change([0, 0], [9, Int.max_value()]) fails EntryOverflow { row: 1, column: 1 }
+  matrix.change([], [])
+  expect matrix.multiply([1, 10, 100]) == [-18, -252, 270]
+
+  // This adds up number 0 again, so it would show a refused value that had been kept.
+  matrix.change([7], [2])
+  expect matrix.multiply([1, 10, 100]) == [-18, -252, 270]
+}
+
+test "an assembled matrix refuses many products, and leaves the outputs alone" {
+  (springs, is_added) = (assembled(two_springs(n => n)), each(false, true))
+  (second, text) = each(
+    ([0, 0, 1 << 62].list(), "row 1 of product 1 doesn't fit in 64 bits"),
+    ([1, 10].list(), "input 1 has a size of 2, and should have 3"),
+  )
+  inputs: List<List<Int>> = [[1, 10, 100], second]
+  var outputs = List.filled(2, List.filled(3, 7))
+  expect refusal(() => {
+    if is_added {
+      springs.add_products_onto(inputs, edit outputs)
+    } else {
+      springs.multiply_many_into(inputs, edit outputs)
+    }
+  }) == text
+
+  expect outputs == [[7, 7, 7], [7, 7, 7]]
 }
 
 test "a mirrored entry that doesn't fit is named by its lower row" {
@@ -130,43 +282,10 @@ test "an integer entry may be the lowest Int, but can't wrap round to fit" {
   }
 }
 
-test "contributions that aren't a matrix are refused" {
-  expect assembled(listed<Int>(2, 2, [(0, 0, 1), (0, 2, 1), (2, 0, 1)])) fails :outside(1)
-  expect assembled(listed<Int>(-1, 2, [])) fails :bad_row_count(-1)
-  expect assembled(listed<Int>(2, -1, [])) fails :bad_column_count(-1)
-  given = two_springs(n => n)
-  expect assembled(Contributions { ..given, columns: [0] }) fails :uneven_lists(8, 1)
-  expect assembled(Contributions { ..given, values: [0] }) fails WrongSize {
-    argument: :values,
-    expected: 8,
-    found: 1,
-  }
-
-  // It's refused before any room is made for these rows.
-  expect assembled(listed<Int>(1 << 32, 1, [(0, 1, 1)])) fails :outside(0)
-}
-
-test "a change that's refused or empty changes nothing" {
-  var matrix = assembled(two_springs(n => n))
-  expect matrix.change([0, 8], [0, 0]) fails UnknownNumber { place: 1, number: 8 }
-  expect matrix.change([0, 1], [0]) fails WrongSize { argument: :values, expected: 2, found: 1 }
-  expect matrix.change([0, 0], [9, Int.max_value()]) fails EntryOverflow { row: 1, column: 1 }
-  matrix.change([], [])
-  expect matrix.multiply([1, 10, 100]) == [-18, -252, 270]
-
-  // This adds up number 0 again, so it would show a refused value that had been kept.
-  matrix.change([7], [2])
-  expect matrix.multiply([1, 10, 100]) == [-18, -252, 270]
-}
-
-test "a matrix may have no contributions, no rows, or 2^32 columns" {
-  expect assembled(listed<Int>(3, 2, [])).multiply([1, 1]) == [0, 0, 0]
-  expect assembled(listed<Int>(0, 0, [])).multiply([]).is_empty()
-  expect assembled(listed<Int>(1, 1 << 32, [(0, 0xffff_ffff, 1), (0, 0, 1)])).entry_count() == 2
-}
-
 expect "{EntryOverflow { row: 2, column: 7 }}"
   == "the entry at row 2, column 7 doesn't fit in 64 bits"
+
+// Generated contributions, against the plain model.
 
 // The two also have to store their values alike, so that their products are equally fast.
 fn expect_as_packed<T: Entry + Bits>(
@@ -198,6 +317,11 @@ fn answer<T: Bits>(call: fn() -> List<T> fails WrongSize | Overflow) -> Answer {
 
 fn int_sum(values: [Int]) -> Int { true_sum(values) else panic("the entry doesn't fit") }
 
+fn misfit_in<E>(call: fn() fails E | EntryOverflow) -> (Int, Int)? {
+  call() catch EntryOverflow(e) { return (e.row, e.column) }
+  none
+}
+
 test "an assembled matrix of floats is the one that's packed from its sums" (seed: u8) {
   packing = any_packing()
   if Sim.below(2) == 0 {
@@ -217,21 +341,6 @@ test "integer entries are true sums, or the first that doesn't fit is named" (se
   } else {
     expect_as_packed(packing.assemble(given), given.summed(int_sum), packing, () => Sim.below(2))
   }
-}
-
-fn misfit_in<E>(call: fn() fails E | EntryOverflow) -> (Int, Int)? {
-  call() catch EntryOverflow(e) { return (e.row, e.column) }
-  none
-}
-
-test "an assembled matrix offers every product" {
-  matrix = assembled(two_springs(n => n))
-  inputs: List<List<Int>> = [[1, 10, 100], [1, 0, 0]]
-  var outputs = List.filled(2, List.filled(3, 99))
-  matrix.multiply_many_into(inputs, edit outputs)
-  expect outputs == [[-18, -252, 270], [2, -2, 0]] and matrix.multiply_many(inputs) == outputs
-  matrix.multiply_into(inputs[0], edit outputs[1])
-  expect outputs[1] == outputs[0]
 }
 
 // Takes a few random steps in both the matrix and a plain list of contributions.
@@ -282,103 +391,4 @@ test "after any steps, some refused, a matrix of integers is as if newly assembl
   rarity = sim.one_of([2, 10, 100])
   given = any_contributions(seed, () => Sim.below(7) - 3)
   expect_to_follow(given, () => any_int(rarity), () => Sim.below(2), int_sum, first_misfit)
-}
-
-test "a large integer that's changed back no longer slows the products" {
-  var matrix = assembled(two_springs(n => n), Options { longest_sliced: each(0, 2, 3) })
-  number = each(0..8)
-  matrix.change([number], [1 << 60])
-  matrix.change([number], [two_springs(n => n).values[number]])
-  expect matrix.packed.values.bounds.overall == 5
-  expect matrix.packed.values.bands.all(band => band.steps is :small(_))
-}
-
-fn expect_hull_and_mooring<T: Entry>(number: fn(Int) -> T) {
-  (hull, input) = (assembled(two_springs(number)), [1, 10, 100].map(number))
-  var mooring = assembled(listed<T>(3, 3, [(2, 2, number(7))])), force = [-1, -2, -3].map(number)
-  hull.add_product_onto(input, edit force)
-  expect force == [-19, -254, 267].map(number)
-  mooring.change([0], [number(4)])
-  mooring.add_product_onto(input, edit force)
-  expect force == [-19, -254, 667].map(number)
-
-  var forces = List.filled(2, [-1, -2, -3].map(number))
-  for part in [hull, mooring] { part.add_products_onto([input, input], edit forces) }
-  expect forces == [force, force]
-}
-
-test "a hull's and a mooring's products add onto one force" {
-  expect_hull_and_mooring(n => n)
-  expect_hull_and_mooring(n => F64(n))
-  expect_hull_and_mooring(n => F32(n))
-}
-
-test "an assembled matrix refuses many products, and leaves the outputs alone" {
-  (springs, is_added) = (assembled(two_springs(n => n)), each(false, true))
-  (second, text) = each(
-    ([0, 0, 1 << 62].list(), "row 1 of product 1 doesn't fit in 64 bits"),
-    ([1, 10].list(), "input 1 has a size of 2, and should have 3"),
-  )
-  inputs: List<List<Int>> = [[1, 10, 100], second]
-  var outputs = List.filled(2, List.filled(3, 7))
-  expect refusal(() => {
-    if is_added {
-      springs.add_products_onto(inputs, edit outputs)
-    } else {
-      springs.multiply_many_into(inputs, edit outputs)
-    }
-  }) == text
-
-  expect outputs == [[7, 7, 7], [7, 7, 7]]
-}
-
-test "an assembled matrix's total may be the highest Int, and no more" {
-  (springs, high) = (assembled(two_springs(n => n)), Int.max_value())
-  var output: List<Int> = [0, 0, high - 270]
-  springs.add_product_onto([1, 10, 100], edit output)
-  expect output == [-18, -252, high]
-  output = [0, 0, high - 269]
-  expect springs.add_product_onto([1, 10, 100], edit output) fails Overflow { input: 0, row: 2 }
-  expect output == [0, 0, high - 269]
-}
-
-test "a lone -0 is assembled as 0, and packed as -0" {
-  var output: List<F64> = [-0.0]
-  Matrix<F64>.from_csr(1, [0, 1], [0], [-0.0]).add_product_onto([1.0], edit output)
-  expect bits(output) == bits([-0.0])
-  assembled(listed<F64>(1, 1, [(0, 0, -0.0)])).add_product_onto([1.0], edit output)
-  expect bits(output) == bits([0.0])
-}
-
-test "a repeated position is two entries if it's packed, and one if it's assembled" {
-  infinity = F64.infinity()
-  apart = Matrix<F64>.from_csr(1, [0, 2], [0, 0], [2.0, -1.0])
-  expect apart.entry_count() == 2 and apart.multiply([infinity])[0].is_nan()
-  merged = assembled(listed<F64>(1, 1, [(0, 0, 2.0), (0, 0, -1.0)]))
-  expect merged.entry_count() == 1 and merged.multiply([infinity]) == [infinity]
-}
-
-test "of several mistakes in assembling or changing, the first is named" {
-  high = Int.max_value()
-  expect refusal(() => assembled(listed<Int>(-1, -1, [])))
-    == "a matrix has 0 to 4294967296 rows, and not -1"
-  oblong = Contributions { ..listed<Int>(2, 3, [(0, 0, 1)]), values: [], is_symmetric: true }
-  expect refusal(() => assembled(oblong)) == "a symmetric matrix is square, and not 2 by 3"
-
-  given = listed<Int>(1, 1, [(0, 0, high), (0, 0, 1), (1, 0, 1)])
-  expect refusal(() => assembled(Contributions { ..given, values: [high, 1] }))
-    == "the list of values has a size of 2, and should have 3"
-  expect refusal(() => assembled(given)) == "contribution 2 is outside the matrix"
-
-  var springs = assembled(two_springs(n => n))
-  expect refusal(() => springs.change([0, 8], [high, 0]))
-    == "numbers[1] is 8, and no contribution has that number"
-}
-
-test "a copy is its own matrix" {
-  springs = assembled(two_springs(n => n))
-  var stiffer = copy springs
-  stiffer.change([0], [1_000_000_000_000])
-  expect stiffer.multiply([1, 10, 100]) == [-18, 9_999_999_999_718, 270]
-  expect springs.multiply([1, 10, 100]) == [-18, -252, 270]
 }

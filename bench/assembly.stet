@@ -3,8 +3,9 @@
 // are the number of rings of nodes, and then any words that a case must have to be run, such as
 // `symmetric` or `F32`. 420 rings make 100,800 rows.
 import random { Rng }
-import ../entry { Entry }
 import ../sliced { AssembledMatrix, Matrix }
+import ./harness { Times, check, print_numbers, print_row, read_arguments }
+import ./samples { Sample, draw_list }
 
 const nodes_around = 40
 const change_count = 201
@@ -63,7 +64,7 @@ fn Tube.any_element(self, edit rng: Rng) -> List<Int> {
   List.filled_by(@element_size, k => if @numbers is some(all) { all[start + k] } else { start + k })
 }
 
-fn Tube.merged_by_hand<T: Entry>(self, values: [T]) -> Matrix<T> {
+fn Tube.merged_by_hand<T: Sample>(self, values: [T]) -> Matrix<T> {
   var terms = List<(Int, T)>()
   for number, value in values {
     (row, column) = (Int(@rows[number]), Int(@columns[number]))
@@ -86,87 +87,65 @@ fn Tube.merged_by_hand<T: Entry>(self, values: [T]) -> Matrix<T> {
   Matrix.from_csr(@size, row_starts, columns, sums)
 }
 
-fn timed<E>(work: fn() fails E) -> Duration fails E {
-  start = Clock.monotonic()
-  work()
-  Clock.monotonic() - start
-}
-
-fn median(times: [Duration]) -> Duration { times.sorted()[times.size / 2] }
-
 // Between the ordinary changes, an element is given `huge` values, and then its own again.
-fn run<T: Entry>(name: Str, mesh: Tube, edit rng: Rng, number: fn(edit Rng) -> T, huge: T) -> Bool {
-  var values = List.filled_by(mesh.rows.size, _ => number(edit rng))
-  input = List.filled_by(mesh.size, _ => number(edit rng))
-  start = Clock.monotonic()
-  var matrix = AssembledMatrix.from_contributions(
-    mesh.size,
-    mesh.size,
-    mesh.rows,
-    mesh.columns,
-    values,
-    is_symmetric: mesh.is_symmetric,
+fn run<T: Sample>(name: Str, mesh: Tube, huge: T, edit rng: Rng) {
+  var values = draw_list<T>(mesh.rows.size, edit rng), assembling = Times.new()
+  input = draw_list<T>(mesh.size, edit rng)
+  var matrix = assembling.measure(
+    () => AssembledMatrix.from_contributions(
+      mesh.size,
+      mesh.size,
+      mesh.rows,
+      mesh.columns,
+      values,
+      is_symmetric: mesh.is_symmetric,
+    )
   )
-  assembling = Clock.monotonic() - start
 
   values.reverse()
-  refreshes = List.filled_by(5, _ => timed(() => matrix.refresh(values)))
-  var changes = List<Duration>(), huge_changes = List<Duration>(), products = List<Duration>()
+  refreshes = Times.of(5, () => matrix.refresh(values))
+  var changes = Times.new(), huge_changes = Times.new(), products = Times.new()
   var product = List<T>()
   for _ in 0..change_count {
     element = mesh.any_element(edit rng)
     huge_values = element.map(_ => huge)
-    huge_changes.push(timed(() => matrix.change(element, huge_values)))
+    huge_changes.measure(() => matrix.change(element, huge_values))
     matrix.change(element, element.map(at => values[at]))
 
     other = mesh.any_element(edit rng)
-    new_values = other.map(_ => number(edit rng))
+    new_values = draw_list<T>(other.size, edit rng)
     for k, at in other { values[at] = new_values[k] }
-    changes.push(timed(() => matrix.change(other, new_values)))
-    products.push(timed(() => { product = matrix.multiply(input) }))
+    changes.measure(() => matrix.change(other, new_values))
+    products.measure(() => { product = matrix.multiply(input) })
   }
 
-  spent = [assembling, median(refreshes), median(changes), median(huge_changes), median(products)]
-  print_row(name, spent.map(time => (time.float_seconds() * 1000.0).to_fixed(3)))
+  print_numbers(name, [assembling, refreshes, changes, huge_changes, products].map(Times.median))
   by_hand = mesh.merged_by_hand(values)
-  product == by_hand.multiply(input)
-    and matrix.multiply_many([input])[0] == product
-    and matrix.sliced_rows() == by_hand.sliced_rows()
-    and (matrix.entry_count(), matrix.padding()) == (by_hand.entry_count(), by_hand.padding())
+  check(
+    "the product of the matrix that was merged by hand",
+    product == by_hand.multiply(input) and matrix.multiply_many([input])[0] == product,
+  )
+  check(
+    "the layout of the matrix that was merged by hand",
+    matrix.sliced_rows() == by_hand.sliced_rows()
+      and (matrix.entry_count(), matrix.padding()) == (by_hand.entry_count(), by_hand.padding()),
+  )
 }
 
-fn print_row(name: Str, cells: [Text]) {
-  Console.print(name.pad_end(14) + cells.map(cell => cell.pad_start(13)).join(""))
-}
-
-fn run_all(rings: Int, words: [Text]) -> Bool {
-  print_row("ms", ["assembling", "a refresh", "a change", "a huge one", "multiply"])
-  var all_agree = true
+fn main() -> u8 {
+  arguments = read_arguments("assembly RINGS [WORD...]", [2]) else return 2
+  print_row("median ms", ["assembling", "a refresh", "a change", "a huge one", "multiply"])
   for listing in Listing.all {
     var rng = random.new(1)
-    mesh = tube(rings, listing, edit rng)
-    for kind in ["F64", "F32", "Int"] {
-      name = "{listing.name} {kind}"
-      if not words.all(word => name.contains(word)) { continue }
-      all_agree &= match kind {
-        "F64" => run(name, mesh, edit rng, (edit own) => own.float() - 0.5, F64.infinity())
-        "F32" => run(name, mesh, edit rng, (edit own) => F32(own.float() - 0.5), F32.infinity())
-        else => run(name, mesh, edit rng, (edit own) => own.below(1_999_999) - 999_999, 1 << 60)
+    mesh = tube(arguments.counts[0], listing, edit rng)
+    for (name, kind) in arguments.cases(listing.name) {
+      match kind {
+        :f64 => run(name, mesh, F64.infinity(), edit rng)
+        :f32 => run(name, mesh, F32.infinity(), edit rng)
+        :int => run<Int>(name, mesh, 1 << 60, edit rng)
       }
     }
   }
 
-  all_agree
-}
-
-fn main() -> u8 {
-  args = Env.args().map(arg => "{arg}")
-  if args is [first, ..] and first.to_int() is some(rings) and rings >= 2 {
-    if run_all(rings, args[1..]) { return 0 }
-    Log.line("a product differs from that of the matrix that was merged by hand")
-    return 1
-  }
-
-  Log.line("usage: assembly RINGS [WORD...]")
-  2
+  0
 }

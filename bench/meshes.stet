@@ -1,12 +1,54 @@
-// The benchmarks' stiffness matrices, without their values.
-import random
+// The benchmarks' stiffness matrices, without their values, and a plain loop to compare with.
+import random { Rng }
+import ../sliced { Matrix, Options }
+import ./samples { Sample }
 
-pub data Mesh { size: Int, row_starts: List<Int>, columns: List<u32> }
+pub data Mesh { column_count: Int, row_starts: List<Int> = [0], columns: List<u32> = [] }
+
+pub fn Mesh.row_count(self) -> Int { @row_starts.size - 1 }
+
+// Makes a row of the columns that were added since the last one.
+pub fn Mesh.end_row(edit self) { @row_starts.push(@columns.size) }
+
+pub fn Mesh.pack<T: Sample>(self, values: [T], options: Options = Options {}) -> Matrix<T> {
+  Matrix.from_csr(@column_count, @row_starts, @columns, values, options)
+}
+
+// Adds the product onto `output` by a plain loop.
+pub fn Mesh.add_plainly<T: Sample>(self, values: [T], input: [T], edit output: [T]) {
+  for row, edit number in output {
+    columns = @columns[@row_starts[row]..@row_starts[row + 1]]
+    weights = values[@row_starts[row]..@row_starts[row + 1]]
+    var sum = number
+    for k in 0..columns.size { sum = sum.plain_step(weights[k], input[columns[k]]) }
+    number = sum
+  }
+}
+
+pub fn Mesh.plain_total<T: Sample>(self, values: [T], input: [T], held: [T]) -> List<T> {
+  var output = copy held
+  @add_plainly(values, input, edit output)
+  output
+}
+
+pub fn Mesh.plain_product<T: Sample>(self, values: [T], input: [T]) -> List<T> {
+  @plain_total(values, input, List<T>.filled(@row_count(), 0))
+}
+
+// The two meshes of the study.
+pub type Shape = shell | irregular
+
+pub fn Shape.mesh(self, rows: Int, edit rng: Rng) -> Mesh {
+  match self {
+    :shell => shell(rows / 6, edit rng)
+    :irregular => irregular(rows, edit rng)
+  }
+}
 
 // Each node has six unknowns, and is tied to 9 to 13 nodes within 50 of it. A few unknowns are held
 // fixed, which leaves their rows one entry. A few are moored, and reach along the whole bridge.
-pub fn shell(nodes: Int, edit rng: random.Rng) -> Mesh {
-  var mesh = Mesh { size: 6 * nodes, row_starts: [0], columns: [] }
+pub fn shell(nodes: Int, edit rng: Rng) -> Mesh {
+  var mesh = Mesh { column_count: 6 * nodes }
   for node in 0..nodes {
     count = 9 + min(rng.below(5), rng.below(5))
     neighbors = distinct(count, max(node - 50, 0), min(node + 51, nodes), edit rng)
@@ -20,7 +62,7 @@ pub fn shell(nodes: Int, edit rng: random.Rng) -> Mesh {
         }
       }
 
-      mesh.row_starts.push(mesh.columns.size)
+      mesh.end_row()
     }
   }
 
@@ -28,15 +70,31 @@ pub fn shell(nodes: Int, edit rng: random.Rng) -> Mesh {
 }
 
 // Each row has 10 to 60 entries within 300 columns of the diagonal, but for one in 5,000.
-pub fn irregular(size: Int, edit rng: random.Rng) -> Mesh {
-  var mesh = Mesh { size, row_starts: [0], columns: [] }
+pub fn irregular(size: Int, edit rng: Rng) -> Mesh {
+  var mesh = Mesh { column_count: size }
   for row in 0..size {
     (count, reach) = if row % 5000 == 2500 { (3000, size) } else { (10 + rng.below(51), 300) }
     for column in distinct(count, max(row - reach, 0), min(row + reach + 1, size), edit rng) {
       mesh.columns.push(u32(column))
     }
 
-    mesh.row_starts.push(mesh.columns.size)
+    mesh.end_row()
+  }
+
+  mesh
+}
+
+// Most rows tie a point of the deck to 10 to 59 neighbors. One in 5,000 is a mooring, which reaches
+// along the whole bridge.
+pub fn bridge(size: Int, edit rng: Rng) -> Mesh {
+  var mesh = Mesh { column_count: size }
+  for row in 0..size {
+    (length, gap) = if row % 5000 == 2500 { (size / 10, 10) } else { (10 + rng.below(50), 5) }
+    for k in 0..length {
+      mesh.columns.push(u32((row + k * gap + rng.below(gap)) % size))
+    }
+
+    mesh.end_row()
   }
 
   mesh
@@ -44,18 +102,19 @@ pub fn irregular(size: Int, edit rng: random.Rng) -> Mesh {
 
 // Row r has 10 + r % 30 neighboring columns, which start at r unless they'd pass the last one.
 pub fn band() -> Mesh {
-  var mesh = Mesh { size: 100_800, row_starts: [0], columns: [] }
-  for row in 0..mesh.size {
+  size = 100_800
+  var mesh = Mesh { column_count: size }
+  for row in 0..size {
     count = 10 + row % 30
-    for k in 0..count { mesh.columns.push(u32(min(row, mesh.size - count) + k)) }
-    mesh.row_starts.push(mesh.columns.size)
+    for k in 0..count { mesh.columns.push(u32(min(row, size - count) + k)) }
+    mesh.end_row()
   }
 
   mesh
 }
 
 // Returns `count` different numbers in `low..high`, in order, or all of them if there are fewer.
-fn distinct(count: Int, low: Int, high: Int, edit rng: random.Rng) -> List<Int> {
+fn distinct(count: Int, low: Int, high: Int, edit rng: Rng) -> List<Int> {
   var chosen = List<Int>()
   while chosen.size < min(count, high - low) {
     for _ in chosen.size..min(count, high - low) { chosen.push(low + rng.below(high - low)) }

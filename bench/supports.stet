@@ -40,14 +40,16 @@ fn Either.run(self, call: Call, inputs: [List<Int>], edit outputs: List<List<Int
 }
 
 fn pack(mesh: Mesh, values: [Int], options: Options = Options {}) -> Matrix<Int> {
-  Matrix.from_csr(mesh.size, mesh.row_starts, mesh.columns, values, options)
+  Matrix.from_csr(mesh.column_count, mesh.row_starts, mesh.columns, values, options)
 }
 
 // There's one contribution for each entry.
 fn assemble(mesh: Mesh, values: [Int], options: Options = Options {}) -> AssembledMatrix<Int> {
   var rows = List<u32>()
-  for row in 0..mesh.size { rows.grow_to(mesh.row_starts[row + 1], u32(row)) }
-  AssembledMatrix.from_contributions(mesh.size, mesh.size, rows, mesh.columns, values, options)
+  for row in 0..mesh.column_count { rows.grow_to(mesh.row_starts[row + 1], u32(row)) }
+  AssembledMatrix.from_contributions(
+    mesh.column_count, mesh.column_count, rows, mesh.columns, values, options,
+  )
 }
 
 fn with_supports(mesh: Mesh, rows: [Int]) -> List<Int> {
@@ -108,7 +110,7 @@ fn print_row(name: Str, cells: [Text]) {
 }
 
 fn check_supports(band: Mesh, rows: [Int]) {
-  (matrix, input) = (pack(band, with_supports(band, rows)), List.filled(band.size, 999_999))
+  (matrix, input) = (pack(band, with_supports(band, rows)), List.filled(band.column_count, 999_999))
   plain = pack(band, with_supports(band, []))
   check("the product with no support", plain.multiply(input)[middle] == 29_999_970)
   check(
@@ -125,11 +127,12 @@ fn refused_row<E>(work: fn() fails E | Overflow) -> Size? {
 
 fn check_edge_of_fitting(band: Mesh) {
   matrix = pack(band, with_supports(band, [middle]))
-  (fitting, too_large) = (List.filled(band.size, 9_223_372), List.filled(band.size, 9_223_373))
+  (fitting, too_large) =
+    (List.filled(band.column_count, 9_223_372), List.filled(band.column_count, 9_223_373))
   check("the largest product", matrix.multiply(fitting)[middle] == 9_223_372_000_249_031_044)
   check("too large a product", refused_row(() => { _ = matrix.multiply(too_large) }) == middle)
 
-  var output = List.filled(band.size, 36_605_744_763)
+  var output = List.filled(band.column_count, 36_605_744_763)
   matrix.add_product_onto(fitting, edit output)
   check("the largest total", output[middle] == Int.max_value())
 
@@ -143,7 +146,8 @@ fn check_edge_of_fitting(band: Mesh) {
 }
 
 fn check_coming_and_going(band: Mesh) {
-  (before, input) = (assemble(band, with_supports(band, [])), List.filled(band.size, 9_223_373))
+  (before, input) =
+    (assemble(band, with_supports(band, [])), List.filled(band.column_count, 9_223_373))
   var matrix = copy before
   matrix.change([band.row_starts[middle]], [stiffness])
   check("a support that came", refused_row(() => { _ = matrix.multiply(input) }) == middle)
@@ -193,7 +197,7 @@ fn check_drawn_supports(seed: Int) {
   before = List.filled_by(mesh.columns.size, _ => rng.below(2 * largest + 1) - largest)
   var after = copy before
   for part in 0..40 {
-    row = part * (mesh.size / 40) + rng.below(mesh.size / 40)
+    row = part * (mesh.column_count / 40) + rng.below(mesh.column_count / 40)
     (start, end) = (mesh.row_starts[row], mesh.row_starts[row + 1])
     after[start + rng.below(end - start)] = if rng.chance(0.5) { support } else { -support }
   }
@@ -209,7 +213,7 @@ fn check_drawn_supports(seed: Int) {
     "supports of {support} among entries of up to {largest}: {shape}, {packing}, {way.name}",
     way.make(mesh, options, before, before),
     way.make(mesh, options, before, after),
-    List.filled_by(mesh.size, _ => rng.below(2 * load + 1) - load),
+    List.filled_by(mesh.column_count, _ => rng.below(2 * load + 1) - load),
     limit: 2.5,
   )
 }
@@ -217,8 +221,9 @@ fn check_drawn_supports(seed: Int) {
 // These are allowed to be slow, so they're only timed.
 fn time_slow_cases(band: Mesh) {
   plain = Either.packed(pack(band, with_supports(band, [])))
-  stiff = Either.packed(pack(band, with_supports(band, List.filled_by(band.size, row => row))))
-  var input = List.filled(band.size, 999_999)
+  stiff =
+    Either.packed(pack(band, with_supports(band, List.filled_by(band.column_count, row => row))))
+  var input = List.filled(band.column_count, 999_999)
   stiff.print_times("a support in every row", input)
   input[middle] = 1_000_000_000_000_000_000
   plain.print_times("one huge number in each input", input)

@@ -1,6 +1,6 @@
 // The benchmarks' stiffness matrices, without their values, and a plain loop to compare with.
 import random { Rng }
-import ../sliced { Matrix, Options }
+import ../sliced { AssembledMatrix, Matrix, Options }
 import ./samples { Sample }
 
 pub data Mesh { column_count: Int, row_starts: List<Int> = [0], columns: List<u32> = [] }
@@ -12,6 +12,17 @@ pub fn Mesh.end_row(edit self) { @row_starts.push(@columns.size) }
 
 pub fn Mesh.pack<T: Sample>(self, values: [T], options: Options = Options {}) -> Matrix<T> {
   Matrix.from_csr(@column_count, @row_starts, @columns, values, options)
+}
+
+// There's one contribution for each entry.
+pub fn Mesh.assemble<T: Sample>(
+  self,
+  values: [T],
+  options: Options = Options {},
+) -> AssembledMatrix<T> {
+  var rows = List<u32>()
+  for row in 0..@row_count() { rows.grow_to(@row_starts[row + 1], u32(row)) }
+  AssembledMatrix.from_contributions(@row_count(), @column_count, rows, @columns, values, options)
 }
 
 // Adds the product onto `output` by a plain loop.
@@ -111,6 +122,17 @@ pub fn band() -> Mesh {
   }
 
   mesh
+}
+
+// The value of a stiff support, and the band's middle row.
+pub const stiffness = 1_000_000_000_000
+pub const middle = 50_400
+
+// Values of 3, but for a support at the start of each of these rows.
+pub fn Mesh.with_supports(self, rows: [Int]) -> List<Int> {
+  var values = List.filled(@columns.size, 3)
+  for row in rows { values[@row_starts[row]] = stiffness }
+  values
 }
 
 // Returns `count` different numbers in `low..high`, in order, or all of them if there are fewer.

@@ -12,7 +12,7 @@ stet build bench/main.stet $flag -o "$folder/bench"
 stet build bench/study.stet $flag -o "$folder/study"
 "$folder/study" 10007 435
 "$folder/study" 100003 19
-stet build bench/shapes.stet $flag -o "$folder/shapes"
+stet build checks/shapes.stet $flag -o "$folder/shapes"
 "$folder/shapes" 100
 stet build bench/adding.stet $flag -o "$folder/adding"
 "$folder/adding" 10007 35

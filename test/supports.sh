@@ -3,6 +3,8 @@
 set -e
 folder=$(mktemp -d)
 trap 'rm -rf "$folder"' EXIT
+stet build checks/supports.stet -o "$folder/answers"
+"$folder/answers"
 stet build bench/supports.stet -o "$folder/supports"
 
 # More cores would speed up a single product, and not its check for overflow.

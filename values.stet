@@ -226,6 +226,7 @@ fn BandValues.set(
   value = given[entry]
   @bounds.overall = max(@bounds.overall, magnitude(value))
 
+  // A long row counts toward that bound, but isn't in the steps.
   if place >= layout.sliced_rows.size { return }
 
   band = layout.bands[band_number]

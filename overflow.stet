@@ -56,6 +56,7 @@ internal fn first_row<T: Entry>(
   var first: Size? = none
   proof layout.bounds_rise()
   for at in 0..layout.bands.size {
+    // `first` is the lowest of the earlier bands' rows that don't fit.
     invariant check.is_an_overflow(first)
     invariant every row in layout.sliced_rows {
       row >= layout.row_bounds[at] or check.is_noted(first, row)
@@ -102,6 +103,7 @@ fn Check.first_in_band(self, band_number: Size, so_far: Size?) -> Size? {
 
   var first = so_far
   for slice, shape in band.slices {
+    // `first` also takes account of the earlier slices' rows.
     invariant @is_an_overflow(first) and is_no_later(first, so_far)
     invariant @are_noted(first, band, 8 * slice)
 

@@ -183,11 +183,7 @@ pub proof fn Values.slice_is_bounded(self, layout: Layout, band_number: Int, sli
         and is_row_bound(@bands[band_number].bounds.for_part(slice), run, @given)
     }
   } by {
-    if first <= place < min(first + 8, band.places.end) {
-      layout.band_is_sound(band_number)
-      layout.lane_is_sound(band_number, slice, place - first)
-      unfold @bands[band_number].holds(layout, band_number, @given)
-    }
+    layout.band_is_sound(band_number)
   }
 }
 
@@ -211,7 +207,6 @@ proof fn steps_bound_it<T: Entry>(
 
   claim is_slice_bound(bound, runs, given)
 
-  layout.band_is_sound(band_number)
   prove every lane, run in runs { is_row_bound(bound, run, given) } by {
     layout.lane_is_sound(band_number, slice, lane)
     prove every at in run.start..run.start + run.size { is_within(given[at], bound) } by {

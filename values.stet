@@ -319,6 +319,10 @@ simd fn BandValues.pack_small(edit self, layout: Layout, band_number: Size, give
     if steps.is_empty() { steps = List.filled(band.step_count(), [0; lanes]) }
     next_band = layout.entries_of_band(band_number).end
     for slice in 0..band.slices.size {
+      // `are_packed` says this too, but an importer's `never panics` needs it by itself.
+      invariant steps.size == steps_in(band.slices)
+
+      // The earlier slices are stored.
       invariant are_packed(steps, as_small, layout, band, slice, given)
 
       interleave_slice(layout, band, slice, given, as_small, next_band, edit steps)
@@ -336,6 +340,7 @@ simd fn BandValues.pack_whole(edit self, layout: Layout, band_number: Size, give
   claim @bounds.overall == old @bounds.overall
   claim never panics
 
+  proof layout.band_is_sound(band_number)
   band = layout.bands[band_number]
   if @steps is :small(_) { @steps = :whole([]) }
   bound_count = if T.is_integer { band.slices.size } else { 0 }
@@ -344,6 +349,9 @@ simd fn BandValues.pack_whole(edit self, layout: Layout, band_number: Size, give
     if steps.is_empty() { steps = List.filled(band.step_count(), [0; lanes]) }
     next_band = layout.entries_of_band(band_number).end
     for slice, shape in band.slices {
+      // `are_packed` says this too, but an importer's `never panics` needs it by itself.
+      invariant steps.size == steps_in(band.slices)
+
       // The earlier slices are stored, and have their bounds.
       invariant are_packed(steps, as_whole, layout, band, slice, given)
       invariant every done, bound in @bounds.by_part {

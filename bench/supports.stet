@@ -1,6 +1,6 @@
 // Times integer products of matrices that have a few huge entries, as stiff supports do. It exits
-// with 1 if a call takes more than about twice its time without them. checks/supports.stet checks
-// the answers.
+// with 1 if a call takes more than about twice its time without them. The times that it prints are
+// for one product. checks/supports.stet checks the answers.
 import random
 import ../sliced { AssembledMatrix, Matrix, Options }
 import ./harness { Times, check, print_numbers, print_row }
@@ -15,6 +15,12 @@ type Call =
   | multiply_many
   | multiply_many_into
   | add_products_onto
+
+// The best of this call's times, for one product.
+fn Call.best_for_one(self, times: Times) -> F64 {
+  is_for_one = self is :multiply | :multiply_into | :add_product_onto
+  times.best() / F64(if is_for_one { 1 } else { pattern_count })
+}
 
 type Either = packed(Matrix<Int>) | assembled(AssembledMatrix<Int>)
 
@@ -74,7 +80,11 @@ fn check_speed(name: Str, plain: Either, stiff: Either, input: [Int], limit: F64
     }
 
     ratio = including.best() / without.best()
-    print_numbers("  {call.name}", [without.best(), including.best(), ratio])
+    print_numbers("  {call.name}", [
+      call.best_for_one(without),
+      call.best_for_one(including),
+      ratio,
+    ])
     check("the speed with {name}", ratio <= limit)
   }
 }
@@ -176,12 +186,12 @@ fn Either.print_times(self, name: Str, input: [Int]) {
   for call in Call.all {
     var times = Times.new()
     @time(call, inputs, edit outputs, edit times)
-    print_row("  {call.name}", ["", times.best().to_fixed(3)])
+    print_row("  {call.name}", ["", call.best_for_one(times).to_fixed(3)])
   }
 }
 
 fn main() {
-  print_row("best ms", ["without", "with", "ratio"])
+  print_row("best ms for one", ["without", "with", "ratio"])
   band = meshes.band()
   time_coming_and_going(band)
   time_supports(band, [middle])

@@ -14,30 +14,16 @@ expect_no_proofs() {
 stet new "$folder/app" tool empty
 cd "$folder/app"
 stet add "$package" local/sliced
-cat > src/main.stet <<'STET'
-import local/sliced { Matrix }
 
-fn main() {
-  var matrix = Matrix<F64>.from_csr(3, [0, 2, 3], [0, 2, 1], [4.0, 1.0, 2.0])
-  Console.print("{matrix.multiply([1.0, 10.0, 100.0])}")
-  matrix.refresh([5.0, 1.0, 3.0])
-  Console.print("{matrix.multiply_many([[1.0, 0.0, 0.0], [0.0, 1.0, 1.0]])}")
-}
-STET
-test "$(stet run)" = "[104, 20]
-[[5, 0], [1, 3]]"
-expect_no_proofs
-
-# This is the README's example of assembling and changing.
-sed -n '/^import local.sliced { AssembledMatrix }$/,/^}$/p' "$package/README.md" > src/main.stet
-test "$(stet run)" = "[-18, -252, 270]
-[-18, -432, 450]"
-expect_no_proofs
-
-# And this is its example of adding.
-sed -n '/^import local.sliced { Matrix }$/,/^}$/p' "$package/README.md" > src/main.stet
-test "$(stet run)" = "[109, 13]"
-expect_no_proofs
+# Each of the README's examples has to print what the comments after its `print` calls say.
+awk '/^```$/ { file = "" } file { print > file } /^```stet$/ { file = "../example" ++count }' \
+  "$package/README.md"
+test "$(ls ../example* | wc -l)" -ge 3
+for example in ../example*; do
+  cp "$example" src/main.stet
+  test "$(stet run)" = "$(sed -n 's|.*Console.print(.*)  // ||p' "$example")"
+  expect_no_proofs
+done
 
 # A program that demands proof that it ends is released, however it makes its matrix.
 expect_to_end() {
